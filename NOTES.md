@@ -1,0 +1,42 @@
+# Notes
+
+## Open questions
+
+1. **Where do the first menders come from?** Only a mender can record a step, so someone has to start out qualified. Here an organizer *vouches* for a person who already has a skill, and the book shows who did. The book can't tell whether that was deserved, or whether one human has been given two pages.
+2. **What about a skill that nobody covers?** By the brief it ranks first, though nobody is there to teach it. It does rank first, with a warning beside each learner.
+3. **What does "currently cover" mean?** Here it's being qualified, not being away, and not having put that skill aside. A qualification doesn't expire, and missing one session changes nothing.
+
+## Rules that always hold
+
+Steps
+
+- A learner watches, then helps, then repairs alone. No step is skipped or repeated.
+- Each step in a skill is at a later session than the one before it. There's at most one session a day.
+- Only someone who is qualified in that skill records a step, in their own name. Being an organizer isn't enough.
+- Nobody records a step for themselves.
+- A step belongs to a session that's in the book and whose day has come. Its mender was already qualified by that session.
+- A step is never rewritten. The latest can be taken back, by whoever recorded it or by an organizer.
+- Someone whose name is on a step stays qualified in that skill, and a session that has steps stays in the book.
+
+Coverage and invitations
+
+- A learner counts toward coverage only after repairing alone.
+- Only an organizer vouches for someone, and never for a learner of that skill.
+- Nobody vouches for themselves, except as a skill's first mender.
+- A learner whose skill has fewer menders is always ranked above one whose skill has more.
+- Nobody holds two invitations to one session, and nobody is invited to a session that's over.
+
+Who may see and do what
+
+| | Sees | Does |
+|-|-|-|
+| Someone who isn't signed in | Nothing | Signs in, or resets their password |
+| A learner | Their own page, the names of the skills, and the next session | Says whether they're coming or away, and takes up or puts aside a skill |
+| A mender, who is anyone qualified in a skill | Also everyone's progress, the coverage and the sessions | Also records steps in their own skills |
+| An organizer | Also contact details, private notes, sign-ins and the ranking | Keeps the people, skills and sessions, vouches, invites, and answers for anyone |
+
+- Only organizers see contact details and private notes. Not even the person that they're about does.
+
+## Other rules
+
+- Nobody joins by themselves. An organizer gives a sign-in to someone who is in the book, and it stays with that page.
