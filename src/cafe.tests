@@ -1,0 +1,46 @@
+// What the scenes share: the people at the café, and the things that they usually do.
+import test_tabs { BrowserTab }
+import server/scenarios {
+  Checkpoint, TestClient, anonymous, as_user, becomes_true, checkpoint, last_as_reply,
+}
+import ./account
+import ./people
+import ./reset
+import ./sign_ins
+
+// Someone who is signed in, with the id of their page in the book.
+pub data Actor { client: TestClient, id: Text }
+
+pub fn signed_in(name: Str) -> Actor {
+  signing_in = Server.account.sign_in("{name}@example.com", "a-password")
+  client = as_user(name).with_login(anonymous().post_call(signing_in))
+  Actor { id: client.send(Server.account.me()).id, client }
+}
+
+// The settings in `play` add her.
+pub fn organizer() -> Actor { signed_in("olive") }
+
+// Notes a visitor, and returns their id.
+pub fn Actor.note(self, name: Str) -> Text { @client.send(Server.people.add(name)) }
+
+// Notes a visitor, and gives them a sign-in.
+pub fn member(olive: Actor, name: Str) -> Actor {
+  (login, since) = (name.cut(' ').0.lower_ascii(), checkpoint())
+  olive.client.send(Server.sign_ins.give(olive.note(name), "{login}@example.com"))
+  anonymous().send(Server.reset.set_password(mailed_code(login, since), "a-password"))
+  signed_in(login)
+}
+
+// Returns the code that ends the link in the newest mail to them.
+pub fn mailed_code(login: Str, since: Checkpoint) -> Text {
+  to_them: Text = "MAIL {login}@example.com"
+  expect becomes_true(20s, () => not since.outgoing_calls(to_them).is_empty())
+  line = copy last_as_reply(since.outgoing_calls(to_them)).body.lines()[0]
+  Text(line.cut('#').1 else line)
+}
+
+pub fn sign_in_by_form(tab: BrowserTab, login: Str, password: Str) {
+  tab.type("Email", "{login}@example.com")
+  tab.type("Password", password)
+  tab.click("Sign in")
+}

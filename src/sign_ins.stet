@@ -1,0 +1,107 @@
+// What organizers do to other people's accounts. They can demote or disable each other, but nobody
+// can change their own, so an organizer is always left.
+//
+// Nothing here sets a password, since whoever can do that can record steps as any mender. People
+// choose their own, by a link that's mailed to them.
+import calls
+import server/backend { After, Staff, Tx, User }
+import server/members
+import server/password_reset
+import ./access
+import ./account_mail
+import ./roles
+import ./roles { Role }
+import ./state { database, Person, State }
+
+// If the role went to whoever came first, a stranger could take over a new server. If no organizer
+// can sign in, a new ADMIN_EMAIL adds another.
+pub fn add_first_organizer() {
+  members.add_admin_from_env_with(
+    "ADMIN_EMAIL",
+    "ADMIN_PASSWORD",
+    database,
+    Role.organizer.rank(),
+    (draft, organizer) => {
+      person_id = draft.tx.new_id()
+      draft.state.people.insert(person_id, Person { name: "Organizer" })
+      draft.state.accounts.insert(organizer.id, person_id)
+    },
+  )
+}
+
+pub data SignIn { email: Text, role: Role, is_invited: Bool, is_disabled: Bool, may_change: Bool }
+
+export query of_person(staff: Staff, id: Text) -> SignIn? {
+  member = try database.members().get(try database.state().account_of(id))
+  SignIn {
+    email: member.name,
+    role: roles.with_rank(member.role),
+    is_invited: member.invited,
+    is_disabled: member.disabled,
+    may_change: member.id != staff.id,
+  }
+}
+
+// Makes an account for someone in the book, and mails them a link. Until they've used it, this can
+// be called again for a new one. Checking the mail settings needs a port, which a transaction can't
+// use, so NewSignIn's `save` is the transaction.
+export mutation give(_: Staff, id: Text, email: Text) -> After<NewSignIn, ()> {
+  account_mail.check_can_send()
+  After(NewSignIn { person_id: id, email })
+}
+
+data NewSignIn { person_id: Text, email: Text }
+
+NewSignIn is backend.Change {
+  fn save(self, staff: Staff, edit db: State, edit tx: Tx) {
+    person = access.person(db, access.viewer_for(db, User.of_staff(staff)), @person_id)
+    if tx.members.by_name(@email) is some(holder) and db.accounts.get(holder.id) != @person_id {
+      fail address_taken()
+    }
+
+    member = password_reset.invite(edit tx, @email, members.as_staff(staff), database)
+    if db.account_of(@person_id) is some(account_id) {
+      if account_id == member.id { return }
+      fail calls.invalid("{person.name} already has a sign-in.")
+    }
+
+    if db.accounts.has(member.id) { fail address_taken() }
+    db.accounts.insert(member.id, @person_id)
+  }
+}
+
+fn address_taken() -> calls.CallError {
+  calls.invalid("Someone else signs in with that address.", field: "email")
+}
+
+// Removes an account that has never been used, which ends its link and frees its address.
+export mutation withdraw(staff: Staff, edit db: State, edit tx: Tx, id: Text) {
+  account_id = find_account(db, id)
+  members.withdraw_invitation(edit tx, account_id, members.as_staff(staff), database)
+  db.accounts.remove(account_id)
+}
+
+export mutation set_role(staff: Staff, edit db: State, edit tx: Tx, id: Text, role: Role) {
+  members.set_role(edit tx, find_account(db, id), role.rank(), members.as_staff(staff), database)
+}
+
+// For someone who has left. They're signed out and can't sign in, and their page stays.
+export mutation set_disabled(
+  staff: Staff,
+  edit db: State,
+  edit tx: Tx,
+  id: Text,
+  is_disabled: Bool,
+) {
+  account_id = find_account(db, id)
+  if is_disabled {
+    members.disable(edit tx, account_id, members.as_staff(staff), database)
+    _ = db.people.update(id, person => { person.is_away = true })
+  } else {
+    members.enable(edit tx, account_id, members.as_staff(staff), database)
+  }
+}
+
+fn find_account(db: State, person_id: Str) -> Text {
+  db.account_of(person_id) else fail calls.not_found("That person has no sign-in.")
+}
