@@ -9,21 +9,130 @@ pub State is saved_state.Stored {
 
   fn rules(before: State, after: State, edit tx: saved_state.Tx) {
     // A new table won't compile until it's listed here.
-    State { people, accounts } = after
-    is_organizer = tx.role >= Role.organizer.rank()
+    State { people, accounts, skills, trainings, sessions, time_zone } = after
+    author = Author {
+      person_id: before.accounts.get(tx.user_id),
+      is_organizer: tx.role >= Role.organizer.rank(),
+    }
 
-    kept_people = tx.keeps_rule(
-      "only organizers keep the people and their sign-ins",
-      is_organizer
-        or (people.all_changes(before.people, (_, _, _) => false)
-          and accounts.all_changes(before.accounts, (_, _, _) => false)),
+    kept_book = tx.keeps_rule(
+      "only organizers keep the people, sign-ins, skills and sessions",
+      author.is_organizer
+        or (people.all_changes(
+          before.people,
+          (id, was, now) => author.marks_self_away(id, was, now),
+        )
+          and accounts.all_changes(before.accounts, (_, _, _) => false)
+          and skills.all_changes(before.skills, (_, _, _) => false)
+          and sessions.all_changes(before.sessions, (_, _, _) => false)
+          and time_zone == before.time_zone),
     )
-    proved require kept_people
+    proved require kept_book
 
     kept_accounts = tx.keeps_rule(
       "a sign-in stays with its person",
       accounts.all_changes(before.accounts, (_, was, now) => was is none or now is none),
     )
     proved require kept_accounts
+
+    // Training's own `where` keeps the steps in order, at separate sessions.
+    kept_history = tx.keeps_rule(
+      "steps are added one at a time, and only the latest is taken back",
+      trainings.all_changes(before.trainings, (key, was, now) => {
+        is_erased = now is none and author.is_organizer and not people.has(key.0)
+        is_erased or author.keeps_history(steps_in(was), steps_in(now))
+      }),
+    )
+    proved require kept_history
+
+    kept_apart = tx.keeps_rule(
+      "nobody records a step for themselves",
+      trainings.all_changes(before.trainings, (key, was, now) => {
+        added_step(was, now) is none or author.person_id != key.0
+      }),
+    )
+    proved require kept_apart
+
+    kept_menders = tx.keeps_rule(
+      "only someone qualified in the skill records a step, in their own name",
+      trainings.all_changes(before.trainings, (key, was, now) => {
+        step = added_step(was, now) else return true
+        author.person_id == step.mender_id
+          and before.trainings.get((step.mender_id, key.1)) is some(own)
+          and own.could_teach_at(step.session)
+      }),
+    )
+    proved require kept_menders
+
+    kept_dates = tx.keeps_rule(
+      "a step belongs to a session whose day has come",
+      trainings.all_changes(before.trainings, (_, was, now) => {
+        step = added_step(was, now) else return true
+        sessions.has(step.session) and step.session <= before.today(tx.now)
+      }),
+    )
+    proved require kept_dates
+
+    kept_teachers = tx.keeps_rule(
+      "someone whose name is on a step stays qualified",
+      trainings.all_changes(before.trainings, (key, was, now) => {
+        was?.is_qualified() != true or now?.is_qualified() == true or not before.has_taught(key)
+      }),
+    )
+    proved require kept_teachers
+
+    kept_sessions = tx.keeps_rule(
+      "a session that has steps stays in the book",
+      sessions.all_changes(
+        before.sessions,
+        (day, _, now) => now is not none or not after.has_steps_at(day),
+      ),
+    )
+    proved require kept_sessions
+
+    kept_vouching = tx.keeps_rule(
+      "only an organizer vouches: never for a learner, and for themselves only as the first mender",
+      trainings.all_changes(before.trainings, (key, was, now) => {
+        if voucher_in(now) is none or voucher_in(now) == voucher_in(was) { return true }
+        was is none
+          and author.is_organizer
+          and voucher_in(now) == author.person_id
+          and (author.person_id != key.0 or not before.has_mender_for(key.1))
+      }),
+    )
+    proved require kept_vouching
+
+    kept_choices = tx.keeps_rule(
+      "only a person or an organizer chooses that person's skills",
+      trainings.all_changes(before.trainings, (key, was, now) => {
+        author.speaks_for(key.0)
+          or (was?.since == now?.since and was?.is_put_aside == now?.is_put_aside)
+      }),
+    )
+    proved require kept_choices
   }
+}
+
+// Whoever is making a change. A job has no person.
+data Author { person_id: Text?, is_organizer: Bool }
+
+fn Author.speaks_for(self, person_id: Str) -> Bool { @is_organizer or @person_id == person_id }
+
+fn Author.marks_self_away(self, id: Str, was: Person?, now: Person?) -> Bool {
+  @person_id == id and was?.name == now?.name
+}
+
+fn Author.keeps_history(self, was: [Step], now: [Step]) -> Bool {
+  if now.size == was.size + 1 { return now[..was.size] == was }
+  if now.size + 1 != was.size { return now == was }
+  was[..now.size] == now and @speaks_for(was[now.size].mender_id)
+}
+
+fn steps_in(row: Training?) -> List<Step> { row?.steps else [] }
+
+fn voucher_in(row: Training?) -> Text? { (try row).vouched_by }
+
+fn added_step(was: Training?, now: Training?) -> Step? {
+  steps = steps_in(now)
+  if steps.size > steps_in(was).size { steps.last() } else { none }
 }

@@ -22,6 +22,7 @@ pub fn add_first_organizer() {
     database,
     Role.organizer.rank(),
     (draft, organizer) => {
+      if draft.tx.role < Role.organizer.rank() { panic("this change is made as the organizer") }
       person_id = draft.tx.new_id()
       draft.state.people.insert(person_id, Person { name: "Organizer" })
       draft.state.accounts.insert(organizer.id, person_id)

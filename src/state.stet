@@ -2,10 +2,14 @@
 // the reply is sent. rules.stet says which changes are allowed.
 part rules
 
+import time { Date, TimeOfDay }
+import tzdata
+import unicode
 import server/members
 import server/saved_state
 import server/store
 import ./roles { Role }
+import ./training { Step, Training }
 
 // A form shows the message that follows each `where`.
 pub type Name = Text
@@ -20,14 +24,74 @@ pub AccountIndexes is store.Indexes<Text, Text> {
   fn add_keys(edit self, _account_id: Text, person_id: Text) { @person.add_unique(person_id) }
 }
 
+pub type Blurb = Text where it.char_count() <= 200, "Keep this to 200 characters."
+
+pub data Skill { name: Name, description: Blurb = "" }
+
+pub data SkillIndexes { name: store.Index<Text> }
+
+pub SkillIndexes is store.Indexes<Text, Skill> {
+  fn add_keys(edit self, _id: Text, skill: Skill) { @name.add_unique(unicode.name_key(skill.name)) }
+}
+
+pub data Session { starts: TimeOfDay, place: Blurb = "" }
+
+// A person's id, and then a skill's.
+pub type TrainingKey = (Text, Text)
+
+pub data TrainingIndexes {
+  skill: store.Index<Text>,
+  qualified_in: store.Index<Text>,
+  session: store.Index<Date>,
+  taught_by: store.Index<TrainingKey>,
+}
+
+pub TrainingIndexes is store.Indexes<TrainingKey, Training> {
+  fn add_keys(edit self, key: TrainingKey, row: Training) {
+    (_, skill_id) = key
+    @skill.add(skill_id)
+    if row.is_qualified() { @qualified_in.add(skill_id) }
+    for step in row.steps {
+      @session.add(step.session)
+      @taught_by.add((step.mender_id, skill_id))
+    }
+  }
+}
+
 pub type State {
   pub people: store.Table<Text, Person> = store.Table(),  // by id
 
   // The id of each account's person, by the account's id.
   pub accounts: store.Table<Text, Text, store.InMemory, AccountIndexes> = store.Table(),
+
+  pub skills: store.Table<Text, Skill, store.InMemory, SkillIndexes> = store.Table(),  // by id
+  pub trainings: store.Table<TrainingKey, Training, store.InMemory, TrainingIndexes> =
+    store.Table(),
+
+  // By day, so that one afternoon can't be entered three times to hurry a learner through.
+  pub sessions: store.Table<Date, Session> = store.Table(),
+
+  pub time_zone: Text = "UTC",  // The café's, which says when a session's day has come.
 }
 
 pub State is store.Tables
+
+pub fn State.today(self, now: Moment) -> Date {
+  tzdata.load(@time_zone)?.to_local(now).date else time.date(now)
+}
+
+// Whether this person's name is on anyone's step in this skill.
+pub fn State.has_taught(self, key: TrainingKey) -> Bool {
+  @trainings.count_by(it => it.taught_by, key) > 0
+}
+
+pub fn State.has_steps_at(self, session: Date) -> Bool {
+  @trainings.count_by(it => it.session, session) > 0
+}
+
+pub fn State.has_mender_for(self, skill_id: Str) -> Bool {
+  @trainings.count_by(it => it.qualified_in, skill_id) > 0
+}
 
 pub fn State.account_of(self, person_id: Str) -> Text? {
   (account_id, _) = try @accounts.find(it => it.person, person_id)

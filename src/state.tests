@@ -1,32 +1,63 @@
 // These tests break each rule in rules.stet on purpose. The mutations never do, so nothing else
 // would notice if a rule were weakened or removed.
 
-// Olive is the organizer. Each person's account has the same id as they do.
+import ./training { march, taught_on, vouched }
+
+// It's March 5, and there are sessions on the 1st to the 6th. Olive is the organizer. Meg darns,
+// and Zed does zippers. Lia has watched Meg darn on the 1st, and Nia finished darning on the 4th.
+// Each person's account has the same id as they do.
 fn sample_book() -> State {
   var book = State {}
-  for id in ["olive", "meg", "zed", "lia"] {
+  for id in ["olive", "meg", "zed", "lia", "nia"] {
     book.people.insert(id, Person { name: "Someone" })
     book.accounts.insert(id, id)
   }
 
+  for day in 1..=6 {
+    book.sessions.insert(march(day), Session { starts: time.time_of_day(Moment.epoch()) })
+  }
+
+  book.trainings.insert(("meg", "darning"), vouched())
+  book.trainings.insert(("zed", "zippers"), vouched())
+  book.trainings.insert(("lia", "darning"), taught_on([1]))
+  book.trainings.insert(("nia", "darning"), taught_on([1, 2, 4]))
   book
+}
+
+// Replaces someone's steps in darning, each of which is given as its day and its mender.
+fn set_steps(edit book: State, person_id: Str, given: [(Int, Str)]) {
+  steps = given.map(((day, mender_id)) => Step { session: march(day), mender_id })
+  book.trainings.put((person_id, "darning"), Training { since: march(1), steps })
+}
+
+// The rule that `user_id` would break by saying that `mender_id` saw Lia help on this day.
+fn broken_by_step(user_id: Str, mender_id: Str, day: Int) -> Text {
+  broken_by(user_id, book => set_steps(edit book, "lia", [(1, "meg"), (day, mender_id)]))
 }
 
 // Returns the name of the rule that `user_id` would break by this edit, or "" if there's none.
 fn broken_by(user_id: Str, make_edit: fn(edit State)) -> Text {
   before = sample_book()
   role: Role = if user_id == "olive" { :organizer } else { :member }
-  var after = copy before, tx = saved_state.fake_tx(user_id, Moment.epoch(), role.rank())
+  var after = copy before, tx = saved_state.fake_tx(user_id, march(5).start_of_day(), role.rank())
   make_edit(edit after)
   saved_state.run_rules(before, after, edit tx)
   if tx.broken_rule is some(rule) { "{rule.text()}" } else { "" }
 }
 
-test "only organizers keep the people and their sign-ins" {
-  rule = "only organizers keep the people and their sign-ins"
+test "only organizers keep the people, sign-ins, skills and sessions" {
+  rule = "only organizers keep the people, sign-ins, skills and sessions"
   expect broken_by("olive", book => book.people.put("new", Person { name: "New" })) == ""
   expect broken_by("meg", book => book.people.put("new", Person { name: "New" })) == rule
   expect broken_by("meg", book => book.accounts.remove("lia")) == rule
+  expect broken_by("meg", book => book.skills.put("hems", Skill { name: "Hems" })) == rule
+  expect broken_by("meg", book => book.sessions.remove(march(6))) == rule
+  expect broken_by("meg", book => { book.time_zone = "Asia/Tokyo" }) == rule
+
+  away = Person { name: "Someone", is_away: true }
+  expect broken_by("meg", book => book.people.put("meg", away)) == ""
+  expect broken_by("meg", book => book.people.put("zed", away)) == rule
+  expect broken_by("meg", book => book.people.put("meg", Person { name: "Zed" })) == rule
 }
 
 test "a sign-in stays with its person" {
@@ -37,4 +68,75 @@ test "a sign-in stays with its person" {
   })
 
   expect broken == "a sign-in stays with its person"
+}
+
+test "steps are added one at a time, and only the latest is taken back" {
+  rule = "steps are added one at a time, and only the latest is taken back"
+  expect broken_by("meg", book => set_steps(edit book, "lia", [(1, "meg"), (2, "meg"), (3, "meg")]))
+    == rule
+  expect broken_by("meg", book => set_steps(edit book, "lia", [(2, "meg")])) == rule
+  expect broken_by("meg", book => set_steps(edit book, "lia", [(2, "meg"), (3, "meg")])) == rule
+  expect broken_by("meg", book => set_steps(edit book, "nia", [(1, "meg"), (4, "meg")])) == rule
+  expect broken_by("olive", book => book.trainings.remove(("nia", "darning"))) == rule
+
+  expect broken_by(each("meg", "olive"), book => set_steps(edit book, "lia", [])) == ""
+  expect broken_by(each("nia", "lia"), book => set_steps(edit book, "lia", [])) == rule
+}
+
+test "nobody records a step for themselves" {
+  expect broken_by_step("lia", each("lia", "meg"), 2) == "nobody records a step for themselves"
+}
+
+test "only someone qualified in the skill records a step, in their own name" {
+  rule = "only someone qualified in the skill records a step, in their own name"
+  expect broken_by_step("meg", "meg", 2) == "" and broken_by_step("nia", "nia", 4) == ""
+  for unqualified in ["olive", "zed"] { expect broken_by_step(unqualified, unqualified, 2) == rule }
+  expect broken_by_step("olive", "meg", 2) == rule
+  expect broken_by_step("nia", "nia", 3) == rule  // She was still learning then.
+}
+
+test "a step belongs to a session whose day has come" {
+  rule = "a step belongs to a session whose day has come"
+  expect broken_by_step("meg", "meg", 5) == "" and broken_by_step("meg", "meg", 6) == rule
+
+  no_session = Step { session: Date { year: 2027, month: 2, day: 1 }, mender_id: "meg" }
+  watched = Training { since: march(1), steps: [no_session] }
+  expect broken_by("meg", book => book.trainings.put(("zed", "darning"), watched)) == rule
+}
+
+test "someone whose name is on a step stays qualified" {
+  expect broken_by("olive", book => book.trainings.remove(("zed", "zippers"))) == ""
+  expect broken_by("olive", book => book.trainings.remove(("meg", "darning")))
+    == "someone whose name is on a step stays qualified"
+}
+
+test "a session that has steps stays in the book" {
+  expect broken_by("olive", book => book.sessions.remove(march(3))) == ""
+  expect broken_by("olive", book => book.sessions.remove(march(2)))
+    == "a session that has steps stays in the book"
+}
+
+test "vouching is no way around the steps" {
+  rule =
+    "only an organizer vouches: never for a learner, and for themselves only as the first mender"
+  expect broken_by("olive", book => book.trainings.put(("zed", "darning"), vouched())) == ""
+  expect broken_by("olive", book => book.trainings.put(("olive", "hems"), vouched())) == ""
+  expect broken_by(
+    "olive",
+    book => book.trainings.put((each("lia", "olive"), "darning"), vouched()),
+  ) == rule
+
+  by_meg = Training { since: march(1), vouched_by: "meg" }
+  expect broken_by(each("meg", "olive"), book => book.trainings.put(("zed", "darning"), by_meg))
+    == rule
+}
+
+test "only a person or an organizer chooses that person's skills" {
+  rule = "only a person or an organizer chooses that person's skills"
+  aside = Training { ..taught_on([1]), is_put_aside: true }
+  expect broken_by(each("lia", "olive"), book => book.trainings.put(("lia", "darning"), aside))
+    == ""
+  expect broken_by("meg", book => book.trainings.put(("lia", "darning"), aside)) == rule
+  expect broken_by("meg", book => book.trainings.put(("lia", "hems"), taught_on([]))) == rule
+  expect broken_by("meg", book => book.trainings.remove(("zed", "zippers"))) == rule
 }
