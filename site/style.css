@@ -13,6 +13,19 @@
 .brand { font-family: var(--font-heading); font-size: 1.15rem }
 .shell > header { border-bottom: 2px dashed var(--border) }
 .short-form { max-width: 26rem }
+.form-dialog { width: 32rem }
+.form-dialog > h2 { margin-bottom: 1rem }
+.pair { display: grid; gap: 1rem; grid-template-columns: repeat(auto-fit, minmax(11rem, 1fr)) }
+
+.with-aside { display: flex; flex-wrap: wrap; gap: 2rem; align-items: start }
+.with-aside > * { flex: 999 1 26rem; min-width: 0 }
+.with-aside > aside { flex: 1 1 20rem }
+
+.person { display: inline-flex; gap: .5em; align-items: center; color: inherit; font-weight: 600; text-decoration: none }
+a.person:hover .name { text-decoration: underline }
+.name { overflow-wrap: anywhere }
+.note { font-style: italic; white-space: pre-line; overflow-wrap: anywhere }
+.contact p { display: flex; gap: .5rem; align-items: center; overflow-wrap: anywhere }
 
 .doorstep { max-width: 28rem; padding-top: 10vh }
 .doorstep .brand { display: flex; gap: .5rem; align-items: center; justify-content: center; font-size: 1.5rem; text-decoration: none }

@@ -1,9 +1,10 @@
 // Who may see and do what. Queries and mutations get their rows from these functions, and don't
 // test the user themselves. An export that's only for organizers takes `Staff`.
 import calls
-import server/backend { User }
+import server/backend { Staff, User }
+import server/private_rows
 import ./roles
-import ./state { Person, State }
+import ./state { Contact, Person, State }
 
 pub type Standing = learner | organizer
 
@@ -16,6 +17,13 @@ pub fn viewer_for(db: State, user: User) -> Viewer {
     person_id,
     standing: if roles.with_rank(user.role) is :organizer { :organizer } else { :learner },
   }
+}
+
+pub fn staff_viewer(db: State, staff: Staff) -> Viewer { viewer_for(db, User.of_staff(staff)) }
+
+// People make their own choices, and an organizer can make them on anyone's behalf.
+pub fn Viewer.speaks_for(self, person_id: Str) -> Bool {
+  @standing is :organizer or @person_id == person_id
 }
 
 fn Viewer.may_see(self, person_id: Str) -> Bool {
@@ -40,4 +48,21 @@ pub fn person(db: State, viewer: Viewer, id: Str) -> Person {
 pub fn everyone(db: State, viewer: Viewer) -> Map<Text, Person> {
   viewer.check_sees_everyone()
   db.people.all().to_map()
+}
+
+pub fn person_to_change(db: State, viewer: Viewer, id: Str) -> Person {
+  found = person(db, viewer, id)
+  if not viewer.speaks_for(id) {
+    fail calls.forbidden("Only {found.name} or an organizer can do that.")
+  }
+
+  found
+}
+
+pub fn contact(db: State, viewer: Viewer, person_id: Str) -> Contact {
+  claim succeeds == (viewer.standing is :organizer)
+
+  if viewer.standing is not :organizer { fail calls.forbidden("Only organizers can see that.") }
+  stored = db.contacts.get(person_id) else return Contact {}
+  stored.read(private_rows.read_as(person_id)) else Contact {}
 }

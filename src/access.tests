@@ -1,7 +1,10 @@
+import calls { Edit }
 import server/access_test { Customer }
-import server/scenarios
+import server/scenarios { anonymous }
+import server/two_worlds
 import ./cafe { member, organizer }
 import ./main { play }
+import ./people { Details }
 import ./sign_ins
 
 // This fails if a learner can see or change what's another's, or use what's only for organizers. It
@@ -9,6 +12,24 @@ import ./sign_ins
 test "each route keeps learners apart" with scenarios {
   set_time_limit(5m)
   access_test.run(play, set_up_users, [:shared("/_calls/reset/*")])
+}
+
+// This plays a scene twice, changing only the secret, and fails if any route then sends an outsider
+// something different.
+test "only organizers can tell what's in someone's contact details and note" with scenarios {
+  set_time_limit(5m)
+  two_worlds.run(play, worlds => {
+    olive = organizer()
+    (lia, blank) = (member(olive, "Lia"), Details { name: "Lia" })
+    one = Details { name: "Lia", email: "one@example.com", phone: "111", note: "Keen" }
+    other = Details { name: "Lia", email: "two@example.com", phone: "222", note: "Shy" }
+    _ = worlds.secretly_either(
+      owner: olive.client,
+      outsiders: [lia.client, anonymous()],
+      () => olive.client.post_call(Server.people.update(lia.id, Edit.of(blank, one))),
+      () => olive.client.post_call(Server.people.update(lia.id, Edit.of(blank, other))),
+    )
+  })
 }
 
 // This is called for each of two learners, on one server.
@@ -22,7 +43,9 @@ fn set_up_users(name: Str) -> Customer {
   Customer {
     people: [learner.client],
     staff: [olive.client],
-    staff_only: ["/_calls/people/*", "/_calls/sign_ins/*"],
+    staff_only: [
+      "/_calls/people/add", "/_calls/people/list", "/_calls/people/update", "/_calls/sign_ins/*",
+    ],
     refused: [(signed_out.client, "/_calls/account/me")],
     leavers: [
       (leaver.client, olive.client.new_call(Server.sign_ins.set_disabled(leaver.id, true))),

@@ -21,7 +21,9 @@ pub fn signed_in(name: Str) -> Actor {
 pub fn organizer() -> Actor { signed_in("olive") }
 
 // Notes a visitor, and returns their id.
-pub fn Actor.note(self, name: Str) -> Text { @client.send(Server.people.add(name)) }
+pub fn Actor.note(self, name: Str) -> Text {
+  @client.send(Server.people.add(people.Details { name }))
+}
 
 // Notes a visitor, and gives them a sign-in.
 pub fn member(olive: Actor, name: Str) -> Actor {

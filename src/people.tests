@@ -1,12 +1,58 @@
 import test_tabs { css }
 import server/scenarios
-import ./cafe { organizer }
+import ./cafe { member, organizer }
 import ./main { play }
 
-test "the list has everyone, by name" with scenarios, test_tabs {
+test "an organizer notes a visitor, and corrects the details" with scenarios, test_tabs {
+  play(() => {
+    tab = organizer().client.open_tab("/people")
+    tab.click("Note a visitor")
+    tab.type("Name", " Ann Lee ")
+    tab.type("Email", "ann@example.com")
+    tab.type("Phone", "5".repeat(41))
+    tab.type("Private note", "Brought a moth-eaten scarf")
+    tab.click("Add to the book")
+    expect tab.is_visible("Keep the number to 40 characters.")
+    tab.type("Phone", "555 0101")
+    tab.click("Add to the book")
+    expect tab.texts(css(".contact p"))
+      == ["ann@example.com", "555 0101", "Brought a moth-eaten scarf"]
+
+    tab.click("Edit details")
+    expect tab.value("Name") == "Ann Lee"
+    tab.type("Name", "Anne Lee")
+    tab.type("Email", "")
+    tab.click("Save")
+    expect tab.texts(css(".contact p")) == ["555 0101", "Brought a moth-eaten scarf"]
+    tab.click("People")
+    expect tab.texts(css("tbody .name")) == ["Anne Lee", "Organizer"]
+  })
+}
+
+test "an edit from a screen that's out of date doesn't undo a newer one" with scenarios {
   play(() => {
     olive = organizer()
-    for name in ["Zoe", "Ann"] { _ = olive.note(name) }
-    expect olive.client.open_tab("/people").texts(css("tbody tr")) == ["Ann", "Organizer", "Zoe"]
+    (ann, seen) = (olive.note("Ann"), Details { name: "Ann" })
+    _ = olive.client.send(Server.people.update(ann, Edit.of(seen, Details { ..seen, phone: "1" })))
+    late = Server.people.update(ann, Edit.of(seen, Details { ..seen, phone: "2" }))
+    expect olive.client.send(late) fails e and e.code == "changed_elsewhere"
+  })
+}
+
+test "a learner sees only their own page, without the note, and marks only themselves away"
+    with scenarios, test_tabs {
+  play(() => {
+    olive = organizer()
+    (ann, bo) = (member(olive, "Ann"), olive.note("Bo"))
+    expect ann.client.send(Server.people.profile(ann.id)).details is none
+    expect ann.client.send(Server.people.profile(bo)) fails e and e.kind is :not_found
+    expect ann.client.send(Server.people.set_away(bo, true)) fails e and e.kind is :not_found
+    expect ann.client.open_tab("/people").is_visible("Only menders and organizers can see that.")
+
+    tab = ann.client.open_tab("/people/{ann.id}")
+    tab.click("Mark as away")
+    expect olive.client.send(Server.people.profile(ann.id)).is_away
+    tab.click("Mark as back")
+    expect not olive.client.send(Server.people.profile(ann.id)).is_away
   })
 }

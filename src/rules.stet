@@ -9,7 +9,7 @@ pub State is saved_state.Stored {
 
   fn rules(before: State, after: State, edit tx: saved_state.Tx) {
     // A new table won't compile until it's listed here.
-    State { people, accounts, skills, trainings, sessions, time_zone } = after
+    State { people, contacts, accounts, skills, trainings, sessions, time_zone } = after
     author = Author {
       person_id: before.accounts.get(tx.user_id),
       is_organizer: tx.role >= Role.organizer.rank(),
@@ -22,6 +22,7 @@ pub State is saved_state.Stored {
           before.people,
           (id, was, now) => author.marks_self_away(id, was, now),
         )
+          and contacts.all_changes(before.contacts, (_, _, _) => false)
           and accounts.all_changes(before.accounts, (_, _, _) => false)
           and skills.all_changes(before.skills, (_, _, _) => false)
           and sessions.all_changes(before.sessions, (_, _, _) => false)

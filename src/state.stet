@@ -2,10 +2,12 @@
 // the reply is sent. rules.stet says which changes are allowed.
 part rules
 
+import email { Email }
 import time { Date, TimeOfDay }
 import tzdata
 import unicode
 import server/members
+import server/private_rows { Private }
 import server/saved_state
 import server/store
 import ./roles { Role }
@@ -15,8 +17,18 @@ import ./training { Step, Training }
 pub type Name = Text
   where not it.is_blank() and it.char_count() <= 60, "Enter a name of up to 60 characters."
 
+pub fn tidied(name: Name) -> Name { Name.of(Text(unicode.trim(name))) else name }
+
 // Anyone who has a page in the book. Most visitors have no account.
 pub data Person { name: Name, is_away: Bool = false }
+
+pub type EmailText = Text
+  where it.is_empty() or Email.read(it) is not none, "Enter an address such as ann@example.com."
+
+pub type Phone = Text where it.char_count() <= 40, "Keep the number to 40 characters."
+pub type PrivateNote = Text where it.char_count() <= 1_000, "Keep the note to 1,000 characters."
+
+pub data Contact { email: EmailText = "", phone: Phone = "", note: PrivateNote = "" }
 
 pub data AccountIndexes { person: store.Index<Text> }
 
@@ -59,7 +71,8 @@ pub TrainingIndexes is store.Indexes<TrainingKey, Training> {
 }
 
 pub type State {
-  pub people: store.Table<Text, Person> = store.Table(),  // by id
+  pub people: store.Table<Text, Person> = store.Table(),              // by id
+  pub contacts: store.Table<Text, Private<Contact>> = store.Table(),  // by person id
 
   // The id of each account's person, by the account's id.
   pub accounts: store.Table<Text, Text, store.InMemory, AccountIndexes> = store.Table(),

@@ -50,6 +50,7 @@ test "only organizers keep the people, sign-ins, skills and sessions" {
   expect broken_by("olive", book => book.people.put("new", Person { name: "New" })) == ""
   expect broken_by("meg", book => book.people.put("new", Person { name: "New" })) == rule
   expect broken_by("meg", book => book.accounts.remove("lia")) == rule
+  expect broken_by("meg", book => book.contacts.put("meg", Private("meg", Contact {}))) == rule
   expect broken_by("meg", book => book.skills.put("hems", Skill { name: "Hems" })) == rule
   expect broken_by("meg", book => book.sessions.remove(march(6))) == rule
   expect broken_by("meg", book => { book.time_zone = "Asia/Tokyo" }) == rule

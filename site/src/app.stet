@@ -6,6 +6,7 @@ import ./account_screen
 import ./home_screen
 import ./layout { Doorstep }
 import ./people_screen
+import ./person_screen
 import ./reset_screens
 import ./sign_in { SignInForm }
 

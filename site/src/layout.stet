@@ -56,6 +56,7 @@ view AccountMenu(me: account.Me) {
       <Avatar name={me.name}/>
       <span class="wide-only">{me.name}</span>
     }
+    <menus.MenuLink href="/people/{me.id}">"Your page"</menus.MenuLink>
     <menus.MenuLink href="/account">"Your password"</menus.MenuLink>
     <menus.MenuItem on.click={Server.sign_out("/")}>"Sign out"</menus.MenuItem>
   </menus.Menu>
@@ -68,7 +69,3 @@ view NavLink(section: Str, children: view()) {
     children()
   </a>
 }
-
-// An input and its label. If what's typed is refused, Stet puts the reason after the label, inside
-// the div.
-pub view Field(label: Str, ...input) {<div><label>{label} <input .../></label></div>}

@@ -1,0 +1,25 @@
+// Small views that several screens use.
+import avatar { Avatar }
+import widgets/dialog
+
+// An input and its label. If what's typed is refused, Stet puts the reason after the label, inside
+// the div.
+pub view Field(label: Str, ...input) {<div><label>{label} <input .../></label></div>}
+
+pub view FormDialog(title: Str, on.close, children: view()) {
+  <dialog.Dialog aria-label={title} class="form-dialog" on.close={on.close()}>
+    <h2>{title}</h2>
+    children()
+  </dialog.Dialog>
+}
+
+pub view FormButtons(submit: Str, on.cancel) {
+  <footer>
+    <button type="button" on.click={on.cancel()}>"Cancel"</button>
+    <button class="primary">{submit}</button>
+  </footer>
+}
+
+pub view PersonLink(id: Str, name: Str) {
+  <a class="person" href="/people/{id}"><Avatar name={name}/><span class="name">{name}</span></a>
+}

@@ -1,0 +1,54 @@
+// The organizer's forms for noting a visitor, and for correcting what was noted.
+import editing { Draft }
+import router
+import ../../src/people { Details }
+import ./parts { Field, FormButtons, FormDialog }
+
+pub view NewPersonDialog(on.close) {
+  var draft = Draft<Details>.blank()
+
+  <FormDialog title="Who came by?" on.close={on.close()}>
+    <form
+      edits={edit @draft}
+      key={1}
+      on.submit={
+        id = await Server.people.add(form)
+        router.push("/people/{id}")
+      }
+    >
+      <Field label="Name" value={edit @draft.name} required autofocus autocomplete="off"/>
+      <ContactFields details={edit @draft}/>
+      <FormButtons submit="Add to the book" on.cancel={on.close()}/>
+    </form>
+  </FormDialog>
+}
+
+pub view EditPersonDialog(id: Str, details: Details, on.close) {
+  var draft = Draft.of(details)
+
+  <FormDialog title="Their details" on.close={on.close()}>
+    <form
+      edits={edit @draft}
+      key={id}
+      on.submit={
+        await Server.people.update(id, form)
+        on.close()
+      }
+    >
+      <Field label="Name" value={edit @draft.name} required autocomplete="off"/>
+      <ContactFields details={edit @draft}/>
+      <FormButtons submit="Save" on.cancel={on.close()}/>
+    </form>
+  </FormDialog>
+}
+
+view ContactFields(edit details: Draft<Details>) {
+  <div class="pair">
+    <Field label="Email" type="email" value={edit @details.email} autocomplete="off"/>
+    <Field label="Phone" type="tel" value={edit @details.phone} autocomplete="off"/>
+  </div>
+  <div><label>"Private note" <textarea value={edit @details.note}></textarea></label></div>
+  <small class="muted">
+    "Only organizers see the email address, the phone number and the note."
+  </small>
+}

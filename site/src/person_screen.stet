@@ -1,0 +1,60 @@
+// One person's page in the book.
+import avatar { Avatar }
+import icons { Icon }
+import ../../src/people { Details, Profile }
+import ./layout { Shell }
+import ./person_forms { EditPersonDialog }
+
+view PersonScreen(id: Text) at "/people/{id}" in Shell {
+  live profile = await Server.people.profile(id)
+
+  <title>{@profile.name}</title>
+  <header>
+    <h1 class="person"><Avatar name={@profile.name}/><span class="name">{@profile.name}</span></h1>
+    if @profile.may_change and not @profile.is_away {
+      <button on.click={await Server.people.set_away(id, true)}>"Mark as away"</button>
+    }
+  </header>
+  if @profile.is_away { <AwayNotice profile={@profile}/> }
+  <div class="with-aside">
+    if @profile.details is some(details) {
+      <aside class="stack">
+        <ContactCard id={id} details={details}/>
+      </aside>
+    }
+  </div>
+}
+
+pub view AwayNotice(profile: Profile) {
+  <div class="alert warning row">
+    <p>"{profile.name} is away, so isn't counted as a mender or invited to sessions."</p>
+    if profile.may_change {
+      <button class="small end" on.click={await Server.people.set_away(profile.id, false)}>
+        "Mark as back"
+      </button>
+    }
+  </div>
+}
+
+view ContactCard(id: Str, details: Details) {
+  var is_editing = false
+
+  <div class="card stack contact">
+    <div class="row">
+      <h2>"Contact"</h2>
+      <button class="small end" on.click={@is_editing = true}>"Edit details"</button>
+    </div>
+    if not details.email.is_empty() {
+      <p><Icon name={icons.mail}/><a href="mailto:{details.email}">{details.email}</a></p>
+    }
+    if not details.phone.is_blank() { <p><Icon name={icons.phone}/>{details.phone}</p> }
+    if details.email.is_empty() and details.phone.is_blank() {
+      <p class="muted">"No email address or phone number yet."</p>
+    }
+    if not details.note.is_blank() { <p class="note">{details.note}</p> }
+    <small class="muted"><Icon name={icons.lock}/>" Only organizers see this."</small>
+  </div>
+  if @is_editing {
+    <EditPersonDialog id={id} details={details} on.close={@is_editing = false}/>
+  }
+}
