@@ -1,5 +1,6 @@
+import test_tabs
 import server/scenarios { anonymous, checkpoint }
-import ./cafe { mailed_code, member, organizer }
+import ./cafe { mailed_code, member, organizer, signed_in }
 import ./main { play }
 import ./people
 import ./reset
@@ -47,5 +48,32 @@ test "a link that's withdrawn stops working" with scenarios {
     olive.client.send(Server.sign_ins.withdraw(bo))
     expect anonymous().send(Server.reset.set_password(code, "a-password")) fails _
     expect olive.client.send(Server.sign_ins.of_person(bo)) is none
+  })
+}
+
+test "from a person's page, an organizer gives a sign-in, promotes it and turns it off"
+    with scenarios, test_tabs {
+  play(() => {
+    (olive, since) = (organizer(), checkpoint())
+    tab = olive.client.open_tab("/people/{olive.note("Ann")}")
+    tab.type("Address to sign in with", "ann@example.com")
+    tab.click("Email them a sign-in link")
+    expect tab.is_visible("A link has gone to ann@example.com, and hasn't been used yet.")
+    anonymous().send(Server.reset.set_password(mailed_code("ann", since), "a-password"))
+    ann = signed_in("ann")
+
+    tab.reload()
+    tab.click("Make organizer")
+    tab.click("Yes, make organizer")
+    expect ann.client.send(Server.people.list()).size == 2
+    tab.click("Remove as organizer")
+    expect tab.is_visible("Signs in with ann@example.com.")
+
+    tab.click("Turn off sign-in")
+    tab.click("Turn it off")
+    expect ann.client.send(Server.people.list()) fails e and e.kind is :signed_out
+    expect tab.is_visible("Mark as back")
+    tab.click("Turn sign-in back on")
+    expect signed_in("ann").id == ann.id
   })
 }

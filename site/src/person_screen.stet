@@ -4,6 +4,7 @@ import icons { Icon }
 import ../../src/people { Details, Profile }
 import ./layout { Shell }
 import ./person_forms { EditPersonDialog }
+import ./sign_in_card { SignInCard }
 
 view PersonScreen(id: Text) at "/people/{id}" in Shell {
   live profile = await Server.people.profile(id)
@@ -20,6 +21,7 @@ view PersonScreen(id: Text) at "/people/{id}" in Shell {
     if @profile.details is some(details) {
       <aside class="stack">
         <ContactCard id={id} details={details}/>
+        <SignInCard id={id} details={details}/>
       </aside>
     }
   </div>
