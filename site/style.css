@@ -27,6 +27,9 @@ a.person:hover .name { text-decoration: underline }
 .note { font-style: italic; white-space: pre-line; overflow-wrap: anywhere }
 .contact p { display: flex; gap: .5rem; align-items: center; overflow-wrap: anywhere }
 
+.day-tile { display: grid; flex: none; place-content: center; width: 3.25rem; height: 3.25rem; border-radius: var(--radius); background: var(--primary); color: var(--primary-foreground); outline: 1.5px dashed; outline-offset: -5px; font-size: .7rem; line-height: 1.1; text-align: center; text-transform: uppercase }
+.day-tile b { font-size: 1.15rem }
+
 .doorstep { max-width: 28rem; padding-top: 10vh }
 .doorstep .brand { display: flex; gap: .5rem; align-items: center; justify-content: center; font-size: 1.5rem; text-decoration: none }
 

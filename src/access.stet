@@ -1,10 +1,11 @@
 // Who may see and do what. Queries and mutations get their rows from these functions, and don't
 // test the user themselves. An export that's only for organizers takes `Staff`.
 import calls
+import time { Date }
 import server/backend { Staff, User }
 import server/private_rows
 import ./roles
-import ./state { Contact, Person, State }
+import ./state { Contact, Person, Session, State }
 
 pub type Standing = learner | organizer
 
@@ -30,7 +31,7 @@ fn Viewer.may_see(self, person_id: Str) -> Bool {
   @standing is not :learner or @person_id == person_id
 }
 
-fn Viewer.check_sees_everyone(self) {
+pub fn Viewer.check_sees_everyone(self) {
   if @standing is :learner {
     fail calls.forbidden("Only menders and organizers can see that.")
   }
@@ -65,4 +66,11 @@ pub fn contact(db: State, viewer: Viewer, person_id: Str) -> Contact {
   if viewer.standing is not :organizer { fail calls.forbidden("Only organizers can see that.") }
   stored = db.contacts.get(person_id) else return Contact {}
   stored.read(private_rows.read_as(person_id)) else Contact {}
+}
+
+// ## Sessions
+
+pub fn all_sessions(db: State, viewer: Viewer) -> Map<Date, Session> {
+  viewer.check_sees_everyone()
+  db.sessions.all().to_map()
 }

@@ -44,7 +44,8 @@ fn set_up_users(name: Str) -> Customer {
     people: [learner.client],
     staff: [olive.client],
     staff_only: [
-      "/_calls/people/add", "/_calls/people/list", "/_calls/people/update", "/_calls/sign_ins/*",
+      "/_calls/people/add", "/_calls/people/list", "/_calls/people/update", "/_calls/sessions/*",
+      "/_calls/sheet/*", "/_calls/sign_ins/*",
     ],
     refused: [(signed_out.client, "/_calls/account/me")],
     leavers: [

@@ -1,12 +1,18 @@
 // What the scenes share: the people at the café, and the things that they usually do.
 import test_tabs { BrowserTab }
+import time { Date, TimeOfDay }
 import server/scenarios {
   Checkpoint, TestClient, anonymous, as_user, becomes_true, checkpoint, last_as_reply,
 }
 import ./account
 import ./people
 import ./reset
+import ./sessions
 import ./sign_ins
+
+// Two days that have passed when a scene begins.
+pub const january = Date { year: 2027, month: 1, day: 9 }
+pub const february = Date { year: 2027, month: 2, day: 13 }
 
 // Someone who is signed in, with the id of their page in the book.
 pub data Actor { client: TestClient, id: Text }
@@ -23,6 +29,11 @@ pub fn organizer() -> Actor { signed_in("olive") }
 // Notes a visitor, and returns their id.
 pub fn Actor.note(self, name: Str) -> Text {
   @client.send(Server.people.add(people.Details { name }))
+}
+
+pub fn Actor.plan(self, day: Date) {
+  starts = TimeOfDay { hour: 10, minute: 30, second: 0, ms: 0 }
+  @client.send(Server.sessions.add(day, sessions.Arrangements { starts, place: "Reading room" }))
 }
 
 // Notes a visitor, and gives them a sign-in.

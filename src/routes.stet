@@ -5,6 +5,8 @@ import ./account
 import ./account_mail
 import ./people
 import ./reset
+import ./sessions
+import ./sheet
 import ./sign_ins
 import ./state { database }
 
@@ -20,6 +22,8 @@ pub fn add(edit router: backend.Router) {
   account.add_routes(edit router)
   people.add_routes(edit router)
   reset.add_routes(edit router)
+  sessions.add_routes(edit router)
+  sheet.add_routes(edit router)
   sign_ins.add_routes(edit router)
   backend.add_sign_out(edit router, database)
   router.background(() => account_mail.send_links(database))

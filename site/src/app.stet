@@ -8,6 +8,8 @@ import ./layout { Doorstep }
 import ./people_screen
 import ./person_screen
 import ./reset_screens
+import ./session_screen
+import ./sessions_screen
 import ./sign_in { SignInForm }
 
 // The page's settings, which an ordinary app leaves as they are.

@@ -42,6 +42,7 @@ pub view Shell(children: view()) in Layout {
       if @me.standing is not :learner {
         <nav>
           <NavLink section="people"><Icon name={icons.users}/>"People"</NavLink>
+          <NavLink section="sessions"><Icon name={icons.calendar_days}/>"Sessions"</NavLink>
         </nav>
       }
       <div class="row end"><AccountMenu me={@me}/></div>

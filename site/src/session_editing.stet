@@ -1,0 +1,47 @@
+// The organizer's buttons for changing a session or calling it off.
+import editing { Draft }
+import router
+import widgets/dialog
+import ../../src/sessions { SessionDay }
+import ./parts { Field, FormButtons, FormDialog }
+
+pub view SessionButtons(session: SessionDay) {
+  var is_editing = false
+
+  fn call_off() {
+    if await dialog.confirm(
+      "Call off this session?",
+      accept: "Call it off",
+      decline: "Keep it",
+      is_destructive: true,
+    ) {
+      await Server.sessions.cancel(session.day)
+      router.replace("/sessions")
+    }
+  }
+
+  <button on.click={@is_editing = true}>"Change time or place"</button>
+  <button class="ghost" on.click={await call_off()}>"Call off"</button>
+  if @is_editing {
+    <EditSessionDialog session={session} on.close={@is_editing = false}/>
+  }
+}
+
+view EditSessionDialog(session: SessionDay, on.close) {
+  var draft = Draft.of(session.arrangements)
+
+  <FormDialog title="Time and place" on.close={on.close()}>
+    <form
+      edits={edit @draft}
+      key={session.day}
+      on.submit={
+        await Server.sessions.update(session.day, form)
+        on.close()
+      }
+    >
+      <Field label="Starts at" type="time" value={edit @draft.starts} required/>
+      <Field label="Place" value={edit @draft.place}/>
+      <FormButtons submit="Save" on.cancel={on.close()}/>
+    </form>
+  </FormDialog>
+}

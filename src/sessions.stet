@@ -1,0 +1,82 @@
+// The days on which the café is open.
+import calls { Edit }
+import time { Date, TimeOfDay }
+import tzdata
+import server/backend { Now, Staff, User }
+import ./access
+import ./state { Blurb, Session, State }
+
+pub data Arrangements { starts: TimeOfDay, place: Blurb }
+pub type Timing = past | today | future
+
+pub data SessionDay { key day: Date, arrangements: Arrangements, timing: Timing }
+
+fn SessionDay.new(day: Date, saved: Session, today: Date) -> SessionDay {
+  SessionDay {
+    day,
+    arrangements: Arrangements { starts: saved.starts, place: saved.place },
+    timing: if day < today { :past } else if day == today { :today } else { :future },
+  }
+}
+
+pub fn find(db: State, day: Date, now: Moment) -> SessionDay {
+  saved = db.sessions.get(day) else fail calls.not_found("There's no session on that day.")
+  SessionDay(day, saved, db.today(now))
+}
+
+// The sessions are in order. `suggested_day` is a guess at the next one to add.
+pub data Calendar { sessions: List<SessionDay>, suggested_day: Date, time_zone: Text }
+
+export query calendar(user: User, db: State, now: Now) -> Calendar {
+  today = db.today(now)
+  sessions = access.all_sessions(db, access.viewer_for(db, user))
+    .map((day, saved) => SessionDay(day, saved, today))
+  suggested_day = if sessions.last() is some(latest) {
+    a_month_after(latest.day) else today
+  } else {
+    today
+  }
+
+  Calendar { sessions, suggested_day, time_zone: db.time_zone }
+}
+
+// A monthly café keeps to a day such as the second Saturday. A fifth one counts as the last.
+fn a_month_after(day: Date) -> Date? {
+  month = try day.year_month().plus_months(1)
+  alike = month.first_day().through(month.last_day()).filter(it => it.weekday() == day.weekday())
+  alike.get(min((day.day - 1) / 7, alike.size - 1))
+}
+
+// A day that has passed is allowed, so that a café can catch up on its paper records.
+export mutation add(_: Staff, edit db: State, day: Date, arrangements: Arrangements) {
+  if db.sessions.has(day) {
+    fail calls.invalid("There's already a session on that day.", field: "day")
+  }
+
+  db.sessions.insert(day, Session { starts: arrangements.starts, place: arrangements.place })
+}
+
+export mutation update(
+  _: Staff,
+  edit db: State,
+  now: Now,
+  day: Date,
+  change: Edit<Arrangements>,
+) -> Arrangements {
+  arrangements = change.over(find(db, day, now).arrangements)
+  db.sessions.put(day, Session { starts: arrangements.starts, place: arrangements.place })
+  arrangements
+}
+
+export mutation cancel(_: Staff, edit db: State, day: Date) {
+  if db.has_steps_at(day) {
+    fail calls.invalid("Steps have been recorded at this session, so it has to stay.")
+  }
+
+  db.sessions.remove(day)
+}
+
+export mutation set_time_zone(_: Staff, edit db: State, name: Text) {
+  if tzdata.load(name) is none { fail calls.invalid("That time zone isn't known.") }
+  db.time_zone = name
+}

@@ -1,0 +1,58 @@
+import test_tabs { css }
+import server/scenarios
+import ./cafe { organizer }
+import ./main { play }
+import ./training { march }
+
+test "the suggested day keeps to the same weekday of the month" {
+  expect [6, 13, 28, 31].map(day => "{a_month_after(march(day)) else never}")
+    == ["2027-04-03", "2027-04-10", "2027-04-25", "2027-04-28"]
+  expect a_month_after(Date { year: 9999, month: 12, day: 1 }) is none
+}
+
+test "an organizer adds a session, changes it and calls it off" with scenarios, test_tabs {
+  play(() => {
+    olive = organizer()
+    olive.plan(march(13))
+    tab = olive.client.open_tab("/sessions")
+    tab.click("Add a session")
+    expect tab.value("Day") == "2027-04-10" and tab.value("Place") == "Reading room"
+    tab.type("Day", "2027-03-13")
+    tab.click("Add the session")
+    expect tab.is_visible("There's already a session on that day.")
+    tab.type("Day", "2027-04-10")
+    tab.click("Add the session")
+
+    tab.click("Saturday, April 10, 2027")
+    tab.click("Change time or place")
+    tab.type("Place", "Garden")
+    tab.click("Save")
+    expect tab.has_text(css("hgroup p"), "10:30") and tab.has_text(css("hgroup p"), "Garden")
+    tab.click("Call off")
+    tab.click("Call it off")
+    expect tab.texts(css("#upcoming a")) == ["Saturday, March 13, 2027"]
+  })
+}
+
+test "today's session is still coming up, and past ones go newest first" with scenarios, test_tabs {
+  play(() => {
+    olive = organizer()
+    for day in [march(13), cafe.january, march(1), cafe.february] { olive.plan(day) }
+    tab = olive.client.open_tab("/sessions")
+    expect tab.texts(css("#upcoming a")) == ["Monday, March 1, 2027", "Saturday, March 13, 2027"]
+    expect tab.texts(css("#past a")) == ["Saturday, February 13, 2027", "Saturday, January 9, 2027"]
+    expect tab.count(css(".badge")) == 1
+  })
+}
+
+test "the day follows the café's time zone" with scenarios {
+  play(() => {
+    olive = organizer()
+    olive.plan(march(1))
+
+    // It's still February there.
+    olive.client.send(Server.sessions.set_time_zone("Pacific/Honolulu"))
+    expect olive.client.send(Server.sessions.calendar()).sessions[0].timing is :future
+    expect olive.client.send(Server.sessions.set_time_zone("Narnia")) fails e and e.kind is :invalid
+  })
+}
