@@ -2,25 +2,29 @@
 // test the user themselves. An export that's only for organizers takes `Staff`.
 import calls
 import time { Date }
-import server/backend { Staff, User }
+import server/backend { Tx, User }
 import server/private_rows
+import ./entries { Entry }
 import ./roles
-import ./state { Contact, Person, Session, State }
+import ./state { Contact, Person, Session, Skill, State }
 
-pub type Standing = learner | organizer
+pub type Standing = learner | mender | organizer
 
 // Who is asking. Only this module can make one, so no export can ask as someone else.
 pub check Viewer { pub readonly person_id: Text, pub readonly standing: Standing }
 
-pub fn viewer_for(db: State, user: User) -> Viewer {
-  person_id = db.accounts.get(user.id) else fail calls.forbidden("You're no longer in the book.")
-  Viewer {
-    person_id,
-    standing: if roles.with_rank(user.role) is :organizer { :organizer } else { :learner },
-  }
-}
+pub fn viewer_for(db: State, user: User) -> Viewer { look_up(db, user.id, user.role) }
 
-pub fn staff_viewer(db: State, staff: Staff) -> Viewer { viewer_for(db, User.of_staff(staff)) }
+// Whoever is making this change, as rules.stet sees them.
+pub fn author_of(db: State, tx: Tx) -> Viewer { look_up(db, tx.user_id, tx.role) }
+
+fn look_up(db: State, account_id: Str, rank: Int) -> Viewer {
+  person_id = db.accounts.get(account_id) else fail calls.forbidden("You're no longer in the book.")
+  if roles.with_rank(rank) is :organizer { return Viewer { person_id, standing: :organizer } }
+
+  is_mender = db.trainings.all().under(person_id).values().any(own => own.is_qualified())
+  Viewer { person_id, standing: if is_mender { :mender } else { :learner } }
+}
 
 // People make their own choices, and an organizer can make them on anyone's behalf.
 pub fn Viewer.speaks_for(self, person_id: Str) -> Bool {
@@ -66,6 +70,46 @@ pub fn contact(db: State, viewer: Viewer, person_id: Str) -> Contact {
   if viewer.standing is not :organizer { fail calls.forbidden("Only organizers can see that.") }
   stored = db.contacts.get(person_id) else return Contact {}
   stored.read(private_rows.read_as(person_id)) else Contact {}
+}
+
+// ## Skills
+// Everyone who is signed in may see what there is to learn.
+
+pub fn all_skills(db: State, _viewer: Viewer) -> Map<Text, Skill> { db.skills.all().to_map() }
+
+pub fn skill(db: State, id: Str) -> Skill {
+  db.skills.get(id) else fail calls.not_found("That skill has been removed.")
+}
+
+// ## Trainings
+
+pub fn entry(db: State, viewer: Viewer, person_id: Str, skill_id: Str) -> Entry {
+  learner = person(db, viewer, person_id)
+  found = db.trainings.get((person_id, skill_id))
+    else fail calls.not_found("That skill isn't on {learner.name}'s page.")
+  Entry(db, (person_id, skill_id), found)
+}
+
+pub fn entry_to_change(db: State, viewer: Viewer, person_id: Str, skill_id: Str) -> Entry {
+  _ = person_to_change(db, viewer, person_id)
+  entry(db, viewer, person_id, skill_id)
+}
+
+// Each of these gives the reason that the viewer may not do something, or none if they may. The
+// screens ask too, so they offer just what the server allows.
+
+pub fn removal_refusal(db: State, viewer: Viewer, unwanted: Entry) -> Text? {
+  name = unwanted.person.name
+  if not viewer.speaks_for(unwanted.person_id) { return "Only {name} or an organizer can do that." }
+  if unwanted.training.vouched_by is not none and viewer.standing is not :organizer {
+    return "Only an organizer can remove a skill that was vouched for."
+  }
+
+  if not unwanted.training.steps.is_empty() or db.has_taught(unwanted.key()) {
+    return "{name} has taken or recorded steps in {unwanted.skill}. Put it aside instead."
+  }
+
+  none
 }
 
 // ## Sessions

@@ -5,10 +5,12 @@ import server/scenarios {
   Checkpoint, TestClient, anonymous, as_user, becomes_true, checkpoint, last_as_reply,
 }
 import ./account
+import ./learning
 import ./people
 import ./reset
 import ./sessions
 import ./sign_ins
+import ./skills
 
 // Two days that have passed when a scene begins.
 pub const january = Date { year: 2027, month: 1, day: 9 }
@@ -27,8 +29,20 @@ pub fn signed_in(name: Str) -> Actor {
 pub fn organizer() -> Actor { signed_in("olive") }
 
 // Notes a visitor, and returns their id.
-pub fn Actor.note(self, name: Str) -> Text {
-  @client.send(Server.people.add(people.Details { name }))
+pub fn Actor.note(self, name: Str, wants: List<Text> = []) -> Text {
+  @client.send(Server.people.add(people.Details { name }, wants))
+}
+
+pub fn Actor.add_skill(self, name: Str) -> Text {
+  @client.send(Server.skills.add(skills.SkillDetails { name }))
+}
+
+pub fn Actor.enroll(self, person_id: Str, skill_id: Str) {
+  @client.send(Server.learning.take_up(person_id, skill_id))
+}
+
+pub fn Actor.vouch(self, person_id: Str, skill_id: Str) {
+  @client.send(Server.learning.vouch(person_id, skill_id))
 }
 
 pub fn Actor.plan(self, day: Date) {

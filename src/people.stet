@@ -1,11 +1,13 @@
 // The people in the book, and how to reach them.
 import calls { Edit }
 import fields
-import server/backend { Staff, Tx, User }
+import time { Date }
+import server/backend { Now, Staff, Tx, User }
 import server/private_rows { Private }
 import ./access
 import ./access { Viewer }
 import ./state { Contact, EmailText, Name, Person, Phone, PrivateNote, State }
+import ./training { Training }
 
 pub data Entry { key id: Text, name: Text, is_away: Bool }
 
@@ -40,15 +42,49 @@ fn details_of(db: State, viewer: Viewer, id: Str) -> Details {
   Details { name: access.person(db, viewer, id).name, email, phone, note }
 }
 
-export mutation add(_: Staff, edit db: State, edit tx: Tx, details: Details) -> Text {
+export mutation add(
+  _: Staff,
+  edit db: State,
+  edit tx: Tx,
+  now: Now,
+  details: Details,
+  skill_ids: List<Text>,
+) -> Text {
   id = tx.new_id()
   db.people.insert(id, Person { name: state.tidied(details.name) })
   save_contact(edit db, id, details)
+  add_interests(edit db, id, skill_ids, db.today(now))
   id
 }
 
-export mutation update(staff: Staff, edit db: State, id: Text, change: Edit<Details>) -> Details {
-  viewer = access.staff_viewer(db, staff)
+fn add_interests(edit db: State, person_id: Str, skill_ids: [Text], since: Date) {
+  spec original = db.trainings
+  for skill_id in skill_ids {
+    // All that this does is add trainings with no steps, which no rule objects to.
+    invariant every key: state.TrainingKey {
+      identical(db.trainings.row(key), original.row(key))
+        or (original.row(key) is none
+          and key.0 == person_id
+          and db.skills.has(key.1)
+          and db.trainings.row(key) is some(added)
+          and added.steps.is_empty()
+          and added.vouched_by is none)
+    }
+
+    _ = access.skill(db, skill_id)
+    if db.trainings.has((person_id, skill_id)) { continue }
+    db.trainings.insert((person_id, skill_id), Training { since })
+  }
+}
+
+export mutation update(
+  _: Staff,
+  edit db: State,
+  edit tx: Tx,
+  id: Text,
+  change: Edit<Details>,
+) -> Details {
+  viewer = access.author_of(db, tx)
   details = change.over(details_of(db, viewer, id))
   db.people.put(id, Person { ..access.person(db, viewer, id), name: state.tidied(details.name) })
   save_contact(edit db, id, details)

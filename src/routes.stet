@@ -3,11 +3,13 @@ import server/backend
 import server/http
 import ./account
 import ./account_mail
+import ./learning
 import ./people
 import ./reset
 import ./sessions
 import ./sheet
 import ./sign_ins
+import ./skills
 import ./state { database }
 
 // To keep one user from filling the server, add `calls_per_tenant` (`stet doc OVERLOAD`).
@@ -20,11 +22,13 @@ pub fn config() -> http.Config {
 // A file's add_routes serves its queries and mutations.
 pub fn add(edit router: backend.Router) {
   account.add_routes(edit router)
+  learning.add_routes(edit router)
   people.add_routes(edit router)
   reset.add_routes(edit router)
   sessions.add_routes(edit router)
   sheet.add_routes(edit router)
   sign_ins.add_routes(edit router)
+  skills.add_routes(edit router)
   backend.add_sign_out(edit router, database)
   router.background(() => account_mail.send_links(database))
 }

@@ -112,6 +112,27 @@ pub State is saved_state.Stored {
     )
     proved require kept_choices
   }
+
+  // A release also tests these on the rows that it starts with.
+  fn invariants(before: State, after: State, edit checks: saved_state.Checks) {
+    State { people, skills, trainings, .. } = after
+
+    kept_trainings = checks.keeps_rule(
+      "a training's person and skill are in the book",
+      trainings.all_changes(before.trainings, (key, was, _) => {
+        was is not none or (people.has(key.0) and skills.has(key.1))
+      })
+        and people.all_changes(
+          before.people,
+          (id, _, now) => now is not none or trainings.count_under(id) == 0,
+        )
+        and skills.all_changes(
+          before.skills,
+          (id, _, now) => now is not none or not after.is_skill_in_use(id),
+        ),
+    )
+    proved require kept_trainings
+  }
 }
 
 // Whoever is making a change. A job has no person.

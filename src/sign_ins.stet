@@ -55,7 +55,7 @@ data NewSignIn { person_id: Text, email: Text }
 
 NewSignIn is backend.Change {
   fn save(self, staff: Staff, edit db: State, edit tx: Tx) {
-    person = access.person(db, access.staff_viewer(db, staff), @person_id)
+    person = access.person(db, access.author_of(db, tx), @person_id)
     if tx.members.by_name(@email) is some(holder) and db.accounts.get(holder.id) != @person_id {
       fail address_taken()
     }

@@ -9,7 +9,7 @@ test "an organizer can promote, demote and disable another, but not themselves" 
   play(() => {
     olive = organizer()
     ann = member(olive, "Ann")
-    expect ann.client.send(Server.people.add(people.Details { name: "Bo" })) fails e
+    expect ann.client.send(Server.people.add(people.Details { name: "Bo" }, [])) fails e
       and e.kind is :forbidden
     expect ann.client.send(Server.sign_ins.set_role(ann.id, :organizer)) fails e
       and e.kind is :forbidden

@@ -102,6 +102,10 @@ pub fn State.has_steps_at(self, session: Date) -> Bool {
   @trainings.count_by(it => it.session, session) > 0
 }
 
+pub fn State.is_skill_in_use(self, skill_id: Str) -> Bool {
+  @trainings.count_by(it => it.skill, skill_id) > 0
+}
+
 pub fn State.has_mender_for(self, skill_id: Str) -> Bool {
   @trainings.count_by(it => it.qualified_in, skill_id) > 0
 }

@@ -17,6 +17,7 @@ fn sample_book() -> State {
     book.sessions.insert(march(day), Session { starts: time.time_of_day(Moment.epoch()) })
   }
 
+  for id in ["darning", "zippers", "hems"] { book.skills.insert(id, Skill { name: id }) }
   book.trainings.insert(("meg", "darning"), vouched())
   book.trainings.insert(("zed", "zippers"), vouched())
   book.trainings.insert(("lia", "darning"), taught_on([1]))
@@ -140,4 +141,12 @@ test "only a person or an organizer chooses that person's skills" {
   expect broken_by("meg", book => book.trainings.put(("lia", "darning"), aside)) == rule
   expect broken_by("meg", book => book.trainings.put(("lia", "hems"), taught_on([]))) == rule
   expect broken_by("meg", book => book.trainings.remove(("zed", "zippers"))) == rule
+}
+
+test "a training's person and skill are in the book" {
+  rule = "a training's person and skill are in the book"
+  expect broken_by("olive", book => book.trainings.put(("nobody", "hems"), taught_on([]))) == rule
+  expect broken_by("olive", book => book.trainings.put(("lia", "nothing"), taught_on([]))) == rule
+  expect broken_by("olive", book => book.people.remove("lia")) == rule
+  expect broken_by("olive", book => book.skills.remove("zippers")) == rule
 }

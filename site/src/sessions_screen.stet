@@ -67,6 +67,7 @@ view NewSessionDialog(calendar: Calendar, on.close) {
   live usual = calendar.sessions.last()?.arrangements
 
   <FormDialog title="A new session" on.close={on.close()}>
+    // allow(unchecked-edit): The last session only suggests values for a new one.
     <form
       on.submit={
         await Server.sessions.add(form)

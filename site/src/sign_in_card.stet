@@ -24,6 +24,8 @@ view NoSignIn(id: Str, email: Str) {
   <p class="muted">
     "A mender needs one to record steps. A learner can use one to follow their own."
   </p>
+
+  // allow(unchecked-edit): The contact address is only a suggestion, and isn't changed.
   <form on.submit={await Server.sign_ins.give(id, form)}>
     <Field label="Address to sign in with" name="email" type="email" value={email} required/>
     <button>"Email them a sign-in link"</button>

@@ -1,0 +1,18 @@
+// A training together with its person and its skill, and what can be worked out from those.
+import ./state { Person, State, TrainingKey }
+import ./training { Training }
+
+pub data Entry { person_id: Text, person: Person, skill_id: Text, skill: Text, training: Training }
+
+pub fn Entry.new(db: State, key: TrainingKey, training: Training) -> Entry {
+  (person_id, skill_id) = key
+  person = db.people.get(person_id) else panic("a training's person is in the book")
+  skill = db.skills.get(skill_id) else panic("a training's skill is in the book")
+  Entry { person_id, person, skill_id, skill: skill.name, training }
+}
+
+pub fn Entry.key(self) -> TrainingKey { (@person_id, @skill_id) }
+
+pub fn Entry.is_active(self) -> Bool { @training.is_active(@person.is_away) }
+
+pub fn Entry.covers(self) -> Bool { @training.covers(@person.is_away) }

@@ -1,0 +1,57 @@
+// The skills that the café offers.
+import calls { Edit }
+import unicode
+import server/backend { Staff, Tx, User }
+import ./access
+import ./state { Blurb, Name, Skill, State }
+
+pub data SkillDetails { name: Name, description: Blurb = "" }
+pub data ListedSkill { key id: Text, details: SkillDetails }
+
+fn details_of(skill: Skill) -> SkillDetails {
+  SkillDetails { name: skill.name, description: skill.description }
+}
+
+export query list(user: User, db: State) -> List<ListedSkill> {
+  by_name(db, access.viewer_for(db, user))
+}
+
+pub fn by_name(db: State, viewer: access.Viewer) -> List<ListedSkill> {
+  access.all_skills(db, viewer)
+    .map((id, skill) => ListedSkill { id, details: details_of(skill) })
+    .sorted_by(skill => unicode.name_key(skill.details.name))
+}
+
+export mutation add(_: Staff, edit db: State, edit tx: Tx, details: SkillDetails) -> Text {
+  id = tx.new_id()
+  save(edit db, id, details)
+  id
+}
+
+export mutation update(
+  _: Staff,
+  edit db: State,
+  id: Text,
+  change: Edit<SkillDetails>,
+) -> SkillDetails {
+  save(edit db, id, change.over(details_of(access.skill(db, id))))
+  details_of(access.skill(db, id))
+}
+
+fn save(edit db: State, id: Str, details: SkillDetails) {
+  name = state.tidied(details.name)
+  if db.skills.find(it => it.name, unicode.name_key(name)) is some((other_id, _))
+      and other_id != id {
+    fail calls.invalid("There's already a skill with that name.", field: "name")
+  }
+
+  db.skills.put(id, Skill { name, description: details.description })
+}
+
+export mutation remove(_: Staff, edit db: State, id: Text) {
+  if db.is_skill_in_use(id) {
+    fail calls.invalid("This skill is on someone's page, so it has to stay.")
+  }
+
+  db.skills.remove(id)
+}
