@@ -90,6 +90,11 @@ pub fn entry(db: State, viewer: Viewer, person_id: Str, skill_id: Str) -> Entry 
   Entry(db, (person_id, skill_id), found)
 }
 
+pub fn entries_of(db: State, viewer: Viewer, person_id: Str) -> List<Entry> {
+  _ = person(db, viewer, person_id)
+  db.trainings.all().under(person_id).map(row => Entry(db, row.key(), row.value()))
+}
+
 pub fn entry_to_change(db: State, viewer: Viewer, person_id: Str, skill_id: Str) -> Entry {
   _ = person_to_change(db, viewer, person_id)
   entry(db, viewer, person_id, skill_id)

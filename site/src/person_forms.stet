@@ -1,7 +1,10 @@
 // The organizer's forms for noting a visitor, and for correcting what was noted.
 import editing { Draft }
 import router
+import text_search
+import widgets/combobox
 import ../../src/people { Details }
+import ../../src/skills
 import ./parts { Field, FormButtons, FormDialog }
 
 pub view NewPersonDialog(on.close) {
@@ -17,6 +20,7 @@ pub view NewPersonDialog(on.close) {
       }
     >
       <Field label="Name" value={edit @draft.name} required autofocus autocomplete="off"/>
+      <SkillPicker/>
       <ContactFields details={edit @draft}/>
       <FormButtons submit="Add to the book" on.cancel={on.close()}/>
     </form>
@@ -51,4 +55,26 @@ view ContactFields(edit details: Draft<Details>) {
   <small class="muted">
     "Only organizers see the email address, the phone number and the note."
   </small>
+}
+
+view SkillPicker() {
+  var typed = ""
+  var chosen: List<combobox.Option> = []
+  live offered = Server.skills.list()
+  live options = (@offered else [])
+    .filter(skill => text_search.contains(skill.details.name, @typed))
+    .map(skill => combobox.Option { value: skill.id, label: skill.details.name })
+
+  <div class="stack" style.gap=".35rem">
+    <label for="wanted-skills">"Would like to learn"</label>
+    <combobox.MultiSelect
+      id="wanted-skills"
+      name="skill_ids"
+      placeholder="Choose skills"
+      chosen={@chosen}
+      options={@options}
+      on.search={@typed = value}
+      on.change={@chosen = value}
+    />
+  </div>
 }

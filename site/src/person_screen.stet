@@ -1,13 +1,18 @@
 // One person's page in the book.
 import avatar { Avatar }
 import icons { Icon }
+import ../../src/cards
 import ../../src/people { Details, Profile }
+import ../../src/skills
 import ./layout { Shell }
 import ./person_forms { EditPersonDialog }
+import ./person_skills { PersonSkills }
 import ./sign_in_card { SignInCard }
 
 view PersonScreen(id: Text) at "/people/{id}" in Shell {
   live profile = await Server.people.profile(id)
+  live held = await Server.cards.of_person(id)
+  live offered = await Server.skills.list()
 
   <title>{@profile.name}</title>
   <header>
@@ -18,6 +23,12 @@ view PersonScreen(id: Text) at "/people/{id}" in Shell {
   </header>
   if @profile.is_away { <AwayNotice profile={@profile}/> }
   <div class="with-aside">
+    <PersonSkills
+      profile={@profile}
+      held={@held}
+      offered={@offered}
+      may_vouch={@profile.details is not none}
+    />
     if @profile.details is some(details) {
       <aside class="stack">
         <ContactCard id={id} details={details}/>

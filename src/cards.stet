@@ -1,0 +1,64 @@
+// How one person's progress in one skill is sent to the page.
+import time { Date }
+import server/backend { User }
+import ../share/stages { Stage }
+import ./access
+import ./access { Viewer }
+import ./entries { Entry }
+import ./state { State }
+
+pub data SignedStep { session: Date, mender: Text, note: Text }
+
+// `next` is none for a mender. The fields from `may_choose` on say what the viewer may do.
+pub data Card {
+  key id: Text,
+  person_id: Text,
+  person: Text,
+  skill_id: Text,
+  skill: Text,
+  since: Date,
+  steps: List<SignedStep>,
+  next: Stage?,
+  vouched_by: Text?,
+  is_away: Bool,
+  is_put_aside: Bool,
+  may_choose: Bool,
+  may_remove: Bool,
+}
+
+pub fn Card.new(db: State, viewer: Viewer, entry: Entry) -> Card {
+  Entry { person_id, person, skill_id, skill, training } = entry
+  Card {
+    id: "{person_id}/{skill_id}",
+    person_id,
+    person: person.name,
+    skill_id,
+    skill,
+    since: training.since,
+    steps: signed_steps(db, entry),
+    next: training.next_stage(),
+    vouched_by: training.vouched_by.map(id => signature(db, id)),
+    is_away: person.is_away,
+    is_put_aside: training.is_put_aside,
+    may_choose: viewer.speaks_for(person_id),
+    may_remove: access.removal_refusal(db, viewer, entry) is none,
+  }
+}
+
+pub fn signed_steps(db: State, entry: Entry) -> List<SignedStep> {
+  entry.training.steps.map(step => SignedStep {
+    session: step.session,
+    mender: signature(db, step.mender_id),
+    note: step.note,
+  })
+}
+
+// Whoever may see a card may see the names that are on it.
+fn signature(db: State, person_id: Str) -> Text {
+  db.people.get(person_id)?.name else "someone who has left"
+}
+
+export query of_person(user: User, db: State, id: Text) -> List<Card> {
+  viewer = access.viewer_for(db, user)
+  access.entries_of(db, viewer, id).map(entry => Card(db, viewer, entry))
+}
