@@ -103,6 +103,49 @@ pub fn entry_to_change(db: State, viewer: Viewer, person_id: Str, skill_id: Str)
 // Each of these gives the reason that the viewer may not do something, or none if they may. The
 // screens ask too, so they offer just what the server allows.
 
+pub fn step_refusal(db: State, viewer: Viewer, learner: Entry, session: Date) -> Text? {
+  // The rules would all hold if every step were refused, so this says just when one is allowed.
+  claim (result is none)
+    == (viewer.person_id != learner.person_id
+      and db.trainings.get((viewer.person_id, learner.skill_id)) is some(mender)
+      and mender.could_teach_at(session)
+      and learner.is_active()
+      and learner.training.is_ready_for(session))
+
+  (name, subject) = (learner.person.name, learner.skill)
+  if viewer.person_id == learner.person_id { return "You can't record your own steps." }
+
+  own = db.trainings.get((viewer.person_id, learner.skill_id))
+  if own?.is_qualified() != true {
+    return "Only someone qualified in {subject} can record a step."
+  }
+
+  if own?.could_teach_at(session) != true {
+    return "You were still learning {subject} at that session."
+  }
+
+  if learner.training.is_qualified() { return "{name} is already qualified in {subject}." }
+  if not learner.is_active() { return "{name} is away, or has put {subject} aside." }
+  if not learner.training.is_ready_for(session) {
+    return "{name} already has a step in {subject} at that session or a later one."
+  }
+
+  none
+}
+
+pub fn take_back_refusal(db: State, viewer: Viewer, learner: Entry) -> Text? {
+  latest = learner.training.steps.last() else return "There's no step to take back."
+  if not viewer.speaks_for(latest.mender_id) {
+    return "Only the mender who recorded a step, or an organizer, can take it back."
+  }
+
+  if db.has_taught(learner.key()) {
+    return "{learner.person.name} has since recorded steps in {learner.skill}, so has to stay qualified."
+  }
+
+  none
+}
+
 pub fn removal_refusal(db: State, viewer: Viewer, unwanted: Entry) -> Text? {
   name = unwanted.person.name
   if not viewer.speaks_for(unwanted.person_id) { return "Only {name} or an organizer can do that." }

@@ -1,9 +1,11 @@
 // What the scenes share: the people at the café, and the things that they usually do.
+import calls { ExportCall }
 import test_tabs { BrowserTab }
 import time { Date, TimeOfDay }
 import server/scenarios {
   Checkpoint, TestClient, anonymous, as_user, becomes_true, checkpoint, last_as_reply,
 }
+import ../share/stages { Stage }
 import ./account
 import ./learning
 import ./people
@@ -11,8 +13,10 @@ import ./reset
 import ./sessions
 import ./sign_ins
 import ./skills
+import ./steps
 
-// Two days that have passed when a scene begins.
+// Days that have passed when a scene begins.
+pub const december = Date { year: 2026, month: 12, day: 12 }
 pub const january = Date { year: 2027, month: 1, day: 9 }
 pub const february = Date { year: 2027, month: 2, day: 13 }
 
@@ -43,6 +47,21 @@ pub fn Actor.enroll(self, person_id: Str, skill_id: Str) {
 
 pub fn Actor.vouch(self, person_id: Str, skill_id: Str) {
   @client.send(Server.learning.vouch(person_id, skill_id))
+}
+
+// Records someone's steps from the first one on, with one at each of these sessions.
+pub fn Actor.teach(self, person_id: Str, skill_id: Str, days: [Date]) {
+  for i, session in days {
+    @client.send(
+      Server.steps.record(steps.NewStep { person_id, skill_id, stage: Stage.all[i], session }, "")
+    )
+  }
+}
+
+// Sends a call, and returns the words that it's refused with, or "" if it's accepted.
+pub fn Actor.refusal(self, call: ExportCall<()>) -> Text {
+  @client.send(call) catch error { return error.message }
+  ""
 }
 
 pub fn Actor.plan(self, day: Date) {

@@ -12,6 +12,7 @@ import ./sheet
 import ./sign_ins
 import ./skills
 import ./state { database }
+import ./steps
 
 // To keep one user from filling the server, add `calls_per_tenant` (`stet doc OVERLOAD`).
 pub fn config() -> http.Config {
@@ -31,6 +32,7 @@ pub fn add(edit router: backend.Router) {
   sheet.add_routes(edit router)
   sign_ins.add_routes(edit router)
   skills.add_routes(edit router)
+  steps.add_routes(edit router)
   backend.add_sign_out(edit router, database)
   router.background(() => account_mail.send_links(database))
 }
