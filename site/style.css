@@ -17,11 +17,13 @@
 .form-dialog > h2 { margin-bottom: 1rem }
 .pair { display: grid; gap: 1rem; grid-template-columns: repeat(auto-fit, minmax(11rem, 1fr)) }
 
+.roomy { --gap: 2rem }
 .with-aside { display: flex; flex-wrap: wrap; gap: 2rem; align-items: start }
 .with-aside > * { flex: 999 1 26rem; min-width: 0 }
 .with-aside > aside { flex: 1 1 20rem }
 
 .person { display: inline-flex; gap: .5em; align-items: center; color: inherit; font-weight: 600; text-decoration: none }
+.person small { display: block; color: var(--muted-foreground); font-weight: 400 }
 a.person:hover .name { text-decoration: underline }
 .name { overflow-wrap: anywhere }
 .note { font-style: italic; white-space: pre-line; overflow-wrap: anywhere }

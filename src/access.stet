@@ -2,6 +2,7 @@
 // test the user themselves. An export that's only for organizers takes `Staff`.
 import calls
 import time { Date }
+import unicode
 import server/backend { Tx, User }
 import server/private_rows
 import ./entries { Entry }
@@ -35,7 +36,7 @@ fn Viewer.may_see(self, person_id: Str) -> Bool {
   @standing is not :learner or @person_id == person_id
 }
 
-pub fn Viewer.check_sees_everyone(self) {
+fn Viewer.check_sees_everyone(self) {
   if @standing is :learner {
     fail calls.forbidden("Only menders and organizers can see that.")
   }
@@ -93,6 +94,14 @@ pub fn entry(db: State, viewer: Viewer, person_id: Str, skill_id: Str) -> Entry 
 pub fn entries_of(db: State, viewer: Viewer, person_id: Str) -> List<Entry> {
   _ = person(db, viewer, person_id)
   db.trainings.all().under(person_id).map(row => Entry(db, row.key(), row.value()))
+}
+
+// In the order of people's names.
+pub fn all_entries(db: State, viewer: Viewer) -> List<Entry> {
+  viewer.check_sees_everyone()
+  db.trainings.all()
+    .map(row => Entry(db, row.key(), row.value()))
+    .sorted_by(it => unicode.name_key(it.person.name))
 }
 
 pub fn entry_to_change(db: State, viewer: Viewer, person_id: Str, skill_id: Str) -> Entry {

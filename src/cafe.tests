@@ -7,6 +7,7 @@ import server/scenarios {
 }
 import ../share/stages { Stage }
 import ./account
+import ./cards { SignedStep }
 import ./learning
 import ./people
 import ./reset
@@ -14,6 +15,7 @@ import ./sessions
 import ./sign_ins
 import ./skills
 import ./steps
+import ./training { march }
 
 // Days that have passed when a scene begins.
 pub const december = Date { year: 2026, month: 12, day: 12 }
@@ -89,4 +91,22 @@ pub fn sign_in_by_form(tab: BrowserTab, login: Str, password: Str) {
   tab.type("Email", "{login}@example.com")
   tab.type("Password", password)
   tab.click("Sign in")
+}
+
+// Meg darns, and Lia wants to. There were sessions in December, January and February, there's one
+// today, and there's another tomorrow.
+pub data Class { olive: Actor, meg: Actor, lia: Actor, darning: Text }
+
+pub fn Class.new() -> Class {
+  olive = organizer()
+  (meg, lia, darning) = (member(olive, "Meg"), member(olive, "Lia"), olive.add_skill("Darning"))
+  olive.vouch(meg.id, darning)
+  olive.enroll(lia.id, darning)
+  for day in [december, january, february, march(1), march(2)] { olive.plan(day) }
+  Class { olive, meg, lia, darning }
+}
+
+// Lia's steps.
+pub fn Class.taken(self) -> List<SignedStep> {
+  copy @olive.client.send(Server.cards.of_person(@lia.id))[0].steps
 }

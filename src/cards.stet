@@ -1,10 +1,11 @@
 // How one person's progress in one skill is sent to the page.
 import time { Date }
-import server/backend { User }
+import server/backend { Now, User }
 import ../share/stages { Stage }
 import ./access
 import ./access { Viewer }
 import ./entries { Entry }
+import ./sessions
 import ./state { State }
 
 pub data SignedStep { session: Date, mender: Text, note: Text }
@@ -24,9 +25,12 @@ pub data Card {
   is_put_aside: Bool,
   may_choose: Bool,
   may_remove: Bool,
+  may_take_back: Bool,
+  may_record_at: Date?,
 }
 
-pub fn Card.new(db: State, viewer: Viewer, entry: Entry) -> Card {
+// `held` is the session to offer for the next step, whose day must have come.
+pub fn Card.new(db: State, viewer: Viewer, entry: Entry, held: Date?) -> Card {
   Entry { person_id, person, skill_id, skill, training } = entry
   Card {
     id: "{person_id}/{skill_id}",
@@ -42,6 +46,12 @@ pub fn Card.new(db: State, viewer: Viewer, entry: Entry) -> Card {
     is_put_aside: training.is_put_aside,
     may_choose: viewer.speaks_for(person_id),
     may_remove: access.removal_refusal(db, viewer, entry) is none,
+    may_take_back: access.take_back_refusal(db, viewer, entry) is none,
+    may_record_at: if held is some(day) and access.step_refusal(db, viewer, entry, day) is none {
+      day
+    } else {
+      none
+    },
   }
 }
 
@@ -58,7 +68,8 @@ fn signature(db: State, person_id: Str) -> Text {
   db.people.get(person_id)?.name else "someone who has left"
 }
 
-export query of_person(user: User, db: State, id: Text) -> List<Card> {
+export query of_person(user: User, db: State, now: Now, id: Text) -> List<Card> {
   viewer = access.viewer_for(db, user)
-  access.entries_of(db, viewer, id).map(entry => Card(db, viewer, entry))
+  held = sessions.latest_held(db, now)
+  access.entries_of(db, viewer, id).map(entry => Card(db, viewer, entry, held))
 }

@@ -24,6 +24,11 @@ pub fn find(db: State, day: Date, now: Moment) -> SessionDay {
   SessionDay(day, saved, db.today(now))
 }
 
+// The latest session whose day has come.
+pub fn latest_held(db: State, now: Moment) -> Date? {
+  db.sessions.all().through(db.today(now)).reversed().limit(1).keys().first()
+}
+
 // The sessions are in order. `suggested_day` is a guess at the next one to add.
 pub data Calendar { sessions: List<SessionDay>, suggested_day: Date, time_zone: Text }
 

@@ -3,35 +3,21 @@ import calls { ExportCall }
 import tasks
 import server/scenarios { anonymous, kill, start, wait }
 import ./account
-import ./cafe { Actor, december, february, january, member, organizer }
+import ./cafe { Class, december, february, january, member }
 import ./learning
 import ./main { play }
 import ./people
 import ./training { march }
 
-// Meg darns, and Lia wants to. There were sessions in December, January and February, there's one
-// today, and there's another tomorrow.
-data Class { olive: Actor, meg: Actor, lia: Actor, darning: Text }
-
-fn Class.new() -> Class {
-  olive = organizer()
-  (meg, lia, darning) = (member(olive, "Meg"), member(olive, "Lia"), olive.add_skill("Darning"))
-  olive.vouch(meg.id, darning)
-  olive.enroll(lia.id, darning)
-  for day in [december, january, february, march(1), march(2)] { olive.plan(day) }
-  Class { olive, meg, lia, darning }
+fn recording(class: Class, stage: Stage, session: Date) -> ExportCall<()> {
+  Server.steps.record(
+    NewStep { person_id: class.lia.id, skill_id: class.darning, stage, session },
+    "",
+  )
 }
 
-fn Class.step(self, stage: Stage, session: Date) -> ExportCall<()> {
-  Server.steps.record(NewStep { person_id: @lia.id, skill_id: @darning, stage, session }, "")
-}
-
-fn Class.taken(self) -> List<SignedStep> {
-  copy @olive.client.send(Server.cards.of_person(@lia.id))[0].steps
-}
-
-fn Class.undo(self) -> ExportCall<()> {
-  Server.steps.take_back(@lia.id, @darning, Seen.of(@taken()))
+fn taking_back(class: Class) -> ExportCall<()> {
+  Server.steps.take_back(class.lia.id, class.darning, Seen.of(class.taken()))
 }
 
 test "the steps go in order, at separate sessions, and then the learner is a mender"
@@ -39,22 +25,23 @@ test "the steps go in order, at separate sessions, and then the learner is a men
   play(() => {
     class = Class()
     meg = class.meg
-    expect meg.refusal(class.step(:help, january)) == "Lia's next step is to watch."
-    meg.client.send(class.step(:watch, january))
+    expect meg.refusal(recording(class, :help, january)) == "Lia's next step is to watch."
+    meg.client.send(recording(class, :watch, january))
     for too_early in [january, december] {
-      expect meg.refusal(class.step(:help, too_early))
+      expect meg.refusal(recording(class, :help, too_early))
         == "Lia already has a step in Darning at that session or a later one."
     }
 
     for wrong in [Stage.watch, Stage.repair] {
-      expect meg.refusal(class.step(wrong, february)) == "Lia's next step is to help."
+      expect meg.refusal(recording(class, wrong, february)) == "Lia's next step is to help."
     }
 
-    meg.client.send(class.step(:help, february))
+    meg.client.send(recording(class, :help, february))
     expect class.lia.client.send(Server.account.me()).standing is :learner
-    meg.client.send(class.step(:repair, march(1)))
+    meg.client.send(recording(class, :repair, march(1)))
     expect class.lia.client.send(Server.account.me()).standing is :mender
-    expect meg.refusal(class.step(:repair, march(1))) == "Lia is already qualified in Darning."
+    expect meg.refusal(recording(class, :repair, march(1)))
+      == "Lia is already qualified in Darning."
   })
 }
 
@@ -62,7 +49,7 @@ test "the learner, the organizer, another skill's mender and a stranger can't re
     with scenarios {
   play(() => {
     class = Class()
-    (zed, watching) = (member(class.olive, "Zed"), class.step(:watch, february))
+    (zed, watching) = (member(class.olive, "Zed"), recording(class, :watch, february))
     class.olive.vouch(zed.id, class.olive.add_skill("Zippers"))
     zed.enroll(zed.id, class.darning)
     class.meg.teach(zed.id, class.darning, [december, january])
@@ -82,8 +69,8 @@ test "a step needs a session whose day has come, and a learner who is still lear
   play(() => {
     class = Class()
     Class { olive, meg, lia, darning } = class
-    expect meg.refusal(class.step(:watch, march(9))) == "There's no session on that day."
-    watching = class.step(:watch, march(2))
+    expect meg.refusal(recording(class, :watch, march(9))) == "There's no session on that day."
+    watching = recording(class, :watch, march(2))
     expect meg.refusal(watching) == "That session hasn't happened yet."
     wait(15h)
     lia.client.send(Server.learning.put_aside(lia.id, darning, true))
@@ -108,7 +95,7 @@ test "a new mender teaches from their last step on, which then can't be taken ba
     expect lia.teach(bo, darning, [january]) fails e
       and e.message == "You were still learning Darning at that session."
     lia.teach(bo, darning, [february])
-    expect olive.refusal(class.undo())
+    expect olive.refusal(taking_back(class))
       == "Lia has since recorded steps in Darning, so has to stay qualified."
   })
 }
@@ -120,7 +107,7 @@ test "a step is taken back by its mender or an organizer, and only as they saw i
     max = member(olive, "Max")
     olive.vouch(max.id, darning)
     meg.teach(lia.id, darning, [december, january, february])
-    undoing = class.undo()
+    undoing = taking_back(class)
     for other in [max, lia] {
       expect other.refusal(undoing)
         == "Only the mender who recorded a step, or an organizer, can take it back."
@@ -129,7 +116,7 @@ test "a step is taken back by its mender or an organizer, and only as they saw i
     meg.client.send(undoing)
     expect lia.client.send(Server.people.list()) fails e and e.kind is :forbidden
     expect olive.client.send(undoing) fails e and e.code == "changed_elsewhere"
-    olive.client.send(class.undo())
+    olive.client.send(taking_back(class))
     expect class.taken().map(step => step.session) == [december]
   })
 }
@@ -141,7 +128,9 @@ test "when several menders record at once, the learner moves on by one step" wit
       menders = ["Max", "Mo", "Mia", "Mel"].map(name => member(class.olive, name))
       for mender in menders { class.olive.vouch(mender.id, class.darning) }
       replies = tasks.map_index(menders.size, i => {
-        menders[i].client.post_call(class.step(if i % 2 == 0 { :watch } else { :help }, march(1)))
+        menders[i].client.post_call(
+          recording(class, if i % 2 == 0 { :watch } else { :help }, march(1))
+        )
       })
 
       expect replies.count(reply => reply.status() == 200) == 1 and class.taken().size == 1
@@ -153,8 +142,8 @@ test "a step is saved once, even if the server crashes or its disk fails" with s
   play(() => {
     class = Class()
     same_call = class.meg.client.with_header("idempotency-key", "first-step")
-    _ = simulate(() => same_call.post_call(class.step(:watch, february)))
-    same_call.send(class.step(:watch, february))
+    _ = simulate(() => same_call.post_call(recording(class, :watch, february)))
+    same_call.send(recording(class, :watch, february))
     kill()
     start([])
     expect class.taken() == [SignedStep { session: february, mender: "Meg", note: "" }]

@@ -6,6 +6,7 @@ import widgets/dialog
 import widgets/menus
 import widgets/toasts
 import ../../src/account
+import ./recording { RecordDialog }
 import ./sign_in { SignInAgain }
 
 // Goes around every screen.
@@ -49,6 +50,7 @@ pub view Shell(children: view()) in Layout {
     </header>
     <main class="flow">children()</main>
   </div>
+  <RecordDialog/>
 }
 
 view AccountMenu(me: account.Me) {

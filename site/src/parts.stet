@@ -20,6 +20,12 @@ pub view FormButtons(submit: Str, on.cancel) {
   </footer>
 }
 
-pub view PersonLink(id: Str, name: Str) {
-  <a class="person" href="/people/{id}"><Avatar name={name}/><span class="name">{name}</span></a>
+pub view PersonLink(id: Str, name: Str, detail: Str = "") {
+  <a class="person" href="/people/{id}">
+    <Avatar name={name}/>
+    <span>
+      <span class="name">{name}</span>
+      if not detail.is_empty() { <small>{detail}</small> }
+    </span>
+  </a>
 }

@@ -5,7 +5,7 @@ import widgets/dialog
 import ../../src/sessions { SessionDay }
 import ./parts { Field, FormButtons, FormDialog }
 
-pub view SessionButtons(session: SessionDay) {
+pub view SessionButtons(session: SessionDay, may_call_off: Bool) {
   var is_editing = false
 
   fn call_off() {
@@ -21,7 +21,9 @@ pub view SessionButtons(session: SessionDay) {
   }
 
   <button on.click={@is_editing = true}>"Change time or place"</button>
-  <button class="ghost" on.click={await call_off()}>"Call off"</button>
+  if may_call_off {
+    <button class="ghost" on.click={await call_off()}>"Call off"</button>
+  }
   if @is_editing {
     <EditSessionDialog session={session} on.close={@is_editing = false}/>
   }
