@@ -30,7 +30,7 @@ pub data Card {
 }
 
 // `held` is the session to offer for the next step, whose day must have come.
-pub fn Card.new(db: State, viewer: Viewer, entry: Entry, held: Date?) -> Card {
+pub fn Card.new(db: State, viewer: Viewer, entry: Entry, held: Date? = none) -> Card {
   Entry { person_id, person, skill_id, skill, training } = entry
   Card {
     id: "{person_id}/{skill_id}",

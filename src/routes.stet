@@ -4,6 +4,7 @@ import server/http
 import ./account
 import ./account_mail
 import ./cards
+import ./coverage
 import ./learning
 import ./people
 import ./reset
@@ -25,6 +26,7 @@ pub fn config() -> http.Config {
 pub fn add(edit router: backend.Router) {
   account.add_routes(edit router)
   cards.add_routes(edit router)
+  coverage.add_routes(edit router)
   learning.add_routes(edit router)
   people.add_routes(edit router)
   reset.add_routes(edit router)
