@@ -10,6 +10,7 @@
   --radius: 10px;
 }
 
+h2, h3 { font-family: var(--font-heading); font-size: 1.3rem }
 .brand { font-family: var(--font-heading); font-size: 1.15rem }
 .shell > header { border-bottom: 2px dashed var(--border) }
 .short-form { max-width: 26rem }
@@ -28,6 +29,12 @@ a.person:hover .name { text-decoration: underline }
 .name { overflow-wrap: anywhere }
 .note { font-style: italic; white-space: pre-line; overflow-wrap: anywhere }
 .contact p { display: flex; gap: .5rem; align-items: center; overflow-wrap: anywhere }
+
+/* A list of people, each with their buttons at the far end. */
+.roll { margin: 0; padding: 0; list-style: none }
+.roll > li { display: flex; flex-wrap: wrap; gap: .4rem .75rem; align-items: center; margin: 0; padding-block: .65rem }
+.roll > li + li { border-top: 1px solid var(--border) }
+.roll > li > .person { flex: 1 1 10rem }
 
 .day-tile { display: grid; flex: none; place-content: center; width: 3.25rem; height: 3.25rem; border-radius: var(--radius); background: var(--primary); color: var(--primary-foreground); outline: 1.5px dashed; outline-offset: -5px; font-size: .7rem; line-height: 1.1; text-align: center; text-transform: uppercase }
 .day-tile b { font-size: 1.15rem }

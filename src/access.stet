@@ -91,9 +91,13 @@ pub fn entry(db: State, viewer: Viewer, person_id: Str, skill_id: Str) -> Entry 
   Entry(db, (person_id, skill_id), found)
 }
 
+// In the order of the skills' names.
 pub fn entries_of(db: State, viewer: Viewer, person_id: Str) -> List<Entry> {
   _ = person(db, viewer, person_id)
-  db.trainings.all().under(person_id).map(row => Entry(db, row.key(), row.value()))
+  db.trainings.all()
+    .under(person_id)
+    .map(row => Entry(db, row.key(), row.value()))
+    .sorted_by(it => unicode.name_key(it.skill))
 }
 
 // In the order of people's names.

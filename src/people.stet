@@ -1,22 +1,24 @@
 // The people in the book, and how to reach them.
 import calls { Edit }
-import fields
 import time { Date }
 import server/backend { Now, Staff, Tx, User }
 import server/private_rows { Private }
 import ./access
 import ./access { Viewer }
+import ./cards { Card }
 import ./state { Contact, EmailText, Name, Person, Phone, PrivateNote, State }
 import ./training { Training }
 
-pub data Entry { key id: Text, name: Text, is_away: Bool }
+pub data ListedPerson { key id: Text, name: Text, is_away: Bool, held: List<Card> }
 
-pub Entry is fields.Fields
-
-export query list(user: User, db: State) -> List<Entry> {
+export query list(user: User, db: State) -> List<ListedPerson> {
   viewer = access.viewer_for(db, user)
-  access.everyone(db, viewer)
-    .map((id, person) => Entry { id, name: person.name, is_away: person.is_away })
+  access.everyone(db, viewer).map((id, person) => ListedPerson {
+    id,
+    name: person.name,
+    is_away: person.is_away,
+    held: access.entries_of(db, viewer, id).map(entry => Card(db, viewer, entry)),
+  })
 }
 
 // What an organizer writes down about someone.

@@ -1,5 +1,6 @@
 import test_tabs { css }
 import server/scenarios
+import ./busy_cafe { BusyCafe }
 import ./cafe { member, organizer }
 import ./main { play }
 
@@ -54,5 +55,25 @@ test "a learner sees only their own page, without the note, and marks only thems
     expect olive.client.send(Server.people.profile(ann.id)).is_away
     tab.click("Mark as back")
     expect not olive.client.send(Server.people.profile(ann.id)).is_away
+  })
+}
+
+test "the table has everyone's status, next steps and skills, and finds people by skill"
+    with scenarios, test_tabs {
+  play(() => {
+    tab = BusyCafe().tom.client.open_tab("/people")
+    expect tab.count(css("tbody tr")) == 13 and not tab.is_visible("Note a visitor")
+    tab.type("Search", "darning")
+    expect scenarios.becomes_true(2s, () => tab.count(css("tbody tr")) == 4)
+    expect tab.texts(css("tbody .name")) == ["Carla Weiss", "Gus Amari", "Lia Chen", "Meg Osei"]
+    expect tab.texts(css("tbody tr > :nth-child(2)")) == ["Visitor", "Away", "Learner", "Mender"]
+    expect tab.texts(css(".next-step")) == [
+      "Darning · Next: watch",
+      "Darning · Away",
+      "Darning · Next: repair alone",
+      "Hems · Next: watch",
+    ]
+    expect tab.texts(css("tbody tr > :nth-child(4)")) == ["", "", "", "Darning, Hems"]
+    expect tab.texts(css("tbody tr > :nth-child(5)")) == ["", "", "Jan 9, 2027", ""]
   })
 }

@@ -6,7 +6,7 @@ import ./trail { SmallTrail, StatusBadge }
 
 pub view LearnerList(learners: [Card], empty: Str) {
   if learners.is_empty() { <p class="empty">{empty}</p> }
-  <ul class="list learners">
+  <ul class="roll learners">
     for card in learners {
       <li>
         <PersonLink id={card.person_id} name={card.person} detail={card.skill}/>

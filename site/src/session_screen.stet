@@ -38,7 +38,7 @@ view RecordedList(recorded: [Recorded]) {
   <section id="recorded">
     <h2>"Recorded here"</h2>
     if recorded.is_empty() { <p class="empty">"No step has been recorded yet."</p> }
-    <ul class="list">
+    <ul class="roll">
       for it in recorded key (it.person_id, it.skill) {
         <li>
           <PersonLink
