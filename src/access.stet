@@ -7,7 +7,7 @@ import server/backend { Tx, User }
 import server/private_rows
 import ./entries { Entry }
 import ./roles
-import ./state { Contact, Person, Session, Skill, State }
+import ./state { Answer, Contact, Person, Session, Skill, State }
 
 pub type Standing = learner | mender | organizer
 
@@ -178,4 +178,8 @@ pub fn removal_refusal(db: State, viewer: Viewer, unwanted: Entry) -> Text? {
 pub fn all_sessions(db: State, viewer: Viewer) -> Map<Date, Session> {
   viewer.check_sees_everyone()
   db.sessions.all().to_map()
+}
+
+pub fn answer_of(db: State, viewer: Viewer, day: Date, person_id: Str) -> Answer? {
+  if viewer.may_see(person_id) { db.answers.get((day, person_id)) } else { none }
 }

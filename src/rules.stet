@@ -9,7 +9,7 @@ pub State is saved_state.Stored {
 
   fn rules(before: State, after: State, edit tx: saved_state.Tx) {
     // A new table won't compile until it's listed here.
-    State { people, contacts, accounts, skills, trainings, sessions, time_zone } = after
+    State { people, contacts, accounts, skills, trainings, sessions, answers, time_zone } = after
     author = Author {
       person_id: before.accounts.get(tx.user_id),
       is_organizer: tx.role >= Role.organizer.rank(),
@@ -111,6 +111,12 @@ pub State is saved_state.Stored {
       }),
     )
     proved require kept_choices
+
+    kept_answers = tx.keeps_rule(
+      "only a person or an organizer says whether that person is coming",
+      answers.all_changes(before.answers, (key, _, _) => author.speaks_for(key.1)),
+    )
+    proved require kept_answers
   }
 
   // A release also tests these on the rows that it starts with.

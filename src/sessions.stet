@@ -24,6 +24,10 @@ pub fn find(db: State, day: Date, now: Moment) -> SessionDay {
   SessionDay(day, saved, db.today(now))
 }
 
+pub fn check_not_over(db: State, day: Date, now: Moment) {
+  if find(db, day, now).timing is :past { fail calls.invalid("That session is over.") }
+}
+
 // The latest session whose day has come.
 pub fn latest_held(db: State, now: Moment) -> Date? {
   db.sessions.all().through(db.today(now)).reversed().limit(1).keys().first()
@@ -78,6 +82,7 @@ export mutation cancel(_: Staff, edit db: State, day: Date) {
     fail calls.invalid("Steps have been recorded at this session, so it has to stay.")
   }
 
+  _ = db.answers.remove_range(:under(day))
   db.sessions.remove(day)
 }
 

@@ -48,6 +48,8 @@ pub SkillIndexes is store.Indexes<Text, Skill> {
 
 pub data Session { starts: TimeOfDay, place: Blurb = "" }
 
+pub type Answer = coming | not_coming
+
 // A person's id, and then a skill's.
 pub type TrainingKey = (Text, Text)
 
@@ -83,6 +85,9 @@ pub type State {
 
   // By day, so that one afternoon can't be entered three times to hurry a learner through.
   pub sessions: store.Table<Date, Session> = store.Table(),
+
+  // By the session and the person.
+  pub answers: store.Table<(Date, Text), Answer> = store.Table(),
 
   pub time_zone: Text = "UTC",  // The café's, which says when a session's day has come.
 }

@@ -150,3 +150,9 @@ test "a training's person and skill are in the book" {
   expect broken_by("olive", book => book.people.remove("lia")) == rule
   expect broken_by("olive", book => book.skills.remove("zippers")) == rule
 }
+
+test "only a person or an organizer says whether that person is coming" {
+  expect broken_by(each("lia", "olive"), book => book.answers.put((march(6), "lia"), :coming)) == ""
+  expect broken_by("meg", book => book.answers.put((march(6), "lia"), :coming))
+    == "only a person or an organizer says whether that person is coming"
+}

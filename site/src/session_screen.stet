@@ -2,7 +2,9 @@
 import locale
 import time { Date }
 import ../../src/account
+import ../../src/attendance
 import ../../src/sheet { Recorded }
+import ./guests { GuestLists }
 import ./layout { Shell }
 import ./learner_list { LearnerList }
 import ./parts { PersonLink }
@@ -12,6 +14,7 @@ import ./session_parts { time_and_place }
 view SessionScreen(day: Date) at "/sessions/{day}" in Shell {
   live me = await Server.account.me()
   live shown = await Server.sheet.for_day(day)
+  live expected = await Server.attendance.for_day(day)
 
   <title>{locale.date(day, :long)}</title>
   <header>
@@ -31,6 +34,7 @@ view SessionScreen(day: Date) at "/sessions/{day}" in Shell {
       </section>
       if @shown.session.timing is not :future { <RecordedList recorded={@shown.recorded}/> }
     </div>
+    <GuestLists day={day} shown={@expected}/>
   </div>
 }
 

@@ -1,0 +1,78 @@
+// Who is coming to a session, and the buttons for saying so.
+import time { Date }
+import ../../src/attendance { Answer, Attendance, Guest }
+import ./parts { PersonLink }
+
+pub view GuestLists(day: Date, shown: Attendance) {
+  <aside class="stack">
+    <GuestList
+      id="learners"
+      title="Learners"
+      day={day}
+      guests={shown.learners}
+      empty="Nobody has been invited."
+    />
+    <GuestList
+      id="menders"
+      title="Menders"
+      day={day}
+      guests={shown.menders}
+      empty="There are no menders."
+    />
+  </aside>
+}
+
+view GuestList(title: Str, day: Date, guests: [Guest], empty: Str, ...div) {
+  <div class="card guests" ...>
+    <div class="row">
+      <h2>{title}</h2>
+      if not guests.is_empty() {
+        <span class="muted end tally">
+          "{guests.count(guest => guest.answer == :coming)} of {guests.size} said yes"
+        </span>
+      }
+    </div>
+    if guests.is_empty() { <p class="muted">{empty}</p> }
+    <ul class="roll">
+      for guest in guests { <GuestRow day={day} guest={guest}/> }
+    </ul>
+  </div>
+}
+
+view GuestRow(day: Date, guest: Guest) {
+  <li>
+    <PersonLink id={guest.id} name={guest.name} detail={guest.skills.join(", ")}/>
+    if guest.may_answer {
+      <AnswerButtons day={day} person_id={guest.id} name={guest.name} given={guest.answer}/>
+    } else {
+      match guest.answer {
+        some(:coming) => <span class="badge success">"Yes"</span>
+        some(:not_coming) => <span class="badge warning">"No"</span>
+        none => <span class="badge">"No answer"</span>
+      }
+    }
+  </li>
+}
+
+// Pressing the chosen answer again takes it back.
+pub view AnswerButtons(day: Date, person_id: Str, name: Str, given: Answer?) {
+  <div class="segmented answers" role="group" aria-label="Is {name} coming?">
+    for choice in Answer.all {
+      word = if choice is :coming { "Yes" } else { "No" }
+      <button
+        class={choice.name}
+        aria-label="{word} from {name}"
+        aria-pressed={given == choice}
+        on.click={
+          await Server.attendance.answer(
+            day,
+            person_id,
+            if given == choice { none } else { some(choice) },
+          )
+        }
+      >
+        {word}
+      </button>
+    }
+  </div>
+}

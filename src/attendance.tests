@@ -1,0 +1,41 @@
+import test_tabs { css }
+import server/scenarios
+import ./busy_cafe { BusyCafe, april }
+import ./cafe { february }
+import ./main { play }
+import ./training { march }
+
+test "people answer for themselves, and an organizer answers for anyone" with scenarios, test_tabs {
+  play(() => {
+    BusyCafe { olive, meg, tom, lia, .. } = BusyCafe()
+    lia.client.send(Server.attendance.answer(march(13), lia.id, :coming))
+    tom.client.send(Server.attendance.answer(april, tom.id, :coming))
+    olive.client.open_tab("/sessions/{march(13)}").click("No from Priya Nair")
+
+    tab = meg.client.open_tab("/sessions/{march(13)}")
+    tab.click("Yes from Meg Osei")
+    expect tab.texts(css("#menders .name"))
+      == ["Meg Osei", "Noor Haddad", "Priya Nair", "Tom Rivera"]
+    expect tab.texts(css("#menders small"))
+      == ["Darning, Hems", "Hems", "Hems, Patching", "Patching, Zippers"]
+    expect tab.texts(css("#menders .badge")) == ["No answer", "No", "No answer"]
+    expect tab.texts(css(".tally")) == ["1 of 1 said yes", "1 of 4 said yes"]
+    tab.click("Yes from Meg Osei")
+    expect tab.texts(css("#menders .tally")) == ["0 of 4 said yes"]
+
+    expect meg.refusal(Server.attendance.answer(march(13), tom.id, :coming))
+      == "Only Tom Rivera or an organizer can do that."
+    expect meg.refusal(Server.attendance.answer(february, meg.id, :coming))
+      == "That session is over."
+  })
+}
+
+test "answers go when their session is called off" with scenarios {
+  play(() => {
+    BusyCafe { olive, lia, .. } = BusyCafe()
+    lia.client.send(Server.attendance.answer(april, lia.id, :coming))
+    olive.client.send(Server.sessions.cancel(april))
+    olive.plan(april)
+    expect olive.client.send(Server.attendance.for_day(april)).learners.is_empty()
+  })
+}
