@@ -7,7 +7,7 @@ import server/backend { Tx, User }
 import server/private_rows
 import ./entries { Entry }
 import ./roles
-import ./state { Answer, Contact, Person, Session, Skill, State }
+import ./state { Answer, Contact, Invitation, Person, Session, Skill, State }
 
 pub type Standing = learner | mender | organizer
 
@@ -182,4 +182,15 @@ pub fn all_sessions(db: State, viewer: Viewer) -> Map<Date, Session> {
 
 pub fn answer_of(db: State, viewer: Viewer, day: Date, person_id: Str) -> Answer? {
   if viewer.may_see(person_id) { db.answers.get((day, person_id)) } else { none }
+}
+
+// By person id. A learner gets only their own.
+pub fn invitations_to(db: State, viewer: Viewer, day: Date) -> Map<Text, Invitation> {
+  var found = Map<Text, Invitation>()
+  for row in db.invitations.all().under(day) {
+    (_, person_id) = row.key()
+    if viewer.may_see(person_id) { found[person_id] = row.value() }
+  }
+
+  found
 }

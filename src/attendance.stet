@@ -5,40 +5,54 @@ import unicode
 import server/backend { Now, Tx, User }
 import ./access
 import ./access { Viewer }
+import ./entries { Entry }
 import ./sessions
 import ./state { State }
 
 pub type Answer = state.Answer
 
 // `skills` are those that they're coming to mend or to practice.
-pub data Guest { key id: Text, name: Text, skills: List<Text>, answer: Answer?, may_answer: Bool }
+pub data Guest {
+  key id: Text,
+  name: Text,
+  skills: List<Text> = [],
+  answer: Answer?,
+  may_answer: Bool,
+}
 
 pub data Attendance { menders: List<Guest> = [], learners: List<Guest> = [] }
 
-// Every current mender is listed, and anyone else who has answered.
+// Every current mender is listed, and anyone who was invited or has answered. A mender who was
+// invited to learn another skill is in both lists.
 export query for_day(user: User, db: State, now: Now, day: Date) -> Attendance {
   viewer = access.viewer_for(db, user)
-  everyone = access.everyone(db, viewer).map((id, person) => (copy id, copy person.name))
+  everyone = access.everyone(db, viewer)
+  invited = access.invitations_to(db, viewer, day)
   is_open = sessions.find(db, day, now).timing is not :past
   var found = Attendance {}
-  for (id, name) in everyone.sorted_by(it => unicode.name_key(it.1)) {
-    covered = access.entries_of(db, viewer, id).filter(entry => entry.covers())
+  for id, person in everyone {
     guest = Guest {
       id,
-      name,
-      skills: covered.map(entry => entry.skill),
+      name: person.name,
       answer: access.answer_of(db, viewer, day, id),
       may_answer: is_open and viewer.speaks_for(id),
     }
 
-    if not covered.is_empty() {
-      found.menders.push(guest)
-    } else if guest.answer is not none {
-      found.learners.push(guest)
-    }
+    found.add(guest, access.entries_of(db, viewer, id), invited.get(id)?.skill_id)
   }
 
+  found.menders.sort_by(guest => unicode.name_key(guest.name))
+  found.learners.sort_by(guest => unicode.name_key(guest.name))
   found
+}
+
+fn Attendance.add(edit self, guest: Guest, held: [Entry], invited_for: Text?) {
+  mends = held.filter(entry => entry.covers()).map(entry => entry.skill)
+  practices = held.filter(entry => entry.skill_id == invited_for).map(entry => entry.skill)
+  if not mends.is_empty() { @menders.push(Guest { ..guest, skills: mends }) }
+  if invited_for is not none or (mends.is_empty() and guest.answer is not none) {
+    @learners.push(Guest { ..guest, skills: practices })
+  }
 }
 
 // `given` is none to take an answer back.

@@ -1,4 +1,5 @@
 // A training together with its person and its skill, and what can be worked out from those.
+import time { Date }
 import ./state { Person, State, TrainingKey }
 import ./training { Training }
 
@@ -16,3 +17,8 @@ pub fn Entry.key(self) -> TrainingKey { (@person_id, @skill_id) }
 pub fn Entry.is_active(self) -> Bool { @training.is_active(@person.is_away) }
 
 pub fn Entry.covers(self) -> Bool { @training.covers(@person.is_away) }
+
+// Whether this is a learner who could take their next step at that session.
+pub fn Entry.is_ready_for(self, session: Date) -> Bool {
+  @is_active() and @training.is_ready_for(session)
+}

@@ -7,7 +7,7 @@ pub data Candidate { entry: Entry, menders: Int }
 
 // `settled` has the people who are already invited to this session, or who can't come.
 fn is_worth_inviting(entry: Entry, session: Date, settled: Set<Text>) -> Bool {
-  entry.is_active() and entry.training.is_ready_for(session) and not settled.has(entry.person_id)
+  entry.is_ready_for(session) and not settled.has(entry.person_id)
 }
 
 // Fewer menders always come first. After that it's whoever is nearest to being one, and then

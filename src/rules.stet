@@ -9,7 +9,18 @@ pub State is saved_state.Stored {
 
   fn rules(before: State, after: State, edit tx: saved_state.Tx) {
     // A new table won't compile until it's listed here.
-    State { people, contacts, accounts, skills, trainings, sessions, answers, time_zone } = after
+    State {
+      people,
+      contacts,
+      accounts,
+      skills,
+      trainings,
+      sessions,
+      invitations,
+      answers,
+      time_zone,
+    } = after
+
     author = Author {
       person_id: before.accounts.get(tx.user_id),
       is_organizer: tx.role >= Role.organizer.rank(),
@@ -111,6 +122,16 @@ pub State is saved_state.Stored {
       }),
     )
     proved require kept_choices
+
+    kept_invitations = tx.keeps_rule(
+      "only organizers invite, and never to a session that's over",
+      invitations.all_changes(before.invitations, (key, was, now) => {
+        if was?.skill_id == now?.skill_id { return true }
+        author.is_organizer
+          and (now is none or (sessions.has(key.0) and key.0 >= before.today(tx.now)))
+      }),
+    )
+    proved require kept_invitations
 
     kept_answers = tx.keeps_rule(
       "only a person or an organizer says whether that person is coming",

@@ -28,6 +28,11 @@ pub fn check_not_over(db: State, day: Date, now: Moment) {
   if find(db, day, now).timing is :past { fail calls.invalid("That session is over.") }
 }
 
+// Today's session, if there is one, and those after it.
+pub fn upcoming(db: State, now: Moment) -> List<Date> {
+  db.sessions.all().from(db.today(now)).keys()
+}
+
 // The latest session whose day has come.
 pub fn latest_held(db: State, now: Moment) -> Date? {
   db.sessions.all().through(db.today(now)).reversed().limit(1).keys().first()
@@ -82,6 +87,7 @@ export mutation cancel(_: Staff, edit db: State, day: Date) {
     fail calls.invalid("Steps have been recorded at this session, so it has to stay.")
   }
 
+  _ = db.invitations.remove_range(:under(day))
   _ = db.answers.remove_range(:under(day))
   db.sessions.remove(day)
 }

@@ -23,7 +23,7 @@ export query for_day(user: User, db: State, now: Now, day: Date) -> Sheet {
   Sheet {
     session,
     learners: all
-      .filter(entry => entry.is_active() and entry.training.is_ready_for(day))
+      .filter(entry => entry.is_ready_for(day))
       .map(entry => Card(db, viewer, entry, held)),
     recorded: all.filter_map(entry => recorded_at(db, entry, day)),
   }

@@ -48,6 +48,7 @@ pub SkillIndexes is store.Indexes<Text, Skill> {
 
 pub data Session { starts: TimeOfDay, place: Blurb = "" }
 
+pub data Invitation { skill_id: Text }
 pub type Answer = coming | not_coming
 
 // A person's id, and then a skill's.
@@ -87,6 +88,7 @@ pub type State {
   pub sessions: store.Table<Date, Session> = store.Table(),
 
   // By the session and the person.
+  pub invitations: store.Table<(Date, Text), Invitation> = store.Table(),
   pub answers: store.Table<(Date, Text), Answer> = store.Table(),
 
   pub time_zone: Text = "UTC",  // The café's, which says when a session's day has come.

@@ -151,6 +151,15 @@ test "a training's person and skill are in the book" {
   expect broken_by("olive", book => book.skills.remove("zippers")) == rule
 }
 
+test "only organizers invite, and never to a session that's over" {
+  rule = "only organizers invite, and never to a session that's over"
+  invitation = Invitation { skill_id: "darning" }
+  expect broken_by("olive", book => book.invitations.put((march(5), "lia"), invitation)) == ""
+  expect broken_by("meg", book => book.invitations.put((march(5), "lia"), invitation)) == rule
+  expect broken_by("olive", book => book.invitations.put((march(each(4, 7)), "lia"), invitation))
+    == rule
+}
+
 test "only a person or an organizer says whether that person is coming" {
   expect broken_by(each("lia", "olive"), book => book.answers.put((march(6), "lia"), :coming)) == ""
   expect broken_by("meg", book => book.answers.put((march(6), "lia"), :coming))
