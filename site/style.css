@@ -35,6 +35,10 @@ a.person:hover .name { text-decoration: underline }
 .roll > li { display: flex; flex-wrap: wrap; gap: .4rem .75rem; align-items: center; margin: 0; padding-block: .65rem }
 .roll > li + li { border-top: 1px solid var(--border) }
 .roll > li > .person { flex: 1 1 10rem }
+.second-line { flex-basis: 100% }
+.answers .coming[aria-pressed=true] { background: var(--success); color: var(--card) }
+.answers .not_coming[aria-pressed=true] { background: var(--warning); color: var(--card) }
+.session-picker { width: auto }
 
 .day-tile { display: grid; flex: none; place-content: center; width: 3.25rem; height: 3.25rem; border-radius: var(--radius); background: var(--primary); color: var(--primary-foreground); outline: 1.5px dashed; outline-offset: -5px; font-size: .7rem; line-height: 1.1; text-align: center; text-transform: uppercase }
 .day-tile b { font-size: 1.15rem }

@@ -1,8 +1,12 @@
 import tasks
+import test_tabs { css }
 import server/scenarios { wait }
 import ./attendance
+import ./busy_cafe { BusyCafe, april }
 import ./cafe { Class, february }
 import ./main { play }
+import ./people
+import ./steps { NewStep }
 import ./training { march }
 
 test "someone is invited to a session once, even by several calls at the same time" with scenarios {
@@ -56,5 +60,65 @@ test "invitations go when their session is called off" with scenarios {
     olive.client.send(Server.sessions.cancel(march(2)))
     olive.plan(march(2))
     expect olive.client.send(Server.invitations.desk(march(2)))?.invited.size == 0
+  })
+}
+
+// ## Through the page
+
+test "the page ranks learners by their skill's menders, and says why" with scenarios, test_tabs {
+  play(() => {
+    tab = BusyCafe().olive.client.open_tab("/invitations")
+    expect tab.texts(css(".place")) == ["1", "2", "3", "4", "5", "6"]
+    expect tab.texts(css(".suggestions .name"))
+      == ["Elsa Berg", "Lia Chen", "Ben Okafor", "Carla Weiss", "Dev Patel", "Lia Chen"]
+    expect tab.texts(css(".suggestions .person small")) == [
+      "Leatherwork · Next: watch", "Darning · Next: repair alone", "Zippers · Next: help",
+      "Darning · Next: watch", "Patching · Next: repair alone", "Hems · Next: watch",
+    ]
+    expect tab.texts(css(".hold")) == [
+      "Nobody covers this", "Rests on one mender", "Rests on one mender", "Rests on one mender",
+      "Shared by 2 menders", "Shared by 3 menders",
+    ]
+    expect tab.texts(css(".caution")) == ["Nobody will be there to teach Leatherwork."]
+  })
+}
+
+test "the ranking follows a mender who arrives or goes away, but not one who misses a session"
+    with scenarios, test_tabs {
+  play(() => {
+    BusyCafe { olive, meg, tom, lia, darning, .. } = BusyCafe()
+    tom.client.send(Server.attendance.answer(march(13), tom.id, :not_coming))
+    tab = olive.client.open_tab("/invitations")
+    expect tab.texts(css("li:nth-child(3) .caution")) == ["Nobody will be there to teach Zippers."]
+
+    last = NewStep { person_id: lia.id, skill_id: darning, stage: :repair, session: february }
+    meg.client.send(Server.steps.record(last, ""))
+    tom.client.send(Server.people.set_away(tom.id, true))
+    tab.reload()
+    expect tab.texts(css(".suggestions .name"))
+      == ["Ben Okafor", "Elsa Berg", "Dev Patel", "Carla Weiss", "Lia Chen"]
+  })
+}
+
+test "an organizer invites someone to one session, notes the answer, and withdraws"
+    with scenarios, test_tabs {
+  play(() => {
+    tab = BusyCafe().olive.client.open_tab("/invitations")
+    tab.type("Session", "{april}")
+    tab.click("Invite Lia Chen for Hems")
+    tab.click("Invite Ben Okafor for Zippers")
+    expect tab.texts(css("#invited .person small")) == ["Zippers", "Hems"]
+    expect tab.texts(css(".suggestions .name")) == ["Elsa Berg", "Carla Weiss", "Dev Patel"]
+
+    tab.click("No from Lia Chen")
+    for name in ["Lia Chen", "Ben Okafor"] {
+      tab.click("Withdraw {name}")
+      tab.click("Withdraw it")
+    }
+
+    expect tab.texts(css(".suggestions .name"))
+      == ["Elsa Berg", "Ben Okafor", "Carla Weiss", "Dev Patel"]
+    tab.type("Session", "{march(13)}")
+    expect tab.count(css(".suggestions .name")) == 6
   })
 }

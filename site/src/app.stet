@@ -4,6 +4,7 @@ import calls { CallError }
 import site
 import ./account_screen
 import ./home_screen
+import ./invitations_screen
 import ./layout { Doorstep }
 import ./people_screen
 import ./person_screen

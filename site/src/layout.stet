@@ -42,6 +42,9 @@ pub view Shell(children: view()) in Layout {
       <a class="brand" href="/"><Icon name={icons.spool}/>"Visitor to Mender"</a>
       if @me.standing is not :learner {
         <nav>
+          if @me.standing is :organizer {
+            <NavLink section="invitations"><Icon name={icons.mail}/>"Invitations"</NavLink>
+          }
           <NavLink section="skills"><Icon name={icons.scissors}/>"Skills"</NavLink>
           <NavLink section="people"><Icon name={icons.users}/>"People"</NavLink>
           <NavLink section="sessions"><Icon name={icons.calendar_days}/>"Sessions"</NavLink>

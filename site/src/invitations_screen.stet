@@ -1,0 +1,88 @@
+// Where an organizer invites learners back, and notes their answers.
+import calls
+import icons { Icon }
+import locale
+import router
+import time { Date }
+import widgets/dialog
+import ../../src/invitations { Desk, Invited }
+import ./guests { AnswerButtons }
+import ./layout { Shell }
+import ./parts { PersonLink }
+import ./suggestions { SuggestionList }
+
+view InvitationsScreen(day: Date? = none) at "/invitations" in Shell {
+  live found = await Server.invitations.desk(day)
+
+  <title>"Invitations"</title>
+  <header>
+    <hgroup>
+      <h1>"Invitations"</h1>
+      <p>"Skills with the fewest menders come first, and then whoever is nearest the last step."</p>
+    </hgroup>
+    if @found is some(desk) { <SessionPicker desk={desk}/> }
+  </header>
+  if @found is some(desk) {
+    <div class="with-aside" key={desk.session.day}>
+      <div class="card">
+        <h2>"Who to ask next"</h2>
+        <SuggestionList day={desk.session.day} suggestions={desk.suggestions}/>
+      </div>
+      <InvitedList day={desk.session.day} invited={desk.invited}/>
+    </div>
+  } else {
+    <div class="empty">
+      <p>"There's no session to invite anyone to."</p>
+      <a class="button primary" href="/sessions">"Plan one"</a>
+    </div>
+  }
+}
+
+view SessionPicker(desk: Desk) {
+  <select
+    class="session-picker"
+    aria-label="Session"
+    value={desk.session.day}
+    on.change={router.replace("/invitations?day={value}")}
+  >
+    for day in desk.upcoming key day {
+      <option value={day}>{locale.date(day, :full)}</option>
+    }
+  </select>
+}
+
+view InvitedList(day: Date, invited: [Invited]) {
+  <aside id="invited" class="card">
+    <h2>"Invited"</h2>
+    if invited.is_empty() { <p class="empty">"Nobody yet."</p> }
+    <ul class="roll">
+      for guest in invited { <InvitedRow day={day} guest={guest}/> }
+    </ul>
+  </aside>
+}
+
+view InvitedRow(day: Date, guest: Invited) {
+  live decision = calls.deciding_on(guest.answer)
+
+  fn withdraw() {
+    if await dialog.confirm(
+      "Withdraw the invitation to {guest.name}?",
+      accept: "Withdraw it",
+      is_destructive: true,
+    ) {
+      await Server.invitations.withdraw(day, guest.id, @decision.seen)
+    }
+  }
+
+  <li>
+    <PersonLink id={guest.id} name={guest.name} detail={guest.skill else "No step to take now"}/>
+    <button class="ghost icon small" aria-label="Withdraw {guest.name}" on.click={await withdraw()}>
+      <Icon name={icons.x}/>
+    </button>
+    <div class="row second-line">
+      <small class="muted">"Coming?"</small>
+      <AnswerButtons day={day} person_id={guest.id} name={guest.name} given={guest.answer}/>
+      <small class="muted end delivery">{guest.phone}</small>
+    </div>
+  </li>
+}
