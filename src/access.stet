@@ -73,6 +73,12 @@ pub fn contact(db: State, viewer: Viewer, person_id: Str) -> Contact {
   stored.read(private_rows.read_as(person_id)) else Contact {}
 }
 
+// Where to send someone's own letters. main.stet lets only the mail queue call this.
+pub fn mail_address(db: State, person_id: Str) -> Text {
+  stored = db.contacts.get(person_id) else return ""
+  stored.read(private_rows.read_as(person_id))?.email else ""
+}
+
 // ## Skills
 // Everyone who is signed in may see what there is to learn.
 

@@ -8,6 +8,7 @@ import ./access { Viewer }
 import ./attendance { Answer }
 import ./cards { Card }
 import ./coverage
+import ./letters
 import ./ranking
 import ./sessions
 import ./sessions { SessionDay }
@@ -17,7 +18,14 @@ import ./state { Invitation, State }
 pub data Suggestion { card: Card, mender_count: Int, has_teacher: Bool }
 
 // `skill` is none if they've finished it or stopped learning it since they were invited.
-pub data Invited { key id: Text, name: Text, skill: Text?, answer: Answer?, phone: Text }
+pub data Invited {
+  key id: Text,
+  name: Text,
+  skill: Text?,
+  answer: Answer?,
+  is_emailed: Bool,
+  phone: Text,
+}
 
 pub data Desk {
   session: SessionDay,
@@ -68,6 +76,7 @@ fn invited_to(db: State, viewer: Viewer, day: Date) -> List<Invited> {
         entry => entry.skill_id == invitation.skill_id and entry.is_ready_for(day)
       )?.skill,
     answer: access.answer_of(db, viewer, day, id),
+    is_emailed: invitation.is_emailed,
     phone: access.contact(db, viewer, id).phone,
   })
 
@@ -98,6 +107,7 @@ export mutation invite(
   }
 
   db.invitations.insert((day, person_id), Invitation { skill_id })
+  letters.queue(edit tx, :invited, day, person_id)
 }
 
 // This is refused if they've answered since the organizer looked.
@@ -110,11 +120,12 @@ export mutation withdraw(
   seen: Seen<Answer?>,
 ) {
   sessions.check_not_over(db, day, tx.now)
-  if not db.invitations.has((day, person_id)) { return }
+  invitation = db.invitations.get((day, person_id)) else return
   answer = db.answers.get((day, person_id))
   seen.check_unchanged(answer)
 
   // A no still stands, so that they aren't suggested again.
   if answer == :coming { db.answers.remove((day, person_id)) }
   db.invitations.remove((day, person_id))
+  if invitation.is_emailed { letters.queue(edit tx, :withdrawn, day, person_id) }
 }

@@ -8,6 +8,7 @@ import ./cards
 import ./coverage
 import ./invitations
 import ./learning
+import ./letters
 import ./people
 import ./reset
 import ./sessions
@@ -41,6 +42,7 @@ pub fn add(edit router: backend.Router) {
   steps.add_routes(edit router)
   backend.add_sign_out(edit router, database)
   router.background(() => account_mail.send_links(database))
+  router.background(() => letters.send_queued())
 }
 
 // Says who sent each request.

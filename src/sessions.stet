@@ -2,8 +2,9 @@
 import calls { Edit }
 import time { Date, TimeOfDay }
 import tzdata
-import server/backend { Now, Staff, User }
+import server/backend { Now, Staff, Tx, User }
 import ./access
+import ./letters
 import ./state { Blurb, Session, State }
 
 pub data Arrangements { starts: TimeOfDay, place: Blurb }
@@ -73,20 +74,23 @@ export mutation add(_: Staff, edit db: State, day: Date, arrangements: Arrangeme
 export mutation update(
   _: Staff,
   edit db: State,
-  now: Now,
+  edit tx: Tx,
   day: Date,
   change: Edit<Arrangements>,
 ) -> Arrangements {
-  arrangements = change.over(find(db, day, now).arrangements)
+  saved = find(db, day, tx.now).arrangements
+  arrangements = change.over(saved)
   db.sessions.put(day, Session { starts: arrangements.starts, place: arrangements.place })
+  if arrangements != saved { letters.queue_for_guests(db, edit tx, :changed, day) }
   arrangements
 }
 
-export mutation cancel(_: Staff, edit db: State, day: Date) {
+export mutation cancel(_: Staff, edit db: State, edit tx: Tx, day: Date) {
   if db.has_steps_at(day) {
     fail calls.invalid("Steps have been recorded at this session, so it has to stay.")
   }
 
+  letters.queue_for_guests(db, edit tx, :withdrawn, day)
   _ = db.invitations.remove_range(:under(day))
   _ = db.answers.remove_range(:under(day))
   db.sessions.remove(day)

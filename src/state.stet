@@ -48,7 +48,7 @@ pub SkillIndexes is store.Indexes<Text, Skill> {
 
 pub data Session { starts: TimeOfDay, place: Blurb = "" }
 
-pub data Invitation { skill_id: Text }
+pub data Invitation { skill_id: Text, is_emailed: Bool = false }
 pub type Answer = coming | not_coming
 
 // A person's id, and then a skill's.

@@ -26,6 +26,9 @@ view InvitationsScreen(day: Date? = none) at "/invitations" in Shell {
     <div class="with-aside" key={desk.session.day}>
       <div class="card">
         <h2>"Who to ask next"</h2>
+        <small class="muted">
+          "An invitation is emailed at once, if the book has their address."
+        </small>
         <SuggestionList day={desk.session.day} suggestions={desk.suggestions}/>
       </div>
       <InvitedList day={desk.session.day} invited={desk.invited}/>
@@ -65,8 +68,15 @@ view InvitedRow(day: Date, guest: Invited) {
   live decision = calls.deciding_on(guest.answer)
 
   fn withdraw() {
+    detail = if guest.is_emailed {
+      "They'll be told by email."
+    } else {
+      "Tell them yourself, if you've asked them."
+    }
+
     if await dialog.confirm(
       "Withdraw the invitation to {guest.name}?",
+      detail,
       accept: "Withdraw it",
       is_destructive: true,
     ) {
@@ -82,7 +92,17 @@ view InvitedRow(day: Date, guest: Invited) {
     <div class="row second-line">
       <small class="muted">"Coming?"</small>
       <AnswerButtons day={day} person_id={guest.id} name={guest.name} given={guest.answer}/>
-      <small class="muted end delivery">{guest.phone}</small>
+      <small class="muted end delivery">{delivery_of(guest)}</small>
     </div>
   </li>
+}
+
+fn delivery_of(guest: Invited) -> Text {
+  if guest.is_emailed { return "Emailed" }
+  if guest.answer is not none { return "Not emailed" }
+  if guest.phone.is_blank() {
+    "Not emailed, so ask them yourself"
+  } else {
+    "Not emailed, so call {guest.phone}"
+  }
 }

@@ -11,6 +11,7 @@ pub view SessionButtons(session: SessionDay, may_call_off: Bool) {
   fn call_off() {
     if await dialog.confirm(
       "Call off this session?",
+      "Its invitations go too. Anyone who was emailed one will be told. Tell the others yourself, and the menders.",
       accept: "Call it off",
       decline: "Keep it",
       is_destructive: true,
@@ -43,6 +44,7 @@ view EditSessionDialog(session: SessionDay, on.close) {
     >
       <Field label="Starts at" type="time" value={edit @draft.starts} required/>
       <Field label="Place" value={edit @draft.place}/>
+      <small class="muted">"Anyone who was emailed an invitation will be told of a change."</small>
       <FormButtons submit="Save" on.cancel={on.close()}/>
     </form>
   </FormDialog>
