@@ -40,6 +40,8 @@ a.person:hover .name { text-decoration: underline }
 .answers .not_coming[aria-pressed=true] { background: var(--warning); color: var(--card) }
 .session-picker { width: auto }
 
+.next-session { --gap: 1rem }
+.next-session .when { flex: 1 1 12rem }
 .day-tile { display: grid; flex: none; place-content: center; width: 3.25rem; height: 3.25rem; border-radius: var(--radius); background: var(--primary); color: var(--primary-foreground); outline: 1.5px dashed; outline-offset: -5px; font-size: .7rem; line-height: 1.1; text-align: center; text-transform: uppercase }
 .day-tile b { font-size: 1.15rem }
 

@@ -111,7 +111,7 @@ pub fn all_entries(db: State, viewer: Viewer) -> List<Entry> {
   viewer.check_sees_everyone()
   db.trainings.all()
     .map(row => Entry(db, row.key(), row.value()))
-    .sorted_by(it => unicode.name_key(it.person.name))
+    .sorted_by(it => (unicode.name_key(it.person.name), unicode.name_key(it.skill)))
 }
 
 pub fn entry_to_change(db: State, viewer: Viewer, person_id: Str, skill_id: Str) -> Entry {

@@ -35,9 +35,11 @@ pub data Coverage {
   resting: List<Card>,
 }
 
-// The skills with the fewest menders come first.
 export query of_skills(user: User, db: State) -> List<Coverage> {
-  viewer = access.viewer_for(db, user)
+  thinnest_first(db, access.viewer_for(db, user))
+}
+
+pub fn thinnest_first(db: State, viewer: access.Viewer) -> List<Coverage> {
   all = access.all_entries(db, viewer)
   var found = List<Coverage>()
   for skill in skills.by_name(db, viewer) {

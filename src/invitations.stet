@@ -48,7 +48,7 @@ export query desk(staff: Staff, db: State, now: Now, day: Date?) -> Desk? {
   }
 }
 
-fn suggestions_for(db: State, viewer: Viewer, day: Date) -> List<Suggestion> {
+pub fn suggestions_for(db: State, viewer: Viewer, day: Date) -> List<Suggestion> {
   all = access.all_entries(db, viewer)
   absent = all
     .map(entry => entry.person_id)
@@ -71,16 +71,22 @@ fn invited_to(db: State, viewer: Viewer, day: Date) -> List<Invited> {
   invited = access.invitations_to(db, viewer, day).map((id, invitation) => Invited {
     id,
     name: access.person(db, viewer, id).name,
-    skill: access.entries_of(db, viewer, id)
-      .first_where(
-        entry => entry.skill_id == invitation.skill_id and entry.is_ready_for(day)
-      )?.skill,
+    skill: skill_to_practice(db, viewer, day, id),
     answer: access.answer_of(db, viewer, day, id),
     is_emailed: invitation.is_emailed,
     phone: access.contact(db, viewer, id).phone,
   })
 
   invited.sorted_by(it => unicode.name_key(it.name))
+}
+
+// The skill that someone was invited for, if they still have a step to take in it.
+pub fn skill_to_practice(db: State, viewer: Viewer, day: Date, person_id: Str) -> Text? {
+  held = access.entries_of(db, viewer, person_id)
+  invitation = try db.invitations.get((day, person_id))
+  held.first_where(
+    entry => entry.skill_id == invitation.skill_id and entry.is_ready_for(day)
+  )?.skill
 }
 
 export mutation invite(

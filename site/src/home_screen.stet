@@ -1,9 +1,82 @@
-// The first screen.
+// The first screen. A learner gets their own steps, and menders and organizers get more.
+import icons { Icon }
+import locale
 import ../../src/account
+import ../../src/cards
+import ../../src/home { NextSession }
+import ../../src/people { Profile }
+import ../../src/skills
+import ./guests { AnswerButtons }
+import ./home_panels { BestInvitations, GettingStarted, MissingSignIns, Pupils, WashingLine }
 import ./layout { Shell }
+import ./people_screen { NoteVisitorButton }
+import ./person_screen { AwayNotice }
+import ./person_skills { PersonSkills }
+import ./session_parts { DayTile, time_and_place }
 
 view HomeScreen() at "/" in Shell {
   live me = await Server.account.me()
+  live shown = await Server.home.mine()
+  live offered = await Server.skills.list()
+  live is_mender = @shown.held.any(card => card.next is none)
 
-  <h1>"Hello, {@me.name}"</h1>
+  <header>
+    <h1>"Hello, {@me.name}"</h1>
+    if @me.standing is :organizer { <NoteVisitorButton/> }
+  </header>
+  if @shown.profile.is_away { <AwayNotice profile={@shown.profile}/> }
+  if @shown.next is some(next) {
+    <NextSessionCard next={next} me={@me} is_asked={not @shown.held.is_empty()}/>
+  } else if @me.standing is not :organizer {
+    <p class="alert">"The next session hasn't been planned yet."</p>
+  }
+  if @shown.for_menders is some(book) {
+    if @me.standing is :organizer {
+      <GettingStarted me={@me} skills={book.skills} has_session={@shown.next is not none}/>
+    }
+    <WashingLine skills={book.skills}/>
+    if @shown.for_organizers is some(office) {
+      <MissingSignIns menders={office.without_sign_in}/>
+      if @shown.next is some(next) {
+        <BestInvitations day={next.session.day} best={office.best}/>
+      }
+    }
+    if @is_mender { <Pupils book={book}/> }
+  }
+  if @me.standing is :learner or @shown.held.any(card => card.vouched_by is none) {
+    <div class="stack">
+      <h2>"Your skills"</h2>
+      <PersonSkills profile={@shown.profile} held={@shown.held} offered={@offered}/>
+    </div>
+  }
+}
+
+view NextSessionCard(next: NextSession, me: account.Me, is_asked: Bool) {
+  live day = next.session.day
+
+  <div class="card row next-session">
+    <DayTile day={@day}/>
+    <div class="when">
+      <h2>
+        if next.session.timing is :today {
+          "The café is open today"
+        } else {
+          "Next café: {locale.date(@day, :full)}"
+        }
+      </h2>
+      <p class="muted">{time_and_place(next.session)}</p>
+      if next.invited_for is some(skill) {
+        <p class="success">"You're invited to practice {skill}."</p>
+      }
+    </div>
+    if is_asked {
+      <div class="row">
+        "Are you coming?"
+        <AnswerButtons day={@day} person_id={me.id} name={me.name} given={next.answer}/>
+      </div>
+    }
+    if me.standing is not :learner {
+      <a class="button" href="/sessions/{@day}">"Open the sheet"<Icon name={icons.arrow_right}/></a>
+    }
+  </div>
 }

@@ -42,12 +42,17 @@ pub view Shell(children: view()) in Layout {
       <a class="brand" href="/"><Icon name={icons.spool}/>"Visitor to Mender"</a>
       if @me.standing is not :learner {
         <nav>
+          <NavLink href="/" section=""><Icon name={icons.house}/>"Home"</NavLink>
           if @me.standing is :organizer {
-            <NavLink section="invitations"><Icon name={icons.mail}/>"Invitations"</NavLink>
+            <NavLink href="/invitations" section="invitations">
+              <Icon name={icons.mail}/>"Invitations"
+            </NavLink>
           }
-          <NavLink section="skills"><Icon name={icons.scissors}/>"Skills"</NavLink>
-          <NavLink section="people"><Icon name={icons.users}/>"People"</NavLink>
-          <NavLink section="sessions"><Icon name={icons.calendar_days}/>"Sessions"</NavLink>
+          <NavLink href="/skills" section="skills"><Icon name={icons.scissors}/>"Skills"</NavLink>
+          <NavLink href="/people" section="people"><Icon name={icons.users}/>"People"</NavLink>
+          <NavLink href="/sessions" section="sessions">
+            <Icon name={icons.calendar_days}/>"Sessions"
+          </NavLink>
         </nav>
       }
       <div class="row end"><AccountMenu me={@me}/></div>
@@ -69,10 +74,10 @@ view AccountMenu(me: account.Me) {
   </menus.Menu>
 }
 
-view NavLink(section: Str, children: view()) {
+view NavLink(section: Str, children: view(), ...a) {
   live is_current = (router.segments().first() else "") == section
 
-  <a href="/{section}" aria-current={if @is_current { "page" }}>
+  <a aria-current={if @is_current { "page" }} ...>
     children()
   </a>
 }

@@ -1,0 +1,85 @@
+// What each person sees first.
+import time { Date }
+import server/backend { Now, User }
+import ./access
+import ./access { Viewer }
+import ./attendance { Answer }
+import ./cards
+import ./cards { Card }
+import ./coverage
+import ./coverage { Coverage }
+import ./invitations
+import ./invitations { Suggestion }
+import ./people
+import ./people { Profile }
+import ./sessions
+import ./sessions { SessionDay }
+import ./state { State }
+
+// `invited_for` is the name of a skill.
+pub data NextSession { session: SessionDay, answer: Answer?, invited_for: Text? }
+
+// `pupils` are the learners of the viewer's own skills.
+pub data ForMenders { skills: List<Coverage>, pupils: List<Card>, latest_held: Date? }
+
+// `without_sign_in` has each such mender's id and name.
+pub data ForOrganizers { best: List<Suggestion>, without_sign_in: List<(Text, Text)> }
+
+pub data Home {
+  profile: Profile,
+  held: List<Card>,
+  next: NextSession?,
+  for_menders: ForMenders?,
+  for_organizers: ForOrganizers?,
+}
+
+export query mine(user: User, db: State, now: Now) -> Home {
+  viewer = access.viewer_for(db, user)
+  next_day = sessions.upcoming(db, now).first()
+  Home {
+    profile: people.profile(user, db, viewer.person_id),
+    held: cards.of_person(user, db, now, viewer.person_id),
+    next: if next_day is some(day) { next_session(db, viewer, day, now) } else { none },
+    for_menders: if viewer.standing is :learner { none } else { for_menders(db, viewer, now) },
+    for_organizers: if viewer.standing is :organizer {
+      for_organizers(db, viewer, next_day)
+    } else {
+      none
+    },
+  }
+}
+
+fn next_session(db: State, viewer: Viewer, day: Date, now: Moment) -> NextSession {
+  NextSession {
+    session: sessions.find(db, day, now),
+    answer: access.answer_of(db, viewer, day, viewer.person_id),
+    invited_for: invitations.skill_to_practice(db, viewer, day, viewer.person_id),
+  }
+}
+
+fn for_menders(db: State, viewer: Viewer, now: Moment) -> ForMenders {
+  own = access.entries_of(db, viewer, viewer.person_id).filter(it => it.training.is_qualified())
+  pupils = access.all_entries(db, viewer).filter(entry => {
+    entry.is_active()
+      and not entry.training.is_qualified()
+      and own.any(it => it.skill_id == entry.skill_id)
+  })
+
+  // Steps are recorded from here only on a session's own day.
+  latest_held = sessions.latest_held(db, now)
+  under_way = if latest_held == db.today(now) { latest_held } else { none }
+  ForMenders {
+    skills: coverage.thinnest_first(db, viewer),
+    pupils: pupils.map(entry => Card(db, viewer, entry, under_way)),
+    latest_held,
+  }
+}
+
+fn for_organizers(db: State, viewer: Viewer, next_day: Date?) -> ForOrganizers {
+  var best = if next_day is some(day) { invitations.suggestions_for(db, viewer, day) } else { [] }
+  best.truncate(3)
+  unable =
+    access.all_entries(db, viewer).filter(it => it.covers() and db.account_of(it.person_id) is none)
+  names = Map.of(unable, it => (copy it.person_id, copy it.person.name))
+  ForOrganizers { best, without_sign_in: names.map((id, name) => (copy id, Text(name))) }
+}
