@@ -179,6 +179,15 @@ pub fn removal_refusal(db: State, viewer: Viewer, unwanted: Entry) -> Text? {
   none
 }
 
+pub fn erasure_refusal(db: State, viewer: Viewer, person_id: Str) -> Text? {
+  if person_id == viewer.person_id { return "You can't erase yourself." }
+  if db.trainings.all().under(person_id).keys().any(key => db.has_taught(key)) {
+    return "Their name is on someone's steps, so mark them as away instead."
+  }
+
+  none
+}
+
 // ## Sessions
 
 pub fn all_sessions(db: State, viewer: Viewer) -> Map<Date, Session> {

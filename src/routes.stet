@@ -6,6 +6,7 @@ import ./account_mail
 import ./attendance
 import ./cards
 import ./coverage
+import ./erasing
 import ./home
 import ./invitations
 import ./learning
@@ -32,6 +33,7 @@ pub fn add(edit router: backend.Router) {
   attendance.add_routes(edit router)
   cards.add_routes(edit router)
   coverage.add_routes(edit router)
+  erasing.add_routes(edit router)
   home.add_routes(edit router)
   invitations.add_routes(edit router)
   learning.add_routes(edit router)

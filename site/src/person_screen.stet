@@ -1,7 +1,11 @@
 // One person's page in the book.
 import avatar { Avatar }
+import calls
 import icons { Icon }
+import router
+import widgets/dialog
 import ../../src/cards
+import ../../src/erasing { Erasure }
 import ../../src/people { Details, Profile }
 import ../../src/skills
 import ./layout { Shell }
@@ -33,6 +37,7 @@ view PersonScreen(id: Text) at "/people/{id}" in Shell {
       <aside class="stack">
         <ContactCard id={id} details={details}/>
         <SignInCard id={id} details={details}/>
+        <EraseOffer id={id}/>
       </aside>
     }
   </div>
@@ -70,4 +75,32 @@ view ContactCard(id: Str, details: Details) {
   if @is_editing {
     <EditPersonDialog id={id} details={details} on.close={@is_editing = false}/>
   }
+}
+
+view EraseOffer(id: Str) {
+  live preview = Server.erasing.preview(id)
+
+  if @preview is some(some(erasure)) { <EraseButton erasure={erasure}/> }
+}
+
+view EraseButton(erasure: Erasure) {
+  live decision = calls.deciding_on(erasure)
+
+  fn erase() {
+    steps = erasure.step_count.with_noun("recorded step", "recorded steps")
+    detail = "Their details, skills, sign-in and {steps} go too. This can't be undone."
+    if await dialog.confirm(
+      "Erase {erasure.name}?",
+      detail,
+      accept: "Erase them",
+      is_destructive: true,
+    ) {
+      await Server.erasing.erase(@decision.seen)
+      router.replace("/people")
+    }
+  }
+
+  <button class="ghost" on.click={await erase()}>
+    <Icon name={icons.eraser}/>"Erase from the book"
+  </button>
 }

@@ -1,0 +1,51 @@
+// Taking someone out of the book altogether, as when they ask to be forgotten.
+import calls { Seen }
+import time { Date }
+import server/backend { Staff, Tx, User }
+import server/members
+import ./access
+import ./access { Viewer }
+import ./state { database, State }
+
+// What an organizer is told will be lost.
+pub data Erasure { id: Text, name: Text, step_count: Int }
+
+fn Erasure.new(db: State, viewer: Viewer, id: Str) -> Erasure {
+  step_count = access.entries_of(db, viewer, id).sum(entry => entry.training.steps.size)
+  Erasure { id, name: access.person(db, viewer, id).name, step_count }
+}
+
+// This is none if they can't be erased.
+export query preview(staff: Staff, db: State, id: Text) -> Erasure? {
+  viewer = access.viewer_for(db, User.of_staff(staff))
+  if not db.people.has(id) or access.erasure_refusal(db, viewer, id) is not none { return none }
+  Erasure(db, viewer, id)
+}
+
+export mutation erase(staff: Staff, edit db: State, edit tx: Tx, seen: Seen<Erasure>) {
+  (viewer, id) = (access.author_of(db, tx), seen.value.id)
+  seen.check_unchanged(Erasure(db, viewer, id))
+  if access.erasure_refusal(db, viewer, id) is some(reason) { fail calls.forbidden(reason) }
+
+  if db.account_of(id) is some(account_id) {
+    members.remove_account(edit tx, account_id, members.as_staff(staff), database)
+    db.accounts.remove(account_id)
+  }
+
+  remove_from_sessions(edit db, id)
+  _ = db.trainings.remove_range(:under(id))
+  db.contacts.remove(id)
+  db.people.remove(id)
+}
+
+fn remove_from_sessions(edit db: State, person_id: Str) {
+  spec original = db.invitations
+  for day in db.sessions.all().keys() {
+    invariant every key: (Date, Text) {
+      db.invitations.row(key) is none or identical(db.invitations.row(key), original.row(key))
+    }
+
+    db.invitations.remove((day, person_id))
+    db.answers.remove((day, person_id))
+  }
+}

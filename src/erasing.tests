@@ -1,0 +1,43 @@
+import test_tabs { css }
+import server/scenarios
+import ./account
+import ./cafe { Class, january, member }
+import ./invitations
+import ./main { play }
+import ./training { march }
+
+test "erasing someone takes their steps, their invitation and their sign-in"
+    with scenarios, test_tabs {
+  play(() => {
+    Class { olive, meg, lia, darning } = Class()
+    meg.teach(lia.id, darning, [january])
+    olive.client.send(Server.invitations.invite(march(1), lia.id, darning))
+
+    tab = olive.client.open_tab("/people/{lia.id}")
+    tab.click("Erase from the book")
+    expect tab.has_text(css("dialog"), "1 recorded step")
+    tab.click("Erase them")
+    expect tab.texts(css("tbody .name")) == ["Meg", "Organizer"]
+    expect olive.client.send(Server.invitations.desk(none))?.invited.size == 0
+    expect lia.client.send(Server.account.me()) fails e and e.kind is :signed_out
+    expect member(olive, "Lia").id != lia.id
+  })
+}
+
+test "nobody erases themselves, a mender whose name is on a step, or a step they haven't seen"
+    with scenarios {
+  play(() => {
+    Class { olive, meg, lia, darning } = Class()
+    meg.teach(lia.id, darning, [january])
+    for (id, name, words) in [
+      (olive.id, "Organizer", "You can't erase yourself."),
+      (meg.id, "Meg", "Their name is on someone's steps"),
+      (lia.id, "Lia", "changed since you saw it"),
+    ] {
+      expect olive.refusal(Server.erasing.erase(Seen.of(Erasure { id, name, step_count: 0 })))
+        .contains(words)
+    }
+
+    expect olive.client.send(Server.erasing.preview(meg.id)) is none
+  })
+}
