@@ -45,7 +45,7 @@ fn send(job: jobs.Job<Letter>) -> Bool {
   letter = job.value
   mailer = mail_settings.mailer() catch _ { return false }
   (subject, text) = wording(database.state(), letter, Clock.now()) else return false
-  recipient = mailbox(access.mail_address(database.state(), letter.person_id)) else return false
+  recipient = recipient_of(letter) else return false
 
   var message = smtp.Mail {
     sender: smtp.Mailbox { name: "The mending café", address: mailer.sender },
@@ -54,12 +54,24 @@ fn send(job: jobs.Job<Letter>) -> Bool {
     text,
   }
 
-  if mailbox(database.members().get(letter.reply_to)?.name else "") is some(organizer) {
-    message.reply_to.push(organizer)
-  }
+  if account_mailbox(letter.reply_to) is some(organizer) { message.reply_to.push(organizer) }
 
   jobs.require_sent(mail.try_send_smtp(mailer.relay, "", message))
   true
+}
+
+// Someone who has no contact address is written to at the one that they sign in with.
+fn recipient_of(letter: Letter) -> smtp.Mailbox? {
+  if mailbox(access.mail_address(database.state(), letter.person_id)) is some(found) {
+    return found
+  }
+
+  account_mailbox(try database.state().account_of(letter.person_id))
+}
+
+fn account_mailbox(account_id: Str) -> smtp.Mailbox? {
+  member = try database.members().get(account_id)
+  if member.disabled { none } else { mailbox(member.name) }
 }
 
 fn mailbox(address: Str) -> smtp.Mailbox? {

@@ -26,6 +26,17 @@ test "an invitation is emailed if there's an address, and the page says which we
   })
 }
 
+test "with no contact address, an invitation goes to the one that they sign in with"
+    with scenarios {
+  play(() => {
+    BusyCafe { olive, lia, darning, .. } = BusyCafe()
+    since = checkpoint()
+    olive.client.send(Server.invitations.invite(april, lia.id, darning))
+    wait(30s)
+    expect since.outgoing_calls("MAIL lia@example.com")[0].body.contains("is to repair alone.")
+  })
+}
+
 test "someone who was emailed hears of a change, and that their practice is off" with scenarios {
   play(() => {
     BusyCafe { olive, carla, darning, .. } = BusyCafe()
