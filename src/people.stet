@@ -1,6 +1,7 @@
 // The people in the book, and how to reach them.
 import calls { Edit }
 import time { Date }
+import unicode
 import server/backend { Now, Staff, Tx, User }
 import server/private_rows { Private }
 import ./access
@@ -52,6 +53,7 @@ export mutation add(
   details: Details,
   skill_ids: List<Text>,
 ) -> Text {
+  check_name_is_free(db, details.name)
   id = tx.new_id()
   db.people.insert(id, Person { name: state.tidied(details.name) })
   save_contact(edit db, id, details)
@@ -87,10 +89,26 @@ export mutation update(
   change: Edit<Details>,
 ) -> Details {
   viewer = access.author_of(db, tx)
-  details = change.over(details_of(db, viewer, id))
+  saved = details_of(db, viewer, id)
+  details = change.over(saved)
+  if unicode.name_key(details.name) != unicode.name_key(saved.name) {
+    check_name_is_free(db, details.name)
+  }
+
   db.people.put(id, Person { ..access.person(db, viewer, id), name: state.tidied(details.name) })
   save_contact(edit db, id, details)
   details_of(db, viewer, id)
+}
+
+// Menders tell learners apart only by name, and a visitor who was noted twice could count twice.
+fn check_name_is_free(db: State, name: Name) {
+  wanted = unicode.name_key(state.tidied(name))
+  if db.people.all().values().any(person => unicode.name_key(person.name) == wanted) {
+    fail calls.invalid(
+      "That name is already in the book. If this is someone else, add an initial.",
+      field: "name",
+    )
+  }
 }
 
 fn save_contact(edit db: State, id: Str, details: Details) {

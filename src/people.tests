@@ -30,6 +30,19 @@ test "an organizer notes a visitor, and corrects the details" with scenarios, te
   })
 }
 
+test "two people can't be given the same name" with scenarios {
+  play(() => {
+    olive = organizer()
+    (_, bo, seen) = (olive.note("Ann Lee"), olive.note("bo"), Details { name: "bo" })
+    expect olive.note(" ann LEE") fails e
+      and e.message.starts_with("That name is already in the book.")
+    renaming = Server.people.update(bo, Edit.of(seen, Details { name: "Ann Lee" }))
+    expect olive.client.send(renaming) fails e and e.field == "name"
+    expect olive.client.send(Server.people.update(bo, Edit.of(seen, Details { name: "Bo" }))).name
+      == "Bo"
+  })
+}
+
 test "an edit from a screen that's out of date doesn't undo a newer one" with scenarios {
   play(() => {
     olive = organizer()
