@@ -23,7 +23,14 @@ h2, h3 { font-family: var(--font-heading); font-size: 1.3rem }
 .with-aside > * { flex: 999 1 26rem; min-width: 0 }
 .with-aside > aside { flex: 1 1 20rem }
 
-.person { display: inline-flex; gap: .5em; align-items: center; color: inherit; font-weight: 600; text-decoration: none }
+.person {
+  display: inline-flex;
+  gap: .5em;
+  align-items: center;
+  color: inherit;
+  font-weight: 600;
+  text-decoration: none;
+}
 .person small { display: block; color: var(--muted-foreground); font-weight: 400 }
 a.person:hover .name { text-decoration: underline }
 .name { overflow-wrap: anywhere }
@@ -32,21 +39,47 @@ a.person:hover .name { text-decoration: underline }
 
 /* A list of people, each with their buttons at the far end. */
 .roll { margin: 0; padding: 0; list-style: none }
-.roll > li { display: flex; flex-wrap: wrap; gap: .4rem .75rem; align-items: center; margin: 0; padding-block: .65rem }
+.row + .roll { margin-top: .5rem }
+.roll > li {
+  display: flex;
+  flex-wrap: wrap;
+  gap: .4rem .75rem;
+  align-items: center;
+  margin: 0;
+  padding-block: .65rem;
+}
 .roll > li + li { border-top: 1px solid var(--border) }
-.roll > li > .person { flex: 1 1 10rem }
+.roll > li > .person { flex: 1 1 7.5rem }
 .second-line { flex-basis: 100% }
 .answers .coming[aria-pressed=true] { background: var(--success); color: var(--card) }
 .answers .not_coming[aria-pressed=true] { background: var(--warning); color: var(--card) }
 .session-picker { width: auto }
 
 .next-session { --gap: 1rem }
+.next-session p { margin: .15rem 0 0 }
 .next-session .when { flex: 1 1 12rem }
-.day-tile { display: grid; flex: none; place-content: center; width: 3.25rem; height: 3.25rem; border-radius: var(--radius); background: var(--primary); color: var(--primary-foreground); outline: 1.5px dashed; outline-offset: -5px; font-size: .7rem; line-height: 1.1; text-align: center; text-transform: uppercase }
+.day-tile {
+  display: grid;
+  flex: none;
+  place-content: center;
+  width: 3.25rem;
+  height: 3.25rem;
+  border-radius: var(--radius);
+  background: var(--primary);
+  color: var(--primary-foreground);
+  outline: 1.5px dashed;
+  outline-offset: -5px;
+  font-size: .7rem;
+  line-height: 1.1;
+  text-align: center;
+  text-transform: uppercase;
+}
 .day-tile b { font-size: 1.15rem }
 
-.doorstep { max-width: 28rem; padding-top: 10vh }
-.doorstep .brand { display: flex; gap: .5rem; align-items: center; justify-content: center; font-size: 1.5rem; text-decoration: none }
+.doorstep { max-width: 28rem; margin-inline: auto; padding-top: 6vh }
+.bunting { display: grid; grid-template-columns: repeat(3, 1fr) }
+.app-name { font: 700 2rem var(--font-heading); text-align: center }
+.doorstep h1 { font-size: 1.4rem }
 
 .sign-in { width: 100%; max-width: 24rem; margin-inline: auto }
 .signed-out { visibility: hidden }
@@ -54,4 +87,3 @@ a.person:hover .name { text-decoration: underline }
 .sign-in-again[open] { display: grid; gap: 1rem }
 .sign-in-again > .row { order: -1 }
 .sign-in-again::backdrop { background: var(--background) }
-fieldset[name=code] { display: contents }

@@ -5,7 +5,7 @@ import site
 import ./account_screen
 import ./home_screen
 import ./invitations_screen
-import ./layout { Doorstep }
+import ./layout { Doorstep, Layout }
 import ./people_screen
 import ./person_screen
 import ./reset_screens
@@ -19,12 +19,16 @@ const config = site.Config {}
 
 // This takes a screen's place if there's no such address, or if a query that the screen awaits is
 // refused.
-view ErrorPage(error: CallError) at else in Doorstep {
-  // If a session has just ended, the layout is already offering a sign-in.
-  if error.kind is :signed_out and not Server.session_ended {
-    <SignInForm/>
-  } else {
-    <h1>{error.message}</h1>
-    <a href="/">"Back to the book"</a>
-  }
+view ErrorPage(error: CallError) at else in Layout {
+  <Doorstep>
+    // If a session has just ended, the layout is already offering a sign-in.
+    if error.kind is :signed_out and not Server.session_ended {
+      <SignInForm/>
+    } else {
+      <div class="card stack">
+        <h1>{error.message}</h1>
+        <a href="/">"Back to the book"</a>
+      </div>
+    }
+  </Doorstep>
 }

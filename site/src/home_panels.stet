@@ -15,7 +15,7 @@ pub view WashingLine(skills: [Coverage]) {
   <div class="washing-line">
     for it in skills key it.skill.id {
       <a href="/skills">
-        <Patch coverage={it}/>
+        <Patch mender_count={it.menders.size} learners={it.learners.map(card => card.steps.size)}/>
         <h3>{it.skill.details.name}</h3>
         <HoldBadge mender_count={it.menders.size}/>
       </a>
@@ -51,7 +51,7 @@ pub view MissingSignIns(menders: [(Text, Text)]) {
   if menders.is_empty() { return }
   <div class="alert row missing-sign-ins">
     <span>"These menders need a sign-in before they can record steps:"</span>
-    for (id, name) in menders key id { <a href="/people/{id}">{name}</a> }
+    for (id, name) in menders key id { <a class="button small" href="/people/{id}">{name}</a> }
   </div>
 }
 

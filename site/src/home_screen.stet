@@ -34,6 +34,7 @@ view HomeScreen() at "/" in Shell {
     if @me.standing is :organizer {
       <GettingStarted me={@me} skills={book.skills} has_session={@shown.next is not none}/>
     }
+    if @is_mender { <Pupils book={book}/> }
     <WashingLine skills={book.skills}/>
     if @shown.for_organizers is some(office) {
       <MissingSignIns menders={office.without_sign_in}/>
@@ -41,7 +42,6 @@ view HomeScreen() at "/" in Shell {
         <BestInvitations day={next.session.day} best={office.best}/>
       }
     }
-    if @is_mender { <Pupils book={book}/> }
   }
   if @me.standing is :learner or @shown.held.any(card => card.vouched_by is none) {
     <div class="stack">

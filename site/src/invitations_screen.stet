@@ -26,9 +26,6 @@ view InvitationsScreen(day: Date? = none) at "/invitations" in Shell {
     <div class="with-aside" key={desk.session.day}>
       <div class="card">
         <h2>"Who to ask next"</h2>
-        <small class="muted">
-          "An invitation is emailed at once, if the book has their address."
-        </small>
         <SuggestionList day={desk.session.day} suggestions={desk.suggestions}/>
       </div>
       <InvitedList day={desk.session.day} invited={desk.invited}/>

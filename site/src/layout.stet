@@ -6,6 +6,7 @@ import widgets/dialog
 import widgets/menus
 import widgets/toasts
 import ../../src/account
+import ./patch { Patch }
 import ./recording { RecordDialog }
 import ./sign_in { SignInAgain }
 
@@ -24,9 +25,14 @@ pub view Layout(children: view()) {
 }
 
 // Goes around the screens that need no account.
-pub view Doorstep(children: view()) in Layout {
+pub view Doorstep(children: view()) {
   <main class="flow narrow doorstep">
-    <a class="brand" href="/"><Icon name={icons.spool}/>"From Visitor to Mender"</a>
+    <div class="bunting" aria-hidden="true">
+      <Patch mender_count={1} learners={[2, 0]}/>
+      <Patch mender_count={2} learners={[1]}/>
+      <Patch mender_count={3} learners={[]}/>
+    </div>
+    <p class="app-name">"From Visitor to Mender"</p>
     children()
   </main>
 }

@@ -11,12 +11,12 @@ pub view LearnerList(learners: [Card], empty: Str) {
       <li>
         <PersonLink id={card.person_id} name={card.person} detail={card.skill}/>
         <div class="row end">
-          <SmallTrail card={card}/>
           if card.may_record_at is none {
             <StatusBadge card={card}/>
           } else {
             <RecordButton card={card}/>
           }
+          <SmallTrail card={card}/>
         </div>
       </li>
     }

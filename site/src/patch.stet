@@ -1,6 +1,5 @@
 // A skill, drawn as a patch of cloth that hangs by one thread for each of its menders. Each learner
 // is a thread that hasn't reached it yet, and that grows with each step.
-import ../../src/coverage { Coverage }
 
 pub table Hold | words: Str            | tone: Literal {
   fallen       | "Nobody covers this"  | "danger"
@@ -25,23 +24,24 @@ pub view HoldBadge(mender_count: Int) {
 // There's room for three learners' threads on each side of the patch.
 const loose_thread_places = [26, 134, 16, 144, 6, 154]
 
-pub view Patch(coverage: Coverage) {
-  live count = coverage.menders.size
-  live hold = hold_of(@count)
+// `learners` has the number of steps that each has taken.
+pub view Patch(mender_count: Int, learners: [Int]) {
+  live hold = hold_of(mender_count)
+  live menders = mender_count.with_noun("mender", "menders")
 
   <svg
     class="patch {@hold.tone}"
     viewBox="0 0 160 124"
     role="img"
-    aria-label="{@count.with_noun("mender", "menders")} and {coverage.learners.size.with_noun("learner", "learners")}"
+    aria-label="{@menders} and {learners.size.with_noun("learner", "learners")}"
   >
-    for i in 0..@count {
-      x = 40 + 80 * (2 * i + 1) / (2 * @count)
+    for i in 0..mender_count {
+      x = 40 + 80 * (2 * i + 1) / (2 * mender_count)
       <line class="thread" x1={x} y1="5" x2={x} y2="62"/>
     }
     for i, x in loose_thread_places key i {
-      learner = coverage.learners.get(i) else continue
-      end = 20 + 14 * learner.steps.size
+      steps = learners.get(i) else continue
+      end = 20 + 14 * steps
       <line class="loose-thread" x1={x} y1="5" x2={x} y2={end}/>
       <circle class="knot" cx={x} cy={end} r="2.5"/>
     }

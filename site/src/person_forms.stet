@@ -1,4 +1,5 @@
-// The organizer's forms for noting a visitor, and for correcting what was noted.
+// The organizer's forms for noting a visitor, and for correcting what was noted. A library's
+// computers are shared, so what's typed in these isn't kept on the device.
 import editing { Draft }
 import router
 import text_search
@@ -12,6 +13,7 @@ pub view NewPersonDialog(on.close) {
 
   <FormDialog title="Who came by?" on.close={on.close()}>
     <form
+      data-never-store=""
       edits={edit @draft}
       key={1}
       on.submit={
@@ -32,6 +34,7 @@ pub view EditPersonDialog(id: Str, details: Details, on.close) {
 
   <FormDialog title="Their details" on.close={on.close()}>
     <form
+      data-never-store=""
       edits={edit @draft}
       key={id}
       on.submit={

@@ -22,7 +22,12 @@ view PersonScreen(id: Text) at "/people/{id}" in Shell {
   <header>
     <h1 class="person"><Avatar name={@profile.name}/><span class="name">{@profile.name}</span></h1>
     if @profile.may_change and not @profile.is_away {
-      <button on.click={await Server.people.set_away(id, true)}>"Mark as away"</button>
+      <button
+        title="For a long break. To miss one session, answer No to it."
+        on.click={await Server.people.set_away(id, true)}
+      >
+        "Mark as away"
+      </button>
     }
   </header>
   if @profile.is_away { <AwayNotice profile={@profile}/> }

@@ -27,6 +27,7 @@ view SessionScreen(day: Date) at "/sessions/{day}" in Shell {
     <div class="stack roomy">
       <section>
         <h2>"Ready for a step"</h2>
+        <p class="muted">"A mender in the skill can record it here, on the day or afterward."</p>
         <LearnerList
           learners={@shown.learners.sorted_by(card => card.may_record_at is none)}
           empty="Nobody has a step to take at this session."

@@ -33,8 +33,8 @@ view SessionsScreen() at "/sessions" in Shell {
   }
 }
 
-view SessionList(title: Str, days: [SessionDay], empty: Str, ...section) {
-  <section ...>
+view SessionList(title: Str, days: [SessionDay], empty: Str, ...div) {
+  <div class="card" ...>
     <h2>{title}</h2>
     if days.is_empty() { <p class="empty">{empty}</p> }
     <ul class="list">
@@ -49,7 +49,7 @@ view SessionList(title: Str, days: [SessionDay], empty: Str, ...section) {
         </li>
       }
     </ul>
-  </section>
+  </div>
 }
 
 view TimeZoneNotice(current: Str) {

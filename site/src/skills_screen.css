@@ -1,4 +1,8 @@
-.skills { display: grid; gap: 1.25rem; grid-template-columns: repeat(auto-fill, minmax(min(20rem, 100%), 1fr)) }
+.skills {
+  display: grid;
+  gap: 1.25rem;
+  grid-template-columns: repeat(auto-fill, minmax(min(20rem, 100%), 1fr));
+}
 .skill { position: relative; align-content: start }
 .edit { position: absolute; top: .4rem; inset-inline-end: .4rem }
 .top { display: grid; grid-template-columns: 7rem 1fr; gap: 1rem; align-items: start }

@@ -47,7 +47,10 @@ view SkillCard(shown: Coverage, may_edit: Bool) {
 
   <article class="card stack skill">
     <div class="top">
-      <Patch coverage={shown}/>
+      <Patch
+        mender_count={shown.menders.size}
+        learners={shown.learners.map(card => card.steps.size)}
+      />
       <div>
         <h2>{@details.name}</h2>
         <HoldBadge mender_count={shown.menders.size}/>

@@ -1,6 +1,7 @@
 // The ranked list of learners to invite back.
 import icons { Icon }
 import time { Date }
+import widgets/toasts
 import ../../src/invitations { Suggestion }
 import ./parts { PersonLink }
 import ./patch { HoldBadge }
@@ -15,10 +16,19 @@ pub view SuggestionList(day: Date, suggestions: [Suggestion]) {
       <SuggestionRow day={day} place={i + 1} suggestion={suggestion}/>
     }
   </ol>
+  <small class="muted">
+    "Inviting emails them, if the book has an address. Otherwise, ask them yourself."
+  </small>
 }
 
 view SuggestionRow(day: Date, place: Int, suggestion: Suggestion) {
   live card = suggestion.card
+
+  fn invite() {
+    news = "{@card.person} is invited to practice {@card.skill}."
+    await Server.invitations.invite(day, @card.person_id, @card.skill_id)
+    toasts.show(news, kind: :success)
+  }
 
   <li>
     <span class="place">{place}</span>
@@ -29,10 +39,7 @@ view SuggestionRow(day: Date, place: Int, suggestion: Suggestion) {
     />
     <div class="row end">
       <HoldBadge mender_count={suggestion.mender_count}/>
-      <button
-        aria-label="Invite {@card.person} for {@card.skill}"
-        on.click={await Server.invitations.invite(day, @card.person_id, @card.skill_id)}
-      >
+      <button aria-label="Invite {@card.person} for {@card.skill}" on.click={await invite()}>
         "Invite"
       </button>
     </div>

@@ -1,5 +1,20 @@
-.trail { --size: 2.25rem; display: grid; grid-template-columns: repeat(3, minmax(0, 1fr)); margin: 0; padding: 0; list-style: none }
-.trail li { position: relative; display: grid; gap: .15rem; align-content: start; margin: 0; padding-inline-end: .75rem; color: var(--muted-foreground) }
+.trail {
+  --size: 2.25rem;
+  display: grid;
+  grid-template-columns: repeat(3, minmax(0, 1fr));
+  margin: 0;
+  padding: 0;
+  list-style: none;
+}
+.trail li {
+  position: relative;
+  display: grid;
+  gap: .15rem;
+  align-content: start;
+  margin: 0;
+  padding-inline-end: .75rem;
+  color: var(--muted-foreground);
+}
 .trail li:is(.done, [aria-current]) b { color: var(--foreground) }
 .trail .stud { margin-bottom: .35rem }
 
@@ -14,7 +29,13 @@
 .trail li.done::before { border-color: var(--primary) }
 .trail li:has(+ .done)::before { border-top-style: solid }
 
-.stud { box-sizing: border-box; width: var(--size); height: var(--size); border: 2px dashed var(--input); border-radius: 50% }
+.stud {
+  box-sizing: border-box;
+  width: var(--size);
+  height: var(--size);
+  border: 2px dashed var(--input);
+  border-radius: 50%;
+}
 .trail [aria-current] .stud { border-color: var(--primary) }
 .trail .done .stud {
   --hole: var(--card) 2px, transparent 2.5px;
