@@ -1,20 +1,55 @@
-import calls { Edit }
+import calls { Edit, Seen }
 import server/access_test { Customer }
 import server/scenarios { anonymous }
 import server/two_worlds
-import ./cafe { member, organizer }
+import ./attendance
+import ./cafe { Actor, Class, member, organizer }
+import ./cards
+import ./erasing { Erasure }
+import ./invitations
+import ./learning
 import ./main { play }
 import ./people { Details }
+import ./sessions
+import ./sheet
 import ./sign_ins
+import ./skills { SkillDetails }
+import ./steps
 import ./training { march }
 
 // This fails if a learner can see or change what's another's, or use what's only for organizers. It
 // finds each export by itself.
 test "each route keeps learners apart" with scenarios {
   set_time_limit(5m)
-  access_test.run(play, set_up_users, [
-    :shared("/_calls/reset/*"), :shared_reply("/_calls/skills/list"),
+
+  // The skills and the sessions are the whole café's.
+  access_test.run(play_on_session_day, set_up_users, [
+    :shared("/_calls/reset/*"),
+    :shared_reply("/_calls/skills/list"),
+    :shared_input("/_calls/learning/take_up", "skill_id"),
+    :shared_input("/_calls/attendance/answer", "day"),
   ])
+}
+
+// The test above can't try a call that only works once as everyone, so this tries those too.
+test "a mender or a learner can't do the organizer's work" with scenarios {
+  play(() => {
+    Class { olive, meg, lia, darning } = Class()
+    hems = olive.add_skill("Hems")
+    for caller in [meg, copy lia] {
+      expect caller.plan(march(9)) fails e and e.kind is :forbidden
+      for call in [
+        Server.erasing.erase(Seen.of(Erasure { id: lia.id, name: "Lia", step_count: 0 })),
+        Server.invitations.invite(march(2), lia.id, darning),
+        Server.invitations.withdraw(march(2), lia.id, Seen.of(none)),
+        Server.learning.vouch(lia.id, hems),
+        Server.sessions.cancel(march(2)),
+        Server.skills.remove(hems),
+      ] {
+        expect caller.client.send(call) fails e and e.kind is :forbidden
+      }
+    }
+  })
 }
 
 // This plays a scene twice, changing only the secret, and fails if any route then sends an outsider
@@ -37,30 +72,60 @@ test "only organizers can tell what's in someone's contact details and note" wit
   })
 }
 
+// Whatever isn't listed after `except` has to refuse a mender, so a route that's added later does
+// too.
+const closed_to_menders = """
+  /_calls/* except /_calls/account/* /_calls/reset/* /_calls/session /_calls/sign_out /_calls/live
+  /_calls/attendance/* /_calls/cards/* /_calls/coverage/* /_calls/home/* /_calls/sheet/*
+  /_calls/steps/* /_calls/learning/take_up /_calls/learning/put_aside /_calls/learning/remove
+  /_calls/people/list /_calls/people/profile /_calls/people/set_away /_calls/sessions/calendar
+  /_calls/skills/list
+  """
+
+const closed_to_learners: List<Text> = [
+  "/_calls/attendance/for_day", "/_calls/coverage/*", "/_calls/erasing/*", "/_calls/invitations/*",
+  "/_calls/learning/vouch", "/_calls/people/add", "/_calls/people/list", "/_calls/people/update",
+  "/_calls/sessions/*", "/_calls/sheet/*", "/_calls/sign_ins/*", "/_calls/skills/add",
+  "/_calls/skills/remove", "/_calls/skills/update", "/_calls/steps/*",
+]
+
+fn play_on_session_day(scene: fn()) {
+  play(() => {
+    organizer().plan(march(1))
+    scene()
+  })
+}
+
 // This is called for each of two learners, on one server.
 fn set_up_users(name: Str) -> Customer {
   olive = organizer()
-  (learner, signed_out) = (member(olive, name), member(olive, "old-{name}"))
+  (learner, mender) = (member(olive, name), member(olive, "mender-{name}"))
+  (signed_out, leaver) = (member(olive, "old-{name}"), member(olive, "left-{name}"))
   expect signed_out.client.post("/_calls/sign_out", "").status() == 204
-  leaver = member(olive, "left-{name}")
   olive.client.send(Server.sign_ins.set_role(leaver.id, :organizer))
-  olive.plan(march(if name == access_test.names[0] { 1 } else { 2 }))
-  (darning, zippers) =
-    (olive.add_skill("Darning {name.size}"), olive.add_skill("Zippers {name.size}"))
-  learner.enroll(learner.id, darning)
-  _ = olive.note("visitor-{name}", wants: [darning, zippers])
+  add_history(olive, learner, mender, tag: name.size)
 
   Customer {
     people: [learner.client],
-    staff: [olive.client],
-    staff_only: [
-      "/_calls/people/add", "/_calls/people/list", "/_calls/people/update", "/_calls/sessions/*",
-      "/_calls/sheet/*", "/_calls/skills/add", "/_calls/skills/update", "/_calls/skills/remove",
-      "/_calls/learning/vouch", "/_calls/sign_ins/*",
-    ],
-    refused: [(signed_out.client, "/_calls/account/me")],
+    staff: [olive.client, mender.client],
+    staff_only: closed_to_learners,
+    refused: [(signed_out.client, "/_calls/account/me"), (mender.client, closed_to_menders)],
     leavers: [
       (leaver.client, olive.client.new_call(Server.sign_ins.set_disabled(leaver.id, true))),
     ],
   }
+}
+
+// Sends the calls that the access test can't make up by itself. `tag` keeps the names different.
+fn add_history(olive: Actor, learner: Actor, mender: Actor, tag: Int) {
+  (darning, zippers) = (olive.add_skill("Darning {tag}"), olive.add_skill("Zippers {tag}"))
+  visitor = olive.note("Visitor {tag}", wants: [darning, zippers])
+  olive.vouch(mender.id, darning)
+  for skill_id in [darning, zippers] { learner.enroll(learner.id, skill_id) }
+  olive.client.send(Server.invitations.invite(march(1), learner.id, zippers))
+  learner.client.send(Server.attendance.answer(march(1), learner.id, :coming))
+
+  for id in [learner.id, visitor] { mender.teach(id, darning, [march(1)]) }
+  taken = olive.client.send(Server.cards.of_person(visitor))[0].steps
+  olive.client.send(Server.steps.take_back(visitor, darning, Seen.of(taken)))
 }
