@@ -41,6 +41,8 @@ export query for_day(user: User, db: State, now: Now, day: Date) -> Attendance {
     found.add(guest, access.entries_of(db, viewer, id), invited.get(id)?.skill_id)
   }
 
+  // Today's menders may not have been menders then.
+  if not is_open { found.menders.retain(guest => guest.answer is not none) }
   found.menders.sort_by(guest => unicode.name_key(guest.name))
   found.learners.sort_by(guest => unicode.name_key(guest.name))
   found

@@ -1,7 +1,7 @@
 import test_tabs { css }
 import server/scenarios
 import ./busy_cafe { BusyCafe, april }
-import ./cafe { february }
+import ./cafe { Class, february }
 import ./main { play }
 import ./training { march }
 
@@ -37,5 +37,17 @@ test "answers go when their session is called off" with scenarios {
     olive.client.send(Server.sessions.cancel(april))
     olive.plan(april)
     expect olive.client.send(Server.attendance.for_day(april)).learners.is_empty()
+  })
+}
+
+test "a session that's over lists only the menders who answered, and offers no buttons"
+    with scenarios {
+  play(() => {
+    Class { olive, meg, darning, .. } = Class()
+    olive.vouch(olive.note("Max"), darning)
+    meg.client.send(Server.attendance.answer(march(1), meg.id, :coming))
+    scenarios.wait(24h)
+    listed = olive.client.send(Server.attendance.for_day(march(1))).menders
+    expect listed.map(guest => guest.name) == ["Meg"] and not listed[0].may_answer
   })
 }

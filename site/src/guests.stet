@@ -17,7 +17,7 @@ pub view GuestLists(day: Date, shown: Attendance) {
       title="Menders"
       day={day}
       guests={shown.menders}
-      empty="There are no menders."
+      empty="No mender has answered."
     />
   </aside>
 }
