@@ -11,7 +11,6 @@ import ./learning
 import ./main { play }
 import ./people { Details }
 import ./sessions
-import ./sheet
 import ./sign_ins
 import ./skills { SkillDetails }
 import ./steps

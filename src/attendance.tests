@@ -2,6 +2,7 @@ import test_tabs { css }
 import server/scenarios
 import ./busy_cafe { BusyCafe, april }
 import ./cafe { Class, february }
+import ./invitations
 import ./main { play }
 import ./training { march }
 
@@ -19,6 +20,7 @@ test "people answer for themselves, and an organizer answers for anyone" with sc
     expect tab.texts(css("#menders small"))
       == ["Darning, Hems", "Hems", "Hems, Patching", "Patching, Zippers"]
     expect tab.texts(css("#menders .badge")) == ["No answer", "No", "No answer"]
+    expect tab.texts(css("[aria-pressed=true]")) == ["Yes"]
     expect tab.texts(css(".tally")) == ["1 of 1 said yes", "1 of 4 said yes"]
     tab.click("Yes from Meg Osei")
     expect tab.texts(css("#menders .tally")) == ["0 of 4 said yes"]
@@ -49,5 +51,16 @@ test "a session that's over lists only the menders who answered, and offers no b
     scenarios.wait(24h)
     listed = olive.client.send(Server.attendance.for_day(march(1))).menders
     expect listed.map(guest => guest.name) == ["Meg"] and not listed[0].may_answer
+  })
+}
+
+test "a mender who is invited to learn another skill is in both lists" with scenarios {
+  play(() => {
+    Class { olive, meg, .. } = Class()
+    hems = olive.add_skill("Hems")
+    meg.enroll(meg.id, hems)
+    olive.client.send(Server.invitations.invite(march(2), meg.id, hems))
+    listed = olive.client.send(Server.attendance.for_day(march(2)))
+    expect listed.menders[0].skills == ["Darning"] and listed.learners[0].skills == ["Hems"]
   })
 }

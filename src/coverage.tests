@@ -26,6 +26,11 @@ test "the thinnest skills come first, and count no learners and nobody on a brea
       == ["Taking a break: Finn Walsh and Priya Nair"]
     expect not tab.is_visible("Add a skill") and not tab.is_visible("Edit Hems")
 
+    // Lia's thread is longer than Carla's, since she's two steps further on.
+    expect [1, 2].map(
+      n => tab.attribute(css(".skill:nth-child(2) circle:nth-of-type({n})"), "cy") else ""
+    ) == ["48", "20"]
+
     places = [1, 2, 3, 4, 5]
     expect places.map(n => tab.count(css(".skill:nth-child({n}) .thread"))) == [0, 1, 1, 2, 3]
     expect places.map(n => tab.count(css(".skill:nth-child({n}) .loose-thread"))) == [1, 2, 1, 1, 1]

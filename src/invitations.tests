@@ -53,6 +53,15 @@ test "an invitation isn't withdrawn from someone who has just said yes, until th
   })
 }
 
+test "an invitation says so once its learner has no step to take" with scenarios {
+  play(() => {
+    Class { olive, lia, darning, .. } = Class()
+    olive.client.send(Server.invitations.invite(march(1), lia.id, darning))
+    lia.client.send(Server.people.set_away(lia.id, true))
+    expect (olive.client.send(Server.invitations.desk(none)) else never).invited[0].skill is none
+  })
+}
+
 test "invitations go when their session is called off" with scenarios {
   play(() => {
     Class { olive, lia, darning, .. } = Class()

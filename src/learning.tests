@@ -20,6 +20,7 @@ test "vouching makes someone a mender, who can see everyone but choose for nobod
       Server.learning.take_up(lia, darning),
       Server.learning.put_aside(lia, darning, true),
       Server.learning.remove(lia, darning),
+      Server.learning.remove(meg.id, darning),
       Server.people.set_away(lia, true),
     ] {
       expect meg.client.send(call) fails e and e.kind is :forbidden

@@ -79,3 +79,16 @@ test "a letter outlasts an outage and a restart, unless it's withdrawn meanwhile
     expect letters_to_carla(since).map(letter => letter.contains("March 13")) == [true]
   })
 }
+
+test "an invitation that's withdrawn while its letter is on the way is followed by another"
+    with scenarios {
+  play(() => {
+    BusyCafe { olive, carla, darning, .. } = BusyCafe()
+    since = checkpoint()
+    set_peer("smtp", :slow(3s))
+    olive.client.send(Server.invitations.invite(april, carla, darning))
+    wait(1s)
+    olive.client.send(Server.invitations.withdraw(april, carla, Seen.of(none)))
+    expect letters_to_carla(since).map(letter => letter.contains("We're sorry")) == [false, true]
+  })
+}

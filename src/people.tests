@@ -1,7 +1,8 @@
 import test_tabs { css }
 import server/scenarios
 import ./busy_cafe { BusyCafe }
-import ./cafe { member, organizer }
+import ./cafe { february, member, organizer }
+import ./cards
 import ./main { play }
 
 test "an organizer notes a visitor, and corrects the details" with scenarios, test_tabs {
@@ -88,5 +89,18 @@ test "the table has everyone's status, next steps and skills, and finds people b
     ]
     expect tab.texts(css("tbody tr > :nth-child(4)")) == ["", "", "", "Darning, Hems"]
     expect tab.texts(css("tbody tr > :nth-child(5)")) == ["", "", "Jan 9, 2027", ""]
+  })
+}
+
+test "the table has the latest step in any skill, and no skill that's been put aside"
+    with scenarios, test_tabs {
+  play(() => {
+    BusyCafe { meg, lia, .. } = BusyCafe()
+    hems = meg.client.send(Server.cards.of_person(lia.id))[1].skill_id
+    meg.teach(lia.id, hems, [february])
+    tab = meg.client.open_tab("/people")
+    (lias_row, priyas_row) = ("tbody tr:nth-of-type(8)", "tbody tr:nth-of-type(12)")
+    expect tab.texts(css("{lias_row} > :nth-child(5)")) == ["Feb 13, 2027"]
+    expect tab.texts(css("{priyas_row} > :nth-child(4)")) == ["Hems, Patching"]
   })
 }

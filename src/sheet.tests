@@ -25,6 +25,7 @@ test "a mender records a step on the sheet, which then offers that learner no mo
     record(tab, "Lia helped: Darning", note: "A sock")
     expect tab.texts(css(".learners .name")) == ["Bo"]
     expect tab.texts(css("#recorded small")) == ["Darning: helped, with Meg", "“A sock”"]
+    expect not olive.client.open_tab("/sessions/{february}").is_visible("Call off")
 
     expect lia.client.open_tab("/people/{lia.id}").texts(css(".trail .done small"))
       == ["Jan 9, 2027, with Meg", "Feb 13, 2027, with Meg", "“A sock”"]
