@@ -20,6 +20,10 @@ pub fn viewer_for(db: State, user: User) -> Viewer { look_up(db, user.id, user.r
 pub fn author_of(db: State, tx: Tx) -> Viewer { look_up(db, tx.user_id, tx.role) }
 
 fn look_up(db: State, account_id: Str, rank: Int) -> Viewer {
+  claim if succeeds {
+    (result.standing is :organizer) == (rank >= roles.Role.organizer.rank())
+  }
+
   person_id = db.accounts.get(account_id) else fail calls.forbidden("You're no longer in the book.")
   if roles.with_rank(rank) is :organizer { return Viewer { person_id, standing: :organizer } }
 

@@ -8,22 +8,20 @@ import ./skills { ListedSkill }
 import ./state { State }
 
 pub fn menders_of(all: [Entry], skill_id: Str) -> List<Entry> {
-  // A learner counts only after the last step.
-  claim every mender in result {
-    mender.skill_id == skill_id
-      and (mender.training.steps.size == 3 or mender.training.vouched_by is not none)
-  }
-
-  claim every mender in result {
-    not mender.person.is_away and not mender.training.is_put_aside
-  }
-
+  claim every mender in result { mender.skill_id == skill_id and mender.covers() }
   claim result.size == mender_count(all, skill_id)
 
   all.filter(entry => entry.skill_id == skill_id and entry.covers())
 }
 
 pub fn mender_count(all: [Entry], skill_id: Str) -> Int {
+  // A learner counts only after the last step, and a mender only while they're around.
+  claim result == all.count(entry => {
+    entry.skill_id == skill_id
+      and (entry.training.steps.size == 3 or entry.training.vouched_by is not none)
+      and not (entry.person.is_away or entry.training.is_put_aside)
+  })
+
   all.count(entry => entry.skill_id == skill_id and entry.covers())
 }
 

@@ -18,7 +18,10 @@ pub fn rank(all: [Entry], session: Date, settled: Set<Text>) -> List<Candidate> 
 
   // No learner is overlooked.
   claim every entry in all {
-    if is_worth_inviting(entry, session, settled) {
+    if entry.training.is_ready_for(session)
+        and not (entry.person.is_away
+          or entry.training.is_put_aside
+          or settled.has(entry.person_id)) {
       result.has(Candidate { entry, menders: mender_count(all, entry.skill_id) })
     }
   }

@@ -20,7 +20,12 @@ pub data Training {
     and (@steps.size < 3 or @steps[1].session < @steps[2].session)
     and (@vouched_by is none or @steps.is_empty())
 
-pub fn Training.is_qualified(self) -> Bool { @vouched_by is not none or @steps.size == 3 }
+pub fn Training.is_qualified(self) -> Bool {
+  // The rules and the code both call this, so only this claim would notice a mistake in it.
+  claim result == (@vouched_by is not none or @steps.size == Stage.all.size)
+
+  @vouched_by is not none or @steps.size == 3
+}
 
 pub fn Training.next_stage(self) -> Stage? {
   claim (result is none) == @is_qualified()
