@@ -83,7 +83,12 @@ view InvitedRow(day: Date, guest: Invited) {
 
   <li>
     <PersonLink id={guest.id} name={guest.name} detail={guest.skill else "No step to take now"}/>
-    <button class="ghost icon small" aria-label="Withdraw {guest.name}" on.click={await withdraw()}>
+    <button
+      class="ghost icon small"
+      aria-label="Withdraw {guest.name}"
+      data-tip="Withdraw the invitation"
+      on.click={await withdraw()}
+    >
       <Icon name={icons.x}/>
     </button>
     <div class="row second-line">

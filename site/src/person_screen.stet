@@ -23,7 +23,7 @@ view PersonScreen(id: Text) at "/people/{id}" in Shell {
     <h1 class="person"><Avatar name={@profile.name}/><span class="name">{@profile.name}</span></h1>
     if @profile.may_change and not @profile.is_away {
       <button
-        title="For a long break. To miss one session, answer No to it."
+        data-tip="For a long break. To miss one session, answer No to it."
         on.click={await Server.people.set_away(id, true)}
       >
         "Mark as away"
