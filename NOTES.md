@@ -15,7 +15,7 @@ Steps
 - Only someone who is qualified in that skill records a step, in their own name. Being an organizer isn't enough.
 - Nobody records a step for themselves.
 - A step belongs to a session that's in the book and whose day has come. Its mender was already qualified by that session.
-- A step is never rewritten. The latest can be taken back, by whoever recorded it or by an organizer.
+- A step is never rewritten. The latest can be taken back, by whoever recorded it or by an organizer. Otherwise steps go only when their learner is erased.
 - Someone whose name is on a step stays qualified in that skill, and a session that has steps stays in the book.
 
 Coverage and invitations
@@ -40,3 +40,17 @@ Who may see and do what
 ## Other rules
 
 - Nobody joins by themselves. An organizer gives a sign-in to someone who is in the book, and it stays with that page.
+- Turning off a sign-in also marks that person as away. Turning it back on doesn't mark them as back.
+- No two people are given the same name, and nor are two skills.
+- Someone can take steps in different skills at one session, and needs no invitation to take one.
+- No step is recorded for a learner who is away or has put that skill aside. A mender who is away can still record.
+- A skill can be removed from a page only while that person has taken and recorded no steps in it. An organizer can then vouch for them in it, which is how a mistake is corrected.
+- A skill that's on anyone's page can't be removed from the book.
+- Ties in the ranking go to whoever has more steps, then to whoever has waited longest, and then by name. Someone who is learning two skills is listed for each.
+- The ranking leaves out anyone who is already invited to that session or has said no to it.
+- An invitation is emailed to the contact address, or else the sign-in address, and replies go to the organizer who sent it. If an address is added later, withdraw and invite again.
+- Whoever was emailed an invitation is told if the time or place changes, or if it's withdrawn or the session is called off. Nobody else is.
+- Withdrawing an invitation clears a yes, but not a no. Answers can't change once a session is over.
+- A session can be added for a past day, and steps can be recorded late. To move one to another day, call it off and add another.
+- Days follow UTC until an organizer chooses their own time zone, which the Sessions screen offers.
+- An organizer can erase anyone but themselves, unless that person has recorded a step. The page, steps, invitations and sign-in all go, though backups keep them.
