@@ -63,6 +63,21 @@ pub data TrainingIndexes {
 
 pub TrainingIndexes is store.Indexes<TrainingKey, Training> {
   fn add_keys(edit self, key: TrainingKey, row: Training) {
+    // These let a proof know which rows each index finds.
+    claim every id: Text { @skill.has(id) == ((old @skill).has(id) or id == key.1) }
+    claim every id: Text {
+      @qualified_in.has(id) == ((old @qualified_in).has(id) or (id == key.1 and row.is_qualified()))
+    }
+
+    claim every day: Date {
+      @session.has(day) == ((old @session).has(day) or row.has_step_at(day))
+    }
+
+    claim every mender: TrainingKey {
+      @taught_by.has(mender)
+        == ((old @taught_by).has(mender) or (mender.1 == key.1 and row.has_step_by(mender.0)))
+    }
+
     (_, skill_id) = key
     @skill.add(skill_id)
     if row.is_qualified() { @qualified_in.add(skill_id) }
@@ -102,18 +117,32 @@ pub fn State.today(self, now: Moment) -> Date {
 
 // Whether this person's name is on anyone's step in this skill.
 pub fn State.has_taught(self, key: TrainingKey) -> Bool {
+  claim result == any pupil: Text {
+    @trainings.row((pupil, key.1)) is some(row) and row.has_step_by(key.0)
+  }
+
   @trainings.count_by(it => it.taught_by, key) > 0
 }
 
 pub fn State.has_steps_at(self, session: Date) -> Bool {
+  claim result == any key: TrainingKey {
+    @trainings.row(key) is some(row) and row.has_step_at(session)
+  }
+
   @trainings.count_by(it => it.session, session) > 0
 }
 
 pub fn State.is_skill_in_use(self, skill_id: Str) -> Bool {
+  claim result == any key: TrainingKey { key.1 == skill_id and @trainings.row(key) is not none }
+
   @trainings.count_by(it => it.skill, skill_id) > 0
 }
 
 pub fn State.has_mender_for(self, skill_id: Str) -> Bool {
+  claim result == any key: TrainingKey {
+    key.1 == skill_id and @trainings.row(key) is some(row) and row.is_qualified()
+  }
+
   @trainings.count_by(it => it.qualified_in, skill_id) > 0
 }
 

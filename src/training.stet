@@ -69,3 +69,11 @@ pub fn Training.covers(self, is_away: Bool) -> Bool {
 }
 
 pub fn Training.is_active(self, is_away: Bool) -> Bool { not (is_away or @is_put_aside) }
+
+pub spec fn Training.has_step_at(self, session: Date) -> Bool {
+  any step in @steps { step.session == session }
+}
+
+pub spec fn Training.has_step_by(self, mender_id: Str) -> Bool {
+  any step in @steps { step.mender_id == mender_id }
+}
