@@ -85,23 +85,6 @@ pub State is saved_state.Stored {
     )
     proved require kept_dates
 
-    kept_teachers = tx.keeps_rule(
-      "someone whose name is on a step stays qualified",
-      trainings.all_changes(before.trainings, (key, was, now) => {
-        was?.is_qualified() != true or now?.is_qualified() == true or not before.has_taught(key)
-      }),
-    )
-    proved require kept_teachers
-
-    kept_sessions = tx.keeps_rule(
-      "a session that has steps stays in the book",
-      sessions.all_changes(
-        before.sessions,
-        (day, _, now) => now is not none or not after.has_steps_at(day),
-      ),
-    )
-    proved require kept_sessions
-
     kept_vouching = tx.keeps_rule(
       "only an organizer vouches: never for a learner, and for themselves only as the first mender",
       trainings.all_changes(before.trainings, (key, was, now) => {
@@ -142,7 +125,7 @@ pub State is saved_state.Stored {
 
   // A release also tests these on the rows that it starts with.
   fn invariants(before: State, after: State, edit checks: saved_state.Checks) {
-    State { people, skills, trainings, .. } = after
+    State { people, skills, trainings, sessions, .. } = after
 
     kept_trainings = checks.keeps_rule(
       "a training's person and skill are in the book",
@@ -159,7 +142,44 @@ pub State is saved_state.Stored {
         ),
     )
     proved require kept_trainings
+
+    kept_steps = checks.keeps_rule(
+      "a step has its session in the book, and someone else who was qualified by then",
+      trainings.all_changes(before.trainings, (key, was, now) => {
+        earlier = steps_in(was)
+        steps_in(now).all(step => earlier.has(step) or after.bears_out(key, step))
+      }),
+    )
+    proved require kept_steps
+
+    kept_teachers = checks.keeps_rule(
+      "someone whose name is on a step stays qualified",
+      trainings.all_changes(before.trainings, (key, was, now) => {
+        was?.is_qualified() != true
+          or (now?.is_qualified() == true and steps_in(now) == steps_in(was))
+          or not after.has_taught(key)
+      }),
+    )
+    proved require kept_teachers
+
+    kept_sessions = checks.keeps_rule(
+      "a session that has steps stays in the book",
+      sessions.all_changes(
+        before.sessions,
+        (day, _, now) => now is not none or not after.has_steps_at(day),
+      ),
+    )
+    proved require kept_sessions
+
+    // Those only look at the rows that changed. This shows that they're enough for all of the rows.
+    proved require if before.is_sound() and checks.have_passed() { after.is_sound() }
   }
+}
+
+fn State.bears_out(self, learner: TrainingKey, step: Step) -> Bool {
+  @sessions.has(step.session)
+    and step.mender_id != learner.0
+    and @trainings.get((step.mender_id, learner.1))?.could_teach_at(step.session) == true
 }
 
 // Whoever is making a change. A job has no person.

@@ -1,6 +1,7 @@
 // What the server saves. Rows are held in memory, and each change is synced to a log on disk before
 // the reply is sent. rules.stet says which changes are allowed.
 part rules
+part soundness
 
 import email { Email }
 import time { Date, TimeOfDay }

@@ -38,7 +38,10 @@ fn broken_by_step(user_id: Str, mender_id: Str, day: Int) -> Text {
 
 // Returns the name of the rule that `user_id` would break by this edit, or "" if there's none.
 fn broken_by(user_id: Str, make_edit: fn(edit State)) -> Text {
-  before = sample_book()
+  broken_in(sample_book(), user_id, make_edit)
+}
+
+fn broken_in(before: State, user_id: Str, make_edit: fn(edit State)) -> Text {
   role: Role = if user_id == "olive" { :organizer } else { :member }
   var after = copy before, tx = saved_state.fake_tx(user_id, march(5).start_of_day(), role.rank())
   make_edit(edit after)
@@ -110,6 +113,16 @@ test "someone whose name is on a step stays qualified" {
   expect broken_by("olive", book => book.trainings.remove(("zed", "zippers"))) == ""
   expect broken_by("olive", book => book.trainings.remove(("meg", "darning")))
     == "someone whose name is on a step stays qualified"
+}
+
+test "a mender can't go in the change that puts their name on a step" {
+  by_zed = Training { since: march(1), steps: [Step { session: march(1), mender_id: "zed" }] }
+  var before = sample_book()
+  before.trainings.put(("lia", "zippers"), taught_on([]))
+  expect broken_in(before, "zed", book => {
+    book.trainings.put(("lia", "zippers"), by_zed)
+    book.trainings.remove(("zed", "zippers"))
+  }) == "a step has its session in the book, and someone else who was qualified by then"
 }
 
 test "a session that has steps stays in the book" {
