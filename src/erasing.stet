@@ -39,10 +39,22 @@ export mutation erase(staff: Staff, edit db: State, edit tx: Tx, seen: Seen<Eras
 }
 
 fn remove_from_sessions(edit db: State, person_id: Str) {
-  spec original = db.invitations
-  for day in db.sessions.all().keys() {
+  spec original = db
+  days = db.sessions.all().keys()
+  for done, day in days {
+    invariant every i in 0..done {
+      db.invitations.row((days[i], person_id)) is none
+        and db.answers.row((days[i], person_id)) is none
+    }
+
     invariant every key: (Date, Text) {
-      db.invitations.row(key) is none or identical(db.invitations.row(key), original.row(key))
+      db.invitations.row(key) is none
+        or identical(db.invitations.row(key), original.invitations.row(key))
+    }
+
+    invariant every key: (Date, Text) {
+      db.answers.row(key) == original.answers.row(key)
+        or (db.answers.row(key) is none and key.1 == person_id)
     }
 
     db.invitations.remove((day, person_id))

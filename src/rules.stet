@@ -125,7 +125,8 @@ pub State is saved_state.Stored {
 
   // A release also tests these on the rows that it starts with.
   fn invariants(before: State, after: State, edit checks: saved_state.Checks) {
-    State { people, skills, trainings, sessions, .. } = after
+    State { people, contacts, accounts, skills, trainings, sessions, invitations, answers, .. } =
+      after
 
     kept_trainings = checks.keeps_rule(
       "a training's person and skill are in the book",
@@ -171,6 +172,36 @@ pub State is saved_state.Stored {
     )
     proved require kept_sessions
 
+    kept_guests = checks.keeps_rule(
+      "an invitation or an answer has its session and its person in the book",
+      invitations.all_changes(
+        before.invitations,
+        (key, was, _) => was is not none or after.knows(key),
+      )
+        and answers.all_changes(
+          before.answers,
+          (key, was, _) => was is not none or after.knows(key),
+        )
+        and sessions.all_changes(before.sessions, (day, _, now) => {
+          now is not none or (invitations.count_under(day) == 0 and answers.count_under(day) == 0)
+        })
+        and people.all_changes(
+          before.people,
+          (id, _, now) => now is not none or not after.is_on_a_guest_list(id),
+        ),
+    )
+    proved require kept_guests
+
+    kept_details = checks.keeps_rule(
+      "contact details and sign-ins have their person in the book",
+      contacts.all_changes(before.contacts, (id, was, _) => was is not none or people.has(id))
+        and accounts.all_new_values(before.accounts, id => id, id => people.has(id))
+        and people.all_changes(before.people, (id, _, now) => {
+          now is not none or (not contacts.has(id) and after.account_of(id) is none)
+        }),
+    )
+    proved require kept_details
+
     // Those only look at the rows that changed. This shows that they're enough for all of the rows.
     proved require if before.is_sound() and checks.have_passed() { after.is_sound() }
   }
@@ -180,6 +211,15 @@ fn State.bears_out(self, learner: TrainingKey, step: Step) -> Bool {
   @sessions.has(step.session)
     and step.mender_id != learner.0
     and @trainings.get((step.mender_id, learner.1))?.could_teach_at(step.session) == true
+}
+
+fn State.knows(self, guest: (Date, Text)) -> Bool {
+  @sessions.has(guest.0) and @people.has(guest.1)
+}
+
+fn State.is_on_a_guest_list(self, person_id: Str) -> Bool {
+  days = @sessions.all().keys()
+  days.any(day => @invitations.has((day, person_id)) or @answers.has((day, person_id)))
 }
 
 // Whoever is making a change. A job has no person.

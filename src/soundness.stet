@@ -2,7 +2,12 @@
 // proves that every change keeps it so, and that a server doesn't start on a book that isn't.
 part of state
 
-pub spec fn State.is_sound(self) -> Bool { @has_no_stray_trainings() and @bears_out_every_step() }
+pub spec fn State.is_sound(self) -> Bool {
+  @has_no_stray_trainings()
+    and @bears_out_every_step()
+    and @has_no_stray_guests()
+    and @has_no_stray_details()
+}
 
 pub proof fn new_book_is_sound() { claim State {}.is_sound() }
 
@@ -26,5 +31,22 @@ spec fn State.bears_out_every_step(self) -> Bool {
           and mender.could_teach_at(step.session)
       }
     }
+  }
+}
+
+// An invitation or an answer belongs to a session and a person that are in the book.
+spec fn State.has_no_stray_guests(self) -> Bool {
+  every key: (Date, Text) {
+    if @invitations.row(key) is not none or @answers.row(key) is not none {
+      @sessions.row(key.0) is not none and @people.row(key.1) is not none
+    }
+  }
+}
+
+// Someone who isn't in the book has no contact details there, and no sign-in.
+spec fn State.has_no_stray_details(self) -> Bool {
+  every id: Text {
+    (@contacts.row(id) is none or @people.row(id) is not none)
+      and if @accounts.row(id) is some(person_id) { @people.row(person_id) is not none }
   }
 }

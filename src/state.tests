@@ -178,3 +178,41 @@ test "only a person or an organizer says whether that person is coming" {
   expect broken_by("meg", book => book.answers.put((march(6), "lia"), :coming))
     == "only a person or an organizer says whether that person is coming"
 }
+
+test "an invitation or an answer has its session and its person in the book" {
+  rule = "an invitation or an answer has its session and its person in the book"
+  invitation = Invitation { skill_id: "darning" }
+  expect broken_by("olive", book => book.invitations.put((march(6), "nobody"), invitation)) == rule
+  expect broken_by("olive", book => book.answers.put((march(6), "nobody"), :coming)) == rule
+  expect broken_by("olive", book => book.answers.put((march(7), "lia"), :coming)) == rule
+
+  var before = sample_book()
+  before.people.put("vic", Person { name: "Vic" })
+  guest: (Date, Text) = (march(each(3, 6)), "vic")
+  if each(true, false) {
+    before.invitations.put(guest, invitation)
+  } else {
+    before.answers.put(guest, :coming)
+  }
+
+  expect broken_in(before, "olive", book => book.people.remove("vic")) == rule
+  expect broken_in(before, "olive", book => book.sessions.remove(guest.0)) == rule
+}
+
+test "contact details and sign-ins have their person in the book" {
+  rule = "contact details and sign-ins have their person in the book"
+  details = Private("vic", Contact {})
+  expect broken_by("olive", book => book.contacts.put("vic", details)) == rule
+  expect broken_by("olive", book => book.accounts.put("vic", "vic")) == rule
+
+  var before = sample_book()
+  before.people.put("vic", Person { name: "Vic" })
+  expect broken_in(before, "olive", book => book.people.remove("vic")) == ""
+  if each(true, false) {
+    before.contacts.put("vic", details)
+  } else {
+    before.accounts.put("vic", "vic")
+  }
+
+  expect broken_in(before, "olive", book => book.people.remove("vic")) == rule
+}
