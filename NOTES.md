@@ -5,6 +5,7 @@
 1. **Where do the first menders come from?** Only a mender can record a step, so someone has to start out qualified. Here an organizer *vouches* for a person who already has a skill, and the book shows who did. The book can't tell whether that was deserved, or whether one human has been given two pages.
 2. **What about a skill that nobody covers?** By the brief it ranks first, though nobody is there to teach it. It does rank first, with a warning beside each learner.
 3. **What does "currently cover" mean?** Here it's being qualified, not being away, and not having put that skill aside. A qualification doesn't expire, and missing one session changes nothing.
+4. **May a session be called off once it's over?** Here it may, if it has no steps, so that one which was snowed off can't have steps recorded at it. Its answers then go with it, though otherwise they're fixed. "Over" follows the café's time zone, so choosing one further west can reopen yesterday's session.
 
 ## Rules that always hold
 
@@ -25,6 +26,8 @@ Coverage and invitations
 - Nobody vouches for themselves, except as a skill's first mender.
 - A learner whose skill has fewer menders is always ranked above one whose skill has more.
 - Nobody holds two invitations to one session, and nobody is invited to a session that's over.
+- An invitation or an answer belongs to a person and a session that are in the book.
+- Once a session is over, its answers can't change. One goes only when its person is erased or its session is called off.
 
 Who may see and do what
 
@@ -36,6 +39,7 @@ Who may see and do what
 | An organizer | Also contact details, private notes, sign-ins and the ranking | Keeps the people, skills and sessions, vouches, invites, and answers for anyone |
 
 - Only organizers see contact details and private notes. Not even the person that they're about does.
+- Someone who is erased leaves no contact details and no sign-in in the book.
 
 ## Other rules
 
@@ -50,7 +54,7 @@ Who may see and do what
 - The ranking leaves out anyone who is already invited to that session or has said no to it.
 - An invitation is emailed to the contact address, or else the sign-in address, and replies go to the organizer who sent it. If an address is added later, withdraw and invite again.
 - Whoever was emailed an invitation is told if the time or place changes, or if it's withdrawn or the session is called off. Nobody else is.
-- Withdrawing an invitation clears a yes, but not a no. Answers can't change once a session is over.
+- Withdrawing an invitation clears a yes, but not a no.
 - A session can be added for a past day, and steps can be recorded late. To move one to another day, call it off and add another.
 - Days follow UTC until an organizer chooses their own time zone, which the Sessions screen offers.
 - An organizer can erase anyone but themselves, unless that person has recorded a step. The page, steps, invitations and sign-in all go, though backups keep them.

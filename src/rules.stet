@@ -121,6 +121,14 @@ pub State is saved_state.Stored {
       answers.all_changes(before.answers, (key, _, _) => author.speaks_for(key.1)),
     )
     proved require kept_answers
+
+    kept_past_answers = tx.keeps_rule(
+      "once a session is over, an answer only goes with its person or its session",
+      answers.all_changes(before.answers, (key, _, now) => {
+        key.0 >= before.today(tx.now) or (now is none and not after.knows(key))
+      }),
+    )
+    proved require kept_past_answers
   }
 
   // A release also tests these on the rows that it starts with.

@@ -86,6 +86,13 @@ export mutation update(
 }
 
 export mutation cancel(_: Staff, edit db: State, edit tx: Tx, day: Date) {
+  // Every other session keeps its invitations and its answers.
+  claim every key: (Date, Text) {
+    key.0 == day
+      or (db.invitations.row(key) == (old db).invitations.row(key)
+        and db.answers.row(key) == (old db).answers.row(key))
+  }
+
   if db.has_steps_at(day) {
     fail calls.invalid("Steps have been recorded at this session, so it has to stay.")
   }

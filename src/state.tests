@@ -179,6 +179,30 @@ test "only a person or an organizer says whether that person is coming" {
     == "only a person or an organizer says whether that person is coming"
 }
 
+test "once a session is over, an answer only goes with its person or its session" {
+  rule = "once a session is over, an answer only goes with its person or its session"
+  var before = sample_book()
+  before.people.put("vic", Person { name: "Vic" })
+  for id in ["lia", "vic"] { before.answers.put((march(3), id), :coming) }
+
+  for id in ["lia", "olive"] {
+    expect broken_in(before, id, book => book.answers.put((march(5), "lia"), :coming)) == ""
+    expect broken_in(before, id, book => book.answers.put((march(4), "lia"), :coming)) == rule
+    expect broken_in(before, id, book => book.answers.put((march(3), "lia"), :not_coming)) == rule
+    expect broken_in(before, id, book => book.answers.remove((march(3), "lia"))) == rule
+  }
+
+  expect broken_in(before, "olive", book => {
+    book.answers.remove((march(3), "vic"))
+    book.people.remove("vic")
+  }) == ""
+
+  expect broken_in(before, "olive", book => {
+    _ = book.answers.remove_range(:under(march(3)))
+    book.sessions.remove(march(3))
+  }) == ""
+}
+
 test "an invitation or an answer has its session and its person in the book" {
   rule = "an invitation or an answer has its session and its person in the book"
   invitation = Invitation { skill_id: "darning" }
