@@ -24,6 +24,14 @@ fn look_up(db: State, account_id: Str, rank: Int) -> Viewer {
     (result.standing is :organizer) == (rank >= roles.Role.organizer.rank())
   }
 
+  claim succeeds == (db.accounts.row(account_id) is not none)
+  claim if succeeds { db.accounts.row(account_id) == result.person_id }
+  claim if succeeds and result.standing is not :organizer {
+    (result.standing is :mender) == any key: state.TrainingKey {
+      key.0 == result.person_id and db.trainings.row(key) is some(own) and own.is_qualified()
+    }
+  }
+
   person_id = db.accounts.get(account_id) else fail calls.forbidden("You're no longer in the book.")
   if roles.with_rank(rank) is :organizer { return Viewer { person_id, standing: :organizer } }
 
