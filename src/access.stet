@@ -19,18 +19,21 @@ pub fn viewer_for(db: State, user: User) -> Viewer { look_up(db, user.id, user.r
 // Whoever is making this change, as rules.stet sees them.
 pub fn author_of(db: State, tx: Tx) -> Viewer { look_up(db, tx.user_id, tx.role) }
 
-fn look_up(db: State, account_id: Str, rank: Int) -> Viewer {
-  claim if succeeds {
-    (result.standing is :organizer) == (rank >= roles.Role.organizer.rank())
+// What the book makes of an account that has this rank. It's none if the account has no page.
+pub spec fn standing_of(db: State, account_id: Str, rank: Int) -> Standing? {
+  person_id = try db.accounts.row(account_id)
+  if rank >= roles.Role.organizer.rank() { return :organizer }
+  is_mender = any key: state.TrainingKey {
+    key.0 == person_id and db.trainings.row(key) is some(own) and own.is_qualified()
   }
 
+  if is_mender { :mender } else { :learner }
+}
+
+fn look_up(db: State, account_id: Str, rank: Int) -> Viewer {
   claim succeeds == (db.accounts.row(account_id) is not none)
   claim if succeeds { db.accounts.row(account_id) == result.person_id }
-  claim if succeeds and result.standing is not :organizer {
-    (result.standing is :mender) == any key: state.TrainingKey {
-      key.0 == result.person_id and db.trainings.row(key) is some(own) and own.is_qualified()
-    }
-  }
+  claim if succeeds { standing_of(db, account_id, rank) == result.standing }
 
   person_id = db.accounts.get(account_id) else fail calls.forbidden("You're no longer in the book.")
   if roles.with_rank(rank) is :organizer { return Viewer { person_id, standing: :organizer } }
@@ -120,9 +123,13 @@ pub fn entries_of(db: State, viewer: Viewer, person_id: Str) -> List<Entry> {
 
 // In the order of people's names.
 pub fn all_entries(db: State, viewer: Viewer) -> List<Entry> {
+  claim succeeds == (viewer.standing is not :learner)
+  claim if succeeds { entries.are_all_of(result, db) }
+
   viewer.check_sees_everyone()
   db.trainings.all()
-    .map(row => Entry(db, row.key(), row.value()))
+    .to_list()
+    .map(((key, training)) => Entry(db, key, training))
     .sorted_by(it => (unicode.name_key(it.person.name), unicode.name_key(it.skill)))
 }
 

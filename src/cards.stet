@@ -29,8 +29,24 @@ pub data Card {
   may_record_at: Date?,
 }
 
+// Whether this is one of the book's trainings, with its real names and progress.
+pub spec fn Card.is_true_to(self, db: State) -> Bool {
+  opaque
+
+  saved = db.trainings.row((@person_id, @skill_id)) else return false
+  person = db.people.row(@person_id) else return false
+  (@person, @is_away) == (person.name, person.is_away)
+    and db.skills.row(@skill_id)?.name == @skill
+    and @is_put_aside == saved.is_put_aside
+    and @next == saved.next_stage()
+    and @steps.map(step => step.session) == saved.steps.map(step => step.session)
+}
+
 // `held` is the session to offer for the next step, whose day must have come.
 pub fn Card.new(db: State, viewer: Viewer, entry: Entry, held: Date? = none) -> Card {
+  claim result.person_id == entry.person_id and result.skill_id == entry.skill_id
+  claim if entry.is_in(db) { result.is_true_to(db) }
+
   Entry { person_id, person, skill_id, skill, training } = entry
   Card {
     id: "{person_id}/{skill_id}",

@@ -22,3 +22,19 @@ pub fn Entry.covers(self) -> Bool { @training.covers(@person.is_away) }
 pub fn Entry.is_ready_for(self, session: Date) -> Bool {
   @is_active() and @training.is_ready_for(session)
 }
+
+pub spec fn Entry.is_in(self, db: State) -> Bool {
+  db.trainings.row((@person_id, @skill_id)) == @training
+    and db.people.row(@person_id) == @person
+    and db.skills.row(@skill_id)?.name == @skill
+}
+
+// Whether these are the book's trainings, once each.
+pub spec fn are_all_of(all: [Entry], db: State) -> Bool {
+  is_permutation(all.map(it => (it.key(), it.training)), db.trainings.entries())
+    and all.all_distinct(it => it.key())
+    and (every it in all { it.is_in(db) })
+    and every key: TrainingKey {
+      db.trainings.row(key) is none or any it in all { it.key() == key }
+    }
+}

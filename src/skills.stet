@@ -8,6 +8,10 @@ import ./state { Blurb, Name, Skill, State }
 pub data SkillDetails { name: Name, description: Blurb = "" }
 pub data ListedSkill { key id: Text, details: SkillDetails }
 
+pub spec fn ListedSkill.is_in(self, db: State) -> Bool {
+  db.skills.row(@id) == Skill { name: @details.name, description: @details.description }
+}
+
 fn details_of(skill: Skill) -> SkillDetails {
   SkillDetails { name: skill.name, description: skill.description }
 }
@@ -17,6 +21,12 @@ export query list(user: User, db: State) -> List<ListedSkill> {
 }
 
 pub fn by_name(db: State, viewer: access.Viewer) -> List<ListedSkill> {
+  claim result.all_distinct(skill => skill.id)
+  claim every skill in result { skill.is_in(db) }
+  claim every id: Text {
+    db.skills.row(id) is none or any skill in result { skill.id == id }
+  }
+
   access.all_skills(db, viewer)
     .map((id, skill) => ListedSkill { id, details: details_of(skill) })
     .sorted_by(skill => unicode.name_key(skill.details.name))
