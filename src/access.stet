@@ -114,10 +114,21 @@ pub fn entry(db: State, viewer: Viewer, person_id: Str, skill_id: Str) -> Entry 
 
 // In the order of the skills' names.
 pub fn entries_of(db: State, viewer: Viewer, person_id: Str) -> List<Entry> {
+  claim if succeeds {
+    result.all_distinct(it => it.key())
+      and (every it in result { it.person_id == person_id and it.is_in(db) })
+      and every key: state.TrainingKey {
+        key.0 != person_id
+          or db.trainings.row(key) is none
+          or any it in result { it.skill_id == key.1 }
+      }
+  }
+
   _ = person(db, viewer, person_id)
   db.trainings.all()
     .under(person_id)
-    .map(row => Entry(db, row.key(), row.value()))
+    .to_list()
+    .map(((key, training)) => Entry(db, key, training))
     .sorted_by(it => unicode.name_key(it.skill))
 }
 
@@ -218,8 +229,16 @@ pub fn answer_of(db: State, viewer: Viewer, day: Date, person_id: Str) -> Answer
   if viewer.may_see(person_id) { db.answers.get((day, person_id)) } else { none }
 }
 
+pub fn is_invited(db: State, viewer: Viewer, day: Date, person_id: Str) -> Bool {
+  viewer.may_see(person_id) and db.invitations.has((day, person_id))
+}
+
 // By person id. A learner gets only their own.
 pub fn invitations_to(db: State, viewer: Viewer, day: Date) -> Map<Text, Invitation> {
+  claim if db.is_sound() {
+    every id, _ in result { db.people.row(id) is not none }
+  }
+
   var found = Map<Text, Invitation>()
   for row in db.invitations.all().under(day) {
     (_, person_id) = row.key()

@@ -84,7 +84,22 @@ fn signature(db: State, person_id: Str) -> Text {
   db.people.get(person_id)?.name else "someone who has left"
 }
 
+// Whether there's one card for each skill on this person's page, and no other.
+pub spec fn are_all_of(shown: [Card], db: State, person_id: Str) -> Bool {
+  opaque
+
+  shown.all_distinct(card => card.skill_id)
+    and (every card in shown { card.person_id == person_id and card.is_true_to(db) })
+    and every key: state.TrainingKey {
+      key.0 != person_id
+        or db.trainings.row(key) is none
+        or any card in shown { card.skill_id == key.1 }
+    }
+}
+
 export query of_person(user: User, db: State, now: Now, id: Text) -> List<Card> {
+  claim if succeeds { are_all_of(result, db, id) }
+
   viewer = access.viewer_for(db, user)
   held = sessions.latest_held(db, now)
   access.entries_of(db, viewer, id).map(entry => Card(db, viewer, entry, held))

@@ -19,11 +19,11 @@ pub fn mender_count(all: [Entry], skill_id: Str) -> Int {
   all.count(entry => entry.skill_id == skill_id and entry.covers())
 }
 
-// How the book says that someone stands in a skill. Only claims use this, so it shares no helper
-// with the code.
-type Part = mender | learner | resting
+// The part that someone plays in a skill.
+pub type Part = mender | learner | resting
 
-spec fn part_in(db: State, person_id: Str, skill_id: Str) -> Part? {
+// Only claims use this, and it shares no helper with the code.
+pub spec fn part_in(db: State, person_id: Str, skill_id: Str) -> Part? {
   training = try db.trainings.row((person_id, skill_id))
   person = try db.people.row(person_id)
   if person.is_away or training.is_put_aside { return :resting }
@@ -67,6 +67,8 @@ spec fn Coverage.is_true_to(self, db: State) -> Bool {
 
 // Whether this has each of the book's skills once, beginning with those that have fewest menders.
 pub spec fn is_coverage_of(shown: [Coverage], db: State) -> Bool {
+  opaque
+
   shown.all_distinct(it => it.skill.id)
     and (every it in shown { it.skill.is_in(db) and it.is_true_to(db) })
     and (every id: Text {

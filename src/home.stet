@@ -33,7 +33,34 @@ pub data Home {
   for_organizers: ForOrganizers?,
 }
 
+spec fn is_top_of_ranking(best: [Suggestion], db: State, next_day: Date?) -> Bool {
+  day = next_day else return best.is_empty()
+  any ranked: List<Suggestion> {
+    invitations.is_ranking_of(ranked, db, day) and best == ranked[..min(ranked.size, 3)]
+  }
+}
+
 export query mine(user: User, db: State, now: Now) -> Home {
+  spec standing = access.standing_of(db, user.id, user.role)
+  claim if db.is_sound() { succeeds == (standing is not none) }
+  claim if succeeds { sessions.is_next(db, now, result.next?.session.day) }
+  claim if succeeds {
+    db.accounts.row(user.id) == result.profile.id
+      and cards.are_all_of(result.held, db, result.profile.id)
+  }
+
+  claim if succeeds {
+    (result.for_menders is none) == (standing == :learner)
+      and if result.for_menders is some(shown) { coverage.is_coverage_of(shown.skills, db) }
+  }
+
+  claim if succeeds {
+    (result.for_organizers is not none) == (standing == :organizer)
+      and if result.for_organizers is some(shown) {
+        is_top_of_ranking(shown.best, db, result.next?.session.day)
+      }
+  }
+
   viewer = access.viewer_for(db, user)
   next_day = sessions.upcoming(db, now).first()
   Home {
@@ -58,6 +85,10 @@ fn next_session(db: State, viewer: Viewer, day: Date, now: Moment) -> NextSessio
 }
 
 fn for_menders(db: State, viewer: Viewer, now: Moment) -> ForMenders {
+  claim succeeds
+    == (viewer.standing is not :learner and db.people.row(viewer.person_id) is not none)
+  claim if succeeds { coverage.is_coverage_of(result.skills, db) }
+
   own = access.entries_of(db, viewer, viewer.person_id).filter(it => it.training.is_qualified())
   pupils = access.all_entries(db, viewer).filter(entry => {
     entry.is_active()
@@ -76,6 +107,9 @@ fn for_menders(db: State, viewer: Viewer, now: Moment) -> ForMenders {
 }
 
 fn for_organizers(db: State, viewer: Viewer, next_day: Date?) -> ForOrganizers {
+  claim succeeds == (viewer.standing is not :learner)
+  claim if succeeds { is_top_of_ranking(result.best, db, next_day) }
+
   var best = if next_day is some(day) { invitations.suggestions_for(db, viewer, day) } else { [] }
   best.truncate(3)
   unable =

@@ -8,11 +8,12 @@ import ./access { Viewer }
 import ./attendance { Answer }
 import ./cards { Card }
 import ./coverage
+import ./entries { Entry }
 import ./letters
 import ./ranking
 import ./sessions
 import ./sessions { SessionDay }
-import ./state { Invitation, State }
+import ./state { Invitation, State, TrainingKey }
 
 // `has_teacher` is false if the skill has no menders, or if they've all said no to this session.
 pub data Suggestion { card: Card, mender_count: Int, has_teacher: Bool }
@@ -34,8 +35,63 @@ pub data Desk {
   invited: List<Invited>,
 }
 
+// Whether the book says that this learner could be asked back for this skill.
+spec fn could_be_asked(db: State, day: Date, key: TrainingKey) -> Bool {
+  training = db.trainings.row(key) else return false
+  has_step_to_take = training.vouched_by is none
+    and training.steps.size < 3
+    and every step in training.steps { step.session < day }
+  is_around = db.people.row(key.0)?.is_away == false and not training.is_put_aside
+  has_step_to_take and is_around and not is_settled(db, day, key.0)
+}
+
+spec fn is_settled(db: State, day: Date, person_id: Str) -> Bool {
+  db.invitations.row((day, person_id)) is not none
+    or db.answers.row((day, person_id)) == :not_coming
+}
+
+spec fn could_be_taught(db: State, day: Date, skill_id: Str) -> Bool {
+  any id: Text {
+    coverage.part_in(db, id, skill_id) == :mender and db.answers.row((day, id)) != :not_coming
+  }
+}
+
+spec fn Suggestion.key(self) -> TrainingKey { (@card.person_id, @card.skill_id) }
+
+// Whether this has just the learners who could be asked back, once for each skill, and nobody is
+// ahead of someone whose skill has fewer menders.
+pub spec fn is_ranking_of(shown: [Suggestion], db: State, day: Date) -> Bool {
+  opaque
+
+  shown.all_distinct(it => it.key())
+    and (every it in shown {
+      could_be_asked(db, day, it.key())
+        and it.card.is_true_to(db)
+        and it.mender_count == coverage.menders_in_book(db, it.card.skill_id)
+        and it.has_teacher == could_be_taught(db, day, it.card.skill_id)
+    })
+    and (every key: TrainingKey {
+      not could_be_asked(db, day, key) or any it in shown { it.key() == key }
+    })
+    and every i in 1..shown.size { shown[i - 1].mender_count <= shown[i].mender_count }
+}
+
 // This is for the next session, unless `day` is a later one. It's none if no session is planned.
 export query desk(staff: Staff, db: State, now: Now, day: Date?) -> Desk? {
+  spec user = User.of_staff(staff)
+  claim if db.is_sound() and access.standing_of(db, user.id, user.role) == :organizer { succeeds }
+  claim if succeeds and result is some(shown) {
+    is_ranking_of(shown.suggestions, db, shown.session.day)
+  }
+
+  claim if succeeds {
+    if day is some(asked) and sessions.is_upcoming(db, now, asked) {
+      result?.session.day == asked
+    } else {
+      sessions.is_next(db, now, result?.session.day)
+    }
+  }
+
   viewer = access.viewer_for(db, User.of_staff(staff))
   upcoming = sessions.upcoming(db, now)
   next = try upcoming.first()
@@ -49,25 +105,56 @@ export query desk(staff: Staff, db: State, now: Now, day: Date?) -> Desk? {
 }
 
 pub fn suggestions_for(db: State, viewer: Viewer, day: Date) -> List<Suggestion> {
-  all = access.all_entries(db, viewer)
-  absent = all
-    .map(entry => entry.person_id)
-    .filter(id => access.answer_of(db, viewer, day, id) == :not_coming)
-  settled = Set.of(absent + access.invitations_to(db, viewer, day).keys())
-  taught = Set.of(
-    all
-      .filter(entry => entry.covers() and not absent.has(entry.person_id))
-      .map(entry => entry.skill_id)
-  )
+  claim succeeds == (viewer.standing is not :learner)
+  claim if succeeds { is_ranking_of(result, db, day) }
 
-  ranking.rank(all, day, settled).map(it => Suggestion {
+  all = access.all_entries(db, viewer)
+  settled = Set.of(all.map(entry => entry.person_id).filter(id => {
+    access.is_invited(db, viewer, day, id) or access.answer_of(db, viewer, day, id) == :not_coming
+  }))
+
+  taught = skills_taught(db, viewer, all, day)
+  ranked = ranking.rank(all, day, settled)
+
+  // What `rank` claims of the list is true of the book, since the list is all of it.
+  prove every entry in all {
+    settled.has(entry.person_id) == is_settled(db, day, entry.person_id)
+  }
+
+  prove every it in ranked {
+    it.entry.is_in(db) and could_be_asked(db, day, it.entry.key())
+  }
+
+  prove every it in ranked {
+    it.menders == coverage.menders_in_book(db, it.entry.skill_id)
+  } by {
+    coverage.counts_the_book(all, db, it.entry.skill_id)
+  }
+
+  prove every key: TrainingKey {
+    not could_be_asked(db, day, key) or any it in ranked { it.entry.key() == key }
+  }
+
+  ranked.map(it => Suggestion {
     card: Card(db, viewer, it.entry),
     mender_count: it.menders,
     has_teacher: taught.has(it.entry.skill_id),
   })
 }
 
+fn skills_taught(db: State, viewer: Viewer, all: [Entry], day: Date) -> Set<Text> {
+  proved require viewer.standing is not :learner and entries.are_all_of(all, db)
+  claim every id: Text { result.has(id) == could_be_taught(db, day, id) }
+
+  present = all.filter(
+    entry => entry.covers() and access.answer_of(db, viewer, day, entry.person_id) != :not_coming
+  )
+  Set.of(present.map(entry => entry.skill_id))
+}
+
 fn invited_to(db: State, viewer: Viewer, day: Date) -> List<Invited> {
+  claim if db.is_sound() and viewer.standing is :organizer { succeeds }
+
   invited = access.invitations_to(db, viewer, day).map((id, invitation) => Invited {
     id,
     name: access.person(db, viewer, id).name,

@@ -29,9 +29,24 @@ pub fn check_not_over(db: State, day: Date, now: Moment) {
   if find(db, day, now).timing is :past { fail calls.invalid("That session is over.") }
 }
 
+pub spec fn is_upcoming(db: State, now: Moment, day: Date) -> Bool {
+  db.sessions.row(day) is not none and day >= db.today(now)
+}
+
+// Whether `found` is the next session, or is none because none is planned.
+pub spec fn is_next(db: State, now: Moment, found: Date?) -> Bool {
+  next = found else return every day: Date { not is_upcoming(db, now, day) }
+  is_upcoming(db, now, next) and every day: Date { day >= next or not is_upcoming(db, now, day) }
+}
+
 // Today's session, if there is one, and those after it.
 pub fn upcoming(db: State, now: Moment) -> List<Date> {
-  db.sessions.all().from(db.today(now)).keys()
+  claim every day: Date { result.has(day) == is_upcoming(db, now, day) }
+  claim is_next(db, now, result.first())
+
+  // A proof doesn't know that the table has its dates in order, and there are only twelve a year.
+  today = db.today(now)
+  db.sessions.all().keys().filter(day => day >= today).sorted()
 }
 
 // The latest session whose day has come.
