@@ -114,22 +114,14 @@ pub fn entry(db: State, viewer: Viewer, person_id: Str, skill_id: Str) -> Entry 
 
 // In the order of the skills' names.
 pub fn entries_of(db: State, viewer: Viewer, person_id: Str) -> List<Entry> {
-  claim if succeeds {
-    result.all_distinct(it => it.key())
-      and (every it in result { it.person_id == person_id and it.is_in(db) })
-      and every key: state.TrainingKey {
-        key.0 != person_id
-          or db.trainings.row(key) is none
-          or any it in result { it.skill_id == key.1 }
-      }
-  }
+  claim if succeeds { entries.are_page_of(result, db, person_id) }
 
   _ = person(db, viewer, person_id)
-  db.trainings.all()
-    .under(person_id)
-    .to_list()
-    .map(((key, training)) => Entry(db, key, training))
-    .sorted_by(it => unicode.name_key(it.skill))
+  by_skill_name(entries.page_of(db, person_id))
+}
+
+fn by_skill_name(take held: List<Entry>) -> List<Entry> {
+  held.sorted_by(it => unicode.name_key(it.skill))
 }
 
 // In the order of people's names.

@@ -38,3 +38,19 @@ pub spec fn are_all_of(all: [Entry], db: State) -> Bool {
       db.trainings.row(key) is none or any it in all { it.key() == key }
     }
 }
+
+// Whether these are one person's trainings, once each.
+pub spec fn are_page_of(held: [Entry], db: State, person_id: Str) -> Bool {
+  held.all_distinct(it => it.key())
+    and (every it in held { it.person_id == person_id and it.is_in(db) })
+    and every key: TrainingKey {
+      key.0 != person_id or db.trainings.row(key) is none or any it in held { it.key() == key }
+    }
+}
+
+pub fn page_of(db: State, person_id: Str) -> List<Entry> {
+  claim are_page_of(result, db, person_id)
+  claim result.strictly_sorted((a, b) => a.skill_id < b.skill_id)
+
+  db.trainings.all().under(person_id).to_list().map(((key, training)) => Entry(db, key, training))
+}

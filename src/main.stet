@@ -14,6 +14,7 @@ import server/private_rows
 import server/saved_state
 import ./access
 import ./letters
+import ./privacy
 import ./routes
 import ./sign_ins
 import ./state { database }
