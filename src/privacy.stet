@@ -1,8 +1,9 @@
 // Proves that a learner can't find out anything about other people, even from a count, an order or
 // a refusal. Each proof makes one call on two books that differ only in what the learner may not
 // know, and shows that it ends in the same way. Nothing runs this code.
+import calls { Seen }
 import time { Date }
-import server/backend { Now, User }
+import server/backend { Now, Tx, User }
 import ./access
 import ./access { Viewer }
 import ./account
@@ -13,11 +14,14 @@ import ./coverage
 import ./entries
 import ./entries { Entry }
 import ./home
+import ./learning
 import ./people
 import ./sessions
 import ./sheet
 import ./skills
-import ./state { State, TrainingKey }
+import ./state { Answer, State, TrainingKey }
+import ./steps
+import ./training { StepNote }
 
 // Whether this account is a learner's, and the books agree on all that they may know. Anything else
 // may differ: who else is in the book, their progress, invitations and answers, and all contacts.
@@ -117,8 +121,8 @@ fn cards_reveal_nothing(
   proved require look_alike(one, other, user)
   claim result
 
-  viewer = compare_pages(one, other, user)
-  if id == viewer.person_id {
+  if id == compare_pages(one, other, user) {
+    viewer = access.viewer_for(one, user) catch _ { return proof_only(false) }
     held = sessions.latest_held(one, now)
     page = access.entries_of(one, viewer, id) catch _ { return proof_only(false) }
     prove held == sessions.latest_held(other, now)
@@ -139,23 +143,92 @@ fn home_reveals_nothing(one: State, other: State, user: User, now: Now) -> Proof
   proved require look_alike(one, other, user)
   claim result
 
-  viewer = compare_pages(one, other, user)
-  _ = cards_reveal_nothing(one, other, user, now, viewer.person_id)
+  _ = cards_reveal_nothing(one, other, user, now, compare_pages(one, other, user))
   agree(one, other, db => home.mine(user, db, now))
+}
+
+// ## Mutations
+
+// Every mutation of the book that doesn't take `Staff`. Add a case for each new one.
+pub type Mutation =
+  | answer(day: Date, person_id: Text, given: Answer?)
+  | take_up(TrainingKey)
+  | put_aside(key: TrainingKey, is_put_aside: Bool)
+  | remove(TrainingKey)
+  | set_away(person_id: Text, is_away: Bool)
+  | record(step: steps.NewStep, note: StepNote)
+  | take_back(key: TrainingKey, seen: Seen<List<cards.SignedStep>>)
+
+pub fn mutations_reveal_nothing(
+  one: State,
+  other: State,
+  edit tx: Tx,
+  user: User,
+  sent: Mutation,
+) -> ProofOnly<Bool> fails nothing {
+  proved require look_alike(one, other, user) and tx.user_id == user.id and tx.role == user.role
+  claim result
+
+  me = compare_pages(one, other, user)
+  match sent {
+    :answer(day, id, given) =>
+      change_alike(one, other, me, db => attendance.answer(user, edit db, edit tx, day, id, given))
+    :take_up(key) =>
+      change_alike(one, other, me, db => learning.take_up(user, edit db, tx.now, key.0, key.1))
+    :put_aside(key, is_put_aside) => change_alike(
+      one,
+      other,
+      me,
+      db => learning.put_aside(user, edit db, key.0, key.1, is_put_aside),
+    )
+    :remove(key) => change_alike(one, other, me, db => learning.remove(user, edit db, key.0, key.1))
+    :set_away(id, is_away) =>
+      change_alike(one, other, me, db => people.set_away(user, edit db, id, is_away))
+    :record(step, note) =>
+      change_alike(one, other, me, db => steps.record(user, edit db, edit tx, step, note))
+    :take_back(key, seen) => change_alike(
+      one,
+      other,
+      me,
+      db => steps.take_back(user, edit db, edit tx, key.0, key.1, seen),
+    )
+  }
+}
+
+// The learner's page has to be the same in both books afterward too, or a later call could tell.
+fn change_alike<E>(
+  one: State,
+  other: State,
+  me: Str,
+  send: fn(edit State) fails E,
+) -> ProofOnly<Bool> {
+  var ours = copy one, theirs = copy other
+  var first: E? = none, second: E? = none
+
+  // allow(lost-edit): The copies are only compared.
+  send(edit ours) catch refusal { first = refusal }
+
+  // allow(lost-edit): The copies are only compared.
+  send(edit theirs) catch refusal { second = refusal }
+  proof_only(identical(first, second) and have_same_page(ours, theirs, me))
 }
 
 // ## Lemmas
 
-// Both books find the same learner, with the same entries.
-fn compare_pages(one: State, other: State, user: User) -> Viewer {
+// Both books find the same learner, with the same entries. This returns their id.
+fn compare_pages(one: State, other: State, user: User) -> Text {
   proved require look_alike(one, other, user)
-  claim result.standing is :learner and one.accounts.row(user.id) == result.person_id
+  claim one.accounts.row(user.id) == result
   claim access.standing_of(other, user.id, user.role) == :learner
-  claim identical(entries.page_of(one, result.person_id), entries.page_of(other, result.person_id))
+  claim identical(entries.page_of(one, result), entries.page_of(other, result))
 
-  viewer = access.viewer_for(one, user) catch _ { panic("a learner has a page") }
-  (ours, theirs) =
-    (entries.page_of(one, viewer.person_id), entries.page_of(other, viewer.person_id))
+  // A card and a refusal do look at other people's steps, but no learner's name can be on one.
+  claim every key: TrainingKey {
+    key.0 != result or not (one.has_taught(key) or other.has_taught(key))
+  }
+
+  me = one.accounts.get(user.id) else never
+  (ours, theirs) = (entries.page_of(one, me), entries.page_of(other, me))
   prove every it in ours {
     any twin in theirs { identical(it, twin) }
   }
@@ -165,7 +238,7 @@ fn compare_pages(one: State, other: State, user: User) -> Viewer {
   }
 
   proof same_members_sorted(ours, theirs, (a, b) => a.skill_id < b.skill_id)
-  viewer
+  me
 }
 
 proof fn cards_agree(
@@ -180,7 +253,6 @@ proof fn cards_agree(
   require entry.is_in(one), entry.person_id == viewer.person_id
   claim identical(Card(one, viewer, entry, held), Card(other, viewer, entry, held))
 
-  // A card does look at other people's steps, but no learner's name can be on one.
   prove not one.has_taught(entry.key()) and not other.has_taught(entry.key())
   prove identical(cards.signed_steps(one, entry), cards.signed_steps(other, entry))
 }
