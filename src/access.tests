@@ -3,7 +3,7 @@ import server/access_test { Customer }
 import server/scenarios { anonymous }
 import server/two_worlds
 import ./attendance
-import ./cafe { Actor, Class, member, organizer }
+import ./cafe { Actor, Class, december, february, january, member, organizer }
 import ./cards
 import ./erasing { Erasure }
 import ./invitations
@@ -15,6 +15,7 @@ import ./sign_ins
 import ./skills { SkillDetails }
 import ./steps
 import ./training { march }
+import ./sheet
 
 // This fails if a learner can see or change what's another's, or use what's only for organizers. It
 // finds each export by itself.
@@ -68,6 +69,60 @@ test "only organizers can tell what's in someone's contact details and note" wit
       () => olive.client.post_call(Server.people.update(lia.id, Edit.of(blank, one))),
       () => olive.client.post_call(Server.people.update(lia.id, Edit.of(blank, other))),
     )
+
+    // These are the calls that two_worlds can't make up by itself.
+    olive.plan(march(2))
+    planned = olive.client.send(Server.sheet.for_day(march(2))).session.arrangements
+    erasure = Erasure { id: lia.id, name: "Lia", step_count: 0 }
+    for outsider in [lia.client, meg.client, anonymous()] {
+      _ = outsider.post_call(Server.erasing.erase(Seen.of(erasure)))
+      _ = outsider.post_call(Server.sessions.add(march(9), planned))
+      _ = outsider.post_call(Server.sessions.update(march(2), Edit.of(planned, planned)))
+    }
+  })
+}
+
+// privacy.stet proves this of the exports that it lists. This also finds any that's added later.
+test "a learner can't tell how others are getting on, who is invited, or who is coming"
+    with scenarios {
+  set_time_limit(5m)
+  two_worlds.run(play, worlds => {
+    Class { olive, meg, lia, darning } = Class()
+    meg.teach(lia.id, darning, [january])
+    olive.client.send(Server.invitations.invite(march(1), lia.id, darning))
+    (bo, cy, hems) = (olive.note("Bo"), olive.note("Cy"), olive.add_skill("Hems"))
+    _ = worlds.secretly(owner: olive.client, outsiders: [lia.client], () => {
+      for id in [bo, cy] { olive.enroll(id, darning) }
+      meg.teach(bo, darning, [december, january, february])
+      olive.vouch(meg.id, hems)
+      olive.client.send(Server.invitations.invite(march(1), cy, darning))
+      olive.client.send(Server.attendance.answer(march(1), cy, :coming))
+      meg.client.post_call(Server.attendance.answer(march(1), meg.id, :not_coming))
+    })
+
+    // A new id mustn't show how much has been saved before it.
+    lia.enroll(lia.id, olive.add_skill("Zippers"))
+    for id in [bo, cy, meg.id] {
+      watching = steps.NewStep {
+        person_id: id,
+        skill_id: darning,
+        stage: :watch,
+        session: march(1),
+      }
+
+      for call in [
+        Server.steps.record(watching, ""),
+        Server.steps.take_back(id, darning, Seen.of([])),
+        Server.learning.take_up(id, darning),
+        Server.learning.remove(id, darning),
+        Server.invitations.invite(march(1), id, darning),
+        Server.erasing.erase(Seen.of(Erasure { id, name: "Bo", step_count: 3 })),
+        Server.sign_ins.withdraw(id),
+        Server.sessions.set_time_zone("Asia/Tokyo"),
+      ] {
+        expect lia.refusal(call) != ""
+      }
+    }
   })
 }
 
@@ -121,10 +176,10 @@ fn add_history(olive: Actor, learner: Actor, mender: Actor, tag: Int) {
   visitor = olive.note("Visitor {tag}", wants: [darning, zippers])
   olive.vouch(mender.id, darning)
   for skill_id in [darning, zippers] { learner.enroll(learner.id, skill_id) }
-  olive.client.send(Server.invitations.invite(march(1), learner.id, zippers))
   learner.client.send(Server.attendance.answer(march(1), learner.id, :coming))
 
   for id in [learner.id, visitor] { mender.teach(id, darning, [march(1)]) }
   taken = olive.client.send(Server.cards.of_person(visitor))[0].steps
   olive.client.send(Server.steps.take_back(visitor, darning, Seen.of(taken)))
+  olive.client.send(Server.invitations.invite(march(1), learner.id, zippers))
 }
