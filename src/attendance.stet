@@ -66,6 +66,18 @@ export mutation answer(
   person_id: Text,
   given: Answer?,
 ) {
+  spec may_answer = (old db).accounts.row((old tx).user_id) == person_id
+    or access.standing_of(old db, (old tx).user_id, (old tx).role) == :organizer
+  claim succeeds
+    == (may_answer
+      and (old db).people.row(person_id) is not none
+      and sessions.is_upcoming(old db, old tx.now, day))
+  claim if succeeds {
+    db.answers.row((day, person_id)) == given
+      and db.answers.differs_only_at(old db.answers, (day, person_id))
+      and identical(db, State { ..old db, answers: db.answers })
+  }
+
   _ = access.person_to_change(db, access.author_of(db, tx), person_id)
   sessions.check_not_over(db, day, tx.now)
   if given is some(choice) {

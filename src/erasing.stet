@@ -22,7 +22,36 @@ export query preview(staff: Staff, db: State, id: Text) -> Erasure? {
   Erasure(db, viewer, id)
 }
 
+// Whether everyone else's rows are as they were.
+spec fn spares_all_but(was: State, now: State, erased: Str) -> Bool {
+  same_pages = every id: Text {
+    id == erased
+      or (now.people.row(id) == was.people.row(id)
+        and identical(now.contacts.row(id), was.contacts.row(id)))
+  }
+
+  same_sign_ins = every id: Text {
+    was.accounts.row(id) == erased or now.accounts.row(id) == was.accounts.row(id)
+  }
+
+  same_trainings = every key: state.TrainingKey {
+    key.0 == erased or now.trainings.row(key) == was.trainings.row(key)
+  }
+
+  same_plans = every key: (Date, Text) {
+    key.1 == erased
+      or (now.invitations.row(key) == was.invitations.row(key)
+        and now.answers.row(key) == was.answers.row(key))
+  }
+
+  same_pages and same_sign_ins and same_trainings and same_plans
+}
+
 export mutation erase(staff: Staff, edit db: State, edit tx: Tx, seen: Seen<Erasure>) {
+  // In a sound book, nothing else of theirs can be left once their page has gone.
+  claim if succeeds { db.people.row(seen.value.id) is none }
+  claim if succeeds { spares_all_but(old db, db, seen.value.id) }
+
   (viewer, id) = (access.author_of(db, tx), seen.value.id)
   seen.check_unchanged(Erasure(db, viewer, id))
   if access.erasure_refusal(db, viewer, id) is some(reason) { fail calls.forbidden(reason) }
@@ -48,8 +77,8 @@ fn remove_from_sessions(edit db: State, person_id: Str) {
     }
 
     invariant every key: (Date, Text) {
-      db.invitations.row(key) is none
-        or identical(db.invitations.row(key), original.invitations.row(key))
+      db.invitations.row(key) == original.invitations.row(key)
+        or (db.invitations.row(key) is none and key.1 == person_id)
     }
 
     invariant every key: (Date, Text) {

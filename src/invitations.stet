@@ -184,6 +184,20 @@ export mutation invite(
   person_id: Text,
   skill_id: Text,
 ) {
+  // An organizer can invite just those whom the ranking lists.
+  claim if access.standing_of(old db, old tx.user_id, old tx.role) == :organizer
+      and (old db).is_sound() {
+    succeeds
+      == (sessions.is_upcoming(old db, old tx.now, day)
+        and could_be_asked(old db, day, (person_id, skill_id)))
+  }
+
+  claim if succeeds {
+    db.invitations.row((day, person_id)) == Invitation { skill_id }
+      and db.invitations.differs_only_at(old db.invitations, (day, person_id))
+      and identical(db, State { ..old db, invitations: db.invitations })
+  }
+
   entry = access.entry(db, access.author_of(db, tx), person_id, skill_id)
   name = entry.person.name
   sessions.check_not_over(db, day, tx.now)
