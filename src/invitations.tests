@@ -72,6 +72,46 @@ test "invitations go when their session is called off" with scenarios {
   })
 }
 
+test "learners who tie in every other way go by name, and not by who was noted first"
+    with scenarios {
+  play(() => {
+    Class { olive, darning, .. } = Class()
+    for name in ["Zoe", "bo", "Al"] { _ = olive.note(name, wants: [darning]) }
+    shown = olive.client.send(Server.invitations.desk(none)) else never
+    expect shown.suggestions.map(it => it.card.person) == ["Al", "bo", "Lia", "Zoe"]
+  })
+}
+
+test "a learner has waited since the day that they took the skill up" with scenarios {
+  play(() => {
+    Class { olive, darning, .. } = Class()
+    olive.plan(march(13))
+    al = olive.note("Al")
+    wait(24h)
+    _ = olive.note("Bo", wants: [darning])
+    wait(24h)
+    olive.enroll(al, darning)
+    shown = olive.client.send(Server.invitations.desk(none)) else never
+    expect shown.suggestions.map(it => "{it.card.person} {it.card.since}")
+      == ["Lia 2027-03-01", "Bo 2027-03-02", "Al 2027-03-03"]
+  })
+}
+
+test "each guest is listed with their own phone number and answer" with scenarios {
+  play(() => {
+    BusyCafe { olive, lia, darning, carla, .. } = BusyCafe()
+    for id in [lia.id, carla] {
+      olive.client.send(Server.invitations.invite(march(13), id, darning))
+    }
+
+    lia.client.send(Server.attendance.answer(march(13), lia.id, :coming))
+    shown = olive.client.send(Server.invitations.desk(none)) else never
+    expect shown.invited.map(it => "{it.name}: {it.phone}")
+      == ["Carla Weiss: 555 0142", "Lia Chen: "]
+    expect shown.invited.map(it => it.answer) == [none, some(:coming)]
+  })
+}
+
 // ## Through the page
 
 test "the page ranks learners by their skill's menders, and says why" with scenarios, test_tabs {

@@ -56,3 +56,16 @@ test "the day follows the café's time zone" with scenarios {
     expect olive.client.send(Server.sessions.set_time_zone("Narnia")) fails e and e.kind is :invalid
   })
 }
+
+// The proofs take `today` on trust.
+test "the day changes at the café's own midnight, east or west of UTC, and in summer too" {
+  for (name, midnight, day) in [
+    ("UTC", "2027-03-02T00:00:00Z", 2),
+    ("Pacific/Auckland", "2027-03-01T11:00:00Z", 2),
+    ("America/New_York", "2027-03-02T05:00:00Z", 2),
+    ("America/New_York", "2027-03-20T04:00:00Z", 20),
+  ] {
+    (book, moment) = (State { time_zone: name }, time.parse(midnight) else never)
+    expect book.today(moment - 1s) == march(day - 1) and book.today(moment) == march(day)
+  }
+}

@@ -45,6 +45,22 @@ test "the steps go in order, at separate sessions, and then the learner is a men
   })
 }
 
+test "each step shows its own mender and note" with scenarios {
+  play(() => {
+    class = Class()
+    Class { olive, meg, lia, darning } = class
+    max = member(olive, "Max")
+    olive.vouch(max.id, darning)
+    meg.teach(lia.id, darning, [january])
+    helping = NewStep { person_id: lia.id, skill_id: darning, stage: :help, session: february }
+    max.client.send(Server.steps.record(helping, "A sock"))
+    expect class.taken() == [
+      SignedStep { session: january, mender: "Meg", note: "" },
+      SignedStep { session: february, mender: "Max", note: "A sock" },
+    ]
+  })
+}
+
 test "the learner, the organizer, another skill's mender and a stranger can't record"
     with scenarios {
   play(() => {
