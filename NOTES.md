@@ -25,6 +25,7 @@ Coverage and invitations
 - Only an organizer vouches for someone, and never for a learner of that skill.
 - Nobody vouches for themselves, except as a skill's first mender.
 - A learner whose skill has fewer menders is always ranked above one whose skill has more.
+- The ranking lists a learner once for each skill, and only if they could take a step in it at that session.
 - Nobody holds two invitations to one session, and nobody is invited to a session that's over.
 - An invitation or an answer belongs to a person and a session that are in the book.
 - Once a session is over, its answers can't change. One goes only when its person is erased or its session is called off.
@@ -38,6 +39,7 @@ Who may see and do what
 | A mender, who is anyone qualified in a skill | Also everyone's progress, the coverage and the sessions | Also records steps in their own skills |
 | An organizer | Also contact details, private notes, sign-ins and the ranking | Keeps the people, skills and sessions, vouches, invites, and answers for anyone |
 
+- A learner can't find out about anyone else's progress, invitations or answers, even from a count or a refusal. They do see who recorded their own steps.
 - Only organizers see contact details and private notes. Not even the person that they're about does.
 - Someone who is erased leaves no contact details and no sign-in in the book.
 

@@ -15,29 +15,51 @@ Sign in with those at http://127.0.0.1:8081, and the first screen lists what a n
 
 ## What's proved, and what's only tested
 
-**Proved for every change to the book,** and checked again as each is saved (src/rules.stet):
+**Proved for every change to the book,** and checked again as each is saved (src/rules.stet). No change may skip these proofs.
 
 - Only someone qualified in a skill records a step in it, in their own name, and never for themselves.
-- Steps are added one at a time, at a session that's in the book and whose day has come. Working out today's date is only tested.
+- Steps are added one at a time, at a session whose day has come.
 - A step is never rewritten, and only the latest is taken back, unless an organizer erases the whole person.
-- Only an organizer vouches, and never for someone who has that skill on their page as a learner.
+- Only an organizer vouches, never for someone who has that skill on their page as a learner, and for themselves only if nobody is qualified in it.
 - Only organizers keep the people, skills and sessions, and invite. Nobody is invited to a past session.
 - Only a person or an organizer chooses that person's skills, marks them away, or answers for them.
-- A mender or a session that's found on a step stays, and nobody vouches for themselves if another mender is found. Finding them, by an index, is only tested.
+- Once a session is over, no answer to it is added or changed. One goes only when its person or its session does.
 
-**Proved of the functions that decide.** That the screens are given their answers, from the right rows, is only tested.
+**Proved of the book as a whole** (src/soundness.stet). A new release also checks these on the book that it finds, and won't start if one is false.
 
-- A skill's count is exactly the people who have taken all three steps or were vouched for, and who aren't away and haven't put it aside (src/coverage.stet).
-- The ranking puts fewer menders first, and leaves out no learner who could be asked (src/ranking.stet). How it breaks ties is only tested.
-- Saved contact details are read only for an organizer, or by the mail queue (src/access.stet and src/main.stet).
+- Every step's session is in the book. Its mender is someone else, who is still qualified in that skill, and already was by that session.
+- Every skill on a page is in the book, and so is that page's person.
+- Every invitation and answer has its person and its session in the book. An invitation's skill may have been removed since.
+- Someone who isn't in the book has no contact details there, and no sign-in leads to them. This doesn't cover the copies in the store's log, in its saved replies or in backups. Removing the account itself is only tested.
+
+**Proved of what the server sends,** against the saved book. That the page draws it rightly is only tested.
+
+- The Skills screen gets every skill once, with those that have the fewest menders first. A skill's menders are exactly the people who have taken all three steps or were vouched for, and who aren't away and haven't put it aside. Its learners, and those who are resting, are exact too. Every mender and organizer is answered (src/coverage.stet).
+- The Invitations screen gets the session that was asked for if it's coming up, or else the next. Its ranking has exactly the learners who have no step in that skill at that session or a later one, aren't away, haven't put the skill aside, aren't invited and haven't said no. Each is there once for each skill, with its true count of menders and whether any could come, and fewer menders go first (src/invitations.stet).
+- Home gets the next session and the viewer's own skills. Menders and organizers also get the same coverage, and organizers the first three of such a ranking (src/home.stet).
+- In all three, each card has the book's names for its person and skill, the days of its steps, and the right next step (src/cards.stet).
+- The function that ranks breaks ties by steps and then by waiting (src/ranking.stet). That the screens keep that order within a tie, and that the last tie goes by name, is only tested.
+
+**Proved of a request,** so that a server which refused everything wouldn't pass:
+
+- A request to record a step is accepted exactly when the rules allow it. It saves the stage, the session and the note that were named, in the caller's name, and nothing else. Taking one back removes that step alone (src/steps.stet).
+- An organizer can invite exactly those whom the ranking lists, and a person or an organizer can answer for any session that isn't over. Each changes that one row of the book (src/invitations.stet and src/attendance.stet).
+- Erasing someone leaves everyone else's rows as they were (src/erasing.stet).
+
+**Proved of who can find out what:**
+
+- A learner, who is someone with no skill to teach and isn't an organizer, gets the same replies and the same refusals whoever else is in the book, and whatever their progress, invitations and answers. The exception is the name on each of the learner's own steps (src/privacy.stet). This covers the exports that are listed there, which today are all that use the book and aren't for organizers alone. Any other route is only tested, by src/access.tests. Neither covers how long a reply takes, or when the page refreshes.
+- Saved contact details are read only for an organizer, or by the mail queue (src/access.stet and src/main.stet). Where they go from there is only tested.
+
+**Where every proof stops.** They take the store's word for what its tables and indexes do, and say nothing of a call that panics. Working out today's date, finding who is signed in, and refusing an organizer's routes to everyone else are only tested.
 
 **Checked by its type whenever a training is made:** there are at most three steps, each at a later session than the one before (src/training.stet).
 
-**Only tested:** everything on the page, the emails, signing in, and the rest of who may see what. The tests include screens that are out of date, people who act at once, lost replies, crashes, and calls that bypass the page.
+**Only tested:** everything on the page, the emails, signing in, the other screens and lists, that names are unique, and that the other requests are accepted. The tests include screens that are out of date, people who act at once, lost replies, crashes, and calls that bypass the page.
 
 ## The code
 
-Start with src/training.stet, src/state.stet, src/rules.stet and src/access.stet. The other files in src/ export what the screens in site/src/ call. src/cafe.tests and src/busy_cafe.tests have the people that the tests share.
+Start with src/training.stet, src/state.stet, src/rules.stet and src/access.stet. Most of the other files in src/ export what the screens in site/src/ call. src/soundness.stet and src/privacy.stet are only for proofs, and proofs/found/ has those that took a long search. src/cafe.tests and src/busy_cafe.tests have the people that the tests share.
 
 The page uses Stet's look, data table, dialogs, menus, toasts, tooltips, icons and MultiSelect. The ranking is a plain list and not a data table, since sorting it another way would defeat it. It has no tabs, since each screen has an address of its own, and no keyboard shortcuts, which nobody would remember from one month to the next.
 

@@ -120,6 +120,7 @@ pub fn entries_of(db: State, viewer: Viewer, person_id: Str) -> List<Entry> {
   by_skill_name(entries.page_of(db, person_id))
 }
 
+// This has no State, so that privacy.stet knows that the same entries come out in the same order.
 fn by_skill_name(take held: List<Entry>) -> List<Entry> {
   held.sorted_by(it => unicode.name_key(it.skill))
 }

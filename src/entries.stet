@@ -48,6 +48,7 @@ pub spec fn are_page_of(held: [Entry], db: State, person_id: Str) -> Bool {
     }
 }
 
+// This doesn't ask who is looking, so an export calls `access.entries_of`.
 pub fn page_of(db: State, person_id: Str) -> List<Entry> {
   claim are_page_of(result, db, person_id)
   claim result.strictly_sorted((a, b) => a.skill_id < b.skill_id)

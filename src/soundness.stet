@@ -1,5 +1,6 @@
 // What's true of the book as a whole, however it came to be. `State.invariants` in rules.stet
-// proves that every change keeps it so, and that a server doesn't start on a book that isn't.
+// proves that every change keeps it so, and that a new release doesn't start on a book
+// that isn't.
 part of state
 
 pub spec fn State.is_sound(self) -> Bool {
