@@ -50,6 +50,8 @@ spec fn spares_all_but(was: State, now: State, erased: Str) -> Bool {
 export mutation erase(staff: Staff, edit db: State, edit tx: Tx, seen: Seen<Erasure>) {
   // In a sound book, nothing else of theirs can be left once their page has gone.
   claim if succeeds { db.people.row(seen.value.id) is none }
+  claim if succeeds and (old db).is_sound() { db.is_sound() }
+
   claim if succeeds { spares_all_but(old db, db, seen.value.id) }
 
   (viewer, id) = (access.author_of(db, tx), seen.value.id)
