@@ -2,6 +2,7 @@ import calls { Edit, Seen }
 import test_tabs { css }
 import server/scenarios { Checkpoint, becomes_true, checkpoint, kill, set_peer, start, wait }
 import ./busy_cafe { BusyCafe, april }
+import ./cafe { Class }
 import ./invitations
 import ./main { play }
 import ./sessions { Arrangements }
@@ -90,5 +91,98 @@ test "an invitation that's withdrawn while its letter is on the way is followed 
     wait(1s)
     olive.client.send(Server.invitations.withdraw(april, carla, Seen.of(none)))
     expect letters_to_carla(since).map(letter => letter.contains("We're sorry")) == [false, true]
+  })
+}
+
+// ## When the book changes while a letter is on its way
+
+// Lia's invitation to tomorrow's session.
+data Correspondence { class: Class, since: Checkpoint }
+
+fn Correspondence.new() -> Correspondence {
+  class = Class()
+  Correspondence { class, since: checkpoint() }
+}
+
+fn Correspondence.desk(self) -> invitations.Desk {
+  @class.olive.client.send(Server.invitations.desk(march(2))) else never
+}
+
+fn Correspondence.invite(self) {
+  @class.olive.client.send(Server.invitations.invite(march(2), @class.lia.id, @class.darning))
+}
+
+fn Correspondence.withdraw(self) {
+  @class.olive.client.send(Server.invitations.withdraw(march(2), @class.lia.id, Seen.of(none)))
+}
+
+fn Correspondence.move_to(self, place: Str) {
+  was = @desk().session.arrangements
+  moved = Edit.of(was, Arrangements { ..was, place })
+  _ = @class.olive.client.send(Server.sessions.update(march(2), moved))
+}
+
+// Where each letter so far has told her to come, or "off".
+fn Correspondence.heard(self) -> List<Text> {
+  @since.outgoing_calls("MAIL lia@example.com").map(letter => {
+    if letter.body.contains("We're sorry") { return "off" }
+    Text((letter.body.cut('(').1 else panic("it names a place")).cut(')').0)
+  })
+}
+
+test "a session that moves while an invitation is on the way is followed by the new place"
+    with scenarios {
+  play(() => {
+    mail = Correspondence()
+    set_peer("smtp", :slow(3s))
+    mail.invite()
+    wait(1s)
+    mail.move_to("Garden")
+    wait(1m)
+    expect mail.heard() == ["Reading room", "Garden"]
+  })
+}
+
+test "an invitation that the relay took but never confirmed is still called off" with scenarios {
+  play(() => {
+    mail = Correspondence()
+    set_peer("smtp", :drop)
+    mail.invite()
+    wait(200ms)
+    mail.withdraw()
+    set_peer("smtp", :ok)
+    wait(15m)
+    expect mail.heard() == ["Reading room", "off"]
+  })
+}
+
+test "withdrawing, inviting and withdrawing during an outage still calls it off" with scenarios {
+  play(() => {
+    mail = Correspondence()
+    mail.invite()
+    wait(1m)
+    set_peer("smtp", :down)
+    mail.withdraw()
+    mail.invite()
+    wait(30m)
+    mail.withdraw()
+    set_peer("smtp", :ok)
+    wait(30m)
+    expect mail.heard() == ["Reading room", "off"]
+  })
+}
+
+test "calling off an emailed invitation waits until a wrong mail setting is put right"
+    with scenarios {
+  play(() => {
+    mail = Correspondence()
+    mail.invite()
+    wait(1m)
+    start(["MAIL_FROM=mistyped"])
+    mail.withdraw()
+    wait(1m)
+    start(["MAIL_FROM=app@example.com"])
+    wait(30m)
+    expect mail.heard() == ["Reading room", "off"]
   })
 }
