@@ -186,3 +186,83 @@ test "calling off an emailed invitation waits until a wrong mail setting is put 
     expect mail.heard() == ["Reading room", "off"]
   })
 }
+
+// Once the queue is empty, the last thing that Lia was told has to be true.
+fn Correspondence.check_last_letter(self) {
+  wait(30m)
+  (desk, last) = (@desk(), @heard().last())
+  if desk.invited.is_empty() {
+    expect (last else "off") == "off"
+  } else {
+    expect last == desk.session.arrangements.place and desk.invited[0].is_emailed
+  }
+}
+
+type Change = invite_or_withdraw | move | call_off_and_plan_again
+type Trouble = nothing | slow_relay | lost_confirmation | outage | crash
+data Turn { trouble: Trouble, change: Change, is_followed_at_once: Bool }
+type Turns = List<Turn> where it.size <= 6
+
+fn Correspondence.make(self, change: Change, new_place: Str) {
+  match change {
+    :invite_or_withdraw => if @desk().invited.is_empty() { @invite() } else { @withdraw() }
+    :move => @move_to(new_place)
+    :call_off_and_plan_again => {
+      @class.olive.client.send(Server.sessions.cancel(march(2)))
+      @class.olive.plan(march(2))
+    }
+  }
+}
+
+test "whatever organizers do, and whatever the relay does, a learner's last letter is true" (
+  first_trouble: Trouble,
+  turns: Turns,
+) with scenarios {
+  set_time_limit(5m)
+  play(() => {
+    mail = Correspondence()
+    first = Turn { trouble: first_trouble, change: :invite_or_withdraw, is_followed_at_once: true }
+    for i, turn in [first] + turns {
+      response: scenarios.PeerResponse = match turn.trouble {
+        :nothing => :ok
+        :slow_relay | :crash => :slow(3s)
+        :lost_confirmation => :drop
+        :outage => :down
+      }
+
+      set_peer("smtp", response, optional: true)
+      mail.make(turn.change, "Room {i}")
+      wait(if turn.is_followed_at_once { 200ms } else { 20s })
+      if turn.trouble is :crash {
+        kill()
+        start([])
+      }
+    }
+
+    set_peer("smtp", :ok, optional: true)
+    mail.check_last_letter()
+  })
+}
+
+test "whatever fails, and however letters overlap, a learner's last letter is true" with scenarios {
+  set_time_limit(5m)
+  play(() => {
+    mail = Correspondence()
+    client = mail.class.olive.client
+    was = mail.desk().session.arrangements
+    simulate(() => {
+      for call in [
+        client.new_call(Server.invitations.invite(march(2), mail.class.lia.id, mail.class.darning)),
+        client.new_call(
+          Server.sessions.update(march(2), Edit.of(was, Arrangements { ..was, place: "Garden" }))
+        ),
+        client.new_call(Server.invitations.withdraw(march(2), mail.class.lia.id, Seen.of(none))),
+      ] {
+        _ = call.send()
+        wait(200ms)
+      }
+    })
+
+    mail.check_last_letter()
+  })
+}
