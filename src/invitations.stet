@@ -234,5 +234,5 @@ export mutation withdraw(
   // A no still stands, so that they aren't suggested again.
   if answer == :coming { db.answers.remove((day, person_id)) }
   db.invitations.remove((day, person_id))
-  if invitation.is_emailed { letters.queue(edit tx, :withdrawn, day, person_id) }
+  if invitation.is_owed_news() { letters.queue(edit tx, :withdrawn, day, person_id) }
 }

@@ -6,6 +6,7 @@ import time { Date }
 import zone
 import server/jobs
 import server/mail
+import server/rules
 import server/saved_state { Tx }
 import ./access
 import ./mail_settings
@@ -30,22 +31,34 @@ pub fn queue(edit tx: Tx, news: News, day: Date, person_id: Str) {
   Letters {}.add(edit tx, person_id, letter)
 }
 
-// Writes to everyone who was emailed an invitation to this session.
+// Writes to everyone who may have been emailed an invitation to this session.
 pub fn queue_for_guests(db: State, edit tx: Tx, news: News, day: Date) {
   for row in db.invitations.all().under(day) {
-    if row.value().is_emailed { queue(edit tx, news, day, row.key().1) }
+    if row.value().is_owed_news() { queue(edit tx, news, day, row.key().1) }
   }
 }
 
-// Runs until the server stops.
-pub fn send_queued() { Letters {}.run(database, :one_peer, send, note_sent) }
+// Runs until the server stops. Each person's letters go one at a time, so that a slow one can't
+// arrive after the one that corrects it.
+pub fn send_queued() {
+  one_at_a_time = jobs.Options { max_concurrent_per_owner: 1 }
+  Letters {}.run(database, :one_peer, send, note_sent, options: one_at_a_time)
+}
 
 // Returns false if there's no way to send it, or nothing left to say.
 fn send(job: jobs.Job<Letter>) -> Bool {
   letter = job.value
-  mailer = mail_settings.mailer() catch _ { return false }
-  (subject, text) = wording(database.state(), letter, Clock.now()) else return false
+  mailer = mail_settings.mailer() catch wrong_setting {
+    // The page shows that an invitation wasn't emailed, but not that later news wasn't.
+    if letter.news is :invited { return false }
+    fail wrong_setting
+  }
+
   recipient = recipient_of(letter) else return false
+  Attempt { subject, text, is_first } = database.change(
+    rules.no_caller(),
+    (db, tx) => begin_attempt(edit db, letter, tx.now),
+  ) else return false
 
   var message = smtp.Mail {
     sender: smtp.Mailbox { name: "The mending café", address: mailer.sender },
@@ -56,8 +69,34 @@ fn send(job: jobs.Job<Letter>) -> Bool {
 
   if account_mailbox(letter.reply_to) is some(organizer) { message.reply_to.push(organizer) }
 
-  jobs.require_sent(mail.try_send_smtp(mailer.relay, "", message))
+  verdict = mail.try_send_smtp(mailer.relay, "", message)
+  if is_first and verdict is not (:done(_) | :outcome_unknown(_)) {
+    database.change(rules.no_caller(), (db, _) => set_may_have_heard(edit db, letter, false))
+  }
+
+  jobs.require_sent(verdict)
   true
+}
+
+// `is_first` says that no earlier letter about this invitation can have arrived.
+data Attempt { subject: Text, text: Text, is_first: Bool }
+
+// Writes the letter and notes that it may arrive, in one change. So whatever happens to the
+// invitation is either in this letter or queues another.
+fn begin_attempt(edit db: State, letter: Letter, now: Moment) -> Attempt? {
+  invitation = db.invitations.get((letter.day, letter.person_id))
+  is_first = letter.news is :invited and invitation?.is_owed_news() == false
+  words = wording(db, letter, now)
+
+  // If a new invitation has overtaken a withdrawal, they still have the old one's letter.
+  if words is not none or letter.news is :withdrawn { set_may_have_heard(edit db, letter, true) }
+
+  (subject, text) = try words
+  Attempt { subject, text, is_first }
+}
+
+fn set_may_have_heard(edit db: State, letter: Letter, value: Bool) {
+  _ = db.invitations.update((letter.day, letter.person_id), it => { it.may_have_heard = value })
 }
 
 // Someone who has no contact address is written to at the one that they sign in with.
@@ -78,15 +117,9 @@ fn mailbox(address: Str) -> smtp.Mailbox? {
   smtp.Mailbox { name: "", address: try smtp.Address.parse_international(address) }
 }
 
-fn note_sent(edit db: State, edit tx: Tx, letter: Letter, is_sent: Bool) {
+fn note_sent(edit db: State, edit _tx: Tx, letter: Letter, is_sent: Bool) {
   if not is_sent or letter.news is not :invited { return }
-  still_stands =
-    db.invitations.update((letter.day, letter.person_id), it => { it.is_emailed = true })
-
-  // It was withdrawn while this letter was on its way.
-  if not still_stands {
-    Letters {}.add(edit tx, letter.person_id, Letter { ..letter, news: :withdrawn })
-  }
+  _ = db.invitations.update((letter.day, letter.person_id), it => { it.is_emailed = true })
 }
 
 // Gives the subject and the text, or none if events have overtaken the letter.

@@ -149,8 +149,8 @@ test "an invitation that the relay took but never confirmed is still called off"
     set_peer("smtp", :drop)
     mail.invite()
     wait(200ms)
-    mail.withdraw()
     set_peer("smtp", :ok)
+    mail.withdraw()
     wait(15m)
     expect mail.heard() == ["Reading room", "off"]
   })

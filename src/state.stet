@@ -49,7 +49,13 @@ pub SkillIndexes is store.Indexes<Text, Skill> {
 
 pub data Session { starts: TimeOfDay, place: Blurb = "" }
 
-pub data Invitation { skill_id: Text, is_emailed: Bool = false }
+// `may_have_heard` is set before a letter goes to the relay, since it can arrive and never be
+// confirmed. `is_emailed` is set once the relay has confirmed the invitation.
+pub data Invitation { skill_id: Text, is_emailed: Bool = false, may_have_heard: Bool = false }
+
+// Whether they have to be told if it's moved or withdrawn.
+pub fn Invitation.is_owed_news(self) -> Bool { @is_emailed or @may_have_heard }
+
 pub type Answer = coming | not_coming
 
 // A person's id, and then a skill's.
