@@ -44,6 +44,18 @@ test "two people can't be given the same name" with scenarios {
   })
 }
 
+test "a second space doesn't make a new name, for a person or a skill" with scenarios {
+  play(() => {
+    olive = organizer()
+    _ = (olive.note("Ann Lee"), olive.add_skill("Zip repair"))
+    if each(true, false) {
+      expect olive.note("Ann  Lee") fails e and e.field == "name"
+    } else {
+      expect olive.add_skill("Zip  repair") fails e and e.field == "name"
+    }
+  })
+}
+
 test "an edit from a screen that's out of date doesn't undo a newer one" with scenarios {
   play(() => {
     olive = organizer()

@@ -1,5 +1,5 @@
 import test_tabs
-import server/scenarios { anonymous, checkpoint }
+import server/scenarios { anonymous, checkpoint, start }
 import ./cafe { mailed_code, member, organizer, signed_in }
 import ./main { play }
 import ./people
@@ -21,6 +21,14 @@ test "an organizer can promote, demote and disable another, but not themselves" 
     expect olive.client.send(Server.people.list()) fails e and e.kind is :forbidden
     ann.client.send(Server.sign_ins.set_disabled(olive.id, true))
     expect olive.client.send(Server.people.list()) fails e and e.kind is :signed_out
+  })
+}
+
+test "each new ADMIN_EMAIL adds an organizer with a name of their own" with scenarios {
+  play(() => {
+    for login in ["pat", "quin", "quin"] { start(["ADMIN_EMAIL={login}@example.com"]) }
+    expect signed_in("quin").client.send(Server.people.list()).map(person => person.name)
+      == ["Organizer", "Organizer 2", "Organizer 3"]
   })
 }
 
