@@ -47,6 +47,20 @@ pub State is saved_state.Stored {
     )
     proved require kept_accounts
 
+    // This isn't an invariant, since an older book may have such a pair, and still has to open.
+    kept_names = tx.keeps_rule(
+      "no person or skill is given a name that looks like another's",
+      people.all_changes(before.people, (id, was, now) => {
+        name = now?.name else return true
+        was?.name == name or not after.has_namesake(id, name)
+      })
+        and skills.all_changes(before.skills, (id, was, now) => {
+          name = now?.name else return true
+          was?.name == name or not after.has_other_skill_named(id, name)
+        }),
+    )
+    proved require kept_names
+
     // Training's own `where` keeps the steps in order, at separate sessions.
     kept_history = tx.keeps_rule(
       "steps are added one at a time, and only the latest is taken back",

@@ -20,6 +20,16 @@ pub type Name = Text
 
 pub fn tidied(name: Name) -> Name { Name.of(Text(unicode.trim(name))) else name }
 
+// Two names count as the same if they differ only in case, spacing or invisible characters.
+pub fn look_of(name: Str) -> Text {
+  var visible = ""
+  for c in name.chars {
+    if not unicode.is_default_ignorable(c) { visible.push_char(c) }
+  }
+
+  unicode.name_key(unicode.words(visible).join(" "))
+}
+
 // Anyone who has a page in the book. Most visitors have no account.
 pub data Person { name: Name, is_away: Bool = false }
 
@@ -151,6 +161,25 @@ pub fn State.has_mender_for(self, skill_id: Str) -> Bool {
   }
 
   @trainings.count_by(it => it.qualified_in, skill_id) > 0
+}
+
+// Whether anyone but this person has such a name.
+pub fn State.has_namesake(self, person_id: Str, name: Str) -> Bool {
+  claim result == any id: Text {
+    id != person_id and @people.row(id) is some(other) and look_of(other.name) == look_of(name)
+  }
+
+  look = look_of(name)
+  @people.all().to_list().any(((id, other)) => id != person_id and look_of(other.name) == look)
+}
+
+pub fn State.has_other_skill_named(self, skill_id: Str, name: Str) -> Bool {
+  claim result == any id: Text {
+    id != skill_id and @skills.row(id) is some(other) and look_of(other.name) == look_of(name)
+  }
+
+  look = look_of(name)
+  @skills.all().to_list().any(((id, other)) => id != skill_id and look_of(other.name) == look)
 }
 
 pub fn State.account_of(self, person_id: Str) -> Text? {

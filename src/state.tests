@@ -75,6 +75,23 @@ test "a sign-in stays with its person" {
   expect broken == "a sign-in stays with its person"
 }
 
+test "no person or skill is given a name that looks like another's" {
+  rule = "no person or skill is given a name that looks like another's"
+  id = each("new", "lia")
+  expect broken_by("olive", book => book.people.put(id, Person { name: "Some one" })) == ""
+  expect broken_by("olive", book => book.people.put(id, Person { name: "SOMEONE" })) == rule
+  expect broken_by("olive", book => book.skills.put("hems", Skill { name: "Hems" })) == ""
+  expect broken_by("olive", book => book.skills.put(id, Skill { name: "hems\u{200b}" })) == rule
+}
+
+// The rule and the routes share `look_of`, so no proof would notice a mistake in it.
+test "a name looks the same whatever its case, its spacing and its invisible characters" {
+  gap = each(" ", "  ", "\t", "\n", "\u{a0}", " \u{200b} ")
+  unseen = each("", "\u{ad}", "\u{200b}", "\u{200e}", "\u{feff}")
+  expect look_of("{gap}zoe\u{308}{gap}L{unseen}EE{unseen}") == look_of("Zoë Lee")
+  expect look_of(each("Zoe Lee", "ZoëLee", "Zoë Lee B")) != look_of("Zoë Lee")
+}
+
 test "steps are added one at a time, and only the latest is taken back" {
   rule = "steps are added one at a time, and only the latest is taken back"
   expect broken_by("meg", book => set_steps(edit book, "lia", [(1, "meg"), (2, "meg"), (3, "meg")]))
