@@ -30,6 +30,10 @@ Coverage and invitations
 - An invitation or an answer belongs to a person and a session that are in the book.
 - Once a session is over, its answers can't change. One goes only when its person is erased or its session is called off.
 
+Names
+
+- Nobody is given a name that differs from someone else's only in case, spacing or invisible characters, and nor is a skill. Such a pair in an older book stays until one is renamed.
+
 Who may see and do what
 
 | | Sees | Does |
@@ -47,7 +51,7 @@ Who may see and do what
 
 - Nobody joins by themselves. An organizer gives a sign-in to someone who is in the book, and it stays with that page.
 - Turning off a sign-in also marks that person as away. Turning it back on doesn't mark them as back.
-- No two people are given the same name, and nor are two skills.
+- An organizer who is added by ADMIN_EMAIL is called "Organizer", or "Organizer 2" and so on, until they put in their own name.
 - Someone can take steps in different skills at one session, and needs no invitation to take one.
 - No step is recorded for a learner who is away or has put that skill aside. A mender who is away can still record.
 - A skill can be removed from a page only while that person has taken and recorded no steps in it. An organizer can then vouch for them in it, which is how a mistake is corrected.

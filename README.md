@@ -22,6 +22,7 @@ Sign in with those at http://127.0.0.1:8081, and the first screen lists what a n
 - A step is never rewritten, and only the latest is taken back, unless an organizer erases the whole person.
 - Only an organizer vouches, never for someone who has that skill on their page as a learner, and for themselves only if nobody is qualified in it.
 - Only organizers keep the people, skills and sessions, and invite. Nobody is invited to a past session.
+- No person or skill is given a name that looks like another's. Which names look alike is only tested.
 - Only a person or an organizer chooses that person's skills, marks them away, or answers for them.
 - Once a session is over, no answer to it is added or changed. One goes only when its person or its session does.
 
@@ -55,7 +56,7 @@ Sign in with those at http://127.0.0.1:8081, and the first screen lists what a n
 
 **Checked by its type whenever a training is made:** there are at most three steps, each at a later session than the one before (src/training.stet).
 
-**Only tested:** everything on the page, the emails, signing in, the other screens and lists, that names are unique, and that the other requests are accepted. The tests include screens that are out of date, people who act at once, lost replies, crashes, and calls that bypass the page.
+**Only tested:** everything on the page, the emails, signing in, the other screens and lists, and that the other requests are accepted. The tests include screens that are out of date, people who act at once, lost replies, crashes, and calls that bypass the page.
 
 ## The code
 
@@ -70,5 +71,5 @@ For a hosting service, run `stet release --verify --target x86_64-linux-gnu` and
 - HOST=0.0.0.0 serves other machines, and PORT is 8080 by default. HOSTS lists the names that people call it by, separated by commas, such as notes.example.com or a router's nas.lan or nas.fritz.box. The server refuses any other, apart from an address or a local name such as localhost.
 - STET_BEHIND_PROXY=https says that a proxy in front of it handles TLS. With no proxy, as on a local network, set it to `none`. Passwords and cookies then travel unencrypted.
 - DATA is the folder that it saves in, which has to be on a disk that lasts. After the first start, set DATA_THERE=1, so that it won't start empty if that disk is missing. Back it up with `out/backup --from FOLDER --to NEW_FOLDER`, and never with cp.
-- ADMIN_EMAIL and ADMIN_PASSWORD add an organizer. Use an address that's yours, since its mail can reset the password. If no organizer can sign in, a new address adds another.
+- ADMIN_EMAIL and ADMIN_PASSWORD add an organizer. Use an address that's yours, since its mail can reset the password. Starting with a new address adds another organizer, which is the way back in if none can sign in.
 - SMTP is the mail relay's HOST:PORT, and SMTP_LOGIN is user:password@HOST if it needs a login. MAIL_FROM is the sender's address, and SITE_URL is where a mail's links lead. Without these, nobody else can be given a sign-in, and invitations aren't emailed. To try the built server on your own machine, SMTP=log prints the mail.

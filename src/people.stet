@@ -1,7 +1,6 @@
 // The people in the book, and how to reach them.
 import calls { Edit }
 import time { Date }
-import unicode
 import server/backend { Now, Staff, Tx, User }
 import server/private_rows { Private }
 import ./access
@@ -53,9 +52,9 @@ export mutation add(
   details: Details,
   skill_ids: List<Text>,
 ) -> Text {
-  check_name_is_free(db, details.name)
-  id = tx.new_id()
-  db.people.insert(id, Person { name: state.tidied(details.name) })
+  (id, name) = (tx.new_id(), state.tidied(details.name))
+  check_name_is_free(db, id, name)
+  db.people.insert(id, Person { name })
   save_contact(edit db, id, details)
   add_interests(edit db, id, skill_ids, db.today(now))
   id
@@ -91,19 +90,16 @@ export mutation update(
   viewer = access.author_of(db, tx)
   saved = details_of(db, viewer, id)
   details = change.over(saved)
-  if unicode.name_key(details.name) != unicode.name_key(saved.name) {
-    check_name_is_free(db, details.name)
-  }
-
-  db.people.put(id, Person { ..access.person(db, viewer, id), name: state.tidied(details.name) })
+  name = state.tidied(details.name)
+  if name != saved.name { check_name_is_free(db, id, name) }
+  db.people.put(id, Person { ..access.person(db, viewer, id), name })
   save_contact(edit db, id, details)
   details_of(db, viewer, id)
 }
 
 // Menders tell learners apart only by name, and a visitor who was noted twice could count twice.
-fn check_name_is_free(db: State, name: Name) {
-  wanted = unicode.name_key(state.tidied(name))
-  if db.people.all().values().any(person => unicode.name_key(person.name) == wanted) {
+fn check_name_is_free(db: State, id: Str, name: Str) {
+  if db.has_namesake(id, name) {
     fail calls.invalid(
       "That name is already in the book. If this is someone else, add an initial.",
       field: "name",

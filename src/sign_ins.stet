@@ -11,10 +11,10 @@ import ./access
 import ./account_mail
 import ./roles
 import ./roles { Role }
-import ./state { database, Person, State }
+import ./state { database, Name, Person, State }
 
-// If the role went to whoever came first, a stranger could take over a new server. If no organizer
-// can sign in, a new ADMIN_EMAIL adds another.
+// If the role went to whoever came first, a stranger could take over a new server. Starting it with
+// a new ADMIN_EMAIL adds another organizer.
 pub fn add_first_organizer() {
   members.add_admin_from_env_with(
     "ADMIN_EMAIL",
@@ -24,10 +24,24 @@ pub fn add_first_organizer() {
     (draft, organizer) => {
       if draft.tx.role < Role.organizer.rank() { panic("this change is made as the organizer") }
       person_id = draft.tx.new_id()
-      draft.state.people.insert(person_id, Person { name: "Organizer" })
+      name = stand_in_name(draft.state, person_id)
+      draft.state.people.insert(person_id, Person { name })
       draft.state.accounts.insert(organizer.id, person_id)
     },
   )
+}
+
+// What an organizer's page is called until they put in their own name.
+fn stand_in_name(db: State, person_id: Str) -> Name {
+  claim not db.has_namesake(person_id, result)
+
+  var name: Name = "Organizer", number = 1
+  while db.has_namesake(person_id, name) {
+    number += 1
+    name = "Organizer {number}"
+  }
+
+  name
 }
 
 pub data SignIn { email: Text, role: Role, is_invited: Bool, is_disabled: Bool, may_change: Bool }

@@ -50,8 +50,7 @@ export mutation update(
 
 fn save(edit db: State, id: Str, details: SkillDetails) {
   name = state.tidied(details.name)
-  if db.skills.find(it => it.name, unicode.name_key(name)) is some((other_id, _))
-      and other_id != id {
+  if db.skills.get(id)?.name != name and db.has_other_skill_named(id, name) {
     fail calls.invalid("There's already a skill with that name.", field: "name")
   }
 

@@ -51,12 +51,6 @@ pub type Blurb = Text where it.char_count() <= 200, "Keep this to 200 characters
 
 pub data Skill { name: Name, description: Blurb = "" }
 
-pub data SkillIndexes { name: store.Index<Text> }
-
-pub SkillIndexes is store.Indexes<Text, Skill> {
-  fn add_keys(edit self, _id: Text, skill: Skill) { @name.add_unique(unicode.name_key(skill.name)) }
-}
-
 pub data Session { starts: TimeOfDay, place: Blurb = "" }
 
 // `may_have_heard` is set before a letter goes to the relay, since it can arrive and never be
@@ -112,7 +106,7 @@ pub type State {
   // The id of each account's person, by the account's id.
   pub accounts: store.Table<Text, Text, store.InMemory, AccountIndexes> = store.Table(),
 
-  pub skills: store.Table<Text, Skill, store.InMemory, SkillIndexes> = store.Table(),  // by id
+  pub skills: store.Table<Text, Skill> = store.Table(),  // by id
   pub trainings: store.Table<TrainingKey, Training, store.InMemory, TrainingIndexes> =
     store.Table(),
 

@@ -57,7 +57,7 @@ pub view MissingSignIns(menders: [(Text, Text)]) {
 
 // Lists whatever the book still needs before it can rank anyone.
 pub view GettingStarted(me: Me, skills: [Coverage], has_session: Bool) {
-  live has_name = me.name != "Organizer"
+  live has_name = not me.name.starts_with("Organizer")
   live has_menders = skills.any(it => not it.menders.is_empty())
   live has_learners = skills.any(it => not it.learners.is_empty())
 
