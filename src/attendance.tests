@@ -5,6 +5,7 @@ import ./cafe { Class, february }
 import ./invitations
 import ./main { play }
 import ./training { march }
+import ./people
 
 test "people answer for themselves, and an organizer answers for anyone" with scenarios, test_tabs {
   play(() => {
@@ -62,5 +63,24 @@ test "a mender who is invited to learn another skill is in both lists" with scen
     olive.client.send(Server.invitations.invite(march(2), meg.id, hems))
     listed = olive.client.send(Server.attendance.for_day(march(2)))
     expect listed.menders[0].skills == ["Darning"] and listed.learners[0].skills == ["Hems"]
+  })
+}
+
+test "a mender who says no and then goes away isn't listed as a learner" with scenarios {
+  play(() => {
+    Class { olive, meg, .. } = Class()
+    meg.client.send(Server.attendance.answer(march(2), meg.id, :not_coming))
+    meg.client.send(Server.people.set_away(meg.id, true))
+    expect olive.client.send(Server.attendance.for_day(march(2))).learners.is_empty()
+  })
+}
+
+test "a learner who qualifies later doesn't become a mender on an earlier sheet" with scenarios {
+  play(() => {
+    Class { olive, meg, lia, darning } = Class()
+    lia.client.send(Server.attendance.answer(march(1), lia.id, :coming))
+    scenarios.wait(24h)
+    meg.teach(lia.id, darning, [february, march(1), march(2)])
+    expect olive.client.send(Server.attendance.for_day(march(1))).menders.is_empty()
   })
 }
