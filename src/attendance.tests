@@ -6,6 +6,7 @@ import ./invitations
 import ./main { play }
 import ./training { march }
 import ./people
+import ./learning
 
 test "people answer for themselves, and an organizer answers for anyone" with scenarios, test_tabs {
   play(() => {
@@ -82,5 +83,40 @@ test "a learner who qualifies later doesn't become a mender on an earlier sheet"
     scenarios.wait(24h)
     meg.teach(lia.id, darning, [february, march(1), march(2)])
     expect olive.client.send(Server.attendance.for_day(march(1))).menders.is_empty()
+  })
+}
+
+type Role = mender | learner | learner_who_qualifies_later | mender_who_is_learning
+type Afterward = stays | goes_away | puts_darning_aside
+
+test "someone who has answered is listed once, as what they were at that session" with scenarios {
+  play(() => {
+    (role, afterward) = (each(Role.all), each(Afterward.all))
+    Class { olive, meg, darning, .. } = Class()
+    id = olive.note("Max")
+    match role {
+      :mender | :mender_who_is_learning => olive.vouch(id, darning)
+      :learner | :learner_who_qualifies_later => olive.enroll(id, darning)
+    }
+
+    if role is :mender_who_is_learning { olive.enroll(id, olive.add_skill("Hems")) }
+    olive.client.send(Server.attendance.answer(march(1), id, :coming))
+    if role is :learner_who_qualifies_later or each(true, false) { scenarios.wait(24h) }
+    if role is :learner_who_qualifies_later {
+      meg.teach(id, darning, [february, march(1), march(2)])
+    }
+
+    match afterward {
+      :stays => {}
+      :goes_away => olive.client.send(Server.people.set_away(id, true))
+      :puts_darning_aside => olive.client.send(Server.learning.put_aside(id, darning, true))
+    }
+
+    // Someone who has put their only craft aside, and is learning another, comes to learn.
+    is_mender =
+      role is :mender or (role is :mender_who_is_learning and afterward is not :puts_darning_aside)
+    listed = olive.client.send(Server.attendance.for_day(march(1)))
+    expect listed.menders.any(guest => guest.id == id) == is_mender
+    expect listed.learners.any(guest => guest.id == id) == not is_mender
   })
 }
