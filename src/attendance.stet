@@ -38,7 +38,7 @@ export query for_day(user: User, db: State, now: Now, day: Date) -> Attendance {
       may_answer: is_open and viewer.speaks_for(id),
     }
 
-    found.add(guest, access.entries_of(db, viewer, id), invited.get(id)?.skill_id)
+    found.add(day, guest, access.entries_of(db, viewer, id), invited.get(id)?.skill_id)
   }
 
   // Today's menders may not have been menders then.
@@ -48,11 +48,25 @@ export query for_day(user: User, db: State, now: Now, day: Date) -> Attendance {
   found
 }
 
-fn Attendance.add(edit self, guest: Guest, held: [Entry], invited_for: Text?) {
-  mends = held.filter(entry => entry.covers()).map(entry => entry.skill)
+fn Attendance.add(edit self, day: Date, guest: Guest, held: [Entry], invited_for: Text?) {
+  kept_up = held.filter(entry => not entry.training.is_put_aside)
+  mends = kept_up.filter(entry => entry.training.could_teach_at(day))
   practices = held.filter(entry => entry.skill_id == invited_for).map(entry => entry.skill)
-  if not mends.is_empty() { @menders.push(Guest { ..guest, skills: mends }) }
-  if invited_for is not none or (mends.is_empty() and guest.answer is not none) {
+
+  // A mender who has answered is still one if they take a break, unless it's to learn something.
+  is_mender = if guest.answer is none {
+    mends.any(entry => entry.covers())
+  } else if kept_up.is_empty() {
+    held.any(entry => entry.training.could_teach_at(day))
+  } else {
+    not mends.is_empty()
+  }
+
+  if is_mender {
+    @menders.push(Guest { ..guest, skills: mends.map(entry => entry.skill) })
+  }
+
+  if invited_for is not none or (not is_mender and guest.answer is not none) {
     @learners.push(Guest { ..guest, skills: practices })
   }
 }
