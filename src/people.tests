@@ -31,6 +31,22 @@ test "an organizer notes a visitor, and corrects the details" with scenarios, te
   })
 }
 
+test "a click outside a form loses nothing that was typed, and Escape still closes it"
+    with scenarios, test_tabs {
+  play(() => {
+    tab = organizer().client.open_tab("/people")
+    tab.click("Note a visitor")
+    tab.type("Private note", "Brought a moth-eaten scarf")
+    tab.point_at(css("dialog"), -50.0, -50.0)
+    tab.pointer_down()
+    tab.pointer_up()
+    expect tab.is_visible("Who came by?")
+      and tab.value("Private note") == "Brought a moth-eaten scarf"
+    tab.press("escape")
+    expect not tab.is_visible("Who came by?")
+  })
+}
+
 test "two people can't be given the same name" with scenarios {
   play(() => {
     olive = organizer()
