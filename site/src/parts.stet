@@ -6,11 +6,12 @@ import widgets/dialog
 // the div.
 pub view Field(label: Str, ...input) {<div><label>{label} <input .../></label></div>}
 
+// A plain Dialog would close at a stray click outside it, and lose what was typed.
 pub view FormDialog(title: Str, on.close, children: view()) {
-  <dialog.Dialog aria-label={title} class="form-dialog" on.close={on.close()}>
+  <dialog.AlertDialog aria-label={title} class="form-dialog" on.close={on.close()}>
     <h2>{title}</h2>
     children()
-  </dialog.Dialog>
+  </dialog.AlertDialog>
 }
 
 pub view FormButtons(submit: Str, on.cancel, children: view()) {
