@@ -23,7 +23,8 @@ Coverage and invitations
 
 - A learner counts toward coverage only after repairing alone.
 - Only an organizer vouches for someone, and never for a learner of that skill.
-- Nobody vouches for themselves, except as a skill's first mender.
+- Nobody vouches for themselves, except while nobody is qualified in that skill.
+- Only an organizer takes a vouch away.
 - A learner whose skill has fewer menders is always ranked above one whose skill has more.
 - The ranking lists a learner once for each skill, and only if they could take a step in it at that session.
 - Nobody holds two invitations to one session, and nobody is invited to a session that's over.

@@ -20,7 +20,7 @@ Sign in with those at http://127.0.0.1:8081, and the first screen lists what a n
 - Only someone qualified in a skill records a step in it, in their own name, and never for themselves.
 - Steps are added one at a time, at a session whose day has come.
 - A step is never rewritten, and only the latest is taken back, unless an organizer erases the whole person.
-- Only an organizer vouches, never for someone who has that skill on their page as a learner, and for themselves only if nobody is qualified in it.
+- Only an organizer vouches, never for someone who has that skill on their page as a learner, and for themselves only if nobody is qualified in it just then. Only an organizer takes a vouch away.
 - Only organizers keep the people, skills and sessions, and invite. Nobody is invited to a past session.
 - No person or skill is given a name that looks like another's. Which names look alike is only tested.
 - Only a person or an organizer chooses that person's skills, marks them away, or answers for them.

@@ -120,6 +120,14 @@ pub State is saved_state.Stored {
     )
     proved require kept_choices
 
+    kept_vouches = tx.keeps_rule(
+      "only an organizer takes a vouch away",
+      author.is_organizer or trainings.all_changes(before.trainings, (_, was, now) => {
+        voucher_in(was) is none or voucher_in(now) == voucher_in(was)
+      }),
+    )
+    proved require kept_vouches
+
     kept_invitations = tx.keeps_rule(
       "only organizers invite, and never to a session that's over",
       invitations.all_changes(before.invitations, (key, was, now) => {

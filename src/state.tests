@@ -133,12 +133,13 @@ test "someone whose name is on a step stays qualified" {
 }
 
 test "a mender can't go in the change that puts their name on a step" {
-  by_zed = Training { since: march(1), steps: [Step { session: march(1), mender_id: "zed" }] }
+  by_olive = Training { since: march(1), steps: [Step { session: march(1), mender_id: "olive" }] }
   var before = sample_book()
+  before.trainings.put(("olive", "zippers"), vouched())
   before.trainings.put(("lia", "zippers"), taught_on([]))
-  expect broken_in(before, "zed", book => {
-    book.trainings.put(("lia", "zippers"), by_zed)
-    book.trainings.remove(("zed", "zippers"))
+  expect broken_in(before, "olive", book => {
+    book.trainings.put(("lia", "zippers"), by_olive)
+    book.trainings.remove(("olive", "zippers"))
   }) == "a step has its session in the book, and someone else who was qualified by then"
 }
 
@@ -161,6 +162,19 @@ test "vouching is no way around the steps" {
   by_meg = Training { since: march(1), vouched_by: "meg" }
   expect broken_by(each("meg", "olive"), book => book.trainings.put(("zed", "darning"), by_meg))
     == rule
+}
+
+test "only an organizer takes a vouch away" {
+  rule = "only an organizer takes a vouch away"
+  key: TrainingKey = ("zed", "zippers")
+  learning = Training { ..vouched(), vouched_by: none }
+  expect broken_by(each("meg", "lia", "zed"), book => book.trainings.put(key, learning)) == rule
+  expect broken_by("zed", book => book.trainings.remove(key)) == rule
+  expect broken_by("olive", book => book.trainings.remove(key)) == ""
+  expect broken_by("zed", book => book.trainings.put(key, Training {
+    ..vouched(),
+    is_put_aside: true,
+  })) == ""
 }
 
 test "only a person or an organizer chooses that person's skills" {
