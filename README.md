@@ -45,6 +45,7 @@ Sign in with those at http://127.0.0.1:8081, and the first screen lists what a n
 
 - A request to record a step is accepted exactly when the rules allow it. It saves the stage, the session and the note that were named, in the caller's name, and nothing else. Taking one back removes that step alone (src/steps.stet).
 - An organizer can invite exactly those whom the ranking lists, and a person or an organizer can answer for any session that isn't over. Each changes that one row of the book (src/invitations.stet and src/attendance.stet).
+- A session can be called off exactly when it has no steps. It then goes, and the others keep their invitations and answers (src/sessions.stet).
 - Erasing someone leaves everyone else's rows as they were (src/erasing.stet).
 
 **Proved of who can find out what:**
