@@ -1,9 +1,11 @@
+import tasks
 import test_tabs
 import server/scenarios { anonymous, checkpoint, start }
 import ./cafe { mailed_code, member, organizer, signed_in }
 import ./main { play }
 import ./people
 import ./reset
+import ./invitations
 
 test "an organizer can promote, demote and disable another, but not themselves" with scenarios {
   play(() => {
@@ -21,6 +23,24 @@ test "an organizer can promote, demote and disable another, but not themselves" 
     expect olive.client.send(Server.people.list()) fails e and e.kind is :forbidden
     ann.client.send(Server.sign_ins.set_disabled(olive.id, true))
     expect olive.client.send(Server.people.list()) fails e and e.kind is :signed_out
+  })
+}
+
+test "when two organizers remove each other at once, one of them is left" with scenarios {
+  play(() => {
+    olive = organizer()
+    ann = member(olive, "Ann")
+    olive.client.send(Server.sign_ins.set_role(ann.id, :organizer))
+    attempts = [
+      olive.client.new_call(Server.sign_ins.set_role(ann.id, :member)),
+      ann.client.new_call(Server.sign_ins.set_disabled(olive.id, true)),
+    ]
+
+    replies = simulate(only: [], () => tasks.map_index(2, i => attempts[i].send()))
+    expect replies.count(reply => reply.status() == 200) == 1
+    expect [olive, ann].count(
+      it => it.client.post_call(Server.invitations.desk(none)).status() == 200
+    ) == 1
   })
 }
 
