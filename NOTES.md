@@ -2,10 +2,16 @@
 
 ## Open questions
 
-1. **Where do the first menders come from?** Only a mender can record a step, so someone has to start out qualified. Here an organizer *vouches* for a person who already has a skill, and the book shows who did. The book can't tell whether that was deserved, or whether one human has been given two pages.
-2. **What about a skill that nobody covers?** By the brief it ranks first, though nobody is there to teach it. It does rank first, with a warning beside each learner.
-3. **What does "currently cover" mean?** Here it's being qualified, not being away, and not having put that skill aside. A qualification doesn't expire, and missing one session changes nothing.
-4. **May a session be called off once it's over?** Here it may, if it has no steps, so that one which was snowed off can't have steps recorded at it. Its answers then go with it, though otherwise they're fixed. "Over" follows the café's time zone, so choosing one further west can reopen yesterday's session.
+The first three let someone count as a mender without three real sessions, so settle them before a release.
+
+1. **Where do the first menders come from?** Only a mender can record a step, so someone has to start out qualified. Here an organizer *vouches* for a person who already has a skill, and the book shows who did. It can't tell whether that was deserved. An organizer can also take back a learner's steps, remove the skill and vouch for them. Or they can remove vouched menders who haven't taught yet, vouch for themselves, and put the others back. Neither leaves a trace of what was removed. The alternative is to need a second organizer, or a mender of that skill.
+2. **Are organizers trusted not to record their own steps?** The book knows pages, and not humans. An organizer can send a mender's first sign-in link to a second address of their own, or invent a mender, and then record their own three steps in that name. No rule can tell. The alternative is to have a second organizer approve each mender's sign-in.
+3. **How late may a step be recorded?** Here there's no limit, so that a café can catch up on paper records. So a mender can make someone who was noted today a mender in a minute, by naming three past sessions, even ones that they said no to. The alternative is to refuse sessions from before the skill was taken up, or to keep late entries for a mender who is also an organizer.
+4. **May a session be called off once it's over?** Here it may, if it has no steps, so that one which was snowed off can't have steps recorded at it. Its answers then go with it, though otherwise they're fixed. The alternative is to keep it, marked as called off.
+5. **May the time zone change freely?** Here it may, and "today" follows it. Choosing one further west can reopen yesterday's answers, and one further east lets a step be recorded at tomorrow's session. The alternative is to refuse a change that would move the date.
+6. **Is today's session still the next one?** Here it is, until midnight. So an organizer who notes a visitor at the café and presses Invite on the first screen emails them about that same session, even after it has ended. A later one has to be chosen under Invitations, and a learner's page shows only the next session's invitation. The alternative is to offer the following session once today's has started.
+7. **What about a skill that nobody covers?** By the brief it ranks first, though nobody is there to teach it. It does rank first, with a warning beside each learner, so such learners can fill the first screen's three places. The alternative is to put skills with one mender first.
+8. **What does "currently cover" mean?** Here it's being qualified, not being away, and not having put that skill aside. A qualification doesn't expire, and missing one session changes nothing.
 
 ## Rules that always hold
 
@@ -66,4 +72,5 @@ Who may see and do what
 - Withdrawing an invitation clears a yes, but not a no.
 - A session can be added for a past day, and steps can be recorded late. To move one to another day, call it off and add another.
 - Days follow UTC until an organizer chooses their own time zone, which the Sessions screen offers.
-- An organizer can erase anyone but themselves, unless that person has recorded a step. The page, steps, invitations and sign-in all go, though backups keep them.
+- A form in a dialog closes at Cancel or Escape, and not at a click outside it.
+- An organizer can erase anyone but themselves, unless that person has recorded a step. The page, steps, invitations and sign-in all go. The server's files can hold them for up to two more days, and backups keep them.

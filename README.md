@@ -6,7 +6,7 @@ A mending café's recruiting book. The organizer notes visitors who would like t
 
     ADMIN_EMAIL=you@example.com ADMIN_PASSWORD=… stet run --watch
 
-Sign in with those at http://127.0.0.1:8081, and the first screen lists what a new book needs. Nobody joins by themselves: an organizer emails them a link from their page, and `stet run` prints that mail. Organizers can demote or disable each other. This command and the tests need Node 22.15 or later.
+Sign in with those at http://127.0.0.1:8081, and the first screen lists what a new book needs. Nobody joins by themselves: an organizer emails them a link from their page, and `stet run` prints that mail. Organizers can demote or disable each other. This command and the tests need Node 22.15 or later, and one test needs Chromium.
 
     stet test       # checks the code and runs its tests
     stet prove      # proves its claims
@@ -17,8 +17,8 @@ Sign in with those at http://127.0.0.1:8081, and the first screen lists what a n
 
 **Proved for every change to the book,** and checked again as each is saved (src/rules.stet). No change may skip these proofs.
 
-- Only someone qualified in a skill records a step in it, in their own name, and never for themselves.
-- Steps are added one at a time, at a session whose day has come.
+- Only someone qualified in a skill records a step in it, in their own name, and never for themselves. "Someone" is a page in the book, and nothing shows that two pages are two humans.
+- Steps are added one at a time, at a session whose day has come in the time zone that's chosen just then. Nothing shows that the learner was there.
 - A step is never rewritten, and only the latest is taken back, unless an organizer erases the whole person.
 - Only an organizer vouches, never for someone who has that skill on their page as a learner, and for themselves only if nobody is qualified in it just then. Only an organizer takes a vouch away.
 - Only organizers keep the people, skills and sessions, and invite. Nobody is invited to a past session.
@@ -57,7 +57,7 @@ Sign in with those at http://127.0.0.1:8081, and the first screen lists what a n
 
 **Checked by its type whenever a training is made:** there are at most three steps, each at a later session than the one before (src/training.stet).
 
-**Only tested:** everything on the page, the emails, signing in, the other screens and lists, and that the other requests are accepted. The tests include screens that are out of date, people who act at once, lost replies, crashes, and calls that bypass the page.
+**Only tested:** everything on the page, the emails, including that a learner's last letter is true whatever the relay does, signing in, the other screens and lists, and that the other requests are accepted. The tests include screens that are out of date, people who act at once, lost replies, crashes, and calls that bypass the page.
 
 ## The code
 
