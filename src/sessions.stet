@@ -102,7 +102,9 @@ export mutation update(
 
 export mutation cancel(_: Staff, edit db: State, edit tx: Tx, day: Date) {
   claim succeeds == not (old db).has_steps_at(day)
-  claim if succeeds { db.sessions.row(day) is none and db.sessions.differs_only_at(old db.sessions, day) }
+  claim if succeeds {
+    db.sessions.row(day) is none and db.sessions.differs_only_at(old db.sessions, day)
+  }
 
   // Every other session keeps its invitations and its answers.
   claim every key: (Date, Text) {
