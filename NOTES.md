@@ -2,16 +2,7 @@
 
 ## Open questions
 
-The first three let someone count as a mender without three real sessions, so settle them before a release.
-
-1. **Where do the first menders come from?** Only a mender can record a step, so someone has to start out qualified. Here an organizer *vouches* for a person who already has a skill, and the book shows who did. It can't tell whether that was deserved. An organizer can also take back a learner's steps, remove the skill and vouch for them. Or they can remove vouched menders who haven't taught yet, vouch for themselves, and put the others back. Neither leaves a trace of what was removed. The alternative is to need a second organizer, or a mender of that skill.
-2. **Are organizers trusted not to record their own steps?** The book knows pages, and not humans. An organizer can send a mender's first sign-in link to a second address of their own, or invent a mender, and then record their own three steps in that name. No rule can tell. The alternative is to have a second organizer approve each mender's sign-in.
-3. **How late may a step be recorded?** Here there's no limit, so that a café can catch up on paper records. So a mender can make someone who was noted today a mender in a minute, by naming three past sessions, even ones that they said no to. The alternative is to refuse sessions from before the skill was taken up, or to keep late entries for a mender who is also an organizer.
-4. **May a session be called off once it's over?** Here it may, if it has no steps, so that one which was snowed off can't have steps recorded at it. Its answers then go with it, though otherwise they're fixed. The alternative is to keep it, marked as called off.
-5. **May the time zone change freely?** Here it may, and "today" follows it. Choosing one further west can reopen yesterday's answers, and one further east lets a step be recorded at tomorrow's session. The alternative is to refuse a change that would move the date.
-6. **Is today's session still the next one?** Here it is, until midnight. So an organizer who notes a visitor at the café and presses Invite on the first screen emails them about that same session, even after it has ended. A later one has to be chosen under Invitations, and a learner's page shows only the next session's invitation. The alternative is to offer the following session once today's has started.
-7. **What about a skill that nobody covers?** By the brief it ranks first, though nobody is there to teach it. It does rank first, with a warning beside each learner, so such learners can fill the first screen's three places. The alternative is to put skills with one mender first.
-8. **What does "currently cover" mean?** Here it's being qualified, not being away, and not having put that skill aside. A qualification doesn't expire, and missing one session changes nothing.
+None.
 
 ## Rules that always hold
 
@@ -56,6 +47,10 @@ Who may see and do what
 
 ## Other rules
 
+- The first menders come from an organizer, who *vouches* for a person who already has a skill. The book shows who did, but keeps no trace of a vouch or a step that was removed.
+- Organizers are trusted about vouches and sign-ins, and menders about who was there. Nothing needs a second organizer, since a small café may have only one.
+- Someone currently covers a skill if they're qualified in it, aren't away and haven't put it aside. A qualification doesn't expire, and missing one session changes nothing.
+- A skill that nobody covers ranks first, with a warning beside each of its learners.
 - Nobody joins by themselves. An organizer gives a sign-in to someone who is in the book, and it stays with that page.
 - Turning off a sign-in also marks that person as away. Turning it back on doesn't mark them as back.
 - An organizer who is added by ADMIN_EMAIL is called "Organizer", or "Organizer 2" and so on, until they put in their own name.
@@ -70,7 +65,8 @@ Who may see and do what
 - That news needs an address, so it doesn't reach someone who has been erased, or whose only address is a sign-in that's turned off. A letter that can't be sent is tried for three days, and giving up on it is only logged.
 - A session's sheet lists someone as a mender only if they had qualified by then. A mender who has answered stays in that list if they go away or put their skills aside, unless they've put them aside and are learning another.
 - Withdrawing an invitation clears a yes, but not a no.
-- A session can be added for a past day, and steps can be recorded late. To move one to another day, call it off and add another.
-- Days follow UTC until an organizer chooses their own time zone, which the Sessions screen offers.
+- A session can be added for a past day, and steps can be recorded however late, so that a café can catch up on paper records. To move one to another day, call it off and add another.
+- A session that's over can be called off if it has no steps. Its answers go with it.
+- "Today" follows the café's time zone, which is UTC until an organizer chooses their own on the Sessions screen. It may change freely, even if that reopens yesterday's answers or allows a step at tomorrow's session.
 - A form in a dialog closes at Cancel or Escape, and not at a click outside it.
 - An organizer can erase anyone but themselves, unless that person has recorded a step. The page, steps, invitations and sign-in all go. The server's files can hold them for up to two more days, and backups keep them.

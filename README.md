@@ -1,6 +1,8 @@
 # From Visitor to Mender
 
-A mending café's recruiting book. The organizer notes visitors who would like to learn, and invites them back, beginning with the skills that have the fewest menders. Menders record when a learner has watched, helped and repaired alone. Learners see their next step, and say whether they're coming. NOTES.md has the rules and the open questions.
+A mending café's recruiting book. The organizer notes visitors who would like to learn, and invites them back, beginning with the skills that have the fewest menders. Menders record when a learner has watched, helped and repaired alone. Learners see their next step, and say whether they're coming. NOTES.md has the rules.
+
+**The book trusts organizers about vouches and sign-ins, and menders about who was there.** A small café may have one organizer, and has paper records to catch up on. So an organizer can vouch for anyone after clearing their steps, or send a mender's first sign-in link to an address of their own. And a mender can record all three steps in a minute, by naming past sessions. Each of those makes someone a mender without three real sessions, and nothing in the book prevents it.
 
 ## Starting it
 
