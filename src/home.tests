@@ -1,9 +1,10 @@
 import test_tabs { css }
-import server/scenarios
+import server/scenarios { checkpoint, wait }
 import ./attendance
 import ./busy_cafe { BusyCafe }
-import ./cafe { Class, organizer }
+import ./cafe { Class, january, organizer }
 import ./main { play }
+import ./small_cafe { SmallCafe }
 import ./training { march }
 
 test "a new book tells its organizer what it needs, and every screen works while it's empty"
@@ -73,5 +74,30 @@ test "a learner sees their invitation and their next steps, and answers" with sc
 
     tab.click("Yes from Lia Chen")
     expect olive.client.send(Server.attendance.for_day(march(13))).learners[0].answer == :coming
+  })
+}
+
+// ## Which session people are asked back to
+
+test "on a café day, people are asked back to the session after it" with scenarios, test_tabs {
+  play(() => {
+    SmallCafe { olive, meg, lia, darning, .. } = SmallCafe("2027-01-09T13:00:00Z")
+    meg.teach(lia.id, darning, [january])
+    (tab, since) = (olive.client.open_tab("/"), checkpoint())
+    expect tab.is_visible("The café is open today")
+    expect tab.texts(css(".suggestions .name")) == ["Lia", "Ann"]
+    expect tab.texts(css(".suggestions .person small"))
+      == ["Darning · Next: help", "Darning · Next: watch"]
+    expect tab.is_visible("Who to ask back on Feb 13")
+
+    tab.click("Invite Ann for Darning")
+    wait(30s)
+    [letter] = since.outgoing_calls("MAIL ann@example.com") else panic("there should be one")
+    expect letter.body.contains("We meet on Saturday, February 13, at 10:30")
+
+    tab.click("Invitations")
+    expect tab.value("Session") == "2027-02-13"
+    tab.type("Session", "{january}")
+    expect tab.texts(css(".suggestions .name")) == ["Ann"]
   })
 }

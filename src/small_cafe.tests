@@ -1,0 +1,39 @@
+// A café that has just begun, for the tests that depend on the day and the hour. Its sessions are
+// on January 9, February 13 and March 13, 2027, at 10:30, and nobody has taken a step.
+//
+//   Meg  the only mender for Darning  signs in
+//   Tom  the only mender for Zippers  has no sign-in
+//   Lia  is learning Darning          signs in, and has a phone number but no contact address
+//   Ann  is learning Darning          has a contact address but no sign-in
+import calls { Edit }
+import time { Date }
+import server/scenarios { move_clock }
+import ./cafe { Actor, february, january, member, organizer }
+import ./invitations
+import ./people { Details }
+import ./training { march }
+
+pub data SmallCafe { olive: Actor, meg: Actor, tom: Text, lia: Actor, ann: Text, darning: Text }
+
+// `now` is written as 2027-01-09T13:00:00Z.
+pub fn SmallCafe.new(now: Str) -> SmallCafe {
+  move_clock((time.parse(now) else panic("that's no time")) - Clock.now())
+  olive = organizer()
+  for day in [january, february, march(13)] { olive.plan(day) }
+  (darning, zippers) = (olive.add_skill("Darning"), olive.add_skill("Zippers"))
+  (meg, tom, lia) = (member(olive, "Meg"), olive.note("Tom"), member(olive, "Lia"))
+  olive.vouch(meg.id, darning)
+  olive.vouch(tom, zippers)
+  olive.enroll(lia.id, darning)
+  with_phone = Edit.of(Details { name: "Lia" }, Details { name: "Lia", phone: "555 0100" })
+  _ = olive.client.send(Server.people.update(lia.id, with_phone))
+  ann = olive.client.send(
+    Server.people.add(Details { name: "Ann", email: "ann@example.com" }, [darning])
+  )
+  SmallCafe { olive, meg, tom, lia, ann, darning }
+}
+
+// Olive invites someone to practice Darning.
+pub fn SmallCafe.invite(self, day: Date, person_id: Str) {
+  @olive.client.send(Server.invitations.invite(day, person_id, @darning))
+}
