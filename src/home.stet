@@ -57,7 +57,9 @@ export query mine(user: User, db: State, now: Now) -> Home {
   claim if succeeds {
     (result.for_organizers is not none) == (standing == :organizer)
       and if result.for_organizers is some(shown) {
-        is_top_of_ranking(shown.best, db, result.next?.session.day)
+        any day: Date? {
+          sessions.is_first_after_today(db, now, day) and is_top_of_ranking(shown.best, db, day)
+        }
       }
   }
 

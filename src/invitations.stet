@@ -88,8 +88,13 @@ export query desk(staff: Staff, db: State, now: Now, day: Date?) -> Desk? {
     if day is some(asked) and sessions.is_upcoming(db, now, asked) {
       result?.session.day == asked
     } else {
-      sessions.is_next(db, now, result?.session.day)
+      sessions.is_first_after_today(db, now, result?.session.day)
     }
+  }
+
+  // Nobody is asked back to a session that may have ended, unless the organizer chose it.
+  claim if succeeds and result is some(shown) {
+    shown.session.day > db.today(now) or day == shown.session.day
   }
 
   viewer = access.viewer_for(db, User.of_staff(staff))

@@ -39,6 +39,15 @@ pub spec fn is_next(db: State, now: Moment, found: Date?) -> Bool {
   is_upcoming(db, now, next) and every day: Date { day >= next or not is_upcoming(db, now, day) }
 }
 
+// Whether `found` is the first session after today, or is none because no later one is planned.
+pub spec fn is_first_after_today(db: State, now: Moment, found: Date?) -> Bool {
+  today = db.today(now)
+  first = found else return every day: Date { day <= today or db.sessions.row(day) is none }
+  first > today
+    and db.sessions.row(first) is not none
+    and every day: Date { day <= today or day >= first or db.sessions.row(day) is none }
+}
+
 // Today's session, if there is one, and those after it.
 pub fn upcoming(db: State, now: Moment) -> List<Date> {
   claim every day: Date { result.has(day) == is_upcoming(db, now, day) }
