@@ -23,6 +23,7 @@ Coverage and invitations
 - Nobody vouches for themselves, except while nobody is qualified in that skill.
 - Only an organizer takes a vouch away.
 - A learner whose skill has fewer menders is always ranked above one whose skill has more.
+- Home never ranks for today's session, and Invitations does only when the organizer chooses it.
 - The ranking lists a learner once for each skill, and only if they could take a step in it at that session.
 - Nobody holds two invitations to one session, and nobody is invited to a session that's over.
 - An invitation or an answer belongs to a person and a session that are in the book.
@@ -58,6 +59,7 @@ Who may see and do what
 - No step is recorded for a learner who is away or has put that skill aside. A mender who is away can still record.
 - A skill can be removed from a page only while that person has taken and recorded no steps in it. An organizer can then vouch for them in it, which is how a mistake is corrected.
 - A skill that's on anyone's page can't be removed from the book.
+- Home's ranking is for the first session after today, at any hour, and Invitations opens on that one. If there's none, both say so and offer to plan one. For answers and steps, today's session is the next one until midnight.
 - Ties in the ranking go to whoever has more steps, then to whoever has waited longest, and then by name. Someone who is learning two skills is listed for each.
 - The ranking leaves out anyone who is already invited to that session or has said no to it.
 - An invitation is emailed to the contact address, or else the sign-in address, and replies go to the organizer who sent it. If an address is added later, withdraw and invite again.

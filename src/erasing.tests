@@ -18,7 +18,7 @@ test "erasing someone takes their steps, their invitation and their sign-in"
     expect tab.has_text(css("dialog"), "1 recorded step")
     tab.click("Erase them")
     expect tab.texts(css("tbody .name")) == ["Meg", "Organizer"]
-    expect olive.client.send(Server.invitations.desk(none))?.invited.size == 0
+    expect olive.client.send(Server.invitations.desk(march(1)))?.invited.size == 0
     expect lia.client.send(Server.account.me()) fails e and e.kind is :signed_out
     expect member(olive, "Lia").id != lia.id
   })

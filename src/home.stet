@@ -22,8 +22,8 @@ pub data NextSession { session: SessionDay, answer: Answer?, invited_for: Text? 
 // `pupils` are the learners of the viewer's own skills.
 pub data ForMenders { skills: List<Coverage>, pupils: List<Card>, latest_held: Date? }
 
-// `without_sign_in` has each such mender's id and name.
-pub data ForOrganizers { best: List<Suggestion>, without_sign_in: List<(Text, Text)> }
+// `best` is ranked for the session on `day`. `without_sign_in` has each such mender's id and name.
+pub data ForOrganizers { day: Date?, best: List<Suggestion>, without_sign_in: List<(Text, Text)> }
 
 pub data Home {
   profile: Profile,
@@ -33,8 +33,8 @@ pub data Home {
   for_organizers: ForOrganizers?,
 }
 
-spec fn is_top_of_ranking(best: [Suggestion], db: State, next_day: Date?) -> Bool {
-  day = next_day else return best.is_empty()
+spec fn is_top_of_ranking(best: [Suggestion], db: State, session: Date?) -> Bool {
+  day = session else return best.is_empty()
   any ranked: List<Suggestion> {
     invitations.is_ranking_of(ranked, db, day) and best == ranked[..min(ranked.size, 3)]
   }
@@ -57,9 +57,8 @@ export query mine(user: User, db: State, now: Now) -> Home {
   claim if succeeds {
     (result.for_organizers is not none) == (standing == :organizer)
       and if result.for_organizers is some(shown) {
-        any day: Date? {
-          sessions.is_first_after_today(db, now, day) and is_top_of_ranking(shown.best, db, day)
-        }
+        sessions.is_first_after_today(db, now, shown.day)
+          and is_top_of_ranking(shown.best, db, shown.day)
       }
   }
 
@@ -71,7 +70,7 @@ export query mine(user: User, db: State, now: Now) -> Home {
     next: if next_day is some(day) { next_session(db, viewer, day, now) } else { none },
     for_menders: if viewer.standing is :learner { none } else { for_menders(db, viewer, now) },
     for_organizers: if viewer.standing is :organizer {
-      for_organizers(db, viewer, next_day)
+      for_organizers(db, viewer, sessions.first_after_today(db, now))
     } else {
       none
     },
@@ -108,14 +107,20 @@ fn for_menders(db: State, viewer: Viewer, now: Moment) -> ForMenders {
   }
 }
 
-fn for_organizers(db: State, viewer: Viewer, next_day: Date?) -> ForOrganizers {
+fn for_organizers(db: State, viewer: Viewer, session: Date?) -> ForOrganizers {
   claim succeeds == (viewer.standing is not :learner)
-  claim if succeeds { is_top_of_ranking(result.best, db, next_day) }
+  claim if succeeds {
+    result.day == session and is_top_of_ranking(result.best, db, session)
+  }
 
-  var best = if next_day is some(day) { invitations.suggestions_for(db, viewer, day) } else { [] }
+  var best = if session is some(day) { invitations.suggestions_for(db, viewer, day) } else { [] }
   best.truncate(3)
   unable =
     access.all_entries(db, viewer).filter(it => it.covers() and db.account_of(it.person_id) is none)
   names = Map.of(unable, it => (copy it.person_id, copy it.person.name))
-  ForOrganizers { best, without_sign_in: names.map((id, name) => (copy id, Text(name))) }
+  ForOrganizers {
+    day: session,
+    best,
+    without_sign_in: names.map((id, name) => (copy id, Text(name))),
+  }
 }

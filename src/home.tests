@@ -1,9 +1,10 @@
 import test_tabs { css }
 import server/scenarios { checkpoint, wait }
 import ./attendance
-import ./busy_cafe { BusyCafe }
-import ./cafe { Class, january, organizer }
+import ./busy_cafe { BusyCafe, april }
+import ./cafe { Class, february, january, organizer }
 import ./main { play }
+import ./sessions
 import ./small_cafe { SmallCafe }
 import ./training { march }
 
@@ -99,5 +100,61 @@ test "on a café day, people are asked back to the session after it" with scenar
     expect tab.value("Session") == "2027-02-13"
     tab.type("Session", "{january}")
     expect tab.texts(css(".suggestions .name")) == ["Ann"]
+  })
+}
+
+test "the ranking moves on at the café's own midnight, and stays there" with scenarios, test_tabs {
+  play(() => {
+    (zone, offset) = each(("America/Los_Angeles", "-08:00"), ("Pacific/Auckland", "+13:00"))
+    (local_time, day, heading) = each(
+      ("2027-01-08T23:59:00", january, "Jan 9"),
+      ("2027-01-09T00:00:00", february, "Feb 13"),
+      ("2027-01-09T09:00:00", february, "Feb 13"),
+      ("2027-01-10T12:00:00", february, "Feb 13"),
+    )
+
+    olive = SmallCafe("{local_time}{offset}").olive
+    olive.client.send(Server.sessions.set_time_zone(zone))
+    tab = olive.client.open_tab("/")
+    expect tab.is_visible("Who to ask back on {heading}")
+    tab.click("See the whole list")
+    expect tab.value("Session") == "{day}"
+  })
+}
+
+test "screens that are left open overnight stop ranking for the day that has come"
+    with scenarios, test_tabs {
+  play(() => {
+    olive = SmallCafe("2027-01-08T23:59:00Z").olive
+    (home, desk) = (olive.client.open_tab("/"), olive.client.open_tab("/invitations"))
+    expect home.is_visible("Who to ask back on Jan 9") and desk.value("Session") == "{january}"
+    wait(70s)
+    expect home.is_visible("Who to ask back on Feb 13") and desk.value("Session") == "{february}"
+  })
+}
+
+test "with no later session, both screens offer to plan one, and today's has to be chosen"
+    with scenarios, test_tabs {
+  play(() => {
+    olive = SmallCafe("2027-03-13T09:00:00Z").olive
+    tab = olive.client.open_tab("/")
+    expect tab.is_visible("The café is open today")
+    for screen in ["Home", "Invitations"] {
+      tab.click(screen)
+      expect tab.is_visible("No later session is planned.") and tab.count(css(".suggestions")) == 0
+      expect tab.attribute("Plan one", "href") == "/sessions"
+    }
+
+    expect tab.value("Session") == ""
+    tab.type("Session", "{march(13)}")
+    tab.click("Invite Ann for Darning")
+    expect olive.client.send(Server.attendance.for_day(march(13))).learners.map(it => it.name)
+      == ["Ann"]
+
+    olive.plan(april)
+    tab.click("Home")
+    expect tab.is_visible("Who to ask back on Apr 10") and not tab.is_visible("Plan one")
+    tab.click("Invitations")
+    expect tab.value("Session") == "{april}"
   })
 }

@@ -28,12 +28,7 @@ pub data Invited {
   phone: Text,
 }
 
-pub data Desk {
-  session: SessionDay,
-  upcoming: List<Date>,
-  suggestions: List<Suggestion>,
-  invited: List<Invited>,
-}
+pub data Desk { session: SessionDay, suggestions: List<Suggestion>, invited: List<Invited> }
 
 // Whether the book says that this learner could be asked back for this skill.
 spec fn could_be_asked(db: State, day: Date, key: TrainingKey) -> Bool {
@@ -76,7 +71,8 @@ pub spec fn is_ranking_of(shown: [Suggestion], db: State, day: Date) -> Bool {
     and every i in 1..shown.size { shown[i - 1].mender_count <= shown[i].mender_count }
 }
 
-// This is for the next session, unless `day` is a later one. It's none if no session is planned.
+// This is for `day` if that's a session that isn't over. Otherwise it's for the first session after
+// today, or is none if there isn't one.
 export query desk(staff: Staff, db: State, now: Now, day: Date?) -> Desk? {
   spec user = User.of_staff(staff)
   claim if db.is_sound() and access.standing_of(db, user.id, user.role) == :organizer { succeeds }
@@ -98,12 +94,10 @@ export query desk(staff: Staff, db: State, now: Now, day: Date?) -> Desk? {
   }
 
   viewer = access.viewer_for(db, User.of_staff(staff))
-  upcoming = sessions.upcoming(db, now)
-  next = try upcoming.first()
-  chosen = upcoming.first_where(it => it == day) else next
+  chosen = sessions.upcoming(db, now).first_where(it => it == day)
+    else try sessions.first_after_today(db, now)
   Desk {
     session: sessions.find(db, chosen, now),
-    upcoming,
     suggestions: suggestions_for(db, viewer, chosen),
     invited: invited_to(db, viewer, chosen),
   }

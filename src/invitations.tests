@@ -58,7 +58,8 @@ test "an invitation says so once its learner has no step to take" with scenarios
     Class { olive, lia, darning, .. } = Class()
     olive.client.send(Server.invitations.invite(march(1), lia.id, darning))
     lia.client.send(Server.people.set_away(lia.id, true))
-    expect (olive.client.send(Server.invitations.desk(none)) else never).invited[0].skill is none
+    expect (olive.client.send(Server.invitations.desk(march(1))) else never).invited[0].skill
+      is none
   })
 }
 

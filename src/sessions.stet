@@ -58,6 +58,14 @@ pub fn upcoming(db: State, now: Moment) -> List<Date> {
   db.sessions.all().keys().filter(day => day >= today).sorted()
 }
 
+// The session that people are asked back to. Today's may have ended, so it never counts.
+pub fn first_after_today(db: State, now: Moment) -> Date? {
+  claim is_first_after_today(db, now, result)
+
+  today = db.today(now)
+  db.sessions.all().keys().filter(day => day > today).min()
+}
+
 // The latest session whose day has come.
 pub fn latest_held(db: State, now: Moment) -> Date? {
   db.sessions.all().through(db.today(now)).reversed().limit(1).keys().first()

@@ -13,6 +13,7 @@ import ./people_screen { NoteVisitorButton }
 import ./person_screen { AwayNotice }
 import ./person_skills { PersonSkills }
 import ./session_parts { DayTile, time_and_place }
+import ./suggestions { NoLaterSession }
 
 view HomeScreen() at "/" in Shell {
   live me = await Server.account.me()
@@ -38,8 +39,10 @@ view HomeScreen() at "/" in Shell {
     <WashingLine skills={book.skills}/>
     if @shown.for_organizers is some(office) {
       <MissingSignIns menders={office.without_sign_in}/>
-      if @shown.next is some(next) {
-        <BestInvitations day={next.session.day} best={office.best}/>
+      if office.day is some(day) {
+        <BestInvitations day={day} best={office.best}/>
+      } else {
+        <NoLaterSession/>
       }
     }
   }

@@ -5,14 +5,17 @@ import locale
 import router
 import time { Date }
 import widgets/dialog
-import ../../src/invitations { Desk, Invited }
+import ../../src/invitations { Invited }
+import ../../src/sessions
 import ./guests { AnswerButtons }
 import ./layout { Shell }
 import ./parts { PersonLink }
-import ./suggestions { SuggestionList }
+import ./suggestions { NoLaterSession, SuggestionList }
 
 view InvitationsScreen(day: Date? = none) at "/invitations" in Shell {
   live found = await Server.invitations.desk(day)
+  live calendar = await Server.sessions.calendar()
+  live upcoming = @calendar.sessions.filter(it => it.timing is not :past).map(it => it.day)
 
   <title>"Invitations"</title>
   <header>
@@ -20,7 +23,7 @@ view InvitationsScreen(day: Date? = none) at "/invitations" in Shell {
       <h1>"Invitations"</h1>
       <p>"Skills with the fewest menders come first, and then whoever is nearest the last step."</p>
     </hgroup>
-    if @found is some(desk) { <SessionPicker desk={desk}/> }
+    if not @upcoming.is_empty() { <SessionPicker upcoming={@upcoming} chosen={@found?.session.day}/> }
   </header>
   if @found is some(desk) {
     <div class="with-aside" key={desk.session.day}>
@@ -31,21 +34,19 @@ view InvitationsScreen(day: Date? = none) at "/invitations" in Shell {
       <InvitedList day={desk.session.day} invited={desk.invited}/>
     </div>
   } else {
-    <div class="empty">
-      <p>"There's no session to invite anyone to."</p>
-      <a class="button primary" href="/sessions">"Plan one"</a>
-    </div>
+    <NoLaterSession/>
   }
 }
 
-view SessionPicker(desk: Desk) {
+view SessionPicker(upcoming: [Date], chosen: Date?) {
   <select
     class="session-picker"
     aria-label="Session"
-    value={desk.session.day}
-    on.change={router.replace("/invitations?day={value}")}
+    value={chosen}
+    on.change={if value is some(day) { router.replace("/invitations?day={day}") }}
   >
-    for day in desk.upcoming key day {
+    if chosen is none { <option value="">"Choose a session"</option> }
+    for day in upcoming key day {
       <option value={day}>{locale.date(day, :full)}</option>
     }
   </select>

@@ -21,6 +21,14 @@ pub view SuggestionList(day: Date, suggestions: [Suggestion]) {
   </small>
 }
 
+// Stands in for the list when there's no session to ask anyone back to.
+pub view NoLaterSession() {
+  <div class="empty">
+    <p>"No later session is planned."</p>
+    <a class="button primary" href="/sessions">"Plan one"</a>
+  </div>
+}
+
 view SuggestionRow(day: Date, place: Int, suggestion: Suggestion) {
   live card = suggestion.card
 
