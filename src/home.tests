@@ -158,3 +158,15 @@ test "with no later session, both screens offer to plan one, and today's has to 
     expect tab.value("Session") == "{april}"
   })
 }
+
+// ## Your own invitations
+
+test "a learner sees an invitation to the session after next" with scenarios, test_tabs {
+  play(() => {
+    small = SmallCafe("2027-01-10T12:00:00Z")
+    small.invite(march(13), small.lia.id)
+    tab = small.lia.client.open_tab("/")
+    expect tab.is_visible("Next café: Saturday, February 13, 2027")
+    expect tab.is_visible("You're invited to practice Darning.")
+  })
+}
