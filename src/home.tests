@@ -1,4 +1,5 @@
 import test_tabs { css }
+import time { Date }
 import server/scenarios { checkpoint, wait }
 import ./attendance
 import ./busy_cafe { BusyCafe, april }
@@ -168,5 +169,51 @@ test "a learner sees an invitation to the session after next" with scenarios, te
     tab = small.lia.client.open_tab("/")
     expect tab.is_visible("Next café: Saturday, February 13, 2027")
     expect tab.is_visible("You're invited to practice Darning.")
+  })
+}
+
+type Guest = learner | mender | organizer
+
+test "whoever it is, Home has the next session and their own invitations, each with its answer"
+    with scenarios, test_tabs {
+  play(() => {
+    small = SmallCafe("2027-01-09T23:50:00Z")
+    olive = small.olive
+    guest = match each(Guest.all) {
+      :learner => copy small.lia
+      :mender => copy small.meg
+      :organizer => copy olive
+    }
+
+    // Someone else is invited to every session, and the guest to any of them, latest first.
+    hems = olive.add_skill("Hems")
+    olive.enroll(guest.id, hems)
+    days = [january, february, march(13)]
+    var invited = List<Date>()
+    for day in reverse days {
+      small.invite(day, small.ann)
+      if each(false, true) {
+        olive.client.send(Server.invitations.invite(day, guest.id, hems))
+        invited.push(day)
+      }
+    }
+
+    next = each(january, february)
+    if next == february { scenarios.move_clock(1h) }
+    expected = days.filter(day => day == next or (day > next and invited.has(day)))
+    tab = guest.client.open_tab("/")
+    expect tab.texts(css(".day-tile span"))
+      == expected.map(day => Text(["Jan", "Feb", "Mar"][day.month - 1]))
+    for i, day in expected {
+      card = ".next-session:nth-of-type({i + 1})"
+      expect tab.texts(css("{card} .success"))
+        == if invited.has(day) { ["You're invited to practice Hems."] } else { [] }
+      tab.click(css("{card} .coming"))
+      for other in days {
+        listed = olive.client.send(Server.attendance.for_day(other))
+        has_said_yes = (listed.learners + listed.menders).any(it => it.answer == :coming)
+        expect has_said_yes == (expected.has(other) and other <= day)
+      }
+    }
   })
 }
