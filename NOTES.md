@@ -38,7 +38,7 @@ Who may see and do what
 | | Sees | Does |
 |-|-|-|
 | Someone who isn't signed in | Nothing | Signs in, or resets their password |
-| A learner | Their own page, the names of the skills, and the next session | Says whether they're coming or away, and takes up or puts aside a skill |
+| A learner | Their own page, the names of the skills, the next session, and any later one that they're invited to | Says whether they're coming or away, and takes up or puts aside a skill |
 | A mender, who is anyone qualified in a skill | Also everyone's progress, the coverage and the sessions | Also records steps in their own skills |
 | An organizer | Also contact details, private notes, sign-ins and the ranking | Keeps the people, skills and sessions, vouches, invites, and answers for anyone |
 
@@ -62,6 +62,7 @@ Who may see and do what
 - Home's ranking is for the first session after today, at any hour, and Invitations opens on that one. If there's none, both say so and offer to plan one. For answers and steps, today's session is the next one until midnight.
 - Ties in the ranking go to whoever has more steps, then to whoever has waited longest, and then by name. Someone who is learning two skills is listed for each.
 - The ranking leaves out anyone who is already invited to that session or has said no to it.
+- Everyone's Home shows each of their own invitations to a session that isn't over, once, earliest first, with buttons to answer. The skill is left out if they have no step to take in it at that session, as when they're away or have put it aside.
 - An invitation is emailed to the contact address, or else the sign-in address, and replies go to the organizer who sent it. If an address is added later, withdraw and invite again.
 - Whoever was emailed an invitation is told if the time or place changes, or if it's withdrawn or the session is called off. So is someone whose invitation was being sent just then, or may have arrived unconfirmed. Nobody else is.
 - That news needs an address, so it doesn't reach someone who has been erased, or whose only address is a sign-in that's turned off. A letter that can't be sent is tried for three days, and giving up on it is only logged.

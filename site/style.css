@@ -55,9 +55,9 @@ a.person:hover .name { text-decoration: underline }
 .answers .not_coming[aria-pressed=true] { background: var(--warning); color: var(--card) }
 .session-picker { width: auto }
 
-.next-session { --gap: 1rem }
-.next-session p { margin: .15rem 0 0 }
-.next-session .when { flex: 1 1 12rem }
+.plan { --gap: 1rem }
+.plan p { margin: .15rem 0 0 }
+.plan .when { flex: 1 1 12rem }
 .day-tile {
   display: grid;
   flex: none;

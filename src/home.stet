@@ -14,10 +14,11 @@ import ./people
 import ./people { Profile }
 import ./sessions
 import ./sessions { SessionDay }
-import ./state { State }
+import ./state { Session, State }
 
-// `invited_for` is the name of a skill.
-pub data NextSession { session: SessionDay, answer: Answer?, invited_for: Text? }
+// A session, and the viewer's own part in it. `skill` is the name of the one that they're invited
+// to practice, if they still have a step to take in it.
+pub data Plan { session: SessionDay, answer: Answer?, is_invited: Bool, skill: Text? }
 
 // `pupils` are the learners of the viewer's own skills.
 pub data ForMenders { skills: List<Coverage>, pupils: List<Card>, latest_held: Date? }
@@ -25,12 +26,36 @@ pub data ForMenders { skills: List<Coverage>, pupils: List<Card>, latest_held: D
 // `best` is ranked for the session on `day`. `without_sign_in` has each such mender's id and name.
 pub data ForOrganizers { day: Date?, best: List<Suggestion>, without_sign_in: List<(Text, Text)> }
 
+// `plans` has the next session, and then each later one that the viewer is invited to.
 pub data Home {
   profile: Profile,
   held: List<Card>,
-  next: NextSession?,
+  plans: List<Plan>,
   for_menders: ForMenders?,
   for_organizers: ForOrganizers?,
+}
+
+spec fn Plan.is_true_to(self, db: State, person_id: Str) -> Bool {
+  (day, shown) = (@session.day, @session.arrangements)
+  db.sessions.row(day) == Session { starts: shown.starts, place: shown.place }
+    and @answer == db.answers.row((day, person_id))
+    and @is_invited == (db.invitations.row((day, person_id)) is not none)
+}
+
+// Whether this has the next session and each of this person's invitations that isn't over, once,
+// earliest first, and no other session.
+spec fn are_plans_of(shown: [Plan], db: State, now: Moment, person_id: Str) -> Bool {
+  opaque
+
+  sessions.is_next(db, now, shown.first()?.session.day)
+    and shown.strictly_sorted((a, b) => a.session.day < b.session.day)
+    and (every it in shown { it.is_true_to(db, person_id) })
+    and (every i in 1..shown.size { shown[i].is_invited })
+    and every day: Date {
+      if sessions.is_upcoming(db, now, day) and db.invitations.row((day, person_id)) is not none {
+        any it in shown { it.session.day == day }
+      }
+    }
 }
 
 spec fn is_top_of_ranking(best: [Suggestion], db: State, session: Date?) -> Bool {
@@ -43,7 +68,7 @@ spec fn is_top_of_ranking(best: [Suggestion], db: State, session: Date?) -> Bool
 export query mine(user: User, db: State, now: Now) -> Home {
   spec standing = access.standing_of(db, user.id, user.role)
   claim if db.is_sound() { succeeds == (standing is not none) }
-  claim if succeeds { sessions.is_next(db, now, result.next?.session.day) }
+  claim if succeeds { are_plans_of(result.plans, db, now, result.profile.id) }
   claim if succeeds {
     db.accounts.row(user.id) == result.profile.id
       and cards.are_all_of(result.held, db, result.profile.id)
@@ -63,11 +88,10 @@ export query mine(user: User, db: State, now: Now) -> Home {
   }
 
   viewer = access.viewer_for(db, user)
-  next_day = sessions.upcoming(db, now).first()
   Home {
     profile: people.profile(user, db, viewer.person_id),
     held: cards.of_person(user, db, now, viewer.person_id),
-    next: if next_day is some(day) { next_session(db, viewer, day, now) } else { none },
+    plans: plans_of(db, viewer, now),
     for_menders: if viewer.standing is :learner { none } else { for_menders(db, viewer, now) },
     for_organizers: if viewer.standing is :organizer {
       for_organizers(db, viewer, sessions.first_after_today(db, now))
@@ -77,11 +101,22 @@ export query mine(user: User, db: State, now: Now) -> Home {
   }
 }
 
-fn next_session(db: State, viewer: Viewer, day: Date, now: Moment) -> NextSession {
-  NextSession {
+fn plans_of(db: State, viewer: Viewer, now: Moment) -> List<Plan> {
+  claim if db.people.row(viewer.person_id) is not none { succeeds }
+  claim if succeeds { are_plans_of(result, db, now, viewer.person_id) }
+
+  upcoming = sessions.upcoming(db, now)
+  upcoming
+    .filter(day => day == upcoming.first() or access.is_invited(db, viewer, day, viewer.person_id))
+    .map(day => Plan(db, viewer, day, now))
+}
+
+fn Plan.new(db: State, viewer: Viewer, day: Date, now: Moment) -> Plan {
+  Plan {
     session: sessions.find(db, day, now),
     answer: access.answer_of(db, viewer, day, viewer.person_id),
-    invited_for: invitations.skill_to_practice(db, viewer, day, viewer.person_id),
+    is_invited: access.is_invited(db, viewer, day, viewer.person_id),
+    skill: invitations.skill_to_practice(db, viewer, day, viewer.person_id),
   }
 }
 

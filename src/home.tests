@@ -1,9 +1,11 @@
+import calls { Seen }
 import test_tabs { css }
 import time { Date }
-import server/scenarios { checkpoint, wait }
+import server/scenarios { becomes_true, checkpoint, wait }
 import ./attendance
 import ./busy_cafe { BusyCafe, april }
-import ./cafe { Class, february, january, organizer }
+import ./cafe { Class, february, january, member, organizer }
+import ./learning
 import ./main { play }
 import ./sessions
 import ./small_cafe { SmallCafe }
@@ -162,13 +164,55 @@ test "with no later session, both screens offer to plan one, and today's has to 
 
 // ## Your own invitations
 
-test "a learner sees an invitation to the session after next" with scenarios, test_tabs {
+test "a learner sees and answers an invitation to the session after next"
+    with scenarios, test_tabs {
   play(() => {
     small = SmallCafe("2027-01-10T12:00:00Z")
-    small.invite(march(13), small.lia.id)
-    tab = small.lia.client.open_tab("/")
-    expect tab.is_visible("Next café: Saturday, February 13, 2027")
-    expect tab.is_visible("You're invited to practice Darning.")
+    (olive, lia, ben) = (small.olive, small.lia, member(small.olive, "Ben"))
+    olive.enroll(ben.id, small.darning)
+    small.invite(march(13), lia.id)
+    tab = lia.client.open_tab("/")
+    both: List<Text> = ["Next café: Saturday, February 13, 2027", "Saturday, March 13, 2027"]
+    expect tab.texts(css(".plan h2")) == both
+    expect tab.texts(css(".plan p")) == [
+      "10:30 AM · Reading room",
+      "10:30 AM · Reading room",
+      "You're invited to practice Darning.",
+    ]
+
+    tab.click("Yes from Lia on Mar 13, 2027")
+    expect tab.attribute("Yes from Lia on Mar 13, 2027", "aria-pressed") == "true"
+    expect olive.client.send(Server.invitations.desk(march(13)))?.invited[0].answer == :coming
+    expect olive.client.send(Server.attendance.for_day(february)).learners.is_empty()
+    expect ben.client.send(Server.home.mine()).plans.map(it => it.session.day) == [february]
+
+    small.invite(february, lia.id)
+    expect becomes_true(3s, () => tab.count(css(".plan .success")) == 2)
+    expect tab.texts(css(".plan h2")) == both
+
+    olive.client.send(Server.invitations.withdraw(march(13), lia.id, Seen.of(some(Answer.coming))))
+    expect becomes_true(3s, () => tab.texts(css(".plan h2")) == both[..1])
+  })
+}
+
+type Stop = goes_away | puts_it_aside | removes_it | qualifies
+
+test "an invitation whose learner has no step left to take is shown without its skill"
+    with scenarios, test_tabs {
+  play(() => {
+    Class { olive, meg, lia, darning } = Class()
+    olive.client.send(Server.invitations.invite(march(2), lia.id, darning))
+    match each(Stop.all) {
+      :goes_away => lia.client.send(Server.people.set_away(lia.id, true))
+      :puts_it_aside => lia.client.send(Server.learning.put_aside(lia.id, darning, true))
+      :removes_it => lia.client.send(Server.learning.remove(lia.id, darning))
+      :qualifies => meg.teach(lia.id, darning, [january, february, march(1)])
+    }
+
+    tab = lia.client.open_tab("/")
+    expect tab.texts(css(".plan .success")) == ["You're invited."]
+    tab.click("No from Lia on Mar 2, 2027")
+    expect olive.client.send(Server.invitations.desk(march(2)))?.invited[0].answer == :not_coming
   })
 }
 
@@ -205,7 +249,7 @@ test "whoever it is, Home has the next session and their own invitations, each w
     expect tab.texts(css(".day-tile span"))
       == expected.map(day => Text(["Jan", "Feb", "Mar"][day.month - 1]))
     for i, day in expected {
-      card = ".next-session:nth-of-type({i + 1})"
+      card = ".plan:nth-of-type({i + 1})"
       expect tab.texts(css("{card} .success"))
         == if invited.has(day) { ["You're invited to practice Hems."] } else { [] }
       tab.click(css("{card} .coming"))

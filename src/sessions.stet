@@ -51,7 +51,7 @@ pub spec fn is_first_after_today(db: State, now: Moment, found: Date?) -> Bool {
 // Today's session, if there is one, and those after it.
 pub fn upcoming(db: State, now: Moment) -> List<Date> {
   claim every day: Date { result.has(day) == is_upcoming(db, now, day) }
-  claim is_next(db, now, result.first())
+  claim is_next(db, now, result.first()) and result.strictly_sorted((a, b) => a < b)
 
   // A proof doesn't know that the table has its dates in order, and there are only twelve a year.
   today = db.today(now)

@@ -1,4 +1,5 @@
 // Who is coming to a session, and the buttons for saying so.
+import locale
 import time { Date }
 import ../../src/attendance { Answer, Attendance, Guest }
 import ./parts { PersonLink }
@@ -54,14 +55,17 @@ view GuestRow(day: Date, guest: Guest) {
   </li>
 }
 
-// Pressing the chosen answer again takes it back.
-pub view AnswerButtons(day: Date, person_id: Str, name: Str, given: Answer?) {
-  <div class="segmented answers" role="group" aria-label="Is {name} coming?">
+// Pressing the chosen answer again takes it back. `names_day` is for a screen that asks one person
+// about several sessions, where a screen reader has to tell the buttons apart.
+pub view AnswerButtons(day: Date, person_id: Str, name: Str, given: Answer?, names_day: Bool = false) {
+  live when = if names_day { " on {locale.date(day)}" } else { "" }
+
+  <div class="segmented answers" role="group" aria-label="Is {name} coming{@when}?">
     for choice in Answer.all {
       word = if choice is :coming { "Yes" } else { "No" }
       <button
         class={choice.name}
-        aria-label="{word} from {name}"
+        aria-label="{word} from {name}{@when}"
         aria-pressed={given == choice}
         on.click={
           await Server.attendance.answer(

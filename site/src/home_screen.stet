@@ -3,7 +3,7 @@ import icons { Icon }
 import locale
 import ../../src/account
 import ../../src/cards
-import ../../src/home { NextSession }
+import ../../src/home { Plan }
 import ../../src/people { Profile }
 import ../../src/skills
 import ./guests { AnswerButtons }
@@ -26,14 +26,15 @@ view HomeScreen() at "/" in Shell {
     if @me.standing is :organizer { <NoteVisitorButton/> }
   </header>
   if @shown.profile.is_away { <AwayNotice profile={@shown.profile}/> }
-  if @shown.next is some(next) {
-    <NextSessionCard next={next} me={@me} is_asked={not @shown.held.is_empty()}/>
-  } else if @me.standing is not :organizer {
+  for i, plan in @shown.plans key plan.session.day {
+    <PlanCard plan={plan} me={@me} is_next={i == 0} has_skills={not @shown.held.is_empty()}/>
+  }
+  if @shown.plans.is_empty() and @me.standing is not :organizer {
     <p class="alert">"The next session hasn't been planned yet."</p>
   }
   if @shown.for_menders is some(book) {
     if @me.standing is :organizer {
-      <GettingStarted me={@me} skills={book.skills} has_session={@shown.next is not none}/>
+      <GettingStarted me={@me} skills={book.skills} has_session={not @shown.plans.is_empty()}/>
     }
     if @is_mender { <Pupils book={book}/> }
     <WashingLine skills={book.skills}/>
@@ -54,28 +55,32 @@ view HomeScreen() at "/" in Shell {
   }
 }
 
-view NextSessionCard(next: NextSession, me: account.Me, is_asked: Bool) {
-  live day = next.session.day
+view PlanCard(plan: Plan, me: account.Me, is_next: Bool, has_skills: Bool) {
+  live day = plan.session.day
 
-  <div class="card row next-session">
+  <div class="card row plan">
     <DayTile day={@day}/>
     <div class="when">
       <h2>
-        if next.session.timing is :today {
+        if plan.session.timing is :today {
           "The café is open today"
-        } else {
+        } else if is_next {
           "Next café: {locale.date(@day, :full)}"
+        } else {
+          {locale.date(@day, :full)}
         }
       </h2>
-      <p class="muted">{time_and_place(next.session)}</p>
-      if next.invited_for is some(skill) {
+      <p class="muted">{time_and_place(plan.session)}</p>
+      if plan.skill is some(skill) {
         <p class="success">"You're invited to practice {skill}."</p>
+      } else if plan.is_invited {
+        <p class="success">"You're invited."</p>
       }
     </div>
-    if is_asked {
+    if has_skills or plan.is_invited {
       <div class="row">
         "Are you coming?"
-        <AnswerButtons day={@day} person_id={me.id} name={me.name} given={next.answer}/>
+        <AnswerButtons day={@day} person_id={me.id} name={me.name} names_day={not is_next} given={plan.answer}/>
       </div>
     }
     if me.standing is not :learner {
