@@ -1,8 +1,10 @@
 // What an organizer is told about who will get a letter, against the letters that then go.
+import calls { Edit }
 import test_tabs { css }
-import server/scenarios { checkpoint, wait }
-import ./cafe { february }
+import server/scenarios { checkpoint, move_clock, set_peer, wait }
+import ./cafe { february, january }
 import ./main { play }
+import ./people { Details }
 import ./sign_ins
 import ./small_cafe { SmallCafe }
 
@@ -50,5 +52,93 @@ test "changing a session or calling it off names those who will get no letter"
     wait(30s)
     expect since.outgoing_calls("MAIL").size == 1
     expect since.outgoing_calls("MAIL ann@example.com").size == 1
+  })
+}
+
+// What has become of a guest's addresses since they were invited.
+type Address =
+  | contact_kept
+  | contact_blanked
+  | contact_added_late
+  | sign_in_kept
+  | sign_in_turned_off
+  | turned_off_but_contact_added
+  | link_unused
+  | link_withdrawn
+
+type Delivery = confirmed | unconfirmed | still_waiting
+type Action = withdraw | move | call_off | move_once_over | call_off_once_over
+
+fn SmallCafe.set_email(self, id: Str, email: Str) {
+  was = @olive.client.send(Server.people.profile(id)).details else never
+  _ = @olive.client.send(Server.people.update(id, Edit.of(was, Details { ..was, email })))
+}
+
+// Invites one guest to January 9, and then changes their addresses. This returns their name.
+fn SmallCafe.invite_one(self, address: Address, delivery: Delivery) -> Text {
+  (id, name) = match address {
+    :contact_kept | :contact_blanked => (copy @ann, "Ann")
+    :sign_in_kept | :sign_in_turned_off | :turned_off_but_contact_added => (copy @lia.id, "Lia")
+    :contact_added_late | :link_unused | :link_withdrawn =>
+      (@olive.note("Joe", wants: [@darning]), "Joe")
+  }
+
+  if address is :link_unused | :link_withdrawn {
+    @olive.client.send(Server.sign_ins.give(id, "joe@example.com"))
+    wait(30s)
+  }
+
+  response: scenarios.PeerResponse = match delivery {
+    :confirmed => :ok
+    :unconfirmed => :drop
+    :still_waiting => :down
+  }
+
+  set_peer("smtp", response, optional: true)
+  @invite(january, id)
+  wait(200ms)
+  if address is :sign_in_turned_off | :turned_off_but_contact_added {
+    @olive.client.send(Server.sign_ins.set_disabled(id, true))
+  }
+
+  match address {
+    :contact_blanked => @set_email(id, "")
+    :contact_added_late | :turned_off_but_contact_added => @set_email(id, "new@example.com")
+    :link_withdrawn => @olive.client.send(Server.sign_ins.withdraw(id))
+    :contact_kept | :sign_in_kept | :sign_in_turned_off | :link_unused => {}
+  }
+
+  name
+}
+
+test "whatever has become of a guest's address, either a letter tells them or the organizer is asked to"
+    with scenarios, test_tabs {
+  set_time_limit(5m)
+  play(() => {
+    small = SmallCafe("2027-01-09T23:00:00Z")
+    (address, delivery, action) = (each(Address.all), each(Delivery.all), each(Action.all))
+    name = small.invite_one(address, delivery)
+    if action is :move_once_over | :call_off_once_over { move_clock(2h) }
+    (screen, button, accept) = match action {
+      :withdraw => ("/invitations?day={january}", "Withdraw {name}", "Withdraw it")
+      :move | :move_once_over => ("/sessions/{january}", "Change time or place", "Save")
+      :call_off | :call_off_once_over => ("/sessions/{january}", "Call off", "Call it off")
+    }
+
+    (tab, since) = (small.olive.client.open_tab(screen), checkpoint())
+    tab.click(button)
+    is_promised = tab.has_text(css("dialog"), "be told")
+    is_asked = tab.has_text(css("dialog"), name) and tab.has_text(css("dialog"), "yourself")
+    if accept == "Save" { tab.type("Place", "Garden") }
+    tab.click(accept)
+    tab.close()
+    set_peer("smtp", :ok, optional: true)
+    wait(15m)
+
+    is_told = since.outgoing_calls("MAIL").any(letter => {
+      letter.body.contains("We're sorry") or letter.body.contains("Our plans have changed")
+    })
+
+    expect is_promised == is_told and is_asked == not is_told
   })
 }
