@@ -66,6 +66,7 @@ Who may see and do what
 - An invitation is emailed to the contact address, or else the sign-in address, and replies go to the organizer who sent it. If an address is added later, withdraw and invite again.
 - Whoever was emailed an invitation is told if the time or place changes, or if it's withdrawn or the session is called off. So is someone whose invitation was being sent just then, or may have arrived unconfirmed. Nobody else is.
 - That news needs an address, so it doesn't reach someone who has been erased, or whose only address is a sign-in that's turned off. A letter that can't be sent is tried for three days, and giving up on it is only logged.
+- The dialog for withdrawing an invitation promises an email only if the book will try to send one, and otherwise says to tell them, with any phone number. Those for changing a session and for calling it off name each invited person who will get no letter, with any number. That includes anyone whose invitation is still waiting to be sent, and everyone once the session is over.
 - A session's sheet lists someone as a mender only if they had qualified by then. A mender who has answered stays in that list if they go away or put their skills aside, unless they've put them aside and are learning another.
 - Withdrawing an invitation clears a yes, but not a no.
 - A session can be added for a past day, and steps can be recorded however late, so that a café can catch up on paper records. To move one to another day, call it off and add another.

@@ -59,7 +59,7 @@ Sign in with those at http://127.0.0.1:8081, and the first screen lists what a n
 
 **Checked by its type whenever a training is made:** there are at most three steps, each at a later session than the one before (src/training.stet).
 
-**Only tested:** everything on the page, the emails, including that a learner's last letter is true whatever the relay does, signing in, the other screens and lists, and that the other requests are accepted. The tests include screens that are out of date, people who act at once, lost replies, crashes, and calls that bypass the page.
+**Only tested:** everything on the page, the emails, including that a learner's last letter is true whatever the relay does and that a dialog promises just the letters that are then tried, signing in, the other screens and lists, and that the other requests are accepted. The tests include screens that are out of date, people who act at once, lost replies, crashes, and calls that bypass the page.
 
 ## The code
 

@@ -138,9 +138,9 @@ const closed_to_menders = """
 
 const closed_to_learners: List<Text> = [
   "/_calls/attendance/for_day", "/_calls/coverage/*", "/_calls/erasing/*", "/_calls/invitations/*",
-  "/_calls/learning/vouch", "/_calls/people/add", "/_calls/people/list", "/_calls/people/update",
-  "/_calls/sessions/*", "/_calls/sheet/*", "/_calls/sign_ins/*", "/_calls/skills/add",
-  "/_calls/skills/remove", "/_calls/skills/update", "/_calls/steps/*",
+  "/_calls/learning/vouch", "/_calls/letters/*", "/_calls/people/add", "/_calls/people/list",
+  "/_calls/people/update", "/_calls/sessions/*", "/_calls/sheet/*", "/_calls/sign_ins/*",
+  "/_calls/skills/add", "/_calls/skills/remove", "/_calls/skills/update", "/_calls/steps/*",
 ]
 
 fn play_on_session_day(scene: fn()) {

@@ -3,9 +3,12 @@
 import json { Json }
 import smtp
 import time { Date }
+import unicode
 import zone
+import server/backend { Now, Request, Staff, User }
 import server/jobs
 import server/mail
+import server/members { Members }
 import server/rules
 import server/saved_state { Tx }
 import ./access
@@ -38,6 +41,31 @@ pub fn queue_for_guests(db: State, edit tx: Tx, news: News, day: Date) {
   }
 }
 
+// `gets_letter` says whether the book would try to email them about a change or a withdrawal.
+pub data Addressee { key id: Text, name: Text, phone: Text, gets_letter: Bool }
+
+// Everyone who is invited to this session, by name. A query that takes `db` can't read the
+// sign-ins.
+export query addressees(staff: Staff, request: Request, now: Now, day: Date) -> List<Addressee> {
+  sign_ins = database.members()
+  database.read(request, db => {
+    viewer = access.viewer_for(db, User.of_staff(staff))
+    is_over = day < db.today(now)
+    invited = access.invitations_to(db, viewer, day).map((id, invitation) => {
+      contact = access.contact(db, viewer, id)
+      has_address = recipient_of(db, sign_ins, id, contact.email) is not none
+      Addressee {
+        id,
+        name: access.person(db, viewer, id).name,
+        phone: contact.phone,
+        gets_letter: invitation.is_owed_news() and has_address and not is_over,
+      }
+    })
+
+    invited.sorted_by(it => unicode.name_key(it.name))
+  })
+}
+
 // Runs until the server stops. Each person's letters go one at a time, so that a slow one can't
 // arrive after the one that corrects it.
 pub fn send_queued() {
@@ -54,7 +82,7 @@ fn send(job: jobs.Job<Letter>) -> Bool {
     fail wrong_setting
   }
 
-  recipient = recipient_of(letter) else return false
+  recipient = current_recipient(letter.person_id) else return false
   Attempt { subject, text, is_first } = database.change(
     rules.no_caller(),
     (db, tx) => begin_attempt(edit db, letter, tx.now),
@@ -67,7 +95,9 @@ fn send(job: jobs.Job<Letter>) -> Bool {
     text,
   }
 
-  if account_mailbox(letter.reply_to) is some(organizer) { message.reply_to.push(organizer) }
+  if account_mailbox(database.members(), letter.reply_to) is some(organizer) {
+    message.reply_to.push(organizer)
+  }
 
   verdict = mail.try_send_smtp(mailer.relay, "", message)
   if is_first and verdict is not (:done(_) | :outcome_unknown(_)) {
@@ -99,17 +129,24 @@ fn set_may_have_heard(edit db: State, letter: Letter, value: Bool) {
   _ = db.invitations.update((letter.day, letter.person_id), it => { it.may_have_heard = value })
 }
 
-// Someone who has no contact address is written to at the one that they sign in with.
-fn recipient_of(letter: Letter) -> smtp.Mailbox? {
-  if mailbox(access.mail_address(database.state(), letter.person_id)) is some(found) {
-    return found
-  }
-
-  account_mailbox(try database.state().account_of(letter.person_id))
+fn current_recipient(person_id: Str) -> smtp.Mailbox? {
+  db = database.state()
+  recipient_of(db, database.members(), person_id, access.mail_address(db, person_id))
 }
 
-fn account_mailbox(account_id: Str) -> smtp.Mailbox? {
-  member = try database.members().get(account_id)
+// Someone who has no contact address is written to at the one that they sign in with.
+fn recipient_of(
+  db: State,
+  sign_ins: Members,
+  person_id: Str,
+  contact_address: Str,
+) -> smtp.Mailbox? {
+  if mailbox(contact_address) is some(found) { return found }
+  account_mailbox(sign_ins, try db.account_of(person_id))
+}
+
+fn account_mailbox(sign_ins: Members, account_id: Str) -> smtp.Mailbox? {
+  member = try sign_ins.get(account_id)
   if member.disabled { none } else { mailbox(member.name) }
 }
 

@@ -37,6 +37,7 @@ pub fn add(edit router: backend.Router) {
   home.add_routes(edit router)
   invitations.add_routes(edit router)
   learning.add_routes(edit router)
+  letters.add_routes(edit router)
   people.add_routes(edit router)
   reset.add_routes(edit router)
   sessions.add_routes(edit router)

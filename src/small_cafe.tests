@@ -27,9 +27,9 @@ pub fn SmallCafe.new(now: Str) -> SmallCafe {
   olive.enroll(lia.id, darning)
   with_phone = Edit.of(Details { name: "Lia" }, Details { name: "Lia", phone: "555 0100" })
   _ = olive.client.send(Server.people.update(lia.id, with_phone))
-  ann = olive.client.send(
-    Server.people.add(Details { name: "Ann", email: "ann@example.com" }, [darning])
-  )
+  ann = olive.client.send(Server.people.add(Details { name: "Ann", email: "ann@example.com" }, [
+    darning,
+  ]))
   SmallCafe { olive, meg, tom, lia, ann, darning }
 }
 

@@ -2,9 +2,12 @@
 import calls { Edit }
 import test_tabs { css }
 import server/scenarios { checkpoint, move_clock, set_peer, wait }
+import ./attendance
 import ./cafe { february, january }
+import ./letters
 import ./main { play }
 import ./people { Details }
+import ./sheet
 import ./sign_ins
 import ./small_cafe { SmallCafe }
 
@@ -52,6 +55,49 @@ test "changing a session or calling it off names those who will get no letter"
     wait(30s)
     expect since.outgoing_calls("MAIL").size == 1
     expect since.outgoing_calls("MAIL ann@example.com").size == 1
+  })
+}
+
+test "a mender is sent nobody's number, on the sheet or by asking who gets a letter"
+    with scenarios {
+  play(() => {
+    meg = after_lia_has_left().meg.client
+    steps = meg.post_call(Server.sheet.for_day(february))
+    guests = meg.post_call(Server.attendance.for_day(february))
+    expect steps.status() == 200 and guests.contains("Lia")
+    expect not steps.contains("555 0100") and not guests.contains("555 0100")
+    expect meg.send(Server.letters.addressees(february)) fails e and e.kind is :forbidden
+  })
+}
+
+test "a dialog that's open takes back its promise when another organizer blanks the address"
+    with scenarios, test_tabs {
+  play(() => {
+    small = after_lia_has_left()
+    tab = small.olive.client.open_tab("/invitations")
+    tab.click("Withdraw Ann")
+    small.set_email(small.ann, "")
+    wait(3s)
+    expect tab.texts(css("dialog p")) == ["They won't get an email, so tell them yourself."]
+    tab.click("Cancel")
+    expect tab.count(css("dialog")) == 0 and tab.texts(css("#invited .name")) == ["Ann", "Lia"]
+  })
+}
+
+test "a yes that arrives while the dialog is open stops the withdrawal, until it's been seen"
+    with scenarios, test_tabs {
+  play(() => {
+    small = SmallCafe("2027-01-10T12:00:00Z")
+    small.invite(february, small.lia.id)
+    tab = small.olive.client.open_tab("/invitations")
+    tab.click("Withdraw Lia")
+    small.lia.client.send(Server.attendance.answer(february, small.lia.id, :coming))
+    wait(3s)
+    tab.click("Withdraw it")
+    expect tab.texts(css("#invited .name")) == ["Lia"]
+    tab.click("Withdraw Lia")
+    tab.click("Withdraw it")
+    expect tab.count(css("#invited .name")) == 0
   })
 }
 

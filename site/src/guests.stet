@@ -57,7 +57,13 @@ view GuestRow(day: Date, guest: Guest) {
 
 // Pressing the chosen answer again takes it back. `names_day` is for a screen that asks one person
 // about several sessions, where a screen reader has to tell the buttons apart.
-pub view AnswerButtons(day: Date, person_id: Str, name: Str, given: Answer?, names_day: Bool = false) {
+pub view AnswerButtons(
+  day: Date,
+  person_id: Str,
+  name: Str,
+  given: Answer?,
+  names_day: Bool = false,
+) {
   live when = if names_day { " on {locale.date(day)}" } else { "" }
 
   <div class="segmented answers" role="group" aria-label="Is {name} coming{@when}?">

@@ -80,7 +80,13 @@ view PlanCard(plan: Plan, me: account.Me, is_next: Bool, has_skills: Bool) {
     if has_skills or plan.is_invited {
       <div class="row">
         "Are you coming?"
-        <AnswerButtons day={@day} person_id={me.id} name={me.name} names_day={not is_next} given={plan.answer}/>
+        <AnswerButtons
+          day={@day}
+          person_id={me.id}
+          name={me.name}
+          names_day={not is_next}
+          given={plan.answer}
+        />
       </div>
     }
     if me.standing is not :learner {

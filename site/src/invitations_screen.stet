@@ -4,13 +4,14 @@ import icons { Icon }
 import locale
 import router
 import time { Date }
-import widgets/dialog
 import ../../src/invitations { Invited }
+import ../../src/letters
 import ../../src/sessions
 import ./guests { AnswerButtons }
 import ./layout { Shell }
-import ./parts { PersonLink }
+import ./parts { ConfirmButtons, FormDialog, PersonLink }
 import ./suggestions { NoLaterSession, SuggestionList }
+import ./telling { HowTheyWillHear }
 
 view InvitationsScreen(day: Date? = none) at "/invitations" in Shell {
   live found = await Server.invitations.desk(day)
@@ -23,7 +24,9 @@ view InvitationsScreen(day: Date? = none) at "/invitations" in Shell {
       <h1>"Invitations"</h1>
       <p>"Skills with the fewest menders come first, and then whoever is nearest the last step."</p>
     </hgroup>
-    if not @upcoming.is_empty() { <SessionPicker upcoming={@upcoming} chosen={@found?.session.day}/> }
+    if not @upcoming.is_empty() {
+      <SessionPicker upcoming={@upcoming} chosen={@found?.session.day}/>
+    }
   </header>
   if @found is some(desk) {
     <div class="with-aside" key={desk.session.day}>
@@ -64,22 +67,13 @@ view InvitedList(day: Date, invited: [Invited]) {
 
 view InvitedRow(day: Date, guest: Invited) {
   live decision = calls.deciding_on(guest.answer)
+  var is_withdrawing = false
 
-  fn withdraw() {
-    detail = if guest.is_emailed {
-      "They'll be told by email."
-    } else {
-      "Tell them yourself, if you've asked them."
-    }
+  action withdraw() {
+    skip if running
 
-    if await dialog.confirm(
-      "Withdraw the invitation to {guest.name}?",
-      detail,
-      accept: "Withdraw it",
-      is_destructive: true,
-    ) {
-      await Server.invitations.withdraw(day, guest.id, @decision.seen)
-    }
+    @is_withdrawing = false
+    await Server.invitations.withdraw(day, guest.id, @decision.seen)
   }
 
   <li>
@@ -88,7 +82,7 @@ view InvitedRow(day: Date, guest: Invited) {
       class="ghost icon small"
       aria-label="Withdraw {guest.name}"
       data-tip="Withdraw the invitation"
-      on.click={await withdraw()}
+      on.click={@is_withdrawing = true}
     >
       <Icon name={icons.x}/>
     </button>
@@ -97,7 +91,30 @@ view InvitedRow(day: Date, guest: Invited) {
       <AnswerButtons day={day} person_id={guest.id} name={guest.name} given={guest.answer}/>
       <small class="muted end delivery">{delivery_of(guest)}</small>
     </div>
+    if @is_withdrawing {
+      <WithdrawDialog
+        day={day}
+        guest={guest}
+        on.accept={withdraw()}
+        on.close={@is_withdrawing = false}
+      />
+    }
   </li>
+}
+
+view WithdrawDialog(day: Date, guest: Invited, on.accept, on.close) {
+  live guests = Server.letters.addressees(day)
+
+  <FormDialog title="Withdraw the invitation to {guest.name}?" on.close={on.close()}>
+    <HowTheyWillHear found={@guests} person_id={guest.id}/>
+    <ConfirmButtons
+      accept="Withdraw it"
+      decline="Cancel"
+      is_ready={@guests is not none}
+      on.accept={on.accept()}
+      on.decline={on.close()}
+    />
+  </FormDialog>
 }
 
 fn delivery_of(guest: Invited) -> Text {

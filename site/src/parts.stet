@@ -14,11 +14,19 @@ pub view FormDialog(title: Str, on.close, children: view()) {
   </dialog.AlertDialog>
 }
 
-pub view FormButtons(submit: Str, on.cancel, children: view()) {
+pub view FormButtons(submit: Str, is_ready: Bool = true, on.cancel, children: view()) {
   <footer>
     children()
     <button type="button" on.click={on.cancel()}>"Cancel"</button>
-    <button class="primary">{submit}</button>
+    <button class="primary" disabled={not is_ready}>{submit}</button>
+  </footer>
+}
+
+// For a question whose details follow the book, which those of `dialog.confirm` can't.
+pub view ConfirmButtons(accept: Str, decline: Str, is_ready: Bool, on.accept, on.decline) {
+  <footer>
+    <button autofocus on.click={on.decline()}>{decline}</button>
+    <button class="danger" disabled={not is_ready} on.click={await on.accept()}>{accept}</button>
   </footer>
 }
 

@@ -1,37 +1,54 @@
 // The organizer's buttons for changing a session or calling it off.
 import editing { Draft }
 import router
-import widgets/dialog
+import time { Date }
+import ../../src/letters
 import ../../src/sessions { SessionDay }
-import ./parts { Field, FormButtons, FormDialog }
+import ./parts { ConfirmButtons, Field, FormButtons, FormDialog }
+import ./telling { WhoToTell }
 
 pub view SessionButtons(session: SessionDay, may_call_off: Bool) {
   var is_editing = false
-
-  fn call_off() {
-    if await dialog.confirm(
-      "Call off this session?",
-      "Its invitations go too. Anyone who was emailed one will be told. Tell the others yourself, and the menders.",
-      accept: "Call it off",
-      decline: "Keep it",
-      is_destructive: true,
-    ) {
-      await Server.sessions.cancel(session.day)
-      router.replace("/sessions")
-    }
-  }
+  var is_calling_off = false
 
   <button on.click={@is_editing = true}>"Change time or place"</button>
   if may_call_off {
-    <button class="ghost" on.click={await call_off()}>"Call off"</button>
+    <button class="ghost" on.click={@is_calling_off = true}>"Call off"</button>
   }
   if @is_editing {
     <EditSessionDialog session={session} on.close={@is_editing = false}/>
   }
+  if @is_calling_off {
+    <CallOffDialog day={session.day} on.close={@is_calling_off = false}/>
+  }
+}
+
+view CallOffDialog(day: Date, on.close) {
+  live guests = Server.letters.addressees(day)
+
+  fn call_off() {
+    await Server.sessions.cancel(day)
+    router.replace("/sessions")
+  }
+
+  <FormDialog title="Call off this session?" on.close={on.close()}>
+    <div class="stack">
+      <p>"Its invitations go too. You'll have to let the menders know."</p>
+      <WhoToTell found={@guests}/>
+    </div>
+    <ConfirmButtons
+      accept="Call it off"
+      decline="Keep it"
+      is_ready={@guests is not none}
+      on.accept={await call_off()}
+      on.decline={on.close()}
+    />
+  </FormDialog>
 }
 
 view EditSessionDialog(session: SessionDay, on.close) {
   var draft = Draft.of(session.arrangements)
+  live guests = Server.letters.addressees(session.day)
 
   <FormDialog title="Time and place" on.close={on.close()}>
     <form
@@ -44,8 +61,8 @@ view EditSessionDialog(session: SessionDay, on.close) {
     >
       <Field label="Starts at" type="time" value={edit @draft.starts} required/>
       <Field label="Place" value={edit @draft.place}/>
-      <small class="muted">"Anyone who was emailed an invitation will be told of a change."</small>
-      <FormButtons submit="Save" on.cancel={on.close()}/>
+      <WhoToTell found={@guests}/>
+      <FormButtons submit="Save" is_ready={@guests is not none} on.cancel={on.close()}/>
     </form>
   </FormDialog>
 }
