@@ -1,11 +1,12 @@
 import tasks
-import test_tabs
+import test_tabs { css }
 import server/scenarios { anonymous, checkpoint, start }
 import ./cafe { mailed_code, member, organizer, signed_in }
 import ./main { play }
 import ./people
 import ./reset
 import ./invitations
+import ./small_cafe { SmallCafe }
 
 test "an organizer can promote, demote and disable another, but not themselves" with scenarios {
   play(() => {
@@ -103,5 +104,18 @@ test "from a person's page, an organizer gives a sign-in, promotes it and turns 
     expect tab.is_visible("Mark as back")
     tab.click("Turn sign-in back on")
     expect signed_in("ann").id == ann.id
+  })
+}
+
+// ## Menders who can't sign in
+
+test "a mender stays on Home's list until they can sign in" with scenarios, test_tabs {
+  play(() => {
+    small = SmallCafe("2027-01-10T12:00:00Z")
+    olive = small.olive.client
+    olive.send(Server.sign_ins.give(small.tom, "tom@example.com"))
+    olive.send(Server.sign_ins.set_disabled(small.meg.id, true))
+    olive.send(Server.people.set_away(small.meg.id, false))
+    expect olive.open_tab("/").texts(css(".missing-sign-ins a")) == ["Meg", "Tom"]
   })
 }
