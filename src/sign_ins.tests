@@ -2,11 +2,14 @@ import tasks
 import test_tabs { css }
 import server/scenarios { anonymous, checkpoint, start }
 import ./cafe { mailed_code, member, organizer, signed_in }
+import ./coverage
+import ./learning
 import ./main { play }
 import ./people
 import ./reset
 import ./invitations
 import ./small_cafe { SmallCafe }
+import ./account
 
 test "an organizer can promote, demote and disable another, but not themselves" with scenarios {
   play(() => {
@@ -117,5 +120,53 @@ test "a mender stays on Home's list until they can sign in" with scenarios, test
     olive.send(Server.sign_ins.set_disabled(small.meg.id, true))
     olive.send(Server.people.set_away(small.meg.id, false))
     expect olive.open_tab("/").texts(css(".missing-sign-ins a")) == ["Meg", "Tom"]
+  })
+}
+
+type Account =
+  | never_given
+  | link_unused
+  | link_withdrawn
+  | working
+  | turned_off
+  | turned_on_again
+  | unused_and_off
+
+type Part = covers_one | covers_two | put_one_of_two_aside | put_it_aside | away | learner
+
+test "Home lists just those who count toward coverage and whose password doesn't let them in"
+    with scenarios, test_tabs {
+  play(() => {
+    (olive, account, part) = (organizer(), each(Account.all), each(Part.all))
+    id = if account is :working | :turned_off | :turned_on_again {
+      member(olive, "Max").id
+    } else {
+      olive.note("Max")
+    }
+
+    if account is :link_unused | :link_withdrawn | :unused_and_off {
+      olive.client.send(Server.sign_ins.give(id, "max@example.com"))
+    }
+
+    if account is :link_withdrawn { olive.client.send(Server.sign_ins.withdraw(id)) }
+    if account is :turned_off | :turned_on_again | :unused_and_off {
+      olive.client.send(Server.sign_ins.set_disabled(id, true))
+    }
+
+    if account is :turned_on_again { olive.client.send(Server.sign_ins.set_disabled(id, false)) }
+
+    darning = olive.add_skill("Darning")
+    if part is :learner { olive.enroll(id, darning) } else { olive.vouch(id, darning) }
+    if part is :covers_two | :put_one_of_two_aside { olive.vouch(id, olive.add_skill("Hems")) }
+    if part is :put_it_aside | :put_one_of_two_aside {
+      olive.client.send(Server.learning.put_aside(id, darning, true))
+    }
+
+    olive.client.send(Server.people.set_away(id, part is :away))
+
+    counts = olive.client.send(Server.coverage.of_skills()).any(it => not it.menders.is_empty())
+    signing_in = anonymous().post_call(Server.account.sign_in("max@example.com", "a-password"))
+    expect olive.client.open_tab("/").texts(css(".missing-sign-ins a"))
+      == if counts and signing_in.status() != 200 { ["Max"] } else { [] }
   })
 }
