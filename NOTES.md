@@ -54,6 +54,7 @@ Who may see and do what
 - A skill that nobody covers ranks first, with a warning beside each of its learners.
 - Nobody joins by themselves. An organizer gives a sign-in to someone who is in the book, and it stays with that page.
 - Turning off a sign-in also marks that person as away. Turning it back on doesn't mark them as back.
+- An organizer's Home lists everyone who counts toward coverage and can't sign in, once each, with the reason: no sign-in, link not used, or turned off. They still count toward coverage.
 - An organizer who is added by ADMIN_EMAIL is called "Organizer", or "Organizer 2" and so on, until they put in their own name.
 - Someone can take steps in different skills at one session, and needs no invitation to take one.
 - No step is recorded for a learner who is away or has put that skill aside. A mender who is away can still record.

@@ -23,8 +23,8 @@ pub data Plan { session: SessionDay, answer: Answer?, is_invited: Bool, skill: T
 // `pupils` are the learners of the viewer's own skills.
 pub data ForMenders { skills: List<Coverage>, pupils: List<Card>, latest_held: Date? }
 
-// `best` is ranked for the session on `day`. `without_sign_in` has each such mender's id and name.
-pub data ForOrganizers { day: Date?, best: List<Suggestion>, without_sign_in: List<(Text, Text)> }
+// `best` is ranked for the session on `day`.
+pub data ForOrganizers { day: Date?, best: List<Suggestion> }
 
 // `plans` has the next session, and then each later one that the viewer is invited to.
 pub data Home {
@@ -150,12 +150,5 @@ fn for_organizers(db: State, viewer: Viewer, session: Date?) -> ForOrganizers {
 
   var best = if session is some(day) { invitations.suggestions_for(db, viewer, day) } else { [] }
   best.truncate(3)
-  unable =
-    access.all_entries(db, viewer).filter(it => it.covers() and db.account_of(it.person_id) is none)
-  names = Map.of(unable, it => (copy it.person_id, copy it.person.name))
-  ForOrganizers {
-    day: session,
-    best,
-    without_sign_in: names.map((id, name) => (copy id, Text(name))),
-  }
+  ForOrganizers { day: session, best }
 }

@@ -4,11 +4,14 @@
 // Nothing here sets a password, since whoever can do that can record steps as any mender. People
 // choose their own, by a link that's mailed to them.
 import calls
-import server/backend { After, Staff, Tx, User }
+import server/backend { After, Request, Staff, Tx, User }
 import server/members
+import server/members { Members }
 import server/password_reset
 import ./access
+import ./access { Viewer }
 import ./account_mail
+import ./coverage
 import ./roles
 import ./roles { Role }
 import ./state { database, Name, Person, State }
@@ -55,6 +58,53 @@ export query of_person(staff: Staff, id: Text) -> SignIn? {
     is_disabled: member.disabled,
     may_change: member.id != staff.id,
   }
+}
+
+// Why someone can't sign in.
+pub type Obstacle = no_sign_in | link_unused | turned_off
+
+pub data LockedOut { key id: Text, name: Text, reason: Obstacle }
+
+// Everyone who counts toward coverage and can't sign in, by name.
+export query locked_out(staff: Staff, request: Request) -> List<LockedOut> {
+  sign_ins = database.members()
+  database.read(
+    request,
+    db => menders_locked_out(db, access.viewer_for(db, User.of_staff(staff)), sign_ins),
+  )
+}
+
+fn menders_locked_out(db: State, viewer: Viewer, sign_ins: Members) -> List<LockedOut> {
+  claim succeeds == (viewer.standing is not :learner)
+  claim if succeeds { result.all_distinct(it => it.id) }
+  claim if succeeds {
+    every it in result {
+      obstacle_for(db, sign_ins, it.id) == it.reason
+        and any skill_id: Text { coverage.part_in(db, it.id, skill_id) == :mender }
+    }
+  }
+
+  // The café never counts on a mender who can't record without its organizers being told.
+  claim if succeeds {
+    every key: state.TrainingKey {
+      if coverage.part_in(db, key.0, key.1) == :mender
+          and obstacle_for(db, sign_ins, key.0) is not none {
+        any it in result { it.id == key.0 }
+      }
+    }
+  }
+
+  covering = access.all_entries(db, viewer).filter(it => it.covers())
+  names = Map.of(covering, it => (copy it.person_id, copy it.person.name))
+  names.keys()
+    .filter_map(id => LockedOut { id, name: names[id], reason: try obstacle_for(db, sign_ins, id) })
+}
+
+// A link is no use while its account is turned off, so that's the reason to give.
+fn obstacle_for(db: State, sign_ins: Members, person_id: Str) -> Obstacle? {
+  account_id = db.account_of(person_id) else return :no_sign_in
+  member = sign_ins.get(account_id) else return :no_sign_in
+  if member.disabled { :turned_off } else if member.invited { :link_unused } else { none }
 }
 
 // Makes an account for someone in the book, and mails them a link. Until they've used it, this can

@@ -1,6 +1,6 @@
 import tasks
-import test_tabs { css }
-import server/scenarios { anonymous, checkpoint, start }
+import test_tabs { BrowserTab, css }
+import server/scenarios { anonymous, checkpoint, start, wait }
 import ./cafe { mailed_code, member, organizer, signed_in }
 import ./coverage
 import ./learning
@@ -112,14 +112,30 @@ test "from a person's page, an organizer gives a sign-in, promotes it and turns 
 
 // ## Menders who can't sign in
 
-test "a mender stays on Home's list until they can sign in" with scenarios, test_tabs {
+fn listed_on(home: BrowserTab) -> List<Text> {
+  wait(3s)  // The page follows the book by itself.
+  home.texts(css(".missing-sign-ins span:has(a)"))
+}
+
+test "a mender stays on Home's list until they can sign in, and it says why they can't"
+    with scenarios, test_tabs {
   play(() => {
-    small = SmallCafe("2027-01-10T12:00:00Z")
-    olive = small.olive.client
-    olive.send(Server.sign_ins.give(small.tom, "tom@example.com"))
-    olive.send(Server.sign_ins.set_disabled(small.meg.id, true))
-    olive.send(Server.people.set_away(small.meg.id, false))
-    expect olive.open_tab("/").texts(css(".missing-sign-ins a")) == ["Meg", "Tom"]
+    SmallCafe { olive, meg, tom, .. } = SmallCafe("2027-01-10T12:00:00Z")
+    (tab, since) = (olive.client.open_tab("/"), checkpoint())
+    expect listed_on(tab) == ["Tom no sign-in"]
+    olive.client.send(Server.sign_ins.give(tom, "tom@example.com"))
+    expect listed_on(tab) == ["Tom link not used"]
+    anonymous().send(Server.reset.set_password(mailed_code("tom", since), "a-password"))
+    expect listed_on(tab).is_empty()
+
+    olive.client.send(Server.sign_ins.set_disabled(meg.id, true))
+    expect listed_on(tab).is_empty()
+    olive.client.send(Server.people.set_away(meg.id, false))
+    expect listed_on(tab) == ["Meg turned off"]
+    expect tab.texts(css(".washing-line h3")) == ["Darning", "Zippers"]
+    expect tab.texts(css(".washing-line .hold")) == ["Rests on one mender", "Rests on one mender"]
+    olive.client.send(Server.sign_ins.set_disabled(meg.id, false))
+    expect listed_on(tab).is_empty() and tab.count(css(".missing-sign-ins")) == 0
   })
 }
 

@@ -5,6 +5,7 @@ import ../../src/account { Me }
 import ../../src/coverage { Coverage }
 import ../../src/home { ForMenders }
 import ../../src/invitations { Suggestion }
+import ../../src/sign_ins { Obstacle }
 import ./learner_list { LearnerList }
 import ./patch { HoldBadge, Patch }
 import ./suggestions { SuggestionList }
@@ -47,11 +48,27 @@ pub view Pupils(book: ForMenders) {
   </div>
 }
 
-pub view MissingSignIns(menders: [(Text, Text)]) {
+table describe(reason: Obstacle) -> Str {
+  :no_sign_in  => "no sign-in"
+  :link_unused => "link not used"
+  :turned_off  => "turned off"
+}
+
+pub view MissingSignIns() {
+  live found = Server.sign_ins.locked_out()
+
+  menders = @found else return
+
   if menders.is_empty() { return }
   <div class="alert row missing-sign-ins">
-    <span>"These menders need a sign-in before they can record steps:"</span>
-    for (id, name) in menders key id { <a class="button small" href="/people/{id}">{name}</a> }
+    <span>"These menders can't record steps until they can sign in:"</span>
+    for mender in menders {
+      <span>
+        <a class="button small" href="/people/{mender.id}">{mender.name}</a>
+        " "
+        <small>{describe(mender.reason)}</small>
+      </span>
+    }
   </div>
 }
 

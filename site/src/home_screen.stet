@@ -39,7 +39,7 @@ view HomeScreen() at "/" in Shell {
     if @is_mender { <Pupils book={book}/> }
     <WashingLine skills={book.skills}/>
     if @shown.for_organizers is some(office) {
-      <MissingSignIns menders={office.without_sign_in}/>
+      <MissingSignIns/>
       if office.day is some(day) {
         <BestInvitations day={day} best={office.best}/>
       } else {
