@@ -39,7 +39,7 @@ Sign in with those at http://127.0.0.1:8081, and the first screen lists what a n
 
 - The Skills screen gets every skill once, with those that have the fewest menders first. A skill's menders are exactly the people who have taken all three steps or were vouched for, and who aren't away and haven't put it aside. Its learners, and those who are resting, are exact too. Every mender and organizer is answered (src/coverage.stet).
 - The Invitations screen gets the session that was asked for if it isn't over, or else the first after today, so it gets today's only by asking. Its ranking has exactly the learners who have no step in that skill at that session or a later one, aren't away, haven't put the skill aside, aren't invited and haven't said no. Each is there once for each skill, with its true count of menders and whether any could come, and fewer menders go first (src/invitations.stet).
-- Home gets the viewer's own skills, the next session, and each of their own invitations that isn't over, and no other session. Each is there once, earliest first, with its time, its place and their answer. Which skill an invitation names is only tested. Menders and organizers also get the same coverage, and organizers the first three of such a ranking, for the first session after today (src/home.stet).
+- Home gets the viewer's own skills, the next session, and each of their own invitations that isn't over, and no other session. Each is there once, earliest first, with its time, its place and their answer, and with the skill just if they could take a step in it then. Menders and organizers also get the same coverage, and organizers the first three of such a ranking, for the first session after today (src/home.stet).
 - In all three, each card has the book's names for its person and skill, the days of its steps, and the right next step (src/cards.stet).
 - The function that lists the menders who can't sign in has, once each, exactly those who count toward coverage and were found to have something in their way (src/sign_ins.stet). Finding what's in their way, and the query that sends the list, are only tested.
 - The function that ranks breaks ties by steps and then by waiting (src/ranking.stet). That the screens keep that order within a tie, and that the last tie goes by name, is only tested.

@@ -35,11 +35,13 @@ pub data Home {
   for_organizers: ForOrganizers?,
 }
 
-spec fn Plan.is_true_to(self, db: State, person_id: Str) -> Bool {
+spec fn Plan.is_true_to(self, db: State, now: Moment, person_id: Str) -> Bool {
   (day, shown) = (@session.day, @session.arrangements)
   db.sessions.row(day) == Session { starts: shown.starts, place: shown.place }
+    and @session.timing == (if day == db.today(now) { :today } else { :future })
     and @answer == db.answers.row((day, person_id))
     and @is_invited == (db.invitations.row((day, person_id)) is not none)
+    and @skill == invitations.skill_invited_for(db, day, person_id)
 }
 
 // Whether this has the next session and each of this person's invitations that isn't over, once,
@@ -49,7 +51,7 @@ spec fn are_plans_of(shown: [Plan], db: State, now: Moment, person_id: Str) -> B
 
   sessions.is_next(db, now, shown.first()?.session.day)
     and shown.strictly_sorted((a, b) => a.session.day < b.session.day)
-    and (every it in shown { it.is_true_to(db, person_id) })
+    and (every it in shown { it.is_true_to(db, now, person_id) })
     and (every i in 1..shown.size { shown[i].is_invited })
     and every day: Date {
       if sessions.is_upcoming(db, now, day) and db.invitations.row((day, person_id)) is not none {
@@ -101,17 +103,37 @@ export query mine(user: User, db: State, now: Now) -> Home {
   }
 }
 
-fn plans_of(db: State, viewer: Viewer, now: Moment) -> List<Plan> {
+// This and `days_shown` are public for privacy.stet.
+pub fn plans_of(db: State, viewer: Viewer, now: Moment) -> List<Plan> {
   claim if db.people.row(viewer.person_id) is not none { succeeds }
   claim if succeeds { are_plans_of(result, db, now, viewer.person_id) }
 
+  days_shown(db, viewer, now).map(day => Plan(db, viewer, day, now))
+}
+
+pub fn days_shown(db: State, viewer: Viewer, now: Moment) -> List<Date> {
+  claim sessions.is_next(db, now, result.first()) and result.strictly_sorted((a, b) => a < b)
+  claim every day: Date {
+    result.has(day)
+      == (day == result.first()
+        or (sessions.is_upcoming(db, now, day)
+          and db.invitations.row((day, viewer.person_id)) is not none))
+  }
+
   upcoming = sessions.upcoming(db, now)
-  upcoming
-    .filter(day => day == upcoming.first() or access.is_invited(db, viewer, day, viewer.person_id))
-    .map(day => Plan(db, viewer, day, now))
+  next = upcoming.first()
+  days = upcoming.filter(day => day == next or access.is_invited(db, viewer, day, viewer.person_id))
+  prove days.first() == next
+  days
 }
 
 fn Plan.new(db: State, viewer: Viewer, day: Date, now: Moment) -> Plan {
+  claim succeeds
+    == (db.sessions.row(day) is not none and db.people.row(viewer.person_id) is not none)
+  claim if succeeds and day >= db.today(now) {
+    result.session.day == day and result.is_true_to(db, now, viewer.person_id)
+  }
+
   Plan {
     session: sessions.find(db, day, now),
     answer: access.answer_of(db, viewer, day, viewer.person_id),
@@ -143,7 +165,7 @@ fn for_menders(db: State, viewer: Viewer, now: Moment) -> ForMenders {
 }
 
 fn for_organizers(db: State, viewer: Viewer, session: Date?) -> ForOrganizers {
-  claim succeeds == (viewer.standing is not :learner)
+  claim succeeds == (viewer.standing is not :learner or session is none)
   claim if succeeds {
     result.day == session and is_top_of_ranking(result.best, db, session)
   }

@@ -32,12 +32,22 @@ pub data Desk { session: SessionDay, suggestions: List<Suggestion>, invited: Lis
 
 // Whether the book says that this learner could be asked back for this skill.
 spec fn could_be_asked(db: State, day: Date, key: TrainingKey) -> Bool {
+  could_practice(db, day, key) and not is_settled(db, day, key.0)
+}
+
+spec fn could_practice(db: State, day: Date, key: TrainingKey) -> Bool {
   training = db.trainings.row(key) else return false
   has_step_to_take = training.vouched_by is none
     and training.steps.size < 3
     and every step in training.steps { step.session < day }
   is_around = db.people.row(key.0)?.is_away == false and not training.is_put_aside
-  has_step_to_take and is_around and not is_settled(db, day, key.0)
+  has_step_to_take and is_around
+}
+
+// The skill that the book says an invitation should name.
+pub spec fn skill_invited_for(db: State, day: Date, person_id: Str) -> Text? {
+  skill_id = (try db.invitations.row((day, person_id))).skill_id
+  if could_practice(db, day, (person_id, skill_id)) { db.skills.row(skill_id)?.name } else { none }
 }
 
 spec fn is_settled(db: State, day: Date, person_id: Str) -> Bool {
@@ -168,6 +178,8 @@ fn invited_to(db: State, viewer: Viewer, day: Date) -> List<Invited> {
 
 // The skill that someone was invited for, if they still have a step to take in it.
 pub fn skill_to_practice(db: State, viewer: Viewer, day: Date, person_id: Str) -> Text? {
+  claim if succeeds { result == skill_invited_for(db, day, person_id) }
+
   held = access.entries_of(db, viewer, person_id)
   invitation = try db.invitations.get((day, person_id))
   held.first_where(

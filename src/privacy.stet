@@ -144,7 +144,38 @@ fn home_reveals_nothing(one: State, other: State, user: User, now: Now) -> Proof
   claim result
 
   _ = cards_reveal_nothing(one, other, user, now, compare_pages(one, other, user))
+  viewer = access.viewer_for(one, user) catch _ { return proof_only(false) }
+  _ = plans_reveal_nothing(one, other, user, viewer, now)
   agree(one, other, db => home.mine(user, db, now))
+}
+
+fn plans_reveal_nothing(
+  one: State,
+  other: State,
+  user: User,
+  viewer: Viewer,
+  now: Now,
+) -> ProofOnly<Bool> {
+  proved require look_alike(one, other, user) and one.accounts.row(user.id) == viewer.person_id
+  claim result
+
+  _ = compare_pages(one, other, user)
+  (days, other_days) = (home.days_shown(one, viewer, now), home.days_shown(other, viewer, now))
+  prove days.first() == other_days.first()
+  prove every day in days { other_days.has(day) }
+  prove every day in other_days { days.has(day) }
+  proof same_members_sorted(days, other_days, (a, b) => a < b)
+  prove identical(days, other_days)
+  ours = home.plans_of(one, viewer, now) catch _ { return proof_only(false) }
+  theirs = home.plans_of(other, viewer, now) catch _ { return proof_only(false) }
+  prove ours.size == days.size and theirs.size == days.size
+  prove every i in 0..ours.size {
+    ours[i].session.day == days[i] and theirs[i].session.day == days[i]
+  }
+
+  prove every i in 0..ours.size { ours[i].skill == theirs[i].skill }
+  prove every i in 0..ours.size { identical(ours[i], theirs[i]) }
+  proof_only(identical(ours, theirs))
 }
 
 // ## Mutations

@@ -95,9 +95,29 @@ fn menders_locked_out(db: State, viewer: Viewer, sign_ins: Members) -> List<Lock
   }
 
   covering = access.all_entries(db, viewer).filter(it => it.covers())
+  prove every it in covering { coverage.part_in(db, it.person_id, it.skill_id) == :mender }
+  prove every key: state.TrainingKey {
+    coverage.part_in(db, key.0, key.1) != :mender or any it in covering { it.person_id == key.0 }
+  }
+
   names = Map.of(covering, it => (copy it.person_id, copy it.person.name))
-  names.keys()
-    .filter_map(id => LockedOut { id, name: names[id], reason: try obstacle_for(db, sign_ins, id) })
+  var found = List<LockedOut>()
+  for id, name in names {
+    invariant found.all_distinct(it => it.id)
+    invariant every it in found {
+      names.has(it.id) and not _rest.has(it.id) and obstacle_for(db, sign_ins, it.id) == it.reason
+    }
+
+    invariant every done, _ in names {
+      _rest.has(done)
+        or obstacle_for(db, sign_ins, done) is none
+        or any it in found { it.id == done }
+    }
+
+    if obstacle_for(db, sign_ins, id) is some(reason) { found.push(LockedOut { id, name, reason }) }
+  }
+
+  found
 }
 
 // A link is no use while its account is turned off, so that's the reason to give.
