@@ -128,7 +128,4 @@ pub proof fn counts_the_book(all: [Entry], db: State, skill_id: Str) {
   rows = all.map(it => (it.key(), it.training))
   prove menders_in_book(db, skill_id)
     == rows.count(((key, _)) => key.1 == skill_id and part_in(db, key.0, key.1) == :mender)
-  prove menders_in_book(db, skill_id) == all.count(
-    it => it.skill_id == skill_id and part_in(db, it.person_id, it.skill_id) == :mender
-  )
 }

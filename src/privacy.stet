@@ -284,6 +284,7 @@ proof fn cards_agree(
   require entry.is_in(one), entry.person_id == viewer.person_id
   claim identical(Card(one, viewer, entry, held), Card(other, viewer, entry, held))
 
+  // A card's buttons depend on whether its person has taught anyone, which no learner has.
   prove not one.has_taught(entry.key()) and not other.has_taught(entry.key())
   prove identical(cards.signed_steps(one, entry), cards.signed_steps(other, entry))
 }
