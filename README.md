@@ -64,9 +64,9 @@ Sign in with those at http://127.0.0.1:8081, and the first screen lists what a n
 
 ## The code
 
-Start with src/training.stet, src/state.stet, src/rules.stet and src/access.stet. Most of the other files in src/ export what the screens in site/src/ call. src/soundness.stet and src/privacy.stet are only for proofs, and proofs/found/ has those that took a long search. src/cafe.tests and src/busy_cafe.tests have the people that the tests share.
+Start with src/training.stet, src/state.stet, src/rules.stet and src/access.stet. Most of the other files in src/ export what the screens in site/src/ call. src/soundness.stet and src/privacy.stet are only for proofs, and proofs/found/ has those that took a long search. src/cafe.tests, src/small_cafe.tests and src/busy_cafe.tests have the people that the tests share.
 
-The page uses Stet's look, data table, dialogs, menus, toasts, tooltips, icons and MultiSelect. The ranking is a plain list and not a data table, since sorting it another way would defeat it. It has no tabs, since each screen has an address of its own, and no keyboard shortcuts, which nobody would remember from one month to the next.
+The page uses Stet's look, data table, dialogs, menus, toasts, tooltips, icons and MultiSelect. Withdrawing and calling off ask in a dialog of their own, and not by `dialog.confirm`, so that what they say of emails follows the book. The ranking is a plain list and not a data table, since sorting it another way would defeat it. It has no tabs, since each screen has an address of its own, and no keyboard shortcuts, which nobody would remember from one month to the next.
 
 ## Putting it online
 Stet's pages are experimental, and `stet doc KNOWN.pages` lists their known bugs.

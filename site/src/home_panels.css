@@ -16,3 +16,5 @@
 }
 .washing-line a:hover h3 { text-decoration: underline }
 .to-do { display: grid; gap: .6rem; margin: 0; padding-inline-start: 1.5rem; list-style: decimal }
+.missing-sign-ins { column-gap: 1.25rem }
+.missing-sign-ins small { display: inline }
