@@ -2,7 +2,7 @@
 
 ## Open questions
 
-None.
+- Should a mender who is invited to learn another skill at a session still have places there? For now they do, since nothing in the meaning of *free* rules it out. So one person can have a seat, and have others seated with them, at the same session.
 
 ## Rules that always hold
 
@@ -29,6 +29,16 @@ Coverage and invitations
 - An invitation or an answer belongs to a person and a session that are in the book.
 - Once a session is over, its answers can't change. One goes only when its person is erased or its session is called off.
 
+Seats and places
+
+- A seat belongs to an invitation, and is with one mender, who is someone else.
+- No mender has more seated at a session than their places, which are 0 to 6.
+- Every seat is with a mender who covers its skill and hasn't said no to that session.
+- Only an organizer gives a seat, and a lost seat never comes back by itself.
+- Seats end when their session is over, even if a change of time zone reopens it.
+- An answer is never refused for lack of a place.
+- Confirming a plan does exactly what was shown, or nothing. Just after it's carried out, no mender is free for anyone who needs one at that session or is still in its ranking.
+
 Names
 
 - Nobody is given a name that differs from someone else's only in case, spacing or invisible characters, and nor is a skill. Such a pair in an older book stays until one is renamed.
@@ -39,10 +49,11 @@ Who may see and do what
 |-|-|-|
 | Someone who isn't signed in | Nothing | Signs in, or resets their password |
 | A learner | Their own page, the names of the skills, the next session, and any later one that they're invited to | Says whether they're coming or away, and takes up or puts aside a skill |
-| A mender, who is anyone qualified in a skill | Also everyone's progress, the coverage and the sessions | Also records steps in their own skills |
-| An organizer | Also contact details, private notes, sign-ins and the ranking | Keeps the people, skills and sessions, vouches, invites, and answers for anyone |
+| A mender, who is anyone qualified in a skill | Also everyone's progress, the coverage, the sessions, who sits with whom, and their own places | Also records steps in their own skills, and sets their own places |
+| An organizer | Also contact details, private notes, sign-ins, the ranking and everyone's places | Keeps the people, skills and sessions, vouches, invites, seats, and answers or sets places for anyone |
 
 - A learner can't find out about anyone else's progress, invitations or answers, even from a count or a refusal. They do see who recorded their own steps.
+- A learner sees nothing of seats or places, not even their own seat.
 - Only organizers see contact details and private notes. Not even the person that they're about does.
 - Someone who is erased leaves no contact details and no sign-in in the book.
 
@@ -56,13 +67,22 @@ Who may see and do what
 - Turning off a sign-in also marks that person as away. Turning it back on doesn't mark them as back.
 - An organizer's Home lists everyone who counts toward coverage and can't sign in, once each, with the reason: no sign-in, link not used, or turned off. They still count toward coverage.
 - An organizer who is added by ADMIN_EMAIL is called "Organizer", or "Organizer 2" and so on, until they put in their own name.
-- Someone can take steps in different skills at one session, and needs no invitation to take one.
+- Someone can take steps in different skills at one session, and needs no invitation or seat to take one. Any qualified mender can record it, whoever they sit with.
 - No step is recorded for a learner who is away or has put that skill aside. A mender who is away can still record.
 - A skill can be removed from a page only while that person has taken and recorded no steps in it. An organizer can then vouch for them in it, which is how a mistake is corrected.
 - A skill that's on anyone's page can't be removed from the book.
 - Home's ranking is for the first session after today, at any hour, and Invitations opens on that one. If there's none, both say so and offer to plan one. For answers and steps, today's session is the next one until midnight.
 - Ties in the ranking go to whoever has more steps, then to whoever has waited longest, and then by name. Someone who is learning two skills is listed for each.
 - The ranking leaves out anyone who is already invited to that session or has said no to it.
+- A mender has the same number of places at every session, shared among their skills. It's 2 until it's changed on their page. Lowering it below the number seated with them at any session is refused, naming the earliest such day. Places have no effect on coverage or on the ranking's order.
+- An invited learner *needs a mender* if they have no seat, haven't said no, and have a step to take in the invitation's skill at that session. Invitations from before there were seats start without one.
+- A mender is *free* for a learner if they're someone else, currently cover that skill, haven't said no to that session, and have a place left there. The *book's choice* among them goes first to those who said yes, then to whoever has the fewest seated there, and then by name.
+- Each row of a ranking names the book's choice, or says that there's no place. Invite seats the learner with the book's choice at that moment. If nobody is free it asks first, and then invites them without a seat, unless a place has come free meanwhile.
+- An organizer can seat someone who needs a mender, or move someone who is seated, with any free mender. Seating sends no letter.
+- *Fill the places* shows a plan, which always takes the book's choice. It seats those who need a mender, in the order that the ranking would give them. Then it goes down the ranking, inviting and seating each learner for whom a mender is still free, once, for their first row that has a place. Confirming emails those newly invited.
+- A plan stays as it is while it's on the screen. If it would now differ, even in a name or in its order, confirming does nothing and shows the new one.
+- A seat goes when its mender says no to that session or stops covering that skill, and the learner stays invited. It also goes when the learner says no, goes away, puts aside or removes that skill, finishes it at an earlier session, or loses the invitation. Taking the step at that session keeps the seat.
+- Invitations shows each covering mender's answer and places left, and each invited learner's mender, or that they need one. An organizer's Home lists everyone who needs a mender, and a mender's lists those seated with them, both by session, including today's. A session's sheet names each seated learner's mender.
 - Everyone's Home shows each of their own invitations to a session that isn't over, once, earliest first, with buttons to answer. The skill is left out if they have no step to take in it at that session, as when they're away or have put it aside.
 - An invitation is emailed to the contact address, or else the sign-in address, and replies go to the organizer who sent it. If an address is added later, withdraw and invite again.
 - Whoever was emailed an invitation is told if the time or place changes, or if it's withdrawn or the session is called off. So is someone whose invitation was being sent just then, or may have arrived unconfirmed. Nobody else is.
@@ -74,4 +94,4 @@ Who may see and do what
 - A session that's over can be called off if it has no steps. Its answers go with it.
 - "Today" follows the café's time zone, which is UTC until an organizer chooses their own on the Sessions screen. It may change freely, even if that reopens yesterday's answers or allows a step at tomorrow's session.
 - A form in a dialog closes at Cancel or Escape, and not at a click outside it.
-- An organizer can erase anyone but themselves, unless that person has recorded a step. The page, steps, invitations and sign-in all go. The server's files can hold them for up to two more days, and backups keep them.
+- An organizer can erase anyone but themselves, unless that person has recorded a step. The page, steps, invitations and sign-in all go, and so does any seat of theirs or with them. The server's files can hold them for up to two more days, and backups keep them.
