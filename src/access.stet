@@ -7,7 +7,7 @@ import server/backend { Tx, User }
 import server/private_rows
 import ./entries { Entry }
 import ./roles
-import ./state { Answer, Contact, Invitation, Person, Session, Skill, State }
+import ./state { Answer, Contact, Invitation, Person, Places, Session, Skill, State }
 
 pub type Standing = learner | mender | organizer
 
@@ -38,8 +38,11 @@ fn look_up(db: State, account_id: Str, rank: Int) -> Viewer {
   person_id = db.accounts.get(account_id) else fail calls.forbidden("You're no longer in the book.")
   if roles.with_rank(rank) is :organizer { return Viewer { person_id, standing: :organizer } }
 
-  is_mender = db.trainings.all().under(person_id).values().any(own => own.is_qualified())
-  Viewer { person_id, standing: if is_mender { :mender } else { :learner } }
+  Viewer { person_id, standing: if has_skill_to_teach(db, person_id) { :mender } else { :learner } }
+}
+
+fn has_skill_to_teach(db: State, person_id: Str) -> Bool {
+  db.trainings.all().under(person_id).values().any(own => own.is_qualified())
 }
 
 // People make their own choices, and an organizer can make them on anyone's behalf.
@@ -78,6 +81,12 @@ pub fn person_to_change(db: State, viewer: Viewer, id: Str) -> Person {
   }
 
   found
+}
+
+// This is none unless they're a mender, and the viewer may change their places.
+pub fn places_of(db: State, viewer: Viewer, id: Str) -> Places? {
+  if viewer.standing is :learner or not viewer.speaks_for(id) { return none }
+  if has_skill_to_teach(db, id) { db.people.get(id)?.places } else { none }
 }
 
 pub fn contact(db: State, viewer: Viewer, person_id: Str) -> Contact {

@@ -133,14 +133,15 @@ const closed_to_menders = """
   /_calls/attendance/* /_calls/cards/* /_calls/coverage/* /_calls/home/* /_calls/sheet/*
   /_calls/steps/* /_calls/learning/take_up /_calls/learning/put_aside /_calls/learning/remove
   /_calls/people/list /_calls/people/profile /_calls/people/set_away /_calls/sessions/calendar
-  /_calls/skills/list
+  /_calls/places/update /_calls/skills/list
   """
 
 const closed_to_learners: List<Text> = [
   "/_calls/attendance/for_day", "/_calls/coverage/*", "/_calls/erasing/*", "/_calls/invitations/*",
   "/_calls/learning/vouch", "/_calls/letters/*", "/_calls/people/add", "/_calls/people/list",
-  "/_calls/people/update", "/_calls/sessions/*", "/_calls/sheet/*", "/_calls/sign_ins/*",
-  "/_calls/skills/add", "/_calls/skills/remove", "/_calls/skills/update", "/_calls/steps/*",
+  "/_calls/people/update", "/_calls/places/*", "/_calls/sessions/*", "/_calls/sheet/*",
+  "/_calls/sign_ins/*", "/_calls/skills/add", "/_calls/skills/remove", "/_calls/skills/update",
+  "/_calls/steps/*",
 ]
 
 fn play_on_session_day(scene: fn()) {

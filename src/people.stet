@@ -6,7 +6,7 @@ import server/private_rows { Private }
 import ./access
 import ./access { Viewer }
 import ./cards { Card }
-import ./state { Contact, EmailText, Name, Person, Phone, PrivateNote, State }
+import ./state { Contact, EmailText, Name, Person, Phone, Places, PrivateNote, State }
 import ./training { Training }
 
 pub data ListedPerson { key id: Text, name: Text, is_away: Bool, held: List<Card> }
@@ -24,8 +24,15 @@ export query list(user: User, db: State) -> List<ListedPerson> {
 // What an organizer writes down about someone.
 pub data Details { name: Name, email: EmailText = "", phone: Phone = "", note: PrivateNote = "" }
 
-// Only organizers get `details`.
-pub data Profile { id: Text, name: Text, is_away: Bool, details: Details?, may_change: Bool }
+// Only organizers get `details`. A mender's `places` are for them and for organizers.
+pub data Profile {
+  id: Text,
+  name: Text,
+  is_away: Bool,
+  details: Details?,
+  places: Places?,
+  may_change: Bool,
+}
 
 export query profile(user: User, db: State, id: Text) -> Profile {
   viewer = access.viewer_for(db, user)
@@ -35,6 +42,7 @@ export query profile(user: User, db: State, id: Text) -> Profile {
     name: person.name,
     is_away: person.is_away,
     details: if viewer.standing is :organizer { details_of(db, viewer, id) } else { none },
+    places: access.places_of(db, viewer, id),
     may_change: viewer.speaks_for(id),
   }
 }

@@ -1,7 +1,7 @@
 // Proves that a learner can't find out anything about other people, even from a count, an order or
 // a refusal. Each proof makes one call on two books that differ only in what the learner may not
 // know, and shows that it ends in the same way. Nothing runs this code.
-import calls { Seen }
+import calls { Edit, Seen }
 import time { Date }
 import server/backend { Now, Tx, User }
 import ./access
@@ -16,6 +16,7 @@ import ./entries { Entry }
 import ./home
 import ./learning
 import ./people
+import ./places
 import ./sessions
 import ./sheet
 import ./skills
@@ -187,6 +188,7 @@ pub type Mutation =
   | put_aside(key: TrainingKey, is_put_aside: Bool)
   | remove(TrainingKey)
   | set_away(person_id: Text, is_away: Bool)
+  | set_places(person_id: Text, change: Edit<places.Places>)
   | record(step: steps.NewStep, note: StepNote)
   | take_back(key: TrainingKey, seen: Seen<List<cards.SignedStep>>)
 
@@ -215,6 +217,8 @@ pub fn mutations_reveal_nothing(
     :remove(key) => change_alike(one, other, me, db => learning.remove(user, edit db, key.0, key.1))
     :set_away(id, is_away) =>
       change_alike(one, other, me, db => people.set_away(user, edit db, id, is_away))
+    :set_places(id, change) =>
+      change_alike(one, other, me, db => { _ = places.update(user, edit db, edit tx, id, change) })
     :record(step, note) =>
       change_alike(one, other, me, db => steps.record(user, edit db, edit tx, step, note))
     :take_back(key, seen) => change_alike(

@@ -12,6 +12,7 @@ import ./invitations
 import ./learning
 import ./letters
 import ./people
+import ./places
 import ./reset
 import ./sessions
 import ./sheet
@@ -39,6 +40,7 @@ pub fn add(edit router: backend.Router) {
   learning.add_routes(edit router)
   letters.add_routes(edit router)
   people.add_routes(edit router)
+  places.add_routes(edit router)
   reset.add_routes(edit router)
   sessions.add_routes(edit router)
   sheet.add_routes(edit router)

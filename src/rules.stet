@@ -29,10 +29,7 @@ pub State is saved_state.Stored {
     kept_book = tx.keeps_rule(
       "only organizers keep the people, sign-ins, skills and sessions",
       author.is_organizer
-        or (people.all_changes(
-          before.people,
-          (id, was, now) => author.marks_self_away(id, was, now),
-        )
+        or (people.all_changes(before.people, (id, was, now) => author.edits_own_page(id, was, now))
           and contacts.all_changes(before.contacts, (_, _, _) => false)
           and accounts.all_changes(before.accounts, (_, _, _) => false)
           and skills.all_changes(before.skills, (_, _, _) => false)
@@ -257,7 +254,8 @@ data Author { person_id: Text?, is_organizer: Bool }
 
 fn Author.speaks_for(self, person_id: Str) -> Bool { @is_organizer or @person_id == person_id }
 
-fn Author.marks_self_away(self, id: Str, was: Person?, now: Person?) -> Bool {
+// Anyone may change whether they're away, and their places, but not their name.
+fn Author.edits_own_page(self, id: Str, was: Person?, now: Person?) -> Bool {
   @person_id == id and was?.name == now?.name
 }
 

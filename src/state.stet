@@ -30,8 +30,12 @@ pub fn look_of(name: Str) -> Text {
   unicode.name_key(unicode.words(visible).join(" "))
 }
 
-// Anyone who has a page in the book. Most visitors have no account.
-pub data Person { name: Name, is_away: Bool = false }
+// How many learners can sit with a mender at one session.
+pub type Places = Int where 0 <= it <= 6, "Enter a number from 0 to 6."
+
+// Anyone who has a page in the book. Most visitors have no account, and only a mender's `places`
+// are used.
+pub data Person { name: Name, is_away: Bool = false, places: Places = 2 }
 
 pub type EmailText = Text
   where it.is_empty() or Email.read(it) is not none, "Enter an address such as ann@example.com."

@@ -63,6 +63,10 @@ test "only organizers keep the people, sign-ins, skills and sessions" {
   expect broken_by("meg", book => book.people.put("meg", away)) == ""
   expect broken_by("meg", book => book.people.put("zed", away)) == rule
   expect broken_by("meg", book => book.people.put("meg", Person { name: "Zed" })) == rule
+
+  roomy = Person { name: "Someone", places: 6 }
+  expect broken_by(each("meg", "olive"), book => book.people.put("meg", roomy)) == ""
+  expect broken_by(each("zed", "lia"), book => book.people.put("meg", roomy)) == rule
 }
 
 test "a sign-in stays with its person" {

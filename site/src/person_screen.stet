@@ -11,6 +11,7 @@ import ../../src/skills
 import ./layout { Shell }
 import ./person_forms { EditPersonDialog }
 import ./person_skills { PersonSkills }
+import ./places_card { PlacesCard }
 import ./sign_in_card { SignInCard }
 
 view PersonScreen(id: Text) at "/people/{id}" in Shell {
@@ -38,11 +39,14 @@ view PersonScreen(id: Text) at "/people/{id}" in Shell {
       offered={@offered}
       may_vouch={@profile.details is not none}
     />
-    if @profile.details is some(details) {
+    if @profile.places is not none or @profile.details is not none {
       <aside class="stack">
-        <ContactCard id={id} details={details}/>
-        <SignInCard id={id} details={details}/>
-        <EraseOffer id={id}/>
+        if @profile.places is some(count) { <PlacesCard id={id} count={count}/> }
+        if @profile.details is some(details) {
+          <ContactCard id={id} details={details}/>
+          <SignInCard id={id} details={details}/>
+          <EraseOffer id={id}/>
+        }
       </aside>
     }
   </div>

@@ -1,0 +1,49 @@
+import json
+import test_tabs { css }
+import server/scenarios
+import ./main { play }
+import ./seating_cafe { SeatingCafe }
+
+test "a mender has 2 places until they or an organizer change that on their page"
+    with scenarios, test_tabs {
+  play(() => {
+    cafe = SeatingCafe()
+    tab = each(cafe.meg, cafe.olive).client.open_tab("/people/{cafe.meg.id}")
+    expect tab.value("Places at each session") == "2"
+    for count in [0, 6] {
+      tab.type("Places at each session", "{count}")
+      tab.click("Save places")
+      expect cafe.places_of("Meg") == count and cafe.places_of("Tom") == 2
+    }
+
+    tab.type("Places at each session", "7")
+    tab.click("Save places")
+    expect tab.is_visible("Enter a number from 0 to 6.") and cafe.places_of("Meg") == 6
+  })
+}
+
+test "the server refuses a number that's out of range, or is for someone else" with scenarios {
+  play(() => {
+    cafe = SeatingCafe()
+    for (count, status) in [(7, 400), (-1, 400), (3, 200)] {
+      body = json.fill(`{"id": ?, "change": {"was": 2, "now": ?}}`, cafe.meg.id, count)
+      expect cafe.meg.client.post("/_calls/places/update", body).status() == status
+    }
+
+    expect cafe.tom.client.send(cafe.giving_places("Meg", 1)) fails e and e.kind is :forbidden
+    expect cafe.lia.client.send(cafe.giving_places("Meg", 1)) fails e and e.kind is :not_found
+    expect cafe.places_of("Meg") == 3
+  })
+}
+
+test "a learner has no places, and a mender isn't shown another's" with scenarios, test_tabs {
+  play(() => {
+    cafe = SeatingCafe()
+    for caller in [cafe.lia, cafe.olive] {
+      expect caller.client.send(cafe.giving_places("Lia", 1)) fails e and e.kind is :forbidden
+      expect caller.client.open_tab("/people/{cafe.lia.id}").count(css("#places")) == 0
+    }
+
+    expect cafe.tom.client.open_tab("/people/{cafe.meg.id}").count(css("#places")) == 0
+  })
+}
