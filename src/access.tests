@@ -10,6 +10,7 @@ import ./invitations
 import ./learning
 import ./main { play }
 import ./people { Details }
+import ./seating
 import ./sessions
 import ./sign_ins
 import ./skills { SkillDetails }
@@ -36,13 +37,14 @@ test "a mender or a learner can't do the organizer's work" with scenarios {
   play(() => {
     Class { olive, meg, lia, darning } = Class()
     hems = olive.add_skill("Hems")
-    for caller in [meg, copy lia] {
+    for caller in [copy meg, copy lia] {
       expect caller.plan(march(9)) fails e and e.kind is :forbidden
       for call in [
         Server.erasing.erase(Seen.of(Erasure { id: lia.id, name: "Lia", step_count: 0 })),
         Server.invitations.invite(march(2), lia.id, darning),
         Server.invitations.withdraw(march(2), lia.id, Seen.of(none)),
         Server.learning.vouch(lia.id, hems),
+        Server.seating.seat(march(2), lia.id, meg.id),
         Server.sessions.cancel(march(2)),
         Server.skills.remove(hems),
       ] {
@@ -139,9 +141,9 @@ const closed_to_menders = """
 const closed_to_learners: List<Text> = [
   "/_calls/attendance/for_day", "/_calls/coverage/*", "/_calls/erasing/*", "/_calls/invitations/*",
   "/_calls/learning/vouch", "/_calls/letters/*", "/_calls/people/add", "/_calls/people/list",
-  "/_calls/people/update", "/_calls/places/*", "/_calls/sessions/*", "/_calls/sheet/*",
-  "/_calls/sign_ins/*", "/_calls/skills/add", "/_calls/skills/remove", "/_calls/skills/update",
-  "/_calls/steps/*",
+  "/_calls/people/update", "/_calls/places/*", "/_calls/seating/*", "/_calls/sessions/*",
+  "/_calls/sheet/*", "/_calls/sign_ins/*", "/_calls/skills/add", "/_calls/skills/remove",
+  "/_calls/skills/update", "/_calls/steps/*",
 ]
 
 fn play_on_session_day(scene: fn()) {

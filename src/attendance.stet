@@ -11,11 +11,13 @@ import ./state { State }
 
 pub type Answer = state.Answer
 
-// `skills` are those that they're coming to mend or to practice.
+// `skills` are those that they're coming to mend or to practice. `mender` is whom a learner
+// is seated with.
 pub data Guest {
   key id: Text,
   name: Text,
   skills: List<Text> = [],
+  mender: Text? = none,
   answer: Answer?,
   may_answer: Bool,
 }
@@ -34,6 +36,7 @@ export query for_day(user: User, db: State, now: Now, day: Date) -> Attendance {
     guest = Guest {
       id,
       name: person.name,
+      mender: if is_open { access.mender_of(db, viewer, day, id) } else { none },
       answer: access.answer_of(db, viewer, day, id),
       may_answer: is_open and viewer.speaks_for(id),
     }
@@ -63,7 +66,7 @@ fn Attendance.add(edit self, day: Date, guest: Guest, held: [Entry], invited_for
   }
 
   if is_mender {
-    @menders.push(Guest { ..guest, skills: mends.map(entry => entry.skill) })
+    @menders.push(Guest { ..guest, skills: mends.map(entry => entry.skill), mender: none })
   }
 
   if invited_for is not none or (not is_mender and guest.answer is not none) {

@@ -35,7 +35,7 @@ spec fn could_be_asked(db: State, day: Date, key: TrainingKey) -> Bool {
   could_practice(db, day, key) and not is_settled(db, day, key.0)
 }
 
-spec fn could_practice(db: State, day: Date, key: TrainingKey) -> Bool {
+pub spec fn could_practice(db: State, day: Date, key: TrainingKey) -> Bool {
   training = db.trainings.row(key) else return false
   has_step_to_take = training.vouched_by is none
     and training.steps.size < 3

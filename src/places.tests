@@ -1,6 +1,8 @@
 import json
 import test_tabs { css }
 import server/scenarios
+import ./cafe { february }
+import ./training { march }
 import ./main { play }
 import ./seating_cafe { SeatingCafe }
 
@@ -45,5 +47,30 @@ test "a learner has no places, and a mender isn't shown another's" with scenario
     }
 
     expect cafe.tom.client.open_tab("/people/{cafe.meg.id}").count(css("#places")) == 0
+  })
+}
+
+test "places can't be lowered below the number seated, and the earliest such day is named"
+    with scenarios, test_tabs {
+  play(() => {
+    cafe = SeatingCafe()
+    for day in [march(13), february] {
+      for name in ["Lia", "Ann"] {
+        cafe.invite(name, "Darning", day)
+        _ = cafe.seat(name, "Meg", day)
+      }
+    }
+
+    tab = cafe.meg.client.open_tab("/people/{cafe.meg.id}")
+    tab.type("Places at each session", "1")
+    for (day, date) in [(february, "February 13, 2027"), (march(13), "March 13, 2027")] {
+      tab.click("Save places")
+      expect tab.is_visible("Meg has 2 learners seated on {date}, so can't have fewer places.")
+      expect cafe.places_of("Meg") == 2
+      cafe.answer("Ann", :not_coming, day)
+    }
+
+    tab.click("Save places")
+    expect cafe.places_of("Meg") == 1
   })
 }

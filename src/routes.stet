@@ -14,6 +14,7 @@ import ./letters
 import ./people
 import ./places
 import ./reset
+import ./seating
 import ./sessions
 import ./sheet
 import ./sign_ins
@@ -42,6 +43,7 @@ pub fn add(edit router: backend.Router) {
   people.add_routes(edit router)
   places.add_routes(edit router)
   reset.add_routes(edit router)
+  seating.add_routes(edit router)
   sessions.add_routes(edit router)
   sheet.add_routes(edit router)
   sign_ins.add_routes(edit router)

@@ -7,6 +7,11 @@ pub State is saved_state.Stored {
   keeps_jobs = true
   staff_role = Role.organizer.rank()  // Only organizers can call an export that takes `Staff`.
 
+  // "Today" is as it was before the change, so that a new time zone can't bring a seat back.
+  fn add_to_change(before: State, edit after: State, edit tx: saved_state.Tx) {
+    if could_cost_a_seat(before, after) { after.release_seats(before.today(tx.now)) }
+  }
+
   fn rules(before: State, after: State, edit tx: saved_state.Tx) {
     // A new table won't compile until it's listed here.
     State {
@@ -18,6 +23,7 @@ pub State is saved_state.Stored {
       sessions,
       invitations,
       answers,
+      seats,
       time_zone,
     } = after
 
@@ -148,6 +154,29 @@ pub State is saved_state.Stored {
       }),
     )
     proved require kept_past_answers
+
+    kept_seating = tx.keeps_rule(
+      "only organizers give seats, and never at a session that's over",
+      seats.all_changes(before.seats, (key, _, now) => {
+        now is none or (author.is_organizer and key.0 >= before.today(tx.now))
+      }),
+    )
+    proved require kept_seating
+
+    kept_seats = tx.keeps_rule(
+      "a seat only goes with its session, or with something that it rests on",
+      seats.all_changes(before.seats, (key, was, now) => {
+        seat = was else return true
+        now is not none or key.0 < before.today(tx.now) or not after.bears_out_seat(key, seat)
+      }),
+    )
+    proved require kept_seats
+
+    kept_past_seats = tx.keeps_rule(
+      "a new time zone brings back no seat",
+      time_zone == before.time_zone or seats.all().keys().all(key => key.0 >= before.today(tx.now)),
+    )
+    proved require kept_past_seats
   }
 
   // A release also tests these on the rows that it starts with.
@@ -229,8 +258,36 @@ pub State is saved_state.Stored {
     )
     proved require kept_details
 
+    kept_pairs = checks.keeps_rule(
+      "a seat has its invitation, and a learner and a mender who can both come to it",
+      after.seats.all_changes(before.seats, (key, _, now) => {
+        seat = now else return true
+        after.bears_out_seat(key, seat)
+      })
+        and (not could_cost_a_seat(before, after)
+          or after.seats.all().to_list().all(((key, seat)) => after.bears_out_seat(key, seat))),
+    )
+    proved require kept_pairs
+
+    kept_places = checks.keeps_rule(
+      "no mender has more seated at a session than their places",
+      after.seats.all_changes(before.seats, (key, _, now) => {
+        seat = now else return true
+        after.has_places_for(key.0, seat)
+      })
+        and people.all_changes(before.people, (id, was, now) => {
+          was is none
+            or was?.places == now?.places
+            or after.seats.all()
+              .to_list()
+              .all(((key, seat)) => seat.mender_id != id or after.has_places_for(key.0, seat))
+        }),
+    )
+    proved require kept_places
+
     // Those only look at the rows that changed. This shows that they're enough for all of the rows.
     proved require if before.is_sound() and checks.have_passed() { after.is_sound() }
+    proved require if before.has_sound_seats() and checks.have_passed() { after.has_sound_seats() }
   }
 }
 

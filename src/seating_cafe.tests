@@ -8,11 +8,14 @@
 //
 // The menders and Lia sign in, and every learner has an address.
 import calls { Edit, ExportCall }
-import time
+import time { Date }
 import server/scenarios { move_clock }
-import ./cafe { Actor, december, february, january, member, organizer }
+import ./attendance { Answer }
+import ./cafe { Actor, december, february, january, member, organizer, signed_in }
+import ./invitations
 import ./people { Details }
 import ./places
+import ./seating
 import ./state { Places }
 import ./training { march }
 
@@ -26,7 +29,7 @@ pub data SeatingCafe {
 }
 
 pub fn SeatingCafe.new() -> SeatingCafe {
-  move_clock((time.parse("2027-01-10T12:00:00Z") else never) - Clock.now())
+  set_clock("2027-01-10T12:00:00Z")
   olive = organizer()
   for day in [december, january, february, march(13)] { olive.plan(day) }
 
@@ -60,6 +63,17 @@ pub fn SeatingCafe.new() -> SeatingCafe {
   SeatingCafe { olive, meg, priya, tom, lia, ids }
 }
 
+// Moves the clock on to a time such as 2027-02-13T12:00:00Z. Everyone has to sign in again by then.
+pub fn SeatingCafe.skip_to(edit self, now: Str) {
+  set_clock(now)
+  (@olive, @meg, @priya) = (organizer(), signed_in("meg"), signed_in("priya"))
+  (@tom, @lia) = (signed_in("tom"), signed_in("lia"))
+}
+
+fn set_clock(now: Str) {
+  move_clock((time.parse(now) else panic("that's no time")) - Clock.now())
+}
+
 pub fn SeatingCafe.id(self, name: Str) -> Text { copy @ids[name] }
 
 pub fn SeatingCafe.places_of(self, mender: Str) -> Places? {
@@ -73,4 +87,24 @@ pub fn SeatingCafe.giving_places(self, mender: Str, count: Places) -> ExportCall
 
 pub fn SeatingCafe.set_places(self, mender: Str, count: Places) {
   _ = @olive.client.send(@giving_places(mender, count))
+}
+
+pub fn SeatingCafe.invite(self, learner: Str, skill: Str, day: Date = february) {
+  @olive.client.send(Server.invitations.invite(day, @id(learner), @id(skill)))
+}
+
+// Olive seats or moves someone. This returns the words that it's refused with, or "".
+pub fn SeatingCafe.seat(self, learner: Str, mender: Str, day: Date = february) -> Text {
+  @olive.refusal(Server.seating.seat(day, @id(learner), @id(mender)))
+}
+
+pub fn SeatingCafe.answer(self, name: Str, given: Answer?, day: Date = february) {
+  @olive.client.send(Server.attendance.answer(day, @id(name), given))
+}
+
+// Who sits with whom, as the session's sheet has it.
+pub fn SeatingCafe.seats(self, day: Date = february) -> Text {
+  @olive.client.send(Server.attendance.for_day(day)).learners
+    .filter_map(guest => guest.mender.map(mender => "{guest.name}:{mender}"))
+    .join(" ")
 }

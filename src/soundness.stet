@@ -10,7 +10,7 @@ pub spec fn State.is_sound(self) -> Bool {
     and @has_no_stray_details()
 }
 
-pub proof fn new_book_is_sound() { claim State {}.is_sound() }
+pub proof fn new_book_is_sound() { claim State {}.is_sound() and State {}.has_sound_seats() }
 
 spec fn State.has_no_stray_trainings(self) -> Bool {
   every key: TrainingKey {
@@ -50,4 +50,40 @@ spec fn State.has_no_stray_details(self) -> Bool {
     (@contacts.row(id) is none or @people.row(id) is not none)
       and if @accounts.row(id) is some(person_id) { @people.row(person_id) is not none }
   }
+}
+
+// This is apart from `is_sound`, since a mutation may leave it false until `release_seats` has run.
+pub spec fn State.has_sound_seats(self) -> Bool {
+  every key: SeatKey {
+    if @seats.row(key) is some(seat) {
+      @is_sound_seat(key, seat)
+        and @people.row(seat.mender_id) is some(mender)
+        and @seats_with(key.0, seat.mender_id) <= mender.places
+    }
+  }
+}
+
+pub spec fn State.seats_with(self, day: Date, mender_id: Str) -> Int {
+  @seats.rows_with(it => it.mender, (day, mender_id)).size()
+}
+
+// A seat belongs to an invitation. Its mender is someone else, who covers that skill, and its
+// learner didn't have the skill before that session. Neither has said no, is away or has put the
+// skill aside.
+pub spec fn State.is_sound_seat(self, key: SeatKey, seat: Seat) -> Bool {
+  (day, learner_id) = key
+  invitation = @invitations.row(key) else return false
+  mender = @trainings.row((seat.mender_id, invitation.skill_id)) else return false
+  learner = @trainings.row((learner_id, invitation.skill_id)) else return false
+  seat.mender_id != learner_id
+    and (mender.vouched_by is not none or mender.steps.size == 3)
+    and learner.vouched_by is none
+    and (learner.steps.size < 3 or learner.steps[2].session >= day)
+    and not (mender.is_put_aside or learner.is_put_aside)
+    and @is_expected(day, seat.mender_id)
+    and @is_expected(day, learner_id)
+}
+
+spec fn State.is_expected(self, day: Date, person_id: Str) -> Bool {
+  @people.row(person_id)?.is_away == false and @answers.row((day, person_id)) != :not_coming
 }

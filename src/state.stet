@@ -1,6 +1,7 @@
 // What the server saves. Rows are held in memory, and each change is synced to a log on disk before
 // the reply is sent. rules.stet says which changes are allowed.
 part rules
+part seats
 part soundness
 
 import email { Email }
@@ -66,6 +67,18 @@ pub fn Invitation.is_owed_news(self) -> Bool { @is_emailed or @may_have_heard }
 
 pub type Answer = coming | not_coming
 
+// An invited learner's place with a mender, for the invitation's skill.
+pub data Seat { mender_id: Text }
+
+// A session, and then the learner's id.
+pub type SeatKey = (Date, Text)
+
+pub data SeatIndexes { mender: store.Index<(Date, Text)> }
+
+pub SeatIndexes is store.Indexes<SeatKey, Seat> {
+  fn add_keys(edit self, key: SeatKey, seat: Seat) { @mender.add((key.0, seat.mender_id)) }
+}
+
 // A person's id, and then a skill's.
 pub type TrainingKey = (Text, Text)
 
@@ -120,6 +133,10 @@ pub type State {
   // By the session and the person.
   pub invitations: store.Table<(Date, Text), Invitation> = store.Table(),
   pub answers: store.Table<(Date, Text), Answer> = store.Table(),
+
+  // A row whose session is over counts for nothing, though it stays until `release_seats` next
+  // runs.
+  pub seats: store.Table<SeatKey, Seat, store.InMemory, SeatIndexes> = store.Table(),
 
   pub time_zone: Text = "UTC",  // The café's, which says when a session's day has come.
 }

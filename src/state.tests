@@ -275,3 +275,85 @@ test "contact details and sign-ins have their person in the book" {
 
   expect broken_in(before, "olive", book => book.people.remove("vic")) == rule
 }
+
+// ## Seats
+
+// The sample book, in which Lia and Zed are invited to darn on the 4th, 5th and 6th. Lia sits with
+// Meg at each, and Meg has one place.
+fn seated_book() -> State {
+  var book = sample_book()
+  book.people.put("meg", Person { name: "Someone", places: 1 })
+  book.trainings.put(("zed", "darning"), taught_on([]))
+  for day in 4..=6 {
+    for id in ["lia", "zed"] {
+      book.invitations.put((march(day), id), Invitation { skill_id: "darning" })
+    }
+
+    seat(edit book, day, "lia", "meg")
+  }
+
+  book
+}
+
+fn seat(edit book: State, day: Int, learner_id: Str, mender_id: Str) {
+  book.seats.put((march(day), learner_id), Seat { mender_id })
+}
+
+test "only organizers give seats, and never at a session that's over" {
+  rule = "only organizers give seats, and never at a session that's over"
+  id = each("lia", "zed")
+  expect broken_in(seated_book(), "olive", book => seat(edit book, 5, id, "nia")) == ""
+  expect broken_in(seated_book(), "olive", book => seat(edit book, 4, id, "nia")) == rule
+  expect broken_in(seated_book(), each("nia", id), book => seat(edit book, 5, id, "nia")) == rule
+}
+
+test "a seat only goes with its session, or with something that it rests on" {
+  rule = "a seat only goes with its session, or with something that it rests on"
+  expect broken_in(seated_book(), "zed", book => book.seats.remove((march(4), "lia"))) == ""
+  expect broken_in(
+    seated_book(),
+    each("zed", "olive"),
+    book => book.seats.remove((march(5), "lia")),
+  ) == rule
+  expect broken_in(seated_book(), "meg", book => {
+    book.answers.put((march(5), "meg"), :not_coming)
+    book.seats.remove((march(5), "lia"))
+  }) == ""
+}
+
+// `run_rules` releases seats first, as a real change does. These would each break a rule otherwise.
+test "a change that leaves a seat with nothing to rest on is saved all the same" {
+  id = each("lia", "meg")
+  expect broken_in(seated_book(), "olive", book => { book.time_zone = "America/Lima" }) == ""
+  expect broken_in(seated_book(), "olive", book => book.invitations.remove((march(6), "lia"))) == ""
+  expect broken_in(seated_book(), id, book => book.answers.put((march(6), id), :not_coming)) == ""
+}
+
+test "a seat has its invitation, and a learner and a mender who can both come to it" {
+  rule = "a seat has its invitation, and a learner and a mender who can both come to it"
+  var before = seated_book()
+  expect broken_in(before, "olive", book => seat(edit book, 6, "zed", "nia")) == ""
+  expect broken_in(before, "olive", book => seat(edit book, 6, "olive", "nia")) == rule
+  for id in ["zed", "lia", "nobody"] {
+    expect broken_in(before, "olive", book => seat(edit book, 6, "zed", id)) == rule
+  }
+
+  id = each("zed", "nia")
+  match each(0..4) {
+    0 => before.answers.put((march(6), id), :not_coming)
+    1 => before.people.put(id, Person { name: "Someone", is_away: true })
+    2 => _ = before.trainings.update((id, "darning"), it => { it.is_put_aside = true })
+    else => before.trainings.put(("zed", "darning"), each(vouched(), taught_on([1, 2, 5])))
+  }
+
+  expect broken_in(before, "olive", book => seat(edit book, 6, "zed", "nia")) == rule
+}
+
+test "no mender has more seated at a session than their places" {
+  rule = "no mender has more seated at a session than their places"
+  expect broken_in(seated_book(), "olive", book => seat(edit book, 6, "zed", "meg")) == rule
+  expect broken_in(seated_book(), "meg", book => book.people.put("meg", Person {
+    name: "Someone",
+    places: 0,
+  })) == rule
+}

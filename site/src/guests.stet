@@ -41,8 +41,10 @@ view GuestList(title: Str, day: Date, guests: [Guest], empty: Str, ...div) {
 }
 
 view GuestRow(day: Date, guest: Guest) {
+  live with_whom = if guest.mender is some(name) { ", with {name}" } else { "" }
+
   <li>
-    <PersonLink id={guest.id} name={guest.name} detail={guest.skills.join(", ")}/>
+    <PersonLink id={guest.id} name={guest.name} detail="{guest.skills.join(", ")}{@with_whom}"/>
     if guest.may_answer {
       <AnswerButtons day={day} person_id={guest.id} name={guest.name} given={guest.answer}/>
     } else {

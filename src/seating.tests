@@ -1,0 +1,151 @@
+import calls { Seen }
+import test_tabs { css }
+import server/scenarios { move_clock }
+import ./attendance { Answer }
+import ./sheet
+import ./cafe { february, january }
+import ./cards
+import ./erasing
+import ./learning
+import ./main { play }
+import ./people
+import ./seating_cafe { SeatingCafe }
+import ./sign_ins
+import ./steps { NewStep }
+import ./training { march }
+
+// Ben, for Zippers, and Eva, for Hems, sit with Priya in February and in March.
+fn with_priya_full() -> SeatingCafe {
+  cafe = SeatingCafe()
+  for day in [february, march(13)] {
+    for (name, skill) in [("Ben", "Zippers"), ("Eva", "Hems")] {
+      cafe.invite(name, skill, day)
+      _ = cafe.seat(name, "Priya", day)
+    }
+
+    expect cafe.seats(day) == "Ben:Priya Eva:Priya"
+  }
+
+  cafe
+}
+
+test "an organizer seats an invited learner with a free mender, and with nobody else"
+    with test_tabs, scenarios {
+  play(() => {
+    cafe = with_priya_full()
+    expect cafe.seat("Dev", "Tom") == "Dev isn't invited to that session."
+    expect cafe.seat("Ben", "Tom", january) == "That session is over."
+    cafe.answer("Tom", :not_coming)
+    for name in ["Meg", "Tom", "Ben"] {
+      expect cafe.seat("Ben", name) == "{name} can't teach Ben at that session."
+    }
+
+    cafe.invite("Dev", "Zippers")
+    expect cafe.seat("Dev", "Priya") == "Priya has no place left at that session."
+    expect cafe.seat("Eva", "Meg") == "" and cafe.seat("Dev", "Priya") == ""
+    cafe.answer("Eva", :not_coming)
+    expect cafe.seat("Eva", "Meg") == "Eva doesn't need a mender at that session."
+    expect cafe.tom.client.open_tab("/sessions/{february}").texts(css("#learners .person small"))
+      == ["Zippers, with Priya", "Zippers, with Priya", "Hems"]
+  })
+}
+
+type Setback = says_no | goes_away | puts_it_aside | removes_it | is_turned_off | is_erased
+
+// This happens to someone, in Hems or in February, and is then undone if it can be.
+fn suffer(cafe: SeatingCafe, name: Str, setback: Setback) {
+  (olive, id, hems) = (cafe.olive.client, cafe.id(name), cafe.id("Hems"))
+  match setback {
+    :says_no => for given in [Answer.not_coming, :coming] { cafe.answer(name, given) }
+    :goes_away => for is_away in [true, false] { olive.send(Server.people.set_away(id, is_away)) }
+    :puts_it_aside => for is_aside in [true, false] {
+      olive.send(Server.learning.put_aside(id, hems, is_aside))
+    }
+    :removes_it => {
+      olive.send(Server.learning.remove(id, hems))
+      if name == "Priya" { cafe.olive.vouch(id, hems) } else { cafe.olive.enroll(id, hems) }
+    }
+    :is_turned_off => olive.send(Server.sign_ins.set_disabled(id, true))
+    :is_erased =>
+      olive.send(Server.erasing.erase(Seen.of(olive.send(Server.erasing.preview(id)) else never)))
+  }
+}
+
+test "a mender's setback costs just the seats that rested on it, for good, and no invitation"
+    with scenarios {
+  play(() => {
+    (cafe, setback) = (with_priya_full(), each(Setback.all))
+    suffer(cafe, "Priya", setback)
+    expect (cafe.seats(), cafe.seats(march(13))) == match setback {
+      :says_no => ("", "Ben:Priya Eva:Priya")
+      :puts_it_aside | :removes_it => ("Ben:Priya", "Ben:Priya")
+      :goes_away | :is_turned_off | :is_erased => ("", "")
+    }
+
+    expect cafe.seat("Eva", "Tom") == ""
+  })
+}
+
+test "a learner's setback costs just their own seats, for good" with scenarios {
+  play(() => {
+    (cafe, setback) = (with_priya_full(), each(Setback.all.filter(it => it is not :is_turned_off)))
+    suffer(cafe, "Eva", setback)
+    expect cafe.seats() == "Ben:Priya"
+    expect cafe.seats(march(13))
+      == if setback is :says_no { "Ben:Priya Eva:Priya" } else { "Ben:Priya" }
+  })
+}
+
+test "a seat goes with its invitation, or its session" with scenarios {
+  play(() => {
+    cafe = with_priya_full()
+    cafe.olive.client.send(Server.invitations.withdraw(february, cafe.id("Eva"), Seen.of(none)))
+    cafe.olive.client.send(Server.sessions.cancel(march(13)))
+    cafe.olive.plan(march(13))
+    expect cafe.seats() == "Ben:Priya" and cafe.seats(march(13)) == ""
+    cafe.set_places("Priya", 1)
+  })
+}
+
+test "a new mender's seats go if their last step is taken back" with scenarios {
+  play(() => {
+    var cafe = SeatingCafe()
+    cafe.skip_to("2027-02-13T12:00:00Z")
+    (lia, darning) = (cafe.lia.id, cafe.id("Darning"))
+    cafe.invite("Lia", "Darning")
+    _ = cafe.seat("Lia", "Meg")
+    cafe.meg.client.send(
+      Server.steps.record(
+        NewStep { person_id: lia, skill_id: darning, stage: :repair, session: february },
+        "",
+      )
+    )
+    expect cafe.seat("Lia", "Lia") == "Lia can't teach Lia at that session."
+    cafe.invite("Ann", "Darning")
+    expect cafe.seat("Ann", "Lia") == "" and cafe.seats() == "Ann:Lia Lia:Meg"
+
+    taken = cafe.olive.client.send(Server.cards.of_person(lia))[0].steps
+    cafe.olive.client.send(Server.steps.take_back(lia, darning, Seen.of(taken)))
+    expect cafe.seats() == "Lia:Meg"
+  })
+}
+
+test "seats end with their session, even if a change of time zone reopens it" with scenarios {
+  play(() => {
+    var cafe = with_priya_full()
+    cafe.skip_to("2027-02-13T23:00:00Z")
+    olive = cafe.olive.client
+    expect cafe.seats() == "Ben:Priya Eva:Priya"
+    if each(true, false) {
+      move_clock(2h)
+    } else {
+      olive.send(Server.sessions.set_time_zone("Asia/Tokyo"))
+    }
+
+    expect cafe.seats() == ""
+
+    olive.send(Server.sessions.set_time_zone("America/Lima"))
+    expect olive.send(Server.sheet.for_day(february)).session.timing is :today
+    expect cafe.seats() == "" and cafe.seats(march(13)) == "Ben:Priya Eva:Priya"
+  })
+}
