@@ -184,5 +184,7 @@ fn add_history(olive: Actor, learner: Actor, mender: Actor, tag: Int) {
   for id in [learner.id, visitor] { mender.teach(id, darning, [march(1)]) }
   taken = olive.client.send(Server.cards.of_person(visitor))[0].steps
   olive.client.send(Server.steps.take_back(visitor, darning, Seen.of(taken)))
-  olive.client.send(Server.invitations.invite(march(1), learner.id, zippers))
+  olive.client.send(
+    Server.invitations.invite(march(1), learner.id, zippers, even_without_seat: true)
+  )
 }

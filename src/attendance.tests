@@ -61,7 +61,7 @@ test "a mender who is invited to learn another skill is in both lists" with scen
     Class { olive, meg, .. } = Class()
     hems = olive.add_skill("Hems")
     meg.enroll(meg.id, hems)
-    olive.client.send(Server.invitations.invite(march(2), meg.id, hems))
+    olive.client.send(Server.invitations.invite(march(2), meg.id, hems, even_without_seat: true))
     listed = olive.client.send(Server.attendance.for_day(march(2)))
     expect listed.menders[0].skills == ["Darning"] and listed.learners[0].skills == ["Hems"]
   })

@@ -237,7 +237,7 @@ test "whoever it is, Home has the next session and their own invitations, each w
     for day in reverse days {
       small.invite(day, small.ann)
       if each(false, true) {
-        olive.client.send(Server.invitations.invite(day, guest.id, hems))
+        olive.client.send(Server.invitations.invite(day, guest.id, hems, even_without_seat: true))
         invited.push(day)
       }
     }

@@ -11,12 +11,14 @@ import ./coverage
 import ./entries { Entry }
 import ./letters
 import ./ranking
+import ./seating
 import ./sessions
 import ./sessions { SessionDay }
-import ./state { Invitation, State, TrainingKey }
+import ./state { Invitation, Seat, State, TrainingKey }
 
 // `has_teacher` is false if the skill has no menders, or if they've all said no to this session.
-pub data Suggestion { card: Card, mender_count: Int, has_teacher: Bool }
+// `choice` is the name of the mender whom they'd sit with, or none if there's no place.
+pub data Suggestion { card: Card, mender_count: Int, has_teacher: Bool, choice: Text? }
 
 // `skill` is none if they've finished it or stopped learning it since they were invited.
 pub data Invited {
@@ -74,6 +76,7 @@ pub spec fn is_ranking_of(shown: [Suggestion], db: State, day: Date) -> Bool {
         and it.card.is_true_to(db)
         and it.mender_count == coverage.menders_in_book(db, it.card.skill_id)
         and it.has_teacher == could_be_taught(db, day, it.card.skill_id)
+        and seating.names_choice(db, day, it.card.skill_id, it.choice)
     })
     and (every key: TrainingKey {
       not could_be_asked(db, day, key) or any it in shown { it.key() == key }
@@ -123,6 +126,7 @@ pub fn suggestions_for(db: State, viewer: Viewer, day: Date) -> List<Suggestion>
   }))
 
   taught = skills_taught(db, viewer, all, day)
+  choices = seating.choices_by_skill(db, day)
   ranked = ranking.rank(all, day, settled)
 
   // What `rank` claims of the list is true of the book, since the list is all of it.
@@ -148,6 +152,7 @@ pub fn suggestions_for(db: State, viewer: Viewer, day: Date) -> List<Suggestion>
     card: Card(db, viewer, it.entry),
     mender_count: it.menders,
     has_teacher: taught.has(it.entry.skill_id),
+    choice: choices[it.entry.skill_id],
   })
 }
 
@@ -187,6 +192,8 @@ pub fn skill_to_practice(db: State, viewer: Viewer, day: Date, person_id: Str) -
   )?.skill
 }
 
+// Invites someone, and seats them with the book's choice. If nobody is free, this is refused with
+// the code "no_place", unless the organizer has agreed to go on `even_without_seat`.
 export mutation invite(
   _: Staff,
   edit db: State,
@@ -194,19 +201,28 @@ export mutation invite(
   day: Date,
   person_id: Text,
   skill_id: Text,
+  even_without_seat: Bool = false,
 ) {
+  spec key = (day, person_id)
+
   // An organizer can invite just those whom the ranking lists.
   claim if access.standing_of(old db, old tx.user_id, old tx.role) == :organizer
       and (old db).is_sound() {
     succeeds
       == (sessions.is_upcoming(old db, old tx.now, day)
-        and could_be_asked(old db, day, (person_id, skill_id)))
+        and could_be_asked(old db, day, (person_id, skill_id))
+        and (even_without_seat or not seating.is_choice(old db, day, skill_id, none)))
   }
 
   claim if succeeds {
-    db.invitations.row((day, person_id)) == Invitation { skill_id }
-      and db.invitations.differs_only_at(old db.invitations, (day, person_id))
-      and identical(db, State { ..old db, invitations: db.invitations })
+    db.invitations.row(key) == Invitation { skill_id }
+      and db.invitations.differs_only_at(old db.invitations, key)
+      and db.seats.differs_only_at(old db.seats, key)
+      and identical(db, State { ..old db, invitations: db.invitations, seats: db.seats })
+  }
+
+  claim if succeeds and (old db).has_sound_seats() {
+    seating.is_choice(old db, day, skill_id, db.seats.row(key)?.mender_id)
   }
 
   entry = access.entry(db, access.author_of(db, tx), person_id, skill_id)
@@ -222,6 +238,12 @@ export mutation invite(
 
   if not entry.is_ready_for(day) {
     fail calls.invalid("{name} has no step to take in {entry.skill} at that session.")
+  }
+
+  if seating.choice_in(db, day, skill_id) is some(mender_id) {
+    db.seats.put((day, person_id), Seat { mender_id })
+  } else if not even_without_seat {
+    fail calls.invalid("No mender in {entry.skill} has a place for {name}.").with_code("no_place")
   }
 
   db.invitations.insert((day, person_id), Invitation { skill_id })

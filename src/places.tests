@@ -55,10 +55,7 @@ test "places can't be lowered below the number seated, and the earliest such day
   play(() => {
     cafe = SeatingCafe()
     for day in [march(13), february] {
-      for name in ["Lia", "Ann"] {
-        cafe.invite(name, "Darning", day)
-        _ = cafe.seat(name, "Meg", day)
-      }
+      for name in ["Lia", "Ann"] { cafe.invite(name, "Darning", day) }
     }
 
     tab = cafe.meg.client.open_tab("/people/{cafe.meg.id}")

@@ -1,6 +1,7 @@
 // Who sits with whom.
 import calls
 import time { Date }
+import unicode
 import server/backend { Staff, Tx }
 import ./access
 import ./coverage
@@ -10,11 +11,89 @@ import ./state { Seat, State, TrainingKey }
 
 // Whether the book says that this mender is free for this learner, in this skill.
 pub spec fn is_free(db: State, day: Date, learner: TrainingKey, mender_id: Str) -> Bool {
-  mender_id != learner.0
-    and coverage.part_in(db, mender_id, learner.1) == :mender
+  mender_id != learner.0 and has_room(db, day, learner.1, mender_id)
+}
+
+spec fn has_room(db: State, day: Date, skill_id: Str, mender_id: Str) -> Bool {
+  coverage.part_in(db, mender_id, skill_id) == :mender
     and db.answers.row((day, mender_id)) != :not_coming
     and db.people.row(mender_id) is some(mender)
     and db.seats_with(day, mender_id) < mender.places
+}
+
+// Whether `chosen` is the book's choice for someone who is learning this skill, or is none because
+// nobody is free.
+pub spec fn is_choice(db: State, day: Date, skill_id: Str, chosen: Text?) -> Bool {
+  id = chosen else return every other: Text { not has_room(db, day, skill_id, other) }
+  has_room(db, day, skill_id, id) and every other: Text {
+    not (has_room(db, day, skill_id, other) and goes_before(db, day, other, id))
+  }
+}
+
+spec fn goes_before(db: State, day: Date, one: Str, other: Str) -> Bool {
+  said_yes = db.answers.row((day, one)) == :coming
+  if said_yes != (db.answers.row((day, other)) == :coming) { return said_yes }
+  (ours, theirs) = (db.seats_with(day, one), db.seats_with(day, other))
+  if ours != theirs { return ours < theirs }
+  db.people.row(one) is some(first)
+    and db.people.row(other) is some(second)
+    and unicode.name_key(first.name) < unicode.name_key(second.name)
+}
+
+// Whether this mender could take one more learner in this skill.
+fn can_take_one(db: State, day: Date, skill_id: Str, mender_id: Str) -> Bool {
+  claim result == has_room(db, day, skill_id, mender_id)
+
+  db.people.get(mender_id) is some(mender)
+    and db.seated_with(day, mender_id) < mender.places
+    and db.will_teach(day, (mender_id, skill_id))
+}
+
+// The id of the book's choice. It's the same for every learner of the skill, since none covers it.
+pub fn choice_in(db: State, day: Date, skill_id: Str) -> Text? {
+  claim is_choice(db, day, skill_id, result)
+
+  db.trainings
+    .all_with_key(it => it.qualified_in, skill_id)
+    .keys()
+    .map(key => key.0)
+    .filter(id => can_take_one(db, day, skill_id, id))
+    .min_by(
+      id => (
+        db.answers.get((day, id)) != :coming,
+        db.seated_with(day, id),
+        unicode.name_key(name_of(db, id)),
+      )
+    )
+}
+
+// Whether `name` is that of the book's choice, or is none because nobody is free.
+pub spec fn names_choice(db: State, day: Date, skill_id: Str, name: Text?) -> Bool {
+  opaque
+
+  if name is none { return is_choice(db, day, skill_id, none) }
+  any id: Text {
+    is_choice(db, day, skill_id, id) and db.people.row(id)?.name == name
+  }
+}
+
+// The name of the book's choice in each skill, by the skill's id.
+pub fn choices_by_skill(db: State, day: Date) -> Map<Text, Text?> {
+  claim every id: Text {
+    db.skills.row(id) is none or (result.has(id) and names_choice(db, day, id, result[id]))
+  }
+
+  Map.of(db.skills.all().keys(), id => (copy id, name_of_choice(db, day, id)))
+}
+
+fn name_of_choice(db: State, day: Date, skill_id: Str) -> Text? {
+  claim names_choice(db, day, skill_id, result)
+
+  name_of(db, try choice_in(db, day, skill_id))
+}
+
+pub fn name_of(db: State, mender_id: Str) -> Text {
+  db.people.get(mender_id)?.name else panic("a mender is in the book")
 }
 
 // Whether the book says that this person needs a mender at this session.

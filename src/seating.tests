@@ -1,15 +1,16 @@
 import calls { Seen }
+import tasks
 import test_tabs { css }
-import server/scenarios { move_clock }
+import server/scenarios { checkpoint, move_clock, wait }
 import ./attendance { Answer }
 import ./sheet
-import ./cafe { february, january }
+import ./cafe { february, january, signed_in }
 import ./cards
 import ./erasing
 import ./learning
 import ./main { play }
 import ./people
-import ./seating_cafe { SeatingCafe }
+import ./seating_cafe { SeatingCafe, emailed }
 import ./sign_ins
 import ./steps { NewStep }
 import ./training { march }
@@ -18,11 +19,9 @@ import ./training { march }
 fn with_priya_full() -> SeatingCafe {
   cafe = SeatingCafe()
   for day in [february, march(13)] {
-    for (name, skill) in [("Ben", "Zippers"), ("Eva", "Hems")] {
-      cafe.invite(name, skill, day)
-      _ = cafe.seat(name, "Priya", day)
-    }
-
+    cafe.invite("Ben", "Zippers", day)
+    cafe.invite("Eva", "Hems", day)
+    expect cafe.seat("Eva", "Priya", day) == ""
     expect cafe.seats(day) == "Ben:Priya Eva:Priya"
   }
 
@@ -113,7 +112,6 @@ test "a new mender's seats go if their last step is taken back" with scenarios {
     cafe.skip_to("2027-02-13T12:00:00Z")
     (lia, darning) = (cafe.lia.id, cafe.id("Darning"))
     cafe.invite("Lia", "Darning")
-    _ = cafe.seat("Lia", "Meg")
     cafe.meg.client.send(
       Server.steps.record(
         NewStep { person_id: lia, skill_id: darning, stage: :repair, session: february },
@@ -147,5 +145,90 @@ test "seats end with their session, even if a change of time zone reopens it" wi
     olive.send(Server.sessions.set_time_zone("America/Lima"))
     expect olive.send(Server.sheet.for_day(february)).session.timing is :today
     expect cafe.seats() == "" and cafe.seats(march(13)) == "Ben:Priya Eva:Priya"
+  })
+}
+
+// ## Inviting
+
+test "the book's choice goes to who said yes, then to who has fewest, and then by name"
+    with scenarios {
+  play(() => {
+    cafe = SeatingCafe()
+    expect cafe.ranking() == [
+      "Lia Darning Meg", "Ann Darning Meg", "Joe Darning Meg", "Ben Zippers Priya",
+      "Dev Zippers Priya", "Joe Hems Meg", "Eva Hems Meg", "Finn Hems Meg",
+    ]
+
+    for name in ["Joe", "Eva"] { cafe.invite(name, "Hems") }
+    expect cafe.ranking().last() == "Finn Hems Tom"
+    cafe.answer("Priya", :coming)
+    cafe.invite("Finn", "Hems")
+    expect cafe.seats() == "Eva:Priya Finn:Priya Joe:Meg"
+    expect cafe.ranking()[2..] == ["Ben Zippers Tom", "Dev Zippers Tom"]
+  })
+}
+
+test "Invite seats a learner, and asks first if there's no place" with scenarios, test_tabs {
+  play(() => {
+    cafe = SeatingCafe()
+    cafe.answer("Tom", :coming)
+    tab = cafe.olive.client.open_tab("/invitations")
+    for row in ["Ben for Zippers", "Dev for Zippers", "Eva for Hems", "Lia for Darning"] {
+      tab.click("Invite {row}")
+    }
+
+    expect cafe.seats() == "Ben:Tom Dev:Tom Eva:Meg Lia:Meg"
+    expect tab.texts(css(".suggestions .name")) == ["Ann", "Joe", "Joe", "Finn"]
+    expect tab.texts(css(".choice"))
+      == ["There's no place", "There's no place", "Would sit with Priya", "Would sit with Priya"]
+
+    wait(30s)
+    since = checkpoint()
+    tab.click("Invite Ann for Darning")
+    expect tab.is_visible("Invite Ann without a seat?")
+    tab.click("Cancel")
+    expect emailed(since) == "" and tab.count(css("#invited .name")) == 4
+
+    tab.click("Invite Ann for Darning")
+    tab.click("Invite anyway")
+    expect emailed(since) == "ann" and tab.count(css("#invited .name")) == 5
+    expect cafe.seats() == "Ben:Tom Dev:Tom Eva:Meg Lia:Meg"
+  })
+}
+
+test "Invite goes by the places at that moment, and not by the row that was drawn"
+    with scenarios, test_tabs {
+  play(() => {
+    cafe = SeatingCafe()
+    cafe.invite("Lia", "Darning")
+    tab = cafe.olive.client.open_tab(each("/", "/invitations"))
+    expect tab.texts(css(".choice"))[0] == "Would sit with Meg"
+    cafe.invite("Joe", "Darning")
+    tab.click("Invite Ann for Darning")
+    expect tab.is_visible("No mender in Darning has a place for Ann.")
+
+    cafe.answer("Lia", :not_coming)
+    tab.click("Invite anyway")
+    expect cafe.seats() == "Ann:Meg Joe:Meg"
+  })
+}
+
+test "of two organizers who invite at once for the last place, one is asked first" with scenarios {
+  play(() => {
+    cafe = SeatingCafe()
+    cafe.olive.client.send(Server.sign_ins.set_role(cafe.priya.id, :organizer))
+    cafe.invite("Lia", "Darning")
+    (organizers, learners) = ([cafe.olive, signed_in("priya")], ["Ann", "Joe"])
+    simulate(only: [], () => {
+      codes = tasks.map_index(2, i => {
+        inviting = Server.invitations.invite(february, cafe.id(learners[i]), cafe.id("Darning"))
+        organizers[i].client.send(inviting) catch refusal { return refusal.code else "other" }
+        ""
+      })
+
+      expect codes.sorted() == ["", "no_place"]
+      (seated, asked) = if codes[0] == "" { ("Ann", "Joe") } else { ("Joe", "Ann") }
+      expect cafe.seats() == "{seated}:Meg Lia:Meg" and cafe.ranking()[0] == "{asked} Darning -"
+    })
   })
 }

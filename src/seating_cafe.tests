@@ -9,7 +9,7 @@
 // The menders and Lia sign in, and every learner has an address.
 import calls { Edit, ExportCall }
 import time { Date }
-import server/scenarios { move_clock }
+import server/scenarios { Checkpoint, move_clock, wait }
 import ./attendance { Answer }
 import ./cafe { Actor, december, february, january, member, organizer, signed_in }
 import ./invitations
@@ -89,8 +89,11 @@ pub fn SeatingCafe.set_places(self, mender: Str, count: Places) {
   _ = @olive.client.send(@giving_places(mender, count))
 }
 
+// Olive invites someone, whether or not there's a place.
 pub fn SeatingCafe.invite(self, learner: Str, skill: Str, day: Date = february) {
-  @olive.client.send(Server.invitations.invite(day, @id(learner), @id(skill)))
+  @olive.client.send(
+    Server.invitations.invite(day, @id(learner), @id(skill), even_without_seat: true)
+  )
 }
 
 // Olive seats or moves someone. This returns the words that it's refused with, or "".
@@ -107,4 +110,17 @@ pub fn SeatingCafe.seats(self, day: Date = february) -> Text {
   @olive.client.send(Server.attendance.for_day(day)).learners
     .filter_map(guest => guest.mender.map(mender => "{guest.name}:{mender}"))
     .join(" ")
+}
+
+// Each row of the ranking, with the mender that it names, or "-" if there's no place.
+pub fn SeatingCafe.ranking(self, day: Date = february) -> List<Text> {
+  desk = @olive.client.send(Server.invitations.desk(day)) else panic("that session is over")
+  desk.suggestions.map(it => "{it.card.person} {it.card.skill} {it.choice else "-"}")
+}
+
+// Who has been written to, in the order of their addresses, once the mail has had time to go.
+pub fn emailed(since: Checkpoint) -> Text {
+  wait(30s)
+  logins = ["ann", "ben", "dev", "eva", "finn", "joe", "lia", "meg", "priya", "tom"]
+  logins.flat_map(it => since.outgoing_calls("MAIL {it}@example.com").map(_ => Text(it))).join(" ")
 }

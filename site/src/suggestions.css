@@ -11,3 +11,5 @@
   align-items: center;
   padding-inline-start: 2.25rem;
 }
+.choice { flex-basis: 100%; padding-inline-start: 2.25rem }
+.choice:not(.warning) { color: var(--muted-foreground) }

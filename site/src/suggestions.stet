@@ -1,7 +1,9 @@
 // The ranked list of learners to invite back.
 import icons { Icon }
 import time { Date }
+import widgets/dialog
 import widgets/toasts
+import ../../src/cards { Card }
 import ../../src/invitations { Suggestion }
 import ./parts { PersonLink }
 import ./patch { HoldBadge }
@@ -29,14 +31,20 @@ pub view NoLaterSession() {
   </div>
 }
 
+// The server says whether there's a place, since the last may have gone since the row was drawn.
+fn invite(day: Date, card: Card) {
+  await Server.invitations.invite(day, card.person_id, card.skill_id) catch refusal {
+    if refusal.code != "no_place" { fail refusal }
+    question = "Invite {card.person} without a seat?"
+    if not await dialog.confirm(question, refusal.message, accept: "Invite anyway") { return }
+    await Server.invitations.invite(day, card.person_id, card.skill_id, even_without_seat: true)
+  }
+
+  toasts.show("{card.person} is invited to practice {card.skill}.", kind: :success)
+}
+
 view SuggestionRow(day: Date, place: Int, suggestion: Suggestion) {
   live card = suggestion.card
-
-  fn invite() {
-    news = "{@card.person} is invited to practice {@card.skill}."
-    await Server.invitations.invite(day, @card.person_id, @card.skill_id)
-    toasts.show(news, kind: :success)
-  }
 
   <li>
     <span class="place">{place}</span>
@@ -47,10 +55,16 @@ view SuggestionRow(day: Date, place: Int, suggestion: Suggestion) {
     />
     <div class="row end">
       <HoldBadge mender_count={suggestion.mender_count}/>
-      <button aria-label="Invite {@card.person} for {@card.skill}" on.click={await invite()}>
+      <button
+        aria-label="Invite {@card.person} for {@card.skill}"
+        on.click={await invite(day, @card)}
+      >
         "Invite"
       </button>
     </div>
+    <small class="choice" class.warning={suggestion.choice is none}>
+      if suggestion.choice is some(mender) { "Would sit with {mender}" } else { "There's no place" }
+    </small>
     if not suggestion.has_teacher {
       <small class="warning caution">
         <Icon name={icons.triangle_alert}/>
