@@ -235,10 +235,10 @@ pub fn is_invited(db: State, viewer: Viewer, day: Date, person_id: Str) -> Bool 
   viewer.may_see(person_id) and db.invitations.has((day, person_id))
 }
 
-// The name of the mender whom this person sits with. A learner isn't told, even of their own seat.
+// The id of the mender whom this person sits with. A learner isn't told, even of their own seat.
 pub fn mender_of(db: State, viewer: Viewer, day: Date, person_id: Str) -> Text? {
   if viewer.standing is :learner { return none }
-  db.people.get((try db.seats.get((day, person_id))).mender_id)?.name
+  db.seats.get((day, person_id))?.mender_id
 }
 
 // By person id. A learner gets only their own.

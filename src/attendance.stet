@@ -33,10 +33,11 @@ export query for_day(user: User, db: State, now: Now, day: Date) -> Attendance {
   is_open = sessions.find(db, day, now).timing is not :past
   var found = Attendance {}
   for id, person in everyone {
+    mender_id = if is_open { access.mender_of(db, viewer, day, id) } else { none }
     guest = Guest {
       id,
       name: person.name,
-      mender: if is_open { access.mender_of(db, viewer, day, id) } else { none },
+      mender: mender_id.map(it => everyone[it].name),
       answer: access.answer_of(db, viewer, day, id),
       may_answer: is_open and viewer.speaks_for(id),
     }

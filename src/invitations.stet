@@ -12,6 +12,7 @@ import ./entries { Entry }
 import ./letters
 import ./ranking
 import ./seating
+import ./seating { Mender }
 import ./sessions
 import ./sessions { SessionDay }
 import ./state { Invitation, Seat, State, TrainingKey }
@@ -24,13 +25,21 @@ pub data Suggestion { card: Card, mender_count: Int, has_teacher: Bool, choice: 
 pub data Invited {
   key id: Text,
   name: Text,
+  skill_id: Text,
   skill: Text?,
+  mender_id: Text?,
+  needs_mender: Bool,
   answer: Answer?,
   is_emailed: Bool,
   phone: Text,
 }
 
-pub data Desk { session: SessionDay, suggestions: List<Suggestion>, invited: List<Invited> }
+pub data Desk {
+  session: SessionDay,
+  suggestions: List<Suggestion>,
+  invited: List<Invited>,
+  menders: List<Mender>,
+}
 
 // Whether the book says that this learner could be asked back for this skill.
 spec fn could_be_asked(db: State, day: Date, key: TrainingKey) -> Bool {
@@ -113,6 +122,7 @@ export query desk(staff: Staff, db: State, now: Now, day: Date?) -> Desk? {
     session: sessions.find(db, chosen, now),
     suggestions: suggestions_for(db, viewer, chosen),
     invited: invited_to(db, viewer, chosen),
+    menders: seating.menders_at(db, viewer, chosen),
   }
 }
 
@@ -172,7 +182,10 @@ fn invited_to(db: State, viewer: Viewer, day: Date) -> List<Invited> {
   invited = access.invitations_to(db, viewer, day).map((id, invitation) => Invited {
     id,
     name: access.person(db, viewer, id).name,
+    skill_id: invitation.skill_id,
     skill: skill_to_practice(db, viewer, day, id),
+    mender_id: access.mender_of(db, viewer, day, id),
+    needs_mender: seating.needs_mender(db, day, id),
     answer: access.answer_of(db, viewer, day, id),
     is_emailed: invitation.is_emailed,
     phone: access.contact(db, viewer, id).phone,

@@ -4,6 +4,8 @@ import time { Date }
 import unicode
 import server/backend { Staff, Tx }
 import ./access
+import ./access { Viewer }
+import ./attendance { Answer }
 import ./coverage
 import ./invitations
 import ./sessions
@@ -114,6 +116,33 @@ pub fn needs_mender(db: State, day: Date, person_id: Str) -> Bool {
     and training.is_ready_for(day)
     and db.answers.get((day, person_id)) != :not_coming
     and not db.seats.has((day, person_id))
+}
+
+// Someone who covers a skill, as they stand for one session. `free_in` has the ids of the skills in
+// which they could take one more learner.
+pub data Mender {
+  key id: Text,
+  name: Text,
+  skills: List<Text>,
+  answer: Answer?,
+  places_left: Int,
+  free_in: List<Text>,
+}
+
+// By name.
+pub fn menders_at(db: State, viewer: Viewer, day: Date) -> List<Mender> {
+  claim succeeds == (viewer.standing is not :learner)
+
+  by_person =
+    access.all_entries(db, viewer).filter(it => it.covers()).group_by(it => copy it.person_id)
+  by_person.map((id, covered) => Mender {
+    id,
+    name: covered[0].person.name,
+    skills: covered.map(it => it.skill),
+    answer: access.answer_of(db, viewer, day, id),
+    places_left: covered[0].person.places - db.seated_with(day, id),
+    free_in: covered.map(it => it.skill_id).filter(skill_id => can_take_one(db, day, skill_id, id)),
+  })
 }
 
 // Seats someone who needs a mender, or moves someone who is seated.

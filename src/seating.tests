@@ -1,7 +1,7 @@
 import calls { Seen }
 import tasks
 import test_tabs { css }
-import server/scenarios { checkpoint, move_clock, wait }
+import server/scenarios { becomes_true, checkpoint, move_clock, wait }
 import ./attendance { Answer }
 import ./sheet
 import ./cafe { february, january, signed_in }
@@ -230,5 +230,57 @@ test "of two organizers who invite at once for the last place, one is asked firs
       (seated, asked) = if codes[0] == "" { ("Ann", "Joe") } else { ("Joe", "Ann") }
       expect cafe.seats() == "{seated}:Meg Lia:Meg" and cafe.ranking()[0] == "{asked} Darning -"
     })
+  })
+}
+
+// ## The Invitations screen
+
+test "an organizer sees who has a place left, moves one learner and seats another"
+    with scenarios, test_tabs {
+  play(() => {
+    cafe = SeatingCafe()
+    cafe.answer("Tom", :coming)
+    for name in ["Ben", "Dev"] { cafe.invite(name, "Zippers") }
+    cafe.invite("Eva", "Hems")
+    for name in ["Lia", "Ann"] { cafe.invite(name, "Darning") }
+    wait(30s)
+
+    (tab, since) = (cafe.olive.client.open_tab("/invitations"), checkpoint())
+    expect tab.texts(css("#menders .name")) == ["Meg", "Priya", "Tom"]
+    expect tab.texts(css("#menders .person small"))
+      == ["Darning, Hems", "Hems, Zippers", "Hems, Zippers"]
+    expect tab.texts(css("#menders .badge")) == ["No answer", "No answer", "Yes"]
+    expect tab.texts(css(".places-left")) == ["No place left", "2 places left", "No place left"]
+    expect tab.texts(css("#invited .name")) == ["Ann", "Ben", "Dev", "Eva", "Lia"]
+    expect tab.texts(css(".seat"))
+      == ["Needs a mender", "With Tom", "With Tom", "With Meg", "With Meg"]
+    expect not tab.is_visible("Seat Ann") and not tab.is_visible("Move Lia")
+    expect cafe.seat("Eva", "Tom") == "Tom has no place left at that session."
+
+    for (button, mender) in [("Move Eva", "Priya"), ("Seat Ann", "Meg")] {
+      tab.click(button)
+      expect tab.texts(css("[role=menuitem]")) == ["With {mender}"]
+      tab.click(css("[role=menuitem]"))
+    }
+
+    expect cafe.seat("Ann", "Priya") == "Priya can't teach Ann at that session."
+    expect tab.texts(css(".seat")) == ["With Meg", "With Tom", "With Tom", "With Priya", "With Meg"]
+    expect tab.texts(css(".places-left")) == ["No place left", "1 place left", "No place left"]
+    expect not tab.is_visible("Move Eva") and emailed(since) == ""
+  })
+}
+
+test "when the one darner says no, the Invited list says who needs a mender"
+    with scenarios, test_tabs {
+  play(() => {
+    cafe = SeatingCafe()
+    for name in ["Lia", "Ann", "Joe"] { cafe.invite(name, "Darning") }
+    cafe.olive.client.send(Server.people.set_away(cafe.tom.id, true))
+    cafe.answer("Joe", :not_coming)
+    tab = cafe.olive.client.open_tab("/invitations")
+    cafe.answer("Meg", :not_coming)
+    expect becomes_true(3s, () => tab.texts(css(".seat")) == ["Needs a mender", "Needs a mender"])
+    expect tab.texts(css("#menders .badge")) == ["No", "No answer"]
+      and not tab.is_visible("Seat Ann")
   })
 }

@@ -48,13 +48,17 @@ view GuestRow(day: Date, guest: Guest) {
     if guest.may_answer {
       <AnswerButtons day={day} person_id={guest.id} name={guest.name} given={guest.answer}/>
     } else {
-      match guest.answer {
-        some(:coming) => <span class="badge success">"Yes"</span>
-        some(:not_coming) => <span class="badge warning">"No"</span>
-        none => <span class="badge">"No answer"</span>
-      }
+      <AnswerBadge given={guest.answer}/>
     }
   </li>
+}
+
+pub view AnswerBadge(given: Answer?) {
+  match given {
+    some(:coming) => <span class="badge success">"Yes"</span>
+    some(:not_coming) => <span class="badge warning">"No"</span>
+    none => <span class="badge">"No answer"</span>
+  }
 }
 
 // Pressing the chosen answer again takes it back. `names_day` is for a screen that asks one person

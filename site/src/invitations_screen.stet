@@ -6,10 +6,12 @@ import router
 import time { Date }
 import ../../src/invitations { Invited }
 import ../../src/letters
+import ../../src/seating { Mender }
 import ../../src/sessions
 import ./guests { AnswerButtons }
 import ./layout { Shell }
 import ./parts { ConfirmButtons, FormDialog, PersonLink }
+import ./seat_parts { MenderList, SeatLine }
 import ./suggestions { NoLaterSession, SuggestionList }
 import ./telling { HowTheyWillHear }
 
@@ -34,7 +36,10 @@ view InvitationsScreen(day: Date? = none) at "/invitations" in Shell {
         <h2>"Who to ask next"</h2>
         <SuggestionList day={desk.session.day} suggestions={desk.suggestions}/>
       </div>
-      <InvitedList day={desk.session.day} invited={desk.invited}/>
+      <aside class="stack">
+        <MenderList menders={desk.menders}/>
+        <InvitedList day={desk.session.day} invited={desk.invited} menders={desk.menders}/>
+      </aside>
     </div>
   } else {
     <NoLaterSession/>
@@ -55,17 +60,17 @@ view SessionPicker(upcoming: [Date], chosen: Date?) {
   </select>
 }
 
-view InvitedList(day: Date, invited: [Invited]) {
-  <aside id="invited" class="card">
+view InvitedList(day: Date, invited: [Invited], menders: [Mender]) {
+  <div id="invited" class="card">
     <h2>"Invited"</h2>
     if invited.is_empty() { <p class="empty">"Nobody yet."</p> }
     <ul class="roll">
-      for guest in invited { <InvitedRow day={day} guest={guest}/> }
+      for guest in invited { <InvitedRow day={day} guest={guest} menders={menders}/> }
     </ul>
-  </aside>
+  </div>
 }
 
-view InvitedRow(day: Date, guest: Invited) {
+view InvitedRow(day: Date, guest: Invited, menders: [Mender]) {
   live decision = calls.deciding_on(guest.answer)
   var is_withdrawing = false
 
@@ -86,6 +91,7 @@ view InvitedRow(day: Date, guest: Invited) {
     >
       <Icon name={icons.x}/>
     </button>
+    <SeatLine day={day} guest={guest} menders={menders}/>
     <div class="row second-line">
       <small class="muted">"Coming?"</small>
       <AnswerButtons day={day} person_id={guest.id} name={guest.name} given={guest.answer}/>
