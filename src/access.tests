@@ -6,10 +6,12 @@ import ./attendance
 import ./cafe { Actor, Class, december, february, january, member, organizer }
 import ./cards
 import ./erasing { Erasure }
+import ./filling
 import ./invitations
 import ./learning
 import ./main { play }
 import ./people { Details }
+import ./places
 import ./seating
 import ./sessions
 import ./sign_ins
@@ -41,6 +43,7 @@ test "a mender or a learner can't do the organizer's work" with scenarios {
       expect caller.plan(march(9)) fails e and e.kind is :forbidden
       for call in [
         Server.erasing.erase(Seen.of(Erasure { id: lia.id, name: "Lia", step_count: 0 })),
+        Server.filling.carry_out(march(2), Seen.of([])),
         Server.invitations.invite(march(2), lia.id, darning),
         Server.invitations.withdraw(march(2), lia.id, Seen.of(none)),
         Server.learning.vouch(lia.id, hems),
@@ -102,6 +105,9 @@ test "a learner can't tell how others are getting on, who is invited, or who is 
       meg.client.post_call(Server.attendance.answer(march(1), meg.id, :not_coming))
     })
 
+    expect lia.client.send(Server.places.update(meg.id, Edit.of(2, 0))) fails e
+      and e.kind is :not_found
+
     // A new id mustn't show how much has been saved before it.
     lia.enroll(lia.id, olive.add_skill("Zippers"))
     for id in [bo, cy, meg.id] {
@@ -119,6 +125,7 @@ test "a learner can't tell how others are getting on, who is invited, or who is 
         Server.learning.remove(id, darning),
         Server.invitations.invite(march(1), id, darning),
         Server.erasing.erase(Seen.of(Erasure { id, name: "Bo", step_count: 3 })),
+        Server.filling.carry_out(march(1), Seen.of([])),
         Server.sign_ins.withdraw(id),
         Server.sessions.set_time_zone("Asia/Tokyo"),
       ] {
@@ -139,11 +146,11 @@ const closed_to_menders = """
   """
 
 const closed_to_learners: List<Text> = [
-  "/_calls/attendance/for_day", "/_calls/coverage/*", "/_calls/erasing/*", "/_calls/invitations/*",
-  "/_calls/learning/vouch", "/_calls/letters/*", "/_calls/people/add", "/_calls/people/list",
-  "/_calls/people/update", "/_calls/places/*", "/_calls/seating/*", "/_calls/sessions/*",
-  "/_calls/sheet/*", "/_calls/sign_ins/*", "/_calls/skills/add", "/_calls/skills/remove",
-  "/_calls/skills/update", "/_calls/steps/*",
+  "/_calls/attendance/for_day", "/_calls/coverage/*", "/_calls/erasing/*", "/_calls/filling/*",
+  "/_calls/invitations/*", "/_calls/learning/vouch", "/_calls/letters/*", "/_calls/people/add",
+  "/_calls/people/list", "/_calls/people/update", "/_calls/places/*", "/_calls/seating/*",
+  "/_calls/sessions/*", "/_calls/sheet/*", "/_calls/sign_ins/*", "/_calls/skills/add",
+  "/_calls/skills/remove", "/_calls/skills/update", "/_calls/steps/*",
 ]
 
 fn play_on_session_day(scene: fn()) {
@@ -184,6 +191,8 @@ fn add_history(olive: Actor, learner: Actor, mender: Actor, tag: Int) {
   for id in [learner.id, visitor] { mender.teach(id, darning, [march(1)]) }
   taken = olive.client.send(Server.cards.of_person(visitor))[0].steps
   olive.client.send(Server.steps.take_back(visitor, darning, Seen.of(taken)))
+  plan = olive.client.send(Server.filling.plan(march(1)))
+  olive.client.send(Server.filling.carry_out(march(1), Seen.of(plan)))
   olive.client.send(
     Server.invitations.invite(march(1), learner.id, zippers, even_without_seat: true)
   )

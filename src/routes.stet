@@ -7,6 +7,7 @@ import ./attendance
 import ./cards
 import ./coverage
 import ./erasing
+import ./filling
 import ./home
 import ./invitations
 import ./learning
@@ -36,6 +37,7 @@ pub fn add(edit router: backend.Router) {
   cards.add_routes(edit router)
   coverage.add_routes(edit router)
   erasing.add_routes(edit router)
+  filling.add_routes(edit router)
   home.add_routes(edit router)
   invitations.add_routes(edit router)
   learning.add_routes(edit router)

@@ -7,11 +7,12 @@
 //   Hems     Meg, Priya, Tom  Joe 1, Eva 0, Finn 0
 //
 // The menders and Lia sign in, and every learner has an address.
-import calls { Edit, ExportCall }
+import calls { Edit, ExportCall, Seen }
 import time { Date }
 import server/scenarios { Checkpoint, move_clock, wait }
 import ./attendance { Answer }
 import ./cafe { Actor, december, february, january, member, organizer, signed_in }
+import ./filling { Placement }
 import ./invitations
 import ./people { Details }
 import ./places
@@ -99,6 +100,13 @@ pub fn SeatingCafe.invite(self, learner: Str, skill: Str, day: Date = february) 
 // Olive seats or moves someone. This returns the words that it's refused with, or "".
 pub fn SeatingCafe.seat(self, learner: Str, mender: Str, day: Date = february) -> Text {
   @olive.refusal(Server.seating.seat(day, @id(learner), @id(mender)))
+}
+
+// Olive confirms the plan that she's shown, which this returns.
+pub fn SeatingCafe.fill(self, day: Date = february) -> List<Placement> {
+  plan = @olive.client.send(Server.filling.plan(day))
+  @olive.client.send(Server.filling.carry_out(day, Seen.of(plan)))
+  plan
 }
 
 pub fn SeatingCafe.answer(self, name: Str, given: Answer?, day: Date = february) {

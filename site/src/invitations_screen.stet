@@ -8,6 +8,7 @@ import ../../src/invitations { Invited }
 import ../../src/letters
 import ../../src/seating { Mender }
 import ../../src/sessions
+import ./fill_dialog { FillButton }
 import ./guests { AnswerButtons }
 import ./layout { Shell }
 import ./parts { ConfirmButtons, FormDialog, PersonLink }
@@ -33,7 +34,7 @@ view InvitationsScreen(day: Date? = none) at "/invitations" in Shell {
   if @found is some(desk) {
     <div class="with-aside" key={desk.session.day}>
       <div class="card">
-        <h2>"Who to ask next"</h2>
+        <div class="row"><h2>"Who to ask next"</h2><FillButton day={desk.session.day}/></div>
         <SuggestionList day={desk.session.day} suggestions={desk.suggestions}/>
       </div>
       <aside class="stack">
