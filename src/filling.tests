@@ -77,6 +77,7 @@ test "Fill seats those who need a mender first, in the ranking's order, and send
     cafe.set_places("Meg", 0)
     for name in ["Joe", "Ann", "Lia"] { cafe.invite(name, "Darning") }
     cafe.set_places("Meg", 2)
+    expect cafe.in_need() == "Ann Joe Lia"
     wait(30s)
 
     (tab, since) = (cafe.olive.client.open_tab("/invitations"), checkpoint())
@@ -86,6 +87,7 @@ test "Fill seats those who need a mender first, in the ranking's order, and send
     tab.click("Confirm")
     expect cafe.seats() == "Ann:Meg Ben:Priya Dev:Tom Eva:Priya Finn:Tom Lia:Meg"
     expect emailed(since) == "ben dev eva finn"
+    expect cafe.in_need() == "Joe" and tab.texts(css("#invited .person small"))[5] == "Darning"
   })
 }
 

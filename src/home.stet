@@ -12,6 +12,8 @@ import ./invitations
 import ./invitations { Suggestion }
 import ./people
 import ./people { Profile }
+import ./rosters
+import ./rosters { Roster }
 import ./sessions
 import ./sessions { SessionDay }
 import ./state { Session, State }
@@ -20,11 +22,16 @@ import ./state { Session, State }
 // to practice, if they still have a step to take in it.
 pub data Plan { session: SessionDay, answer: Answer?, is_invited: Bool, skill: Text? }
 
-// `pupils` are the learners of the viewer's own skills.
-pub data ForMenders { skills: List<Coverage>, pupils: List<Card>, latest_held: Date? }
+// `pupils` are the learners of the viewer's own skills, and `seated` are those who sit with them.
+pub data ForMenders {
+  skills: List<Coverage>,
+  pupils: List<Card>,
+  seated: List<Roster>,
+  latest_held: Date?,
+}
 
-// `best` is ranked for the session on `day`.
-pub data ForOrganizers { day: Date?, best: List<Suggestion> }
+// `best` is ranked for the session on `day`. `in_need` has everyone who needs a mender.
+pub data ForOrganizers { day: Date?, best: List<Suggestion>, in_need: List<Roster> }
 
 // `plans` has the next session, and then each later one that the viewer is invited to.
 pub data Home {
@@ -78,7 +85,10 @@ export query mine(user: User, db: State, now: Now) -> Home {
 
   claim if succeeds {
     (result.for_menders is none) == (standing == :learner)
-      and if result.for_menders is some(shown) { coverage.is_coverage_of(shown.skills, db) }
+      and if result.for_menders is some(shown) {
+        coverage.is_coverage_of(shown.skills, db)
+          and rosters.are_all_of(shown.seated, db, now, :seated_with(result.profile.id))
+      }
   }
 
   claim if succeeds {
@@ -86,6 +96,7 @@ export query mine(user: User, db: State, now: Now) -> Home {
       and if result.for_organizers is some(shown) {
         sessions.is_first_after_today(db, now, shown.day)
           and is_top_of_ranking(shown.best, db, shown.day)
+          and rosters.are_all_of(shown.in_need, db, now, :in_need)
       }
   }
 
@@ -96,7 +107,7 @@ export query mine(user: User, db: State, now: Now) -> Home {
     plans: plans_of(db, viewer, now),
     for_menders: if viewer.standing is :learner { none } else { for_menders(db, viewer, now) },
     for_organizers: if viewer.standing is :organizer {
-      for_organizers(db, viewer, sessions.first_after_today(db, now))
+      for_organizers(db, viewer, now, sessions.first_after_today(db, now))
     } else {
       none
     },
@@ -146,9 +157,13 @@ fn for_menders(db: State, viewer: Viewer, now: Moment) -> ForMenders {
   claim succeeds
     == (viewer.standing is not :learner and db.people.row(viewer.person_id) is not none)
   claim if succeeds { coverage.is_coverage_of(result.skills, db) }
+  claim if succeeds {
+    rosters.are_all_of(result.seated, db, now, :seated_with(viewer.person_id))
+  }
 
   own = access.entries_of(db, viewer, viewer.person_id).filter(it => it.training.is_qualified())
-  pupils = access.all_entries(db, viewer).filter(entry => {
+  all = access.all_entries(db, viewer)
+  pupils = all.filter(entry => {
     entry.is_active()
       and not entry.training.is_qualified()
       and own.any(it => it.skill_id == entry.skill_id)
@@ -160,17 +175,21 @@ fn for_menders(db: State, viewer: Viewer, now: Moment) -> ForMenders {
   ForMenders {
     skills: coverage.thinnest_first(db, viewer),
     pupils: pupils.map(entry => Card(db, viewer, entry, under_way)),
+    seated: rosters.by_session(db, viewer, now, all, :seated_with(viewer.person_id)),
     latest_held,
   }
 }
 
-fn for_organizers(db: State, viewer: Viewer, session: Date?) -> ForOrganizers {
-  claim succeeds == (viewer.standing is not :learner or session is none)
+fn for_organizers(db: State, viewer: Viewer, now: Moment, session: Date?) -> ForOrganizers {
+  claim succeeds == (viewer.standing is not :learner)
   claim if succeeds {
     result.day == session and is_top_of_ranking(result.best, db, session)
   }
 
+  claim if succeeds { rosters.are_all_of(result.in_need, db, now, :in_need) }
+
   var best = if session is some(day) { invitations.suggestions_for(db, viewer, day) } else { [] }
   best.truncate(3)
-  ForOrganizers { day: session, best }
+  in_need = rosters.by_session(db, viewer, now, access.all_entries(db, viewer), :in_need)
+  ForOrganizers { day: session, best, in_need }
 }

@@ -1,8 +1,10 @@
+import calls { Seen }
 import json
 import test_tabs { css }
 import server/scenarios
 import ./cafe { february }
 import ./training { march }
+import ./invitations
 import ./main { play }
 import ./seating_cafe { SeatingCafe }
 
@@ -69,5 +71,24 @@ test "places can't be lowered below the number seated, and the earliest such day
 
     tab.click("Save places")
     expect cafe.places_of("Meg") == 1
+  })
+}
+
+test "places change neither coverage nor the ranking, and each session has its own" with scenarios {
+  play(() => {
+    cafe = SeatingCafe()
+    olive = cafe.olive.client
+    cafe.set_places("Meg", 0)
+    first = copy (olive.send(Server.invitations.desk(february)) else never).suggestions[0]
+    expect (first.card.person, first.mender_count, first.choice) == ("Lia", 1, none)
+
+    cafe.set_places("Meg", 2)
+    _ = cafe.fill()
+    expect olive.send(cafe.giving_places("Meg", 1)) fails e and e.message.contains("February 13")
+    olive.send(Server.invitations.withdraw(february, cafe.id("Ann"), Seen.of(none)))
+    cafe.set_places("Meg", 1)
+    for (day, left) in [(february, 0), (march(13), 1)] {
+      expect olive.send(Server.invitations.desk(day))?.menders[0].places_left == left
+    }
   })
 }

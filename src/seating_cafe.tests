@@ -13,6 +13,7 @@ import server/scenarios { Checkpoint, move_clock, wait }
 import ./attendance { Answer }
 import ./cafe { Actor, december, february, january, member, organizer, signed_in }
 import ./filling { Placement }
+import ./home
 import ./invitations
 import ./people { Details }
 import ./places
@@ -131,4 +132,10 @@ pub fn emailed(since: Checkpoint) -> Text {
   wait(30s)
   logins = ["ann", "ben", "dev", "eva", "finn", "joe", "lia", "meg", "priya", "tom"]
   logins.flat_map(it => since.outgoing_calls("MAIL {it}@example.com").map(_ => Text(it))).join(" ")
+}
+
+// Who needs a mender, as Olive's Home has it.
+pub fn SeatingCafe.in_need(self, day: Date = february) -> Text {
+  office = @olive.client.send(Server.home.mine()).for_organizers else never
+  office.in_need.filter(it => it.day == day).flat_map(it => it.cards.map(card => copy card.person)).join(" ")
 }

@@ -18,3 +18,4 @@
 .to-do { display: grid; gap: .6rem; margin: 0; padding-inline-start: 1.5rem; list-style: decimal }
 .missing-sign-ins { column-gap: 1.25rem }
 .missing-sign-ins small { display: inline }
+.roster h3 { font-size: 1.05rem }

@@ -5,6 +5,7 @@ import ../../src/account { Me }
 import ../../src/coverage { Coverage }
 import ../../src/home { ForMenders }
 import ../../src/invitations { Suggestion }
+import ../../src/rosters { Roster }
 import ../../src/sign_ins { Obstacle }
 import ./learner_list { LearnerList }
 import ./patch { HoldBadge, Patch }
@@ -45,6 +46,37 @@ pub view Pupils(book: ForMenders) {
       }
     </div>
     <LearnerList learners={book.pupils} empty="Nobody is learning your skills just now."/>
+  </div>
+}
+
+pub view SeatedWithYou(rosters: [Roster]) {
+  if rosters.is_empty() { return }
+  <div id="seated" class="card stack">
+    <h2>"Seated with you"</h2>
+    for roster in rosters {
+      <RosterList roster={roster}>
+        <a class="end" href="/sessions/{roster.day}">"See the sheet"</a>
+      </RosterList>
+    }
+  </div>
+}
+
+pub view InNeed(rosters: [Roster]) {
+  if rosters.is_empty() { return }
+  <div id="in-need" class="card stack">
+    <h2 class="warning">"These learners need a mender"</h2>
+    for roster in rosters {
+      <RosterList roster={roster}>
+        <a class="end" href="/invitations?day={roster.day}">"Find them one"</a>
+      </RosterList>
+    }
+  </div>
+}
+
+view RosterList(roster: Roster, children: view()) {
+  <div class="roster">
+    <div class="row"><h3>{locale.date(roster.day, :full)}</h3>children()</div>
+    <LearnerList learners={roster.cards} empty=""/>
   </div>
 }
 

@@ -7,7 +7,7 @@ import ../../src/home { Plan }
 import ../../src/people { Profile }
 import ../../src/skills
 import ./guests { AnswerButtons }
-import ./home_panels { BestInvitations, GettingStarted, MissingSignIns, Pupils, WashingLine }
+import ./home_panels { BestInvitations, GettingStarted, InNeed, MissingSignIns, Pupils, SeatedWithYou, WashingLine }
 import ./layout { Shell }
 import ./people_screen { NoteVisitorButton }
 import ./person_screen { AwayNotice }
@@ -36,6 +36,8 @@ view HomeScreen() at "/" in Shell {
     if @me.standing is :organizer {
       <GettingStarted me={@me} skills={book.skills} has_session={not @shown.plans.is_empty()}/>
     }
+    if @shown.for_organizers is some(office) { <InNeed rosters={office.in_need}/> }
+    <SeatedWithYou rosters={book.seated}/>
     if @is_mender { <Pupils book={book}/> }
     <WashingLine skills={book.skills}/>
     if @shown.for_organizers is some(office) {
