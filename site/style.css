@@ -53,6 +53,7 @@ a.person:hover .name { text-decoration: underline }
 .second-line { flex-basis: 100% }
 .answers .coming[aria-pressed=true] { background: var(--success); color: var(--card) }
 .answers .not_coming[aria-pressed=true] { background: var(--warning); color: var(--card) }
+.availability { display: grid; justify-items: end }
 .untold { display: block }
 .untold ul { margin-block: .4rem 0; overflow-wrap: anywhere }
 .session-picker { width: auto }

@@ -15,14 +15,16 @@ pub view MenderList(menders: [Mender]) {
       for mender in menders {
         <li>
           <PersonLink id={mender.id} name={mender.name} detail={mender.skills.join(", ")}/>
-          <AnswerBadge given={mender.answer}/>
-          <small class="muted places-left">
-            if mender.places_left == 0 {
-              "No place left"
-            } else {
-              "{mender.places_left.with_noun("place", "places")} left"
-            }
-          </small>
+          <div class="availability">
+            <AnswerBadge given={mender.answer}/>
+            <small class="muted places-left">
+              if mender.places_left == 0 {
+                "No place left"
+              } else {
+                "{mender.places_left.with_noun("place", "places")} left"
+              }
+            </small>
+          </div>
         </li>
       }
     </ul>
