@@ -1,22 +1,66 @@
 // Scenes run the real main on a simulated network, disk and clock. cafe.tests has their helpers.
-import server/scenarios { anonymous }
+import calls { Seen }
+import server/scenarios { anonymous, checkpoint, start }
+import ./cafe { february, signed_in }
+import ./filling
+import ./invitations
 import ./people
+import ./seating_cafe { emailed, set_clock }
 
 // Starts the server and runs a scene, which begins on Monday 2027-03-01, just after 09:00 UTC.
 pub fn play(scene: fn()) {
-  settings: [Str] = [
-    "ADMIN_EMAIL=olive@example.com",
+  settings = settings_for("olive")
+  scenarios.run(main, settings: settings.map(it => it[..]), scene)
+}
+
+fn settings_for(organizer: Str) -> List<Text> {
+  [
+    "ADMIN_EMAIL={organizer}@example.com",
     "ADMIN_PASSWORD=a-password",
     "SMTP={scenarios.mail_relay_address("smtp")}",
     "MAIL_FROM=app@example.com",
     "SITE_URL=https://app.example",
   ]
-
-  scenarios.run(main, settings: settings, scene)
 }
 
 test "the server starts with no settings, and shows a stranger nothing" with scenarios {
   scenarios.run(main, () => {
     expect anonymous().send(Server.people.list()) fails e and e.kind is :signed_out
+  })
+}
+
+// The last release without seats saved these files. They have seating_cafe.tests's learners and
+// menders, and Lia, Ann and Joe have been emailed invitations to practice Darning on February 13.
+const old_state_0: [u8] = embed "../test/book_before_seats/state.0"
+const old_state_1: [u8] = embed "../test/book_before_seats/state.1"
+const old_state_end: [u8] = embed "../test/book_before_seats/state.end"
+
+test "a book from before there were seats opens without any, and Fill gives them out"
+    with scenarios {
+  files: [(Str, [u8])] = [
+    ("data/state.0", old_state_0),
+    ("data/state.1", old_state_1),
+    ("data/state.end", old_state_end),
+  ]
+
+  scenarios.run(main, autostart: false, files: files, () => {
+    set_clock("2027-01-10T12:00:00Z")
+    since = checkpoint()
+    settings = settings_for("pat")  // Olive's password has a real hash, which a test can't check.
+    start(settings.map(it => it[..]))
+    pat = signed_in("pat").client
+    desk = pat.send(Server.invitations.desk(february)) else never
+    expect desk.invited.filter(it => it.needs_mender and it.is_emailed).map(it => it.name)
+      == ["Ann", "Joe", "Lia"]
+    expect desk.menders.map(it => it.places_left) == [2, 2, 2] and emailed(since) == ""
+
+    plan = pat.send(Server.filling.plan(february))
+    pat.send(Server.filling.carry_out(february, Seen.of(plan)))
+    expect plan.map(it => "{it.person}:{it.mender}")
+      == ["Lia:Meg", "Ann:Meg", "Ben:Priya", "Dev:Tom", "Eva:Priya", "Finn:Tom"]
+    expect emailed(since) == "ben dev eva finn"
+    left =
+      (pat.send(Server.invitations.desk(february)) else never).invited.filter(it => it.needs_mender)
+    expect left.map(it => "{it.name}: {it.skill else ""}") == ["Joe: Darning"]
   })
 }

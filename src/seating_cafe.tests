@@ -72,7 +72,7 @@ pub fn SeatingCafe.skip_to(edit self, now: Str) {
   (@tom, @lia) = (signed_in("tom"), signed_in("lia"))
 }
 
-fn set_clock(now: Str) {
+pub fn set_clock(now: Str) {
   move_clock((time.parse(now) else panic("that's no time")) - Clock.now())
 }
 
