@@ -42,7 +42,7 @@ pub data Desk {
 }
 
 // Whether the book says that this learner could be asked back for this skill.
-spec fn could_be_asked(db: State, day: Date, key: TrainingKey) -> Bool {
+pub spec fn could_be_asked(db: State, day: Date, key: TrainingKey) -> Bool {
   could_practice(db, day, key) and not is_settled(db, day, key.0)
 }
 
@@ -235,7 +235,7 @@ export mutation invite(
   }
 
   claim if succeeds and (old db).has_sound_seats() {
-    seating.is_choice(old db, day, skill_id, db.seats.row(key)?.mender_id)
+    seating.is_choice(old db, day, skill_id, db.seats.row(key)?.mender_id) and db.has_sound_seats()
   }
 
   entry = access.entry(db, access.author_of(db, tx), person_id, skill_id)
@@ -253,13 +253,17 @@ export mutation invite(
     fail calls.invalid("{name} has no step to take in {entry.skill} at that session.")
   }
 
-  if seating.choice_in(db, day, skill_id) is some(mender_id) {
-    db.seats.put((day, person_id), Seat { mender_id })
-  } else if not even_without_seat {
+  choice = seating.choice_in(db, day, skill_id)
+  if choice is none and not even_without_seat {
     fail calls.invalid("No mender in {entry.skill} has a place for {name}.").with_code("no_place")
   }
 
   db.invitations.insert((day, person_id), Invitation { skill_id })
+  prove if (old db).has_sound_seats() { db.has_sound_seats() and db.seats.row(key) is none }
+  if choice is some(mender) {
+    db.give_seat((day, person_id), Seat { mender_id: mender.id })
+  }
+
   letters.queue(edit tx, :invited, day, person_id)
 }
 

@@ -4,24 +4,24 @@ import time { Date }
 import zone
 import server/backend { Tx, User }
 import ./access
-import ./sessions
 import ./state { Person, State }
 
 pub type Places = state.Places
 
 // The earliest session that isn't over at which this mender has more seated than `places`.
-fn first_overbooked(db: State, now: Moment, id: Str, places: Places) -> Date? {
-  claim if result is some(day) {
-    sessions.is_upcoming(db, now, day) and db.seats_with(day, id) > places
-  }
-
-  claim every day: Date {
-    if sessions.is_upcoming(db, now, day) and db.seats_with(day, id) > places {
-      result is some(first) and first <= day
+fn first_overbooked(db: State, today: Date, id: Str, places: Places) -> Date? {
+  claim if result is some(day) { day >= today and db.seats_with(day, id) > places }
+  claim every key: state.SeatKey {
+    if key.0 >= today and db.seats.row(key)?.mender_id == id and db.seats_with(key.0, id) > places {
+      result is some(first) and first <= key.0
     }
   }
 
-  sessions.upcoming(db, now).filter(day => db.seated_with(day, id) > places).min()
+  db.seats.all()
+    .keys()
+    .map(key => key.0)
+    .filter(day => day >= today and db.seated_with(day, id) > places)
+    .min()
 }
 
 export mutation update(
@@ -35,7 +35,7 @@ export mutation update(
   mender = access.person_to_change(db, viewer, id)
   saved = access.places_of(db, viewer, id) else fail calls.forbidden("Only a mender can do that.")
   places = change.over(saved)
-  if first_overbooked(db, tx.now, id, places) is some(day) {
+  if first_overbooked(db, db.today(tx.now), id, places) is some(day) {
     seated = db.seated_with(day, id).with_noun("learner", "learners")
     date = zone.format("%B %-d, %Y", day.start_of_day())
     fail calls.invalid("{mender.name} has {seated} seated on {date}, so can't have fewer places.")

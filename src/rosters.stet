@@ -59,10 +59,17 @@ pub fn by_session(
   proved require viewer.standing is not :learner and entries.are_all_of(all, db)
   claim are_all_of(result, db, now, listed)
 
-  sessions.upcoming(db, now)
-    .filter(day => db.invitations.count_under(day) > 0)
-    .map(day => Roster(db, viewer, day, all, listed))
-    .filter(it => not it.cards.is_empty())
+  days = sessions.upcoming(db, now).filter(day => db.invitations.count_under(day) > 0)
+  prove every day: Date, key: TrainingKey {
+    if sessions.is_upcoming(db, now, day) and belongs(db, listed, day, key) { days.has(day) }
+  }
+
+  found = days.map(day => Roster(db, viewer, day, all, listed))
+  prove found.size == days.size
+    and every i in 0..days.size { found[i].day == days[i] and found[i].is_true_to(db, listed) }
+  prove days.strictly_sorted((a, b) => a < b)
+  prove found.strictly_sorted((a, b) => a.day < b.day)
+  found.filter(it => not it.cards.is_empty())
 }
 
 fn Roster.new(db: State, viewer: Viewer, day: Date, all: [Entry], listed: Listed) -> Roster {

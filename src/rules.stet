@@ -9,7 +9,7 @@ pub State is saved_state.Stored {
 
   // "Today" is as it was before the change, so that a new time zone can't bring a seat back.
   fn add_to_change(before: State, edit after: State, edit tx: saved_state.Tx) {
-    if could_cost_a_seat(before, after) { after.release_seats(before.today(tx.now)) }
+    release_seats(before, edit after, before.today(tx.now))
   }
 
   fn rules(before: State, after: State, edit tx: saved_state.Tx) {
@@ -177,6 +177,11 @@ pub State is saved_state.Stored {
       time_zone == before.time_zone or seats.all().keys().all(key => key.0 >= before.today(tx.now)),
     )
     proved require kept_past_seats
+
+    // So the guards on seats in `invariants` never refuse a change, such as someone's answer.
+    if not tx.skips_proof {
+      proved require if before.has_sound_seats() { after.has_sound_seats() }
+    }
   }
 
   // A release also tests these on the rows that it starts with.
@@ -258,32 +263,16 @@ pub State is saved_state.Stored {
     )
     proved require kept_details
 
-    kept_pairs = checks.keeps_rule(
+    // `rules` proves that no change breaks these two, which rests on their having held before it.
+    checks.guard_rule(
       "a seat has its invitation, and a learner and a mender who can both come to it",
-      after.seats.all_changes(before.seats, (key, _, now) => {
-        seat = now else return true
-        after.bears_out_seat(key, seat)
-      })
-        and (not could_cost_a_seat(before, after)
-          or after.seats.all().to_list().all(((key, seat)) => after.bears_out_seat(key, seat))),
+      bears_out_every_seat(before, after),
     )
-    proved require kept_pairs
 
-    kept_places = checks.keeps_rule(
+    checks.guard_rule(
       "no mender has more seated at a session than their places",
-      after.seats.all_changes(before.seats, (key, _, now) => {
-        seat = now else return true
-        after.has_places_for(key.0, seat)
-      })
-        and people.all_changes(before.people, (id, was, now) => {
-          was is none
-            or was?.places == now?.places
-            or after.seats.all()
-              .to_list()
-              .all(((key, seat)) => seat.mender_id != id or after.has_places_for(key.0, seat))
-        }),
+      has_places_for_every_seat(before, after),
     )
-    proved require kept_places
 
     // Those only look at the rows that changed. This shows that they're enough for all of the rows.
     proved require if before.is_sound() and checks.have_passed() { after.is_sound() }

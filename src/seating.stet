@@ -16,7 +16,7 @@ pub spec fn is_free(db: State, day: Date, learner: TrainingKey, mender_id: Str) 
   mender_id != learner.0 and has_room(db, day, learner.1, mender_id)
 }
 
-spec fn has_room(db: State, day: Date, skill_id: Str, mender_id: Str) -> Bool {
+pub spec fn has_room(db: State, day: Date, skill_id: Str, mender_id: Str) -> Bool {
   coverage.part_in(db, mender_id, skill_id) == :mender
     and db.answers.row((day, mender_id)) != :not_coming
     and db.people.row(mender_id) is some(mender)
@@ -51,22 +51,39 @@ fn can_take_one(db: State, day: Date, skill_id: Str, mender_id: Str) -> Bool {
     and db.will_teach(day, (mender_id, skill_id))
 }
 
-// The id of the book's choice. It's the same for every learner of the skill, since none covers it.
-pub fn choice_in(db: State, day: Date, skill_id: Str) -> Text? {
-  claim is_choice(db, day, skill_id, result)
+pub data Choice { id: Text, name: Text }
 
-  db.trainings
-    .all_with_key(it => it.qualified_in, skill_id)
-    .keys()
-    .map(key => key.0)
-    .filter(id => can_take_one(db, day, skill_id, id))
-    .min_by(
-      id => (
-        db.answers.get((day, id)) != :coming,
-        db.seated_with(day, id),
-        unicode.name_key(name_of(db, id)),
-      )
+// The book's choice. It's the same for every learner of the skill, since none of them covers it.
+pub fn choice_in(db: State, day: Date, skill_id: Str) -> Choice? {
+  claim is_choice(db, day, skill_id, result?.id)
+  claim if result is some(it) { db.people.row(it.id)?.name == it.name }
+
+  free_in(db, day, skill_id).min_by(
+    it => (
+      db.answers.get((day, it.id)) != :coming,
+      db.seated_with(day, it.id),
+      unicode.name_key(it.name),
     )
+  )
+}
+
+fn free_in(db: State, day: Date, skill_id: Str) -> List<Choice> {
+  claim every it in result {
+    has_room(db, day, skill_id, it.id) and db.people.row(it.id)?.name == it.name
+  }
+
+  claim every id: Text {
+    not has_room(db, day, skill_id, id) or any it in result { it.id == id }
+  }
+
+  qualified = db.trainings.all_with_key(it => it.qualified_in, skill_id).keys()
+  prove every id: Text {
+    not has_room(db, day, skill_id, id) or qualified.has((id, skill_id))
+  }
+
+  qualified
+    .filter(key => can_take_one(db, day, skill_id, key.0))
+    .filter_map(key => db.people.get(key.0).map(mender => Choice { id: key.0, name: mender.name }))
 }
 
 // Whether `name` is that of the book's choice, or is none because nobody is free.
@@ -85,17 +102,23 @@ pub fn choices_by_skill(db: State, day: Date) -> Map<Text, Text?> {
     db.skills.row(id) is none or (result.has(id) and names_choice(db, day, id, result[id]))
   }
 
-  Map.of(db.skills.all().keys(), id => (copy id, name_of_choice(db, day, id)))
+  var choices = Map<Text, Text?>()
+  ids = db.skills.all().keys()
+  for done, id in ids {
+    invariant every i in 0..done {
+      choices.has(ids[i]) and names_choice(db, day, ids[i], choices[ids[i]])
+    }
+
+    choices[id] = name_of_choice(db, day, id)
+  }
+
+  choices
 }
 
 fn name_of_choice(db: State, day: Date, skill_id: Str) -> Text? {
   claim names_choice(db, day, skill_id, result)
 
-  name_of(db, try choice_in(db, day, skill_id))
-}
-
-pub fn name_of(db: State, mender_id: Str) -> Text {
-  db.people.get(mender_id)?.name else panic("a mender is in the book")
+  choice_in(db, day, skill_id)?.name
 }
 
 // Whether the book says that this person needs a mender at this session.
@@ -170,6 +193,7 @@ export mutation seat(
       and identical(db, State { ..old db, seats: db.seats })
   }
 
+  claim if (old db).has_sound_seats() { db.has_sound_seats() }
   claim identical(tx, old tx)  // So no letter is queued.
 
   viewer = access.author_of(db, tx)
@@ -189,5 +213,5 @@ export mutation seat(
     fail calls.invalid("{mender.name} has no place left at that session.")
   }
 
-  db.seats.put((day, person_id), Seat { mender_id })
+  db.give_seat((day, person_id), Seat { mender_id })
 }

@@ -137,5 +137,8 @@ pub fn emailed(since: Checkpoint) -> Text {
 // Who needs a mender, as Olive's Home has it.
 pub fn SeatingCafe.in_need(self, day: Date = february) -> Text {
   office = @olive.client.send(Server.home.mine()).for_organizers else never
-  office.in_need.filter(it => it.day == day).flat_map(it => it.cards.map(card => copy card.person)).join(" ")
+  office.in_need
+    .filter(it => it.day == day)
+    .flat_map(it => it.cards.map(card => copy card.person))
+    .join(" ")
 }

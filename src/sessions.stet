@@ -3,6 +3,7 @@ import calls { Edit }
 import time { Date, TimeOfDay }
 import tzdata
 import server/backend { Now, Staff, Tx, User }
+import server/store
 import ./access
 import ./letters
 import ./state { Blurb, Session, State }
@@ -135,9 +136,34 @@ export mutation cancel(_: Staff, edit db: State, edit tx: Tx, day: Date) {
   }
 
   letters.queue_for_guests(db, edit tx, :withdrawn, day)
-  _ = db.invitations.remove_range(:under(day))
-  _ = db.answers.remove_range(:under(day))
+  remove_day(edit db.invitations, day)
+  remove_day(edit db.answers, day)
   db.sessions.remove(day)
+}
+
+// After `remove_range`, a proof couldn't tell that `release_seats` sees what has gone.
+fn remove_day<V: Copy + Owned>(edit table: store.Table<(Date, Text), V>, day: Date) {
+  claim table.has_same_origin(old table)
+  claim every key: (Date, Text) {
+    if key.0 == day {
+      table.row(key) is none
+    } else {
+      identical(table.row(key), (old table).row(key))
+    }
+  }
+
+  spec original = table
+  keys = table.keys_in(:under(day))
+  for done, key in keys {
+    invariant table.has_same_origin(original)
+    invariant every i in 0..done { table.row(keys[i]) is none }
+    invariant every other: (Date, Text) {
+      identical(table.row(other), original.row(other))
+        or (table.row(other) is none and other.0 == day)
+    }
+
+    table.remove(key)
+  }
 }
 
 export mutation set_time_zone(_: Staff, edit db: State, name: Text) {

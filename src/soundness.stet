@@ -54,17 +54,34 @@ spec fn State.has_no_stray_details(self) -> Bool {
 
 // This is apart from `is_sound`, since a mutation may leave it false until `release_seats` has run.
 pub spec fn State.has_sound_seats(self) -> Bool {
+  opaque
+
+  @has_no_stray_seats() and @overbooks_nobody()
+}
+
+spec fn State.has_no_stray_seats(self) -> Bool {
   every key: SeatKey {
-    if @seats.row(key) is some(seat) {
-      @is_sound_seat(key, seat)
-        and @people.row(seat.mender_id) is some(mender)
-        and @seats_with(key.0, seat.mender_id) <= mender.places
-    }
+    if @seats.row(key) is some(seat) { @is_sound_seat(key, seat) }
   }
 }
 
+spec fn State.overbooks_nobody(self) -> Bool {
+  every key: SeatKey {
+    if @seats.row(key) is some(seat) { @has_room_for(key.0, seat.mender_id) }
+  }
+}
+
+// Whether this mender has a place for everyone who is seated with them.
+spec fn State.has_room_for(self, day: Date, mender_id: Str) -> Bool {
+  @people.row(mender_id) is some(mender) and @seats_with(day, mender_id) <= mender.places
+}
+
 pub spec fn State.seats_with(self, day: Date, mender_id: Str) -> Int {
-  @seats.rows_with(it => it.mender, (day, mender_id)).size()
+  @seats_under(day, mender_id).size()
+}
+
+spec fn State.seats_under(self, day: Date, mender_id: Str) -> SpecMap<SeatKey, Seat> {
+  @seats.contents().filter((key, seat) => key.0 == day and seat.mender_id == mender_id)
 }
 
 // A seat belongs to an invitation. Its mender is someone else, who covers that skill, and its
@@ -86,4 +103,49 @@ pub spec fn State.is_sound_seat(self, key: SeatKey, seat: Seat) -> Bool {
 
 spec fn State.is_expected(self, day: Date, person_id: Str) -> Bool {
   @people.row(person_id)?.is_away == false and @answers.row((day, person_id)) != :not_coming
+}
+
+// ## Counting seats
+
+// If seats were only taken away, no mender has more than they had.
+proof fn no_mender_gains(before: State, after: State) {
+  require every key: SeatKey {
+    after.seats.row(key) is none or after.seats.row(key) == before.seats.row(key)
+  }
+
+  claim every day: Date, id: Text { after.seats_with(day, id) <= before.seats_with(day, id) }
+
+  prove every day: Date, id: Text { after.seats_with(day, id) <= before.seats_with(day, id) } by {
+    part_is_no_larger(after.seats_under(day, id), before.seats_under(day, id))
+  }
+}
+
+// If one seat was given or moved, only its mender has more than they had, and just one more.
+proof fn one_mender_gains(before: State, after: State, key: SeatKey, seat: Seat) {
+  require after.seats.row(key) == seat and after.seats.differs_only_at(before.seats, key)
+  claim after.seats_with(key.0, seat.mender_id) <= before.seats_with(key.0, seat.mender_id) + 1
+  claim every day: Date, id: Text {
+    (day == key.0 and id == seat.mender_id)
+      or after.seats_with(day, id) <= before.seats_with(day, id)
+  }
+
+  part_is_no_larger(
+    after.seats_under(key.0, seat.mender_id),
+    before.seats_under(key.0, seat.mender_id).with_entry(key, seat),
+  )
+  prove every day: Date, id: Text {
+    (day == key.0 and id == seat.mender_id)
+      or after.seats_with(day, id) <= before.seats_with(day, id)
+  } by {
+    if not (day == key.0 and id == seat.mender_id) {
+      part_is_no_larger(after.seats_under(day, id), before.seats_under(day, id))
+    }
+  }
+}
+
+proof fn part_is_no_larger(part: SpecMap<SeatKey, Seat>, whole: SpecMap<SeatKey, Seat>) {
+  require every key: SeatKey { not part.has(key) or whole.has(key) }
+  claim part.size() <= whole.size()
+
+  pigeonhole(part.keys(), key => key, whole.keys())
 }

@@ -7,7 +7,9 @@ import ../../src/home { Plan }
 import ../../src/people { Profile }
 import ../../src/skills
 import ./guests { AnswerButtons }
-import ./home_panels { BestInvitations, GettingStarted, InNeed, MissingSignIns, Pupils, SeatedWithYou, WashingLine }
+import ./home_panels {
+  BestInvitations, GettingStarted, InNeed, MissingSignIns, Pupils, SeatedWithYou, WashingLine,
+}
 import ./layout { Shell }
 import ./people_screen { NoteVisitorButton }
 import ./person_screen { AwayNotice }

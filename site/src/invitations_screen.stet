@@ -66,7 +66,9 @@ view InvitedList(day: Date, invited: [Invited], menders: [Mender]) {
     <h2>"Invited"</h2>
     if invited.is_empty() { <p class="empty">"Nobody yet."</p> }
     <ul class="roll">
-      for guest in invited { <InvitedRow day={day} guest={guest} menders={menders}/> }
+      for guest in invited {
+        <InvitedRow day={day} guest={guest} menders={menders}/>
+      }
     </ul>
   </div>
 }
