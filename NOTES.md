@@ -2,7 +2,7 @@
 
 ## Open questions
 
-- Should a mender who is invited to learn another skill at a session still have places there? For now they do, since nothing in the meaning of *free* rules it out. So one person can have a seat, and have others seated with them, at the same session.
+- Should today's session be movable once a step has been recorded at it, as when snow closes the library at noon? For now that's refused, since a step is never rewritten and its session stays in the book. The organizer can add another session, or take the steps back first.
 
 ## Rules that always hold
 
@@ -38,6 +38,12 @@ Seats and places
 - Seats end when their session is over, even if a change of time zone reopens it.
 - An answer is never refused for lack of a place.
 - Confirming a plan does exactly what was shown, or nothing. Just after it's carried out, no mender is free for anyone who needs one at that session or is still in its ranking.
+
+Moving a session
+
+- A move happens whole or not at all, and loses no invitation or seat.
+- Only a session that isn't over and has no steps is moved, and only to today or a later day that has no session.
+- Once the letters have gone, no invited learner whom the book can email is left expecting the old day.
 
 Names
 
@@ -75,6 +81,7 @@ Who may see and do what
 - Ties in the ranking go to whoever has more steps, then to whoever has waited longest, and then by name. Someone who is learning two skills is listed for each.
 - The ranking leaves out anyone who is already invited to that session or has said no to it.
 - A mender has the same number of places at every session, shared among their skills. It's 2 until it's changed on their page. Lowering it below the number seated with them at any session is refused, naming the earliest such day. Places have no effect on coverage or on the ranking's order.
+- A mender who is invited to learn another skill keeps their places at that session. So one person can have a seat, and have others seated with them.
 - An invited learner *needs a mender* if they have no seat, haven't said no, and have a step to take in the invitation's skill at that session. Invitations from before there were seats start without one.
 - A mender is *free* for a learner if they're someone else, currently cover that skill, haven't said no to that session, and have a place left there. The *book's choice* among them goes first to those who said yes, then to whoever has the fewest seated there, and then by name.
 - Each row of a ranking names the book's choice, or says that there's no place. Invite seats the learner with the book's choice at that moment. If nobody is free it asks first, and then invites them without a seat, unless a place has come free meanwhile.
@@ -85,12 +92,16 @@ Who may see and do what
 - Invitations shows each covering mender's answer and places left, and each invited learner's mender, or that they need one. An organizer's Home lists everyone who needs a mender, and a mender's lists those seated with them, both by session, including today's. A session's sheet names each seated learner's mender.
 - Everyone's Home shows each of their own invitations to a session that isn't over, once, earliest first, with buttons to answer. The skill is left out if they have no step to take in it at that session, as when they're away or have put it aside.
 - An invitation is emailed to the contact address, or else the sign-in address, and replies go to the organizer who sent it. If an address is added later, withdraw and invite again.
-- Whoever was emailed an invitation is told if the time or place changes, or if it's withdrawn or the session is called off. So is someone whose invitation was being sent just then, or may have arrived unconfirmed. Nobody else is.
+- Whoever was emailed an invitation is told if the day, time or place changes, or if it's withdrawn or the session is called off. So is someone whose invitation was being sent just then, or may have arrived unconfirmed. Nobody else is.
 - That news needs an address, so it doesn't reach someone who has been erased, or whose only address is a sign-in that's turned off. A letter that can't be sent is tried for three days, and giving up on it is only logged.
 - The dialog for withdrawing an invitation promises an email only if the book will try to send one, and otherwise says to tell them, with any phone number. Those for changing a session and for calling it off name each invited person who will get no letter, with any number. That includes anyone whose invitation is still waiting to be sent, and everyone once the session is over.
+- An organizer moves a session in the dialog that changes its time and place. If the move is refused, those don't change either. Once the day is changed, the dialog says that the answers will be cleared and that the menders need telling. Saving opens the session on its new day.
+- A move takes the invitations and seats along, and clears every yes and no, the menders' too. The old day is then free for a new session, which starts empty. While it has none, a save, an answer or a call-off for that day is refused.
+- Each move sends one letter, which gives the old day, the day that the session has when it's sent, the time and the place, and asks again whether they can come. If they're also invited to another session on the old day, it says so. An invitation that's still waiting to be sent goes out for the new day.
+- If the invitation has gone or the new day has passed before that letter is sent, it says instead that practice on the old day is off. If the session is back on the old day, only the letter about moving it back goes.
 - A session's sheet lists someone as a mender only if they had qualified by then. A mender who has answered stays in that list if they go away or put their skills aside, unless they've put them aside and are learning another.
 - Withdrawing an invitation clears a yes, but not a no.
-- A session can be added for a past day, and steps can be recorded however late, so that a café can catch up on paper records. To move one to another day, call it off and add another.
+- A session can be added for a past day, and steps can be recorded however late, so that a café can catch up on paper records.
 - A session that's over can be called off if it has no steps. Its answers go with it.
 - "Today" follows the café's time zone, which is UTC until an organizer chooses their own on the Sessions screen. It may change freely, even if that reopens yesterday's answers or allows a step at tomorrow's session.
 - A form in a dialog closes at Cancel or Escape, and not at a click outside it.
