@@ -92,3 +92,14 @@ test "places change neither coverage nor the ranking, and each session has its o
     }
   })
 }
+
+test "a mender who is invited to learn another skill keeps their places" with scenarios {
+  play(() => {
+    cafe = SeatingCafe()
+    cafe.olive.enroll(cafe.meg.id, cafe.id("Zippers"))
+    cafe.invite("Lia", "Darning")
+    cafe.invite("Meg", "Zippers")
+    cafe.invite("Ann", "Darning")
+    expect cafe.seats() == "Ann:Meg Lia:Meg Meg:Priya"
+  })
+}
