@@ -10,6 +10,7 @@ import ./filling
 import ./invitations
 import ./learning
 import ./main { play }
+import ./moving_cafe { moving }
 import ./people { Details }
 import ./places
 import ./seating
@@ -41,6 +42,7 @@ test "a mender or a learner can't do the organizer's work" with scenarios {
     hems = olive.add_skill("Hems")
     for caller in [copy meg, copy lia] {
       expect caller.plan(march(9)) fails e and e.kind is :forbidden
+      expect caller.client.send(moving(march(2), march(9))) fails e and e.kind is :forbidden
       for call in [
         Server.erasing.erase(Seen.of(Erasure { id: lia.id, name: "Lia", step_count: 0 })),
         Server.filling.carry_out(march(2), Seen.of([])),

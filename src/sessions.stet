@@ -6,6 +6,7 @@ import server/backend { Now, Staff, Tx, User }
 import server/store
 import ./access
 import ./letters
+import ./moving
 import ./state { Blurb, Session, State }
 
 pub data Arrangements { starts: TimeOfDay, place: Blurb }
@@ -104,17 +105,25 @@ export mutation add(_: Staff, edit db: State, day: Date, arrangements: Arrangeme
   db.sessions.insert(day, Session { starts: arrangements.starts, place: arrangements.place })
 }
 
+// Changes the time and place, and moves the session if `new_day` is another day.
 export mutation update(
   _: Staff,
   edit db: State,
   edit tx: Tx,
   day: Date,
   change: Edit<Arrangements>,
+  new_day: Date? = none,
 ) -> Arrangements {
   saved = find(db, day, tx.now).arrangements
   arrangements = change.over(saved)
-  db.sessions.put(day, Session { starts: arrangements.starts, place: arrangements.place })
-  if arrangements != saved { letters.queue_for_guests(db, edit tx, :changed, day) }
+  session = Session { starts: arrangements.starts, place: arrangements.place }
+  if new_day is some(to) and to != day {
+    moving.move(edit db, db.today(tx.now), day, to, session)
+  } else {
+    db.sessions.put(day, session)
+    if arrangements != saved { letters.queue_for_guests(db, edit tx, :changed, day) }
+  }
+
   arrangements
 }
 
@@ -142,7 +151,7 @@ export mutation cancel(_: Staff, edit db: State, edit tx: Tx, day: Date) {
 }
 
 // After `remove_range`, a proof couldn't tell that `release_seats` sees what has gone.
-fn remove_day<V: Copy + Owned>(edit table: store.Table<(Date, Text), V>, day: Date) {
+pub fn remove_day<V: Copy + Owned>(edit table: store.Table<(Date, Text), V>, day: Date) {
   claim table.has_same_origin(old table)
   claim every key: (Date, Text) {
     if key.0 == day {

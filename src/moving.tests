@@ -1,0 +1,175 @@
+import tasks
+import test_tabs { css }
+import server/scenarios { checkpoint, kill, start }
+import ./attendance
+import ./cafe { february, january, signed_in }
+import ./cards
+import ./coverage
+import ./invitations
+import ./main { play }
+import ./moving_cafe {
+  afternoon, answers_to, booked_cafe, february_20, february_27, moving, try_moving, upcoming_days,
+}
+import ./seating_cafe { SeatingCafe, emailed }
+import ./sheet
+import ./sign_ins
+import ./steps { NewStep }
+import ./training { march }
+
+test "a session takes its invitations and seats with it, and no answer" with scenarios, test_tabs {
+  play(() => {
+    cafe = booked_cafe()
+    expect try_moving(cafe, february, february_20) == ""
+    if each(false, true) {
+      kill()
+      start([])
+    }
+
+    expect upcoming_days(cafe) == [february_20, march(13)]
+    expect cafe.seats(february_20) == "Ann:Meg Ben:Tom Lia:Meg"
+    expect cafe.in_need(february_20) == "Joe" and answers_to(cafe, february_20) == ""
+    expect cafe.ranking(february_20) == ["Dev Zippers Tom", "Eva Zippers Tom"]
+
+    tab = cafe.lia.client.open_tab("/")
+    expect tab.texts(css(".plan h2")) == ["Next café: Saturday, February 20, 2027"]
+    expect tab.has_text(css(".plan"), "Are you coming?")
+    expect tab.count(css(".plan [aria-pressed=true]")) == 0
+  })
+}
+
+test "a seat that was lost stays lost, though the no that cost it is cleared" with scenarios {
+  play(() => {
+    cafe = booked_cafe()
+    cafe.answer("Tom", :not_coming)
+    expect try_moving(cafe, february, february_20) == ""
+    desk = cafe.olive.client.send(Server.invitations.desk(february_20)) else never
+    tom = desk.menders[1]
+    expect (tom.name, tom.answer, tom.places_left) == ("Tom", none, 2)
+    expect cafe.in_need(february_20) == "Ben Joe"
+    expect cafe.fill(february_20).map(it => (it.person, it.mender, it.is_new))
+      == [("Ben", "Tom", false), ("Dev", "Tom", true)]
+  })
+}
+
+test "a move that's refused changes nothing, and a new time alone keeps the answers"
+    with scenarios {
+  play(() => {
+    (cafe, since) = (booked_cafe(), checkpoint())
+    olive = cafe.olive.client
+    before = olive.send(Server.sessions.calendar())
+    expect try_moving(cafe, february, march(13), afternoon)
+      == "There's already a session on that day."
+    for day in [8, 9] {
+      expect try_moving(cafe, february, Date { ..january, day }, afternoon)
+        == "Choose today or a later day."
+    }
+
+    expect try_moving(cafe, january, Date { ..january, day: 16 })
+      == "That session is over, so it can't be moved."
+    expect olive.send(Server.sessions.calendar()) == before and emailed(since) == ""
+    expect answers_to(cafe, february) == "Meg:coming Eva:not_coming Lia:coming"
+
+    expect try_moving(cafe, february, february, afternoon) == ""
+    expect answers_to(cafe, february) == "Meg:coming Eva:not_coming Lia:coming"
+    expect emailed(since) == "ann ben lia"
+    expect since.outgoing_calls("MAIL lia@example.com")[0].body.trim()
+      == "Hello Lia,\n\nOur plans have changed. We meet on Saturday, February 13, at 14:00 (Reading room)."
+  })
+}
+
+test "a session can move to the café's own today, and no earlier" with scenarios {
+  play(() => {
+    cafe = booked_cafe()
+
+    // It's the 11th there.
+    cafe.olive.client.send(Server.sessions.set_time_zone("Pacific/Auckland"))
+    expect try_moving(cafe, february, Date { ..january, day: 10 }) == "Choose today or a later day."
+    today = Date { ..january, day: 11 }
+    expect try_moving(cafe, february, today) == ""
+      and cafe.seats(today) == "Ann:Meg Ben:Tom Lia:Meg"
+  })
+}
+
+test "a session moves past another, which keeps its answers, and its old day starts empty"
+    with scenarios, test_tabs {
+  play(() => {
+    cafe = booked_cafe()
+    olive = cafe.olive.client
+    cafe.invite("Lia", "Darning", march(13))
+    cafe.answer("Lia", :coming, march(13))
+    expect try_moving(cafe, february, march(20), afternoon) == ""
+    expect olive.open_tab("/").is_visible("Who to ask back on Mar 13")
+    expect olive.open_tab("/invitations").value("Session") == "2027-03-13"
+
+    tab = cafe.lia.client.open_tab("/")
+    expect tab.texts(css(".plan h2"))
+      == ["Next café: Saturday, March 13, 2027", "Saturday, March 20, 2027"]
+    expect tab.count(css(".plan [aria-pressed=true]")) == 1
+    expect tab.attribute("Yes from Lia", "aria-pressed") == "true"
+    expect olive.send(Server.sheet.for_day(march(20))).session.arrangements == afternoon
+
+    cafe.olive.plan(february)
+    expect olive.send(Server.attendance.for_day(february)).learners.is_empty()
+    expect answers_to(cafe, february) == "" and cafe.seats(march(13)) == "Lia:Meg"
+    expect olive.send(Server.invitations.desk(february))?.menders[0].places_left == 2
+  })
+}
+
+fn record_lias_repair(cafe: SeatingCafe, session: Date) {
+  step = NewStep { person_id: cafe.lia.id, skill_id: cafe.id("Darning"), stage: :repair, session }
+  cafe.meg.client.send(Server.steps.record(step, ""))
+}
+
+test "a session that's snowed off is moved that morning, and its steps have the new day"
+    with scenarios, test_tabs {
+  play(() => {
+    var cafe = booked_cafe()
+    cafe.skip_to("2027-02-13T07:00:00Z")
+    expect try_moving(cafe, february, february_20) == ""
+    tab = cafe.meg.client.open_tab("/")
+    expect tab.texts(css("#seated h3")) == ["Saturday, February 20, 2027"]
+    expect tab.texts(css("#seated .name")) == ["Ann", "Lia"]
+    tab.close()
+
+    cafe.skip_to("2027-02-20T11:00:00Z")
+    record_lias_repair(cafe, february_20)
+    expect cafe.meg.client.send(Server.cards.of_person(cafe.lia.id))[0].steps[2].session
+      == february_20
+    expect cafe.meg.client.send(Server.coverage.of_skills())
+        .map(it => (it.skill.details.name, it.menders.size))
+      == [("Zippers", 1), ("Darning", 2)]
+  })
+}
+
+test "a session that has steps stays on its day" with scenarios {
+  play(() => {
+    var cafe = booked_cafe()
+    cafe.skip_to("2027-02-13T11:00:00Z")
+    record_lias_repair(cafe, february)
+    expect try_moving(cafe, february, february_20)
+      == "Steps have been recorded at this session, so it has to stay on its day."
+    expect try_moving(cafe, february, february, afternoon) == ""
+  })
+}
+
+test "of two organizers who move a session at once, one is refused, and so is a late answer"
+    with scenarios {
+  play(() => {
+    cafe = booked_cafe()
+    cafe.olive.client.send(Server.sign_ins.set_role(cafe.priya.id, :organizer))
+    (organizers, days) = ([cafe.olive, signed_in("priya")], [february_20, february_27])
+    simulate(only: [], () => {
+      refusals = tasks.map_index(2, i => {
+        _ = organizers[i].client.send(moving(february, days[i])) catch e { return e.message }
+        ""
+      })
+
+      expect refusals.sorted() == ["", "There's no session on that day."]
+      day = if refusals[0] == "" { february_20 } else { february_27 }
+      expect cafe.lia.refusal(Server.attendance.answer(february, cafe.lia.id, :not_coming))
+        == "There's no session on that day."
+      expect upcoming_days(cafe) == [day, march(13)]
+      expect cafe.seats(day) == "Ann:Meg Ben:Tom Lia:Meg"
+    })
+  })
+}
