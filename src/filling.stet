@@ -93,7 +93,7 @@ export mutation carry_out(
   done = fill(edit db, viewer, day)
   seen.check_unchanged(done)
   for it in done {
-    if it.is_new { letters.queue(edit tx, :invited, day, it.person_id) }
+    if it.is_new { letters.queue(db, edit tx, :invited, day, it.person_id) }
   }
 }
 

@@ -264,7 +264,7 @@ export mutation invite(
     db.give_seat((day, person_id), Seat { mender_id: mender.id })
   }
 
-  letters.queue(edit tx, :invited, day, person_id)
+  letters.queue(db, edit tx, :invited, day, person_id)
 }
 
 // This is refused if they've answered since the organizer looked.
@@ -284,5 +284,5 @@ export mutation withdraw(
   // A no still stands, so that they aren't suggested again.
   if answer == :coming { db.answers.remove((day, person_id)) }
   db.invitations.remove((day, person_id))
-  if invitation.is_owed_news() { letters.queue(edit tx, :withdrawn, day, person_id) }
+  if invitation.is_owed_news() { letters.queue(db, edit tx, :withdrawn, day, person_id) }
 }

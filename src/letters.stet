@@ -15,12 +15,17 @@ import ./access
 import ./mail_settings
 import ./state { database, Session, State }
 
-pub type News = invited | changed | withdrawn
+pub type News = invited | changed | withdrawn | moved
 
-// Replies go to the account `reply_to`, which is the organizer who made the change.
-data Letter { news: News, day: Date, person_id: Text, reply_to: Text }
+// Replies go to the account `reply_to`, which is the organizer who made the change. `day` is the
+// one that the session had just before that change, when the book had `earlier_moves` moves.
+data Letter { news: News, day: Date, person_id: Text, reply_to: Text, earlier_moves: Int = 0 }
 
 Letter is Json { is_saved = true }
+
+fn Letter.current_day(self, db: State) -> Date {
+  db.moves_of(@day, @earlier_moves).last()?.1.to else @day
+}
 
 data Letters {}
 
@@ -29,15 +34,15 @@ Letters is jobs.Queue {
   Value = Letter
 }
 
-pub fn queue(edit tx: Tx, news: News, day: Date, person_id: Str) {
-  letter = Letter { news, day, person_id, reply_to: tx.user_id }
+pub fn queue(db: State, edit tx: Tx, news: News, day: Date, person_id: Str) {
+  letter = Letter { news, day, person_id, reply_to: tx.user_id, earlier_moves: db.moves.size() }
   Letters {}.add(edit tx, person_id, letter)
 }
 
 // Writes to everyone who may have been emailed an invitation to this session.
 pub fn queue_for_guests(db: State, edit tx: Tx, news: News, day: Date) {
   for row in db.invitations.all().under(day) {
-    if row.value().is_owed_news() { queue(edit tx, news, day, row.key().1) }
+    if row.value().is_owed_news() { queue(db, edit tx, news, day, row.key().1) }
   }
 }
 
@@ -83,7 +88,7 @@ fn send(job: jobs.Job<Letter>) -> Bool {
   }
 
   recipient = current_recipient(letter.person_id) else return false
-  Attempt { subject, text, is_first } = database.change(
+  Attempt { subject, text, is_first, earlier_moves } = database.change(
     rules.no_caller(),
     (db, tx) => begin_attempt(edit db, letter, tx.now),
   ) else return false
@@ -101,32 +106,58 @@ fn send(job: jobs.Job<Letter>) -> Bool {
 
   verdict = mail.try_send_smtp(mailer.relay, "", message)
   if is_first and verdict is not (:done(_) | :outcome_unknown(_)) {
-    database.change(rules.no_caller(), (db, _) => set_may_have_heard(edit db, letter, false))
+    database.change(rules.no_caller(), (db, _) => note_unheard(edit db, letter, earlier_moves))
   }
 
   jobs.require_sent(verdict)
   true
 }
 
-// `is_first` says that no earlier letter about this invitation can have arrived.
-data Attempt { subject: Text, text: Text, is_first: Bool }
+// `is_first` says that no earlier letter about this invitation can have arrived. `earlier_moves` is
+// how many moves the book had when this one was written.
+data Attempt { subject: Text, text: Text, is_first: Bool, earlier_moves: Int }
 
 // Writes the letter and notes that it may arrive, in one change. So whatever happens to the
 // invitation is either in this letter or queues another.
 fn begin_attempt(edit db: State, letter: Letter, now: Moment) -> Attempt? {
-  invitation = db.invitations.get((letter.day, letter.person_id))
-  is_first = letter.news is :invited and invitation?.is_owed_news() == false
-  words = wording(db, letter, now)
+  (news, day) = latest_news(db, letter, now)
+  invitation = db.invitations.get((day, letter.person_id))
+  if letter.news is :moved and invitation?.unheard_moves.has(letter.earlier_moves) == true {
+    return none
+  }
+
+  is_first = news is :invited and invitation?.is_owed_news() == false
+  words = wording(db, letter, news, day, now)
 
   // If a new invitation has overtaken a withdrawal, they still have the old one's letter.
-  if words is not none or letter.news is :withdrawn { set_may_have_heard(edit db, letter, true) }
+  if words is not none or news is :withdrawn {
+    _ = db.invitations.update((day, letter.person_id), it => { it.may_have_heard = true })
+  }
 
   (subject, text) = try words
-  Attempt { subject, text, is_first }
+  Attempt { subject, text, is_first, earlier_moves: db.moves.size() }
 }
 
-fn set_may_have_heard(edit db: State, letter: Letter, value: Bool) {
-  _ = db.invitations.update((letter.day, letter.person_id), it => { it.may_have_heard = value })
+// What a letter has to say by now, and of which day. Someone who may be expecting the old day is
+// told of the new one if they can come to it, and otherwise that the old one is off.
+fn latest_news(db: State, letter: Letter, now: Moment) -> (News, Date) {
+  day = letter.current_day(db)
+  if letter.news is :invited | :changed { return (letter.news, day) }
+
+  has_new_day =
+    day != letter.day and day >= db.today(now) and db.invitations.has((day, letter.person_id))
+  if has_new_day { (:moved, day) } else { (:withdrawn, letter.day) }
+}
+
+// A first attempt has certainly failed, so they aren't expecting any day that the session has left
+// since it began.
+fn note_unheard(edit db: State, letter: Letter, earlier_moves: Int) {
+  numbers = db.moves_of(letter.day, letter.earlier_moves).map(((number, _)) => number)
+  key = (letter.current_day(db), letter.person_id)
+  _ = db.invitations.update(key, it => {
+    it.may_have_heard = false
+    it.unheard_moves.append(numbers.filter(number => number >= earlier_moves))
+  })
 }
 
 fn current_recipient(person_id: Str) -> smtp.Mailbox? {
@@ -156,16 +187,17 @@ fn mailbox(address: Str) -> smtp.Mailbox? {
 
 fn note_sent(edit db: State, edit _tx: Tx, letter: Letter, is_sent: Bool) {
   if not is_sent or letter.news is not :invited { return }
-  _ = db.invitations.update((letter.day, letter.person_id), it => { it.is_emailed = true })
+  key = (letter.current_day(db), letter.person_id)
+  _ = db.invitations.update(key, it => { it.is_emailed = true })
 }
 
 // Gives the subject and the text, or none if events have overtaken the letter.
-fn wording(db: State, letter: Letter, now: Moment) -> (Text, Text)? {
-  Letter { news, day, person_id, .. } = letter
+fn wording(db: State, letter: Letter, news: News, day: Date, now: Moment) -> (Text, Text)? {
+  person_id = letter.person_id
   invitation = db.invitations.get((day, person_id))
   if day < db.today(now) or (news is :withdrawn) != (invitation is none) { return none }
 
-  date = zone.format("%A, %B %-d", day.start_of_day())
+  date = date_in_words(day)
   (subject, body) = match news {
     :invited => {
       plan = try next_step(db, person_id, (try invitation).skill_id)
@@ -182,9 +214,22 @@ fn wording(db: State, letter: Letter, now: Moment) -> (Text, Text)? {
       "Your practice on {date} is off",
       "We're sorry, but we can't offer you practice on {date} after all.",
     )
+    :moved => (
+      "The mending café has moved to {date}",
+      "{about_old_day(db, letter)}\n\n{try when_and_where(db, day)}\n\nPlease reply to say whether you can come on the new day.",
+    )
   }
 
   (subject, "Hello {(try db.people.get(person_id)).name},\n\n{body}\n")
+}
+
+fn date_in_words(day: Date) -> Text { zone.format("%A, %B %-d", day.start_of_day()) }
+
+// A letter about another session on that day may have arrived first, and this mustn't undo it.
+fn about_old_day(db: State, letter: Letter) -> Text {
+  moved = "We've had to move the café that was planned for {date_in_words(letter.day)}."
+  if not db.invitations.has((letter.day, letter.person_id)) { return moved }
+  "{moved} Another has taken its place, and you're invited to that one too."
 }
 
 fn when_and_where(db: State, day: Date) -> Text? {

@@ -94,6 +94,16 @@ test "an invitation that's withdrawn while its letter is on the way is followed 
   })
 }
 
+test "a letter that was queued before sessions could move follows its session too" {
+  saved = `{"news":"invited","day":"2027-03-13","person_id":"carla","reply_to":"olive"}`
+  var book = State {}
+  for number, (from, to) in [(6, 7), (13, 20), (7, 13), (20, 27)] {
+    book.moves.insert(number, state.Move { from: march(from), to: march(to) })
+  }
+
+  expect json.decode<Letter>(saved).current_day(book) == march(27)
+}
+
 // ## When the book changes while a letter is on its way
 
 // Lia's invitation to tomorrow's session.

@@ -1,14 +1,20 @@
 // Moving a session to another day.
 import calls
 import time { Date }
+import server/backend { Tx }
 import server/store
+import ./letters
 import ./sessions
-import ./state { Session, State }
+import ./state { Move, Session, State }
 
 // Puts `session` on the day `to`, in place of the one on `from`, with its invitations and seats.
-pub fn move(edit db: State, today: Date, from: Date, to: Date, session: Session) {
-  if refusal(db, today, from, to) is some(reason) { fail calls.invalid(reason, field: "new_day") }
+pub fn move(edit db: State, edit tx: Tx, from: Date, to: Date, session: Session) {
+  if refusal(db, db.today(tx.now), from, to) is some(reason) {
+    fail calls.invalid(reason, field: "new_day")
+  }
 
+  letters.queue_for_guests(db, edit tx, :moved, from)
+  db.moves.insert(db.moves.size(), Move { from, to })
   db.sessions.remove(from)
   db.sessions.insert(to, session)
   move_rows(edit db.invitations, from, to)

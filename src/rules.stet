@@ -21,6 +21,7 @@ pub State is saved_state.Stored {
       skills,
       trainings,
       sessions,
+      moves,
       invitations,
       answers,
       seats,
@@ -40,6 +41,7 @@ pub State is saved_state.Stored {
           and accounts.all_changes(before.accounts, (_, _, _) => false)
           and skills.all_changes(before.skills, (_, _, _) => false)
           and sessions.all_changes(before.sessions, (_, _, _) => false)
+          and moves.all_changes(before.moves, (_, _, _) => false)
           and time_zone == before.time_zone),
     )
     proved require kept_book
@@ -140,6 +142,14 @@ pub State is saved_state.Stored {
       }),
     )
     proved require kept_invitations
+
+    kept_moves = tx.keeps_rule(
+      "a move stays in the book, and loses no invitation or seat",
+      moves.all_changes(before.moves, (_, was, now) => {
+        was is none and now is some(move) and takes_everyone_along(before, after, move)
+      }),
+    )
+    proved require kept_moves
 
     kept_answers = tx.keeps_rule(
       "only a person or an organizer says whether that person is coming",
@@ -284,6 +294,13 @@ fn State.bears_out(self, learner: TrainingKey, step: Step) -> Bool {
   @sessions.has(step.session)
     and step.mender_id != learner.0
     and @trainings.get((step.mender_id, learner.1))?.could_teach_at(step.session) == true
+}
+
+fn takes_everyone_along(before: State, after: State, move: Move) -> Bool {
+  before.invitations.all().under(move.from).to_list().all(((key, invitation)) => {
+    moved = (move.to, key.1)
+    after.invitations.get(moved) == invitation and after.seats.get(moved) == before.seats.get(key)
+  })
 }
 
 fn State.knows(self, guest: (Date, Text)) -> Bool {

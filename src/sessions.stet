@@ -118,7 +118,7 @@ export mutation update(
   arrangements = change.over(saved)
   session = Session { starts: arrangements.starts, place: arrangements.place }
   if new_day is some(to) and to != day {
-    moving.move(edit db, db.today(tx.now), day, to, session)
+    moving.move(edit db, edit tx, day, to, session)
   } else {
     db.sessions.put(day, session)
     if arrangements != saved { letters.queue_for_guests(db, edit tx, :changed, day) }

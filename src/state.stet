@@ -58,9 +58,17 @@ pub data Skill { name: Name, description: Blurb = "" }
 
 pub data Session { starts: TimeOfDay, place: Blurb = "" }
 
+pub data Move { from: Date, to: Date }
+
 // `may_have_heard` is set before a letter goes to the relay, since it can arrive and never be
-// confirmed. `is_emailed` is set once the relay has confirmed the invitation.
-pub data Invitation { skill_id: Text, is_emailed: Bool = false, may_have_heard: Bool = false }
+// confirmed. `is_emailed` is set once the relay has confirmed the invitation. `unheard_moves` has
+// the numbers of any moves that were made while a first letter was failing, which need no news.
+pub data Invitation {
+  skill_id: Text,
+  is_emailed: Bool = false,
+  may_have_heard: Bool = false,
+  unheard_moves: List<Int> = [],
+}
 
 // Whether they have to be told if it's moved or withdrawn.
 pub fn Invitation.is_owed_news(self) -> Bool { @is_emailed or @may_have_heard }
@@ -130,6 +138,9 @@ pub type State {
   // By day, so that one afternoon can't be entered three times to hurry a learner through.
   pub sessions: store.Table<Date, Session> = store.Table(),
 
+  // Every move of a session, numbered from 0, so that a letter which is waiting can follow it.
+  pub moves: store.Table<Int, Move> = store.Table(),
+
   // By the session and the person.
   pub invitations: store.Table<(Date, Text), Invitation> = store.Table(),
   pub answers: store.Table<(Date, Text), Answer> = store.Table(),
@@ -145,6 +156,18 @@ pub State is store.Tables
 
 pub fn State.today(self, now: Moment) -> Date {
   tzdata.load(@time_zone)?.to_local(now).date else time.date(now)
+}
+
+// The moves of the session that was on `day` just after the first `earlier_moves`, by number.
+pub fn State.moves_of(self, day: Date, earlier_moves: Int) -> List<(Int, Move)> {
+  var found = List<(Int, Move)>(), current = day
+  for (number, move) in @moves.all().from(earlier_moves).to_list() {
+    if move.from != current { continue }
+    current = move.to
+    found.push((number, move))
+  }
+
+  found
 }
 
 // Whether this person's name is on anyone's step in this skill.

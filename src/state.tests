@@ -57,6 +57,8 @@ test "only organizers keep the people, sign-ins, skills and sessions" {
   expect broken_by("meg", book => book.contacts.put("meg", Private("meg", Contact {}))) == rule
   expect broken_by("meg", book => book.skills.put("hems", Skill { name: "Hems" })) == rule
   expect broken_by("meg", book => book.sessions.remove(march(6))) == rule
+  move = Move { from: march(6), to: march(7) }
+  expect broken_by("meg", book => book.moves.put(0, move)) == rule
   expect broken_by("meg", book => { book.time_zone = "Asia/Tokyo" }) == rule
 
   away = Person { name: "Someone", is_away: true }
@@ -355,5 +357,33 @@ test "no mender has more seated at a session than their places" {
   expect broken_in(seated_book(), "meg", book => book.people.put("meg", Person {
     name: "Someone",
     places: 0,
+  })) == rule
+}
+
+// Moves the session on the 6th to the 7th, with these people's invitations and seats.
+fn move_sixth(edit book: State, invited: [Str], seated: [Str]) {
+  book.moves.put(0, Move { from: march(6), to: march(7) })
+  book.sessions.put(march(7), book.sessions.get(march(6)) else never)
+  book.sessions.remove(march(6))
+  for id in ["lia", "zed"] { book.invitations.remove((march(6), id)) }
+  for id in invited {
+    book.invitations.put((march(7), id), Invitation { skill_id: "darning" })
+  }
+
+  for id in seated { seat(edit book, 7, id, "meg") }
+}
+
+test "a move stays in the book, and loses no invitation or seat" {
+  rule = "a move stays in the book, and loses no invitation or seat"
+  var before = seated_book()
+  expect broken_in(before, "olive", book => move_sixth(edit book, ["lia", "zed"], ["lia"])) == ""
+  expect broken_in(before, "olive", book => move_sixth(edit book, ["lia"], ["lia"])) == rule
+  expect broken_in(before, "olive", book => move_sixth(edit book, ["lia", "zed"], [])) == rule
+
+  before.moves.put(0, Move { from: march(8), to: march(6) })
+  expect broken_in(before, "olive", book => book.moves.remove(0)) == rule
+  expect broken_in(before, "olive", book => book.moves.put(0, Move {
+    from: march(9),
+    to: march(6),
   })) == rule
 }

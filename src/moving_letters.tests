@@ -1,0 +1,170 @@
+// The letters about a session that moves to another day.
+import calls { Seen }
+import time
+import server/scenarios { Checkpoint, checkpoint, kill, set_peer, start, wait }
+import ./cafe { february }
+import ./invitations
+import ./main { play }
+import ./moving_cafe { afternoon, booked_cafe, february_20, february_27, try_moving }
+import ./people { Details }
+import ./seating_cafe { SeatingCafe, emailed, set_clock }
+import ./sessions
+import ./training { march }
+
+fn letters_to(login: Str, since: Checkpoint) -> List<Text> {
+  since.outgoing_calls("MAIL {login}@example.com").map(letter => Text(letter.body.trim()))
+}
+
+fn bring_mail_back() {
+  set_peer("smtp", :ok)
+  wait(30m)
+}
+
+test "everyone who was emailed gets one letter, with both days, the time and the place"
+    with scenarios {
+  play(() => {
+    (cafe, since) = (booked_cafe(), checkpoint())
+    (day, arrangements, when) = each(
+      (february_20, moving_cafe.usual, "February 20, at 10:30"),
+      (march(20), afternoon, "March 20, at 14:00"),
+    )
+
+    expect try_moving(cafe, february, day, arrangements) == ""
+    expect emailed(since) == "ann ben lia"
+    for name in ["Ann", "Ben", "Lia"] {
+      expect letters_to(name.lower_ascii(), since)[0] == """
+        Hello {name},
+
+        We've had to move the café that was planned for Saturday, February 13.
+
+        We meet on Saturday, {when} (Reading room).
+
+        Please reply to say whether you can come on the new day.
+        """
+    }
+
+    kill()
+    start([])
+    expect emailed(since) == "ann ben lia"
+  })
+}
+
+test "letters that wait through two moves go out for the last day" with scenarios {
+  play(() => {
+    (cafe, since) = (booked_cafe(), checkpoint())
+    set_peer("smtp", :down)
+    cafe.invite("Dev", "Zippers")
+    wait(each(0s, 10s))  // The first try may be failing just as the session moves.
+    expect try_moving(cafe, february, february_20) == ""
+    expect try_moving(cafe, february_20, february_27) == ""
+    if each(false, true) {
+      kill()
+      start([])
+    }
+
+    bring_mail_back()
+    [invitation] = letters_to("dev", since) else panic("there should be one")
+    expect invitation.contains("We'd love to see you again. We meet on Saturday, February 27,")
+    for login in ["lia", "ann", "ben"] {
+      letters = letters_to(login, since)
+      expect letters.all(it => it.contains("We meet on Saturday, February 27,"))
+      expect letters.count(it => it.contains("planned for Saturday, February 13.")) == 1
+    }
+
+    desk = cafe.olive.client.send(Server.invitations.desk(february_27)) else never
+    expect desk.invited.filter(it => it.is_emailed).map(it => it.name)
+      == ["Ann", "Ben", "Dev", "Lia"]
+  })
+}
+
+test "an invitation that's on its way as the session moves is followed by the new day"
+    with scenarios {
+  play(() => {
+    (cafe, since) = (booked_cafe(), checkpoint())
+    set_peer("smtp", :slow(3s))
+    cafe.invite("Dev", "Zippers")
+    wait(1s)
+    expect try_moving(cafe, february, february_20) == ""
+    bring_mail_back()
+    expect letters_to("dev", since).map(it => it.contains("February 20")) == [false, true]
+    desk = cafe.olive.client.send(Server.invitations.desk(february_20)) else never
+    expect desk.invited.any(it => it.name == "Dev" and it.is_emailed)
+  })
+}
+
+test "a move emails nobody whose address was added after they were invited" with scenarios {
+  play(() => {
+    (cafe, since) = (booked_cafe(), checkpoint())
+    was = Details { name: "Joe", phone: "555 0100" }
+    with_address = calls.Edit.of(was, Details { ..was, email: "joe@example.com" })
+    _ = cafe.olive.client.send(Server.people.update(cafe.id("Joe"), with_address))
+    expect try_moving(cafe, february, february_20) == "" and emailed(since) == "ann ben lia"
+  })
+}
+
+test "if there's no new day to come to by the time that the letter goes, the old one is off"
+    with scenarios {
+  play(() => {
+    var cafe = booked_cafe()
+    cafe.skip_to("2027-02-12T23:00:00Z")
+    (olive, day, since) = (cafe.olive.client, time.Date { ..february, day: 12 }, checkpoint())
+    set_peer("smtp", :down)
+    expect try_moving(cafe, february, day) == ""
+    match each(0..3) {
+      0 => olive.send(Server.invitations.withdraw(day, cafe.lia.id, Seen.of(none)))
+      1 => olive.send(Server.sessions.cancel(day))
+      else => set_clock("2027-02-13T01:00:00Z")
+    }
+
+    bring_mail_back()
+    letters = letters_to("lia", since)
+    expect letters.count(it => it.contains("can't offer you practice on Saturday, February 13"))
+      == 1
+    expect not letters.any(it => it.contains("We meet"))
+  })
+}
+
+test "the letter still goes if the old day has passed" with scenarios {
+  play(() => {
+    var cafe = booked_cafe()
+    cafe.skip_to("2027-02-13T23:00:00Z")
+    since = checkpoint()
+    set_peer("smtp", :down)
+    expect try_moving(cafe, february, february_20) == ""
+    wait(2h)
+    bring_mail_back()
+    expect letters_to("lia", since).map(it => it.contains("We meet on Saturday, February 20"))
+      == [true]
+  })
+}
+
+test "a session that moves back before its letters go still asks again" with scenarios {
+  play(() => {
+    (cafe, since) = (booked_cafe(), checkpoint())
+    set_peer("smtp", :down)
+    expect try_moving(cafe, february, february_20) == ""
+    expect try_moving(cafe, february_20, february) == ""
+    bring_mail_back()
+    [letter] = letters_to("lia", since) else panic("there should be one")
+    expect letter.contains("We meet on Saturday, February 13")
+      and letter.contains("whether you can come")
+  })
+}
+
+test "a waiting letter keeps to its own session when another takes the old day" with scenarios {
+  play(() => {
+    (cafe, since) = (booked_cafe(), checkpoint())
+    set_peer("smtp", :down)
+    cafe.invite("Dev", "Zippers")
+    expect try_moving(cafe, february, february_20) == ""
+    cafe.olive.plan(february)
+    cafe.invite("Dev", "Zippers")
+    cafe.invite("Lia", "Darning")
+    bring_mail_back()
+    expect letters_to("dev", since).map(it => it.contains("February 20")).sorted() == [false, true]
+    for (login, is_at_both) in [("lia", true), ("ann", false)] {
+      letter = letters_to(login, since).first_where(it => it.contains("February 20")) else never
+      expect letter.contains("you're invited to that one too") == is_at_both
+    }
+  })
+}
