@@ -1,8 +1,8 @@
 import tasks
-import test_tabs { css }
-import server/scenarios { checkpoint, kill, start }
+import test_tabs { BrowserTab, css }
+import server/scenarios { checkpoint, kill, start, wait }
 import ./attendance
-import ./cafe { february, january, signed_in }
+import ./cafe { Actor, february, january, signed_in }
 import ./cards
 import ./coverage
 import ./invitations
@@ -171,5 +171,95 @@ test "of two organizers who move a session at once, one is refused, and so is a 
       expect upcoming_days(cafe) == [day, march(13)]
       expect cafe.seats(day) == "Ann:Meg Ben:Tom Lia:Meg"
     })
+  })
+}
+
+// ## The dialog
+
+const clearing = "Every yes and no will be cleared, the menders' too. You'll have to tell the menders about the new day."
+
+fn open_dialog(organizer: Actor, day: Date) -> BrowserTab {
+  tab = organizer.client.open_tab("/sessions/{day}")
+  tab.click("Change day, time or place")
+  tab
+}
+
+test "the dialog says what a new day means, and saving opens the session on it"
+    with scenarios, test_tabs {
+  play(() => {
+    (cafe, since) = (booked_cafe(), checkpoint())
+    tab = open_dialog(cafe.olive, february)
+    expect tab.value("Day") == "2027-02-13" and not tab.is_visible(clearing)
+    tab.type("Day", "2027-02-20")
+    expect tab.is_visible(clearing) and tab.texts(css("dialog li")) == ["Joe: 555 0100"]
+
+    tab.set_network(each(:ok, :lost_reply(1), :late_request(5s)))
+    tab.click("Save")
+    tab.set_network(:ok)
+    expect emailed(since) == "ann ben lia"
+    expect tab.address() == "/sessions/2027-02-20" and tab.count(css("dialog")) == 0
+    expect tab.texts(css("h1")) == ["Saturday, February 20, 2027"]
+    expect tab.texts(css("#notices")).all(it => it.is_blank())
+    tab.click("Sessions")
+    expect tab.texts(css("#upcoming a"))
+      == ["Saturday, February 20, 2027", "Saturday, March 13, 2027"]
+  })
+}
+
+test "the dialog gives the reason for a refusal, and can still change the time alone"
+    with scenarios, test_tabs {
+  play(() => {
+    cafe = booked_cafe()
+    tab = open_dialog(cafe.olive, february)
+    tab.type("Starts at", "14:00")
+    for (day, reason) in [
+      ("2027-03-13", "There's already a session on that day."),
+      ("2027-01-08", "Choose today or a later day."),
+    ] {
+      tab.type("Day", day)
+      tab.click("Save")
+      expect tab.texts(css("dialog .field-error")) == [reason]
+        and tab.has_text(css("hgroup p"), "10:30")
+    }
+
+    tab.type("Day", "")
+    tab.click("Save")
+    expect tab.count(css("dialog .field-error")) == 1 and tab.has_text(css("hgroup p"), "10:30")
+
+    tab.type("Day", "2027-02-13")
+    expect not tab.is_visible(clearing)
+    tab.click("Save")
+    expect tab.count(css("dialog")) == 0 and tab.has_text(css("hgroup p"), "2:00")
+    expect answers_to(cafe, february) == "Meg:coming Eva:not_coming Lia:coming"
+
+    past = open_dialog(cafe.olive, january)
+    past.type("Day", "2027-01-16")
+    past.click("Save")
+    expect past.is_visible("That session is over, so it can't be moved.")
+      and not past.is_visible(clearing)
+  })
+}
+
+test "screens that still show the old day can't move the session or answer for it"
+    with scenarios, test_tabs {
+  play(() => {
+    cafe = booked_cafe()
+    cafe.olive.client.send(Server.sign_ins.set_role(cafe.priya.id, :organizer))
+    (first, second) = (open_dialog(cafe.olive, february), open_dialog(signed_in("priya"), february))
+    lias = cafe.lia.client.open_tab("/")
+    first.type("Day", "2027-02-20")
+    second.type("Day", "2027-02-27")
+    for tab in [second, lias] { tab.set_network(:late_request(5s)) }
+    second.click("Save")
+    lias.click("No from Lia")
+    first.click("Save")
+    for tab in [second, lias] { tab.set_network(:ok) }
+    wait(30s)
+    for tab in [second, lias] {
+      expect tab.screen().contains("There's no session on that day.")
+    }
+
+    expect upcoming_days(cafe) == [february_20, march(13)]
+    expect cafe.seats(february_20) == "Ann:Meg Ben:Tom Lia:Meg"
   })
 }

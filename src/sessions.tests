@@ -24,7 +24,7 @@ test "an organizer adds a session, changes it and calls it off" with scenarios, 
     tab.click("Add the session")
 
     tab.click("Saturday, April 10, 2027")
-    tab.click("Change time or place")
+    tab.click("Change day, time or place")
     tab.type("Place", "Garden")
     tab.click("Save")
     expect tab.has_text(css("hgroup p"), "10:30") and tab.has_text(css("hgroup p"), "Garden")

@@ -46,7 +46,7 @@ test "changing a session or calling it off names those who will get no letter"
     small.invite(february, small.olive.note("Joe", wants: [small.darning]))
     (tab, since) = (small.olive.client.open_tab("/sessions/{february}"), checkpoint())
     is_moved = each(true, false)
-    tab.click(if is_moved { "Change time or place" } else { "Call off" })
+    tab.click(if is_moved { "Change day, time or place" } else { "Call off" })
     expect tab.texts(css("dialog li")) == ["Joe", "Lia: 555 0100"]
     expect not tab.has_text(css("dialog"), "Ann")
 
@@ -113,7 +113,7 @@ type Address =
   | link_withdrawn
 
 type Delivery = confirmed | unconfirmed | still_waiting
-type Action = withdraw | move | call_off | move_once_over | call_off_once_over
+type Action = withdraw | move | change_day | call_off | move_once_over | call_off_once_over
 
 fn SmallCafe.set_email(self, id: Str, email: Str) {
   was = @olive.client.send(Server.people.profile(id)).details else never
@@ -167,7 +167,8 @@ test "whatever has become of a guest's address, either a letter tells them or th
     if action is :move_once_over | :call_off_once_over { move_clock(2h) }
     (screen, button, accept) = match action {
       :withdraw => ("/invitations?day={january}", "Withdraw {name}", "Withdraw it")
-      :move | :move_once_over => ("/sessions/{january}", "Change time or place", "Save")
+      :move | :change_day | :move_once_over =>
+        ("/sessions/{january}", "Change day, time or place", "Save")
       :call_off | :call_off_once_over => ("/sessions/{january}", "Call off", "Call it off")
     }
 
@@ -176,12 +177,14 @@ test "whatever has become of a guest's address, either a letter tells them or th
     is_promised = tab.has_text(css("dialog"), "be told")
     is_asked = tab.has_text(css("dialog"), name) and tab.has_text(css("dialog"), "yourself")
     if accept == "Save" { tab.type("Place", "Garden") }
+    if action is :change_day { tab.type("Day", "2027-01-16") }
     tab.click(accept)
     tab.close()
     set_peer("smtp", :ok, optional: true)
     wait(15m)
 
     is_told = since.outgoing_calls("MAIL").any(letter => {
+      if action is :change_day { return letter.body.contains("We've had to move") }
       letter.body.contains("We're sorry") or letter.body.contains("Our plans have changed")
     })
 

@@ -11,7 +11,7 @@ pub view SessionButtons(session: SessionDay, may_call_off: Bool) {
   var is_editing = false
   var is_calling_off = false
 
-  <button on.click={@is_editing = true}>"Change time or place"</button>
+  <button on.click={@is_editing = true}>"Change day, time or place"</button>
   if may_call_off {
     <button class="ghost" on.click={@is_calling_off = true}>"Call off"</button>
   }
@@ -48,19 +48,30 @@ view CallOffDialog(day: Date, on.close) {
 
 view EditSessionDialog(session: SessionDay, on.close) {
   var draft = Draft.of(session.arrangements)
+  var new_day: Date? = session.day
+  live is_moving = @new_day is some(day) and day != session.day
   live guests = Server.letters.addressees(session.day)
 
-  <FormDialog title="Time and place" on.close={on.close()}>
+  <FormDialog title="Day, time and place" on.close={on.close()}>
     <form
       edits={edit @draft}
       key={session.day}
       on.submit={
+        moved_to = if @is_moving { @new_day } else { none }
         await Server.sessions.update(session.day, form)
-        on.close()
+        if moved_to is some(day) { router.replace("/sessions/{day}") } else { on.close() }
       }
     >
-      <Field label="Starts at" type="time" value={edit @draft.starts} required/>
+      <div class="pair">
+        <Field label="Day" name="new_day" type="date" value={edit @new_day} required/>
+        <Field label="Starts at" type="time" value={edit @draft.starts} required/>
+      </div>
       <Field label="Place" value={edit @draft.place}/>
+      if @is_moving and session.timing is not :past {
+        <div class="alert" role="status">
+          "Every yes and no will be cleared, the menders' too. You'll have to tell the menders about the new day."
+        </div>
+      }
       <WhoToTell found={@guests}/>
       <FormButtons submit="Save" is_ready={@guests is not none} on.cancel={on.close()}/>
     </form>

@@ -20,7 +20,7 @@ view SessionScreen(day: Date) at "/sessions/{day}" in Shell {
   <header>
     <hgroup><h1>{locale.date(day, :full)}</h1><p>{time_and_place(@shown.session)}</p></hgroup>
     if @me.standing is :organizer {
-      <SessionButtons session={@shown.session} may_call_off={@shown.recorded.is_empty()}/>
+      <SessionButtons key={day} session={@shown.session} may_call_off={@shown.recorded.is_empty()}/>
     }
   </header>
   <div class="with-aside">
