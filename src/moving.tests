@@ -174,6 +174,20 @@ test "of two organizers who move a session at once, one is refused, and so is a 
   })
 }
 
+test "calling off the old day is refused, until it has a session again" with scenarios {
+  play(() => {
+    cafe = booked_cafe()
+    expect try_moving(cafe, february, february_20) == ""
+    expect cafe.olive.refusal(Server.sessions.cancel(february)) == "There's no session on that day."
+    cafe.olive.plan(february)
+    for day in [february, march(13), march(13)] {
+      expect cafe.olive.refusal(Server.sessions.cancel(day)) == ""
+    }
+
+    expect upcoming_days(cafe) == [february_20]
+  })
+}
+
 // ## The dialog
 
 const clearing = "Every yes and no will be cleared, the menders' too. You'll have to tell the menders about the new day."

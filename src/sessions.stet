@@ -128,7 +128,9 @@ export mutation update(
 }
 
 export mutation cancel(_: Staff, edit db: State, edit tx: Tx, day: Date) {
-  claim succeeds == not (old db).has_steps_at(day)
+  spec has_moved = (old db).sessions.row(day) is none
+    and any number: Int { (old db).moves.row(number)?.from == day }
+  claim succeeds == not ((old db).has_steps_at(day) or has_moved)
   claim if succeeds {
     db.sessions.row(day) is none and db.sessions.differs_only_at(old db.sessions, day)
   }
@@ -142,6 +144,11 @@ export mutation cancel(_: Staff, edit db: State, edit tx: Tx, day: Date) {
 
   if db.has_steps_at(day) {
     fail calls.invalid("Steps have been recorded at this session, so it has to stay.")
+  }
+
+  // Otherwise a screen that still shows the old day would seem to have called it off.
+  if not db.sessions.has(day) and db.moves.all().values().any(move => move.from == day) {
+    fail calls.not_found("There's no session on that day.")
   }
 
   letters.queue_for_guests(db, edit tx, :withdrawn, day)
