@@ -1,11 +1,13 @@
 // Compares the server with a plain model of the rules for seats, which shares no code with it.
 import calls { Seen }
+import time { Date }
 import server/scenarios
 import ./attendance { Answer }
 import ./cafe { february }
 import ./invitations
 import ./learning
 import ./main { play }
+import ./moving_cafe { february_20, moving }
 import ./people
 import ./seating
 import ./seating_cafe { SeatingCafe }
@@ -64,16 +66,22 @@ type Action =
   | toggle_aside(Page)
   | set_places(Teacher, Places)
   | fill
+  | move
 
 type Actions = List<Action> where it.size <= 24
 
 data Model {
+  day: Date = february,
   away: Set<Who> = Set(),
   aside: Set<Page> = Set(),
   places: Map<Who, Int> = Map(),
   answers: Map<Who, Answer?> = Map(),
   invited: Map<Who, Page> = Map(),
   seats: Map<Who, Who> = Map(),
+}
+
+fn Model.other_day(self) -> Date {
+  if @day == february { february_20 } else { february }
 }
 
 fn Model.said(self, who: Who, given: Answer) -> Bool { @answers.get(who) == some(some(given)) }
@@ -154,6 +162,7 @@ fn Model.apply(edit self, action: Action) -> Bool {
         if not @invited.has(page.who) and not @free(page.craft).is_empty() { @invite(page) }
       }
     }
+    :move => (@day, @answers) = (@other_day(), Map())
   }
 
   true
@@ -161,19 +170,19 @@ fn Model.apply(edit self, action: Action) -> Bool {
 
 // Has Olive do the same, given the model as it was before.
 fn send(cafe: SeatingCafe, model: Model, action: Action) {
-  olive = cafe.olive.client
+  (olive, day) = (cafe.olive.client, model.day)
   match action {
-    :invite(page) => cafe.invite(page.who.title, page.craft.title)
+    :invite(page) => cafe.invite(page.who.title, page.craft.title, day)
     :withdraw(who) => olive.send(
       Server.invitations.withdraw(
-        february,
+        day,
         cafe.id(who.title),
         Seen.of(model.answers.get(who) else none),
       )
     )
     :seat(who, mender) =>
-      olive.send(Server.seating.seat(february, cafe.id(who.title), cafe.id(mender.who.title)))
-    :answer(who, given) => cafe.answer(who.title, given)
+      olive.send(Server.seating.seat(day, cafe.id(who.title), cafe.id(mender.who.title)))
+    :answer(who, given) => cafe.answer(who.title, given, day)
     :toggle_away(who) =>
       olive.send(Server.people.set_away(cafe.id(who.title), not model.away.has(who)))
     :toggle_aside(page) => olive.send(
@@ -184,7 +193,8 @@ fn send(cafe: SeatingCafe, model: Model, action: Action) {
       )
     )
     :set_places(mender, count) => cafe.set_places(mender.who.title, count)
-    :fill => _ = cafe.fill()
+    :fill => _ = cafe.fill(day)
+    :move => _ = olive.send(moving(day, model.other_day()))
   }
 }
 
@@ -206,12 +216,13 @@ test "seats, needs and the ranking agree with a plain model" (is_filled: Bool, a
     opening: List<Action> = if is_filled { [:fill] } else { [] }
     for action in opening + actions + [Action.fill] {
       expect is_accepted(cafe, model, action) == model.apply(action)
-      expect cafe.seats()
+      expect cafe.seats(model.day)
         == Who.all
           .filter_map(it => model.seats.get(it).map(mender => "{it.title}:{mender.title}"))
           .join(" ")
-      expect cafe.in_need() == model.in_need().map(it => Text(it.who.title)).sorted().join(" ")
-      expect cafe.ranking() == model.ranking().map(it => {
+      expect cafe.in_need(model.day)
+        == model.in_need().map(it => Text(it.who.title)).sorted().join(" ")
+      expect cafe.ranking(model.day) == model.ranking().map(it => {
         "{it.who.title} {it.craft.title} {model.free(it.craft).first()?.title else "-"}"
       })
     }

@@ -1,0 +1,133 @@
+// Reads a learner's letters as she would, and compares what she then expects with the book.
+import calls { Edit, Seen }
+import time { Date }
+import server/scenarios { Checkpoint, checkpoint, kill, set_peer, start, wait }
+import ./cafe { Class }
+import ./home
+import ./invitations
+import ./main { play }
+import ./moving_cafe { moving, usual }
+import ./sessions { Arrangements }
+import ./training { march }
+
+// The day of March that follows these words in a letter.
+fn day_after(words: Str, letter: Str) -> Date? {
+  rest = try (try letter.cut_text(words).1).cut_text("March ").1
+  march(try rest[..1].to_int())
+}
+
+// Where Lia's letters have told her to come, on each day.
+fn expected_by_lia(since: Checkpoint) -> List<(Date, Text)> {
+  var diary = Map<Date, Text>()
+  for call in since.outgoing_calls("MAIL lia@example.com") {
+    letter = call.body
+    if day_after("can't offer you practice on", letter) is some(day) { _ = diary.swap_remove(day) }
+    if day_after("that was planned for", letter) is some(day) {
+      if not letter.contains("invited to that one too") { _ = diary.swap_remove(day) }
+    }
+
+    if day_after("We meet on", letter) is some(day) {
+      diary[day] = Text((letter.cut('(').1 else panic("it names a place")).cut(')').0)
+    }
+  }
+
+  diary.map((day, place) => (day, copy place)).sorted_by(it => it.0)
+}
+
+fn lias_invitations(class: Class) -> List<(Date, Text)> {
+  plans = class.lia.client.send(Server.home.mine()).plans.filter(it => it.is_invited)
+  plans.map(it => (it.session.day, Text(it.session.arrangements.place)))
+}
+
+type Day = Int where 2 <= it <= 4
+type Change = invite_or_withdraw | new_place | move(to: Day) | call_off
+type Trouble = nothing | slow_relay | lost_confirmation | outage | crash
+data Turn { trouble: Trouble, day: Day, change: Change, is_followed_at_once: Bool }
+type Turns = List<Turn> where it.size <= 10
+
+// Olive makes a change to the session on this day, or plans one and invites Lia if there's none.
+fn make(class: Class, day: Date, change: Change, place: Str) {
+  Class { olive, lia, darning, .. } = class
+  planned = olive.client.send(Server.sessions.calendar()).sessions
+  inviting = Server.invitations.invite(day, lia.id, darning)
+  session = planned.first_where(it => it.day == day) else {
+    olive.plan(day)
+    olive.client.send(inviting)
+    return
+  }
+
+  editing = Edit.of(session.arrangements, Arrangements { ..usual, place })
+  match change {
+    :invite_or_withdraw => if lias_invitations(class).any(it => it.0 == day) {
+      olive.client.send(Server.invitations.withdraw(day, lia.id, Seen.of(none)))
+    } else {
+      olive.client.send(inviting)
+    }
+    :new_place => _ = olive.client.send(Server.sessions.update(day, editing))
+    :move(to) => if not planned.any(it => it.day == march(to)) {
+      _ = olive.client.send(Server.sessions.update(day, editing, new_day: march(to)))
+    }
+    :call_off => olive.client.send(Server.sessions.cancel(day))
+  }
+}
+
+fn check_turns(turns: [Turn]) {
+  (class, since) = (Class(), checkpoint())
+  for i, turn in turns {
+    response: scenarios.PeerResponse = match turn.trouble {
+      :nothing => :ok
+      :slow_relay | :crash => :slow(3s)
+      :lost_confirmation => :drop
+      :outage => :down
+    }
+
+    set_peer("smtp", response, optional: true)
+    make(class, march(turn.day), turn.change, "Room {i}")
+    if not turn.is_followed_at_once { wait(20s) }
+    if turn.trouble is :crash {
+      wait(200ms)
+      kill()
+      start([])
+    }
+  }
+
+  set_peer("smtp", :ok, optional: true)
+  wait(1h)
+  expect expected_by_lia(since) == lias_invitations(class)
+}
+
+test "however sessions move, and whatever the relay does, a learner ends up expecting just her own" (
+  first_trouble: Trouble,
+  turns: Turns,
+) with scenarios {
+  set_time_limit(5m)
+  first = Turn {
+    trouble: first_trouble,
+    day: 2,
+    change: :invite_or_withdraw,
+    is_followed_at_once: false,
+  }
+
+  play(() => check_turns([first] + turns))
+}
+
+test "whatever fails, a move is whole or not at all, and the learner expects the right day"
+    with scenarios {
+  set_time_limit(5m)
+  play(() => {
+    (class, since) = (Class(), checkpoint())
+    client = class.olive.client
+    client.send(Server.invitations.invite(march(2), class.lia.id, class.darning))
+    simulate(() => {
+      for day in [2, 3] {
+        _ = client.new_call(moving(march(day), march(day + 1))).send()
+        wait(200ms)
+      }
+    })
+
+    wait(30m)
+    [(day, place)] = lias_invitations(class) else panic("she has one invitation")
+    expect expected_by_lia(since) == [(day, place)]
+    expect client.send(Server.invitations.desk(day))?.invited[0].mender_id == class.meg.id
+  })
+}
