@@ -97,7 +97,7 @@ Who may see and do what
 - The dialog for withdrawing an invitation promises an email only if the book will try to send one, and otherwise says to tell them, with any phone number. Those for changing a session and for calling it off name each invited person who will get no letter, with any number. That includes anyone whose invitation is still waiting to be sent, and everyone once the session is over.
 - An organizer moves a session in the dialog that changes its time and place. If the move is refused, those don't change either. Once the day is changed, the dialog says that the answers will be cleared and that the menders need telling. Saving opens the session on its new day.
 - A move takes the invitations and seats along, and clears every yes and no, the menders' too. The old day is then free for a new session, which starts empty. While it has none, a save, an answer or a call-off for that day is refused.
-- Each move sends one letter, which gives the old day, the day that the session has when it's sent, the time and the place, and asks again whether they can come. If they're also invited to another session on the old day, it says so. An invitation that's still waiting to be sent goes out for the new day.
+- Each move sends one letter, which gives the old day, the day that the session has when it's sent, the time and the place, and asks again whether they can come. If they've already been written to about another session on the old day, it says that they're invited to that one too. An invitation that's still waiting to be sent goes out for the new day, with no letter about the move unless it may have arrived already.
 - If the invitation has gone or the new day has passed before that letter is sent, it says instead that practice on the old day is off. If the session is back on the old day, only the letter about moving it back goes.
 - A session's sheet lists someone as a mender only if they had qualified by then. A mender who has answered stays in that list if they go away or put their skills aside, unless they've put them aside and are learning another.
 - Withdrawing an invitation clears a yes, but not a no.

@@ -228,7 +228,7 @@ fn date_in_words(day: Date) -> Text { zone.format("%A, %B %-d", day.start_of_day
 // A letter about another session on that day may have arrived first, and this mustn't undo it.
 fn about_old_day(db: State, letter: Letter) -> Text {
   moved = "We've had to move the café that was planned for {date_in_words(letter.day)}."
-  if not db.invitations.has((letter.day, letter.person_id)) { return moved }
+  if db.invitations.get((letter.day, letter.person_id))?.is_owed_news() != true { return moved }
   "{moved} Another has taken its place, and you're invited to that one too."
 }
 

@@ -159,12 +159,31 @@ test "a waiting letter keeps to its own session when another takes the old day" 
     expect try_moving(cafe, february, february_20) == ""
     cafe.olive.plan(february)
     cafe.invite("Dev", "Zippers")
-    cafe.invite("Lia", "Darning")
     bring_mail_back()
     expect letters_to("dev", since).map(it => it.contains("February 20")).sorted() == [false, true]
-    for (login, is_at_both) in [("lia", true), ("ann", false)] {
-      letter = letters_to(login, since).first_where(it => it.contains("February 20")) else never
-      expect letter.contains("you're invited to that one too") == is_at_both
+  })
+}
+
+// If it mentioned an invitation that she hadn't been sent, nothing would tell her of its
+// withdrawal.
+test "the letter mentions another session on the old day just if she's been asked to that one"
+    with scenarios {
+  play(() => {
+    (cafe, since) = (booked_cafe(), checkpoint())
+    set_peer("smtp", :down)
+    expect try_moving(cafe, february, february_20) == ""
+    cafe.olive.plan(february)
+    is_asked_first = each(true, false)
+    if is_asked_first {
+      wait(30m)  // The first letter's next try is then some minutes off.
+      set_peer("smtp", :ok)
     }
+
+    cafe.invite("Lia", "Darning")
+    bring_mail_back()
+    letters = letters_to("lia", since)
+    expect letters.map(it => it.contains("We've had to move"))
+      == [not is_asked_first, is_asked_first]
+    expect letters.map(it => it.contains("invited to that one too")) == [false, is_asked_first]
   })
 }
