@@ -62,15 +62,27 @@ pub const usual = Arrangements {
   place: "Reading room",
 }
 
-pub const afternoon = Arrangements { ..usual, starts: TimeOfDay { ..usual.starts, hour: 14, minute: 0 } }
+pub const afternoon = Arrangements {
+  ..usual,
+  starts: TimeOfDay { ..usual.starts, hour: 14, minute: 0 },
+}
 
 // The call that moves a session whose time and place are the usual ones.
-pub fn moving(from: Date, to: Date, arrangements: Arrangements = usual) -> ExportCall<Arrangements> {
+pub fn moving(
+  from: Date,
+  to: Date,
+  arrangements: Arrangements = usual,
+) -> ExportCall<Arrangements> {
   Server.sessions.update(from, Edit.of(usual, arrangements), new_day: to)
 }
 
 // Olive moves a session. This returns the words that it's refused with, or "".
-pub fn try_moving(cafe: SeatingCafe, from: Date, to: Date, arrangements: Arrangements = usual) -> Text {
+pub fn try_moving(
+  cafe: SeatingCafe,
+  from: Date,
+  to: Date,
+  arrangements: Arrangements = usual,
+) -> Text {
   _ = cafe.olive.client.send(moving(from, to, arrangements)) catch error { return error.message }
   ""
 }

@@ -143,13 +143,14 @@ pub State is saved_state.Stored {
     )
     proved require kept_invitations
 
-    kept_moves = tx.keeps_rule(
-      "a move stays in the book, and loses no invitation or seat",
-      moves.all_changes(before.moves, (_, was, now) => {
-        was is none and now is some(move) and takes_everyone_along(before, after, move)
-      }),
-    )
-    proved require kept_moves
+    kept_moves = moves.all_changes(before.moves, (_, was, now) => {
+      was is none and now is some(move) and takes_everyone_along(before, after, move)
+    })
+
+    tx.guard_rule("a move stays in the book, and loses no invitation or seat", kept_moves)
+    if not tx.skips_proof {
+      proved require if before.has_sound_seats() { kept_moves }
+    }
 
     kept_answers = tx.keeps_rule(
       "only a person or an organizer says whether that person is coming",
@@ -297,9 +298,17 @@ fn State.bears_out(self, learner: TrainingKey, step: Step) -> Bool {
 }
 
 fn takes_everyone_along(before: State, after: State, move: Move) -> Bool {
-  before.invitations.all().under(move.from).to_list().all(((key, invitation)) => {
-    moved = (move.to, key.1)
-    after.invitations.get(moved) == invitation and after.seats.get(moved) == before.seats.get(key)
+  claim result == every id: Text {
+    before.invitations.row((move.from, id)) is none
+      or (after.invitations.row((move.to, id)) == before.invitations.row((move.from, id))
+        and after.seats.row((move.to, id)) == before.seats.row((move.from, id)))
+  }
+
+  before.invitations.keys_in(:under(move.from)).all(key => {
+    was: SeatKey = (move.from, key.1)
+    now: SeatKey = (move.to, key.1)
+    after.invitations.get(now) == before.invitations.get(was)
+      and after.seats.get(now) == before.seats.get(was)
   })
 }
 

@@ -47,7 +47,7 @@ pub fn State.give_seat(edit self, key: SeatKey, seat: Seat) {
 }
 
 // A step at this very session keeps the seat, even if it's their last.
-fn State.will_practice(self, day: Date, learner: TrainingKey) -> Bool {
+pub fn State.will_practice(self, day: Date, learner: TrainingKey) -> Bool {
   training = @trainings.get(learner) else return false
   person = @people.get(learner.0) else return false
   training.is_active(person.is_away)

@@ -114,6 +114,23 @@ export mutation update(
   change: Edit<Arrangements>,
   new_day: Date? = none,
 ) -> Arrangements {
+  spec is_move = new_day is not none and new_day != day
+  claim if fails { identical(db, old db) }
+  claim if succeeds {
+    db.sessions.row(new_day else day) == Session { starts: result.starts, place: result.place }
+  }
+
+  claim if succeeds and is_move {
+    moving.may_move(old db, old tx.now, day, new_day else day)
+      and moving.has_moved(old db, db, day, new_day else day)
+  }
+
+  // A new time or place alone keeps the answers, and everything else.
+  claim if not is_move {
+    db.sessions.differs_only_at(old db.sessions, day)
+      and identical(db, State { ..old db, sessions: db.sessions })
+  }
+
   saved = find(db, day, tx.now).arrangements
   arrangements = change.over(saved)
   session = Session { starts: arrangements.starts, place: arrangements.place }
@@ -158,7 +175,10 @@ export mutation cancel(_: Staff, edit db: State, edit tx: Tx, day: Date) {
 }
 
 // After `remove_range`, a proof couldn't tell that `release_seats` sees what has gone.
-pub fn remove_day<V: Copy + Owned>(edit table: store.Table<(Date, Text), V>, day: Date) {
+pub fn remove_day<V: Copy + Owned, By: store.Indexes<(Date, Text), V>>(
+  edit table: store.Table<(Date, Text), V, store.InMemory, By>,
+  day: Date,
+) {
   claim table.has_same_origin(old table)
   claim every key: (Date, Text) {
     if key.0 == day {

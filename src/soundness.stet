@@ -143,6 +143,29 @@ proof fn one_mender_gains(before: State, after: State, key: SeatKey, seat: Seat)
   }
 }
 
+// If one day's seats went to another, each mender has no more there than they had on the first.
+pub proof fn seats_move_together(before: State, after: State, from: Date, to: Date) {
+  require every key: SeatKey {
+    after.seats.row(key) is none
+      or after.seats.row(key) == before.seats.row(if key.0 == to { (from, key.1) } else { key })
+  }
+
+  claim every day: Date, id: Text {
+    after.seats_with(day, id) <= before.seats_with(if day == to { from } else { day }, id)
+  }
+
+  prove every day: Date, id: Text {
+    after.seats_with(day, id) <= before.seats_with(if day == to { from } else { day }, id)
+  } by {
+    source = if day == to { from } else { day }
+    pigeonhole(
+      after.seats_under(day, id).keys(),
+      key => (source, key.1),
+      before.seats_under(source, id).keys(),
+    )
+  }
+}
+
 proof fn part_is_no_larger(part: SpecMap<SeatKey, Seat>, whole: SpecMap<SeatKey, Seat>) {
   require every key: SeatKey { not part.has(key) or whole.has(key) }
   claim part.size() <= whole.size()
