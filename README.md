@@ -1,6 +1,6 @@
 # From Visitor to Mender
 
-A mending café's recruiting book. The organizer notes visitors who would like to learn, and invites them back, beginning with the skills that have the fewest menders. Each one who is invited gets a seat with a mender, while places last. Menders record when a learner has watched, helped and repaired alone. Learners see their next step, and say whether they're coming. NOTES.md has the rules.
+A mending café's recruiting book. The organizer notes visitors who would like to learn, and invites them back, beginning with the skills that have the fewest menders. Each one who is invited gets a seat with a mender, while places last. A session can be moved to another day, with its invitations and seats. Menders record when a learner has watched, helped and repaired alone. Learners see their next step, and say whether they're coming. NOTES.md has the rules.
 
 **The book trusts organizers about vouches and sign-ins, and menders about who was there.** A small café may have one organizer, and has paper records to catch up on. So an organizer can vouch for anyone after clearing their steps, or send a mender's first sign-in link to an address of their own. And a mender can record all three steps in a minute, by naming past sessions. Each of those makes someone a mender without three real sessions, and nothing in the book prevents it.
 
@@ -29,6 +29,7 @@ Sign in with those at http://127.0.0.1:8081, and the first screen lists what a n
 - Once a session is over, no answer to it is added or changed. One goes only when its person or its session does.
 - Only an organizer gives or moves a seat, and never at a session that's over. So a lost seat doesn't come back by itself, and a new time zone brings none back either.
 - Until its session is over, a seat goes only when something that it rests on has gone. Those things are listed below.
+- A change that adds to the book's list of moves leaves each of the old day's invitations and seats on the new day. Nothing in that list is changed or removed.
 
 **Proved of the book as a whole** (src/soundness.stet). A new release also checks these on the book that it finds, and won't start if one is false.
 
@@ -57,7 +58,9 @@ Sign in with those at http://127.0.0.1:8081, and the first screen lists what a n
 - A person or an organizer can answer for any session that isn't over, which changes that one row of the book (src/attendance.stet).
 - At a session that isn't over, an organizer can seat someone exactly when they need a mender or have a seat, and that mender is free for them. It changes that one seat, and sends no letter (src/seating.stet).
 - If a plan is accepted, the book has changed by just the lines that were shown, since that's checked on every call. No mender is then free for anyone who needs one at that session or is still in its ranking (src/filling.stet). The plan's order, its letters, and that an unchanged plan is accepted are only tested.
-- A session can be called off exactly when it has no steps. It then goes, and the others keep their invitations and answers (src/sessions.stet).
+- A session can be called off exactly when it has no steps. It then goes, and the others keep their invitations and answers. A day that a session has left is refused until it has another (src/sessions.stet).
+- A session can be moved exactly when it isn't over and has no steps, and the new day is today or later and has no session. It then has the same invitations and seats there, and no answers. Its old day is empty, and no other day changes (src/moving.stet). That the new day starts empty, and that the old day's guests are in the book and no seated one has finished their skill meanwhile, is checked on every call.
+- A save of a session's day, time and place that's refused changes nothing, and a new time or place alone changes only that session's row (src/sessions.stet). That a save is accepted if nobody else has changed the time or place is only tested.
 - Erasing someone leaves everyone else's rows as they were (src/erasing.stet).
 
 **Proved of who can find out what:**
@@ -69,11 +72,11 @@ Sign in with those at http://127.0.0.1:8081, and the first screen lists what a n
 
 **Checked by its type whenever a training is made:** there are at most three steps, each at a later session than the one before (src/training.stet).
 
-**Only tested:** everything on the page, the emails, including that a learner's last letter is true whatever the relay does and that a dialog promises just the letters that are then tried, signing in, the other screens and lists, and that the other requests are accepted. The tests include a plain model of seats and plans that's run on generated actions (src/seating_model.tests), a book that was saved before there were seats (test/book_before_seats/), screens that are out of date, people who act at once, lost replies, crashes, and calls that bypass the page.
+**Only tested:** everything on the page, the emails, including that a learner's last letter is true whatever the relay does, that nobody is left expecting a day that their session has left, and that a dialog promises just the letters that are then tried, signing in, the other screens and lists, and that the other requests are accepted. The tests include a plain model of seats and plans that's run on generated actions (src/seating_model.tests), a reader of a learner's letters that's run on generated moves and outages (src/expecting.tests), a book that was saved before there were seats (test/book_before_seats/), screens that are out of date, people who act at once, lost replies, crashes, and calls that bypass the page.
 
 ## The code
 
-Start with src/training.stet, src/state.stet, src/rules.stet and src/access.stet. No mutation takes a seat away: src/seats.stet does, at the end of every change. Most of the other files in src/ export what the screens in site/src/ call. src/soundness.stet and src/privacy.stet are only for proofs, and proofs/found/ has those that took a long search. src/cafe.tests, src/small_cafe.tests, src/busy_cafe.tests and src/seating_cafe.tests have the people that the tests share.
+Start with src/training.stet, src/state.stet, src/rules.stet and src/access.stet. No mutation takes a seat away: src/seats.stet does, at the end of every change. A letter that's waiting finds its session by the book's list of moves (src/letters.stet). Most of the other files in src/ export what the screens in site/src/ call. src/soundness.stet and src/privacy.stet are only for proofs, and proofs/found/ has those that took a long search. src/cafe.tests, src/small_cafe.tests, src/busy_cafe.tests, src/seating_cafe.tests and src/moving_cafe.tests have the people that the tests share.
 
 The page uses Stet's look, data table, dialogs, menus, toasts, tooltips, icons and MultiSelect. Withdrawing and calling off ask in a dialog of their own, and not by `dialog.confirm`, so that what they say of emails follows the book. The ranking and the plan are plain lists and not data tables, since sorting them another way would defeat them. It has no tabs, since each screen has an address of its own, and no keyboard shortcuts, which nobody would remember from one month to the next.
 
