@@ -58,7 +58,7 @@ Sign in with those at http://127.0.0.1:8081, and the first screen lists what a n
 - A person or an organizer can answer for any session that isn't over, which changes that one row of the book (src/attendance.stet).
 - At a session that isn't over, an organizer can seat someone exactly when they need a mender or have a seat, and that mender is free for them. It changes that one seat, and sends no letter (src/seating.stet).
 - If a plan is accepted, the book has changed by just the lines that were shown, since that's checked on every call. No mender is then free for anyone who needs one at that session or is still in its ranking (src/filling.stet). The plan's order, its letters, and that an unchanged plan is accepted are only tested.
-- A session can be called off exactly when it has no steps. It then goes, and the others keep their invitations and answers. A day that a session has left is refused until it has another (src/sessions.stet).
+- A session can be called off exactly when it has no steps. It then goes, and the others keep their invitations and answers. Calling off a day that a session has left is refused while it has no other (src/sessions.stet).
 - A session can be moved exactly when it isn't over and has no steps, and the new day is today or later and has no session. It then has the same invitations and seats there, and no answers. Its old day is empty, and no other day changes (src/moving.stet). That the new day starts empty, and that the old day's guests are in the book and no seated one has finished their skill meanwhile, is checked on every call.
 - A save of a session's day, time and place that's refused changes nothing, and a new time or place alone changes only that session's row (src/sessions.stet). That a save is accepted if nobody else has changed the time or place is only tested.
 - Erasing someone leaves everyone else's rows as they were (src/erasing.stet).
