@@ -17,62 +17,58 @@ Sign in with those at http://127.0.0.1:8081, and the first screen lists what a n
 
 ## What's proved, and what's only tested
 
-**Proved for every change to the book,** and checked again as each is saved (src/rules.stet). No change may skip these proofs.
+The proofs are about the server. **Everything on the page, every email and signing in are only tested.** So are working out today's date, finding who is signed in and whether they're an organizer, and refusing an organizer's routes to everyone else. The proofs trust Stet's store, and say nothing of a call that panics.
 
-- Only someone qualified in a skill records a step in it, in their own name, and never for themselves. "Someone" is a page in the book, and nothing shows that two pages are two humans.
-- Steps are added one at a time, at a session whose day has come in the time zone that's chosen just then. Nothing shows that the learner was there.
+**Proved for every change to the book,** and checked again as each is saved (src/rules.stet):
+
+- Only someone qualified in a skill records a step in it, in their own name, and never for themselves. Nothing shows that two pages in the book are two different people.
+- Steps are added one at a time, at a session whose day has come in the book's time zone. Nothing shows that the learner was there. That there are at most three, each at a later session than the last, is checked on every call (src/training.stet).
 - A step is never rewritten, and only the latest is taken back, unless an organizer erases the whole person.
-- Only an organizer vouches, never for someone who has that skill on their page as a learner, and for themselves only if nobody is qualified in it just then. Only an organizer takes a vouch away.
+- Only an organizer vouches, or takes a vouch away. They never vouch for someone who is learning that skill, and for themselves only while nobody is qualified in it.
 - Only organizers keep the people, skills and sessions, and invite. Nobody is invited to a past session.
 - No person or skill is given a name that looks like another's. Which names look alike is only tested.
 - Only a person or an organizer chooses that person's skills, marks them away, sets their places, or answers for them.
 - Once a session is over, no answer to it is added or changed. One goes only when its person or its session does.
-- Only an organizer gives or moves a seat, and never at a session that's over. So a lost seat doesn't come back by itself, and a new time zone brings none back either.
-- Until its session is over, a seat goes only when something that it rests on has gone. Those things are listed below.
-- A change that adds to the book's list of moves leaves each of the old day's invitations and seats on the new day. Nothing in that list is changed or removed.
+- Only an organizer gives or moves a seat, and never at a session that's over. A new time zone brings no seat back. That a lost seat stays lost when an organizer undoes the cause, as by marking its mender as back, is only tested.
 
-**Proved of the book as a whole** (src/soundness.stet). A new release also checks these on the book that it finds, and won't start if one is false.
+**Proved of the book as a whole** (src/soundness.stet). A new release won't start on a book that breaks one of these.
 
 - Every step's session is in the book. Its mender is someone else, who is still qualified in that skill, and already was by that session.
 - Every skill on a page is in the book, and so is that page's person.
 - Every invitation and answer has its person and its session in the book. An invitation's skill may have been removed since.
 - No mender has more seated at a session than their places.
-- Every seat has its invitation. Its mender is someone else, who covers that skill and hasn't said no to that session. Its learner is learning that skill, hasn't put it aside or finished it at an earlier session, isn't away and hasn't said no.
-- No answer is refused for the sake of those two rules. The seats go instead (src/seats.stet). That no screen shows a seat once its session is over is proved of Home, and only tested of the others.
-- Someone who isn't in the book has no contact details there, and no sign-in leads to them. This doesn't cover the copies in the store's log, in its saved replies or in backups. Removing the account itself is only tested.
+- Every seat has its invitation. Its mender is someone else, who covers that skill and hasn't said no to that session. Its learner is learning that skill, hasn't put it aside or finished it at an earlier session, isn't away and hasn't said no. When one of those stops being true the seat goes, and nothing else removes it before its session is over (src/seats.stet).
+- Someone who isn't in the book has no contact details there, and no sign-in leads to them. The server's files and backups may still have copies. Removing the account itself is only tested.
 
-**Proved of what the server sends,** against the saved book. That the page draws it rightly is only tested.
+**Proved of what the screens are sent.** Any screen or list that isn't named here is only tested, such as a session's sheet.
 
-- The Skills screen gets every skill once, with those that have the fewest menders first. A skill's menders are exactly the people who have taken all three steps or were vouched for, and who aren't away and haven't put it aside. Its learners, and those who are resting, are exact too. Every mender and organizer is answered (src/coverage.stet).
-- The Invitations screen gets the session that was asked for if it isn't over, or else the first after today, so it gets today's only by asking. Its ranking has exactly the learners who have no step in that skill at that session or a later one, aren't away, haven't put the skill aside, aren't invited and haven't said no. Each is there once for each skill, with its true count of menders and whether any could come, and fewer menders go first (src/invitations.stet). Each row names the book's choice of mender, or has no place just when nobody is free (src/seating.stet). The screen's lists of menders and of those who are invited are only tested.
-- Home gets the viewer's own skills, the next session, and each of their own invitations that isn't over, and no other session. Each is there once, earliest first, with its time, its place and their answer, and with the skill just if they could take a step in it then. Menders and organizers also get the same coverage, and organizers the first three of such a ranking, for the first session after today (src/home.stet).
-- For every session that isn't over, a mender's Home gets exactly those who are seated with them, and an organizer's gets exactly those who need a mender, once each (src/rosters.stet).
-- In all three, each card has the book's names for its person and skill, the days of its steps, and the right next step (src/cards.stet).
-- The function that lists the menders who can't sign in has, once each, exactly those who count toward coverage and were found to have something in their way (src/sign_ins.stet). Finding what's in their way, and the query that sends the list, are only tested.
-- The function that ranks breaks ties by steps and then by waiting (src/ranking.stet). That the screens keep that order within a tie, and that the last tie goes by name, is only tested.
+- Skills gets every skill once, with the fewest menders first. A skill's menders are exactly those who have taken all three steps or were vouched for, unless they're away or have put it aside. Its learners, and those who are taking a break, are exact too (src/coverage.stet).
+- Invitations gets the session that was asked for if it isn't over, or else the first after today (src/invitations.stet).
+- Its ranking has exactly the learners who could take a step at that session, aren't invited and haven't said no, once for each skill. Skills with fewer menders go first. The sorting breaks ties by steps and then by waiting (src/ranking.stet), but the order of a tie on the screen is only tested.
+- Each row of the ranking has its skill's true count of menders, and whether any could come. It names the mender that the book would choose by the rule in NOTES.md, and says there's no place only if nobody is free (src/seating.stet).
+- Home gets the viewer's own skills, the next session, and each later one that they're invited to, earliest first, with its time, its place and their answer. Menders and organizers also get each skill's coverage, and organizers the top three of the ranking for the first session after today (src/home.stet).
+- For every session that isn't over, a mender's Home gets exactly those who are seated with them, and an organizer's exactly those who need a mender (src/rosters.stet).
+- In those rankings and lists, each learner has the right name, skill, days of steps and next step (src/cards.stet).
+- The list of menders who can't sign in has everyone who counts toward coverage and was found to have something in their way (src/sign_ins.stet). Finding what's in their way, and sending the list, are only tested.
 
-**Proved of a request,** so that a server which refused everything wouldn't pass. Where one of these says that nothing else changes, that's apart from the seats that it costs, and those at sessions that are over.
+**Proved of what a request does.** "Exactly" means that a proper request is also proved to be accepted. For all the others, that's only tested. Any request may also remove the seats that it has cost, and those at past sessions.
 
-- A request to record a step is accepted exactly when the rules allow it. It saves the stage, the session and the note that were named, in the caller's name, and nothing else. Taking one back removes that step alone (src/steps.stet).
-- An organizer can invite exactly those whom the ranking lists, though if nobody is free, only after agreeing to go on without a seat. That adds the invitation, and a seat with the book's choice if there is one, and nothing else (src/invitations.stet).
-- A person or an organizer can answer for any session that isn't over, which changes that one row of the book (src/attendance.stet).
+- A step is recorded exactly when the rules allow it. That saves the stage, session and note that were given, in the caller's name, and nothing else. Taking one back removes that step alone (src/steps.stet).
+- An organizer can invite exactly those whom the ranking lists, though if nobody is free, only after agreeing to go on without a seat. That adds the invitation, a seat with the book's choice of mender if there is one, and nothing else (src/invitations.stet).
+- A person or an organizer can answer exactly when the session isn't over, and that changes only that answer (src/attendance.stet).
 - At a session that isn't over, an organizer can seat someone exactly when they need a mender or have a seat, and that mender is free for them. It changes that one seat, and sends no letter (src/seating.stet).
-- If a plan is accepted, the book has changed by just the lines that were shown, since that's checked on every call. No mender is then free for anyone who needs one at that session or is still in its ranking (src/filling.stet). The plan's order, its letters, and that an unchanged plan is accepted are only tested.
-- A session can be called off exactly when it has no steps. It then goes, and the others keep their invitations and answers. Calling off a day that a session has left is refused while it has no other (src/sessions.stet).
-- A session can be moved exactly when it isn't over and has no steps, and the new day is today or later and has no session. It then has the same invitations and seats there, and no answers. Its old day is empty, and no other day changes (src/moving.stet). That the new day starts empty, and that the old day's guests are in the book and no seated one has finished their skill meanwhile, is checked on every call.
-- A save of a session's day, time and place that's refused changes nothing, and a new time or place alone changes only that session's row (src/sessions.stet). That a save is accepted if nobody else has changed the time or place is only tested.
-- Erasing someone leaves everyone else's rows as they were (src/erasing.stet).
+- After Fill the places, no mender is free for anyone who needs one at that session or is still in its ranking. That it does just what its plan showed is checked on every call, and the plan's order is only tested (src/filling.stet).
+- A session can be called off exactly when it has no steps, and the others keep their invitations and answers. Calling off a day that's empty because its session moved is refused (src/sessions.stet).
+- A session is moved only if it isn't over and has no steps, and only to a free day that's today or later. It keeps all its invitations and seats, and no answers. Its old day is left empty, and no other day changes. That the new day starts empty, and that every guest and seat can go there, is checked on every call (src/moving.stet).
+- A refused save of a session changes nothing, and a new time or place alone keeps its invitations and answers. That the time and place which are saved are those that were typed is only tested (src/sessions.stet).
+- Erasing someone leaves everyone else's details, sign-ins, steps, invitations and answers as they were (src/erasing.stet).
 
 **Proved of who can find out what:**
 
-- A learner, who is someone with no skill to teach and isn't an organizer, gets the same replies and the same refusals whoever else is in the book, and whatever their progress, invitations, answers and places. Nor do seats make a difference, even the learner's own. The exception is the name on each of the learner's own steps (src/privacy.stet). This covers the exports that are listed there, which today are all that use the book and aren't for organizers alone. Any other route is only tested, by src/access.tests. Neither covers how long a reply takes, or when the page refreshes.
-- Saved contact details are read only for an organizer, or by the mail queue (src/access.stet and src/main.stet). Where they go from there is only tested.
+- A learner, meaning someone who has no skill to teach and isn't an organizer, can't find out about anyone else from the book's replies or refusals, apart from the names on their own steps. Nor can they find out about seats, even their own (src/privacy.stet). This covers every request about the book that they can make today. Other routes are only tested, and nothing covers how long a reply takes, or when the page refreshes.
+- Saved contact details are read only for an organizer, or to send that person a letter (src/access.stet and src/main.stet). Where they go from there is only tested.
 
-**Where every proof stops.** They take the store's word for what its tables and indexes do, and say nothing of a call that panics. Working out today's date, finding who is signed in, and refusing an organizer's routes to everyone else are only tested.
-
-**Checked by its type whenever a training is made:** there are at most three steps, each at a later session than the one before (src/training.stet).
-
-**Only tested:** everything on the page, the emails, including that a learner's last letter is true whatever the relay does, that nobody is left expecting a day that their session has left, and that a dialog promises just the letters that are then tried, signing in, the other screens and lists, and that the other requests are accepted. The tests include a plain model of seats and plans that's run on generated actions (src/seating_model.tests), a reader of a learner's letters that's run on generated moves and outages (src/expecting.tests), a book that was saved before there were seats (test/book_before_seats/), screens that are out of date, people who act at once, lost replies, crashes, and calls that bypass the page.
+**The tests** include a plain model of seats and plans (src/seating_model.tests), a book from before there were seats (test/book_before_seats/), screens that are out of date, people who act at once, lost replies, crashes, and calls that bypass the page. They check that a learner ends up expecting the right day when the mail relay is slow, drops a call or is down for a while (src/expecting.tests). They don't try a relay that refuses a letter or stays down for three days, and either can leave a learner untold (REVIEWS.md).
 
 ## The code
 
