@@ -1,0 +1,77 @@
+// The skills that Note a visitor shows, against those that it saves.
+import test_tabs { BrowserTab, css }
+import server/scenarios
+import ./main { play }
+import ./people
+import ./quiet_cafe { quiet_cafe }
+import ./seating_cafe { SeatingCafe }
+
+const skill_field = "Would like to learn"
+const asking = "Pick a skill from the list, or clear this text."
+
+fn begin_noting_yan(cafe: SeatingCafe) -> BrowserTab {
+  tab = cafe.olive.client.open_tab("/people")
+  tab.click("Note a visitor")
+  tab.type("Name", "Yan")
+  tab
+}
+
+fn pick(tab: BrowserTab, skill: Str) {
+  tab.type(skill_field, skill)
+  tab.click(css("[role=option]", text: skill))
+}
+
+// This is none if he isn't in the book.
+fn yans_skills(cafe: SeatingCafe) -> List<Text>? {
+  yan = try cafe.olive.client.send(Server.people.list()).first_where(it => it.name == "Yan")
+  yan.held.map(card => copy card.skill)
+}
+
+test "a skill that's typed but not picked stops the form, and nothing typed is lost"
+    with scenarios, test_tabs {
+  play(() => {
+    cafe = quiet_cafe()
+    (tab, typed) = (begin_noting_yan(cafe), each("Darning", "Darning, Zippers", "Knitting"))
+    tab.type(skill_field, typed)
+    tab.type("Phone", "555 0199")
+    tab.click("Add to the book")
+    expect yans_skills(cafe) is none
+    expect tab.texts(css(".field-error")) == [asking] and tab.is_focused(skill_field)
+    expect ["Name", skill_field, "Phone"].map(field => tab.value(field))
+      == ["Yan", typed, "555 0199"]
+
+    pick(tab, "Darning")
+    expect not tab.is_visible(asking)
+    tab.click("Add to the book")
+    expect cafe.ranking().has("Yan Darning Meg")
+  })
+}
+
+test "text after a picked skill stops the form until it's cleared" with scenarios, test_tabs {
+  play(() => {
+    cafe = quiet_cafe()
+    tab = begin_noting_yan(cafe)
+    pick(tab, "Darning")
+    tab.type(skill_field, "zip")
+    tab.type("Phone", "555 0199")
+    tab.click("Add to the book")
+    expect yans_skills(cafe) is none and tab.is_visible(asking)
+
+    tab.type(skill_field, "")
+    tab.type("Phone", "555 0198")
+    tab.click("Add to the book")
+    expect yans_skills(cafe) == some(["Darning"])
+  })
+}
+
+test "a visitor can be noted with no skill, even if its field has spaces"
+    with scenarios, test_tabs {
+  play(() => {
+    cafe = quiet_cafe()
+    tab = begin_noting_yan(cafe)
+    if each(false, true) { tab.type(skill_field, "  ") }
+    tab.type("Phone", "555 0199")
+    tab.click("Add to the book")
+    expect yans_skills(cafe) == some([])
+  })
+}
