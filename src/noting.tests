@@ -75,3 +75,68 @@ test "a visitor can be noted with no skill, even if its field has spaces"
     expect yans_skills(cafe) == some([])
   })
 }
+
+table Typing | words: Str {
+  nothing    | ""
+  spaces     | "  "
+  part       | "zip"
+  whole      | "Darning"
+  padded     | " Hems "
+  two_skills | "Darning, Zippers"
+  no_skill   | "Knitting"
+}
+
+table Key   | code: Str {
+  enter     | "enter"
+  down      | "arrowdown"
+  backspace | "backspace"
+  tab       | "tab"
+}
+
+type Act = enter_text(Typing) | press(Key) | click_an_option | remove_a_chip | leave
+type Acts = List<Act> where it.size <= 6
+
+fn chips_in(tab: BrowserTab) -> List<Text> {
+  ["Darning", "Hems", "Zippers"].filter(it => tab.is_visible("Remove: {it}")).map(it => Text(it))
+}
+
+fn perform(tab: BrowserTab, act: Act) {
+  match act {
+    :enter_text(typing) => tab.type(skill_field, typing.words)
+    :press(key) => tab.press_in(skill_field, key.code)
+    :click_an_option => if tab.texts(css("[role=option]")).first() is some(skill) {
+      tab.click(css("[role=option]", text: skill))
+    }
+    :remove_a_chip => if chips_in(tab).first() is some(skill) { tab.click("Remove: {skill}") }
+    :leave => tab.press_in("Phone", "5")
+  }
+}
+
+test "whatever is done in the field, a visitor is saved with just what it shows, or not at all" (
+  acts: Acts,
+) with scenarios, test_tabs {
+  set_time_limit(5m)
+  play(() => {
+    cafe = quiet_cafe()
+    tab = begin_noting_yan(cafe)
+    for act in acts + [Act.leave] {
+      (chips, text) = (chips_in(tab), tab.value(skill_field))
+      perform(tab, act)
+
+      // Enter can send the form.
+      if yans_skills(cafe) is some(saved) {
+        expect saved == chips and text.is_blank()
+        return
+      }
+    }
+
+    (chips, text) = (chips_in(tab), tab.value(skill_field))
+    tab.click("Add to the book")
+    if text.is_blank() {
+      expect yans_skills(cafe) == chips
+    } else {
+      expect yans_skills(cafe) is none and tab.is_visible(asking)
+      expect chips_in(tab) == chips and tab.value(skill_field) == text
+    }
+  })
+}
