@@ -45,6 +45,10 @@ Moving a session
 - Only a session that isn't over and has no steps is moved, and only to today or a later day that has no session.
 - Once the letters have gone, no invited learner whom the book can email is left expecting the old day.
 
+Noting a visitor
+
+- A visitor is never saved without a skill that the form shows for them.
+
 Names
 
 - Nobody is given a name that differs from someone else's only in case, spacing or invisible characters, and nor is a skill. Such a pair in an older book stays until one is renamed.
@@ -104,5 +108,6 @@ Who may see and do what
 - A session can be added for a past day, and steps can be recorded however late, so that a café can catch up on paper records.
 - A session that's over can be called off if it has no steps. Its answers go with it.
 - "Today" follows the café's time zone, which is UTC until an organizer chooses their own on the Sessions screen. It may change freely, even if that reopens yesterday's answers or allows a step at tomorrow's session.
+- While "Would like to learn" holds text that hasn't been picked from its list, other than spaces, Note a visitor saves nobody. It keeps what was typed, and asks beside that field to pick a skill or clear the text. A visitor with no skill can be noted.
 - A form in a dialog closes at Cancel or Escape, and not at a click outside it.
 - An organizer can erase anyone but themselves, unless that person has recorded a step. The page, steps, invitations and sign-in all go, and so does any seat of theirs or with them. The server's files can hold them for up to two more days, and backups keep them.

@@ -10,6 +10,8 @@ import ./parts { Field, FormButtons, FormDialog }
 
 pub view NewPersonDialog(on.close) {
   var draft = Draft<Details>.blank()
+  var typed_skill = ""
+  var is_asking_to_pick = false
 
   <FormDialog title="Who came by?" on.close={on.close()}>
     <form
@@ -17,12 +19,19 @@ pub view NewPersonDialog(on.close) {
       edits={edit @draft}
       key={1}
       on.submit={
+        // Only a skill that has been picked is sent, though typed text looks just as filled in.
+        if not @typed_skill.is_blank() {
+          @is_asking_to_pick = true
+          Window.focus("wanted-skills")
+          return
+        }
+
         id = await Server.people.add(form)
         router.push("/people/{id}")
       }
     >
       <Field label="Name" value={edit @draft.name} required autofocus autocomplete="off"/>
-      <SkillPicker/>
+      <SkillPicker typed={edit @typed_skill} is_asking={edit @is_asking_to_pick}/>
       <ContactFields details={edit @draft}/>
       <FormButtons submit="Add to the book" on.cancel={on.close()}/>
     </form>
@@ -60,8 +69,7 @@ view ContactFields(edit details: Draft<Details>) {
   </small>
 }
 
-view SkillPicker() {
-  var typed = ""
+view SkillPicker(edit typed: Text, edit is_asking: Bool) {
   var chosen: List<combobox.Option> = []
   live offered = Server.skills.list()
   live options = (@offered else [])
@@ -76,8 +84,18 @@ view SkillPicker() {
       placeholder="Choose skills"
       chosen={@chosen}
       options={@options}
-      on.search={@typed = value}
+      aria-invalid={@is_asking}
+      aria-describedby={if @is_asking { "unpicked-skill" }}
+      on.search={
+        @typed = value
+        if value.is_blank() { @is_asking = false }
+      }
       on.change={@chosen = value}
     />
+    if @is_asking {
+      <small id="unpicked-skill" class="field-error" role="alert">
+        "Pick a skill from the list, or clear this text."
+      </small>
+    }
   </div>
 }
