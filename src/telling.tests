@@ -1,12 +1,15 @@
 // What an organizer is told about who will get a letter, against the letters that then go.
-import calls { Edit }
-import test_tabs { css }
+import calls { Edit, Seen }
+import test_tabs { BrowserTab, css }
 import server/scenarios { checkpoint, move_clock, set_peer, wait }
 import ./attendance
 import ./cafe { february, january }
+import ./invitations
 import ./letters
 import ./main { play }
 import ./people { Details }
+import ./quiet_cafe { quiet_cafe }
+import ./seating_cafe { SeatingCafe, emailed }
 import ./sheet
 import ./sign_ins
 import ./small_cafe { SmallCafe }
@@ -100,6 +103,82 @@ test "a yes that arrives while the dialog is open stops the withdrawal, until it
     expect tab.count(css("#invited .name")) == 0
   })
 }
+
+// ## Those who said yes without an invitation
+
+table Change | button: Str                 | accept: Str {
+  new_day    | "Change day, time or place" | "Save"
+  new_time   | "Change day, time or place" | "Save"
+  call_off   | "Call off"                  | "Call it off"
+}
+
+fn after_some_have_answered() -> SeatingCafe {
+  cafe = quiet_cafe()
+  for it in [cafe.lia, cafe.meg] {
+    it.client.send(Server.attendance.answer(february, it.id, :coming))
+  }
+
+  cafe.answer("Priya", :not_coming)
+  cafe
+}
+
+fn begin(cafe: SeatingCafe, change: Change) -> BrowserTab {
+  tab = cafe.olive.client.open_tab("/sessions/{february}")
+  tab.click(change.button)
+  if change is :new_day { tab.type("Day", "2027-02-20") }
+  if change is :new_time { tab.type("Starts at", "14:00") }
+  tab
+}
+
+test "a learner or a mender who said yes without an invitation is named, and gets no letter"
+    with scenarios, test_tabs {
+  play(() => {
+    (cafe, change, since) = (after_some_have_answered(), each(Change.all), checkpoint())
+    tab = begin(cafe, change)
+    expect tab.texts(css("dialog li")) == ["Lia: 555 0102", "Meg: 555 0110"]
+    expect tab.is_visible("Everyone else who is invited will be told by email.")
+    tab.click(change.accept)
+    expect emailed(since) == "ann ben"
+  })
+}
+
+test "someone who is invited and said yes is named only if they'll get no letter, and then once"
+    with scenarios, test_tabs {
+  play(() => {
+    (cafe, is_relay_down) = (after_some_have_answered(), each(false, true))
+    if is_relay_down { set_peer("smtp", :down) }
+    cafe.invite("Lia", "Darning")
+    wait(30s)
+    expect begin(cafe, each(Change.all)).texts(css("dialog li"))
+      == if is_relay_down { ["Lia: 555 0102", "Meg: 555 0110"] } else { ["Meg: 555 0110"] }
+  })
+}
+
+test "no email is promised if nobody will get one" with scenarios, test_tabs {
+  play(() => {
+    cafe = after_some_have_answered()
+    for name in ["Ann", "Ben"] {
+      cafe.olive.client.send(Server.invitations.withdraw(february, cafe.id(name), Seen.of(none)))
+    }
+
+    tab = begin(cafe, each(Change.all))
+    expect tab.texts(css("dialog li")) == ["Lia: 555 0102", "Meg: 555 0110"]
+    expect not tab.has_text(css("dialog"), "be told")
+  })
+}
+
+test "a dialog that's open names someone who says yes meanwhile" with scenarios, test_tabs {
+  play(() => {
+    cafe = quiet_cafe()
+    tab = begin(cafe, each(Change.all))
+    expect tab.count(css("dialog li")) == 0
+    cafe.lia.client.send(Server.attendance.answer(february, cafe.lia.id, :coming))
+    wait(3s)
+    expect tab.texts(css("dialog li")) == ["Lia: 555 0102"]
+  })
+}
+
+// ## Any address, and any change
 
 // What has become of a guest's addresses since they were invited.
 type Address =
