@@ -12,6 +12,7 @@ import server/members { Members }
 import server/rules
 import server/saved_state { Tx }
 import ./access
+import ./access { Viewer }
 import ./mail_settings
 import ./state { database, Session, State }
 
@@ -53,22 +54,53 @@ pub data Addressee { key id: Text, name: Text, phone: Text, gets_letter: Bool }
 // sign-ins.
 export query addressees(staff: Staff, request: Request, now: Now, day: Date) -> List<Addressee> {
   sign_ins = database.members()
-  database.read(request, db => {
-    viewer = access.viewer_for(db, User.of_staff(staff))
-    is_over = day < db.today(now)
-    invited = access.invitations_to(db, viewer, day).map((id, invitation) => {
-      contact = access.contact(db, viewer, id)
-      has_address = recipient_of(db, sign_ins, id, contact.email) is not none
-      Addressee {
-        id,
-        name: access.person(db, viewer, id).name,
-        phone: contact.phone,
-        gets_letter: invitation.is_owed_news() and has_address and not is_over,
-      }
-    })
+  database.read(
+    request,
+    db => addressees_in(db, access.viewer_for(db, User.of_staff(staff)), sign_ins, now, day),
+  )
+}
 
-    invited.sorted_by(it => unicode.name_key(it.name))
+// Whether this person may turn up on that day.
+spec fn is_expected(db: State, day: Date, person_id: Str) -> Bool {
+  db.invitations.row((day, person_id)) is not none or db.answers.row((day, person_id)) == :coming
+}
+
+fn addressees_in(
+  db: State,
+  viewer: Viewer,
+  sign_ins: Members,
+  now: Moment,
+  day: Date,
+) -> List<Addressee> {
+  // Nobody who may turn up is forgotten.
+  claim if db.is_sound() and viewer.standing is :organizer {
+    succeeds and every id: Text {
+      is_expected(db, day, id) == any it in result { it.id == id }
+    }
+  }
+
+  claim if succeeds { result.all_distinct(it => it.id) }
+
+  // Nobody is left to a letter that `queue_for_guests` wouldn't queue.
+  claim if succeeds {
+    every it in result {
+      not it.gets_letter or db.invitations.row((day, it.id))?.is_owed_news() == true
+    }
+  }
+
+  is_over = day < db.today(now)
+  invited = access.invitations_to(db, viewer, day).map((id, invitation) => {
+    contact = access.contact(db, viewer, id)
+    has_address = recipient_of(db, sign_ins, id, contact.email) is not none
+    Addressee {
+      id,
+      name: access.person(db, viewer, id).name,
+      phone: contact.phone,
+      gets_letter: invitation.is_owed_news() and has_address and not is_over,
+    }
   })
+
+  invited.sorted_by(it => unicode.name_key(it.name))
 }
 
 // Runs until the server stops. Each person's letters go one at a time, so that a slow one can't
