@@ -98,7 +98,7 @@ Who may see and do what
 - An invitation is emailed to the contact address, or else the sign-in address, and replies go to the organizer who sent it. If an address is added later, withdraw and invite again.
 - Whoever was emailed an invitation is told if the day, time or place changes, or if it's withdrawn or the session is called off. So is someone whose invitation was being sent just then, or may have arrived unconfirmed. Nobody else is.
 - That news needs an address, so it doesn't reach someone who has been erased, or whose only address is a sign-in that's turned off. A letter that can't be sent is tried for three days, and giving up on it is only logged.
-- The dialog for withdrawing an invitation promises an email only if the book will try to send one, and otherwise says to tell them, with any phone number. Those for changing a session and for calling it off name each invited person who will get no letter, with any number. That includes anyone whose invitation is still waiting to be sent, and everyone once the session is over.
+- The dialog for withdrawing an invitation promises an email only if the book will try to send one, and otherwise says to tell them, with any phone number. Those for changing a session and for calling it off name each learner or mender who is invited or has said yes, and will get no letter: once each, by name, with any number. That includes anyone who said yes without an invitation, anyone whose invitation is still waiting to be sent, and everyone once the session is over. They promise email only if somebody will get one.
 - An organizer moves a session in the dialog that changes its time and place. If the move is refused, those don't change either. Once the day is changed, the dialog says that the answers will be cleared and that the menders need telling. Saving opens the session on its new day.
 - A move takes the invitations and seats along, and clears every yes and no, the menders' too. The old day is then free for a new session, which starts empty. While it has none, a save, an answer or a call-off for that day is refused.
 - Each move sends one letter, which gives the old day, the day that the session has when it's sent, the time and the place, and asks again whether they can come. If they've already been written to about another session on the old day, it says that they're invited to that one too. An invitation that's still waiting to be sent goes out for the new day, with no letter about the move unless it may have arrived already.

@@ -235,6 +235,14 @@ pub fn is_invited(db: State, viewer: Viewer, day: Date, person_id: Str) -> Bool 
   viewer.may_see(person_id) and db.invitations.has((day, person_id))
 }
 
+// The ids of those who are invited to this session, or have said yes to it.
+pub fn expected_at(db: State, viewer: Viewer, day: Date) -> List<Text> {
+  viewer.check_sees_everyone()
+  db.people.all()
+    .keys()
+    .filter(id => db.invitations.has((day, id)) or db.answers.get((day, id)) == :coming)
+}
+
 // The id of the mender whom this person sits with. A learner isn't told, even of their own seat.
 pub fn mender_of(db: State, viewer: Viewer, day: Date, person_id: Str) -> Text? {
   if viewer.standing is :learner { return none }

@@ -50,8 +50,8 @@ pub fn queue_for_guests(db: State, edit tx: Tx, news: News, day: Date) {
 // `gets_letter` says whether the book would try to email them about a change or a withdrawal.
 pub data Addressee { key id: Text, name: Text, phone: Text, gets_letter: Bool }
 
-// Everyone who is invited to this session, by name. A query that takes `db` can't read the
-// sign-ins.
+// Everyone who is invited to this session or has said yes to it, by name. A query that takes `db`
+// can't read the sign-ins.
 export query addressees(staff: Staff, request: Request, now: Now, day: Date) -> List<Addressee> {
   sign_ins = database.members()
   database.read(
@@ -89,18 +89,19 @@ fn addressees_in(
   }
 
   is_over = day < db.today(now)
-  invited = access.invitations_to(db, viewer, day).map((id, invitation) => {
+  expected = access.expected_at(db, viewer, day).map(id => {
     contact = access.contact(db, viewer, id)
+    is_owed_news = db.invitations.get((day, id))?.is_owed_news() == true
     has_address = recipient_of(db, sign_ins, id, contact.email) is not none
     Addressee {
       id,
       name: access.person(db, viewer, id).name,
       phone: contact.phone,
-      gets_letter: invitation.is_owed_news() and has_address and not is_over,
+      gets_letter: is_owed_news and has_address and not is_over,
     }
   })
 
-  invited.sorted_by(it => unicode.name_key(it.name))
+  expected.sorted_by(it => unicode.name_key(it.name))
 }
 
 // Runs until the server stops. Each person's letters go one at a time, so that a slow one can't
