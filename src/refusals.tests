@@ -7,6 +7,7 @@ import ./cafe { february }
 import ./invitations
 import ./main { play }
 import ./moving_cafe { afternoon, february_20, try_moving, usual }
+import ./people { Details }
 import ./quiet_cafe { quiet_cafe }
 import ./seating_cafe { SeatingCafe, emailed }
 import ./sessions
@@ -74,5 +75,56 @@ test "letters outlast a relay that refuses all mail for a day" with scenarios {
     wait(47h)
     expect emailed(since) == logins
     expect since.outgoing_calls("MAIL").all(letter => letter.body.contains(act.words))
+  })
+}
+
+type Code = Int where 400 <= it <= 599
+
+// Those that relays most often refuse with, and some that Stet's mail library treats differently.
+const usual_codes: List<Code> = [421, 450, 452, 530, 535, 550, 551, 552, 553, 554]
+
+fn check_outlasts(code: Code, act: Act) {
+  (cafe, since) = (quiet_cafe(), checkpoint())
+  answer_mail_to(act.login, :status(code))
+  perform(cafe, act)
+  wait(71h)
+  expect letters_to(act.login, since).is_empty()
+
+  answer_mail_to(act.login, :ok)
+  wait(1h)
+  expect letters_to(act.login, since).map(letter => letter.contains(act.words)) == [true]
+}
+
+test "every kind of letter is tried for three days, for each of the usual refusals" with scenarios {
+  set_time_limit(5m)
+  play(() => check_outlasts(each(usual_codes), each(Act.all)))
+}
+
+test "a letter is tried for three days, whatever it's refused with" (code: Code, act: Act)
+    with scenarios {
+  set_time_limit(5m)
+  play(() => check_outlasts(code, act))
+}
+
+test "while many people's letters are being refused, someone else's goes at once" with scenarios {
+  set_time_limit(5m)
+  play(() => {
+    (cafe, code) = (quiet_cafe(), each(usual_codes))
+    olive = cafe.olive.client
+    for i in 0..20 {
+      answer_mail_to("guest{i}", :status(code))
+      details = Details { name: "Guest {i}", email: "guest{i}@example.com" }
+      id = olive.send(Server.people.add(details, [cafe.id("Hems")]))
+      olive.send(Server.invitations.invite(february, id, cafe.id("Hems"), even_without_seat: true))
+    }
+
+    for pause in [0s, 1m, 5m, 2h] {
+      wait(pause)
+      since = checkpoint()
+      was = (olive.send(Server.invitations.desk(february)) else never).session.arrangements
+      now = if was == usual { afternoon } else { usual }
+      _ = olive.send(Server.sessions.update(february, Edit.of(was, now)))
+      expect emailed(since) == "ann ben"
+    }
   })
 }
