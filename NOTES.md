@@ -45,6 +45,10 @@ Moving a session
 - Only a session that isn't over and has no steps is moved, and only to today or a later day that has no session.
 - Once the letters have gone, no invited learner whom the book can email is left expecting the old day.
 
+Telling people
+
+- When a session's plans change, everyone who is invited or has said yes is either written to, with three days of tries, or named to the organizer.
+
 Noting a visitor
 
 - A visitor is never saved without a skill that the form shows for them.
@@ -97,7 +101,8 @@ Who may see and do what
 - Everyone's Home shows each of their own invitations to a session that isn't over, once, earliest first, with buttons to answer. The skill is left out if they have no step to take in it at that session, as when they're away or have put it aside.
 - An invitation is emailed to the contact address, or else the sign-in address, and replies go to the organizer who sent it. If an address is added later, withdraw and invite again.
 - Whoever was emailed an invitation is told if the day, time or place changes, or if it's withdrawn or the session is called off. So is someone whose invitation was being sent just then, or may have arrived unconfirmed. Nobody else is.
-- That news needs an address, so it doesn't reach someone who has been erased, or whose only address is a sign-in that's turned off. A letter that can't be sent is tried for three days, and giving up on it is only logged.
+- That news needs an address, so it doesn't reach someone who has been erased, or whose only address is a sign-in that's turned off.
+- An invitation, and any news of it, is tried for three days, whatever the relay's refusal says, while other people's letters go as usual. Giving up on one is logged.
 - The dialog for withdrawing an invitation promises an email only if the book will try to send one, and otherwise says to tell them, with any phone number. Those for changing a session and for calling it off name each learner or mender who is invited or has said yes, and will get no letter: once each, by name, with any number. That includes anyone who said yes without an invitation, anyone whose invitation is still waiting to be sent, and everyone once the session is over. They promise email only if somebody will get one.
 - An organizer moves a session in the dialog that changes its time and place. If the move is refused, those don't change either. Once the day is changed, the dialog says that the answers will be cleared and that the menders need telling. Saving opens the session on its new day.
 - A move takes the invitations and seats along, and clears every yes and no, the menders' too. The old day is then free for a new session, which starts empty. While it has none, a save, an answer or a call-off for that day is refused.

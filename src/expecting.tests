@@ -41,7 +41,7 @@ fn lias_invitations(class: Class) -> List<(Date, Text)> {
 
 type Day = Int where 2 <= it <= 4
 type Change = invite_or_withdraw | new_place | move(to: Day) | call_off
-type Trouble = nothing | slow_relay | lost_confirmation | outage | crash
+type Trouble = nothing | slow_relay | lost_confirmation | outage | refusal | crash
 data Turn { trouble: Trouble, day: Day, change: Change, is_followed_at_once: Bool }
 type Turns = List<Turn> where it.size <= 10
 
@@ -79,6 +79,7 @@ fn check_turns(turns: [Turn]) {
       :slow_relay | :crash => :slow(3s)
       :lost_confirmation => :drop
       :outage => :down
+      :refusal => :status(550)
     }
 
     set_peer("smtp", response, optional: true)

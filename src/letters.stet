@@ -1,5 +1,6 @@
 // The emails about an invitation. Each is queued in the change that causes it, so none is lost in a
 // crash, and it's written from the book as that is when it's sent.
+import error
 import json { Json }
 import smtp
 import time { Date }
@@ -137,13 +138,26 @@ fn send(job: jobs.Job<Letter>) -> Bool {
     message.reply_to.push(organizer)
   }
 
-  verdict = mail.try_send_smtp(mailer.relay, "", message)
+  verdict = hand_over(mailer.relay, message)
   if is_first and verdict is not (:done(_) | :outcome_unknown(_)) {
     database.change(rules.no_caller(), (db, _) => note_unheard(edit db, letter, earlier_moves))
   }
 
   jobs.require_sent(verdict)
   true
+}
+
+// Makes one try. The mail library would give up at some refusals, and hold back everyone's letters
+// at another. But any of them may be a full mailbox or a wrong setting, so this letter alone is
+// tried again, for the queue's three days.
+fn hand_over(relay: mail.Relay, message: smtp.Mail) -> error.Verdict<Text> {
+  sent = mail.send(relay, message, mail.Options {})
+  is_about_letter = sent is :retry(receipt) and receipt.stage is :recipients | :data | :end_of_data
+  match mail.verdict(sent) {
+    :give_up(refusal, _) => :retry(refusal)
+    :busy(refusal) if is_about_letter => :retry(refusal)
+    verdict => verdict
+  }
 }
 
 // `is_first` says that no earlier letter about this invitation can have arrived. `earlier_moves` is

@@ -209,7 +209,7 @@ fn Correspondence.check_last_letter(self) {
 }
 
 type Change = invite_or_withdraw | move | call_off_and_plan_again
-type Trouble = nothing | slow_relay | lost_confirmation | outage | crash
+type Trouble = nothing | slow_relay | lost_confirmation | outage | refusal | crash
 data Turn { trouble: Trouble, change: Change, is_followed_at_once: Bool }
 type Turns = List<Turn> where it.size <= 6
 
@@ -238,6 +238,7 @@ test "whatever organizers do, and whatever the relay does, a learner's last lett
         :slow_relay | :crash => :slow(3s)
         :lost_confirmation => :drop
         :outage => :down
+        :refusal => :status(550)
       }
 
       set_peer("smtp", response, optional: true)
