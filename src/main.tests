@@ -1,11 +1,13 @@
 // Scenes run the real main on a simulated network, disk and clock. cafe.tests has their helpers.
-import calls { Seen }
-import server/scenarios { anonymous, checkpoint, start }
+import calls { Edit, Seen }
+import server/scenarios { Checkpoint, TestClient, anonymous, checkpoint, set_peer, start, wait }
 import ./cafe { february, signed_in }
 import ./filling
 import ./invitations
+import ./moving_cafe { afternoon, february_20 }
 import ./people
 import ./seating_cafe { emailed, set_clock }
+import ./sessions
 
 // Starts the server and runs a scene, which begins on Monday 2027-03-01, just after 09:00 UTC.
 pub fn play(scene: fn()) {
@@ -35,8 +37,8 @@ const old_state_0: [u8] = embed "../test/book_before_seats/state.0"
 const old_state_1: [u8] = embed "../test/book_before_seats/state.1"
 const old_state_end: [u8] = embed "../test/book_before_seats/state.end"
 
-test "a book from before there were seats opens without any, and Fill gives them out"
-    with scenarios {
+// Runs a scene on that book, and gives it an organizer and the moment before the server started.
+fn play_on_old_book(scene: fn(TestClient, Checkpoint)) {
   files: [(Str, [u8])] = [
     ("data/state.0", old_state_0),
     ("data/state.1", old_state_1),
@@ -48,7 +50,13 @@ test "a book from before there were seats opens without any, and Fill gives them
     since = checkpoint()
     settings = settings_for("pat")  // Olive's password has a real hash, which a test can't check.
     start(settings.map(it => it[..]))
-    pat = signed_in("pat").client
+    scene(signed_in("pat").client, since)
+  })
+}
+
+test "a book from before there were seats opens without any, and Fill gives them out"
+    with scenarios {
+  play_on_old_book((pat, since) => {
     desk = pat.send(Server.invitations.desk(february)) else never
     expect desk.invited.filter(it => it.needs_mender and it.is_emailed).map(it => it.name)
       == ["Ann", "Joe", "Lia"]
@@ -62,5 +70,26 @@ test "a book from before there were seats opens without any, and Fill gives them
     left =
       (pat.send(Server.invitations.desk(february)) else never).invited.filter(it => it.needs_mender)
     expect left.map(it => "{it.name}: {it.skill else ""}") == ["Joe: Darning"]
+  })
+}
+
+fn shown_as_emailed(organizer: TestClient) -> List<Text> {
+  desk = organizer.send(Server.invitations.desk(none)) else never
+  desk.invited.filter(it => it.is_emailed).map(it => it.name)
+}
+
+test "an older book's invitations count as emailed until their session changes" with scenarios {
+  play_on_old_book((pat, since) => {
+    expect shown_as_emailed(pat) == ["Ann", "Joe", "Lia"]
+    set_peer("smtp", :down)
+    was = (pat.send(Server.invitations.desk(february)) else never).session.arrangements
+    (now, day) = each((afternoon, february), (copy was, february_20))
+    _ = pat.send(Server.sessions.update(february, Edit.of(was, now), new_day: day))
+    wait(1m)
+    expect shown_as_emailed(pat).is_empty()
+
+    set_peer("smtp", :ok)
+    wait(30m)
+    expect emailed(since) == "ann joe lia" and shown_as_emailed(pat) == ["Ann", "Joe", "Lia"]
   })
 }

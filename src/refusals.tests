@@ -1,5 +1,6 @@
 // Letters that the mail relay refuses. A scene's relay gives a code, and chooses its own words.
 import calls { Edit, Seen }
+import test_tabs { css }
 import server/scenarios {
   Behavior, Checkpoint, checkpoint, kill, set_peer, set_peer_behavior, start, wait,
 }
@@ -10,7 +11,7 @@ import ./moving_cafe { afternoon, february_20, try_moving, usual }
 import ./people { Details }
 import ./quiet_cafe { quiet_cafe }
 import ./seating_cafe { SeatingCafe, emailed }
-import ./sessions
+import ./sessions { Arrangements }
 
 fn answer_mail_to(login: Str, response: scenarios.PeerResponse) {
   set_peer_behavior("smtp", Behavior { response, path: "{login}@example.com" })
@@ -40,12 +41,23 @@ fn perform(cafe: SeatingCafe, act: Act) {
   }
 }
 
-test "a letter about a move outlasts a full mailbox and a restart" with scenarios {
+// What Invitations says beside Ann, and then Ben.
+fn deliveries(cafe: SeatingCafe) -> List<Text> {
+  tab = cafe.olive.client.open_tab("/invitations")
+  shown = tab.texts(css(".delivery"))
+  tab.close()
+  shown
+}
+
+const all_but_ann: List<Text> = ["Not emailed, so call 555 0101", "Emailed"]
+
+test "a letter about a move outlasts a full mailbox and a restart, and only then counts as emailed"
+    with scenarios, test_tabs {
   play(() => {
     (cafe, since) = (quiet_cafe(), checkpoint())
     answer_mail_to("ann", :status(552))
     perform(cafe, :move)
-    expect emailed(since) == "ben"
+    expect emailed(since) == "ben" and deliveries(cafe) == all_but_ann
 
     wait(10m)
     answer_mail_to("ann", :ok)
@@ -53,6 +65,39 @@ test "a letter about a move outlasts a full mailbox and a restart" with scenario
     start([])
     wait(24h)
     expect emailed(since) == "ann ben" and letters_to("ann", since)[0].contains(Act.move.words)
+    expect deliveries(cafe) == ["Emailed", "Emailed"]
+  })
+}
+
+test "someone whose letter is given up isn't shown as emailed, and still gets later news"
+    with scenarios, test_tabs {
+  play(() => {
+    (cafe, since) = (quiet_cafe(), checkpoint())
+    answer_mail_to("ann", :status(550))
+    perform(cafe, :new_time)
+    for _ in 0..4 {
+      wait(24h)
+      expect deliveries(cafe) == all_but_ann
+    }
+
+    answer_mail_to("ann", :ok)
+    wait(12h)
+    expect deliveries(cafe) == all_but_ann and cafe.seats() == "Ann:Meg Ben:Tom"
+    expect letters_to("ann", since).is_empty()
+
+    town_hall = Edit.of(afternoon, Arrangements { ..afternoon, place: "Town hall" })
+    _ = cafe.olive.client.send(Server.sessions.update(february, town_hall))
+    wait(30s)
+    expect letters_to("ann", since).map(it => it.contains("at 14:00 (Town hall)")) == [true]
+    expect deliveries(cafe) == ["Emailed", "Emailed"]
+  })
+}
+
+test "a save that changes nothing leaves everyone emailed" with scenarios, test_tabs {
+  play(() => {
+    (cafe, since) = (quiet_cafe(), checkpoint())
+    expect try_moving(cafe, february, february) == ""
+    expect emailed(since) == "" and deliveries(cafe) == ["Emailed", "Emailed"]
   })
 }
 
