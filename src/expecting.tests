@@ -1,4 +1,5 @@
-// Reads a learner's letters as she would, and compares what she then expects with the book.
+// Reads a learner's letters as she would, and compares what she then expects with the book, and
+// with what an organizer is shown.
 import calls { Edit, Seen }
 import time { Date }
 import server/scenarios { Checkpoint, checkpoint, kill, set_peer, start, wait }
@@ -6,7 +7,7 @@ import ./cafe { Class }
 import ./home
 import ./invitations
 import ./main { play }
-import ./moving_cafe { moving, usual }
+import ./moving_cafe { afternoon, moving, usual }
 import ./sessions { Arrangements }
 import ./training { march }
 
@@ -16,7 +17,7 @@ fn day_after(words: Str, letter: Str) -> Date? {
   march(try rest[..1].to_int())
 }
 
-// Where Lia's letters have told her to come, on each day.
+// When and where Lia's letters have told her to come, on each day.
 fn expected_by_lia(since: Checkpoint) -> List<(Date, Text)> {
   var diary = Map<Date, Text>()
   for call in since.outgoing_calls("MAIL lia@example.com") {
@@ -27,7 +28,7 @@ fn expected_by_lia(since: Checkpoint) -> List<(Date, Text)> {
     }
 
     if day_after("We meet on", letter) is some(day) {
-      diary[day] = Text((letter.cut('(').1 else panic("it names a place")).cut(')').0)
+      diary[day] = Text((letter.cut_text(", at ").1 else panic("it gives a time")).cut('.').0)
     }
   }
 
@@ -36,11 +37,36 @@ fn expected_by_lia(since: Checkpoint) -> List<(Date, Text)> {
 
 fn lias_invitations(class: Class) -> List<(Date, Text)> {
   plans = class.lia.client.send(Server.home.mine()).plans.filter(it => it.is_invited)
-  plans.map(it => (it.session.day, Text(it.session.arrangements.place)))
+  plans.map(it => (it.session.day, in_words(it.session.arrangements)))
+}
+
+fn in_words(arrangements: Arrangements) -> Text {
+  Arrangements { starts, place } = arrangements
+  "{starts.hour}:{starts.minute.zero_pad(2)} ({place})"
+}
+
+// The sessions for which Olive is shown that Lia was emailed.
+fn shown_as_emailed(class: Class) -> List<(Date, Text)> {
+  lias_invitations(class).filter(
+    it => class.olive.client.send(Server.invitations.desk(it.0))?.invited[0].is_emailed == true
+  )
+}
+
+// Olive would have no reason to call her.
+fn check_emailed_is_true(class: Class, since: Checkpoint) {
+  for session in shown_as_emailed(class) { expect expected_by_lia(since).has(session) }
 }
 
 type Day = Int where 2 <= it <= 4
-type Change = invite_or_withdraw | new_place | move(to: Day) | call_off
+
+type Change =
+  | invite_or_withdraw
+  | new_place
+  | other_time
+  | move(to: Day, keeps_time_and_place: Bool)
+  | call_off
+  | call_off_and_ask_again
+
 type Trouble = nothing | slow_relay | lost_confirmation | outage | refusal | crash
 data Turn { trouble: Trouble, day: Day, change: Change, is_followed_at_once: Bool }
 type Turns = List<Turn> where it.size <= 10
@@ -56,7 +82,8 @@ fn make(class: Class, day: Date, change: Change, place: Str) {
     return
   }
 
-  editing = Edit.of(session.arrangements, Arrangements { ..usual, place })
+  was = session.arrangements
+  editing = Edit.of(was, Arrangements { ..usual, place })
   match change {
     :invite_or_withdraw => if lias_invitations(class).any(it => it.0 == day) {
       olive.client.send(Server.invitations.withdraw(day, lia.id, Seen.of(none)))
@@ -64,10 +91,23 @@ fn make(class: Class, day: Date, change: Change, place: Str) {
       olive.client.send(inviting)
     }
     :new_place => _ = olive.client.send(Server.sessions.update(day, editing))
-    :move(to) => if not planned.any(it => it.day == march(to)) {
-      _ = olive.client.send(Server.sessions.update(day, editing, new_day: march(to)))
+    :other_time => {
+      starts = if was.starts == usual.starts { afternoon.starts } else { usual.starts }
+      _ = olive.client.send(Server.sessions.update(day, Edit.of(was, Arrangements {
+        ..was,
+        starts,
+      })))
+    }
+    :move(to, keeps_time_and_place) => if not planned.any(it => it.day == march(to)) {
+      with_move = if keeps_time_and_place { Edit.of(was, was) } else { editing }
+      _ = olive.client.send(Server.sessions.update(day, with_move, new_day: march(to)))
     }
     :call_off => olive.client.send(Server.sessions.cancel(day))
+    :call_off_and_ask_again => {
+      olive.client.send(Server.sessions.cancel(day))
+      olive.client.send(Server.sessions.add(day, Arrangements { ..usual, place }))
+      olive.client.send(inviting)
+    }
   }
 }
 
@@ -84,7 +124,12 @@ fn check_turns(turns: [Turn]) {
 
     set_peer("smtp", response, optional: true)
     make(class, march(turn.day), turn.change, "Room {i}")
-    if not turn.is_followed_at_once { wait(20s) }
+    check_emailed_is_true(class, since)
+    if not turn.is_followed_at_once {
+      wait(20s)
+      check_emailed_is_true(class, since)
+    }
+
     if turn.trouble is :crash {
       wait(200ms)
       kill()
@@ -95,6 +140,7 @@ fn check_turns(turns: [Turn]) {
   set_peer("smtp", :ok, optional: true)
   wait(1h)
   expect expected_by_lia(since) == lias_invitations(class)
+  expect shown_as_emailed(class) == lias_invitations(class)
 }
 
 test "however sessions move, and whatever the relay does, a learner ends up expecting just her own" (
@@ -112,6 +158,22 @@ test "however sessions move, and whatever the relay does, a learner ends up expe
   play(() => check_turns([first] + turns))
 }
 
+test "a letter that's on its way as the plans change doesn't count as emailed when it arrives"
+    with scenarios {
+  play(() => {
+    (class, since) = (Class(), checkpoint())
+    set_peer("smtp", :slow(3s))
+    make(class, march(2), :invite_or_withdraw, "")
+    wait(1s)
+    change: Change = each(:new_place, :other_time, :move(3, true), :call_off_and_ask_again)
+    make(class, march(2), change, "Garden")
+    set_peer("smtp", :status(550))
+    wait(1m)
+    expect expected_by_lia(since) == [(march(2), "10:30 (Reading room)")]
+    expect shown_as_emailed(class).is_empty()
+  })
+}
+
 test "whatever fails, a move is whole or not at all, and the learner expects the right day"
     with scenarios {
   set_time_limit(5m)
@@ -126,9 +188,11 @@ test "whatever fails, a move is whole or not at all, and the learner expects the
       }
     })
 
+    check_emailed_is_true(class, since)
     wait(30m)
-    [(day, place)] = lias_invitations(class) else panic("she has one invitation")
-    expect expected_by_lia(since) == [(day, place)]
+    [(day, details)] = lias_invitations(class) else panic("she has one invitation")
+    expect expected_by_lia(since) == [(day, details)]
+      and shown_as_emailed(class) == [(day, details)]
     expect client.send(Server.invitations.desk(day))?.invited[0].mender_id == class.meg.id
   })
 }
