@@ -205,7 +205,7 @@ test "the dialog says what a new day means, and saving opens the session on it"
     tab = open_dialog(cafe.olive, february)
     expect tab.value("Day") == "2027-02-13" and not tab.is_visible(clearing)
     tab.type("Day", "2027-02-20")
-    expect tab.is_visible(clearing) and tab.texts(css("dialog li")) == ["Joe: 555 0100"]
+    expect tab.is_visible(clearing) and tab.texts(css("dialog li")) == ["Joe: 555 0100", "Meg"]
 
     tab.set_network(each(:ok, :lost_reply(1), :late_request(5s)))
     tab.click("Save")
