@@ -48,6 +48,7 @@ Moving a session
 Telling people
 
 - When a session's plans change, everyone who is invited or has said yes is either written to, with three days of tries, or named to the organizer.
+- "Emailed" never stands beside someone whose latest letter about that session gives an old day, time or place.
 
 Noting a visitor
 
@@ -103,6 +104,7 @@ Who may see and do what
 - Whoever was emailed an invitation is told if the day, time or place changes, or if it's withdrawn or the session is called off. So is someone whose invitation was being sent just then, or may have arrived unconfirmed. Nobody else is.
 - That news needs an address, so it doesn't reach someone who has been erased, or whose only address is a sign-in that's turned off.
 - An invitation, and any news of it, is tried for three days, whatever the relay's refusal says, while other people's letters go as usual. Giving up on one is logged.
+- Invitations shows "Emailed" once the relay has accepted a letter to that person which was written since the session's day, time or place last changed, even if that change only put them back. Until then they're shown as not emailed, and still get any later news. Invitations in an older book show as they did until their session next changes.
 - The dialog for withdrawing an invitation promises an email only if the book will try to send one, and otherwise says to tell them, with any phone number. Those for changing a session and for calling it off name each learner or mender who is invited or has said yes, and will get no letter: once each, by name, with any number. That includes anyone who said yes without an invitation, anyone whose invitation is still waiting to be sent, and everyone once the session is over. They promise email only if somebody will get one.
 - An organizer moves a session in the dialog that changes its time and place. If the move is refused, those don't change either. Once the day is changed, the dialog says that the answers will be cleared and that the menders need telling. Saving opens the session on its new day.
 - A move takes the invitations and seats along, and clears every yes and no, the menders' too. The old day is then free for a new session, which starts empty. While it has none, a save, an answer or a call-off for that day is refused.

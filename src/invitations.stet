@@ -22,6 +22,7 @@ import ./state { Invitation, Seat, State, TrainingKey }
 pub data Suggestion { card: Card, mender_count: Int, has_teacher: Bool, choice: Text? }
 
 // `skill` is none if they've finished it or stopped learning it since they were invited.
+// `is_emailed` is false again after the session changes, until a letter has told them.
 pub data Invited {
   key id: Text,
   name: Text,
@@ -187,7 +188,7 @@ fn invited_to(db: State, viewer: Viewer, day: Date) -> List<Invited> {
     mender_id: access.mender_of(db, viewer, day, id),
     needs_mender: seating.needs_mender(db, day, id),
     answer: access.answer_of(db, viewer, day, id),
-    is_emailed: invitation.is_emailed,
+    is_emailed: db.sessions.get(day) is some(session) and invitation.is_up_to_date_with(session),
     phone: access.contact(db, viewer, id).phone,
   })
 

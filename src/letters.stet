@@ -112,20 +112,19 @@ pub fn send_queued() {
   Letters {}.run(database, :one_peer, send, note_sent, options: one_at_a_time)
 }
 
-// Returns false if there's no way to send it, or nothing left to say.
-fn send(job: jobs.Job<Letter>) -> Bool {
+// Returns the session's revision that they've now been told of. That's none if they were told that
+// it's off, if there's no way to send the letter, or if there's nothing left to say.
+fn send(job: jobs.Job<Letter>) -> Text? {
   letter = job.value
   mailer = mail_settings.mailer() catch wrong_setting {
-    // The page shows that an invitation wasn't emailed, but not that later news wasn't.
-    if letter.news is :invited { return false }
+    // The page shows that an invitation wasn't emailed, but the organizer was promised any news.
+    if letter.news is :invited { return none }
     fail wrong_setting
   }
 
-  recipient = current_recipient(letter.person_id) else return false
-  Attempt { subject, text, is_first, earlier_moves } = database.change(
-    rules.no_caller(),
-    (db, tx) => begin_attempt(edit db, letter, tx.now),
-  ) else return false
+  recipient = try current_recipient(letter.person_id)
+  Attempt { subject, text, revision, is_first, earlier_moves } =
+    try database.change(rules.no_caller(), (db, tx) => begin_attempt(edit db, letter, tx.now))
 
   var message = smtp.Mail {
     sender: smtp.Mailbox { name: "The mending café", address: mailer.sender },
@@ -144,7 +143,7 @@ fn send(job: jobs.Job<Letter>) -> Bool {
   }
 
   jobs.require_sent(verdict)
-  true
+  revision
 }
 
 // Makes one try. The mail library would give up at some refusals, and hold back everyone's letters
@@ -160,9 +159,10 @@ fn hand_over(relay: mail.Relay, message: smtp.Mail) -> error.Verdict<Text> {
   }
 }
 
-// `is_first` says that no earlier letter about this invitation can have arrived. `earlier_moves` is
-// how many moves the book had when this one was written.
-data Attempt { subject: Text, text: Text, is_first: Bool, earlier_moves: Int }
+// `revision` is that of the session which the letter asks them to, if any. `is_first` says that no
+// earlier letter about this invitation can have arrived. `earlier_moves` is how many moves the book
+// had when this one was written.
+data Attempt { subject: Text, text: Text, revision: Text?, is_first: Bool, earlier_moves: Int }
 
 // Writes the letter and notes that it may arrive, in one change. So whatever happens to the
 // invitation is either in this letter or queues another.
@@ -182,7 +182,8 @@ fn begin_attempt(edit db: State, letter: Letter, now: Moment) -> Attempt? {
   }
 
   (subject, text) = try words
-  Attempt { subject, text, is_first, earlier_moves: db.moves.size() }
+  revision = if news is :withdrawn { none } else { db.sessions.get(day)?.revision }
+  Attempt { subject, text, revision, is_first, earlier_moves: db.moves.size() }
 }
 
 // What a letter has to say by now, and of which day. Someone who may be expecting the old day is
@@ -232,10 +233,13 @@ fn mailbox(address: Str) -> smtp.Mailbox? {
   smtp.Mailbox { name: "", address: try smtp.Address.parse_international(address) }
 }
 
-fn note_sent(edit db: State, edit _tx: Tx, letter: Letter, is_sent: Bool) {
-  if not is_sent or letter.news is not :invited { return }
+fn note_sent(edit db: State, edit _tx: Tx, letter: Letter, told: Text?) {
+  revision = told else return
   key = (letter.current_day(db), letter.person_id)
-  _ = db.invitations.update(key, it => { it.is_emailed = true })
+  _ = db.invitations.update(key, it => {
+    it.is_emailed = true
+    it.emailed_revision = revision
+  })
 }
 
 // Gives the subject and the text, or none if events have overtaken the letter.
@@ -280,7 +284,7 @@ fn about_old_day(db: State, letter: Letter) -> Text {
 }
 
 fn when_and_where(db: State, day: Date) -> Text? {
-  Session { starts, place } = try db.sessions.get(day)
+  Session { starts, place, .. } = try db.sessions.get(day)
   start = zone.format("%A, %B %-d, at %H:%M", day.at(starts))
   if place.is_blank() { "We meet on {start}." } else { "We meet on {start} ({place})." }
 }

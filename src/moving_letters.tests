@@ -170,16 +170,21 @@ test "the letter mentions another session on the old day just if she's been aske
     with scenarios {
   play(() => {
     (cafe, since) = (booked_cafe(), checkpoint())
-    set_peer("smtp", :down)
+    is_asked_first = each(true, false)
+
+    // Letters that wait out an outage go in any order, but each deferred one waits five minutes.
+    set_peer("smtp", if is_asked_first { :down } else { :status(450) })
     expect try_moving(cafe, february, february_20) == ""
     cafe.olive.plan(february)
-    is_asked_first = each(true, false)
     if is_asked_first {
       wait(30m)  // The first letter's next try is then some minutes off.
       set_peer("smtp", :ok)
+    } else {
+      wait(2m)
     }
 
     cafe.invite("Lia", "Darning")
+    wait(1s)
     bring_mail_back()
     letters = letters_to("lia", since)
     expect letters.map(it => it.contains("We've had to move"))

@@ -97,12 +97,16 @@ fn a_month_after(day: Date) -> Date? {
 }
 
 // A day that has passed is allowed, so that a café can catch up on its paper records.
-export mutation add(_: Staff, edit db: State, day: Date, arrangements: Arrangements) {
+export mutation add(_: Staff, edit db: State, edit tx: Tx, day: Date, arrangements: Arrangements) {
   if db.sessions.has(day) {
     fail calls.invalid("There's already a session on that day.", field: "day")
   }
 
-  db.sessions.insert(day, Session { starts: arrangements.starts, place: arrangements.place })
+  db.sessions.insert(day, new_revision(edit tx, arrangements))
+}
+
+fn new_revision(edit tx: Tx, arrangements: Arrangements) -> Session {
+  Session { starts: arrangements.starts, place: arrangements.place, revision: tx.new_id() }
 }
 
 // Changes the time and place, and moves the session if `new_day` is another day.
@@ -117,7 +121,9 @@ export mutation update(
   spec is_move = new_day is not none and new_day != day
   claim if fails { identical(db, old db) }
   claim if succeeds {
-    db.sessions.row(new_day else day) == Session { starts: result.starts, place: result.place }
+    db.sessions.row(new_day else day) is some(session)
+      and session.starts == result.starts
+      and session.place == result.place
   }
 
   claim if succeeds and is_move {
@@ -133,12 +139,12 @@ export mutation update(
 
   saved = find(db, day, tx.now).arrangements
   arrangements = change.over(saved)
-  session = Session { starts: arrangements.starts, place: arrangements.place }
   if new_day is some(to) and to != day {
+    session = new_revision(edit tx, arrangements)
     moving.move(edit db, edit tx, day, to, session)
-  } else {
-    db.sessions.put(day, session)
-    if arrangements != saved { letters.queue_for_guests(db, edit tx, :changed, day) }
+  } else if arrangements != saved {
+    db.sessions.put(day, new_revision(edit tx, arrangements))
+    letters.queue_for_guests(db, edit tx, :changed, day)
   }
 
   arrangements
