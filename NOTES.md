@@ -88,6 +88,7 @@ Who may see and do what
 - A skill that's on anyone's page can't be removed from the book.
 - Home's ranking is for the first session after today, at any hour, and Invitations opens on that one. If there's none, both say so and offer to plan one. For answers and steps, today's session is the next one until midnight.
 - Ties in the ranking go to whoever has more steps, then to whoever has waited longest, and then by name. Someone who is learning two skills is listed for each.
+- Wherever people or skills go by name, including the book's choice, case and accent marks are ignored. Names that then tie go by their accents, with the plain letter first, so Emile is before Émile. Those are still different names.
 - The ranking leaves out anyone who is already invited to that session or has said no to it.
 - A mender has the same number of places at every session, shared among their skills. It's 2 until it's changed on their page. Lowering it below the number seated with them at any session is refused, naming the earliest such day. Places have no effect on coverage or on the ranking's order.
 - A mender who is invited to learn another skill keeps their places at that session. So one person can have a seat, and have others seated with them.

@@ -4,6 +4,8 @@ A mending café's recruiting book. The organizer notes visitors who would like t
 
 **The book trusts organizers about vouches and sign-ins, and menders about who was there.** A small café may have one organizer, and has paper records to catch up on. So an organizer can vouch for anyone after clearing their steps, or send a mender's first sign-in link to an address of their own. And a mender can record all three steps in a minute, by naming past sessions. Each of those makes someone a mender without three real sessions, and nothing in the book prevents it.
 
+Names are sorted without regard to case or accents. Ø goes with O, Ł with L and Đ with D, and Æ, Œ and ß go as AE, OE and SS. Þ and other alphabets come after Z. The table on People is sorted by the browser, which may place those last few differently.
+
 ## Starting it
 
     ADMIN_EMAIL=you@example.com ADMIN_PASSWORD=… stet run --watch

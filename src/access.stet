@@ -2,7 +2,6 @@
 // test the user themselves. An export that's only for organizers takes `Staff`.
 import calls
 import time { Date }
-import unicode
 import server/backend { Tx, User }
 import server/private_rows
 import ./entries { Entry }
@@ -131,7 +130,7 @@ pub fn entries_of(db: State, viewer: Viewer, person_id: Str) -> List<Entry> {
 
 // This has no State, so that privacy.stet knows that the same entries come out in the same order.
 fn by_skill_name(take held: List<Entry>) -> List<Entry> {
-  held.sorted_by(it => unicode.name_key(it.skill))
+  held.sorted_by(it => state.name_order(it.skill))
 }
 
 // In the order of people's names.
@@ -143,7 +142,7 @@ pub fn all_entries(db: State, viewer: Viewer) -> List<Entry> {
   db.trainings.all()
     .to_list()
     .map(((key, training)) => Entry(db, key, training))
-    .sorted_by(it => (unicode.name_key(it.person.name), unicode.name_key(it.skill)))
+    .sorted_by(it => (state.name_order(it.person.name), state.name_order(it.skill)))
 }
 
 pub fn entry_to_change(db: State, viewer: Viewer, person_id: Str, skill_id: Str) -> Entry {

@@ -1,7 +1,6 @@
 // Who is coming to a session.
 import calls
 import time { Date }
-import unicode
 import server/backend { Now, Tx, User }
 import ./access
 import ./access { Viewer }
@@ -47,8 +46,8 @@ export query for_day(user: User, db: State, now: Now, day: Date) -> Attendance {
 
   // Today's menders may not have been menders then.
   if not is_open { found.menders.retain(guest => guest.answer is not none) }
-  found.menders.sort_by(guest => unicode.name_key(guest.name))
-  found.learners.sort_by(guest => unicode.name_key(guest.name))
+  found.menders.sort_by(guest => state.name_order(guest.name))
+  found.learners.sort_by(guest => state.name_order(guest.name))
   found
 }
 

@@ -1,7 +1,6 @@
 // Inviting learners back, which is the organizer's job.
 import calls { Seen }
 import time { Date }
-import unicode
 import server/backend { Now, Staff, Tx, User }
 import ./access
 import ./access { Viewer }
@@ -192,7 +191,7 @@ fn invited_to(db: State, viewer: Viewer, day: Date) -> List<Invited> {
     phone: access.contact(db, viewer, id).phone,
   })
 
-  invited.sorted_by(it => unicode.name_key(it.name))
+  invited.sorted_by(it => state.name_order(it.name))
 }
 
 // The skill that someone was invited for, if they still have a step to take in it.

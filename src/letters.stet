@@ -4,7 +4,6 @@ import error
 import json { Json }
 import smtp
 import time { Date }
-import unicode
 import zone
 import server/backend { Now, Request, Staff, User }
 import server/jobs
@@ -102,7 +101,7 @@ fn addressees_in(
     }
   })
 
-  expected.sorted_by(it => unicode.name_key(it.name))
+  expected.sorted_by(it => state.name_order(it.name))
 }
 
 // Runs until the server stops. Each person's letters go one at a time, so that a slow one can't

@@ -1,7 +1,6 @@
 // Who sits with whom.
 import calls
 import time { Date }
-import unicode
 import server/backend { Staff, Tx }
 import ./access
 import ./access { Viewer }
@@ -39,7 +38,7 @@ spec fn goes_before(db: State, day: Date, one: Str, other: Str) -> Bool {
   if ours != theirs { return ours < theirs }
   db.people.row(one) is some(first)
     and db.people.row(other) is some(second)
-    and unicode.name_key(first.name) < unicode.name_key(second.name)
+    and state.name_order(first.name) < state.name_order(second.name)
 }
 
 // Whether this mender could take one more learner in this skill.
@@ -62,7 +61,7 @@ pub fn choice_in(db: State, day: Date, skill_id: Str) -> Choice? {
     it => (
       db.answers.get((day, it.id)) != :coming,
       db.seated_with(day, it.id),
-      unicode.name_key(it.name),
+      state.name_order(it.name),
     )
   )
 }

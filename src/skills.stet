@@ -1,6 +1,5 @@
 // The skills that the café offers.
 import calls { Edit }
-import unicode
 import server/backend { Staff, Tx, User }
 import ./access
 import ./state { Blurb, Name, Skill, State }
@@ -29,7 +28,7 @@ pub fn by_name(db: State, viewer: access.Viewer) -> List<ListedSkill> {
 
   access.all_skills(db, viewer)
     .map((id, skill) => ListedSkill { id, details: details_of(skill) })
-    .sorted_by(skill => unicode.name_key(skill.details.name))
+    .sorted_by(skill => state.name_order(skill.details.name))
 }
 
 export mutation add(_: Staff, edit db: State, edit tx: Tx, details: SkillDetails) -> Text {

@@ -5,6 +5,7 @@ part seats
 part soundness
 
 import email { Email }
+import text_search
 import time { Date, TimeOfDay }
 import tzdata
 import unicode
@@ -29,6 +30,12 @@ pub fn look_of(name: Str) -> Text {
   }
 
   unicode.name_key(unicode.words(visible).join(" "))
+}
+
+// What to sort people and skills by. Case never counts, and accents only break a tie.
+pub fn name_order(name: Str) -> (Text, Text) {
+  with_accents = unicode.name_key(name)
+  (text_search.fold(with_accents), with_accents)
 }
 
 // How many learners can sit with a mender at one session.
