@@ -2,7 +2,7 @@
 
 ## Open questions
 
-- Should today's session be movable once a step has been recorded at it, as when snow closes the library at noon? For now that's refused, since a step is never rewritten and its session stays in the book. The organizer can add another session, or take the steps back first.
+None.
 
 ## Rules that always hold
 
@@ -43,6 +43,7 @@ Moving a session
 
 - A move happens whole or not at all, and loses no invitation or seat.
 - Only a session that isn't over and has no steps is moved, and only to today or a later day that has no session.
+- Today's session can't be moved once a step has been recorded at it. The organizer can add another session, or take the steps back first.
 - Once the letters have gone, no invited learner whom the book can email is left expecting the old day.
 
 Telling people
