@@ -1,7 +1,7 @@
 // The emails about an invitation. Each is queued in the change that causes it, so none is lost in a
 // crash, and it's written from the book as that is when it's sent.
-import error
 import json { Json }
+import logging
 import smtp
 import time { Date }
 import zone
@@ -136,25 +136,26 @@ fn send(job: jobs.Job<Letter>) -> Text? {
     message.reply_to.push(organizer)
   }
 
-  verdict = hand_over(mailer.relay, message)
-  if is_first and verdict is not (:done(_) | :outcome_unknown(_)) {
+  sent = mail.send(mailer.relay, message, mail.Options {})
+  if is_first and sent is :rejected(_) | :retry(_) {
     database.change(rules.no_caller(), (db, _) => note_unheard(edit db, letter, earlier_moves))
   }
 
-  jobs.require_sent(verdict)
+  require_accepted(sent, job.added_at)
   revision
 }
 
-// Makes one try. The mail library would give up at some refusals, and hold back everyone's letters
-// at another. But any of them may be a full mailbox or a wrong setting, so this letter alone is
-// tried again, for the queue's three days.
-fn hand_over(relay: mail.Relay, message: smtp.Mail) -> error.Verdict<Text> {
-  sent = mail.send(relay, message, mail.Options {})
-  is_about_letter = sent is :retry(receipt) and receipt.stage is :recipients | :data | :end_of_data
-  match mail.verdict(sent) {
-    :give_up(refusal, _) => :retry(refusal)
-    :busy(refusal) if is_about_letter => :retry(refusal)
-    verdict => verdict
+// Any refusal may be a full mailbox or a wrong setting, so the letter is put off for up to three
+// days. Left to itself, the queue would give up at some refusals, and slow everyone's letters at
+// the rest. It still decides what to do about trouble with the relay as a whole.
+fn require_accepted(take sent: mail.SendResult, queued_at: Moment) {
+  is_refused = sent is :rejected(_)
+    or (sent is :retry(receipt) and receipt.stage is :recipients | :data | :end_of_data)
+  jobs.require_sent(mail.verdict(sent)) catch failure {
+    if not is_refused { fail failure }
+    if Clock.now() - queued_at >= 72h { fail jobs.give_up(failure) }
+    logging.warn("a letter will be tried again: {failure}")
+    fail jobs.again_in(5m)
   }
 }
 

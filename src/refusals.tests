@@ -169,7 +169,8 @@ test "while many people's letters are being refused, someone else's goes at once
       was = (olive.send(Server.invitations.desk(february)) else never).session.arrangements
       now = if was == usual { afternoon } else { usual }
       _ = olive.send(Server.sessions.update(february, Edit.of(was, now)))
-      expect emailed(since) == "ann ben"
+      wait(1s)
+      expect since.outgoing_calls("MAIL").size == 2 and emailed(since) == "ann ben"
     }
   })
 }
