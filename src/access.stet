@@ -139,10 +139,9 @@ pub fn all_entries(db: State, viewer: Viewer) -> List<Entry> {
   claim if succeeds { entries.are_all_of(result, db) }
 
   viewer.check_sees_everyone()
-  db.trainings.all()
-    .to_list()
-    .map(((key, training)) => Entry(db, key, training))
-    .sorted_by(it => (state.name_order(it.person.name), state.name_order(it.skill)))
+  all = db.trainings.all().to_list().map(((key, training)) => Entry(db, key, training))
+  prove entries.are_all_of(all, db)
+  all.sorted_by(it => (state.name_order(it.person.name), state.name_order(it.skill)))
 }
 
 pub fn entry_to_change(db: State, viewer: Viewer, person_id: Str, skill_id: Str) -> Entry {

@@ -16,7 +16,7 @@ import ./rosters
 import ./rosters { Roster }
 import ./sessions
 import ./sessions { SessionDay }
-import ./state { Session, State }
+import ./state { State }
 
 // A session, and the viewer's own part in it. `skill` is the name of the one that they're invited
 // to practice, if they still have a step to take in it.
@@ -44,7 +44,9 @@ pub data Home {
 
 spec fn Plan.is_true_to(self, db: State, now: Moment, person_id: Str) -> Bool {
   (day, shown) = (@session.day, @session.arrangements)
-  db.sessions.row(day) == Session { starts: shown.starts, place: shown.place }
+  db.sessions.row(day) is some(saved)
+    and saved.starts == shown.starts
+    and saved.place == shown.place
     and @session.timing == (if day == db.today(now) { :today } else { :future })
     and @answer == db.answers.row((day, person_id))
     and @is_invited == (db.invitations.row((day, person_id)) is not none)
