@@ -1,7 +1,7 @@
 // What an organizer is told about who will get a letter, against the letters that then go.
 import calls { Edit, Seen }
 import test_tabs { BrowserTab, css }
-import server/scenarios { checkpoint, move_clock, set_peer, wait }
+import server/scenarios { Behavior, checkpoint, move_clock, set_peer, set_peer_behavior, wait }
 import ./attendance
 import ./cafe { february, january }
 import ./invitations
@@ -175,6 +175,29 @@ test "a dialog that's open names someone who says yes meanwhile" with scenarios,
     cafe.lia.client.send(Server.attendance.answer(february, cafe.lia.id, :coming))
     wait(3s)
     expect tab.texts(css("dialog li")) == ["Lia: 555 0102"]
+  })
+}
+
+test "someone who comes to need telling as the change is on its way stops it, and is then named"
+    with scenarios, test_tabs {
+  play(() => {
+    (cafe, change, since) = (quiet_cafe(), each(Change.all), checkpoint())
+    tab = begin(cafe, change)
+    tab.set_network(:late_request(5s))
+    tab.click(change.accept)
+    tab.set_network(:ok)
+    if each(true, false) {
+      cafe.lia.client.send(Server.attendance.answer(february, cafe.lia.id, :coming))
+    } else {
+      set_peer_behavior("smtp", Behavior { response: :status(552), path: "lia@example.com" })
+      cafe.invite("Lia", "Darning")
+    }
+
+    wait(6s)
+    expect tab.texts(css("dialog li")) == ["Lia: 555 0102"]
+    expect tab.screen().contains("There's someone else to tell") and emailed(since) == ""
+    tab.click(change.accept)
+    expect emailed(since) == "ann ben" and tab.count(css("dialog")) == 0
   })
 }
 
