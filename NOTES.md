@@ -108,6 +108,7 @@ Who may see and do what
 - An invitation, and any news of it, is tried for three days, whatever the relay's refusal says, while other people's letters go as usual. Giving up on one is logged.
 - Invitations shows "Emailed" once the relay has accepted a letter to that person which was written since the session's day, time or place last changed, even if that change only put them back. Until then they're shown as not emailed, and still get any later news. Invitations in an older book show as they did until their session next changes.
 - The dialog for withdrawing an invitation promises an email only if the book will try to send one, and otherwise says to tell them, with any phone number. Those for changing a session and for calling it off name each learner or mender who is invited or has said yes, and will get no letter: once each, by name, with any number. That includes anyone who said yes without an invitation, anyone whose invitation is still waiting to be sent, and everyone once the session is over. They promise email only if somebody will get one.
+- If someone who'll get no letter says yes or is invited just as one of those dialogs is confirmed, nothing is changed. The dialog names them, and asks the organizer to try again.
 - An organizer moves a session in the dialog that changes its time and place. If the move is refused, those don't change either. Once the day is changed, the dialog says that the answers will be cleared and that the menders need telling. Saving opens the session on its new day.
 - A move takes the invitations and seats along, and clears every yes and no, the menders' too. The old day is then free for a new session, which starts empty. While it has none, a save, an answer or a call-off for that day is refused.
 - Each move sends one letter, which gives the old day, the day that the session has when it's sent, the time and the place, and asks again whether they can come. If they've already been written to about another session on the old day, it says that they're invited to that one too. An invitation that's still waiting to be sent goes out for the new day, with no letter about the move unless it may have arrived already.

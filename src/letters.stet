@@ -1,5 +1,6 @@
 // The emails about an invitation. Each is queued in the change that causes it, so none is lost in a
 // crash, and it's written from the book as that is when it's sent.
+import calls
 import json { Json }
 import logging
 import smtp
@@ -102,6 +103,33 @@ fn addressees_in(
   })
 
   expected.sorted_by(it => state.name_order(it.name))
+}
+
+// Whether someone who may turn up is owed no letter, and isn't among those whom the organizer was
+// asked to tell.
+pub spec fn overlooks_someone(db: State, day: Date, named: [Text]) -> Bool {
+  any id: Text {
+    is_expected(db, day, id)
+      and db.invitations.row((day, id))?.is_owed_news() != true
+      and not named.has(id)
+  }
+}
+
+// A yes can arrive after the organizer's dialog was drawn, and before their change does.
+pub fn check_all_are_named(db: State, day: Date, named: [Text]) {
+  claim fails == overlooks_someone(db, day, named)
+
+  known = Set.of(named)
+  guests = db.invitations.keys_in(:under(day)) + db.answers.keys_in(:under(day))
+  if guests.any(key => needs_telling(db, day, key.1) and not known.has(key.1)) {
+    fail calls.invalid("There's someone else to tell, so check the list and try again.")
+  }
+}
+
+fn needs_telling(db: State, day: Date, person_id: Str) -> Bool {
+  invitation =
+    db.invitations.get((day, person_id)) else return db.answers.get((day, person_id)) == :coming
+  not invitation.is_owed_news()
 }
 
 // Runs until the server stops. Each person's letters go one at a time, so that a slow one can't

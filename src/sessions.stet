@@ -109,7 +109,8 @@ fn new_revision(edit tx: Tx, arrangements: Arrangements) -> Session {
   Session { starts: arrangements.starts, place: arrangements.place, revision: tx.new_id() }
 }
 
-// Changes the time and place, and moves the session if `new_day` is another day.
+// Changes the time and place, and moves the session if `new_day` is another day. Here and in
+// `cancel`, `named` has the ids of those whom a dialog has asked the organizer to tell.
 export mutation update(
   _: Staff,
   edit db: State,
@@ -117,9 +118,11 @@ export mutation update(
   day: Date,
   change: Edit<Arrangements>,
   new_day: Date? = none,
+  named: List<Text>? = none,
 ) -> Arrangements {
   spec is_move = new_day is not none and new_day != day
   claim if fails { identical(db, old db) }
+  claim if succeeds and named is some(ids) { not letters.overlooks_someone(old db, day, ids) }
   claim if succeeds {
     db.sessions.row(new_day else day) is some(session)
       and session.starts == result.starts
@@ -139,6 +142,7 @@ export mutation update(
 
   saved = find(db, day, tx.now).arrangements
   arrangements = change.over(saved)
+  if named is some(ids) { letters.check_all_are_named(db, day, ids) }
   if new_day is some(to) and to != day {
     session = new_revision(edit tx, arrangements)
     moving.move(edit db, edit tx, day, to, session)
@@ -150,10 +154,17 @@ export mutation update(
   arrangements
 }
 
-export mutation cancel(_: Staff, edit db: State, edit tx: Tx, day: Date) {
+export mutation cancel(
+  _: Staff,
+  edit db: State,
+  edit tx: Tx,
+  day: Date,
+  named: List<Text>? = none,
+) {
   spec has_moved = (old db).sessions.row(day) is none
     and any number: Int { (old db).moves.row(number)?.from == day }
-  claim succeeds == not ((old db).has_steps_at(day) or has_moved)
+  spec overlooks = named is some(ids) and letters.overlooks_someone(old db, day, ids)
+  claim succeeds == not ((old db).has_steps_at(day) or has_moved or overlooks)
   claim if succeeds {
     db.sessions.row(day) is none and db.sessions.differs_only_at(old db.sessions, day)
   }
@@ -174,6 +185,7 @@ export mutation cancel(_: Staff, edit db: State, edit tx: Tx, day: Date) {
     fail calls.not_found("There's no session on that day.")
   }
 
+  if named is some(ids) { letters.check_all_are_named(db, day, ids) }
   letters.queue_for_guests(db, edit tx, :withdrawn, day)
   remove_day(edit db.invitations, day)
   remove_day(edit db.answers, day)

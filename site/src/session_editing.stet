@@ -5,7 +5,7 @@ import time { Date }
 import ../../src/letters
 import ../../src/sessions { SessionDay }
 import ./parts { ConfirmButtons, Field, FormButtons, FormDialog }
-import ./telling { WhoToTell }
+import ./telling { WhoToTell, ids_named }
 
 pub view SessionButtons(session: SessionDay, may_call_off: Bool) {
   var is_editing = false
@@ -27,7 +27,7 @@ view CallOffDialog(day: Date, on.close) {
   live guests = Server.letters.addressees(day)
 
   fn call_off() {
-    await Server.sessions.cancel(day)
+    await Server.sessions.cancel(day, named: ids_named(@guests))
     router.replace("/sessions")
   }
 
@@ -58,7 +58,7 @@ view EditSessionDialog(session: SessionDay, on.close) {
       key={session.day}
       on.submit={
         moved_to = if @is_moving { @new_day } else { none }
-        await Server.sessions.update(session.day, form)
+        await Server.sessions.update(session.day, form, named: ids_named(@guests))
         if moved_to is some(day) { router.replace("/sessions/{day}") } else { on.close() }
       }
     >

@@ -15,6 +15,11 @@ pub view HowTheyWillHear(found: List<Addressee>?, person_id: Str) {
   </p>
 }
 
+// The ids of those whom WhoToTell names.
+pub fn ids_named(found: List<Addressee>?) -> List<Text> {
+  (found else []).filter(guest => not guest.gets_letter).map(guest => guest.id)
+}
+
 pub view WhoToTell(found: List<Addressee>?) {
   guests = found else return
   untold = guests.filter(guest => not guest.gets_letter)
