@@ -2,7 +2,7 @@
 
 ## Open questions
 
-None.
+- If the letter about a move is given up after three days, and the session is then called off, the next letter says only that the new day is off. Should it give the old day too, or should the dialog name that person? For now it does neither, though Invitations has shown them as not emailed since the move.
 
 ## Rules that always hold
 
@@ -105,7 +105,7 @@ Who may see and do what
 - An invitation is emailed to the contact address, or else the sign-in address, and replies go to the organizer who sent it. If an address is added later, withdraw and invite again.
 - Whoever was emailed an invitation is told if the day, time or place changes, or if it's withdrawn or the session is called off. So is someone whose invitation was being sent just then, or may have arrived unconfirmed. Nobody else is.
 - That news needs an address, so it doesn't reach someone who has been erased, or whose only address is a sign-in that's turned off.
-- An invitation, and any news of it, is tried for three days, whatever the relay's refusal says, while other people's letters go as usual. Giving up on one is logged.
+- An invitation, and any news of it, is tried for three days, whatever the relay's refusal says, while other people's letters go as usual. A refused one is tried every five minutes. Giving up on one is logged.
 - Invitations shows "Emailed" once the relay has accepted a letter to that person which was written since the session's day, time or place last changed, even if that change only put them back. Until then they're shown as not emailed, and still get any later news. Invitations in an older book show as they did until their session next changes.
 - The dialog for withdrawing an invitation promises an email only if the book will try to send one, and otherwise says to tell them, with any phone number. Those for changing a session and for calling it off name each learner or mender who is invited or has said yes, and will get no letter: once each, by name, with any number. That includes anyone who said yes without an invitation, anyone whose invitation is still waiting to be sent, and everyone once the session is over. They promise email only if somebody will get one.
 - If someone who'll get no letter says yes or is invited just as one of those dialogs is confirmed, nothing is changed. The dialog names them, and asks the organizer to try again.

@@ -10,7 +10,7 @@ Names are sorted without regard to case or accents. Ø goes with O, Ł with L an
 
     ADMIN_EMAIL=you@example.com ADMIN_PASSWORD=… stet run --watch
 
-Sign in with those at http://127.0.0.1:8081, and the first screen lists what a new book needs. Nobody joins by themselves: an organizer emails them a link from their page, and `stet run` prints that mail. Organizers can demote or disable each other. This command and the tests need Node 22.15 or later, and one test needs Chromium.
+Sign in with those at http://127.0.0.1:8081, and the first screen lists what a new book needs. Nobody joins by themselves: an organizer emails them a link from their page, and `stet run` prints that mail. Organizers can demote or disable each other. This command and the tests need Node 22.15 or later, and some tests need Chromium.
 
     stet test       # checks the code and runs its tests
     stet prove      # proves its claims
@@ -47,10 +47,11 @@ The proofs are about the server. **Everything on the page, every email and signi
 - Skills gets every skill once, with the fewest menders first. A skill's menders are exactly those who have taken all three steps or were vouched for, unless they're away or have put it aside. Its learners, and those who are taking a break, are exact too (src/coverage.stet).
 - Invitations gets the session that was asked for if it isn't over, or else the first after today (src/invitations.stet).
 - Its ranking has exactly the learners who could take a step at that session, aren't invited and haven't said no, once for each skill. Skills with fewer menders go first. The sorting breaks ties by steps and then by waiting (src/ranking.stet), but the order of a tie on the screen is only tested.
-- Each row of the ranking has its skill's true count of menders, and whether any could come. It names the mender that the book would choose by the rule in NOTES.md, and says there's no place only if nobody is free (src/seating.stet).
+- Each row of the ranking has its skill's true count of menders, and whether any could come. It names the mender that the book would choose by the rule in NOTES.md, and says there's no place only if nobody is free (src/seating.stet). Which of two names comes first is only tested, here and in every list.
 - Home gets the viewer's own skills, the next session, and each later one that they're invited to, earliest first, with its time, its place and their answer. Menders and organizers also get each skill's coverage, and organizers the top three of the ranking for the first session after today (src/home.stet).
 - For every session that isn't over, a mender's Home gets exactly those who are seated with them, and an organizer's exactly those who need a mender (src/rosters.stet).
 - In those rankings and lists, each learner has the right name, skill, days of steps and next step (src/cards.stet).
+- The list for changing a session or calling it off has exactly those who are invited or have said yes, once each. It counts on a letter only for someone who was emailed an invitation, or may have been (src/letters.stet). Finding their name, number and address, and sending the list, are only tested.
 - The list of menders who can't sign in has everyone who counts toward coverage and was found to have something in their way (src/sign_ins.stet). Finding what's in their way, and sending the list, are only tested.
 
 **Proved of what a request does.** "Exactly" means that a proper request is also proved to be accepted. For all the others, that's only tested. Any request may also remove the seats that it has cost, and those at past sessions.
@@ -60,7 +61,8 @@ The proofs are about the server. **Everything on the page, every email and signi
 - A person or an organizer can answer exactly when the session isn't over, and that changes only that answer (src/attendance.stet).
 - At a session that isn't over, an organizer can seat someone exactly when they need a mender or have a seat, and that mender is free for them. It changes that one seat, and sends no letter (src/seating.stet).
 - After Fill the places, no mender is free for anyone who needs one at that session or is still in its ranking. That it does just what its plan showed is checked on every call, and the plan's order is only tested (src/filling.stet).
-- A session can be called off exactly when it has no steps, and the others keep their invitations and answers. Calling off a day that's empty because its session moved is refused (src/sessions.stet).
+- A session can be called off exactly when it has no steps and nobody is overlooked, and the others keep their invitations and answers. Calling off a day that's empty because its session moved is refused (src/sessions.stet).
+- A change or a call-off that says whom its dialog named is refused if it overlooks someone: that is, if anyone else is invited or has said yes, and is owed no letter (src/sessions.stet). That the dialogs say so, and that the letters which are owed do go, are only tested.
 - A session is moved only if it isn't over and has no steps, and only to a free day that's today or later. It keeps all its invitations and seats, and no answers. Its old day is left empty, and no other day changes. That the new day starts empty, and that every guest and seat can go there, is checked on every call (src/moving.stet).
 - A refused save of a session changes nothing, and a new time or place alone keeps its invitations and answers. That the time and place which are saved are those that were typed is only tested (src/sessions.stet).
 - Erasing someone leaves everyone else's details, sign-ins, steps, invitations and answers as they were (src/erasing.stet).
@@ -70,11 +72,11 @@ The proofs are about the server. **Everything on the page, every email and signi
 - A learner, meaning someone who has no skill to teach and isn't an organizer, can't find out about anyone else from the book's replies or refusals, apart from the names on their own steps. Nor can they find out about seats, even their own (src/privacy.stet). This covers every request about the book that they can make today. Other routes are only tested, and nothing covers how long a reply takes, or when the page refreshes.
 - Saved contact details are read only for an organizer, or to send that person a letter (src/access.stet and src/main.stet). Where they go from there is only tested.
 
-**The tests** include a plain model of seats and plans (src/seating_model.tests), a book from before there were seats (test/book_before_seats/), screens that are out of date, people who act at once, lost replies, crashes, and calls that bypass the page. They check that a learner ends up expecting the right day when the mail relay is slow, drops a call or is down for a while (src/expecting.tests). They don't try a relay that refuses a letter or stays down for three days, and either can leave a learner untold (REVIEWS.md).
+**The tests** include a plain model of seats and plans (src/seating_model.tests), a book from before there were seats (test/book_before_seats/), screens that are out of date, people who act at once, lost replies, crashes, and calls that bypass the page. They check that a learner ends up expecting the right day, time and place when the mail relay is slow, drops a call, refuses a letter or is down for a while, and that "Emailed" agrees with her latest letter throughout (src/expecting.tests). They try refusals with any code for three days (src/refusals.tests), drawn typing in Note a visitor (src/noting.tests), and accented names in the lists (src/name_order.tests). A letter that still hasn't gone after three days is given up. Invitations then goes on showing that person as not emailed, but after a withdrawal or a call-off only the log says so.
 
 ## The code
 
-Start with src/training.stet, src/state.stet, src/rules.stet and src/access.stet. No mutation takes a seat away: src/seats.stet does, at the end of every change. A letter that's waiting finds its session by the book's list of moves (src/letters.stet). Most of the other files in src/ export what the screens in site/src/ call. src/soundness.stet and src/privacy.stet are only for proofs, and proofs/found/ has those that took a long search. src/cafe.tests, src/small_cafe.tests, src/busy_cafe.tests, src/seating_cafe.tests and src/moving_cafe.tests have the people that the tests share.
+Start with src/training.stet, src/state.stet, src/rules.stet and src/access.stet. No mutation takes a seat away: src/seats.stet does, at the end of every change. A letter that's waiting finds its session by the book's list of moves (src/letters.stet). Code that changes a session's day, time or place has to give it a new `revision`, which is what takes "Emailed" away. Sort names by `state.name_order`. Most of the other files in src/ export what the screens in site/src/ call. src/soundness.stet and src/privacy.stet are only for proofs, and proofs/found/ has those that took a long search. src/cafe.tests, src/small_cafe.tests, src/busy_cafe.tests, src/seating_cafe.tests, src/moving_cafe.tests and src/quiet_cafe.tests have the people that the tests share.
 
 The page uses Stet's look, data table, dialogs, menus, toasts, tooltips, icons and MultiSelect. Withdrawing and calling off ask in a dialog of their own, and not by `dialog.confirm`, so that what they say of emails follows the book. The ranking and the plan are plain lists and not data tables, since sorting them another way would defeat them. It has no tabs, since each screen has an address of its own, and no keyboard shortcuts, which nobody would remember from one month to the next.
 
