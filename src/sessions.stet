@@ -169,6 +169,10 @@ export mutation cancel(
     db.sessions.row(day) is none and db.sessions.differs_only_at(old db.sessions, day)
   }
 
+  claim if succeeds {
+    db.invitations.count_under(day) == 0 and db.answers.count_under(day) == 0
+  }
+
   // Every other session keeps its invitations and its answers.
   claim every key: (Date, Text) {
     key.0 == day
