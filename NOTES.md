@@ -1,12 +1,8 @@
 # Notes
 
-## Open questions
-
-- If the letter about a move is given up after three days, and the session is then called off, the next letter says only that the new day is off. Should it give the old day too, or should the dialog name that person? For now it does neither, though Invitations has shown them as not emailed since the move.
-
 ## Rules that always hold
 
-Steps
+### Steps
 
 - A learner watches, then helps, then repairs alone. No step is skipped or repeated.
 - Each step in a skill is at a later session than the one before it. There's at most one session a day.
@@ -16,20 +12,18 @@ Steps
 - A step is never rewritten. The latest can be taken back, by whoever recorded it or by an organizer. Otherwise steps go only when their learner is erased.
 - Someone whose name is on a step stays qualified in that skill, and a session that has steps stays in the book.
 
-Coverage and invitations
+### Coverage and invitations
 
 - A learner counts toward coverage only after repairing alone.
-- Only an organizer vouches for someone, and never for a learner of that skill.
-- Nobody vouches for themselves, except while nobody is qualified in that skill.
-- Only an organizer takes a vouch away.
+- Only an organizer *vouches* that someone came with a skill, or takes a vouch away. They never vouch for a learner of that skill, and for themselves only while nobody is qualified in it.
 - A learner whose skill has fewer menders is always ranked above one whose skill has more.
-- Home never ranks for today's session, and Invitations does only when the organizer chooses it.
-- The ranking lists a learner once for each skill, and only if they could take a step in it at that session.
+- Home ranks for the first session after today, at any hour. Invitations opens on that one, and ranks for today's only when the organizer chooses it.
+- The ranking lists a learner once for each skill, and only if they could take a step in it at that session, aren't invited to it and haven't said no.
 - Nobody holds two invitations to one session, and nobody is invited to a session that's over.
 - An invitation or an answer belongs to a person and a session that are in the book.
 - Once a session is over, its answers can't change. One goes only when its person is erased or its session is called off.
 
-Seats and places
+### Seats and places
 
 - A seat belongs to an invitation, and is with one mender, who is someone else.
 - No mender has more seated at a session than their places, which are 0 to 6.
@@ -39,27 +33,23 @@ Seats and places
 - An answer is never refused for lack of a place.
 - Confirming a plan does exactly what was shown, or nothing. Just after it's carried out, no mender is free for anyone who needs one at that session or is still in its ranking.
 
-Moving a session
+### Moving a session
 
 - A move happens whole or not at all, and loses no invitation or seat.
 - Only a session that isn't over and has no steps is moved, and only to today or a later day that has no session.
-- Today's session can't be moved once a step has been recorded at it. The organizer can add another session, or take the steps back first.
-- Once the letters have gone, no invited learner whom the book can email is left expecting the old day.
 
-Telling people
+### Letters
 
 - When a session's plans change, everyone who is invited or has said yes is either written to, with three days of tries, or named to the organizer.
+- Once the letters about a move have gone, no invited learner whom the book can email is left expecting the old day.
 - "Emailed" never stands beside someone whose latest letter about that session gives an old day, time or place.
 
-Noting a visitor
+### People and names
 
 - A visitor is never saved without a skill that the form shows for them.
-
-Names
-
 - Nobody is given a name that differs from someone else's only in case, spacing or invisible characters, and nor is a skill. Such a pair in an older book stays until one is renamed.
 
-Who may see and do what
+### Who may see and do what
 
 | | Sees | Does |
 |-|-|-|
@@ -75,49 +65,72 @@ Who may see and do what
 
 ## Other rules
 
-- The first menders come from an organizer, who *vouches* for a person who already has a skill. The book shows who did, but keeps no trace of a vouch or a step that was removed.
-- Organizers are trusted about vouches and sign-ins, and menders about who was there. Nothing needs a second organizer, since a small café may have only one.
-- Someone currently covers a skill if they're qualified in it, aren't away and haven't put it aside. A qualification doesn't expire, and missing one session changes nothing.
-- A skill that nobody covers ranks first, with a warning beside each of its learners.
-- Nobody joins by themselves. An organizer gives a sign-in to someone who is in the book, and it stays with that page.
-- Turning off a sign-in also marks that person as away. Turning it back on doesn't mark them as back.
-- An organizer's Home lists everyone who counts toward coverage and can't sign in, once each, with the reason: no sign-in, link not used, or turned off. They still count toward coverage.
+### Sign-ins
+
+- An organizer gives a sign-in to someone who is in the book, and it stays with that page. Turning it off also marks them as away, but turning it back on doesn't mark them as back.
 - An organizer who is added by ADMIN_EMAIL is called "Organizer", or "Organizer 2" and so on, until they put in their own name.
-- Someone can take steps in different skills at one session, and needs no invitation or seat to take one. Any qualified mender can record it, whoever they sit with.
-- No step is recorded for a learner who is away or has put that skill aside. A mender who is away can still record.
-- A skill can be removed from a page only while that person has taken and recorded no steps in it. An organizer can then vouch for them in it, which is how a mistake is corrected.
-- A skill that's on anyone's page can't be removed from the book.
-- Home's ranking is for the first session after today, at any hour, and Invitations opens on that one. If there's none, both say so and offer to plan one. For answers and steps, today's session is the next one until midnight.
-- Ties in the ranking go to whoever has more steps, then to whoever has waited longest, and then by name. Someone who is learning two skills is listed for each.
-- Wherever people or skills go by name, including the book's choice, case and accent marks are ignored. Names that then tie go by their accents, with the plain letter first, so Emile is before Émile. Those are still different names.
-- The ranking leaves out anyone who is already invited to that session or has said no to it.
-- A mender has the same number of places at every session, shared among their skills. It's 2 until it's changed on their page. Lowering it below the number seated with them at any session is refused, naming the earliest such day. Places have no effect on coverage or on the ranking's order.
-- A mender who is invited to learn another skill keeps their places at that session. So one person can have a seat, and have others seated with them.
-- An invited learner *needs a mender* if they have no seat, haven't said no, and have a step to take in the invitation's skill at that session. Invitations from before there were seats start without one.
-- A mender is *free* for a learner if they're someone else, currently cover that skill, haven't said no to that session, and have a place left there. The *book's choice* among them goes first to those who said yes, then to whoever has the fewest seated there, and then by name.
+- An organizer's Home lists everyone who counts toward coverage and can't sign in, once each, with the reason: no sign-in, link not used, or turned off.
+
+### People and skills
+
+- While "Would like to learn" holds text that hasn't been picked from its list, other than spaces, Note a visitor saves nobody. It keeps what was typed, and asks beside that field to pick a skill or clear the text.
+- Someone *covers* a skill if they're qualified in it, aren't away and haven't put it aside. A qualification doesn't expire.
+- A skill can be removed from a page only while that person has taken and recorded no steps in it. An organizer can then vouch for them in it, which is how a mistake is corrected. A skill that's on anyone's page can't be removed from the book.
+- The book shows who vouched, but keeps no trace of a vouch or a step that was removed.
+- An organizer can erase anyone but themselves, unless that person has recorded a step. The page, steps, invitations and sign-in all go, and so does any seat of theirs or with them.
+
+### Sessions and steps
+
+- "Today" follows the café's time zone, which is UTC until an organizer chooses their own on the Sessions screen. It may change freely, even if that reopens yesterday's answers or allows a step at tomorrow's session. For answers and steps, today's session is the next one until midnight.
+- A session can be added for a past day, and steps can be recorded however late. One that's over can be called off if it has no steps.
+- Someone can take steps in different skills at one session, invited or not. None is recorded for a learner who is away or has put that skill aside, but a mender who is away can still record.
+- A session's sheet lists someone as a mender only if they had qualified by then. A mender who has answered stays in that list if they go away or put their skills aside, unless they've put them aside and are learning another.
+
+### The ranking and invitations
+
+- A skill that nobody covers ranks first, with a warning beside each of its learners. Ties go to whoever has more steps, then to whoever has waited longest, and then by name.
+- If there's no session after today, Home and Invitations say so and offer to plan one.
+- Everyone's Home shows each of their own invitations to a session that isn't over, once, earliest first, with buttons to answer. The skill is left out if they have no step to take in it at that session, as when they're away or have put it aside.
+- Withdrawing an invitation clears a yes, but not a no.
+
+### Giving and losing seats
+
+- A mender has the same number of places at every session, shared among their skills, even where they're invited to learn another. It's 2 until it's changed on their page. Lowering it below the number seated with them at any session is refused, naming the earliest such day.
+- An invited learner *needs a mender* if they have no seat, haven't said no, and have a step to take in the invitation's skill at that session.
+- A mender is *free* for a learner if they're someone else, cover that skill, haven't said no to that session, and have a place left there. The *book's choice* among them goes first to those who said yes, then to whoever has the fewest seated there, and then by name.
 - Each row of a ranking names the book's choice, or says that there's no place. Invite seats the learner with the book's choice at that moment. If nobody is free it asks first, and then invites them without a seat, unless a place has come free meanwhile.
-- An organizer can seat someone who needs a mender, or move someone who is seated, with any free mender. Seating sends no letter.
+- An organizer can give someone who needs a mender, or who is seated already, a seat with any free mender. That sends no letter.
 - *Fill the places* shows a plan, which always takes the book's choice. It seats those who need a mender, in the order that the ranking would give them. Then it goes down the ranking, inviting and seating each learner for whom a mender is still free, once, for their first row that has a place. Confirming emails those newly invited.
 - A plan stays as it is while it's on the screen. If it would now differ, even in a name or in its order, confirming does nothing and shows the new one.
 - A seat goes when its mender says no to that session or stops covering that skill, and the learner stays invited. It also goes when the learner says no, goes away, puts aside or removes that skill, finishes it at an earlier session, or loses the invitation. Taking the step at that session keeps the seat.
 - Invitations shows each covering mender's answer and places left, and each invited learner's mender, or that they need one. An organizer's Home lists everyone who needs a mender, and a mender's lists those seated with them, both by session, including today's. A session's sheet names each seated learner's mender.
-- Everyone's Home shows each of their own invitations to a session that isn't over, once, earliest first, with buttons to answer. The skill is left out if they have no step to take in it at that session, as when they're away or have put it aside.
-- An invitation is emailed to the contact address, or else the sign-in address, and replies go to the organizer who sent it. If an address is added later, withdraw and invite again.
+
+### Moves to another day
+
+- An organizer moves a session in the dialog that changes its time and place. If the move is refused, those don't change either. Saving opens the session on its new day.
+- A move clears every yes and no, the menders' too. Once the day is changed, the dialog says so, and that the menders need telling.
+- The old day is then free for a new session, which starts empty. While it has none, a save, an answer or a call-off for that day is refused.
+
+### Who gets a letter
+
+- A letter goes to the contact address, or else the sign-in address unless that's turned off. Replies go to the organizer who invited them or made the change.
 - Whoever was emailed an invitation is told if the day, time or place changes, or if it's withdrawn or the session is called off. So is someone whose invitation was being sent just then, or may have arrived unconfirmed. Nobody else is.
-- That news needs an address, so it doesn't reach someone who has been erased, or whose only address is a sign-in that's turned off.
-- An invitation, and any news of it, is tried for three days, whatever the relay's refusal says, while other people's letters go as usual. A refused one is tried every five minutes. Giving up on one is logged.
-- Invitations shows "Emailed" once the relay has accepted a letter to that person which was written since the session's day, time or place last changed, even if that change only put them back. Until then they're shown as not emailed, and still get any later news. Invitations in an older book show as they did until their session next changes.
-- The dialog for withdrawing an invitation promises an email only if the book will try to send one, and otherwise says to tell them, with any phone number. Those for changing a session and for calling it off name each learner or mender who is invited or has said yes, and will get no letter: once each, by name, with any number. That includes anyone who said yes without an invitation, anyone whose invitation is still waiting to be sent, and everyone once the session is over. They promise email only if somebody will get one.
-- If someone who'll get no letter says yes or is invited just as one of those dialogs is confirmed, nothing is changed. The dialog names them, and asks the organizer to try again.
-- An organizer moves a session in the dialog that changes its time and place. If the move is refused, those don't change either. Once the day is changed, the dialog says that the answers will be cleared and that the menders need telling. Saving opens the session on its new day.
-- A move takes the invitations and seats along, and clears every yes and no, the menders' too. The old day is then free for a new session, which starts empty. While it has none, a save, an answer or a call-off for that day is refused.
-- Each move sends one letter, which gives the old day, the day that the session has when it's sent, the time and the place, and asks again whether they can come. If they've already been written to about another session on the old day, it says that they're invited to that one too. An invitation that's still waiting to be sent goes out for the new day, with no letter about the move unless it may have arrived already.
+- A letter is tried for three days, whatever the relay's refusal says, and holds up nobody else's. A refused one is tried every five minutes. Giving up on one is logged.
+
+### What a letter about a move says
+
+- Each move sends one letter, which gives the old day, the day that the session has when it's sent, the time and the place, and asks again whether they can come. If they've already been written to about another session on the old day, it says that they're invited to that one too.
 - If the invitation has gone or the new day has passed before that letter is sent, it says instead that practice on the old day is off. If the session is back on the old day, only the letter about moving it back goes.
-- A session's sheet lists someone as a mender only if they had qualified by then. A mender who has answered stays in that list if they go away or put their skills aside, unless they've put them aside and are learning another.
-- Withdrawing an invitation clears a yes, but not a no.
-- A session can be added for a past day, and steps can be recorded however late, so that a café can catch up on paper records.
-- A session that's over can be called off if it has no steps. Its answers go with it.
-- "Today" follows the café's time zone, which is UTC until an organizer chooses their own on the Sessions screen. It may change freely, even if that reopens yesterday's answers or allows a step at tomorrow's session.
-- While "Would like to learn" holds text that hasn't been picked from its list, other than spaces, Note a visitor saves nobody. It keeps what was typed, and asks beside that field to pick a skill or clear the text. A visitor with no skill can be noted.
+- An invitation that's still waiting to be sent goes out for the new day, with no letter about the move unless it may have arrived already.
+
+### What the organizer is told of letters
+
+- Invitations shows "Emailed" once the relay has accepted a letter to that person which was written since the session's day, time or place last changed, even if that change only put them back. Until then they're shown as not emailed, and still get any later news.
+- The dialog for withdrawing an invitation promises an email only if the book will try to send one, and otherwise says to tell them, with any phone number.
+- The dialogs for changing a session and for calling it off name each learner or mender who is invited or has said yes, and will get no letter: once each, by name, with any number. That includes anyone whose invitation is still waiting to be sent, and everyone once the session is over. They promise email only if somebody will get one.
+- If someone who'll get no letter says yes or is invited just as one of those two is confirmed, nothing is changed. The dialog names them, and asks the organizer to try again.
+
+### Every screen
+
+- Wherever people or skills go by name, including the book's choice, case and accent marks are ignored. Names that then tie go by their accents, with the plain letter first, so Emile is before Émile. Those are still different names.
 - A form in a dialog closes at Cancel or Escape, and not at a click outside it.
-- An organizer can erase anyone but themselves, unless that person has recorded a step. The page, steps, invitations and sign-in all go, and so does any seat of theirs or with them. The server's files can hold them for up to two more days, and backups keep them.

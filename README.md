@@ -2,10 +2,6 @@
 
 A mending café's recruiting book. The organizer notes visitors who would like to learn, and invites them back, beginning with the skills that have the fewest menders. Each one who is invited gets a seat with a mender, while places last. A session can be moved to another day, with its invitations and seats. Menders record when a learner has watched, helped and repaired alone. Learners see their next step, and say whether they're coming. NOTES.md has the rules.
 
-**The book trusts organizers about vouches and sign-ins, and menders about who was there.** A small café may have one organizer, and has paper records to catch up on. So an organizer can vouch for anyone after clearing their steps, or send a mender's first sign-in link to an address of their own. And a mender can record all three steps in a minute, by naming past sessions. Each of those makes someone a mender without three real sessions, and nothing in the book prevents it.
-
-Names are sorted without regard to case or accents. Ø goes with O, Ł with L and Đ with D, and Æ, Œ and ß go as AE, OE and SS. Þ and other alphabets come after Z. The table on People is sorted by the browser, which may place those last few differently.
-
 ## Starting it
 
     ADMIN_EMAIL=you@example.com ADMIN_PASSWORD=… stet run --watch
@@ -73,6 +69,42 @@ The proofs are about the server. **Everything on the page, every email and signi
 - Saved contact details are read only for an organizer, or to send that person a letter (src/access.stet and src/main.stet). Where they go from there is only tested.
 
 **The tests** include a plain model of seats and plans (src/seating_model.tests), a book from before there were seats (test/book_before_seats/), screens that are out of date, people who act at once, lost replies, crashes, and calls that bypass the page. They check that a learner ends up expecting the right day, time and place when the mail relay is slow, drops a call, refuses a letter or is down for a while, and that "Emailed" agrees with her latest letter throughout (src/expecting.tests). They try refusals with any code for three days (src/refusals.tests), drawn typing in Note a visitor (src/noting.tests), and accented names in the lists (src/name_order.tests). A letter that still hasn't gone after three days is given up. Invitations then goes on showing that person as not emailed, but after a withdrawal or a call-off only the log says so.
+
+## Limits that an organizer may meet
+
+### Trust
+
+- The book trusts organizers about vouches and sign-ins, and menders about who was there, since a small café may have one organizer and paper records to catch up on.
+- So someone can become a mender without three real sessions: a mender can name past ones, and an organizer can vouch for them, or send a mender's first sign-in link to an address of their own.
+- A lone organizer can't vouch for themselves in a skill whose mender has left after recording a step, though they can vouch for someone else.
+
+### Letters
+
+- Someone who said yes without an invitation, as menders usually do, gets no letter about a change, so the dialog asks you to tell them.
+- An address that's added after the invitation gets no letters about it, until you withdraw and invite again.
+- A new time or place doesn't remind you to tell the menders who haven't said yes.
+- A letter is given up after three days, and if it was about a withdrawal or a call-off, only the server's log says so.
+- If the letter about a move is given up, a later call-off names only the new day, so call anyone whom Invitations shows as not emailed.
+- Letters don't give the year, so they won't show that you mistyped it.
+- A learner who loses their mender isn't told.
+- Erasing an invited learner sends no letter, so they may still come.
+
+### Sessions and seats
+
+- To move today's session once it has a step, you have to take the step back, or else add another session.
+- A mender who presses No unseats their learners without being asked, and pressing Yes doesn't seat them again.
+- Withdrawing a mender's invitation to learn also clears their yes as a mender, and tells them that their practice is off, though their learners still sit with them.
+- Someone who finishes the skill that they were invited for isn't ranked for another at that session, until you withdraw the invitation.
+- If someone else moves the session that you've chosen on Invitations, your screen goes to the first after today, and only the picker shows it.
+
+### Names and sign-ins
+
+- Some names that look alike are both accepted, such as "Mary Ann" and "MaryAnn", or "Işık" and "IŞIK", so one visitor can be noted twice.
+- Ø is sorted with O, Ł with L, Đ with D, and Æ, Œ and ß as AE, OE and SS, with Þ and other alphabets after Z, but the browser may sort the table on People differently.
+- A sign-in's address can't be changed once it has been used, so a mender who loses both their mailbox and their password is locked out.
+- A sign-in link that the mail relay refused still shows as sent.
+- An ADMIN_EMAIL with an accent is accepted but can't sign in from Chromium, so start again with a plain address.
+- The server's files can hold an erased person's details for up to two more days, and backups keep them.
 
 ## The code
 
