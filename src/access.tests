@@ -3,8 +3,9 @@ import server/access_test { Customer }
 import server/scenarios { anonymous }
 import server/two_worlds
 import ./attendance
-import ./cafe { Actor, Class, december, february, january, member, organizer }
+import ./cafe { Actor, Class, member, organizer }
 import ./cards
+import ./dates { december, february, january, march }
 import ./erasing { Erasure }
 import ./filling
 import ./invitations
@@ -15,11 +16,10 @@ import ./people { Details }
 import ./places
 import ./seating
 import ./sessions
-import ./sign_ins
-import ./skills { SkillDetails }
-import ./steps
-import ./training { march }
 import ./sheet
+import ./sign_ins
+import ./skills
+import ./steps
 
 // This fails if a learner can see or change what's another's, or use what's only for organizers. It
 // finds each export by itself.

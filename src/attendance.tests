@@ -1,12 +1,12 @@
 import test_tabs { css }
 import server/scenarios
-import ./busy_cafe { BusyCafe, april }
-import ./cafe { Class, february }
+import ./busy_cafe { BusyCafe }
+import ./cafe { Class }
+import ./dates { april, february, march }
 import ./invitations
-import ./main { play }
-import ./training { march }
-import ./people
 import ./learning
+import ./main { play }
+import ./people
 
 test "people answer for themselves, and an organizer answers for anyone" with scenarios, test_tabs {
   play(() => {

@@ -6,13 +6,10 @@
 //   Leatherwork  Ingrid, who is away            Elsa 0
 //   Patching     Priya, Tom                     Dev 2
 //   Zippers      Tom, and Priya has put it by   Ben 1, and Finn 0, who has put it by
-import time { Date }
-import ./cafe { Actor, december, february, january, member, organizer }
+import ./cafe { Actor, member, organizer }
+import ./dates { april, december, february, january, march }
 import ./learning
 import ./people { Details }
-import ./training { march }
-
-pub const april = Date { year: 2027, month: 4, day: 10 }
 
 pub data BusyCafe { olive: Actor, meg: Actor, tom: Actor, lia: Actor, darning: Text, carla: Text }
 

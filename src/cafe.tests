@@ -1,13 +1,14 @@
 // What the scenes share: the people at the café, and the things that they usually do.
 import calls { ExportCall }
 import test_tabs { BrowserTab }
-import time { Date, TimeOfDay }
+import time { Date }
 import server/scenarios {
   Checkpoint, TestClient, anonymous, as_user, becomes_true, checkpoint, last_as_reply,
 }
 import ../share/stages { Stage }
 import ./account
 import ./cards { SignedStep }
+import ./dates { december, february, january, march, usual }
 import ./learning
 import ./people
 import ./reset
@@ -15,12 +16,6 @@ import ./sessions
 import ./sign_ins
 import ./skills
 import ./steps
-import ./training { march }
-
-// Days that have passed when a scene begins.
-pub const december = Date { year: 2026, month: 12, day: 12 }
-pub const january = Date { year: 2027, month: 1, day: 9 }
-pub const february = Date { year: 2027, month: 2, day: 13 }
 
 // Someone who is signed in, with the id of their page in the book.
 pub data Actor { client: TestClient, id: Text }
@@ -66,10 +61,7 @@ pub fn Actor.refusal(self, call: ExportCall<()>) -> Text {
   ""
 }
 
-pub fn Actor.plan(self, day: Date) {
-  starts = TimeOfDay { hour: 10, minute: 30, second: 0, ms: 0 }
-  @client.send(Server.sessions.add(day, sessions.Arrangements { starts, place: "Reading room" }))
-}
+pub fn Actor.plan(self, day: Date) { @client.send(Server.sessions.add(day, usual)) }
 
 // Notes a visitor, and gives them a sign-in.
 pub fn member(olive: Actor, name: Str) -> Actor {

@@ -1,7 +1,8 @@
 import test_tabs { css }
 import server/scenarios { becomes_true }
 import ./busy_cafe { BusyCafe }
-import ./cafe { february, organizer }
+import ./cafe { organizer }
+import ./dates { february }
 import ./main { play }
 import ./steps { NewStep }
 

@@ -1,10 +1,10 @@
 import test_tabs { css }
 import server/scenarios
 import ./account
-import ./cafe { Class, january, member }
+import ./cafe { Class, member }
+import ./dates { january, march }
 import ./invitations
 import ./main { play }
-import ./training { march }
 
 test "erasing someone takes their steps, their invitation and their sign-in"
     with scenarios, test_tabs {

@@ -4,12 +4,12 @@ import calls { Edit, Seen }
 import time { Date }
 import server/scenarios { Checkpoint, checkpoint, kill, set_peer, start, wait }
 import ./cafe { Class }
+import ./dates { afternoon, march, usual }
 import ./home
 import ./invitations
 import ./main { play }
-import ./moving_cafe { afternoon, moving, usual }
+import ./moving_cafe { moving }
 import ./sessions { Arrangements }
-import ./training { march }
 
 // The day of March that follows these words in a letter.
 fn day_after(words: Str, letter: Str) -> Date? {

@@ -1,10 +1,9 @@
 import tasks
 import test_tabs { BrowserTab, css }
-import server/scenarios { becomes_true, checkpoint, wait }
-import ./cafe { february, january }
+import server/scenarios { checkpoint, wait }
+import ./dates { february, january, march }
 import ./main { play }
 import ./seating_cafe { SeatingCafe, emailed }
-import ./training { march }
 
 fn plan_in(tab: BrowserTab) -> List<Text> { tab.texts(css(".placements .name")) }
 

@@ -3,13 +3,13 @@ import test_tabs { css }
 import time { Date }
 import server/scenarios { becomes_true, checkpoint, wait }
 import ./attendance
-import ./busy_cafe { BusyCafe, april }
-import ./cafe { Class, february, january, member, organizer }
+import ./busy_cafe { BusyCafe }
+import ./cafe { Class, member, organizer }
+import ./dates { april, february, january, march }
 import ./learning
 import ./main { play }
 import ./sessions
 import ./small_cafe { SmallCafe }
-import ./training { march }
 
 test "a new book tells its organizer what it needs, and every screen works while it's empty"
     with scenarios, test_tabs {

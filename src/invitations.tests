@@ -2,12 +2,12 @@ import tasks
 import test_tabs { css }
 import server/scenarios { wait }
 import ./attendance
-import ./busy_cafe { BusyCafe, april }
-import ./cafe { Class, february }
+import ./busy_cafe { BusyCafe }
+import ./cafe { Class }
+import ./dates { april, february, march }
 import ./main { play }
 import ./people
 import ./steps { NewStep }
-import ./training { march }
 
 test "someone is invited to a session once, even by several calls at the same time" with scenarios {
   play(() => {

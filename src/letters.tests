@@ -1,12 +1,12 @@
 import calls { Edit, Seen }
 import test_tabs { css }
-import server/scenarios { Checkpoint, becomes_true, checkpoint, kill, set_peer, start, wait }
-import ./busy_cafe { BusyCafe, april }
+import server/scenarios { Checkpoint, checkpoint, kill, set_peer, start, wait }
+import ./busy_cafe { BusyCafe }
 import ./cafe { Class }
+import ./dates { april, march, usual }
 import ./invitations
 import ./main { play }
 import ./sessions { Arrangements }
-import ./training { march }
 
 fn letters_to_carla(since: Checkpoint) -> List<Text> {
   wait(30s)
@@ -45,7 +45,6 @@ test "someone who was emailed hears of a change, and that their practice is off"
     wait(30s)
 
     since = checkpoint()
-    usual = (olive.client.send(Server.invitations.desk(april)) else never).session.arrangements
     for place in ["Reading room", "Garden"] {
       _ = olive.client.send(Server.sessions.update(april, Edit.of(usual, Arrangements {
         ..usual,

@@ -1,12 +1,12 @@
 // Scenes run the real main on a simulated network, disk and clock. cafe.tests has their helpers.
 import calls { Edit, Seen }
 import server/scenarios { Checkpoint, TestClient, anonymous, checkpoint, set_peer, start, wait }
-import ./cafe { february, signed_in }
+import ./cafe { signed_in }
+import ./dates { afternoon, february, february_20, set_clock }
 import ./filling
 import ./invitations
-import ./moving_cafe { afternoon, february_20 }
 import ./people
-import ./seating_cafe { emailed, set_clock }
+import ./seating_cafe { emailed }
 import ./sessions
 
 // Starts the server and runs a scene, which begins on Monday 2027-03-01, just after 09:00 UTC.

@@ -2,19 +2,17 @@ import tasks
 import test_tabs { BrowserTab, css }
 import server/scenarios { checkpoint, kill, start, wait }
 import ./attendance
-import ./cafe { Actor, february, january, signed_in }
+import ./cafe { Actor, signed_in }
 import ./cards
 import ./coverage
+import ./dates { afternoon, february, february_20, february_27, january, march }
 import ./invitations
 import ./main { play }
-import ./moving_cafe {
-  afternoon, answers_to, booked_cafe, february_20, february_27, moving, try_moving, upcoming_days,
-}
+import ./moving_cafe { answers_to, booked_cafe, moving, try_moving, upcoming_days }
 import ./seating_cafe { SeatingCafe, emailed }
 import ./sheet
 import ./sign_ins
 import ./steps { NewStep }
-import ./training { march }
 
 test "a session takes its invitations and seats with it, and no answer" with scenarios, test_tabs {
   play(() => {

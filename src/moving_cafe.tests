@@ -9,17 +9,14 @@
 // has a number but no address, needs a mender. Meg and Lia have said yes, and Eva has said no.
 // Priya signs in, and has no skills.
 import calls { Edit, ExportCall }
-import time { Date, TimeOfDay }
+import time { Date }
 import server/scenarios { wait }
 import ./attendance
-import ./cafe { december, february, january, member, organizer }
+import ./cafe { member, organizer }
+import ./dates { december, february, january, march, set_clock, usual }
 import ./people { Details }
-import ./seating_cafe { SeatingCafe, set_clock }
+import ./seating_cafe { SeatingCafe }
 import ./sessions { Arrangements }
-import ./training { march }
-
-pub const february_20 = Date { year: 2027, month: 2, day: 20 }
-pub const february_27 = Date { year: 2027, month: 2, day: 27 }
 
 pub fn booked_cafe() -> SeatingCafe {
   set_clock("2027-01-10T12:00:00Z")
@@ -55,16 +52,6 @@ pub fn booked_cafe() -> SeatingCafe {
   cafe.answer("Eva", :not_coming)
   wait(30s)
   cafe
-}
-
-pub const usual = Arrangements {
-  starts: TimeOfDay { hour: 10, minute: 30, second: 0, ms: 0 },
-  place: "Reading room",
-}
-
-pub const afternoon = Arrangements {
-  ..usual,
-  starts: TimeOfDay { ..usual.starts, hour: 14, minute: 0 },
 }
 
 // The call that moves a session whose time and place are the usual ones.

@@ -2,14 +2,13 @@
 import calls { Seen }
 import time
 import server/scenarios { Checkpoint, checkpoint, kill, set_peer, start, wait }
-import ./cafe { february }
+import ./dates { afternoon, february, february_20, february_27, march, set_clock, usual }
 import ./invitations
 import ./main { play }
-import ./moving_cafe { afternoon, booked_cafe, february_20, february_27, try_moving }
+import ./moving_cafe { booked_cafe, try_moving }
 import ./people { Details }
-import ./seating_cafe { SeatingCafe, emailed, set_clock }
+import ./seating_cafe { emailed }
 import ./sessions
-import ./training { march }
 
 fn letters_to(login: Str, since: Checkpoint) -> List<Text> {
   since.outgoing_calls("MAIL {login}@example.com").map(letter => Text(letter.body.trim()))
@@ -25,7 +24,7 @@ test "everyone who was emailed gets one letter, with both days, the time and the
   play(() => {
     (cafe, since) = (booked_cafe(), checkpoint())
     (day, arrangements, when) = each(
-      (february_20, moving_cafe.usual, "February 20, at 10:30"),
+      (february_20, usual, "February 20, at 10:30"),
       (march(20), afternoon, "March 20, at 14:00"),
     )
 

@@ -6,6 +6,7 @@ import ./attendance
 import ./cafe { Actor, organizer }
 import ./cards
 import ./coverage
+import ./dates { march }
 import ./filling
 import ./invitations
 import ./letters
@@ -14,7 +15,6 @@ import ./quiet_cafe { quiet_cafe }
 import ./sheet
 import ./sign_ins
 import ./skills
-import ./training { march }
 
 test "an accented name keeps its place in a tie, and in the plan" with scenarios, test_tabs {
   play(() => {

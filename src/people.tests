@@ -1,8 +1,9 @@
 import test_tabs { css }
 import server/scenarios
 import ./busy_cafe { BusyCafe }
-import ./cafe { february, member, organizer }
+import ./cafe { member, organizer }
 import ./cards
+import ./dates { february }
 import ./main { play }
 
 test "an organizer notes a visitor, and corrects the details" with scenarios, test_tabs {

@@ -2,8 +2,7 @@ import calls { Seen }
 import json
 import test_tabs { css }
 import server/scenarios
-import ./cafe { february }
-import ./training { march }
+import ./dates { february, march }
 import ./invitations
 import ./main { play }
 import ./seating_cafe { SeatingCafe }

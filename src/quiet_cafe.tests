@@ -10,9 +10,10 @@
 // answered.
 import calls { Edit }
 import server/scenarios { wait }
-import ./cafe { february, member, organizer }
+import ./cafe { member, organizer }
+import ./dates { february, set_clock }
 import ./people { Details }
-import ./seating_cafe { SeatingCafe, set_clock }
+import ./seating_cafe { SeatingCafe }
 
 pub fn quiet_cafe() -> SeatingCafe {
   set_clock("2027-01-10T12:00:00Z")

@@ -1,5 +1,6 @@
+import ./dates { march }
 import ./state { Person }
-import ./training { Training, march, taught_on, vouched }
+import ./training { Training, taught_on, vouched }
 
 fn entry_for(person_id: Str, skill: Str, training: Training, is_away: Bool = false) -> Entry {
   Entry { person_id, person: Person { name: "Someone", is_away }, skill_id: skill, skill, training }

@@ -4,10 +4,10 @@ import test_tabs { css }
 import server/scenarios {
   Behavior, Checkpoint, checkpoint, kill, set_peer, set_peer_behavior, start, wait,
 }
-import ./cafe { february }
+import ./dates { afternoon, february, february_20, usual }
 import ./invitations
 import ./main { play }
-import ./moving_cafe { afternoon, february_20, try_moving, usual }
+import ./moving_cafe { try_moving }
 import ./people { Details }
 import ./quiet_cafe { quiet_cafe }
 import ./seating_cafe { SeatingCafe, emailed }

@@ -1,14 +1,13 @@
 import test_tabs { css }
 import server/scenarios { checkpoint, wait }
 import ./attendance
-import ./cafe { february }
+import ./dates { february, march }
 import ./home
 import ./learning
 import ./main { play }
 import ./people
 import ./seating_cafe { SeatingCafe, emailed }
 import ./steps { NewStep }
-import ./training { march }
 
 type Absence = says_no | goes_away | puts_hems_aside
 

@@ -3,17 +3,17 @@ import tasks
 import test_tabs { css }
 import server/scenarios { becomes_true, checkpoint, move_clock, wait }
 import ./attendance { Answer }
-import ./sheet
-import ./cafe { february, january, signed_in }
+import ./cafe { signed_in }
 import ./cards
+import ./dates { february, january, march }
 import ./erasing
 import ./learning
 import ./main { play }
 import ./people
 import ./seating_cafe { SeatingCafe, emailed }
+import ./sheet
 import ./sign_ins
 import ./steps { NewStep }
-import ./training { march }
 
 // Ben, for Zippers, and Eva, for Hems, sit with Priya in February and in March.
 fn with_priya_full() -> SeatingCafe {

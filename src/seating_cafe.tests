@@ -9,9 +9,10 @@
 // The menders and Lia sign in, and every learner has an address.
 import calls { Edit, ExportCall, Seen }
 import time { Date }
-import server/scenarios { Checkpoint, move_clock, wait }
+import server/scenarios { Checkpoint, wait }
 import ./attendance { Answer }
-import ./cafe { Actor, december, february, january, member, organizer, signed_in }
+import ./cafe { Actor, member, organizer, signed_in }
+import ./dates { december, february, january, march, set_clock }
 import ./filling { Placement }
 import ./home
 import ./invitations
@@ -19,7 +20,6 @@ import ./people { Details }
 import ./places
 import ./seating
 import ./state { Places }
-import ./training { march }
 
 pub data SeatingCafe {
   olive: Actor,
@@ -70,10 +70,6 @@ pub fn SeatingCafe.skip_to(edit self, now: Str) {
   set_clock(now)
   (@olive, @meg, @priya) = (organizer(), signed_in("meg"), signed_in("priya"))
   (@tom, @lia) = (signed_in("tom"), signed_in("lia"))
-}
-
-pub fn set_clock(now: Str) {
-  move_clock((time.parse(now) else panic("that's no time")) - Clock.now())
 }
 
 pub fn SeatingCafe.id(self, name: Str) -> Text { copy @ids[name] }

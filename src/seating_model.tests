@@ -3,11 +3,11 @@ import calls { Seen }
 import time { Date }
 import server/scenarios
 import ./attendance { Answer }
-import ./cafe { february }
+import ./dates { february, february_20 }
 import ./invitations
 import ./learning
 import ./main { play }
-import ./moving_cafe { february_20, moving }
+import ./moving_cafe { moving }
 import ./people
 import ./seating
 import ./seating_cafe { SeatingCafe }

@@ -1,8 +1,8 @@
 import test_tabs { css }
 import server/scenarios
 import ./cafe { organizer }
+import ./dates { february, january, march }
 import ./main { play }
-import ./training { march }
 
 test "the suggested day keeps to the same weekday of the month" {
   expect [6, 13, 28, 31].map(day => "{a_month_after(march(day)) else never}")
@@ -37,7 +37,7 @@ test "an organizer adds a session, changes it and calls it off" with scenarios, 
 test "today's session is still coming up, and past ones go newest first" with scenarios, test_tabs {
   play(() => {
     olive = organizer()
-    for day in [march(13), cafe.january, march(1), cafe.february] { olive.plan(day) }
+    for day in [march(13), january, march(1), february] { olive.plan(day) }
     tab = olive.client.open_tab("/sessions")
     expect tab.texts(css("#upcoming a")) == ["Monday, March 1, 2027", "Saturday, March 13, 2027"]
     expect tab.texts(css("#past a")) == ["Saturday, February 13, 2027", "Saturday, January 9, 2027"]

@@ -1,9 +1,9 @@
 import test_tabs { BrowserTab, css }
 import server/scenarios { wait }
-import ./cafe { Class, december, february, january, member }
+import ./cafe { Class, member }
+import ./dates { december, february, january, march }
 import ./learning
 import ./main { play }
-import ./training { march }
 
 fn record(tab: BrowserTab, what: Str, note: Str = "") {
   tab.click("Record that {what}")

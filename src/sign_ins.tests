@@ -1,15 +1,15 @@
 import tasks
 import test_tabs { BrowserTab, css }
 import server/scenarios { anonymous, checkpoint, start, wait }
+import ./account
 import ./cafe { mailed_code, member, organizer, signed_in }
 import ./coverage
+import ./invitations
 import ./learning
 import ./main { play }
 import ./people
 import ./reset
-import ./invitations
 import ./small_cafe { SmallCafe }
-import ./account
 
 test "an organizer can promote, demote and disable another, but not themselves" with scenarios {
   play(() => {

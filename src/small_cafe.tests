@@ -7,17 +7,16 @@
 //   Ann  is learning Darning          has a contact address but no sign-in
 import calls { Edit }
 import time { Date }
-import server/scenarios { move_clock }
-import ./cafe { Actor, february, january, member, organizer }
+import ./cafe { Actor, member, organizer }
+import ./dates { february, january, march, set_clock }
 import ./invitations
 import ./people { Details }
-import ./training { march }
 
 pub data SmallCafe { olive: Actor, meg: Actor, tom: Text, lia: Actor, ann: Text, darning: Text }
 
 // `now` is written as 2027-01-09T13:00:00Z.
 pub fn SmallCafe.new(now: Str) -> SmallCafe {
-  move_clock((time.parse(now) else panic("that's no time")) - Clock.now())
+  set_clock(now)
   olive = organizer()
   for day in [january, february, march(13)] { olive.plan(day) }
   (darning, zippers) = (olive.add_skill("Darning"), olive.add_skill("Zippers"))

@@ -1,7 +1,8 @@
 // These tests break each rule in rules.stet on purpose. The mutations never do, so nothing else
 // would notice if a rule were weakened or removed.
 
-import ./training { march, taught_on, vouched }
+import ./dates { march }
+import ./training { taught_on, vouched }
 
 // It's March 5, and there are sessions on the 1st to the 6th. Olive is the organizer. Meg darns,
 // and Zed does zippers. Lia has watched Meg darn on the 1st, and Nia finished darning on the 4th.

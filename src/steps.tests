@@ -3,11 +3,11 @@ import calls { ExportCall }
 import tasks
 import server/scenarios { anonymous, kill, start, wait }
 import ./account
-import ./cafe { Class, december, february, january, member }
+import ./cafe { Class, member }
+import ./dates { december, february, january, march }
 import ./learning
 import ./main { play }
 import ./people
-import ./training { march }
 
 fn recording(class: Class, stage: Stage, session: Date) -> ExportCall<()> {
   Server.steps.record(

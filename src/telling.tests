@@ -3,7 +3,7 @@ import calls { Edit, Seen }
 import test_tabs { BrowserTab, css }
 import server/scenarios { Behavior, checkpoint, move_clock, set_peer, set_peer_behavior, wait }
 import ./attendance
-import ./cafe { february, january }
+import ./dates { february, january }
 import ./invitations
 import ./letters
 import ./main { play }

@@ -1,4 +1,4 @@
-pub fn march(day: Int) -> Date { Date.of(2027, 3, day) else panic("March has no such day") }
+import ./dates { march }
 
 fn steps_on(days: [Int]) -> List<Step> {
   days.map(day => Step { session: march(day), mender_id: "meg" })
