@@ -2,13 +2,12 @@
 import calls { ExportCall }
 import test_tabs { BrowserTab }
 import time { Date }
-import server/scenarios {
-  Checkpoint, TestClient, anonymous, as_user, becomes_true, checkpoint, last_as_reply,
-}
+import server/scenarios { TestClient, anonymous, as_user, checkpoint }
 import ../share/stages { Stage }
 import ./account
 import ./cards { SignedStep }
 import ./dates { december, february, january, march, usual }
+import ./inbox { mailed_code }
 import ./learning
 import ./people
 import ./reset
@@ -69,14 +68,6 @@ pub fn member(olive: Actor, name: Str) -> Actor {
   olive.client.send(Server.sign_ins.give(olive.note(name), "{login}@example.com"))
   anonymous().send(Server.reset.set_password(mailed_code(login, since), "a-password"))
   signed_in(login)
-}
-
-// Returns the code that ends the link in the newest mail to them.
-pub fn mailed_code(login: Str, since: Checkpoint) -> Text {
-  to_them: Text = "MAIL {login}@example.com"
-  expect becomes_true(20s, () => not since.outgoing_calls(to_them).is_empty())
-  line = copy last_as_reply(since.outgoing_calls(to_them)).body.lines()[0]
-  Text(line.cut('#').1 else line)
 }
 
 pub fn sign_in_by_form(tab: BrowserTab, login: Str, password: Str) {

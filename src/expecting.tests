@@ -6,6 +6,7 @@ import server/scenarios { Checkpoint, checkpoint, kill, set_peer, start, wait }
 import ./cafe { Class }
 import ./dates { afternoon, march, usual }
 import ./home
+import ./inbox { letters_to }
 import ./invitations
 import ./main { play }
 import ./moving_cafe { moving }
@@ -20,8 +21,7 @@ fn day_after(words: Str, letter: Str) -> Date? {
 // When and where Lia's letters have told her to come, on each day.
 fn expected_by_lia(since: Checkpoint) -> List<(Date, Text)> {
   var diary = Map<Date, Text>()
-  for call in since.outgoing_calls("MAIL lia@example.com") {
-    letter = call.body
+  for letter in letters_to("lia", since) {
     if day_after("can't offer you practice on", letter) is some(day) { _ = diary.swap_remove(day) }
     if day_after("that was planned for", letter) is some(day) {
       if not letter.contains("invited to that one too") { _ = diary.swap_remove(day) }

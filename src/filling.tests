@@ -2,8 +2,9 @@ import tasks
 import test_tabs { BrowserTab, css }
 import server/scenarios { checkpoint, wait }
 import ./dates { february, january, march }
+import ./inbox { emailed }
 import ./main { play }
-import ./seating_cafe { SeatingCafe, emailed }
+import ./seating_cafe { SeatingCafe }
 
 fn plan_in(tab: BrowserTab) -> List<Text> { tab.texts(css(".placements .name")) }
 

@@ -6,6 +6,7 @@ import ./attendance
 import ./busy_cafe { BusyCafe }
 import ./cafe { Class, member, organizer }
 import ./dates { april, february, january, march }
+import ./inbox { letters_to }
 import ./learning
 import ./main { play }
 import ./sessions
@@ -96,8 +97,8 @@ test "on a café day, people are asked back to the session after it" with scenar
 
     tab.click("Invite Ann for Darning")
     wait(30s)
-    [letter] = since.outgoing_calls("MAIL ann@example.com") else panic("there should be one")
-    expect letter.body.contains("We meet on Saturday, February 13, at 10:30")
+    [letter] = letters_to("ann", since) else panic("there should be one")
+    expect letter.contains("We meet on Saturday, February 13, at 10:30")
 
     tab.click("Invitations")
     expect tab.value("Session") == "2027-02-13"

@@ -4,14 +4,10 @@ import server/scenarios { Checkpoint, checkpoint, kill, set_peer, start, wait }
 import ./busy_cafe { BusyCafe }
 import ./cafe { Class }
 import ./dates { april, march, usual }
+import ./inbox { letters_to }
 import ./invitations
 import ./main { play }
 import ./sessions { Arrangements }
-
-fn letters_to_carla(since: Checkpoint) -> List<Text> {
-  wait(30s)
-  since.outgoing_calls("MAIL carla@example.com").map(call => call.body)
-}
 
 test "an invitation is emailed if there's an address, and the page says which were"
     with scenarios, test_tabs {
@@ -19,7 +15,8 @@ test "an invitation is emailed if there's an address, and the page says which we
     (tab, since) = (BusyCafe().olive.client.open_tab("/invitations"), checkpoint())
     tab.click("Invite Carla Weiss for Darning")
     tab.click("Invite Ben Okafor for Zippers")
-    [letter] = letters_to_carla(since) else panic("there should be one")
+    wait(30s)
+    [letter] = letters_to("carla", since) else panic("there should be one")
     expect letter.contains("We meet on Saturday, March 13, at 10:30 (Reading room).")
     expect letter.contains("Your next step in Darning is to watch.")
       and not letter.contains("sweater")
@@ -34,7 +31,7 @@ test "with no contact address, an invitation goes to the one that they sign in w
     since = checkpoint()
     olive.client.send(Server.invitations.invite(april, lia.id, darning))
     wait(30s)
-    expect since.outgoing_calls("MAIL lia@example.com")[0].body.contains("is to repair alone.")
+    expect letters_to("lia", since)[0].contains("is to repair alone.")
   })
 }
 
@@ -52,12 +49,15 @@ test "someone who was emailed hears of a change, and that their practice is off"
       })))
     }
 
-    expect letters_to_carla(since).map(letter => letter.contains("(Garden)")) == [true]
+    wait(30s)
+    expect letters_to("carla", since).map(letter => letter.contains("(Garden)")) == [true]
 
     olive.client.send(
       each(Server.sessions.cancel(april), Server.invitations.withdraw(april, carla, Seen.of(none)))
     )
-    expect letters_to_carla(since)[1].contains("we can't offer you practice on Saturday, April 10")
+    wait(30s)
+    expect letters_to("carla", since)[1]
+      .contains("we can't offer you practice on Saturday, April 10")
   })
 }
 
@@ -76,7 +76,7 @@ test "a letter outlasts an outage and a restart, unless it's withdrawn meanwhile
     set_peer("smtp", :ok)
     start([])
     wait(15m)
-    expect letters_to_carla(since).map(letter => letter.contains("March 13")) == [true]
+    expect letters_to("carla", since).map(letter => letter.contains("March 13")) == [true]
   })
 }
 
@@ -89,7 +89,8 @@ test "an invitation that's withdrawn while its letter is on the way is followed 
     olive.client.send(Server.invitations.invite(april, carla, darning))
     wait(1s)
     olive.client.send(Server.invitations.withdraw(april, carla, Seen.of(none)))
-    expect letters_to_carla(since).map(letter => letter.contains("We're sorry")) == [false, true]
+    wait(30s)
+    expect letters_to("carla", since).map(letter => letter.contains("We're sorry")) == [false, true]
   })
 }
 
@@ -133,9 +134,9 @@ fn Correspondence.move_to(self, place: Str) {
 
 // Where each letter so far has told her to come, or "off".
 fn Correspondence.heard(self) -> List<Text> {
-  @since.outgoing_calls("MAIL lia@example.com").map(letter => {
-    if letter.body.contains("We're sorry") { return "off" }
-    Text((letter.body.cut('(').1 else panic("it names a place")).cut(')').0)
+  letters_to("lia", @since).map(letter => {
+    if letter.contains("We're sorry") { return "off" }
+    Text((letter.cut('(').1 else panic("it names a place")).cut(')').0)
   })
 }
 

@@ -4,9 +4,9 @@ import server/scenarios { Checkpoint, TestClient, anonymous, checkpoint, set_pee
 import ./cafe { signed_in }
 import ./dates { afternoon, february, february_20, set_clock }
 import ./filling
+import ./inbox { emailed }
 import ./invitations
 import ./people
-import ./seating_cafe { emailed }
 import ./sessions
 
 // Starts the server and runs a scene, which begins on Monday 2027-03-01, just after 09:00 UTC.

@@ -6,10 +6,11 @@ import ./cafe { Actor, signed_in }
 import ./cards
 import ./coverage
 import ./dates { afternoon, february, february_20, february_27, january, march }
+import ./inbox { emailed, letters_to }
 import ./invitations
 import ./main { play }
 import ./moving_cafe { answers_to, booked_cafe, moving, try_moving, upcoming_days }
-import ./seating_cafe { SeatingCafe, emailed }
+import ./seating_cafe { SeatingCafe }
 import ./sheet
 import ./sign_ins
 import ./steps { NewStep }
@@ -70,7 +71,7 @@ test "a move that's refused changes nothing, and a new time alone keeps the answ
     expect try_moving(cafe, february, february, afternoon) == ""
     expect answers_to(cafe, february) == "Meg:coming Eva:not_coming Lia:coming"
     expect emailed(since) == "ann ben lia"
-    expect since.outgoing_calls("MAIL lia@example.com")[0].body.trim()
+    expect letters_to("lia", since)[0]
       == "Hello Lia,\n\nOur plans have changed. We meet on Saturday, February 13, at 14:00 (Reading room)."
   })
 }

@@ -1,23 +1,14 @@
 // The letters about a session that moves to another day.
 import calls { Seen }
 import time
-import server/scenarios { Checkpoint, checkpoint, kill, set_peer, start, wait }
+import server/scenarios { checkpoint, kill, set_peer, start, wait }
 import ./dates { afternoon, february, february_20, february_27, march, set_clock, usual }
+import ./inbox { bring_mail_back, emailed, letters_to }
 import ./invitations
 import ./main { play }
 import ./moving_cafe { booked_cafe, try_moving }
 import ./people { Details }
-import ./seating_cafe { emailed }
 import ./sessions
-
-fn letters_to(login: Str, since: Checkpoint) -> List<Text> {
-  since.outgoing_calls("MAIL {login}@example.com").map(letter => Text(letter.body.trim()))
-}
-
-fn bring_mail_back() {
-  set_peer("smtp", :ok)
-  wait(30m)
-}
 
 test "everyone who was emailed gets one letter, with both days, the time and the place"
     with scenarios {

@@ -1,25 +1,16 @@
 // Letters that the mail relay refuses. A scene's relay gives a code, and chooses its own words.
 import calls { Edit, Seen }
 import test_tabs { css }
-import server/scenarios {
-  Behavior, Checkpoint, checkpoint, kill, set_peer, set_peer_behavior, start, wait,
-}
+import server/scenarios { checkpoint, kill, set_peer, start, wait }
 import ./dates { afternoon, february, february_20, usual }
+import ./inbox { answer_mail_to, emailed, letters_to }
 import ./invitations
 import ./main { play }
 import ./moving_cafe { try_moving }
 import ./people { Details }
 import ./quiet_cafe { quiet_cafe }
-import ./seating_cafe { SeatingCafe, emailed }
+import ./seating_cafe { SeatingCafe }
 import ./sessions { Arrangements }
-
-fn answer_mail_to(login: Str, response: scenarios.PeerResponse) {
-  set_peer_behavior("smtp", Behavior { response, path: "{login}@example.com" })
-}
-
-fn letters_to(login: Str, since: Checkpoint) -> List<Text> {
-  since.outgoing_calls("MAIL {login}@example.com").map(letter => letter.body)
-}
 
 // Something that Olive does, with one person who is then written to, and what they're told.
 table Act  | login: Str | words: Str {

@@ -1,7 +1,8 @@
 import test_tabs { open_tab }
 import server/scenarios { anonymous, checkpoint }
 import ./account
-import ./cafe { mailed_code, member, organizer, sign_in_by_form }
+import ./cafe { member, organizer, sign_in_by_form }
+import ./inbox { mailed_code }
 import ./main { play }
 
 test "a mailed link replaces a forgotten password, and works once" with scenarios, test_tabs {

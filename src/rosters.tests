@@ -3,10 +3,11 @@ import server/scenarios { checkpoint, wait }
 import ./attendance
 import ./dates { february, march }
 import ./home
+import ./inbox { emailed }
 import ./learning
 import ./main { play }
 import ./people
-import ./seating_cafe { SeatingCafe, emailed }
+import ./seating_cafe { SeatingCafe }
 import ./steps { NewStep }
 
 type Absence = says_no | goes_away | puts_hems_aside

@@ -7,10 +7,11 @@ import ./cafe { signed_in }
 import ./cards
 import ./dates { february, january, march }
 import ./erasing
+import ./inbox { emailed }
 import ./learning
 import ./main { play }
 import ./people
-import ./seating_cafe { SeatingCafe, emailed }
+import ./seating_cafe { SeatingCafe }
 import ./sheet
 import ./sign_ins
 import ./steps { NewStep }

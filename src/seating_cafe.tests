@@ -9,7 +9,6 @@
 // The menders and Lia sign in, and every learner has an address.
 import calls { Edit, ExportCall, Seen }
 import time { Date }
-import server/scenarios { Checkpoint, wait }
 import ./attendance { Answer }
 import ./cafe { Actor, member, organizer, signed_in }
 import ./dates { december, february, january, march, set_clock }
@@ -121,13 +120,6 @@ pub fn SeatingCafe.seats(self, day: Date = february) -> Text {
 pub fn SeatingCafe.ranking(self, day: Date = february) -> List<Text> {
   desk = @olive.client.send(Server.invitations.desk(day)) else panic("that session is over")
   desk.suggestions.map(it => "{it.card.person} {it.card.skill} {it.choice else "-"}")
-}
-
-// Who has been written to, in the order of their addresses, once the mail has had time to go.
-pub fn emailed(since: Checkpoint) -> Text {
-  wait(30s)
-  logins = ["ann", "ben", "dev", "eva", "finn", "joe", "lia", "meg", "priya", "tom"]
-  logins.flat_map(it => since.outgoing_calls("MAIL {it}@example.com").map(_ => Text(it))).join(" ")
 }
 
 // Who needs a mender, as Olive's Home has it.

@@ -2,8 +2,9 @@ import tasks
 import test_tabs { BrowserTab, css }
 import server/scenarios { anonymous, checkpoint, start, wait }
 import ./account
-import ./cafe { mailed_code, member, organizer, signed_in }
+import ./cafe { member, organizer, signed_in }
 import ./coverage
+import ./inbox { mailed_code }
 import ./invitations
 import ./learning
 import ./main { play }

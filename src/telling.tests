@@ -1,15 +1,16 @@
 // What an organizer is told about who will get a letter, against the letters that then go.
 import calls { Edit, Seen }
 import test_tabs { BrowserTab, css }
-import server/scenarios { Behavior, checkpoint, move_clock, set_peer, set_peer_behavior, wait }
+import server/scenarios { checkpoint, move_clock, set_peer, wait }
 import ./attendance
 import ./dates { february, january }
+import ./inbox { answer_mail_to, emailed }
 import ./invitations
 import ./letters
 import ./main { play }
 import ./people { Details }
 import ./quiet_cafe { quiet_cafe }
-import ./seating_cafe { SeatingCafe, emailed }
+import ./seating_cafe { SeatingCafe }
 import ./sheet
 import ./sign_ins
 import ./small_cafe { SmallCafe }
@@ -31,14 +32,12 @@ test "withdrawing an invitation promises an email only to someone who still has 
     expect tab.texts(css("dialog p"))
       == ["They won't get an email, so tell them yourself. Their number is 555 0100."]
     tab.click("Withdraw it")
-    wait(30s)
-    expect since.outgoing_calls("MAIL").is_empty()
+    expect emailed(since) == ""
 
     tab.click("Withdraw Ann")
     expect tab.texts(css("dialog p")) == ["They'll be told by email."]
     tab.click("Withdraw it")
-    wait(30s)
-    expect since.outgoing_calls("MAIL ann@example.com").size == 1
+    expect emailed(since) == "ann"
   })
 }
 
@@ -55,9 +54,7 @@ test "changing a session or calling it off names those who will get no letter"
 
     if is_moved { tab.type("Place", "Garden") }
     tab.click(if is_moved { "Save" } else { "Call it off" })
-    wait(30s)
-    expect since.outgoing_calls("MAIL").size == 1
-    expect since.outgoing_calls("MAIL ann@example.com").size == 1
+    expect emailed(since) == "ann"
   })
 }
 
@@ -189,7 +186,7 @@ test "someone who comes to need telling as the change is on its way stops it, an
     if each(true, false) {
       cafe.lia.client.send(Server.attendance.answer(february, cafe.lia.id, :coming))
     } else {
-      set_peer_behavior("smtp", Behavior { response: :status(552), path: "lia@example.com" })
+      answer_mail_to("lia", :status(552))
       cafe.invite("Lia", "Darning")
     }
 
