@@ -2,16 +2,16 @@ import calls { Edit, Seen }
 import server/access_test { Customer }
 import server/scenarios { anonymous }
 import server/two_worlds
+import ./actors { Actor, member, moving, organizer }
 import ./attendance
-import ./cafe { Actor, Class, member, organizer }
 import ./cards
+import ./class_cafe { Class }
 import ./dates { december, february, january, march }
 import ./erasing { Erasure }
 import ./filling
 import ./invitations
 import ./learning
 import ./main { play }
-import ./moving_cafe { moving }
 import ./people { Details }
 import ./places
 import ./seating

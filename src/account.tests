@@ -1,6 +1,6 @@
 import test_tabs { open_tab }
 import server/scenarios
-import ./cafe { member, organizer, sign_in_by_form }
+import ./actors { member, organizer, sign_in_by_form }
 import ./main { play }
 
 test "signing in takes the right password, which its owner can change" with scenarios, test_tabs {

@@ -1,7 +1,7 @@
 import test_tabs { css }
 import server/scenarios
 import ./busy_cafe { BusyCafe }
-import ./cafe { Class }
+import ./class_cafe { Class }
 import ./dates { april, february, march }
 import ./invitations
 import ./learning

@@ -6,7 +6,7 @@
 //   Leatherwork  Ingrid, who is away            Elsa 0
 //   Patching     Priya, Tom                     Dev 2
 //   Zippers      Tom, and Priya has put it by   Ben 1, and Finn 0, who has put it by
-import ./cafe { Actor, member, organizer }
+import ./actors { Actor, member, organizer }
 import ./dates { april, december, february, january, march }
 import ./learning
 import ./people { Details }

@@ -1,95 +1,97 @@
-// What the scenes share: the people at the café, and the things that they usually do.
-import calls { ExportCall }
-import test_tabs { BrowserTab }
+// A café whose people and skills a test calls by name, and what Olive does and sees there.
+// seating_cafe, booked_cafe and quiet_cafe each set one up.
+import calls { Edit, ExportCall, Seen }
 import time { Date }
-import server/scenarios { TestClient, anonymous, as_user, checkpoint }
-import ../share/stages { Stage }
-import ./account
-import ./cards { SignedStep }
-import ./dates { december, february, january, march, usual }
-import ./inbox { mailed_code }
-import ./learning
+import ./actors { Actor, moving, organizer, signed_in }
+import ./attendance { Answer }
+import ./dates { february, set_clock, usual }
+import ./filling { Placement }
+import ./home
+import ./invitations
 import ./people
-import ./reset
-import ./sessions
-import ./sign_ins
-import ./skills
-import ./steps
+import ./places
+import ./seating
+import ./sessions { Arrangements }
+import ./state { Places }
 
-// Someone who is signed in, with the id of their page in the book.
-pub data Actor { client: TestClient, id: Text }
-
-pub fn signed_in(name: Str) -> Actor {
-  signing_in = Server.account.sign_in("{name}@example.com", "a-password")
-  client = as_user(name).with_login(anonymous().post_call(signing_in))
-  Actor { id: client.send(Server.account.me()).id, client }
+pub data Cafe {
+  olive: Actor,
+  meg: Actor,
+  priya: Actor,
+  tom: Actor,
+  lia: Actor,
+  ids: Map<Text, Text>,  // of each person and skill, by name
 }
 
-// The settings in `play` add her.
-pub fn organizer() -> Actor { signed_in("olive") }
-
-// Notes a visitor, and returns their id.
-pub fn Actor.note(self, name: Str, wants: List<Text> = []) -> Text {
-  @client.send(Server.people.add(people.Details { name }, wants))
+// Moves the clock on to a time such as 2027-02-13T12:00:00Z. Everyone has to sign in again by then.
+pub fn Cafe.skip_to(edit self, now: Str) {
+  set_clock(now)
+  (@olive, @meg, @priya) = (organizer(), signed_in("meg"), signed_in("priya"))
+  (@tom, @lia) = (signed_in("tom"), signed_in("lia"))
 }
 
-pub fn Actor.add_skill(self, name: Str) -> Text {
-  @client.send(Server.skills.add(skills.SkillDetails { name }))
+pub fn Cafe.id(self, name: Str) -> Text { copy @ids[name] }
+
+pub fn Cafe.places_of(self, mender: Str) -> Places? {
+  @olive.client.send(Server.people.profile(@id(mender))).places
 }
 
-pub fn Actor.enroll(self, person_id: Str, skill_id: Str) {
-  @client.send(Server.learning.take_up(person_id, skill_id))
+// The call that gives a mender this many places.
+pub fn Cafe.giving_places(self, mender: Str, count: Places) -> ExportCall<Places> {
+  Server.places.update(@id(mender), Edit.of(@places_of(mender) else 2, count))
 }
 
-pub fn Actor.vouch(self, person_id: Str, skill_id: Str) {
-  @client.send(Server.learning.vouch(person_id, skill_id))
+pub fn Cafe.set_places(self, mender: Str, count: Places) {
+  _ = @olive.client.send(@giving_places(mender, count))
 }
 
-// Records someone's steps from the first one on, with one at each of these sessions.
-pub fn Actor.teach(self, person_id: Str, skill_id: Str, days: [Date]) {
-  for i, session in days {
-    @client.send(
-      Server.steps.record(steps.NewStep { person_id, skill_id, stage: Stage.all[i], session }, "")
-    )
-  }
+// Olive invites someone, whether or not there's a place.
+pub fn Cafe.invite(self, learner: Str, skill: Str, day: Date = february) {
+  @olive.client.send(
+    Server.invitations.invite(day, @id(learner), @id(skill), even_without_seat: true)
+  )
 }
 
-// Sends a call, and returns the words that it's refused with, or "" if it's accepted.
-pub fn Actor.refusal(self, call: ExportCall<()>) -> Text {
-  @client.send(call) catch error { return error.message }
+// Olive seats or moves someone. This returns the words that it's refused with, or "".
+pub fn Cafe.seat(self, learner: Str, mender: Str, day: Date = february) -> Text {
+  @olive.refusal(Server.seating.seat(day, @id(learner), @id(mender)))
+}
+
+// Olive confirms the plan that she's shown, which this returns.
+pub fn Cafe.fill(self, day: Date = february) -> List<Placement> {
+  plan = @olive.client.send(Server.filling.plan(day))
+  @olive.client.send(Server.filling.carry_out(day, Seen.of(plan)))
+  plan
+}
+
+pub fn Cafe.answer(self, name: Str, given: Answer?, day: Date = february) {
+  @olive.client.send(Server.attendance.answer(day, @id(name), given))
+}
+
+// Olive moves a session. This returns the words that it's refused with, or "".
+pub fn Cafe.move(self, from: Date, to: Date, arrangements: Arrangements = usual) -> Text {
+  _ = @olive.client.send(moving(from, to, arrangements)) catch error { return error.message }
   ""
 }
 
-pub fn Actor.plan(self, day: Date) { @client.send(Server.sessions.add(day, usual)) }
-
-// Notes a visitor, and gives them a sign-in.
-pub fn member(olive: Actor, name: Str) -> Actor {
-  (login, since) = (name.cut(' ').0.lower_ascii(), checkpoint())
-  olive.client.send(Server.sign_ins.give(olive.note(name), "{login}@example.com"))
-  anonymous().send(Server.reset.set_password(mailed_code(login, since), "a-password"))
-  signed_in(login)
+// Who sits with whom, as the session's sheet has it.
+pub fn Cafe.seats(self, day: Date = february) -> Text {
+  @olive.client.send(Server.attendance.for_day(day)).learners
+    .filter_map(guest => guest.mender.map(mender => "{guest.name}:{mender}"))
+    .join(" ")
 }
 
-pub fn sign_in_by_form(tab: BrowserTab, login: Str, password: Str) {
-  tab.type("Email", "{login}@example.com")
-  tab.type("Password", password)
-  tab.click("Sign in")
+// Each row of the ranking, with the mender that it names, or "-" if there's no place.
+pub fn Cafe.ranking(self, day: Date = february) -> List<Text> {
+  desk = @olive.client.send(Server.invitations.desk(day)) else panic("that session is over")
+  desk.suggestions.map(it => "{it.card.person} {it.card.skill} {it.choice else "-"}")
 }
 
-// Meg darns, and Lia wants to. There were sessions in December, January and February, there's one
-// today, and there's another tomorrow.
-pub data Class { olive: Actor, meg: Actor, lia: Actor, darning: Text }
-
-pub fn Class.new() -> Class {
-  olive = organizer()
-  (meg, lia, darning) = (member(olive, "Meg"), member(olive, "Lia"), olive.add_skill("Darning"))
-  olive.vouch(meg.id, darning)
-  olive.enroll(lia.id, darning)
-  for day in [december, january, february, march(1), march(2)] { olive.plan(day) }
-  Class { olive, meg, lia, darning }
-}
-
-// Lia's steps.
-pub fn Class.taken(self) -> List<SignedStep> {
-  copy @olive.client.send(Server.cards.of_person(@lia.id))[0].steps
+// Who needs a mender, as Olive's Home has it.
+pub fn Cafe.in_need(self, day: Date = february) -> Text {
+  office = @olive.client.send(Server.home.mine()).for_organizers else never
+  office.in_need
+    .filter(it => it.day == day)
+    .flat_map(it => it.cards.map(card => copy card.person))
+    .join(" ")
 }

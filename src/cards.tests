@@ -1,6 +1,6 @@
 import test_tabs { css }
 import server/scenarios
-import ./cafe { member, organizer }
+import ./actors { member, organizer }
 import ./main { play }
 
 test "a visitor is noted with what they'd like to learn, and vouched for in another skill"

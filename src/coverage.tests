@@ -1,7 +1,7 @@
 import test_tabs { css }
 import server/scenarios { becomes_true }
+import ./actors { organizer }
 import ./busy_cafe { BusyCafe }
-import ./cafe { organizer }
 import ./dates { february }
 import ./main { play }
 import ./steps { NewStep }

@@ -1,7 +1,8 @@
 import test_tabs { css }
 import server/scenarios
 import ./account
-import ./cafe { Class, member }
+import ./actors { member }
+import ./class_cafe { Class }
 import ./dates { january, march }
 import ./invitations
 import ./main { play }

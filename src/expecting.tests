@@ -3,13 +3,13 @@
 import calls { Edit, Seen }
 import time { Date }
 import server/scenarios { Checkpoint, checkpoint, kill, set_peer, start, wait }
-import ./cafe { Class }
+import ./actors { moving }
+import ./class_cafe { Class }
 import ./dates { afternoon, march, usual }
 import ./home
 import ./inbox { letters_to }
 import ./invitations
 import ./main { play }
-import ./moving_cafe { moving }
 import ./sessions { Arrangements }
 
 // The day of March that follows these words in a letter.

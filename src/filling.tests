@@ -4,13 +4,13 @@ import server/scenarios { checkpoint, wait }
 import ./dates { february, january, march }
 import ./inbox { emailed }
 import ./main { play }
-import ./seating_cafe { SeatingCafe }
+import ./seating_cafe { seating_cafe }
 
 fn plan_in(tab: BrowserTab) -> List<Text> { tab.texts(css(".placements .name")) }
 
 test "Fill shows its plan, and then invites and seats just those" with scenarios, test_tabs {
   play(() => {
-    cafe = SeatingCafe()
+    cafe = seating_cafe()
     (tab, since) = (cafe.olive.client.open_tab("/invitations"), checkpoint())
     tab.click("Fill the places")
     expect plan_in(tab) == [
@@ -35,7 +35,7 @@ test "Fill shows its plan, and then invites and seats just those" with scenarios
 test "someone with two skills is invited once, for their first row that has a place"
     with scenarios {
   play(() => {
-    cafe = SeatingCafe()
+    cafe = seating_cafe()
     cafe.set_places("Meg", 3)
     expect cafe.fill().map(it => "{it.person} {it.skill}").filter(it => it.starts_with("Joe"))
       == ["Joe Darning"]
@@ -46,7 +46,7 @@ test "someone with two skills is invited once, for their first row that has a pl
 test "if the plan would now differ, confirming does nothing and shows the new one"
     with scenarios, test_tabs {
   play(() => {
-    cafe = SeatingCafe()
+    cafe = seating_cafe()
     (tab, since) = (cafe.olive.client.open_tab("/invitations"), checkpoint())
     tab.click("Fill the places")
     cafe.answer("Tom", :not_coming)
@@ -73,7 +73,7 @@ test "if the plan would now differ, confirming does nothing and shows the new on
 test "Fill seats those who need a mender first, in the ranking's order, and sends them no letter"
     with scenarios, test_tabs {
   play(() => {
-    cafe = SeatingCafe()
+    cafe = seating_cafe()
     cafe.set_places("Meg", 0)
     for name in ["Joe", "Ann", "Lia"] { cafe.invite(name, "Darning") }
     cafe.set_places("Meg", 2)
@@ -94,7 +94,7 @@ test "Fill seats those who need a mender first, in the ranking's order, and send
 test "someone who needs a mender gets the last place before anyone who ranks higher is invited"
     with scenarios {
   play(() => {
-    cafe = SeatingCafe()
+    cafe = seating_cafe()
     for name in ["Meg", "Priya", "Tom"] { cafe.set_places(name, 0) }
     cafe.invite("Finn", "Hems")
     cafe.set_places("Meg", 1)
@@ -106,7 +106,7 @@ test "someone who needs a mender gets the last place before anyone who ranks hig
 test "a plan is carried out once, whoever else confirms it or invites at the same time"
     with scenarios {
   play(() => {
-    cafe = SeatingCafe()
+    cafe = seating_cafe()
     (olive, since) = (cafe.olive.client, checkpoint())
     confirming =
       Server.filling.carry_out(february, Seen.of(olive.send(Server.filling.plan(february))))
@@ -125,7 +125,7 @@ test "a plan is carried out once, whoever else confirms it or invites at the sam
 
 test "a session that's over has no plan" with scenarios {
   play(() => {
-    olive = SeatingCafe().olive
+    olive = seating_cafe().olive
     expect olive.client.send(Server.filling.plan(january)) fails e and e.kind is :invalid
     expect olive.refusal(Server.filling.carry_out(january, Seen.of([]))) == "That session is over."
   })

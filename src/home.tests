@@ -2,9 +2,10 @@ import calls { Seen }
 import test_tabs { css }
 import time { Date }
 import server/scenarios { becomes_true, checkpoint, wait }
+import ./actors { member, organizer }
 import ./attendance
 import ./busy_cafe { BusyCafe }
-import ./cafe { Class, member, organizer }
+import ./class_cafe { Class }
 import ./dates { april, february, january, march }
 import ./inbox { letters_to }
 import ./learning

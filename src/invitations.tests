@@ -3,7 +3,7 @@ import test_tabs { css }
 import server/scenarios { wait }
 import ./attendance
 import ./busy_cafe { BusyCafe }
-import ./cafe { Class }
+import ./class_cafe { Class }
 import ./dates { april, february, march }
 import ./main { play }
 import ./people

@@ -1,6 +1,6 @@
 import server/scenarios
 import ./account
-import ./cafe { member, organizer }
+import ./actors { member, organizer }
 import ./main { play }
 import ./people
 import ./skills

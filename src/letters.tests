@@ -2,7 +2,7 @@ import calls { Edit, Seen }
 import test_tabs { css }
 import server/scenarios { Checkpoint, checkpoint, kill, set_peer, start, wait }
 import ./busy_cafe { BusyCafe }
-import ./cafe { Class }
+import ./class_cafe { Class }
 import ./dates { april, march, usual }
 import ./inbox { letters_to }
 import ./invitations

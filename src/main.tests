@@ -1,7 +1,7 @@
-// Scenes run the real main on a simulated network, disk and clock. cafe.tests has their helpers.
+// Scenes run the real main on a simulated network, disk and clock. actors.tests has their people.
 import calls { Edit, Seen }
 import server/scenarios { Checkpoint, TestClient, anonymous, checkpoint, set_peer, start, wait }
-import ./cafe { signed_in }
+import ./actors { signed_in }
 import ./dates { afternoon, february, february_20, set_clock }
 import ./filling
 import ./inbox { emailed }

@@ -1,24 +1,38 @@
 import tasks
 import test_tabs { BrowserTab, css }
+import time { Date }
 import server/scenarios { checkpoint, kill, start, wait }
+import ./actors { Actor, moving, signed_in }
 import ./attendance
-import ./cafe { Actor, signed_in }
+import ./booked_cafe { booked_cafe }
+import ./cafe { Cafe }
 import ./cards
 import ./coverage
 import ./dates { afternoon, february, february_20, february_27, january, march }
 import ./inbox { emailed, letters_to }
 import ./invitations
 import ./main { play }
-import ./moving_cafe { answers_to, booked_cafe, moving, try_moving, upcoming_days }
-import ./seating_cafe { SeatingCafe }
 import ./sheet
 import ./sign_ins
 import ./steps { NewStep }
 
+fn upcoming_days(cafe: Cafe) -> List<Date> {
+  all = cafe.olive.client.send(Server.sessions.calendar()).sessions
+  all.filter(it => it.timing is not :past).map(it => it.day)
+}
+
+// Each answer on a session's sheet, with the menders' first.
+fn answers_to(cafe: Cafe, day: Date) -> Text {
+  sheet = cafe.olive.client.send(Server.attendance.for_day(day))
+  (sheet.menders + sheet.learners)
+    .filter_map(guest => guest.answer.map(given => "{guest.name}:{given.name}"))
+    .join(" ")
+}
+
 test "a session takes its invitations and seats with it, and no answer" with scenarios, test_tabs {
   play(() => {
     cafe = booked_cafe()
-    expect try_moving(cafe, february, february_20) == ""
+    expect cafe.move(february, february_20) == ""
     if each(false, true) {
       kill()
       start([])
@@ -40,7 +54,7 @@ test "a seat that was lost stays lost, though the no that cost it is cleared" wi
   play(() => {
     cafe = booked_cafe()
     cafe.answer("Tom", :not_coming)
-    expect try_moving(cafe, february, february_20) == ""
+    expect cafe.move(february, february_20) == ""
     desk = cafe.olive.client.send(Server.invitations.desk(february_20)) else never
     tom = desk.menders[1]
     expect (tom.name, tom.answer, tom.places_left) == ("Tom", none, 2)
@@ -56,19 +70,18 @@ test "a move that's refused changes nothing, and a new time alone keeps the answ
     (cafe, since) = (booked_cafe(), checkpoint())
     olive = cafe.olive.client
     before = olive.send(Server.sessions.calendar())
-    expect try_moving(cafe, february, march(13), afternoon)
-      == "There's already a session on that day."
+    expect cafe.move(february, march(13), afternoon) == "There's already a session on that day."
     for day in [8, 9] {
-      expect try_moving(cafe, february, Date { ..january, day }, afternoon)
+      expect cafe.move(february, Date { ..january, day }, afternoon)
         == "Choose today or a later day."
     }
 
-    expect try_moving(cafe, january, Date { ..january, day: 16 })
+    expect cafe.move(january, Date { ..january, day: 16 })
       == "That session is over, so it can't be moved."
     expect olive.send(Server.sessions.calendar()) == before and emailed(since) == ""
     expect answers_to(cafe, february) == "Meg:coming Eva:not_coming Lia:coming"
 
-    expect try_moving(cafe, february, february, afternoon) == ""
+    expect cafe.move(february, february, afternoon) == ""
     expect answers_to(cafe, february) == "Meg:coming Eva:not_coming Lia:coming"
     expect emailed(since) == "ann ben lia"
     expect letters_to("lia", since)[0]
@@ -82,10 +95,9 @@ test "a session can move to the café's own today, and no earlier" with scenario
 
     // It's the 11th there.
     cafe.olive.client.send(Server.sessions.set_time_zone("Pacific/Auckland"))
-    expect try_moving(cafe, february, Date { ..january, day: 10 }) == "Choose today or a later day."
+    expect cafe.move(february, Date { ..january, day: 10 }) == "Choose today or a later day."
     today = Date { ..january, day: 11 }
-    expect try_moving(cafe, february, today) == ""
-      and cafe.seats(today) == "Ann:Meg Ben:Tom Lia:Meg"
+    expect cafe.move(february, today) == "" and cafe.seats(today) == "Ann:Meg Ben:Tom Lia:Meg"
   })
 }
 
@@ -96,7 +108,7 @@ test "a session moves past another, which keeps its answers, and its old day sta
     olive = cafe.olive.client
     cafe.invite("Lia", "Darning", march(13))
     cafe.answer("Lia", :coming, march(13))
-    expect try_moving(cafe, february, march(20), afternoon) == ""
+    expect cafe.move(february, march(20), afternoon) == ""
     expect olive.open_tab("/").is_visible("Who to ask back on Mar 13")
     expect olive.open_tab("/invitations").value("Session") == "2027-03-13"
 
@@ -114,7 +126,7 @@ test "a session moves past another, which keeps its answers, and its old day sta
   })
 }
 
-fn record_lias_repair(cafe: SeatingCafe, session: Date) {
+fn record_lias_repair(cafe: Cafe, session: Date) {
   step = NewStep { person_id: cafe.lia.id, skill_id: cafe.id("Darning"), stage: :repair, session }
   cafe.meg.client.send(Server.steps.record(step, ""))
 }
@@ -124,7 +136,7 @@ test "a session that's snowed off is moved that morning, and its steps have the 
   play(() => {
     var cafe = booked_cafe()
     cafe.skip_to("2027-02-13T07:00:00Z")
-    expect try_moving(cafe, february, february_20) == ""
+    expect cafe.move(february, february_20) == ""
     tab = cafe.meg.client.open_tab("/")
     expect tab.texts(css("#seated h3")) == ["Saturday, February 20, 2027"]
     expect tab.texts(css("#seated .name")) == ["Ann", "Lia"]
@@ -145,9 +157,9 @@ test "a session that has steps stays on its day" with scenarios {
     var cafe = booked_cafe()
     cafe.skip_to("2027-02-13T11:00:00Z")
     record_lias_repair(cafe, february)
-    expect try_moving(cafe, february, february_20)
+    expect cafe.move(february, february_20)
       == "Steps have been recorded at this session, so it has to stay on its day."
-    expect try_moving(cafe, february, february, afternoon) == ""
+    expect cafe.move(february, february, afternoon) == ""
   })
 }
 
@@ -176,7 +188,7 @@ test "of two organizers who move a session at once, one is refused, and so is a 
 test "calling off the old day is refused, until it has a session again" with scenarios {
   play(() => {
     cafe = booked_cafe()
-    expect try_moving(cafe, february, february_20) == ""
+    expect cafe.move(february, february_20) == ""
     expect cafe.olive.refusal(Server.sessions.cancel(february)) == "There's no session on that day."
     cafe.olive.plan(february)
     for day in [february, march(13), march(13)] {

@@ -2,11 +2,11 @@
 import calls { Seen }
 import time
 import server/scenarios { checkpoint, kill, set_peer, start, wait }
+import ./booked_cafe { booked_cafe }
 import ./dates { afternoon, february, february_20, february_27, march, set_clock, usual }
 import ./inbox { bring_mail_back, emailed, letters_to }
 import ./invitations
 import ./main { play }
-import ./moving_cafe { booked_cafe, try_moving }
 import ./people { Details }
 import ./sessions
 
@@ -19,7 +19,7 @@ test "everyone who was emailed gets one letter, with both days, the time and the
       (march(20), afternoon, "March 20, at 14:00"),
     )
 
-    expect try_moving(cafe, february, day, arrangements) == ""
+    expect cafe.move(february, day, arrangements) == ""
     expect emailed(since) == "ann ben lia"
     for name in ["Ann", "Ben", "Lia"] {
       expect letters_to(name.lower_ascii(), since)[0] == """
@@ -45,8 +45,8 @@ test "letters that wait through two moves go out for the last day" with scenario
     set_peer("smtp", :down)
     cafe.invite("Dev", "Zippers")
     wait(each(0s, 10s))  // The first try may be failing just as the session moves.
-    expect try_moving(cafe, february, february_20) == ""
-    expect try_moving(cafe, february_20, february_27) == ""
+    expect cafe.move(february, february_20) == ""
+    expect cafe.move(february_20, february_27) == ""
     if each(false, true) {
       kill()
       start([])
@@ -74,7 +74,7 @@ test "an invitation that's on its way as the session moves is followed by the ne
     set_peer("smtp", :slow(3s))
     cafe.invite("Dev", "Zippers")
     wait(1s)
-    expect try_moving(cafe, february, february_20) == ""
+    expect cafe.move(february, february_20) == ""
     bring_mail_back()
     expect letters_to("dev", since).map(it => it.contains("February 20")) == [false, true]
     desk = cafe.olive.client.send(Server.invitations.desk(february_20)) else never
@@ -88,7 +88,7 @@ test "a move emails nobody whose address was added after they were invited" with
     was = Details { name: "Joe", phone: "555 0100" }
     with_address = calls.Edit.of(was, Details { ..was, email: "joe@example.com" })
     _ = cafe.olive.client.send(Server.people.update(cafe.id("Joe"), with_address))
-    expect try_moving(cafe, february, february_20) == "" and emailed(since) == "ann ben lia"
+    expect cafe.move(february, february_20) == "" and emailed(since) == "ann ben lia"
   })
 }
 
@@ -99,7 +99,7 @@ test "if there's no new day to come to by the time that the letter goes, the old
     cafe.skip_to("2027-02-12T23:00:00Z")
     (olive, day, since) = (cafe.olive.client, time.Date { ..february, day: 12 }, checkpoint())
     set_peer("smtp", :down)
-    expect try_moving(cafe, february, day) == ""
+    expect cafe.move(february, day) == ""
     match each(0..3) {
       0 => olive.send(Server.invitations.withdraw(day, cafe.lia.id, Seen.of(none)))
       1 => olive.send(Server.sessions.cancel(day))
@@ -120,7 +120,7 @@ test "the letter still goes if the old day has passed" with scenarios {
     cafe.skip_to("2027-02-13T23:00:00Z")
     since = checkpoint()
     set_peer("smtp", :down)
-    expect try_moving(cafe, february, february_20) == ""
+    expect cafe.move(february, february_20) == ""
     wait(2h)
     bring_mail_back()
     expect letters_to("lia", since).map(it => it.contains("We meet on Saturday, February 20"))
@@ -132,8 +132,8 @@ test "a session that moves back before its letters go still asks again" with sce
   play(() => {
     (cafe, since) = (booked_cafe(), checkpoint())
     set_peer("smtp", :down)
-    expect try_moving(cafe, february, february_20) == ""
-    expect try_moving(cafe, february_20, february) == ""
+    expect cafe.move(february, february_20) == ""
+    expect cafe.move(february_20, february) == ""
     bring_mail_back()
     [letter] = letters_to("lia", since) else panic("there should be one")
     expect letter.contains("We meet on Saturday, February 13")
@@ -146,7 +146,7 @@ test "a waiting letter keeps to its own session when another takes the old day" 
     (cafe, since) = (booked_cafe(), checkpoint())
     set_peer("smtp", :down)
     cafe.invite("Dev", "Zippers")
-    expect try_moving(cafe, february, february_20) == ""
+    expect cafe.move(february, february_20) == ""
     cafe.olive.plan(february)
     cafe.invite("Dev", "Zippers")
     bring_mail_back()
@@ -164,7 +164,7 @@ test "the letter mentions another session on the old day just if she's been aske
 
     // Letters that wait out an outage go in any order, but each deferred one waits five minutes.
     set_peer("smtp", if is_asked_first { :down } else { :status(450) })
-    expect try_moving(cafe, february, february_20) == ""
+    expect cafe.move(february, february_20) == ""
     cafe.olive.plan(february)
     if is_asked_first {
       wait(30m)  // The first letter's next try is then some minutes off.

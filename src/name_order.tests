@@ -2,8 +2,8 @@
 import calls { Seen }
 import test_tabs { css }
 import server/scenarios
+import ./actors { Actor, organizer }
 import ./attendance
-import ./cafe { Actor, organizer }
 import ./cards
 import ./coverage
 import ./dates { march }

@@ -1,15 +1,15 @@
 // The skills that Note a visitor shows, against those that it saves.
 import test_tabs { BrowserTab, css }
 import server/scenarios
+import ./cafe { Cafe }
 import ./main { play }
 import ./people
 import ./quiet_cafe { quiet_cafe }
-import ./seating_cafe { SeatingCafe }
 
 const skill_field = "Would like to learn"
 const asking = "Pick a skill from the list, or clear this text."
 
-fn begin_noting_yan(cafe: SeatingCafe) -> BrowserTab {
+fn begin_noting_yan(cafe: Cafe) -> BrowserTab {
   tab = cafe.olive.client.open_tab("/people")
   tab.click("Note a visitor")
   tab.type("Name", "Yan")
@@ -22,7 +22,7 @@ fn pick(tab: BrowserTab, skill: Str) {
 }
 
 // This is none if he isn't in the book.
-fn yans_skills(cafe: SeatingCafe) -> List<Text>? {
+fn yans_skills(cafe: Cafe) -> List<Text>? {
   yan = try cafe.olive.client.send(Server.people.list()).first_where(it => it.name == "Yan")
   yan.held.map(card => copy card.skill)
 }

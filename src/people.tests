@@ -1,7 +1,7 @@
 import test_tabs { css }
 import server/scenarios
+import ./actors { member, organizer }
 import ./busy_cafe { BusyCafe }
-import ./cafe { member, organizer }
 import ./cards
 import ./dates { february }
 import ./main { play }

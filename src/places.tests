@@ -5,12 +5,12 @@ import server/scenarios
 import ./dates { february, march }
 import ./invitations
 import ./main { play }
-import ./seating_cafe { SeatingCafe }
+import ./seating_cafe { seating_cafe }
 
 test "a mender has 2 places until they or an organizer change that on their page"
     with scenarios, test_tabs {
   play(() => {
-    cafe = SeatingCafe()
+    cafe = seating_cafe()
     tab = each(cafe.meg, cafe.olive).client.open_tab("/people/{cafe.meg.id}")
     expect tab.value("Places at each session") == "2"
     for count in [0, 6] {
@@ -27,7 +27,7 @@ test "a mender has 2 places until they or an organizer change that on their page
 
 test "the server refuses a number that's out of range, or is for someone else" with scenarios {
   play(() => {
-    cafe = SeatingCafe()
+    cafe = seating_cafe()
     for (count, status) in [(7, 400), (-1, 400), (3, 200)] {
       body = json.fill(`{"id": ?, "change": {"was": 2, "now": ?}}`, cafe.meg.id, count)
       expect cafe.meg.client.post("/_calls/places/update", body).status() == status
@@ -41,7 +41,7 @@ test "the server refuses a number that's out of range, or is for someone else" w
 
 test "a learner has no places, and a mender isn't shown another's" with scenarios, test_tabs {
   play(() => {
-    cafe = SeatingCafe()
+    cafe = seating_cafe()
     for caller in [cafe.lia, cafe.olive] {
       expect caller.client.send(cafe.giving_places("Lia", 1)) fails e and e.kind is :forbidden
       expect caller.client.open_tab("/people/{cafe.lia.id}").count(css("#places")) == 0
@@ -54,7 +54,7 @@ test "a learner has no places, and a mender isn't shown another's" with scenario
 test "places can't be lowered below the number seated, and the earliest such day is named"
     with scenarios, test_tabs {
   play(() => {
-    cafe = SeatingCafe()
+    cafe = seating_cafe()
     for day in [march(13), february] {
       for name in ["Lia", "Ann"] { cafe.invite(name, "Darning", day) }
     }
@@ -75,7 +75,7 @@ test "places can't be lowered below the number seated, and the earliest such day
 
 test "places change neither coverage nor the ranking, and each session has its own" with scenarios {
   play(() => {
-    cafe = SeatingCafe()
+    cafe = seating_cafe()
     olive = cafe.olive.client
     cafe.set_places("Meg", 0)
     first = copy (olive.send(Server.invitations.desk(february)) else never).suggestions[0]
@@ -94,7 +94,7 @@ test "places change neither coverage nor the ranking, and each session has its o
 
 test "a mender who is invited to learn another skill keeps their places" with scenarios {
   play(() => {
-    cafe = SeatingCafe()
+    cafe = seating_cafe()
     cafe.olive.enroll(cafe.meg.id, cafe.id("Zippers"))
     cafe.invite("Lia", "Darning")
     cafe.invite("Meg", "Zippers")

@@ -10,12 +10,12 @@
 // answered.
 import calls { Edit }
 import server/scenarios { wait }
-import ./cafe { member, organizer }
+import ./actors { member, organizer }
+import ./cafe { Cafe }
 import ./dates { february, set_clock }
 import ./people { Details }
-import ./seating_cafe { SeatingCafe }
 
-pub fn quiet_cafe() -> SeatingCafe {
+pub fn quiet_cafe() -> Cafe {
   set_clock("2027-01-10T12:00:00Z")
   olive = organizer()
   olive.plan(february)
@@ -46,7 +46,7 @@ pub fn quiet_cafe() -> SeatingCafe {
     for name in learners.words() { olive.enroll(ids[name], ids[skill]) }
   }
 
-  cafe = SeatingCafe { olive, meg, priya, tom, lia, ids }
+  cafe = Cafe { olive, meg, priya, tom, lia, ids }
   cafe.invite("Ann", "Darning")
   cafe.invite("Ben", "Zippers")
   wait(30s)

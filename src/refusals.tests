@@ -2,14 +2,13 @@
 import calls { Edit, Seen }
 import test_tabs { css }
 import server/scenarios { checkpoint, kill, set_peer, start, wait }
+import ./cafe { Cafe }
 import ./dates { afternoon, february, february_20, usual }
 import ./inbox { answer_mail_to, emailed, letters_to }
 import ./invitations
 import ./main { play }
-import ./moving_cafe { try_moving }
 import ./people { Details }
 import ./quiet_cafe { quiet_cafe }
-import ./seating_cafe { SeatingCafe }
 import ./sessions { Arrangements }
 
 // Something that Olive does, with one person who is then written to, and what they're told.
@@ -21,19 +20,19 @@ table Act  | login: Str | words: Str {
   call_off | "ann"      | "we can't offer you practice on Saturday, February 13"
 }
 
-fn perform(cafe: SeatingCafe, act: Act) {
+fn perform(cafe: Cafe, act: Act) {
   olive = cafe.olive.client
   match act {
     :invite => cafe.invite("Lia", "Darning")
     :new_time => _ = olive.send(Server.sessions.update(february, Edit.of(usual, afternoon)))
-    :move => expect try_moving(cafe, february, february_20) == ""
+    :move => expect cafe.move(february, february_20) == ""
     :withdraw => olive.send(Server.invitations.withdraw(february, cafe.id("Ann"), Seen.of(none)))
     :call_off => olive.send(Server.sessions.cancel(february))
   }
 }
 
 // What Invitations says beside Ann, and then Ben.
-fn deliveries(cafe: SeatingCafe) -> List<Text> {
+fn deliveries(cafe: Cafe) -> List<Text> {
   tab = cafe.olive.client.open_tab("/invitations")
   shown = tab.texts(css(".delivery"))
   tab.close()
@@ -87,7 +86,7 @@ test "someone whose letter is given up isn't shown as emailed, and still gets la
 test "a save that changes nothing leaves everyone emailed" with scenarios, test_tabs {
   play(() => {
     (cafe, since) = (quiet_cafe(), checkpoint())
-    expect try_moving(cafe, february, february) == ""
+    expect cafe.move(february, february) == ""
     expect emailed(since) == "" and deliveries(cafe) == ["Emailed", "Emailed"]
   })
 }

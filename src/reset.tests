@@ -1,7 +1,7 @@
 import test_tabs { open_tab }
 import server/scenarios { anonymous, checkpoint }
 import ./account
-import ./cafe { member, organizer, sign_in_by_form }
+import ./actors { member, organizer, sign_in_by_form }
 import ./inbox { mailed_code }
 import ./main { play }
 

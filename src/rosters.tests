@@ -7,7 +7,7 @@ import ./inbox { emailed }
 import ./learning
 import ./main { play }
 import ./people
-import ./seating_cafe { SeatingCafe }
+import ./seating_cafe { seating_cafe }
 import ./steps { NewStep }
 
 type Absence = says_no | goes_away | puts_hems_aside
@@ -15,7 +15,7 @@ type Absence = says_no | goes_away | puts_hems_aside
 test "those who lose their mender need one until they're seated again, though she comes back"
     with scenarios, test_tabs {
   play(() => {
-    cafe = SeatingCafe()
+    cafe = seating_cafe()
     _ = cafe.fill()
     wait(30s)
     (priya, absence, since) = (cafe.priya, each(Absence.all), checkpoint())
@@ -48,7 +48,7 @@ test "those who lose their mender need one until they're seated again, though sh
 test "a learner who says yes after all is accepted, and can't tell that she has no seat"
     with scenarios, test_tabs {
   play(() => {
-    cafe = SeatingCafe()
+    cafe = seating_cafe()
     lia = cafe.lia
     _ = cafe.fill()
     lia.client.send(Server.attendance.answer(february, lia.id, :coming))
@@ -69,7 +69,7 @@ test "a learner who says yes after all is accepted, and can't tell that she has 
 test "a mender's Home lists those seated with them, until the session is over or they've finished"
     with scenarios, test_tabs {
   play(() => {
-    var cafe = SeatingCafe()
+    var cafe = seating_cafe()
     for day in [march(13), february] { cafe.invite("Lia", "Darning", day) }
     cafe.invite("Ben", "Zippers")
     tab = cafe.meg.client.open_tab("/")

@@ -2,8 +2,9 @@ import calls { Seen }
 import tasks
 import test_tabs { css }
 import server/scenarios { becomes_true, checkpoint, move_clock, wait }
+import ./actors { signed_in }
 import ./attendance { Answer }
-import ./cafe { signed_in }
+import ./cafe { Cafe }
 import ./cards
 import ./dates { february, january, march }
 import ./erasing
@@ -11,14 +12,14 @@ import ./inbox { emailed }
 import ./learning
 import ./main { play }
 import ./people
-import ./seating_cafe { SeatingCafe }
+import ./seating_cafe { seating_cafe }
 import ./sheet
 import ./sign_ins
 import ./steps { NewStep }
 
 // Ben, for Zippers, and Eva, for Hems, sit with Priya in February and in March.
-fn with_priya_full() -> SeatingCafe {
-  cafe = SeatingCafe()
+fn with_priya_full() -> Cafe {
+  cafe = seating_cafe()
   for day in [february, march(13)] {
     cafe.invite("Ben", "Zippers", day)
     cafe.invite("Eva", "Hems", day)
@@ -53,7 +54,7 @@ test "an organizer seats an invited learner with a free mender, and with nobody 
 type Setback = says_no | goes_away | puts_it_aside | removes_it | is_turned_off | is_erased
 
 // This happens to someone, in Hems or in February, and is then undone if it can be.
-fn suffer(cafe: SeatingCafe, name: Str, setback: Setback) {
+fn suffer(cafe: Cafe, name: Str, setback: Setback) {
   (olive, id, hems) = (cafe.olive.client, cafe.id(name), cafe.id("Hems"))
   match setback {
     :says_no => for given in [Answer.not_coming, :coming] { cafe.answer(name, given) }
@@ -109,7 +110,7 @@ test "a seat goes with its invitation, or its session" with scenarios {
 
 test "a new mender's seats go if their last step is taken back" with scenarios {
   play(() => {
-    var cafe = SeatingCafe()
+    var cafe = seating_cafe()
     cafe.skip_to("2027-02-13T12:00:00Z")
     (lia, darning) = (cafe.lia.id, cafe.id("Darning"))
     cafe.invite("Lia", "Darning")
@@ -154,7 +155,7 @@ test "seats end with their session, even if a change of time zone reopens it" wi
 test "the book's choice goes to who said yes, then to who has fewest, and then by name"
     with scenarios {
   play(() => {
-    cafe = SeatingCafe()
+    cafe = seating_cafe()
     expect cafe.ranking() == [
       "Lia Darning Meg", "Ann Darning Meg", "Joe Darning Meg", "Ben Zippers Priya",
       "Dev Zippers Priya", "Joe Hems Meg", "Eva Hems Meg", "Finn Hems Meg",
@@ -171,7 +172,7 @@ test "the book's choice goes to who said yes, then to who has fewest, and then b
 
 test "Invite seats a learner, and asks first if there's no place" with scenarios, test_tabs {
   play(() => {
-    cafe = SeatingCafe()
+    cafe = seating_cafe()
     cafe.answer("Tom", :coming)
     tab = cafe.olive.client.open_tab("/invitations")
     for row in ["Ben for Zippers", "Dev for Zippers", "Eva for Hems", "Lia for Darning"] {
@@ -200,7 +201,7 @@ test "Invite seats a learner, and asks first if there's no place" with scenarios
 test "Invite goes by the places at that moment, and not by the row that was drawn"
     with scenarios, test_tabs {
   play(() => {
-    cafe = SeatingCafe()
+    cafe = seating_cafe()
     cafe.invite("Lia", "Darning")
     tab = cafe.olive.client.open_tab(each("/", "/invitations"))
     expect tab.texts(css(".choice"))[0] == "Would sit with Meg"
@@ -216,7 +217,7 @@ test "Invite goes by the places at that moment, and not by the row that was draw
 
 test "of two organizers who invite at once for the last place, one is asked first" with scenarios {
   play(() => {
-    cafe = SeatingCafe()
+    cafe = seating_cafe()
     cafe.olive.client.send(Server.sign_ins.set_role(cafe.priya.id, :organizer))
     cafe.invite("Lia", "Darning")
     (organizers, learners) = ([cafe.olive, signed_in("priya")], ["Ann", "Joe"])
@@ -239,7 +240,7 @@ test "of two organizers who invite at once for the last place, one is asked firs
 test "an organizer sees who has a place left, moves one learner and seats another"
     with scenarios, test_tabs {
   play(() => {
-    cafe = SeatingCafe()
+    cafe = seating_cafe()
     cafe.answer("Tom", :coming)
     for name in ["Ben", "Dev"] { cafe.invite(name, "Zippers") }
     cafe.invite("Eva", "Hems")
@@ -274,7 +275,7 @@ test "an organizer sees who has a place left, moves one learner and seats anothe
 test "when the one darner says no, the Invited list says who needs a mender"
     with scenarios, test_tabs {
   play(() => {
-    cafe = SeatingCafe()
+    cafe = seating_cafe()
     for name in ["Lia", "Ann", "Joe"] { cafe.invite(name, "Darning") }
     cafe.olive.client.send(Server.people.set_away(cafe.tom.id, true))
     cafe.answer("Joe", :not_coming)

@@ -2,15 +2,16 @@
 import calls { Seen }
 import time { Date }
 import server/scenarios
+import ./actors { moving }
 import ./attendance { Answer }
+import ./cafe { Cafe }
 import ./dates { february, february_20 }
 import ./invitations
 import ./learning
 import ./main { play }
-import ./moving_cafe { moving }
 import ./people
 import ./seating
-import ./seating_cafe { SeatingCafe }
+import ./seating_cafe { seating_cafe }
 import ./state { Places }
 
 // These are in the order of their names.
@@ -33,7 +34,7 @@ table Craft | title: Str {
   zippers   | "Zippers"
 }
 
-// What's on each page in a SeatingCafe. A mender has 3 steps here.
+// What's on each page in the seating café. A mender has 3 steps here.
 table Page      | who: Who | craft: Craft | steps: Int {
   ann           | :ann     | :darning     | 1
   ben           | :ben     | :zippers     | 1
@@ -169,7 +170,7 @@ fn Model.apply(edit self, action: Action) -> Bool {
 }
 
 // Has Olive do the same, given the model as it was before.
-fn send(cafe: SeatingCafe, model: Model, action: Action) {
+fn send(cafe: Cafe, model: Model, action: Action) {
   (olive, day) = (cafe.olive.client, model.day)
   match action {
     :invite(page) => cafe.invite(page.who.title, page.craft.title, day)
@@ -198,7 +199,7 @@ fn send(cafe: SeatingCafe, model: Model, action: Action) {
   }
 }
 
-fn is_accepted(cafe: SeatingCafe, model: Model, action: Action) -> Bool {
+fn is_accepted(cafe: Cafe, model: Model, action: Action) -> Bool {
   send(cafe, model, action) catch refusal {
     expect refusal.kind is :invalid
     return false
@@ -211,7 +212,7 @@ test "seats, needs and the ranking agree with a plain model" (is_filled: Bool, a
     with scenarios {
   set_time_limit(2m)
   play(() => {
-    cafe = SeatingCafe()
+    cafe = seating_cafe()
     var model = Model {}
     opening: List<Action> = if is_filled { [:fill] } else { [] }
     for action in opening + actions + [Action.fill] {

@@ -1,6 +1,6 @@
 import test_tabs { css }
 import server/scenarios
-import ./cafe { organizer }
+import ./actors { organizer }
 import ./dates { february, january, march }
 import ./main { play }
 

@@ -1,6 +1,7 @@
 import test_tabs { BrowserTab, css }
 import server/scenarios { wait }
-import ./cafe { Class, member }
+import ./actors { member }
+import ./class_cafe { Class }
 import ./dates { december, february, january, march }
 import ./learning
 import ./main { play }

@@ -2,7 +2,7 @@ import tasks
 import test_tabs { BrowserTab, css }
 import server/scenarios { anonymous, checkpoint, start, wait }
 import ./account
-import ./cafe { member, organizer, signed_in }
+import ./actors { member, organizer, signed_in }
 import ./coverage
 import ./inbox { mailed_code }
 import ./invitations

@@ -7,7 +7,7 @@
 //   Ann  is learning Darning          has a contact address but no sign-in
 import calls { Edit }
 import time { Date }
-import ./cafe { Actor, member, organizer }
+import ./actors { Actor, member, organizer }
 import ./dates { february, january, march, set_clock }
 import ./invitations
 import ./people { Details }

@@ -3,7 +3,8 @@ import calls { ExportCall }
 import tasks
 import server/scenarios { anonymous, kill, start, wait }
 import ./account
-import ./cafe { Class, member }
+import ./actors { member }
+import ./class_cafe { Class }
 import ./dates { december, february, january, march }
 import ./learning
 import ./main { play }

@@ -3,6 +3,7 @@ import calls { Edit, Seen }
 import test_tabs { BrowserTab, css }
 import server/scenarios { checkpoint, move_clock, set_peer, wait }
 import ./attendance
+import ./cafe { Cafe }
 import ./dates { february, january }
 import ./inbox { answer_mail_to, emailed }
 import ./invitations
@@ -10,7 +11,6 @@ import ./letters
 import ./main { play }
 import ./people { Details }
 import ./quiet_cafe { quiet_cafe }
-import ./seating_cafe { SeatingCafe }
 import ./sheet
 import ./sign_ins
 import ./small_cafe { SmallCafe }
@@ -109,7 +109,7 @@ table Change | button: Str                 | accept: Str {
   call_off   | "Call off"                  | "Call it off"
 }
 
-fn after_some_have_answered() -> SeatingCafe {
+fn after_some_have_answered() -> Cafe {
   cafe = quiet_cafe()
   for it in [cafe.lia, cafe.meg] {
     it.client.send(Server.attendance.answer(february, it.id, :coming))
@@ -119,7 +119,7 @@ fn after_some_have_answered() -> SeatingCafe {
   cafe
 }
 
-fn begin(cafe: SeatingCafe, change: Change) -> BrowserTab {
+fn begin(cafe: Cafe, change: Change) -> BrowserTab {
   tab = cafe.olive.client.open_tab("/sessions/{february}")
   tab.click(change.button)
   if change is :new_day { tab.type("Day", "2027-02-20") }
