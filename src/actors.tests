@@ -8,7 +8,7 @@ import ./account
 import ./dates { usual }
 import ./inbox { mailed_code }
 import ./learning
-import ./people
+import ./people { Details }
 import ./reset
 import ./sessions { Arrangements }
 import ./sign_ins
@@ -29,7 +29,20 @@ pub fn organizer() -> Actor { signed_in("olive") }
 
 // Notes a visitor, and returns their id.
 pub fn Actor.note(self, name: Str, wants: List<Text> = []) -> Text {
-  @client.send(Server.people.add(people.Details { name }, wants))
+  @client.send(Server.people.add(Details { name }, wants))
+}
+
+pub fn Actor.set_email(self, person_id: Str, email: Str) {
+  @edit_details(person_id, was => Details { ..was, email })
+}
+
+pub fn Actor.set_phone(self, person_id: Str, phone: Str) {
+  @edit_details(person_id, was => Details { ..was, phone })
+}
+
+fn Actor.edit_details(self, person_id: Str, change: fn(Details) -> Details) {
+  was = @client.send(Server.people.profile(person_id)).details else panic("only organizers can")
+  _ = @client.send(Server.people.update(person_id, Edit.of(was, change(was))))
 }
 
 pub fn Actor.add_skill(self, name: Str) -> Text {

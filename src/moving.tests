@@ -55,7 +55,7 @@ test "a seat that was lost stays lost, though the no that cost it is cleared" wi
     cafe = booked_cafe()
     cafe.answer("Tom", :not_coming)
     expect cafe.move(february, february_20) == ""
-    desk = cafe.olive.client.send(Server.invitations.desk(february_20)) else never
+    desk = cafe.desk(february_20)
     tom = desk.menders[1]
     expect (tom.name, tom.answer, tom.places_left) == ("Tom", none, 2)
     expect cafe.in_need(february_20) == "Ben Joe"

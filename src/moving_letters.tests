@@ -1,13 +1,10 @@
 // The letters about a session that moves to another day.
-import calls { Seen }
 import time
 import server/scenarios { checkpoint, kill, set_peer, start, wait }
 import ./booked_cafe { booked_cafe }
 import ./dates { afternoon, february, february_20, february_27, march, set_clock, usual }
 import ./inbox { bring_mail_back, emailed, letters_to }
-import ./invitations
 import ./main { play }
-import ./people { Details }
 import ./sessions
 
 test "everyone who was emailed gets one letter, with both days, the time and the place"
@@ -61,7 +58,7 @@ test "letters that wait through two moves go out for the last day" with scenario
       expect letters.count(it => it.contains("planned for Saturday, February 13.")) == 1
     }
 
-    desk = cafe.olive.client.send(Server.invitations.desk(february_27)) else never
+    desk = cafe.desk(february_27)
     expect desk.invited.filter(it => it.is_emailed).map(it => it.name)
       == ["Ann", "Ben", "Dev", "Lia"]
   })
@@ -77,7 +74,7 @@ test "an invitation that's on its way as the session moves is followed by the ne
     expect cafe.move(february, february_20) == ""
     bring_mail_back()
     expect letters_to("dev", since).map(it => it.contains("February 20")) == [false, true]
-    desk = cafe.olive.client.send(Server.invitations.desk(february_20)) else never
+    desk = cafe.desk(february_20)
     expect desk.invited.any(it => it.name == "Dev" and it.is_emailed)
   })
 }
@@ -85,9 +82,7 @@ test "an invitation that's on its way as the session moves is followed by the ne
 test "a move emails nobody whose address was added after they were invited" with scenarios {
   play(() => {
     (cafe, since) = (booked_cafe(), checkpoint())
-    was = Details { name: "Joe", phone: "555 0100" }
-    with_address = calls.Edit.of(was, Details { ..was, email: "joe@example.com" })
-    _ = cafe.olive.client.send(Server.people.update(cafe.id("Joe"), with_address))
+    cafe.olive.set_email(cafe.id("Joe"), "joe@example.com")
     expect cafe.move(february, february_20) == "" and emailed(since) == "ann ben lia"
   })
 }
@@ -101,7 +96,7 @@ test "if there's no new day to come to by the time that the letter goes, the old
     set_peer("smtp", :down)
     expect cafe.move(february, day) == ""
     match each(0..3) {
-      0 => olive.send(Server.invitations.withdraw(day, cafe.lia.id, Seen.of(none)))
+      0 => cafe.withdraw("Lia", day)
       1 => olive.send(Server.sessions.cancel(day))
       else => set_clock("2027-02-13T01:00:00Z")
     }

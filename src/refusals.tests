@@ -1,5 +1,4 @@
 // Letters that the mail relay refuses. A scene's relay gives a code, and chooses its own words.
-import calls { Edit, Seen }
 import test_tabs { css }
 import server/scenarios { checkpoint, kill, set_peer, start, wait }
 import ./cafe { Cafe }
@@ -21,13 +20,12 @@ table Act  | login: Str | words: Str {
 }
 
 fn perform(cafe: Cafe, act: Act) {
-  olive = cafe.olive.client
   match act {
     :invite => cafe.invite("Lia", "Darning")
-    :new_time => _ = olive.send(Server.sessions.update(february, Edit.of(usual, afternoon)))
+    :new_time => cafe.rearrange(afternoon)
     :move => expect cafe.move(february, february_20) == ""
-    :withdraw => olive.send(Server.invitations.withdraw(february, cafe.id("Ann"), Seen.of(none)))
-    :call_off => olive.send(Server.sessions.cancel(february))
+    :withdraw => cafe.withdraw("Ann")
+    :call_off => cafe.olive.client.send(Server.sessions.cancel(february))
   }
 }
 
@@ -75,8 +73,7 @@ test "someone whose letter is given up isn't shown as emailed, and still gets la
     expect deliveries(cafe) == all_but_ann and cafe.seats() == "Ann:Meg Ben:Tom"
     expect letters_to("ann", since).is_empty()
 
-    town_hall = Edit.of(afternoon, Arrangements { ..afternoon, place: "Town hall" })
-    _ = cafe.olive.client.send(Server.sessions.update(february, town_hall))
+    cafe.rearrange(Arrangements { ..afternoon, place: "Town hall" })
     wait(30s)
     expect letters_to("ann", since).map(it => it.contains("at 14:00 (Town hall)")) == [true]
     expect deliveries(cafe) == ["Emailed", "Emailed"]
@@ -156,9 +153,7 @@ test "while many people's letters are being refused, someone else's goes at once
     for pause in [0s, 1m, 5m, 2h] {
       wait(pause)
       since = checkpoint()
-      was = (olive.send(Server.invitations.desk(february)) else never).session.arrangements
-      now = if was == usual { afternoon } else { usual }
-      _ = olive.send(Server.sessions.update(february, Edit.of(was, now)))
+      cafe.rearrange(if cafe.desk().session.arrangements == usual { afternoon } else { usual })
       wait(1s)
       expect since.outgoing_calls("MAIL").size == 2 and emailed(since) == "ann ben"
     }

@@ -100,7 +100,7 @@ test "a learner's setback costs just their own seats, for good" with scenarios {
 test "a seat goes with its invitation, or its session" with scenarios {
   play(() => {
     cafe = with_priya_full()
-    cafe.olive.client.send(Server.invitations.withdraw(february, cafe.id("Eva"), Seen.of(none)))
+    cafe.withdraw("Eva")
     cafe.olive.client.send(Server.sessions.cancel(march(13)))
     cafe.olive.plan(march(13))
     expect cafe.seats() == "Ben:Priya" and cafe.seats(march(13)) == ""

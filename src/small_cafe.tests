@@ -5,7 +5,6 @@
 //   Tom  the only mender for Zippers  has no sign-in
 //   Lia  is learning Darning          signs in, and has a phone number but no contact address
 //   Ann  is learning Darning          has a contact address but no sign-in
-import calls { Edit }
 import time { Date }
 import ./actors { Actor, member, organizer }
 import ./dates { february, january, march, set_clock }
@@ -24,8 +23,7 @@ pub fn SmallCafe.new(now: Str) -> SmallCafe {
   olive.vouch(meg.id, darning)
   olive.vouch(tom, zippers)
   olive.enroll(lia.id, darning)
-  with_phone = Edit.of(Details { name: "Lia" }, Details { name: "Lia", phone: "555 0100" })
-  _ = olive.client.send(Server.people.update(lia.id, with_phone))
+  olive.set_phone(lia.id, "555 0100")
   ann = olive.client.send(Server.people.add(Details { name: "Ann", email: "ann@example.com" }, [
     darning,
   ]))

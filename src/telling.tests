@@ -1,15 +1,12 @@
 // What an organizer is told about who will get a letter, against the letters that then go.
-import calls { Edit, Seen }
 import test_tabs { BrowserTab, css }
 import server/scenarios { checkpoint, move_clock, set_peer, wait }
 import ./attendance
 import ./cafe { Cafe }
 import ./dates { february, january }
 import ./inbox { answer_mail_to, emailed }
-import ./invitations
 import ./letters
 import ./main { play }
-import ./people { Details }
 import ./quiet_cafe { quiet_cafe }
 import ./sheet
 import ./sign_ins
@@ -76,7 +73,7 @@ test "a dialog that's open takes back its promise when another organizer blanks 
     small = after_lia_has_left()
     tab = small.olive.client.open_tab("/invitations")
     tab.click("Withdraw Ann")
-    small.set_email(small.ann, "")
+    small.olive.set_email(small.ann, "")
     wait(3s)
     expect tab.texts(css("dialog p")) == ["They won't get an email, so tell them yourself."]
     tab.click("Cancel")
@@ -154,10 +151,7 @@ test "someone who is invited and said yes is named only if they'll get no letter
 test "no email is promised if nobody will get one" with scenarios, test_tabs {
   play(() => {
     cafe = after_some_have_answered()
-    for name in ["Ann", "Ben"] {
-      cafe.olive.client.send(Server.invitations.withdraw(february, cafe.id(name), Seen.of(none)))
-    }
-
+    for name in ["Ann", "Ben"] { cafe.withdraw(name) }
     tab = begin(cafe, each(Change.all))
     expect tab.texts(css("dialog li")) == ["Lia: 555 0102", "Meg: 555 0110"]
     expect not tab.has_text(css("dialog"), "be told")
@@ -214,11 +208,6 @@ type Address =
 type Delivery = confirmed | unconfirmed | still_waiting
 type Action = withdraw | move | change_day | call_off | move_once_over | call_off_once_over
 
-fn SmallCafe.set_email(self, id: Str, email: Str) {
-  was = @olive.client.send(Server.people.profile(id)).details else never
-  _ = @olive.client.send(Server.people.update(id, Edit.of(was, Details { ..was, email })))
-}
-
 // Invites one guest to January 9, and then changes their addresses. This returns their name.
 fn SmallCafe.invite_one(self, address: Address, delivery: Delivery) -> Text {
   (id, name) = match address {
@@ -247,8 +236,8 @@ fn SmallCafe.invite_one(self, address: Address, delivery: Delivery) -> Text {
   }
 
   match address {
-    :contact_blanked => @set_email(id, "")
-    :contact_added_late | :turned_off_but_contact_added => @set_email(id, "new@example.com")
+    :contact_blanked => @olive.set_email(id, "")
+    :contact_added_late | :turned_off_but_contact_added => @olive.set_email(id, "new@example.com")
     :link_withdrawn => @olive.client.send(Server.sign_ins.withdraw(id))
     :contact_kept | :sign_in_kept | :sign_in_turned_off | :link_unused => {}
   }
