@@ -1,8 +1,8 @@
 import calls { Edit, Seen }
 import test_tabs { css }
-import server/scenarios { Checkpoint, checkpoint, kill, set_peer, start, wait }
+import server/scenarios { checkpoint, kill, set_peer, start, wait }
 import ./busy_cafe { BusyCafe }
-import ./class_cafe { Class }
+import ./correspondence { Change, Correspondence }
 import ./dates { april, march, usual }
 import ./inbox { letters_to }
 import ./invitations
@@ -104,50 +104,14 @@ test "a letter that was queued before sessions could move follows its session to
   expect json.decode<Letter>(saved).current_day(book) == march(27)
 }
 
-// ## When the book changes while a letter is on its way
-
-// Lia's invitation to tomorrow's session.
-data Correspondence { class: Class, since: Checkpoint }
-
-fn Correspondence.new() -> Correspondence {
-  class = Class()
-  Correspondence { class, since: checkpoint() }
-}
-
-fn Correspondence.desk(self) -> invitations.Desk {
-  @class.olive.client.send(Server.invitations.desk(march(2))) else never
-}
-
-fn Correspondence.invite(self) {
-  @class.olive.client.send(Server.invitations.invite(march(2), @class.lia.id, @class.darning))
-}
-
-fn Correspondence.withdraw(self) {
-  @class.olive.client.send(Server.invitations.withdraw(march(2), @class.lia.id, Seen.of(none)))
-}
-
-fn Correspondence.move_to(self, place: Str) {
-  was = @desk().session.arrangements
-  moved = Edit.of(was, Arrangements { ..was, place })
-  _ = @class.olive.client.send(Server.sessions.update(march(2), moved))
-}
-
-// Where each letter so far has told her to come, or "off".
-fn Correspondence.heard(self) -> List<Text> {
-  letters_to("lia", @since).map(letter => {
-    if letter.contains("We're sorry") { return "off" }
-    Text((letter.cut('(').1 else panic("it names a place")).cut(')').0)
-  })
-}
-
-test "a session that moves while an invitation is on the way is followed by the new place"
+test "an invitation that's on its way as the place changes is followed by the new place"
     with scenarios {
   play(() => {
     mail = Correspondence()
     set_peer("smtp", :slow(3s))
     mail.invite()
     wait(1s)
-    mail.move_to("Garden")
+    mail.set_place("Garden")
     wait(1m)
     expect mail.heard() == ["Reading room", "Garden"]
   })
@@ -197,83 +161,18 @@ test "calling off an emailed invitation waits until a wrong mail setting is put 
   })
 }
 
-// Once the queue is empty, the last thing that Lia was told has to be true.
-fn Correspondence.check_last_letter(self) {
-  wait(30m)
-  (desk, last) = (@desk(), @heard().last())
-  if desk.invited.is_empty() {
-    expect (last else "off") == "off"
-  } else {
-    expect last == desk.session.arrangements.place and desk.invited[0].is_emailed
-  }
-}
-
-type Change = invite_or_withdraw | move | call_off_and_plan_again
-type Trouble = nothing | slow_relay | lost_confirmation | outage | refusal | crash
-data Turn { trouble: Trouble, change: Change, is_followed_at_once: Bool }
-type Turns = List<Turn> where it.size <= 6
-
-fn Correspondence.make(self, change: Change, new_place: Str) {
-  match change {
-    :invite_or_withdraw => if @desk().invited.is_empty() { @invite() } else { @withdraw() }
-    :move => @move_to(new_place)
-    :call_off_and_plan_again => {
-      @class.olive.client.send(Server.sessions.cancel(march(2)))
-      @class.olive.plan(march(2))
-    }
-  }
-}
-
-test "whatever organizers do, and whatever the relay does, a learner's last letter is true" (
-  first_trouble: Trouble,
-  turns: Turns,
-) with scenarios {
-  set_time_limit(5m)
+test "a letter that's on its way as the plans change doesn't count as emailed when it arrives"
+    with scenarios {
   play(() => {
     mail = Correspondence()
-    first = Turn { trouble: first_trouble, change: :invite_or_withdraw, is_followed_at_once: true }
-    for i, turn in [first] + turns {
-      response: scenarios.PeerResponse = match turn.trouble {
-        :nothing => :ok
-        :slow_relay | :crash => :slow(3s)
-        :lost_confirmation => :drop
-        :outage => :down
-        :refusal => :status(550)
-      }
-
-      set_peer("smtp", response, optional: true)
-      mail.make(turn.change, "Room {i}")
-      wait(if turn.is_followed_at_once { 200ms } else { 20s })
-      if turn.trouble is :crash {
-        kill()
-        start([])
-      }
-    }
-
-    set_peer("smtp", :ok, optional: true)
-    mail.check_last_letter()
-  })
-}
-
-test "whatever fails, and however letters overlap, a learner's last letter is true" with scenarios {
-  set_time_limit(5m)
-  play(() => {
-    mail = Correspondence()
-    client = mail.class.olive.client
-    was = mail.desk().session.arrangements
-    simulate(() => {
-      for call in [
-        client.new_call(Server.invitations.invite(march(2), mail.class.lia.id, mail.class.darning)),
-        client.new_call(
-          Server.sessions.update(march(2), Edit.of(was, Arrangements { ..was, place: "Garden" }))
-        ),
-        client.new_call(Server.invitations.withdraw(march(2), mail.class.lia.id, Seen.of(none))),
-      ] {
-        _ = call.send()
-        wait(200ms)
-      }
-    })
-
-    mail.check_last_letter()
+    set_peer("smtp", :slow(3s))
+    mail.make(march(2), :invite_or_withdraw, "")
+    wait(1s)
+    change: Change = each(:new_place, :other_time, :move(3, true), :call_off_and_ask_again)
+    mail.make(march(2), change, "Garden")
+    set_peer("smtp", :status(550))
+    wait(1m)
+    expect mail.diary() == [(march(2), "10:30 (Reading room)")]
+    expect mail.shown_as_emailed().is_empty()
   })
 }

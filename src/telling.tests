@@ -44,13 +44,13 @@ test "changing a session or calling it off names those who will get no letter"
     small = after_lia_has_left()
     small.invite(february, small.olive.note("Joe", wants: [small.darning]))
     (tab, since) = (small.olive.client.open_tab("/sessions/{february}"), checkpoint())
-    is_moved = each(true, false)
-    tab.click(if is_moved { "Change day, time or place" } else { "Call off" })
+    is_new_place = each(true, false)
+    tab.click(if is_new_place { "Change day, time or place" } else { "Call off" })
     expect tab.texts(css("dialog li")) == ["Joe", "Lia: 555 0100"]
     expect not tab.has_text(css("dialog"), "Ann")
 
-    if is_moved { tab.type("Place", "Garden") }
-    tab.click(if is_moved { "Save" } else { "Call it off" })
+    if is_new_place { tab.type("Place", "Garden") }
+    tab.click(if is_new_place { "Save" } else { "Call it off" })
     expect emailed(since) == "ann"
   })
 }
@@ -206,7 +206,7 @@ type Address =
   | link_withdrawn
 
 type Delivery = confirmed | unconfirmed | still_waiting
-type Action = withdraw | move | change_day | call_off | move_once_over | call_off_once_over
+type Action = withdraw | new_place | new_day | call_off | new_place_once_over | call_off_once_over
 
 // Invites one guest to January 9, and then changes their addresses. This returns their name.
 fn SmallCafe.invite_one(self, address: Address, delivery: Delivery) -> Text {
@@ -252,10 +252,10 @@ test "whatever has become of a guest's address, either a letter tells them or th
     small = SmallCafe("2027-01-09T23:00:00Z")
     (address, delivery, action) = (each(Address.all), each(Delivery.all), each(Action.all))
     name = small.invite_one(address, delivery)
-    if action is :move_once_over | :call_off_once_over { move_clock(2h) }
+    if action is :new_place_once_over | :call_off_once_over { move_clock(2h) }
     (screen, button, accept) = match action {
       :withdraw => ("/invitations?day={january}", "Withdraw {name}", "Withdraw it")
-      :move | :change_day | :move_once_over =>
+      :new_place | :new_day | :new_place_once_over =>
         ("/sessions/{january}", "Change day, time or place", "Save")
       :call_off | :call_off_once_over => ("/sessions/{january}", "Call off", "Call it off")
     }
@@ -265,14 +265,14 @@ test "whatever has become of a guest's address, either a letter tells them or th
     is_promised = tab.has_text(css("dialog"), "be told")
     is_asked = tab.has_text(css("dialog"), name) and tab.has_text(css("dialog"), "yourself")
     if accept == "Save" { tab.type("Place", "Garden") }
-    if action is :change_day { tab.type("Day", "2027-01-16") }
+    if action is :new_day { tab.type("Day", "2027-01-16") }
     tab.click(accept)
     tab.close()
     set_peer("smtp", :ok, optional: true)
     wait(15m)
 
     is_told = since.outgoing_calls("MAIL").any(letter => {
-      if action is :change_day { return letter.body.contains("We've had to move") }
+      if action is :new_day { return letter.body.contains("We've had to move") }
       letter.body.contains("We're sorry") or letter.body.contains("Our plans have changed")
     })
 
