@@ -1,6 +1,7 @@
 // A café whose people and skills a test calls by name, and what Olive does and sees there.
 // seating_cafe, booked_cafe and quiet_cafe each set one up.
 import calls { Edit, ExportCall, Seen }
+import test_tabs { css }
 import time { Date }
 import ./actors { Actor, member, moving, organizer, signed_in }
 import ./attendance { Answer }
@@ -118,6 +119,14 @@ pub fn Cafe.rearrange(self, arrangements: Arrangements) {
 // What Invitations is sent.
 pub fn Cafe.desk(self, day: Date = february) -> Desk {
   @olive.client.send(Server.invitations.desk(day)) else panic("that session is over")
+}
+
+// What Invitations says of each invited person's letter, by name.
+pub fn Cafe.deliveries(self) -> List<Text> {
+  tab = @olive.client.open_tab("/invitations")
+  shown = tab.texts(css(".delivery"))
+  tab.close()
+  shown
 }
 
 // Who sits with whom, as the session's sheet has it.

@@ -1,10 +1,12 @@
+// Who is written to, and about which session. The other tests of letters are beside the code that
+// they check, which letters.stet lists, and expecting.tests tries all of it together.
 import calls { Edit, Seen }
 import test_tabs { css }
-import server/scenarios { checkpoint, kill, set_peer, start, wait }
+import server/scenarios { checkpoint, set_peer, wait }
+import ./booked_cafe { booked_cafe }
 import ./busy_cafe { BusyCafe }
-import ./correspondence { Change, Correspondence }
-import ./dates { april, march, usual }
-import ./inbox { letters_to }
+import ./dates { april, february, february_20, march, usual }
+import ./inbox { bring_mail_back, emailed, letters_to }
 import ./invitations
 import ./main { play }
 import ./sessions { Arrangements }
@@ -61,36 +63,26 @@ test "someone who was emailed hears of a change, and that their practice is off"
   })
 }
 
-test "a letter outlasts an outage and a restart, unless it's withdrawn meanwhile" with scenarios {
+test "a move emails nobody whose address was added after they were invited" with scenarios {
   play(() => {
-    BusyCafe { olive, carla, darning, .. } = BusyCafe()
-    set_peer("smtp", :down)
-    for day in [march(13), april] {
-      olive.client.send(Server.invitations.invite(day, carla, darning))
-    }
-
-    olive.client.send(Server.invitations.withdraw(april, carla, Seen.of(none)))
-    kill()
-
-    since = checkpoint()
-    set_peer("smtp", :ok)
-    start([])
-    wait(15m)
-    expect letters_to("carla", since).map(letter => letter.contains("March 13")) == [true]
+    (cafe, since) = (booked_cafe(), checkpoint())
+    cafe.olive.set_email(cafe.id("Joe"), "joe@example.com")
+    expect cafe.move(february, february_20) == "" and emailed(since) == "ann ben lia"
   })
 }
 
-test "an invitation that's withdrawn while its letter is on the way is followed by another"
-    with scenarios {
+// ## Following a session that moves
+
+test "a waiting letter keeps to its own session when another takes the old day" with scenarios {
   play(() => {
-    BusyCafe { olive, carla, darning, .. } = BusyCafe()
-    since = checkpoint()
-    set_peer("smtp", :slow(3s))
-    olive.client.send(Server.invitations.invite(april, carla, darning))
-    wait(1s)
-    olive.client.send(Server.invitations.withdraw(april, carla, Seen.of(none)))
-    wait(30s)
-    expect letters_to("carla", since).map(letter => letter.contains("We're sorry")) == [false, true]
+    (cafe, since) = (booked_cafe(), checkpoint())
+    set_peer("smtp", :down)
+    cafe.invite("Dev", "Zippers")
+    expect cafe.move(february, february_20) == ""
+    cafe.olive.plan(february)
+    cafe.invite("Dev", "Zippers")
+    bring_mail_back()
+    expect letters_to("dev", since).map(it => it.contains("February 20")).sorted() == [false, true]
   })
 }
 
@@ -102,77 +94,4 @@ test "a letter that was queued before sessions could move follows its session to
   }
 
   expect json.decode<Letter>(saved).current_day(book) == march(27)
-}
-
-test "an invitation that's on its way as the place changes is followed by the new place"
-    with scenarios {
-  play(() => {
-    mail = Correspondence()
-    set_peer("smtp", :slow(3s))
-    mail.invite()
-    wait(1s)
-    mail.set_place("Garden")
-    wait(1m)
-    expect mail.heard() == ["Reading room", "Garden"]
-  })
-}
-
-test "an invitation that the relay took but never confirmed is still called off" with scenarios {
-  play(() => {
-    mail = Correspondence()
-    set_peer("smtp", :drop)
-    mail.invite()
-    wait(200ms)
-    set_peer("smtp", :ok)
-    mail.withdraw()
-    wait(15m)
-    expect mail.heard() == ["Reading room", "off"]
-  })
-}
-
-test "withdrawing, inviting and withdrawing during an outage still calls it off" with scenarios {
-  play(() => {
-    mail = Correspondence()
-    mail.invite()
-    wait(1m)
-    set_peer("smtp", :down)
-    mail.withdraw()
-    mail.invite()
-    wait(30m)
-    mail.withdraw()
-    set_peer("smtp", :ok)
-    wait(30m)
-    expect mail.heard() == ["Reading room", "off"]
-  })
-}
-
-test "calling off an emailed invitation waits until a wrong mail setting is put right"
-    with scenarios {
-  play(() => {
-    mail = Correspondence()
-    mail.invite()
-    wait(1m)
-    start(["MAIL_FROM=mistyped"])
-    mail.withdraw()
-    wait(1m)
-    start(["MAIL_FROM=app@example.com"])
-    wait(30m)
-    expect mail.heard() == ["Reading room", "off"]
-  })
-}
-
-test "a letter that's on its way as the plans change doesn't count as emailed when it arrives"
-    with scenarios {
-  play(() => {
-    mail = Correspondence()
-    set_peer("smtp", :slow(3s))
-    mail.make(march(2), :invite_or_withdraw, "")
-    wait(1s)
-    change: Change = each(:new_place, :other_time, :move(3, true), :call_off_and_ask_again)
-    mail.make(march(2), change, "Garden")
-    set_peer("smtp", :status(550))
-    wait(1m)
-    expect mail.diary() == [(march(2), "10:30 (Reading room)")]
-    expect mail.shown_as_emailed().is_empty()
-  })
 }

@@ -1,4 +1,4 @@
-// The letters about a session that moves to another day.
+// What each letter says, which may have changed by the time that it's sent.
 import time
 import server/scenarios { checkpoint, kill, set_peer, start, wait }
 import ./booked_cafe { booked_cafe }
@@ -36,6 +36,8 @@ test "everyone who was emailed gets one letter, with both days, the time and the
   })
 }
 
+// ## When events overtake a letter
+
 test "letters that wait through two moves go out for the last day" with scenarios {
   play(() => {
     (cafe, since) = (booked_cafe(), checkpoint())
@@ -61,29 +63,6 @@ test "letters that wait through two moves go out for the last day" with scenario
     desk = cafe.desk(february_27)
     expect desk.invited.filter(it => it.is_emailed).map(it => it.name)
       == ["Ann", "Ben", "Dev", "Lia"]
-  })
-}
-
-test "an invitation that's on its way as the session moves is followed by the new day"
-    with scenarios {
-  play(() => {
-    (cafe, since) = (booked_cafe(), checkpoint())
-    set_peer("smtp", :slow(3s))
-    cafe.invite("Dev", "Zippers")
-    wait(1s)
-    expect cafe.move(february, february_20) == ""
-    bring_mail_back()
-    expect letters_to("dev", since).map(it => it.contains("February 20")) == [false, true]
-    desk = cafe.desk(february_20)
-    expect desk.invited.any(it => it.name == "Dev" and it.is_emailed)
-  })
-}
-
-test "a move emails nobody whose address was added after they were invited" with scenarios {
-  play(() => {
-    (cafe, since) = (booked_cafe(), checkpoint())
-    cafe.olive.set_email(cafe.id("Joe"), "joe@example.com")
-    expect cafe.move(february, february_20) == "" and emailed(since) == "ann ben lia"
   })
 }
 
@@ -133,19 +112,6 @@ test "a session that moves back before its letters go still asks again" with sce
     [letter] = letters_to("lia", since) else panic("there should be one")
     expect letter.contains("We meet on Saturday, February 13")
       and letter.contains("whether you can come")
-  })
-}
-
-test "a waiting letter keeps to its own session when another takes the old day" with scenarios {
-  play(() => {
-    (cafe, since) = (booked_cafe(), checkpoint())
-    set_peer("smtp", :down)
-    cafe.invite("Dev", "Zippers")
-    expect cafe.move(february, february_20) == ""
-    cafe.olive.plan(february)
-    cafe.invite("Dev", "Zippers")
-    bring_mail_back()
-    expect letters_to("dev", since).map(it => it.contains("February 20")).sorted() == [false, true]
   })
 }
 

@@ -1,14 +1,54 @@
-// Letters that the mail relay refuses. A scene's relay gives a code, and chooses its own words.
-import test_tabs { css }
+// Letters that the mail relay can't take at first, and how they're tried again.
+import calls { Seen }
+import test_tabs
 import server/scenarios { checkpoint, kill, set_peer, start, wait }
+import ./busy_cafe { BusyCafe }
 import ./cafe { Cafe }
-import ./dates { afternoon, february, february_20, usual }
+import ./correspondence { Correspondence }
+import ./dates { afternoon, april, february, february_20, march, usual }
 import ./inbox { answer_mail_to, emailed, letters_to }
 import ./invitations
 import ./main { play }
 import ./people { Details }
 import ./quiet_cafe { quiet_cafe }
-import ./sessions { Arrangements }
+import ./sessions
+
+test "a letter outlasts an outage and a restart, unless it's withdrawn meanwhile" with scenarios {
+  play(() => {
+    BusyCafe { olive, carla, darning, .. } = BusyCafe()
+    set_peer("smtp", :down)
+    for day in [march(13), april] {
+      olive.client.send(Server.invitations.invite(day, carla, darning))
+    }
+
+    olive.client.send(Server.invitations.withdraw(april, carla, Seen.of(none)))
+    kill()
+
+    since = checkpoint()
+    set_peer("smtp", :ok)
+    start([])
+    wait(15m)
+    expect letters_to("carla", since).map(letter => letter.contains("March 13")) == [true]
+  })
+}
+
+test "calling off an emailed invitation waits until a wrong mail setting is put right"
+    with scenarios {
+  play(() => {
+    mail = Correspondence()
+    mail.invite()
+    wait(1m)
+    start(["MAIL_FROM=mistyped"])
+    mail.withdraw()
+    wait(1m)
+    start(["MAIL_FROM=app@example.com"])
+    wait(30m)
+    expect mail.heard() == ["Reading room", "off"]
+  })
+}
+
+// ## Refusals
+// A scene's relay gives a code, and chooses its own words.
 
 // Something that Olive does, with one person who is then written to, and what they're told.
 table Act  | login: Str | words: Str {
@@ -29,23 +69,14 @@ fn perform(cafe: Cafe, act: Act) {
   }
 }
 
-// What Invitations says beside Ann, and then Ben.
-fn deliveries(cafe: Cafe) -> List<Text> {
-  tab = cafe.olive.client.open_tab("/invitations")
-  shown = tab.texts(css(".delivery"))
-  tab.close()
-  shown
-}
-
-const all_but_ann: List<Text> = ["Not emailed, so call 555 0101", "Emailed"]
-
 test "a letter about a move outlasts a full mailbox and a restart, and only then counts as emailed"
     with scenarios, test_tabs {
   play(() => {
     (cafe, since) = (quiet_cafe(), checkpoint())
     answer_mail_to("ann", :status(552))
     perform(cafe, :move)
-    expect emailed(since) == "ben" and deliveries(cafe) == all_but_ann
+    expect emailed(since) == "ben"
+      and cafe.deliveries() == ["Not emailed, so call 555 0101", "Emailed"]
 
     wait(10m)
     answer_mail_to("ann", :ok)
@@ -53,38 +84,7 @@ test "a letter about a move outlasts a full mailbox and a restart, and only then
     start([])
     wait(24h)
     expect emailed(since) == "ann ben" and letters_to("ann", since)[0].contains(Act.move.words)
-    expect deliveries(cafe) == ["Emailed", "Emailed"]
-  })
-}
-
-test "someone whose letter is given up isn't shown as emailed, and still gets later news"
-    with scenarios, test_tabs {
-  play(() => {
-    (cafe, since) = (quiet_cafe(), checkpoint())
-    answer_mail_to("ann", :status(550))
-    perform(cafe, :new_time)
-    for _ in 0..4 {
-      wait(24h)
-      expect deliveries(cafe) == all_but_ann
-    }
-
-    answer_mail_to("ann", :ok)
-    wait(12h)
-    expect deliveries(cafe) == all_but_ann and cafe.seats() == "Ann:Meg Ben:Tom"
-    expect letters_to("ann", since).is_empty()
-
-    cafe.rearrange(Arrangements { ..afternoon, place: "Town hall" })
-    wait(30s)
-    expect letters_to("ann", since).map(it => it.contains("at 14:00 (Town hall)")) == [true]
-    expect deliveries(cafe) == ["Emailed", "Emailed"]
-  })
-}
-
-test "a save that changes nothing leaves everyone emailed" with scenarios, test_tabs {
-  play(() => {
-    (cafe, since) = (quiet_cafe(), checkpoint())
-    expect cafe.move(february, february) == ""
-    expect emailed(since) == "" and deliveries(cafe) == ["Emailed", "Emailed"]
+    expect cafe.deliveries() == ["Emailed", "Emailed"]
   })
 }
 
