@@ -4,6 +4,7 @@ import time { Date, TimeOfDay }
 import server/scenarios { move_clock }
 import ./sessions { Arrangements }
 
+pub const november = Date { year: 2026, month: 11, day: 14 }
 pub const december = Date { year: 2026, month: 12, day: 12 }
 pub const january = Date { year: 2027, month: 1, day: 9 }
 pub const february = Date { year: 2027, month: 2, day: 13 }

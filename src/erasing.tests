@@ -1,11 +1,13 @@
 import test_tabs { css }
-import server/scenarios
+import server/scenarios { checkpoint }
 import ./account
 import ./actors { member }
 import ./class_cafe { Class }
 import ./dates { january, march }
+import ./inbox { emailed }
 import ./invitations
 import ./main { play }
+import ./quiet_cafe { quiet_cafe }
 
 test "erasing someone takes their steps, their invitation and their sign-in"
     with scenarios, test_tabs {
@@ -40,5 +42,16 @@ test "nobody erases themselves, a mender whose name is on a step, or a step they
     }
 
     expect olive.client.send(Server.erasing.preview(meg.id)) is none
+  })
+}
+
+test "erasing an invited learner frees their place, and sends no letter" with scenarios {
+  play(() => {
+    (cafe, since) = (quiet_cafe(), checkpoint())
+    erasure = cafe.olive.client.send(Server.erasing.preview(cafe.id("Ann"))) else never
+    cafe.olive.client.send(Server.erasing.erase(Seen.of(erasure)))
+    expect emailed(since) == "" and cafe.desk().invited.map(it => it.name) == ["Ben"]
+    expect cafe.desk().menders.map(it => (it.name, it.places_left))
+      == [("Meg", 2), ("Priya", 2), ("Tom", 1)]
   })
 }

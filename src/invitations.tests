@@ -1,12 +1,14 @@
 import tasks
 import test_tabs { css }
-import server/scenarios { wait }
+import server/scenarios { checkpoint, wait }
 import ./attendance
 import ./busy_cafe { BusyCafe }
 import ./class_cafe { Class }
-import ./dates { april, february, march }
+import ./dates { april, december, february, january, march, november }
+import ./inbox { emailed, letters_to }
 import ./main { play }
 import ./people
+import ./quiet_cafe { quiet_cafe }
 import ./steps { NewStep }
 
 test "someone is invited to a session once, even by several calls at the same time" with scenarios {
@@ -170,5 +172,47 @@ test "an organizer invites someone to one session, notes the answer, and withdra
       == ["Elsa Berg", "Ben Okafor", "Carla Weiss", "Dev Patel"]
     tab.type("Session", "{march(13)}")
     expect tab.count(css(".suggestions .name")) == 6
+  })
+}
+
+test "withdrawing a mender's invitation to learn clears their yes, but not the seats with them"
+    with scenarios, test_tabs {
+  play(() => {
+    (cafe, since) = (quiet_cafe(), checkpoint())
+    cafe.meg.enroll(cafe.meg.id, cafe.id("Zippers"))
+    cafe.invite("Meg", "Zippers")
+    cafe.meg.client.send(Server.attendance.answer(february, cafe.meg.id, :coming))
+    expect emailed(since) == "meg" and cafe.seats() == "Ann:Meg Ben:Tom Meg:Tom"
+
+    cafe.withdraw("Meg")
+    expect emailed(since) == "meg meg" and cafe.seats() == "Ann:Meg Ben:Tom"
+    expect letters_to("meg", since)[1].contains("can't offer you practice on Saturday, February 13")
+    tab = cafe.olive.client.open_tab("/invitations")
+    expect tab.texts(css("#menders .name")) == ["Meg", "Priya", "Tom"]
+    expect tab.texts(css("#menders .badge")) == ["No answer", "No answer", "No answer"]
+    expect tab.texts(css(".places-left")) == ["1 place left", "2 places left", "1 place left"]
+  })
+}
+
+test "someone who finishes a skill early is ranked for another only once that invitation is withdrawn"
+    with scenarios, test_tabs {
+  play(() => {
+    cafe = quiet_cafe()
+    (ann, hems) = (cafe.id("Ann"), cafe.id("Hems"))
+    cafe.olive.enroll(ann, hems)
+    days = [november, december, january]
+    for day in days { cafe.olive.plan(day) }
+    cafe.meg.teach(ann, cafe.id("Darning"), days)
+
+    tab = cafe.olive.client.open_tab("/invitations")
+    expect tab.texts(css("#invited .name")) == ["Ann", "Ben"]
+    expect tab.texts(css("#invited .person small")) == ["No step to take now", "Zippers"]
+    expect cafe.seats() == "Ben:Tom" and cafe.in_need() == ""
+    expect cafe.ranking() == ["Lia Darning Ann"]
+    expect cafe.olive.refusal(Server.invitations.invite(february, ann, hems))
+      == "Ann is already invited to that session."
+
+    cafe.withdraw("Ann")
+    expect cafe.ranking() == ["Ann Hems Priya", "Lia Darning Ann"]
   })
 }

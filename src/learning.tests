@@ -1,8 +1,11 @@
 import server/scenarios
 import ./account
 import ./actors { member, organizer }
+import ./dates { january }
 import ./main { play }
 import ./people
+import ./quiet_cafe { quiet_cafe }
+import ./sign_ins
 import ./skills
 
 test "vouching makes someone a mender, who can see everyone but choose for nobody else"
@@ -65,5 +68,24 @@ test "a skill stays while it's on someone's page, and can't be taken up once it'
     expect olive.enroll(lia, darning) fails e and e.message == "That skill has been removed."
     expect olive.note("Bo", wants: [darning]) fails e
       and e.message == "That skill has been removed."
+  })
+}
+
+test "a lone organizer can't take over a skill whose mender has left, but can vouch for another"
+    with scenarios {
+  play(() => {
+    cafe = quiet_cafe()
+    (olive, darning) = (cafe.olive, cafe.id("Darning"))
+    olive.plan(january)
+    cafe.meg.teach(cafe.lia.id, darning, [january])
+    olive.client.send(Server.sign_ins.set_disabled(cafe.meg.id, true))
+    expect cafe.in_need() == "Ann"
+
+    expect olive.refusal(Server.learning.vouch(olive.id, darning))
+      == "You can only vouch for yourself as a skill's first mender. Ask another organizer."
+    expect olive.refusal(Server.learning.remove(cafe.meg.id, darning))
+      == "Meg has taken or recorded steps in Darning. Put it aside instead."
+    olive.vouch(cafe.tom.id, darning)
+    expect cafe.in_need() == "Ann"
   })
 }

@@ -3,13 +3,16 @@
 import calls { Edit, Seen }
 import test_tabs { css }
 import server/scenarios { checkpoint, set_peer, wait }
+import ./actors { signed_in }
 import ./booked_cafe { booked_cafe }
 import ./busy_cafe { BusyCafe }
-import ./dates { april, february, february_20, march, usual }
+import ./dates { afternoon, april, february, february_20, march, usual }
 import ./inbox { bring_mail_back, emailed, letters_to }
 import ./invitations
 import ./main { play }
+import ./quiet_cafe { quiet_cafe }
 import ./sessions { Arrangements }
+import ./sign_ins
 
 test "an invitation is emailed if there's an address, and the page says which were"
     with scenarios, test_tabs {
@@ -68,6 +71,25 @@ test "a move emails nobody whose address was added after they were invited" with
     (cafe, since) = (booked_cafe(), checkpoint())
     cafe.olive.set_email(cafe.id("Joe"), "joe@example.com")
     expect cafe.move(february, february_20) == "" and emailed(since) == "ann ben lia"
+  })
+}
+
+test "replies go to the organizer who invited them, or who made the change" with scenarios {
+  play(() => {
+    cafe = quiet_cafe()
+    cafe.olive.client.send(Server.sign_ins.set_role(cafe.priya.id, :organizer))
+    inviting = checkpoint()
+    signed_in("priya").client
+      .send(Server.invitations.invite(february, cafe.lia.id, cafe.id("Darning")))
+    expect emailed(inviting) == "lia"
+    expect inviting.outgoing_calls("MAIL")[0].header("Reply-To") == "priya@example.com"
+
+    changing = checkpoint()
+    cafe.rearrange(afternoon)
+    expect emailed(changing) == "ann ben lia"
+    for letter in changing.outgoing_calls("MAIL") {
+      expect letter.header("Reply-To") == "olive@example.com"
+    }
   })
 }
 

@@ -1,11 +1,14 @@
 // What each letter says, which may have changed by the time that it's sent.
+import test_tabs { css }
 import time
 import server/scenarios { checkpoint, kill, set_peer, start, wait }
 import ./booked_cafe { booked_cafe }
 import ./dates { afternoon, february, february_20, february_27, march, set_clock, usual }
-import ./inbox { bring_mail_back, emailed, letters_to }
+import ./inbox { answer_mail_to, bring_mail_back, emailed, letters_to }
+import ./learning
 import ./main { play }
-import ./sessions
+import ./quiet_cafe { quiet_cafe }
+import ./sessions { Arrangements }
 
 test "everyone who was emailed gets one letter, with both days, the time and the place"
     with scenarios {
@@ -36,7 +39,63 @@ test "everyone who was emailed gets one letter, with both days, the time and the
   })
 }
 
+test "a letter about a session that has no place gives just the day and the time"
+    with scenarios, test_tabs {
+  play(() => {
+    (cafe, since) = (quiet_cafe(), checkpoint())
+    cafe.rearrange(Arrangements { ..usual, place: "" })
+    expect emailed(since) == "ann ben" and cafe.deliveries() == ["Emailed", "Emailed"]
+    for name in ["Ann", "Ben"] {
+      expect letters_to(name.lower_ascii(), since)[0]
+        == "Hello {name},\n\nOur plans have changed. We meet on Saturday, February 13, at 10:30."
+    }
+  })
+}
+
 // ## When events overtake a letter
+
+test "an invitation isn't sent if its skill has left their page meanwhile"
+    with scenarios, test_tabs {
+  play(() => {
+    (cafe, since) = (quiet_cafe(), checkpoint())
+    set_peer("smtp", :down)
+    cafe.invite("Lia", "Darning")
+    cafe.olive.client.send(Server.learning.remove(cafe.lia.id, cafe.id("Darning")))
+    set_peer("smtp", :ok)
+    wait(1h)
+    expect emailed(since) == "" and cafe.seats() == "Ann:Meg Ben:Tom"
+
+    tab = cafe.olive.client.open_tab("/invitations")
+    expect tab.texts(css("#invited .name")) == ["Ann", "Ben", "Lia"]
+    expect tab.texts(css("#invited .person small")) == ["Darning", "Zippers", "No step to take now"]
+    expect tab.texts(css(".delivery")) == ["Emailed", "Emailed", "Not emailed, so call 555 0102"]
+  })
+}
+
+test "after the letter about a move is given up, a call-off names only the new day"
+    with scenarios, test_tabs {
+  play(() => {
+    (cafe, since) = (quiet_cafe(), checkpoint())
+    answer_mail_to("ann", :status(550))
+    expect cafe.move(february, february_20) == ""
+    wait(96h)
+    answer_mail_to("ann", :ok)
+    wait(12h)
+    expect cafe.deliveries() == ["Not emailed, so call 555 0101", "Emailed"]
+
+    tab = cafe.olive.client.open_tab("/sessions/{february_20}")
+    tab.click("Call off")
+    expect tab.is_visible("Everyone who is invited will be told by email.")
+    expect tab.count(css("dialog li")) == 0
+    tab.click("Call it off")
+    wait(30s)
+    expect letters_to("ann", since) == [
+      "Hello Ann,\n\nWe're sorry, but we can't offer you practice on Saturday, February 20 after all.",
+    ]
+    expect since.outgoing_calls("MAIL ann@example.com")[0].header("Subject")
+      == "Your practice on Saturday, February 20 is off"
+  })
+}
 
 test "letters that wait through two moves go out for the last day" with scenarios {
   play(() => {
