@@ -1,10 +1,11 @@
 // Scenes run the real main on a simulated network, disk and clock. actors.tests has their people.
 import calls { Edit, Seen }
+import time { Date }
 import server/scenarios { Checkpoint, TestClient, anonymous, checkpoint, set_peer, start, wait }
 import ./actors { signed_in }
-import ./dates { afternoon, february, february_20, set_clock }
+import ./dates { afternoon, february, february_20, march, set_clock }
 import ./filling
-import ./inbox { emailed }
+import ./inbox { emailed, letters_to }
 import ./invitations
 import ./people
 import ./sessions
@@ -31,20 +32,20 @@ test "the server starts with no settings, and shows a stranger nothing" with sce
   })
 }
 
-// The last release without seats saved these files. They have seating_cafe.tests's learners and
-// menders, and Lia, Ann and Joe have been emailed invitations to practice Darning on February 13.
-const old_state_0: [u8] = embed "../test/book_before_seats/state.0"
-const old_state_1: [u8] = embed "../test/book_before_seats/state.1"
-const old_state_end: [u8] = embed "../test/book_before_seats/state.end"
+// ## Books that earlier releases saved
 
-// Runs a scene on that book, and gives it an organizer and the moment before the server started.
-fn play_on_old_book(scene: fn(TestClient, Checkpoint)) {
-  files: [(Str, [u8])] = [
-    ("data/state.0", old_state_0),
-    ("data/state.1", old_state_1),
-    ("data/state.end", old_state_end),
-  ]
+// The last release without seats saved this. It has seating_cafe.tests's learners and menders, and
+// Lia, Ann and Joe have been emailed invitations to practice Darning on February 13.
+const before_seats = embed "../test/book_before_seats/"
 
+// Ann was emailed an invitation to February 13, and Ben one to March 13. Then the relay went down,
+// Ann's session was moved to February 20, and Dev was invited to a new one on February 13.
+const with_waiting_letters = embed "../test/book_with_waiting_letters/"
+
+// Runs a scene on one of those, and gives it an organizer and the moment before the server started.
+fn play_on_old_book(book: [(Str, [u8])], scene: fn(TestClient, Checkpoint)) {
+  paths = book.map(((name, _)) => "data/{name}")
+  files = List.filled_by(book.size, i => (paths[i][..], book[i].1))
   scenarios.run(main, autostart: false, files: files, () => {
     set_clock("2027-01-10T12:00:00Z")
     since = checkpoint()
@@ -56,7 +57,7 @@ fn play_on_old_book(scene: fn(TestClient, Checkpoint)) {
 
 test "a book from before there were seats opens without any, and Fill gives them out"
     with scenarios {
-  play_on_old_book((pat, since) => {
+  play_on_old_book(before_seats, (pat, since) => {
     desk = pat.send(Server.invitations.desk(february)) else never
     expect desk.invited.filter(it => it.needs_mender and it.is_emailed).map(it => it.name)
       == ["Ann", "Joe", "Lia"]
@@ -73,13 +74,13 @@ test "a book from before there were seats opens without any, and Fill gives them
   })
 }
 
-fn shown_as_emailed(organizer: TestClient) -> List<Text> {
-  desk = organizer.send(Server.invitations.desk(none)) else never
+fn shown_as_emailed(organizer: TestClient, day: Date? = none) -> List<Text> {
+  desk = organizer.send(Server.invitations.desk(day)) else never
   desk.invited.filter(it => it.is_emailed).map(it => it.name)
 }
 
 test "an older book's invitations count as emailed until their session changes" with scenarios {
-  play_on_old_book((pat, since) => {
+  play_on_old_book(before_seats, (pat, since) => {
     expect shown_as_emailed(pat) == ["Ann", "Joe", "Lia"]
     set_peer("smtp", :down)
     was = (pat.send(Server.invitations.desk(february)) else never).session.arrangements
@@ -91,5 +92,16 @@ test "an older book's invitations count as emailed until their session changes" 
     set_peer("smtp", :ok)
     wait(30m)
     expect emailed(since) == "ann joe lia" and shown_as_emailed(pat) == ["Ann", "Joe", "Lia"]
+  })
+}
+
+test "the letters that an earlier release left waiting go, each for its own session"
+    with scenarios {
+  play_on_old_book(with_waiting_letters, (pat, since) => {
+    expect emailed(since) == "ann dev"
+    expect letters_to("ann", since)[0].contains("February 13.\n\nWe meet on Saturday, February 20")
+    expect letters_to("dev", since)[0].contains("again. We meet on Saturday, February 13")
+    expect [february, february_20, march(13)].map(day => shown_as_emailed(pat, day).join(" "))
+      == ["Dev", "Ann", "Ben"]
   })
 }

@@ -8,6 +8,7 @@
 import ./cafe { Cafe }
 import ./dates { december, february, january, march }
 
+
 pub fn seating_cafe() -> Cafe {
   cafe = Cafe(
     [december, january, february, march(13)],
