@@ -13,15 +13,15 @@ import server/http
 import server/private_rows
 import server/saved_state
 import ./access
-import ./letters
 import ./privacy  // so that its claims are proved
 import ./routes
+import ./sending
 import ./sign_ins
 import ./state { database }
 
 // Nothing else can look inside someone's contact details. This doesn't cover a copy of them.
 claim never uses private_rows.read_as except [access.contact, access.mail_address]
-claim never uses access.mail_address except [letters.send_queued]
+claim never uses access.mail_address except [sending.send_queued]
 
 fn main() {
   system.private_file_modes()  // so that this machine's other users can't read what it saves

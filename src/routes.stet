@@ -16,6 +16,7 @@ import ./people
 import ./places
 import ./reset
 import ./seating
+import ./sending
 import ./sessions
 import ./sheet
 import ./sign_ins
@@ -53,7 +54,7 @@ pub fn add(edit router: backend.Router) {
   steps.add_routes(edit router)
   backend.add_sign_out(edit router, database)
   router.background(() => account_mail.send_links(database))
-  router.background(() => letters.send_queued())
+  router.background(() => sending.send_queued())
 }
 
 // Says who sent each request.

@@ -8,7 +8,6 @@
 import ./cafe { Cafe }
 import ./dates { december, february, january, march }
 
-
 pub fn seating_cafe() -> Cafe {
   cafe = Cafe(
     [december, january, february, march(13)],

@@ -1,6 +1,5 @@
 import ./dates { march }
 
-
 fn steps_on(days: [Int]) -> List<Step> {
   days.map(day => Step { session: march(day), mender_id: "meg" })
 }
