@@ -185,7 +185,7 @@ fn place(edit db: State, day: Date, entry: Entry) -> Placement? {
 
   mender = try seating.choice_in(db, day, skill_id)
   if invitation is none {
-    db.invitations.insert((day, person_id), Invitation { skill_id })
+    db.invitations.insert((day, person_id), Invitation(skill_id))
   }
 
   prove if (old db).has_sound_seats() { db.has_sound_seats() }

@@ -228,7 +228,7 @@ export mutation invite(
   }
 
   claim if succeeds {
-    db.invitations.row(key) == Invitation { skill_id }
+    db.invitations.row(key) == Invitation(skill_id)
       and db.invitations.differs_only_at(old db.invitations, key)
       and db.seats.differs_only_at(old db.seats, key)
       and identical(db, State { ..old db, invitations: db.invitations, seats: db.seats })
@@ -258,7 +258,7 @@ export mutation invite(
     fail calls.invalid("No mender in {entry.skill} has a place for {name}.").with_code("no_place")
   }
 
-  db.invitations.insert((day, person_id), Invitation { skill_id })
+  db.invitations.insert((day, person_id), Invitation(skill_id))
   prove if (old db).has_sound_seats() { db.has_sound_seats() and db.seats.row(key) is none }
   if choice is some(mender) {
     db.give_seat((day, person_id), Seat { mender_id: mender.id })

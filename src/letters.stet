@@ -1,5 +1,6 @@
 // The emails about an invitation, and where they go. Each is queued in the change that causes it,
-// so none is lost in a crash. From there sending.stet sends it, in the words of wording.stet.
+// so none is lost in a crash. From there sending.stet sends it, in the words of wording.stet, and
+// heard.stet keeps what its reader has been told.
 part telling
 
 import json { Json }

@@ -76,7 +76,7 @@ data Attempt { subject: Text, text: Text, revision: Text?, is_first: Bool, earli
 fn begin_attempt(edit db: State, letter: Letter, now: Moment) -> Attempt? {
   (news, day) = wording.latest_news(db, letter, now)
   invitation = db.invitations.get((day, letter.person_id))
-  if letter.news is :moved and invitation?.unheard_moves.has(letter.earlier_moves) == true {
+  if letter.news is :moved and invitation?.was_unheard_at(letter.earlier_moves) == true {
     return none
   }
 
@@ -85,7 +85,7 @@ fn begin_attempt(edit db: State, letter: Letter, now: Moment) -> Attempt? {
 
   // If a new invitation has overtaken a withdrawal, they still have the old one's letter.
   if words is not none or news is :withdrawn {
-    _ = db.invitations.update((day, letter.person_id), it => { it.may_have_heard = true })
+    _ = db.invitations.update((day, letter.person_id), it => it.note_attempt())
   }
 
   (subject, text) = try words
@@ -98,19 +98,14 @@ fn begin_attempt(edit db: State, letter: Letter, now: Moment) -> Attempt? {
 fn note_unheard(edit db: State, letter: Letter, earlier_moves: Int) {
   numbers = db.moves_of(letter.day, letter.earlier_moves).map(((number, _)) => number)
   key = (letter.current_day(db), letter.person_id)
-  _ = db.invitations.update(key, it => {
-    it.may_have_heard = false
-    it.unheard_moves.append(numbers.filter(number => number >= earlier_moves))
-  })
+  meanwhile = numbers.filter(number => number >= earlier_moves)
+  _ = db.invitations.update(key, it => it.note_unheard(meanwhile))
 }
 
 fn note_sent(edit db: State, edit _tx: Tx, letter: Letter, told: Text?) {
   revision = told else return
   key = (letter.current_day(db), letter.person_id)
-  _ = db.invitations.update(key, it => {
-    it.is_emailed = true
-    it.emailed_revision = revision
-  })
+  _ = db.invitations.update(key, it => it.note_emailed(revision))
 }
 
 fn current_recipient(person_id: Str) -> smtp.Mailbox? {

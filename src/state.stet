@@ -1,5 +1,6 @@
 // What the server saves. Rows are held in memory, and each change is synced to a log on disk before
 // the reply is sent. rules.stet says which changes are allowed.
+part heard
 part rules
 part seats
 part soundness
@@ -68,26 +69,6 @@ pub data Skill { name: Name, description: Blurb = "" }
 pub data Session { starts: TimeOfDay, place: Blurb = "", revision: Text = "" }
 
 pub data Move { from: Date, to: Date }
-
-// `may_have_heard` is set before a letter goes to the relay, since it can arrive and never be
-// confirmed. `is_emailed` is set once the relay has confirmed one that says when and where to come,
-// and `emailed_revision` is the session's revision in the latest of those. `unheard_moves` has the
-// numbers of any moves that were made while a first letter was failing, which need no news.
-pub data Invitation {
-  skill_id: Text,
-  is_emailed: Bool = false,
-  emailed_revision: Text = "",
-  may_have_heard: Bool = false,
-  unheard_moves: List<Int> = [],
-}
-
-// Whether they have to be told if it's moved or withdrawn.
-pub fn Invitation.is_owed_news(self) -> Bool { @is_emailed or @may_have_heard }
-
-// Whether their latest letter gave the day, time and place that the session has now.
-pub fn Invitation.is_up_to_date_with(self, session: Session) -> Bool {
-  @is_emailed and @emailed_revision == session.revision
-}
 
 pub type Answer = coming | not_coming
 
