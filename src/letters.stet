@@ -9,18 +9,37 @@ import time { Date }
 import server/jobs
 import server/members { Members }
 import server/saved_state { Tx }
-import ./state { State }
+import ./state { Move, State }
 
 pub type News = invited | changed | withdrawn | moved
 
 // Replies go to the account `reply_to`, which is the organizer who made the change. `day` is the
-// one that the session had just before that change, when the book had `earlier_moves` moves.
-pub data Letter { news: News, day: Date, person_id: Text, reply_to: Text, earlier_moves: Int = 0 }
+// one that the session had just before that change, and any move that it has made since then is
+// numbered `next_move_when_queued` or higher.
+pub data Letter {
+  news: News,
+  day: Date,
+  person_id: Text,
+  reply_to: Text,
+  next_move_when_queued: Int = 0,
+}
 
-pub Letter is Json { is_saved = true }
+pub Letter is Json {
+  is_saved = true
+  next_move_when_queued as "earlier_moves"
+}
 
-pub fn Letter.current_day(self, db: State) -> Date {
-  db.moves_of(@day, @earlier_moves).last()?.1.to else @day
+// The moves that its session has made since it was queued, with their numbers.
+pub fn Letter.later_moves(self, db: State) -> List<(Int, Move)> {
+  db.moves_of(@day, @next_move_when_queued)
+}
+
+pub fn Letter.current_day(self, db: State) -> Date { @later_moves(db).last()?.1.to else @day }
+
+// The number of the move that this is about. Its letters are queued just before a move is entered
+// in the book, so that was the next one.
+pub fn Letter.own_move(self) -> Int? {
+  if @news is :moved { @next_move_when_queued } else { none }
 }
 
 pub data Letters {}
@@ -31,7 +50,14 @@ pub Letters is jobs.Queue {
 }
 
 pub fn queue(db: State, edit tx: Tx, news: News, day: Date, person_id: Str) {
-  letter = Letter { news, day, person_id, reply_to: tx.user_id, earlier_moves: db.moves.size() }
+  letter = Letter {
+    news,
+    day,
+    person_id,
+    reply_to: tx.user_id,
+    next_move_when_queued: db.next_move(),
+  }
+
   Letters {}.add(edit tx, person_id, letter)
 }
 

@@ -76,7 +76,7 @@ pub fn move(edit db: State, edit tx: Tx, from: Date, to: Date, session: Session)
 
   spec before = db
   letters.queue_for_guests(db, edit tx, :moved, from)
-  db.moves.insert(db.moves.size(), Move { from, to })
+  db.moves.insert(db.next_move(), Move { from, to })
   db.sessions.remove(from)
   db.sessions.insert(to, session)
   move_rows(edit db.invitations, from, to)

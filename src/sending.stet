@@ -29,7 +29,7 @@ fn send(job: jobs.Job<Letter>) -> Text? {
   }
 
   recipient = try current_recipient(letter.person_id)
-  Attempt { subject, text, revision, is_first, earlier_moves } =
+  Attempt { subject, text, revision, is_first, next_move_when_written } =
     try database.change(rules.no_caller(), (db, tx) => begin_attempt(edit db, letter, tx.now))
 
   var message = smtp.Mail {
@@ -45,7 +45,10 @@ fn send(job: jobs.Job<Letter>) -> Text? {
 
   sent = mail.send(mailer.relay, message, mail.Options {})
   if is_first and sent is :rejected(_) | :retry(_) {
-    database.change(rules.no_caller(), (db, _) => note_unheard(edit db, letter, earlier_moves))
+    database.change(
+      rules.no_caller(),
+      (db, _) => note_unheard(edit db, letter, next_move_when_written),
+    )
   }
 
   require_accepted(sent, job.added_at)
@@ -67,16 +70,22 @@ fn require_accepted(take sent: mail.SendResult, queued_at: Moment) {
 }
 
 // `revision` is that of the session which the letter asks them to, if any. `is_first` says that no
-// earlier letter about this invitation can have arrived. `earlier_moves` is how many moves the book
-// had when this one was written.
-data Attempt { subject: Text, text: Text, revision: Text?, is_first: Bool, earlier_moves: Int }
+// earlier letter about this invitation can have arrived. A move that's made while this one is on
+// its way is numbered `next_move_when_written` or higher.
+data Attempt {
+  subject: Text,
+  text: Text,
+  revision: Text?,
+  is_first: Bool,
+  next_move_when_written: Int,
+}
 
 // Writes the letter and notes that it may arrive, in one change. So whatever happens to the
 // invitation is either in this letter or queues another.
 fn begin_attempt(edit db: State, letter: Letter, now: Moment) -> Attempt? {
   (news, day) = wording.latest_news(db, letter, now)
   invitation = db.invitations.get((day, letter.person_id))
-  if letter.news is :moved and invitation?.was_unheard_at(letter.earlier_moves) == true {
+  if letter.own_move() is some(number) and invitation?.was_unheard_at(number) == true {
     return none
   }
 
@@ -90,15 +99,15 @@ fn begin_attempt(edit db: State, letter: Letter, now: Moment) -> Attempt? {
 
   (subject, text) = try words
   revision = if news is :withdrawn { none } else { db.sessions.get(day)?.revision }
-  Attempt { subject, text, revision, is_first, earlier_moves: db.moves.size() }
+  Attempt { subject, text, revision, is_first, next_move_when_written: db.next_move() }
 }
 
 // A first attempt has certainly failed, so they aren't expecting any day that the session has left
 // since it began.
-fn note_unheard(edit db: State, letter: Letter, earlier_moves: Int) {
-  numbers = db.moves_of(letter.day, letter.earlier_moves).map(((number, _)) => number)
+fn note_unheard(edit db: State, letter: Letter, next_move_when_written: Int) {
+  numbers = letter.later_moves(db).map(((number, _)) => number)
+  meanwhile = numbers.filter(number => number >= next_move_when_written)
   key = (letter.current_day(db), letter.person_id)
-  meanwhile = numbers.filter(number => number >= earlier_moves)
   _ = db.invitations.update(key, it => it.note_unheard(meanwhile))
 }
 

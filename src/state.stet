@@ -155,10 +155,14 @@ pub fn State.today(self, now: Moment) -> Date {
   tzdata.load(@time_zone)?.to_local(now).date else time.date(now)
 }
 
-// The moves of the session that was on `day` just after the first `earlier_moves`, by number.
-pub fn State.moves_of(self, day: Date, earlier_moves: Int) -> List<(Int, Move)> {
+// The number that the next move of any session will get. None is ever removed, so there are no
+// gaps.
+pub fn State.next_move(self) -> Int { @moves.size() }
+
+// The moves from number `first` on, of the session that was on `day` just before that one.
+pub fn State.moves_of(self, day: Date, first: Int) -> List<(Int, Move)> {
   var found = List<(Int, Move)>(), current = day
-  for (number, move) in @moves.all().from(earlier_moves).to_list() {
+  for (number, move) in @moves.all().from(first).to_list() {
     if move.from != current { continue }
     current = move.to
     found.push((number, move))
