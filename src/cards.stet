@@ -42,8 +42,8 @@ pub spec fn Card.is_true_to(self, db: State) -> Bool {
     and @steps.map(step => step.session) == saved.steps.map(step => step.session)
 }
 
-// `held` is the session to offer for the next step, whose day must have come.
-pub fn Card.new(db: State, viewer: Viewer, entry: Entry, held: Date? = none) -> Card {
+// `step_day` is the session to offer for the next step, whose day must have come.
+pub fn Card.new(db: State, viewer: Viewer, entry: Entry, step_day: Date? = none) -> Card {
   claim result.person_id == entry.person_id and result.skill_id == entry.skill_id
   claim if entry.is_in(db) { result.is_true_to(db) }
 
@@ -63,7 +63,8 @@ pub fn Card.new(db: State, viewer: Viewer, entry: Entry, held: Date? = none) -> 
     may_choose: viewer.speaks_for(person_id),
     may_remove: access.removal_refusal(db, viewer, entry) is none,
     may_take_back: access.take_back_refusal(db, viewer, entry) is none,
-    may_record_at: if held is some(day) and access.step_refusal(db, viewer, entry, day) is none {
+    may_record_at: if step_day is some(day)
+        and access.step_refusal(db, viewer, entry, day) is none {
       day
     } else {
       none
@@ -101,6 +102,6 @@ export query of_person(user: User, db: State, now: Now, id: Text) -> List<Card> 
   claim if succeeds { are_all_of(result, db, id) }
 
   viewer = access.viewer_for(db, user)
-  held = sessions.latest_held(db, now)
-  access.entries_of(db, viewer, id).map(entry => Card(db, viewer, entry, held))
+  step_day = sessions.latest_held(db, now)
+  access.entries_of(db, viewer, id).map(entry => Card(db, viewer, entry, step_day))
 }

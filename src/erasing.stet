@@ -1,11 +1,10 @@
 // Taking someone out of the book altogether, as when they ask to be forgotten.
 import calls { Seen }
-import time { Date }
 import server/backend { Staff, Tx, User }
 import server/members
 import ./access
 import ./access { Viewer }
-import ./state { database, State }
+import ./state { database, GuestKey, State }
 
 // What an organizer is told will be lost.
 pub data Erasure { id: Text, name: Text, step_count: Int }
@@ -38,7 +37,7 @@ spec fn spares_all_but(was: State, now: State, erased: Str) -> Bool {
     key.0 == erased or now.trainings.row(key) == was.trainings.row(key)
   }
 
-  same_plans = every key: (Date, Text) {
+  same_plans = every key: GuestKey {
     key.1 == erased
       or (now.invitations.row(key) == was.invitations.row(key)
         and now.answers.row(key) == was.answers.row(key))
@@ -78,12 +77,12 @@ fn remove_from_sessions(edit db: State, person_id: Str) {
         and db.answers.row((days[i], person_id)) is none
     }
 
-    invariant every key: (Date, Text) {
+    invariant every key: GuestKey {
       db.invitations.row(key) == original.invitations.row(key)
         or (db.invitations.row(key) is none and key.1 == person_id)
     }
 
-    invariant every key: (Date, Text) {
+    invariant every key: GuestKey {
       db.answers.row(key) == original.answers.row(key)
         or (db.answers.row(key) is none and key.1 == person_id)
     }

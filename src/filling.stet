@@ -10,7 +10,7 @@ import ./letters
 import ./ranking
 import ./seating
 import ./sessions
-import ./state { Invitation, Seat, SeatKey, State, TrainingKey }
+import ./state { GuestKey, Invitation, Seat, State, TrainingKey }
 
 // One line of a plan. `is_new` says that it invites this learner as well as seating them.
 pub data Placement {
@@ -43,7 +43,7 @@ spec fn does_just(plan: [Placement], was: State, now: State, day: Date) -> Bool 
     and now.seats.has_same_origin(was.seats)
     and plan.all_distinct(it => it.person_id)
     and (every it in plan { it.is_done(was, now, day) })
-    and every key: SeatKey {
+    and every key: GuestKey {
       (now.seats.row(key) == was.seats.row(key)
           and now.invitations.row(key) == was.invitations.row(key))
         or (key.0 == day and any it in plan { it.person_id == key.1 })
@@ -151,7 +151,7 @@ spec fn could_come(db: State, day: Date, key: TrainingKey) -> Bool {
 spec fn is_dealt_with(db: State, day: Date, key: TrainingKey) -> Bool {
   db.seats.row((day, key.0)) is not none
     or (db.invitations.row((day, key.0)) is some(invitation) and invitation.skill_id != key.1)
-    or every id: Text { not seating.has_room(db, day, key.1, id) }
+    or every id: Text { not seating.has_place_left(db, day, key.1, id) }
 }
 
 // Seats this learner with the book's choice, and invites them if need be. It does nothing if they

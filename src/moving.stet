@@ -5,7 +5,7 @@ import server/backend { Tx }
 import server/store
 import ./letters
 import ./sessions
-import ./state { Move, SeatKey, Session, State }
+import ./state { GuestKey, Move, Session, State }
 
 pub spec fn may_move(db: State, now: Moment, from: Date, to: Date) -> Bool {
   sessions.is_upcoming(db, now, from)
@@ -21,7 +21,7 @@ pub spec fn has_moved(was: State, now: State, from: Date, to: Date) -> Bool {
     day == from or day == to or now.sessions.row(day) == was.sessions.row(day)
   }
 
-  moved_guests = every key: SeatKey {
+  moved_guests = every key: GuestKey {
     if key.0 == from {
       now.invitations.row(key) is none
         and now.seats.row(key) is none
@@ -101,7 +101,7 @@ fn refusal(db: State, today: Date, from: Date, to: Date) -> Text? {
 // session ends this one's seats.
 fn has_clear_way(db: State, from: Date, to: Date) -> Bool {
   claim if result {
-    every key: SeatKey {
+    every key: GuestKey {
       key.0 != to
         or (db.invitations.row(key) is none
           and db.answers.row(key) is none
@@ -110,7 +110,7 @@ fn has_clear_way(db: State, from: Date, to: Date) -> Bool {
   }
 
   claim if result {
-    every key: SeatKey {
+    every key: GuestKey {
       if key.0 == from and db.seats.row(key) is not none { could_sit_on(db, key, to) }
     }
   }
@@ -128,19 +128,19 @@ fn has_clear_way(db: State, from: Date, to: Date) -> Bool {
     and db.seats.keys_in(:under(from)).all(key => could_sit_on(db, key, to))
 }
 
-fn could_sit_on(db: State, key: SeatKey, day: Date) -> Bool {
+fn could_sit_on(db: State, key: GuestKey, day: Date) -> Bool {
   db.invitations.get(key) is some(invitation)
     and db.will_practice(day, (key.1, invitation.skill_id))
 }
 
-fn move_rows<V: Copy + Owned, By: store.Indexes<(Date, Text), V>>(
-  edit table: store.Table<(Date, Text), V, store.InMemory, By>,
+fn move_rows<V: Copy + Owned, By: store.Indexes<GuestKey, V>>(
+  edit table: store.Table<GuestKey, V, store.InMemory, By>,
   from: Date,
   to: Date,
 ) {
   proved require from != to and every id: Text { table.row((to, id)) is none }
   claim table.has_same_origin(old table)
-  claim every key: (Date, Text) {
+  claim every key: GuestKey {
     if key.0 == from {
       table.row(key) is none
     } else {
@@ -153,7 +153,7 @@ fn move_rows<V: Copy + Owned, By: store.Indexes<(Date, Text), V>>(
   for done, key in keys {
     invariant table.has_same_origin(original)
     invariant every i in 0..done { table.row((to, keys[i].1)) is not none }
-    invariant every other: (Date, Text) {
+    invariant every other: GuestKey {
       if other.0 != to {
         identical(table.row(other), original.row(other))
       } else {

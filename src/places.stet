@@ -11,7 +11,7 @@ pub type Places = state.Places
 // The earliest session that isn't over at which this mender has more seated than `places`.
 fn first_overbooked(db: State, today: Date, id: Str, places: Places) -> Date? {
   claim if result is some(day) { day >= today and db.seats_with(day, id) > places }
-  claim every key: state.SeatKey {
+  claim every key: state.GuestKey {
     if key.0 >= today and db.seats.row(key)?.mender_id == id and db.seats_with(key.0, id) > places {
       result is some(first) and first <= key.0
     }

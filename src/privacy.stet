@@ -124,14 +124,14 @@ fn cards_reveal_nothing(
 
   if id == compare_pages(one, other, user) {
     viewer = access.viewer_for(one, user) catch _ { return proof_only(false) }
-    held = sessions.latest_held(one, now)
+    step_day = sessions.latest_held(one, now)
     page = access.entries_of(one, viewer, id) catch _ { return proof_only(false) }
-    prove held == sessions.latest_held(other, now)
+    prove step_day == sessions.latest_held(other, now)
     prove every entry in page { entry.is_in(one) and entry.person_id == id }
-    ours = page.map(entry => Card(one, viewer, entry, held))
-    theirs = page.map(entry => Card(other, viewer, entry, held))
+    ours = page.map(entry => Card(one, viewer, entry, step_day))
+    theirs = page.map(entry => Card(other, viewer, entry, step_day))
     prove every i in 0..page.size { identical(ours[i], theirs[i]) } by {
-      cards_agree(one, other, user, viewer, page[i], held)
+      cards_agree(one, other, user, viewer, page[i], step_day)
     }
 
     prove identical(ours, theirs)
@@ -282,11 +282,11 @@ proof fn cards_agree(
   user: User,
   viewer: Viewer,
   entry: Entry,
-  held: Date?,
+  step_day: Date?,
 ) {
   require look_alike(one, other, user), one.accounts.row(user.id) == viewer.person_id
   require entry.is_in(one), entry.person_id == viewer.person_id
-  claim identical(Card(one, viewer, entry, held), Card(other, viewer, entry, held))
+  claim identical(Card(one, viewer, entry, step_day), Card(other, viewer, entry, step_day))
 
   // A card's buttons depend on whether its person has taught anyone, which no learner has.
   prove not one.has_taught(entry.key()) and not other.has_taught(entry.key())

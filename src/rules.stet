@@ -305,16 +305,14 @@ fn takes_everyone_along(before: State, after: State, move: Move) -> Bool {
   }
 
   before.invitations.keys_in(:under(move.from)).all(key => {
-    was: SeatKey = (move.from, key.1)
-    now: SeatKey = (move.to, key.1)
+    was: GuestKey = (move.from, key.1)
+    now: GuestKey = (move.to, key.1)
     after.invitations.get(now) == before.invitations.get(was)
       and after.seats.get(now) == before.seats.get(was)
   })
 }
 
-fn State.knows(self, guest: (Date, Text)) -> Bool {
-  @sessions.has(guest.0) and @people.has(guest.1)
-}
+fn State.knows(self, guest: GuestKey) -> Bool { @sessions.has(guest.0) and @people.has(guest.1) }
 
 fn State.is_on_a_guest_list(self, person_id: Str) -> Bool {
   days = @sessions.all().keys()

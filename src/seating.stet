@@ -12,10 +12,10 @@ import ./state { Seat, State, TrainingKey }
 
 // Whether the book says that this mender is free for this learner, in this skill.
 pub spec fn is_free(db: State, day: Date, learner: TrainingKey, mender_id: Str) -> Bool {
-  mender_id != learner.0 and has_room(db, day, learner.1, mender_id)
+  mender_id != learner.0 and has_place_left(db, day, learner.1, mender_id)
 }
 
-pub spec fn has_room(db: State, day: Date, skill_id: Str, mender_id: Str) -> Bool {
+pub spec fn has_place_left(db: State, day: Date, skill_id: Str, mender_id: Str) -> Bool {
   coverage.part_in(db, mender_id, skill_id) == :mender
     and db.answers.row((day, mender_id)) != :not_coming
     and db.people.row(mender_id) is some(mender)
@@ -25,9 +25,9 @@ pub spec fn has_room(db: State, day: Date, skill_id: Str, mender_id: Str) -> Boo
 // Whether `chosen` is the book's choice for someone who is learning this skill, or is none because
 // nobody is free.
 pub spec fn is_choice(db: State, day: Date, skill_id: Str, chosen: Text?) -> Bool {
-  id = chosen else return every other: Text { not has_room(db, day, skill_id, other) }
-  has_room(db, day, skill_id, id) and every other: Text {
-    not (has_room(db, day, skill_id, other) and goes_before(db, day, other, id))
+  id = chosen else return every other: Text { not has_place_left(db, day, skill_id, other) }
+  has_place_left(db, day, skill_id, id) and every other: Text {
+    not (has_place_left(db, day, skill_id, other) and goes_before(db, day, other, id))
   }
 }
 
@@ -43,7 +43,7 @@ spec fn goes_before(db: State, day: Date, one: Str, other: Str) -> Bool {
 
 // Whether this mender could take one more learner in this skill.
 fn can_take_one(db: State, day: Date, skill_id: Str, mender_id: Str) -> Bool {
-  claim result == has_room(db, day, skill_id, mender_id)
+  claim result == has_place_left(db, day, skill_id, mender_id)
 
   db.people.get(mender_id) is some(mender)
     and db.seated_with(day, mender_id) < mender.places
@@ -68,16 +68,16 @@ pub fn choice_in(db: State, day: Date, skill_id: Str) -> Choice? {
 
 fn free_in(db: State, day: Date, skill_id: Str) -> List<Choice> {
   claim every it in result {
-    has_room(db, day, skill_id, it.id) and db.people.row(it.id)?.name == it.name
+    has_place_left(db, day, skill_id, it.id) and db.people.row(it.id)?.name == it.name
   }
 
   claim every id: Text {
-    not has_room(db, day, skill_id, id) or any it in result { it.id == id }
+    not has_place_left(db, day, skill_id, id) or any it in result { it.id == id }
   }
 
   qualified = db.trainings.all_with_key(it => it.qualified_in, skill_id).keys()
   prove every id: Text {
-    not has_room(db, day, skill_id, id) or qualified.has((id, skill_id))
+    not has_place_left(db, day, skill_id, id) or qualified.has((id, skill_id))
   }
 
   qualified

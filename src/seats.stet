@@ -7,10 +7,10 @@ pub fn State.seated_with(self, day: Date, mender_id: Str) -> Int {
 
   count = @seats.count_by(it => it.mender, (day, mender_id))
   proof {
-    (found, held) =
+    (found, seated) =
       (@seats.rows_with(it => it.mender, (day, mender_id)), @seats_under(day, mender_id))
-    part_is_no_larger(found, held)
-    part_is_no_larger(held, found)
+    part_is_no_larger(found, seated)
+    part_is_no_larger(seated, found)
   }
 
   count
@@ -24,7 +24,7 @@ pub fn State.will_teach(self, day: Date, mender: TrainingKey) -> Bool {
 }
 
 // Seats or moves a learner. It's for the caller to see that the mender is free.
-pub fn State.give_seat(edit self, key: SeatKey, seat: Seat) {
+pub fn State.give_seat(edit self, key: GuestKey, seat: Seat) {
   claim identical(self, State { ..old self, seats: @seats })
   claim @seats.row(key) == seat and @seats.differs_only_at(old @seats, key)
   claim if (old self).has_sound_seats()
@@ -55,7 +55,7 @@ pub fn State.will_practice(self, day: Date, learner: TrainingKey) -> Bool {
     and @answers.get((day, learner.0)) != :not_coming
 }
 
-fn State.bears_out_seat(self, key: SeatKey, seat: Seat) -> Bool {
+fn State.bears_out_seat(self, key: GuestKey, seat: Seat) -> Bool {
   claim result == @is_sound_seat(key, seat)
 
   (day, learner_id) = key
@@ -88,7 +88,7 @@ fn could_cost_a_seat(before: State, after: State) -> Bool {
     (every id: Text {
       before.people.row(id) is none or after.people.row(id) == before.people.row(id)
     })
-      and every key: SeatKey, seat: Seat {
+      and every key: GuestKey, seat: Seat {
         if before.is_sound_seat(key, seat) { after.is_sound_seat(key, seat) }
       }
   }
@@ -107,7 +107,7 @@ fn could_cost_a_seat(before: State, after: State) -> Bool {
 fn release_seats(before: State, edit after: State, today: Date) {
   claim identical(after, State { ..old after, seats: after.seats })
     and after.seats.has_same_origin(old after.seats)
-  claim every key: SeatKey {
+  claim every key: GuestKey {
     after.seats.row(key) == (old after).seats.row(key)
       or (after.seats.row(key) is none
         and (old after).seats.row(key) is some(seat)
@@ -115,7 +115,7 @@ fn release_seats(before: State, edit after: State, today: Date) {
   }
 
   claim after.time_zone == before.time_zone
-    or every key: SeatKey { after.seats.row(key) is none or key.0 >= today }
+    or every key: GuestKey { after.seats.row(key) is none or key.0 >= today }
   claim if (old after).has_sound_seats()
       or (before.has_sound_seats() and leaves_room(before, old after, today)) {
     after.has_sound_seats()
@@ -131,7 +131,7 @@ fn release_seats(before: State, edit after: State, today: Date) {
 spec fn leaves_room(before: State, after: State, today: Date) -> Bool {
   (are_of_one_change(before, after) or erases_someone(before, after))
     and identical(after.seats, before.seats)
-    and every key: SeatKey {
+    and every key: GuestKey {
       if key.0 >= today
           and before.seats.row(key) is some(seat)
           and before.people.row(seat.mender_id) is some(was)
@@ -143,7 +143,7 @@ spec fn leaves_room(before: State, after: State, today: Date) -> Bool {
 
 fn State.remove_lost_seats(edit self, today: Date) {
   claim identical(self, State { ..old self, seats: @seats }) and @seats.has_same_origin(old @seats)
-  claim every key: SeatKey {
+  claim every key: GuestKey {
     if (old self).seats.row(key) is some(seat)
         and key.0 >= today
         and (old self).is_sound_seat(key, seat) {
@@ -197,11 +197,11 @@ fn has_places_for_every_seat(before: State, after: State) -> Bool {
     return true
   }
 
-  after.seats.all().to_list().all(((key, seat)) => after.has_places_for(key.0, seat))
+  after.seats.all().to_list().all(((key, seat)) => after.keeps_within_places(key.0, seat))
 }
 
-fn State.has_places_for(self, day: Date, seat: Seat) -> Bool {
-  claim result == @has_room_for(day, seat.mender_id)
+fn State.keeps_within_places(self, day: Date, seat: Seat) -> Bool {
+  claim result == @is_within_places(day, seat.mender_id)
 
   @people.get(seat.mender_id) is some(mender) and @seated_with(day, seat.mender_id) <= mender.places
 }

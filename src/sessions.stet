@@ -7,7 +7,7 @@ import server/store
 import ./access
 import ./letters
 import ./moving
-import ./state { Blurb, Session, State }
+import ./state { Blurb, GuestKey, Session, State }
 
 pub data Arrangements { starts: TimeOfDay, place: Blurb }
 pub type Timing = past | today | future
@@ -161,10 +161,10 @@ export mutation cancel(
   day: Date,
   named: List<Text>? = none,
 ) {
-  spec has_moved = (old db).sessions.row(day) is none
+  spec is_vacated = (old db).sessions.row(day) is none
     and any number: Int { (old db).moves.row(number)?.from == day }
   spec overlooks = named is some(ids) and letters.overlooks_someone(old db, day, ids)
-  claim succeeds == not ((old db).has_steps_at(day) or has_moved or overlooks)
+  claim succeeds == not ((old db).has_steps_at(day) or is_vacated or overlooks)
   claim if succeeds {
     db.sessions.row(day) is none and db.sessions.differs_only_at(old db.sessions, day)
   }
@@ -174,7 +174,7 @@ export mutation cancel(
   }
 
   // Every other session keeps its invitations and its answers.
-  claim every key: (Date, Text) {
+  claim every key: GuestKey {
     key.0 == day
       or (db.invitations.row(key) == (old db).invitations.row(key)
         and db.answers.row(key) == (old db).answers.row(key))
@@ -197,12 +197,12 @@ export mutation cancel(
 }
 
 // After `remove_range`, a proof couldn't tell that `release_seats` sees what has gone.
-pub fn remove_day<V: Copy + Owned, By: store.Indexes<(Date, Text), V>>(
-  edit table: store.Table<(Date, Text), V, store.InMemory, By>,
+pub fn remove_day<V: Copy + Owned, By: store.Indexes<GuestKey, V>>(
+  edit table: store.Table<GuestKey, V, store.InMemory, By>,
   day: Date,
 ) {
   claim table.has_same_origin(old table)
-  claim every key: (Date, Text) {
+  claim every key: GuestKey {
     if key.0 == day {
       table.row(key) is none
     } else {
@@ -215,7 +215,7 @@ pub fn remove_day<V: Copy + Owned, By: store.Indexes<(Date, Text), V>>(
   for done, key in keys {
     invariant table.has_same_origin(original)
     invariant every i in 0..done { table.row(keys[i]) is none }
-    invariant every other: (Date, Text) {
+    invariant every other: GuestKey {
       identical(table.row(other), original.row(other))
         or (table.row(other) is none and other.0 == day)
     }

@@ -19,12 +19,12 @@ export query for_day(user: User, db: State, now: Now, day: Date) -> Sheet {
   viewer = access.viewer_for(db, user)
   all = access.all_entries(db, viewer)
   session = sessions.find(db, day, now)
-  held = if session.timing is :future { none } else { some(day) }
+  step_day = if session.timing is :future { none } else { some(day) }
   Sheet {
     session,
     learners: all
       .filter(entry => entry.is_ready_for(day))
-      .map(entry => Card(db, viewer, entry, held)),
+      .map(entry => Card(db, viewer, entry, step_day)),
     recorded: all.filter_map(entry => recorded_at(db, entry, day)),
   }
 }

@@ -37,7 +37,7 @@ spec fn State.bears_out_every_step(self) -> Bool {
 
 // An invitation or an answer belongs to a session and a person that are in the book.
 spec fn State.has_no_stray_guests(self) -> Bool {
-  every key: (Date, Text) {
+  every key: GuestKey {
     if @invitations.row(key) is not none or @answers.row(key) is not none {
       @sessions.row(key.0) is not none and @people.row(key.1) is not none
     }
@@ -60,19 +60,19 @@ pub spec fn State.has_sound_seats(self) -> Bool {
 }
 
 spec fn State.has_no_stray_seats(self) -> Bool {
-  every key: SeatKey {
+  every key: GuestKey {
     if @seats.row(key) is some(seat) { @is_sound_seat(key, seat) }
   }
 }
 
 spec fn State.overbooks_nobody(self) -> Bool {
-  every key: SeatKey {
-    if @seats.row(key) is some(seat) { @has_room_for(key.0, seat.mender_id) }
+  every key: GuestKey {
+    if @seats.row(key) is some(seat) { @is_within_places(key.0, seat.mender_id) }
   }
 }
 
 // Whether this mender has a place for everyone who is seated with them.
-spec fn State.has_room_for(self, day: Date, mender_id: Str) -> Bool {
+spec fn State.is_within_places(self, day: Date, mender_id: Str) -> Bool {
   @people.row(mender_id) is some(mender) and @seats_with(day, mender_id) <= mender.places
 }
 
@@ -80,14 +80,14 @@ pub spec fn State.seats_with(self, day: Date, mender_id: Str) -> Int {
   @seats_under(day, mender_id).size()
 }
 
-spec fn State.seats_under(self, day: Date, mender_id: Str) -> SpecMap<SeatKey, Seat> {
+spec fn State.seats_under(self, day: Date, mender_id: Str) -> SpecMap<GuestKey, Seat> {
   @seats.contents().filter((key, seat) => key.0 == day and seat.mender_id == mender_id)
 }
 
 // A seat belongs to an invitation. Its mender is someone else, who covers that skill, and its
 // learner didn't have the skill before that session. Neither has said no, is away or has put the
 // skill aside.
-pub spec fn State.is_sound_seat(self, key: SeatKey, seat: Seat) -> Bool {
+pub spec fn State.is_sound_seat(self, key: GuestKey, seat: Seat) -> Bool {
   (day, learner_id) = key
   invitation = @invitations.row(key) else return false
   mender = @trainings.row((seat.mender_id, invitation.skill_id)) else return false
@@ -97,11 +97,12 @@ pub spec fn State.is_sound_seat(self, key: SeatKey, seat: Seat) -> Bool {
     and learner.vouched_by is none
     and (learner.steps.size < 3 or learner.steps[2].session >= day)
     and not (mender.is_put_aside or learner.is_put_aside)
-    and @is_expected(day, seat.mender_id)
-    and @is_expected(day, learner_id)
+    and @is_available(day, seat.mender_id)
+    and @is_available(day, learner_id)
 }
 
-spec fn State.is_expected(self, day: Date, person_id: Str) -> Bool {
+// Whether they aren't away, and haven't said no to this session.
+spec fn State.is_available(self, day: Date, person_id: Str) -> Bool {
   @people.row(person_id)?.is_away == false and @answers.row((day, person_id)) != :not_coming
 }
 
@@ -109,7 +110,7 @@ spec fn State.is_expected(self, day: Date, person_id: Str) -> Bool {
 
 // If seats were only taken away, no mender has more than they had.
 proof fn no_mender_gains(before: State, after: State) {
-  require every key: SeatKey {
+  require every key: GuestKey {
     after.seats.row(key) is none or after.seats.row(key) == before.seats.row(key)
   }
 
@@ -121,7 +122,7 @@ proof fn no_mender_gains(before: State, after: State) {
 }
 
 // If one seat was given or moved, only its mender has more than they had, and just one more.
-proof fn one_mender_gains(before: State, after: State, key: SeatKey, seat: Seat) {
+proof fn one_mender_gains(before: State, after: State, key: GuestKey, seat: Seat) {
   require after.seats.row(key) == seat and after.seats.differs_only_at(before.seats, key)
   claim after.seats_with(key.0, seat.mender_id) <= before.seats_with(key.0, seat.mender_id) + 1
   claim every day: Date, id: Text {
@@ -145,7 +146,7 @@ proof fn one_mender_gains(before: State, after: State, key: SeatKey, seat: Seat)
 
 // If one day's seats went to another, each mender has no more there than they had on the first.
 pub proof fn seats_move_together(before: State, after: State, from: Date, to: Date) {
-  require every key: SeatKey {
+  require every key: GuestKey {
     after.seats.row(key) is none
       or after.seats.row(key) == before.seats.row(if key.0 == to { (from, key.1) } else { key })
   }
@@ -166,8 +167,8 @@ pub proof fn seats_move_together(before: State, after: State, from: Date, to: Da
   }
 }
 
-proof fn part_is_no_larger(part: SpecMap<SeatKey, Seat>, whole: SpecMap<SeatKey, Seat>) {
-  require every key: SeatKey { not part.has(key) or whole.has(key) }
+proof fn part_is_no_larger(part: SpecMap<GuestKey, Seat>, whole: SpecMap<GuestKey, Seat>) {
+  require every key: GuestKey { not part.has(key) or whole.has(key) }
   claim part.size() <= whole.size()
 
   pigeonhole(part.keys(), key => key, whole.keys())

@@ -70,18 +70,19 @@ pub data Session { starts: TimeOfDay, place: Blurb = "", revision: Text = "" }
 
 pub data Move { from: Date, to: Date }
 
+// A session, and then a person's id. It keys their invitation, their answer and their seat.
+pub type GuestKey = (Date, Text)
+
 pub type Answer = coming | not_coming
 
 // An invited learner's place with a mender, for the invitation's skill.
 pub data Seat { mender_id: Text }
 
-// A session, and then the learner's id.
-pub type SeatKey = (Date, Text)
-
+// `mender` is a session, and then the id of the mender whom the seat is with.
 pub data SeatIndexes { mender: store.Index<(Date, Text)> }
 
-pub SeatIndexes is store.Indexes<SeatKey, Seat> {
-  fn add_keys(edit self, key: SeatKey, seat: Seat) { @mender.add((key.0, seat.mender_id)) }
+pub SeatIndexes is store.Indexes<GuestKey, Seat> {
+  fn add_keys(edit self, key: GuestKey, seat: Seat) { @mender.add((key.0, seat.mender_id)) }
 }
 
 // A person's id, and then a skill's.
@@ -138,13 +139,12 @@ pub type State {
   // Every move of a session, numbered from 0, so that a letter which is waiting can follow it.
   pub moves: store.Table<Int, Move> = store.Table(),
 
-  // By the session and the person.
-  pub invitations: store.Table<(Date, Text), Invitation> = store.Table(),
-  pub answers: store.Table<(Date, Text), Answer> = store.Table(),
+  pub invitations: store.Table<GuestKey, Invitation> = store.Table(),
+  pub answers: store.Table<GuestKey, Answer> = store.Table(),
 
   // A row whose session is over counts for nothing, though it stays until `release_seats` next
   // runs.
-  pub seats: store.Table<SeatKey, Seat, store.InMemory, SeatIndexes> = store.Table(),
+  pub seats: store.Table<GuestKey, Seat, store.InMemory, SeatIndexes> = store.Table(),
 
   pub time_zone: Text = "UTC",  // The café's, which says when a session's day has come.
 }

@@ -250,7 +250,7 @@ test "an invitation or an answer has its session and its person in the book" {
 
   var before = sample_book()
   before.people.put("vic", Person { name: "Vic" })
-  guest: (Date, Text) = (march(each(3, 6)), "vic")
+  guest: GuestKey = (march(each(3, 6)), "vic")
   if each(true, false) {
     before.invitations.put(guest, invitation)
   } else {
