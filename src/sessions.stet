@@ -1,13 +1,12 @@
 // The days on which the café is open.
-import calls { Edit }
+part session_changes
+
+import calls
 import time { Date, TimeOfDay }
 import tzdata
-import server/backend { Now, Staff, Tx, User }
-import server/store
+import server/backend { Now, Staff, User }
 import ./access
-import ./letters
-import ./moving
-import ./state { Blurb, GuestKey, Session, State }
+import ./state { Blurb, Session, State }
 
 pub data Arrangements { starts: TimeOfDay, place: Blurb }
 pub type Timing = past | today | future
@@ -94,134 +93,6 @@ fn a_month_after(day: Date) -> Date? {
   month = try day.year_month().plus_months(1)
   alike = month.first_day().through(month.last_day()).filter(it => it.weekday() == day.weekday())
   alike.get(min((day.day - 1) / 7, alike.size - 1))
-}
-
-// A day that has passed is allowed, so that a café can catch up on its paper records.
-export mutation add(_: Staff, edit db: State, edit tx: Tx, day: Date, arrangements: Arrangements) {
-  if db.sessions.has(day) {
-    fail calls.invalid("There's already a session on that day.", field: "day")
-  }
-
-  db.sessions.insert(day, new_revision(edit tx, arrangements))
-}
-
-fn new_revision(edit tx: Tx, arrangements: Arrangements) -> Session {
-  Session { starts: arrangements.starts, place: arrangements.place, revision: tx.new_id() }
-}
-
-// Changes the time and place, and moves the session if `new_day` is another day. Here and in
-// `cancel`, `named` has the ids of those whom a dialog has asked the organizer to tell.
-export mutation update(
-  _: Staff,
-  edit db: State,
-  edit tx: Tx,
-  day: Date,
-  change: Edit<Arrangements>,
-  new_day: Date? = none,
-  named: List<Text>? = none,
-) -> Arrangements {
-  spec is_move = new_day is not none and new_day != day
-  claim if fails { identical(db, old db) }
-  claim if succeeds and named is some(ids) { not letters.overlooks_someone(old db, day, ids) }
-  claim if succeeds {
-    db.sessions.row(new_day else day) is some(session)
-      and session.starts == result.starts
-      and session.place == result.place
-  }
-
-  claim if succeeds and is_move {
-    moving.may_move(old db, old tx.now, day, new_day else day)
-      and moving.has_moved(old db, db, day, new_day else day)
-  }
-
-  // A new time or place alone keeps the answers, and everything else.
-  claim if not is_move {
-    db.sessions.differs_only_at(old db.sessions, day)
-      and identical(db, State { ..old db, sessions: db.sessions })
-  }
-
-  saved = find(db, day, tx.now).arrangements
-  arrangements = change.over(saved)
-  if named is some(ids) { letters.check_all_are_named(db, day, ids) }
-  if new_day is some(to) and to != day {
-    session = new_revision(edit tx, arrangements)
-    moving.move(edit db, edit tx, day, to, session)
-  } else if arrangements != saved {
-    db.sessions.put(day, new_revision(edit tx, arrangements))
-    letters.queue_for_guests(db, edit tx, :changed, day)
-  }
-
-  arrangements
-}
-
-export mutation cancel(
-  _: Staff,
-  edit db: State,
-  edit tx: Tx,
-  day: Date,
-  named: List<Text>? = none,
-) {
-  spec is_vacated = (old db).sessions.row(day) is none
-    and any number: Int { (old db).moves.row(number)?.from == day }
-  spec overlooks = named is some(ids) and letters.overlooks_someone(old db, day, ids)
-  claim succeeds == not ((old db).has_steps_at(day) or is_vacated or overlooks)
-  claim if succeeds {
-    db.sessions.row(day) is none and db.sessions.differs_only_at(old db.sessions, day)
-  }
-
-  claim if succeeds {
-    db.invitations.count_under(day) == 0 and db.answers.count_under(day) == 0
-  }
-
-  // Every other session keeps its invitations and its answers.
-  claim every key: GuestKey {
-    key.0 == day
-      or (db.invitations.row(key) == (old db).invitations.row(key)
-        and db.answers.row(key) == (old db).answers.row(key))
-  }
-
-  if db.has_steps_at(day) {
-    fail calls.invalid("Steps have been recorded at this session, so it has to stay.")
-  }
-
-  // Otherwise a screen that still shows the old day would seem to have called it off.
-  if not db.sessions.has(day) and db.moves.all().values().any(move => move.from == day) {
-    fail calls.not_found("There's no session on that day.")
-  }
-
-  if named is some(ids) { letters.check_all_are_named(db, day, ids) }
-  letters.queue_for_guests(db, edit tx, :withdrawn, day)
-  remove_day(edit db.invitations, day)
-  remove_day(edit db.answers, day)
-  db.sessions.remove(day)
-}
-
-// After `remove_range`, a proof couldn't tell that `release_seats` sees what has gone.
-pub fn remove_day<V: Copy + Owned, By: store.Indexes<GuestKey, V>>(
-  edit table: store.Table<GuestKey, V, store.InMemory, By>,
-  day: Date,
-) {
-  claim table.has_same_origin(old table)
-  claim every key: GuestKey {
-    if key.0 == day {
-      table.row(key) is none
-    } else {
-      identical(table.row(key), (old table).row(key))
-    }
-  }
-
-  spec original = table
-  keys = table.keys_in(:under(day))
-  for done, key in keys {
-    invariant table.has_same_origin(original)
-    invariant every i in 0..done { table.row(keys[i]) is none }
-    invariant every other: GuestKey {
-      identical(table.row(other), original.row(other))
-        or (table.row(other) is none and other.0 == day)
-    }
-
-    table.remove(key)
-  }
 }
 
 export mutation set_time_zone(_: Staff, edit db: State, name: Text) {

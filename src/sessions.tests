@@ -10,30 +10,6 @@ test "the suggested day keeps to the same weekday of the month" {
   expect a_month_after(Date { year: 9999, month: 12, day: 1 }) is none
 }
 
-test "an organizer adds a session, changes it and calls it off" with scenarios, test_tabs {
-  play(() => {
-    olive = organizer()
-    olive.plan(march(13))
-    tab = olive.client.open_tab("/sessions")
-    tab.click("Add a session")
-    expect tab.value("Day") == "2027-04-10" and tab.value("Place") == "Reading room"
-    tab.type("Day", "2027-03-13")
-    tab.click("Add the session")
-    expect tab.is_visible("There's already a session on that day.")
-    tab.type("Day", "2027-04-10")
-    tab.click("Add the session")
-
-    tab.click("Saturday, April 10, 2027")
-    tab.click("Change day, time or place")
-    tab.type("Place", "Garden")
-    tab.click("Save")
-    expect tab.has_text(css("hgroup p"), "10:30") and tab.has_text(css("hgroup p"), "Garden")
-    tab.click("Call off")
-    tab.click("Call it off")
-    expect tab.texts(css("#upcoming a")) == ["Saturday, March 13, 2027"]
-  })
-}
-
 test "today's session is still coming up, and past ones go newest first" with scenarios, test_tabs {
   play(() => {
     olive = organizer()

@@ -2,7 +2,7 @@ import tasks
 import test_tabs { BrowserTab, css }
 import time { Date }
 import server/scenarios { checkpoint, kill, start, wait }
-import ./actors { Actor, moving, signed_in }
+import ./actors { Actor, moving, organizer, signed_in }
 import ./attendance
 import ./booked_cafe { booked_cafe }
 import ./cafe { Cafe }
@@ -15,6 +15,32 @@ import ./main { play }
 import ./sheet
 import ./sign_ins
 import ./steps { NewStep }
+
+test "an organizer adds a session, changes it and calls it off" with scenarios, test_tabs {
+  play(() => {
+    olive = organizer()
+    olive.plan(march(13))
+    tab = olive.client.open_tab("/sessions")
+    tab.click("Add a session")
+    expect tab.value("Day") == "2027-04-10" and tab.value("Place") == "Reading room"
+    tab.type("Day", "2027-03-13")
+    tab.click("Add the session")
+    expect tab.is_visible("There's already a session on that day.")
+    tab.type("Day", "2027-04-10")
+    tab.click("Add the session")
+
+    tab.click("Saturday, April 10, 2027")
+    tab.click("Change day, time or place")
+    tab.type("Place", "Garden")
+    tab.click("Save")
+    expect tab.has_text(css("hgroup p"), "10:30") and tab.has_text(css("hgroup p"), "Garden")
+    tab.click("Call off")
+    tab.click("Call it off")
+    expect tab.texts(css("#upcoming a")) == ["Saturday, March 13, 2027"]
+  })
+}
+
+// ## Moving to another day
 
 fn upcoming_days(cafe: Cafe) -> List<Date> {
   all = cafe.olive.client.send(Server.sessions.calendar()).sessions
