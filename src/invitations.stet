@@ -110,11 +110,6 @@ export query desk(staff: Staff, db: State, now: Now, day: Date?) -> Desk? {
     }
   }
 
-  // Nobody is asked back to a session that may have ended, unless the organizer chose it.
-  claim if succeeds and result is some(shown) {
-    shown.session.day > db.today(now) or day == shown.session.day
-  }
-
   viewer = access.viewer_for(db, User.of_staff(staff))
   chosen = sessions.upcoming(db, now).first_where(it => it == day)
     else try sessions.first_after_today(db, now)
