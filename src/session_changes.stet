@@ -164,6 +164,8 @@ fn move(edit db: State, edit tx: Tx, from: Date, to: Date, session: Session) {
     identical(db, old db) and identical(tx, old tx)
   }
 
+  // `has_moved` says this row by row. But `kept_guests` in rules.stet counts the old day's rows,
+  // and its proof doesn't find the way from one to the other.
   claim if succeeds {
     db.invitations.count_under(from) == 0 and db.answers.count_under(from) == 0
   }
