@@ -1,17 +1,23 @@
 # From Visitor to Mender
 
-A mending café's recruiting book. The organizer notes visitors who would like to learn, and invites them back, beginning with the skills that have the fewest menders. Each one who is invited gets a seat with a mender, while places last. A session can be moved to another day, with its invitations and seats. Menders record when a learner has watched, helped and repaired alone. Learners see their next step, and say whether they're coming. NOTES.md has the rules.
+This is a mending café's recruiting book, a web app that several people sign in to. The organizer notes visitors who would like to learn a skill, and invites them back, beginning with the skills that have the fewest menders. Each one who is invited gets a seat with a mender, while places last. Menders record when a learner has watched, helped and repaired alone, at three separate sessions, and the learner is then a mender too. Learners see their next step, and say whether they're coming. NOTES.md has the rules.
 
-## Starting it
+## From an empty book to a first step
 
-    ADMIN_EMAIL=you@example.com ADMIN_PASSWORD=… stet run --watch
+You need Stet, and Node 22.15 or later. Start the app in this folder, where it keeps its book in data/.
 
-Sign in with those at http://127.0.0.1:8081, and the first screen lists what a new book needs. Nobody joins by themselves: an organizer emails them a link from their page, and `stet run` prints that mail. Organizers can demote or disable each other. This command and the tests need Node 22.15 or later, and some tests need Chromium.
+    ADMIN_EMAIL=you@example.com ADMIN_PASSWORD=darn-it-well stet run
 
-    stet test       # checks the code and runs its tests
-    stet prove      # proves its claims
-    stet accept     # records the stored types, after they change
-    stet release    # writes a release of the server, with the page in it, to out/
+Open http://127.0.0.1:8080, and sign in with that address and password. You're the organizer. Mail isn't sent while you try it out, but is printed in the terminal.
+
+1. **List a skill.** On Skills, press Add a skill, and add Darning.
+2. **Plan a session.** On Sessions, press Add a session. Keep the day, which is today, have it start at 10:30, and add it.
+3. **Add a mender.** On People, press Note a visitor, and add Meg, with the address meg@example.com. On her page, press Vouch for a skill, choose Darning, and confirm. Nobody joins by themselves, so press Email them a sign-in link too.
+4. **Note a visitor.** On People, note Lia, with the address lia@example.com. Under "Would like to learn", pick Darning from the list before you add her.
+5. **Invite her.** On Invitations, choose today's session. Lia is first in the ranking, with "Rests on one mender" and "Would sit with Meg". Press Invite, and her letter is printed. It says "Your next step in Darning is to watch."
+6. **Record her step.** Open the link from Meg's mail in a private window, choose a password, and sign in as meg@example.com. On her Home, press Record “watched” beside Lia, and then Record the step.
+
+Lia now shows as "Next: help". Once she has helped and repaired alone at two later sessions, Darning has two menders.
 
 ## What's proved, and what's only tested
 
