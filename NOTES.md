@@ -68,6 +68,7 @@
 ### Sign-ins
 
 - An organizer gives a sign-in to someone who is in the book, and it stays with that page. Turning it off also marks them as away, but turning it back on doesn't mark them as back.
+- Organizers can demote or disable each other.
 - An organizer who is added by ADMIN_EMAIL is called "Organizer", or "Organizer 2" and so on, until they put in their own name.
 - An organizer's Home lists everyone who counts toward coverage and can't sign in, once each, with the reason: no sign-in, link not used, or turned off.
 

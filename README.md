@@ -21,60 +21,19 @@ Lia now shows as "Next: help". Once she has helped and repaired alone at two lat
 
 ## What's proved, and what's only tested
 
-The proofs are about the server. **Everything on the page, every email and signing in are only tested.** So are working out today's date, finding who is signed in and whether they're an organizer, and refusing an organizer's routes to everyone else. The proofs trust Stet's store, and say nothing of a call that panics.
+The proofs are about the server. They trust Stet's store, and say nothing of a call that panics. These are the main things that they show:
 
-**Proved for every change to the book,** and checked again as each is saved (src/rules.stet):
+- **Steps.** Only someone qualified in a skill records a step, in their own name, never for themselves, and at a session whose day has come. A step is never rewritten, and only the latest is taken back, unless its learner is erased.
+- **Coverage and the ranking.** A skill's menders are exactly those who took all three steps or were vouched for, unless they're away or have put it aside. The ranking has exactly the learners who could take a step at that session, aren't invited and haven't said no. Skills with fewer menders go first.
+- **Who does what.** Only organizers keep the people, skills and sessions, vouch, invite and give seats. Only a person or an organizer answers for that person, and not once the session is over.
+- **Seats.** No mender has more seated than their places. Every seat is with someone else, who covers the skill and hasn't said no. After Fill the places, no mender is free for anyone who needs one there or is still in the ranking.
+- **Changing a session.** A refused save changes nothing, and a move keeps every invitation and seat. Given the names from its dialog, a change or a call-off is refused if anyone else is invited or has said yes, and is owed no letter.
+- **Erasing.** An erased person leaves no contact details in the book, and everyone else keeps their details, steps, invitations and answers.
+- **Privacy.** A learner who has no skill to teach and isn't an organizer can't find out about anyone else from the book's replies or refusals, apart from the names on their own steps. That doesn't cover how long a reply takes, or when the page refreshes. Saved contact details are read only for an organizer, or to send that person a letter, but where they go from there is only tested.
 
-- Only someone qualified in a skill records a step in it, in their own name, and never for themselves. Nothing shows that two pages in the book are two different people.
-- Steps are added one at a time, at a session whose day has come in the book's time zone. Nothing shows that the learner was there. That there are at most three, each at a later session than the last, is checked on every call (src/training.stet).
-- A step is never rewritten, and only the latest is taken back, unless an organizer erases the whole person.
-- Only an organizer vouches, or takes a vouch away. They never vouch for someone who is learning that skill, and for themselves only while nobody is qualified in it.
-- Only organizers keep the people, skills and sessions, and invite. Nobody is invited to a past session.
-- No person or skill is given a name that looks like another's. Which names look alike is only tested.
-- Only a person or an organizer chooses that person's skills, marks them away, sets their places, or answers for them.
-- Once a session is over, no answer to it is added or changed. One goes only when its person or its session does.
-- Only an organizer gives or moves a seat, and never at a session that's over. A new time zone brings no seat back. That a lost seat stays lost when an organizer undoes the cause, as by marking its mender as back, is only tested.
+Three things are checked on every call instead: that a learner has at most three steps in a skill, each at a later session; that Fill the places does just what its plan showed; and that a move's new day is empty and suits every guest.
 
-**Proved of the book as a whole** (src/soundness.stet). A new release won't start on a book that breaks one of these.
-
-- Every step's session is in the book. Its mender is someone else, who is still qualified in that skill, and already was by that session.
-- Every skill on a page is in the book, and so is that page's person.
-- Every invitation and answer has its person and its session in the book. An invitation's skill may have been removed since.
-- No mender has more seated at a session than their places.
-- Every seat has its invitation. Its mender is someone else, who covers that skill and hasn't said no to that session. Its learner is learning that skill, hasn't put it aside or finished it at an earlier session, isn't away and hasn't said no. When one of those stops being true the seat goes, and nothing else removes it before its session is over (src/seats.stet).
-- Someone who isn't in the book has no contact details there, and no sign-in leads to them. The server's files and backups may still have copies. Removing the account itself is only tested.
-
-**Proved of what the screens are sent.** Any screen or list that isn't named here is only tested, such as a session's sheet.
-
-- Skills gets every skill once, with the fewest menders first. A skill's menders are exactly those who have taken all three steps or were vouched for, unless they're away or have put it aside. Its learners, and those who are taking a break, are exact too (src/coverage.stet).
-- Invitations gets the session that was asked for if it isn't over, or else the first after today (src/invitations.stet).
-- Its ranking has exactly the learners who could take a step at that session, aren't invited and haven't said no, once for each skill. Skills with fewer menders go first. The sorting breaks ties by steps and then by waiting (src/ranking.stet), but the order of a tie on the screen is only tested.
-- Each row of the ranking has its skill's true count of menders, and whether any could come. It names the mender that the book would choose by the rule in NOTES.md, and says there's no place only if nobody is free (src/seating.stet). Which of two names comes first is only tested, here and in every list.
-- Home gets the viewer's own skills, the next session, and each later one that they're invited to, earliest first, with its time, its place and their answer. Menders and organizers also get each skill's coverage, and organizers the top three of the ranking for the first session after today (src/home.stet).
-- For every session that isn't over, a mender's Home gets exactly those who are seated with them, and an organizer's exactly those who need a mender (src/rosters.stet).
-- In those rankings and lists, each learner has the right name, skill, days of steps and next step (src/cards.stet).
-- The list for changing a session or calling it off has exactly those who are invited or have said yes, once each. It counts on a letter only for someone who was emailed an invitation, or may have been (src/letters.stet). Finding their name, number and address, and sending the list, are only tested.
-- The list of menders who can't sign in has everyone who counts toward coverage and was found to have something in their way (src/sign_ins.stet). Finding what's in their way, and sending the list, are only tested.
-
-**Proved of what a request does.** "Exactly" means that a proper request is also proved to be accepted. For all the others, that's only tested. Any request may also remove the seats that it has cost, and those at past sessions.
-
-- A step is recorded exactly when the rules allow it. That saves the stage, session and note that were given, in the caller's name, and nothing else. Taking one back removes that step alone (src/steps.stet).
-- An organizer can invite exactly those whom the ranking lists, though if nobody is free, only after agreeing to go on without a seat. That adds the invitation, a seat with the book's choice of mender if there is one, and nothing else (src/invitations.stet).
-- A person or an organizer can answer exactly when the session isn't over, and that changes only that answer (src/attendance.stet).
-- At a session that isn't over, an organizer can seat someone exactly when they need a mender or have a seat, and that mender is free for them. It changes that one seat, and sends no letter (src/seating.stet).
-- After Fill the places, no mender is free for anyone who needs one at that session or is still in its ranking. That it does just what its plan showed is checked on every call, and the plan's order is only tested (src/filling.stet).
-- A session can be called off exactly when it has no steps and nobody is overlooked, and the others keep their invitations and answers. Calling off a day that's empty because its session moved is refused (src/sessions.stet).
-- A change or a call-off that says whom its dialog named is refused if it overlooks someone: that is, if anyone else is invited or has said yes, and is owed no letter (src/sessions.stet). That the dialogs say so, and that the letters which are owed do go, are only tested.
-- A session is moved only if it isn't over and has no steps, and only to a free day that's today or later. It keeps all its invitations and seats, and no answers. Its old day is left empty, and no other day changes. That the new day starts empty, and that every guest and seat can go there, is checked on every call (src/moving.stet).
-- A refused save of a session changes nothing, and a new time or place alone keeps its invitations and answers. That the time and place which are saved are those that were typed is only tested (src/sessions.stet).
-- Erasing someone leaves everyone else's details, sign-ins, steps, invitations and answers as they were (src/erasing.stet).
-
-**Proved of who can find out what:**
-
-- A learner, meaning someone who has no skill to teach and isn't an organizer, can't find out about anyone else from the book's replies or refusals, apart from the names on their own steps. Nor can they find out about seats, even their own (src/privacy.stet). This covers every request about the book that they can make today. Other routes are only tested, and nothing covers how long a reply takes, or when the page refreshes.
-- Saved contact details are read only for an organizer, or to send that person a letter (src/access.stet and src/main.stet). Where they go from there is only tested.
-
-**The tests** include a plain model of seats and plans (src/seating_model.tests), a book from before there were seats (test/book_before_seats/), screens that are out of date, people who act at once, lost replies, crashes, and calls that bypass the page. They check that a learner ends up expecting the right day, time and place when the mail relay is slow, drops a call, refuses a letter or is down for a while, and that "Emailed" agrees with her latest letter throughout (src/expecting.tests). They try refusals with any code for three days (src/refusals.tests), drawn typing in Note a visitor (src/noting.tests), and accented names in the lists (src/name_order.tests). A letter that still hasn't gone after three days is given up. Invitations then goes on showing that person as not emailed, but after a withdrawal or a call-off only the log says so.
+**Everything on the page, every email and signing in are only tested.** So are working out today's date, finding who is signed in and whether they're an organizer, and refusing an organizer's routes to everyone else. So are which names look alike, the order of names and of ties, and a session's sheet. The tests include a plain model of seats, books that earlier releases saved, people who act at once, lost replies, crashes, and a mail relay that's slow, down or refusing.
 
 ## Limits that an organizer may meet
 
@@ -114,7 +73,20 @@ The proofs are about the server. **Everything on the page, every email and signi
 
 ## The code
 
-Start with src/training.stet, src/state.stet, src/rules.stet and src/access.stet. No mutation takes a seat away: src/seats.stet does, at the end of every change. A letter that's waiting finds its session by the book's list of moves (src/letters.stet). Code that changes a session's day, time or place has to give it a new `revision`, which is what takes "Emailed" away. Sort names by `state.name_order`. Most of the other files in src/ export what the screens in site/src/ call. src/soundness.stet and src/privacy.stet are only for proofs, and proofs/found/ has those that took a long search. src/cafe.tests, src/small_cafe.tests, src/busy_cafe.tests, src/seating_cafe.tests, src/moving_cafe.tests and src/quiet_cafe.tests have the people that the tests share.
+    stet run --watch   # serves the page at http://127.0.0.1:8081, and follows your edits
+    stet test          # checks the code and runs its tests, some of which need Chromium
+    stet prove         # proves its claims
+    stet accept        # records the stored types, after they change
+    stet release       # writes a release of the server, with the page in it, to out/
+
+The server is in src/. Start with training.stet, state.stet, rules.stet and access.stet. Most of the other files export what the screens in site/src/ call, and each function's claims say just what's proved of it. soundness.stet and privacy.stet are only for proofs, and proofs/found/ has those that took a long search.
+
+- **Seats.** No mutation takes a seat away: seats.stet does, at the end of every change.
+- **Sessions.** sessions.stet has the calendar, and session_changes.stet adds, changes, moves and calls off. A new day, time or place needs a new `revision`, which is what takes "Emailed" away.
+- **Letters.** letters.stet queues them, wording.stet writes them and sending.stet sends them. heard.stet keeps what each guest has been told, and telling.stet finds whom the organizer has to tell.
+- **Names.** Sort them by `state.name_order`.
+
+The tests of x.stet are in x.tests, and AGENTS.md lists the cafés and helpers that they share.
 
 The page uses Stet's look, data table, dialogs, menus, toasts, tooltips, icons and MultiSelect. Withdrawing and calling off ask in a dialog of their own, and not by `dialog.confirm`, so that what they say of emails follows the book. The ranking and the plan are plain lists and not data tables, since sorting them another way would defeat them. It has no tabs, since each screen has an address of its own, and no keyboard shortcuts, which nobody would remember from one month to the next.
 

@@ -1,5 +1,5 @@
-// Who is written to, and about which session. The other tests of letters are beside the code that
-// they check, which letters.stet lists, and expecting.tests tries all of it together.
+// Who is written to, and about which session. The other tests of letters are in wording, sending,
+// heard and telling.tests, and expecting.tests tries all of it together.
 import calls { Edit, Seen }
 import test_tabs { css }
 import server/scenarios { checkpoint, set_peer, wait }
